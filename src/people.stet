@@ -1,0 +1,58 @@
+// How a caller describes a person, whether themselves or the relative they seek.
+import ./refusal { Refusal }
+import ./words
+
+const max_wording_size = 200
+const max_words = 6
+
+// The details that are given in words. `name` is the given name, with any nicknames.
+pub type Detail = name | family | mother | father | home
+
+// One detail, as the caller spelled it.
+pub type Wording = Text where 1 <= it.size <= max_wording_size
+
+pub data Person {
+  name: Wording,
+  family: Wording? = none,
+  mother: Wording? = none,
+  father: Wording? = none,
+  home: Wording? = none,
+  note: Text? = none,  // Anything else, for the caseworker to read.
+}
+
+// Reads a description such as "name=Amina; family=Yusuf".
+pub fn parse(description: Str) -> Person {
+  var fields = split_fields(description)
+  person = Person {
+    name: take_wording(edit fields, :name) else fail Refusal.nameless,
+    family: take_wording(edit fields, :family),
+    mother: take_wording(edit fields, :mother),
+    father: take_wording(edit fields, :father),
+    home: take_wording(edit fields, :home),
+    note: fields.swap_remove("note"),
+  }
+
+  // A misspelled field would otherwise be lost without the caller knowing.
+  if not fields.is_empty() { fail Refusal.field }
+  person
+}
+
+fn split_fields(description: Str) -> Map<Text, Text> {
+  var fields = Map<Text, Text>()
+  for field in description.split(';') {
+    if field.is_blank() { continue }
+    (label, value) = field.cut('=')
+    key = label.trim().lower_ascii()
+    if fields.has(key) { fail Refusal.field }
+    fields[key] = (value else fail Refusal.field).trim()
+  }
+
+  fields
+}
+
+fn take_wording(edit fields: Map<Text, Text>, detail: Detail) -> Wording? {
+  text = try fields.swap_remove(detail.name)
+  if not 1 <= words.split(text).size <= max_words { fail Refusal.wording }
+  wording = Wording.of(text) else fail Refusal.wording
+  wording
+}

@@ -1,0 +1,34 @@
+// What all requests and replies have in common. A request is one line, and its reply ends with a
+// line that begins with OK or ERR.
+import error
+import ./refusal { Refusal }
+
+pub const max_line_size = 4_096
+
+// `verb` is in upper case, and `rest` is whatever followed it.
+pub data Request { verb: Text, rest: Text }
+
+pub fn parse(line: [u8]) -> Request {
+  text = line.utf8() else fail Refusal.text
+
+  // What one person writes is shown on another's terminal, where it mustn't pass for a reply.
+  if text.chars.any(char => char.is_unsafe_to_print()) { fail Refusal.text }
+  (verb, rest) = text.trim().cut(' ')
+  Request { verb: verb.upper_ascii(), rest: (rest else "").trim() }
+}
+
+pub fn refused(reason: Refusal) -> Text { "ERR {reason.name} {reason.explanation}\n" }
+
+// Logs a failure of the store, and returns the reply.
+pub fn report_unsaved(failure: error.Error) -> Text {
+  Log.line("can't save a change: {failure}")
+  if failure.had_no_effect() {
+    "ERR later nothing was saved, so try again later\n"
+  } else {
+    "ERR unsure that may or may not have been saved\n"
+  }
+}
+
+expect parse(" me  name=Amina ") == Request { verb: "ME", rest: "name=Amina" }
+expect parse("ME name=a\rOK") fails :text
+expect parse([0xff]) fails :text

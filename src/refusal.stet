@@ -1,0 +1,9 @@
+// Why a request was refused. The client gets ERR, the case's name and its explanation.
+pub table Refusal | explanation: Str {
+  unknown         | "there's no such command here"
+  text            | "send UTF-8 with no control characters"
+  field           | "write each field once, as in name=Amina; family=Yusuf"
+  wording         | "a detail is one to six words, in at most 200 bytes"
+  nameless        | "a description needs a name"
+  order           | "describe yourself with ME first"
+}
