@@ -4,6 +4,7 @@ import error
 import ./refusal { Refusal }
 
 pub const max_line_size = 4_096
+pub const typing_timeout = 15m  // A caller may be typing a description by hand.
 
 // `verb` is in upper case, and `rest` is whatever followed it.
 pub data Request { verb: Text, rest: Text }
@@ -15,6 +16,16 @@ pub fn parse(line: [u8]) -> Request {
   if text.chars.any(char => char.is_unsafe_to_print()) { fail Refusal.text }
   (verb, rest) = text.trim().cut(' ')
   Request { verb: verb.upper_ascii(), rest: (rest else "").trim() }
+}
+
+// Returns the reply that `run` gives to a line, or the error if it fails.
+pub fn answer(line: [u8], run: fn(Request) -> Text fails Refusal | error.Error) -> Text {
+  run(parse(line)) catch e {
+    match e {
+      Refusal(reason) => refused(reason)
+      error.Error(failure) => report_unsaved(failure)
+    }
+  }
 }
 
 pub fn refused(reason: Refusal) -> Text { "ERR {reason.name} {reason.explanation}\n" }

@@ -1,9 +1,12 @@
 // Why a request was refused. The client gets ERR, the case's name and its explanation.
 pub table Refusal | explanation: Str {
   unknown         | "there's no such command here"
+  arguments       | "that isn't what this command takes"
   text            | "send UTF-8 with no control characters"
   field           | "write each field once, as in name=Amina; family=Yusuf"
   wording         | "a detail is one to six words, in at most 200 bytes"
   nameless        | "a description needs a name"
   order           | "describe yourself with ME first"
+  ticket          | "no open search has that ticket"
+  missing         | "there's no such search"
 }

@@ -1,6 +1,7 @@
 // The searches that callers have filed.
 import server/store
 import ./people { Person }
+import ./refusal { Refusal }
 import ./tickets { TicketHash }
 
 // These count from 1 and are never reused. Only caseworkers see them.
@@ -29,6 +30,13 @@ pub fn Registry.file(edit self, take search: Search) -> SearchId {
   @searches.insert(id, search)
   id
 }
+
+pub fn Registry.remove(edit self, id: SearchId) {
+  if not @has(id) { fail Refusal.missing }
+  @searches.remove(id)
+}
+
+pub fn Registry.has(self, id: SearchId) -> Bool { @searches.has(id) }
 
 pub fn Registry.find_by_ticket(self, ticket: TicketHash) -> SearchId? {
   (id, _) = try @searches.find(it => it.ticket, ticket)

@@ -1,9 +1,11 @@
 // The stored data, and the rules that every change to it has to follow.
+import server/rules
 import server/saved_state
 import server/store
-import ./registry { Registry }
+import ./refusal { Refusal }
+import ./registry { Registry, Search, SearchId }
 
-pub type State { pub registry: Registry = Registry() }
+pub type State { pub readonly registry: Registry = Registry() }
 
 pub State is store.Tables
 
@@ -12,3 +14,20 @@ pub const database = saved_state.Database<State>.new()
 pub State is saved_state.Stored {
   fn rules(_before: State, _after: State, edit _tx: saved_state.Tx) {}
 }
+
+// Runs `apply` on a draft of the State, and waits until its edits are on disk. If it fails, they're
+// discarded.
+pub fn change<T: Copy + Owned>(apply: pure fn(edit State) -> T fails Refusal uses nothing) -> T {
+  database.change(rules.no_caller(), (state, _) => apply(edit state))
+}
+
+// All that a caller is told about their search.
+pub type Status = searching | closed
+
+pub fn State.status(self, id: SearchId) -> Status {
+  if @registry.has(id) { :searching } else { :closed }
+}
+
+pub fn State.file_search(edit self, take search: Search) -> SearchId { @registry.file(search) }
+
+pub fn State.remove_search(edit self, id: SearchId) { @registry.remove(id) }

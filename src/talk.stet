@@ -2,29 +2,46 @@
 import error
 import net
 import server/listener
-import server/rules
+import ./callers
 import ./people { Person }
-import ./protocol
+import ./protocol { Request }
 import ./refusal { Refusal }
-import ./registry { Search }
-import ./state { database }
+import ./registry { Search, SearchId }
+import ./state { change, database }
 import ./tickets
 
 pub const options: listener.Options = listener.Options {
-  idle_timeout: 15m,  // A caller may be typing a description by hand.
+  idle_timeout: protocol.typing_timeout,
   shutdown_timeout: 4s,
   files_per_connection: 0,
 }
 
+// Who a connection has turned out to be. Nothing changes that afterward.
+type Role = caller(SearchId)
+
+// What a stranger has told us so far.
+type Stranger { me: Person? = none, role: Role? = none }
+
 pub fn handle_connection(edit connection: listener.Connection) {
-  var me: Person? = none
-  loop {
+  role = identify(edit connection) else return
+  match role {
+    :caller(id) => callers.serve(edit connection, id)
+  }
+}
+
+// Answers a stranger until their role is known. Returns none if the connection should be closed.
+fn identify(edit connection: listener.Connection) -> Role? {
+  var stranger = Stranger {}
+  while stranger.role is none {
     connection.mark_idle()
     line = connection.read_line(protocol.max_line_size)
-    reply = respond(line, edit me) catch e {
+    reply = stranger.run(protocol.parse(line)) catch e {
       match e {
-        // The client may be speaking another protocol, so its later lines mustn't run as commands.
-        Refusal(:unknown) => return connection.send(protocol.refused(:unknown))
+        // The client may be guessing, or speaking another protocol, so it gets no further lines.
+        Refusal(reason) if reason is :unknown | :ticket => {
+          connection.send(protocol.refused(reason))
+          return none
+        }
         Refusal(reason) => protocol.refused(reason)
         error.Error(failure) => protocol.report_unsaved(failure)
       }
@@ -32,27 +49,32 @@ pub fn handle_connection(edit connection: listener.Connection) {
 
     connection.send(reply)
   }
+
+  stranger.role
 }
 
-fn respond(line: [u8], edit me: Person?) -> Text {
-  request = protocol.parse(line)
+fn Stranger.run(edit self, request: Request) -> Text {
   match request.verb {
     "ME" => {
-      me = people.parse(request.rest)
+      @me = none  // If this one is refused, SEEK mustn't file the one that it was to replace.
+      @me = people.parse(request.rest)
       "OK\n"
     }
-    "SEEK" => file_search(me else fail Refusal.order, people.parse(request.rest))
+    "SEEK" => {
+      caller = @me else fail Refusal.order
+      sought = people.parse(request.rest)
+      ticket = tickets.issue()
+      search = Search { ticket: tickets.hash(ticket), filed: Clock.now(), caller, sought }
+      @role = :caller(change(state => state.file_search(search)))
+      "OK {ticket}\n"
+    }
+    "RESUME" => {
+      found = database.state().registry.find_by_ticket(tickets.hash(request.rest))
+      @role = :caller(found else fail Refusal.ticket)
+      "OK\n"
+    }
     else => fail Refusal.unknown
   }
-}
-
-fn file_search(caller: Person, sought: Person) -> Text {
-  ticket = tickets.issue()
-  _ = database.change(rules.no_caller(), (state, tx) => {
-    state.registry.file(Search { ticket: tickets.hash(ticket), filed: tx.now, caller, sought })
-  })
-
-  "OK {ticket}\n"
 }
 
 pub fn send_goodbye(socket: net.Conn, reason: listener.EndReason) {

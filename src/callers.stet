@@ -1,0 +1,41 @@
+// Serves a caller who has filed a search, or has come back with its ticket.
+import server/listener
+import ./protocol { Request }
+import ./refusal { Refusal }
+import ./registry { SearchId }
+import ./state { change, database, Status }
+
+// Keeps the caller up to date, and answers their requests until their search is closed.
+pub fn serve(edit connection: listener.Connection, id: SearchId) {
+  connection.idle_timeout = forever  // A caller may just wait. TCP keepalive drops a dead one.
+  connection.read_timeout = protocol.typing_timeout
+  var told: Status? = none
+  loop {
+    status = database.state().status(id)
+    if told != status { connection.send("STATUS {status.name}\n") }
+    if status is :closed { return }
+    told = status
+
+    news = database.watch(state => state.status(id) != status) catch _ {
+      fail listener.EndReason.aborted
+    }
+
+    connection.mark_idle()
+    line =
+      connection.read_line_or(protocol.max_line_size, news.key, () => news.is_due()) else continue
+    connection.send(protocol.answer(line, request => run(id, request)))
+  }
+}
+
+fn run(id: SearchId, request: Request) -> Text {
+  match request.verb {
+    "WITHDRAW" => {
+      // This can't be undone, so "withdraw my answer" mustn't do it.
+      if not request.rest.is_empty() { fail Refusal.arguments }
+      change(state => state.remove_search(id))
+    }
+    else => fail Refusal.unknown
+  }
+
+  "OK\n"
+}
