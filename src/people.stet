@@ -1,6 +1,8 @@
 // How a caller describes a person, whether themselves or the relative they seek.
+import time
 import ./refusal { Refusal }
 import ./words
+import ./years { Years }
 
 const max_wording_size = 200
 const max_words = 6
@@ -17,11 +19,12 @@ pub data Person {
   mother: Wording? = none,
   father: Wording? = none,
   home: Wording? = none,
+  born: Years? = none,
   note: Text? = none,  // Anything else, for the caseworker to read.
 }
 
-// Reads a description such as "name=Amina; family=Yusuf".
-pub fn parse(description: Str) -> Person {
+// Reads a description such as "name=Amina; family=Yusuf; age=30-35".
+pub fn parse(description: Str, today: time.Date) -> Person {
   var fields = split_fields(description)
   person = Person {
     name: take_wording(edit fields, :name) else fail Refusal.nameless,
@@ -29,6 +32,7 @@ pub fn parse(description: Str) -> Person {
     mother: take_wording(edit fields, :mother),
     father: take_wording(edit fields, :father),
     home: take_wording(edit fields, :home),
+    born: take_years(edit fields, today),
     note: fields.swap_remove("note"),
   }
 
@@ -55,4 +59,16 @@ fn take_wording(edit fields: Map<Text, Text>, detail: Detail) -> Wording? {
   if not 1 <= words.split(text).size <= max_words { fail Refusal.wording }
   wording = Wording.of(text) else fail Refusal.wording
   wording
+}
+
+fn take_years(edit fields: Map<Text, Text>, today: time.Date) -> Years? {
+  born = match (fields.swap_remove("born"), fields.swap_remove("age")) {
+    (none, none) => return none
+    (some(birth), none) => years.from_birth(birth, today)
+    (none, some(age)) => years.from_age(age, today)
+    (some(_), some(_)) => none
+  }
+
+  if born is none { fail Refusal.years }
+  born
 }

@@ -1,18 +1,28 @@
+fn read_person(description: Str) -> Person {
+  parse(description, time.Date { year: 2027, month: 1, day: 8 })
+}
+
 test "fields may come in any order, in any case and with spaces around them" {
-  expect parse(" Home = Kismayo ;name=Amina Hodan; note=a=b;")
+  expect read_person(" Home = Kismayo ;name=Amina Hodan; note=a=b;")
     == Person { name: "Amina Hodan", home: "Kismayo", note: "a=b" }
 }
 
 test "a description that would lose something is refused" {
-  expect parse("") fails :nameless
-  expect parse("family=Yusuf") fails :nameless
-  expect parse("Amina") fails :field
-  expect parse("name=Amina; famly=Yusuf") fails :field
-  expect parse("name=Amina; NAME=Hodan") fails :field
+  expect read_person("") fails :nameless
+  expect read_person("family=Yusuf") fails :nameless
+  expect read_person("Amina") fails :field
+  expect read_person("name=Amina; famly=Yusuf") fails :field
+  expect read_person("name=Amina; NAME=Hodan") fails :field
 }
 
 test "a detail has one to six words, in at most 200 bytes" {
-  expect parse("name=a b c d e f").name == "a b c d e f"
-  expect parse("name={"a".repeat(200)}").name.size == 200
-  expect parse("name={each("", "?", "a b c d e f g", "a".repeat(201))}") fails :wording
+  expect read_person("name=a b c d e f").name == "a b c d e f"
+  expect read_person("name={"a".repeat(200)}").name.size == 200
+  expect read_person("name={each("", "?", "a b c d e f g", "a".repeat(201))}") fails :wording
+}
+
+test "a description may have a year of birth or an age, but not both" {
+  expect read_person("name=Amina; born=1990").born == Years { first: 1990, last: 1990 }
+  expect read_person("name=Amina; age=36").born == Years { first: 1990, last: 1991 }
+  expect read_person("name=Amina; {each("born=36", "age=1990", "born=1990; age=36")}") fails :years
 }

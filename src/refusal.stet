@@ -5,6 +5,7 @@ pub table Refusal | explanation: Str {
   text            | "send UTF-8 with no control characters"
   field           | "write each field once, as in name=Amina; family=Yusuf"
   wording         | "a detail is one to six words, in at most 200 bytes"
+  years           | "give a year of birth or an age, as in born=1985-1990 or age=35"
   nameless        | "a description needs a name"
   order           | "describe yourself with ME first"
   ticket          | "no open search has that ticket"

@@ -1,6 +1,7 @@
 // Greets a connection, and handles it until it's known who is calling.
 import error
 import net
+import time
 import server/listener
 import ./callers
 import ./people { Person }
@@ -54,17 +55,18 @@ fn identify(edit connection: listener.Connection) -> Role? {
 }
 
 fn Stranger.run(edit self, request: Request) -> Text {
+  now = Clock.now()
   match request.verb {
     "ME" => {
       @me = none  // If this one is refused, SEEK mustn't file the one that it was to replace.
-      @me = people.parse(request.rest)
+      @me = people.parse(request.rest, time.date(now))
       "OK\n"
     }
     "SEEK" => {
       caller = @me else fail Refusal.order
-      sought = people.parse(request.rest)
+      sought = people.parse(request.rest, time.date(now))
       ticket = tickets.issue()
-      search = Search { ticket: tickets.hash(ticket), filed: Clock.now(), caller, sought }
+      search = Search { ticket: tickets.hash(ticket), filed: now, caller, sought }
       @role = :caller(change(state => state.file_search(search)))
       "OK {ticket}\n"
     }
