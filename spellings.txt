@@ -1,0 +1,38 @@
+# A sample to start from. The group should extend it for the languages of its own callers.
+# Case, accents, apostrophes and doubled letters never count, so they needn't be listed.
+
+# Letters that stand for the same sound, anywhere in a word.
+letters: u = o = ou = oo
+letters: i = e = y = ee = ie
+letters: k = c = q = ck
+letters: sh = ch = sch
+letters: j = dj = dzh
+letters: f = ph
+letters: v = w
+letters: h = kh
+letters: d = dh
+letters: t = th
+letters: g = gh
+letters: ks = x
+
+# The same, but only at the end of a word.
+endings: a = ah = eh
+
+# Whole names, of people or of places.
+names: Mohamed = Muhammad = Mehmet = Maxamed = Mohd = محمد
+names: Ahmed = Ahmad = Axmed = أحمد
+names: Hassan = Xasan = Hassen = حسن
+names: Hussein = Husayn = Xuseen = حسين
+names: Ali = Cali = علي
+names: Yusuf = Yousef = Joseph = يوسف
+names: Fatima = Fatma = Faadumo = فاطمة
+names: Amina = Aamino = أمينة
+names: Abdulrahman = Abdirahman = Abdelrahman = Abd al Rahman
+names: Oleksandr = Aleksandr = Alexander = Sasha = Олександр
+names: Olena = Elena = Олена
+names: Aleppo = Halab = حلب
+names: Kismayo = Chisimaio
+names: Mogadishu = Muqdisho = Xamar
+
+# Words that say nothing by themselves.
+ignore: al el abd abdul abdel bin bint ibn de la van camp

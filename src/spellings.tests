@@ -1,0 +1,57 @@
+const sample_file: Str = embed "../spellings.txt"
+
+fn agree(file: Str, first: Str, second: Str) -> Bool {
+  spellings = parse(file) catch e { panic("line {e.number} is bad") }
+  spellings.keys(first).any(key => spellings.keys(second).has(key))
+}
+
+test "the sample joins spellings of one name" {
+  for (first, second) in [
+    ("Mohammed", "Muhamad"),
+    ("MAXAMED", "مُحَمَّد"),
+    ("Youssouf", "Yuusuf"),
+    ("Fatimah", "Fatma"),
+    ("Khadija", "Hadidjah"),
+    ("Abdul Rahman", "Abd al-Rahman"),
+    ("al-Masri", "Masry"),
+    ("El Masri", "Elmasri"),
+    ("Amina Hodan", "Hodhan"),
+    ("Sasha", "Olexandr"),
+  ] {
+    expect agree(sample_file, first, second)
+  }
+}
+
+test "the sample keeps apart the names that brothers and sisters have" {
+  for (first, second) in [
+    ("Hassan", "Hussein"),
+    ("Amin", "Amina"),
+    ("Mohamed", "Mahmoud"),
+    ("al-Masri", "al-Halabi"),
+    ("11", "1"),
+  ] {
+    expect not agree(sample_file, first, second)
+  }
+}
+
+test "only the group's file makes different letters alike" {
+  expect agree("", "Hässan", "hasan")
+  expect not agree("", "Qasim", "Kasim")
+  expect agree("letters: k = q", "Qasim", "Kasim")
+  expect agree("endings: a = ah", "Sarah", "Sara")
+  expect not agree("endings: a = ah", "Ahmad", "Amad")
+}
+
+test "groups that share a member are one group, in any order" {
+  lines = ["names: Bill = Will", "names: Liam = William", "names: Wilyam = Vil", "letters: w = v"]
+  file = (if each(true, false) { lines.reversed() } else { lines.map(line => line) }).join("\n")
+  expect not agree(file, "Bill", "Liam")
+  expect agree("{file}\nletters: i = y", "Bill", "Liam")
+}
+
+test "a line that makes no sense is reported" {
+  line = each("k = q", "letter: k = q", "letters: k", "letters: k = ", "names: Ali = ?")
+  expect parse("# comment\n\n{line}\n") fails BadLine { number: 3 }
+}
+
+test "any text agrees with itself" (text: Text) { expect agree(sample_file, text, text) }
