@@ -23,6 +23,16 @@ pub data Person {
   note: Text? = none,  // Anything else, for the caseworker to read.
 }
 
+pub fn Person.wording(self, detail: Detail) -> Wording? {
+  match detail {
+    :name => @name
+    :family => @family
+    :mother => @mother
+    :father => @father
+    :home => @home
+  }
+}
+
 // Reads a description such as "name=Amina; family=Yusuf; age=30-35".
 pub fn parse(description: Str, today: time.Date) -> Person {
   var fields = split_fields(description)

@@ -1,7 +1,7 @@
-const sample_file: Str = embed "../spellings.txt"
+import ./helpers { parse_spellings, spellings_file }
 
 fn agree(file: Str, first: Str, second: Str) -> Bool {
-  spellings = parse(file) catch e { panic("line {e.number} is bad") }
+  spellings = parse_spellings(file)
   spellings.keys(first).any(key => spellings.keys(second).has(key))
 }
 
@@ -18,7 +18,7 @@ test "the sample joins spellings of one name" {
     ("Amina Hodan", "Hodhan"),
     ("Sasha", "Olexandr"),
   ] {
-    expect agree(sample_file, first, second)
+    expect agree(spellings_file, first, second)
   }
 }
 
@@ -30,7 +30,7 @@ test "the sample keeps apart the names that brothers and sisters have" {
     ("al-Masri", "al-Halabi"),
     ("11", "1"),
   ] {
-    expect not agree(sample_file, first, second)
+    expect not agree(spellings_file, first, second)
   }
 }
 
@@ -54,4 +54,4 @@ test "a line that makes no sense is reported" {
   expect parse("# comment\n\n{line}\n") fails BadLine { number: 3 }
 }
 
-test "any text agrees with itself" (text: Text) { expect agree(sample_file, text, text) }
+test "any text agrees with itself" (text: Text) { expect agree(spellings_file, text, text) }

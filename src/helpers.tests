@@ -1,0 +1,19 @@
+// What the tests of several modules need.
+import time
+import ./people
+import ./scoring { Profile }
+import ./spellings { Spellings }
+
+pub const spellings_file: Str = embed "../spellings.txt"
+
+pub const sample_spellings: Spellings = parse_spellings(spellings_file)
+
+pub fn parse_spellings(file: Str) -> Spellings {
+  spellings.parse(file) catch e { panic("line {e.number} is bad") }
+}
+
+pub fn profile(description: Str) -> Profile {
+  today = time.Date { year: 2027, month: 1, day: 8 }
+  person = people.parse(description, today) catch e { panic("{description}: {e.name}") }
+  Profile(person, sample_spellings)
+}

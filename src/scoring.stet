@@ -1,0 +1,81 @@
+// Scores how well a person fits a description. A point stands for about one halving of the number
+// of people who would fit by chance.
+import ./people { Detail, Person }
+import ./spellings { Spellings }
+import ./years { Years }
+
+// Rarity is judged as if this many unrelated people had also called. Otherwise every detail of the
+// first two callers would look common.
+const assumed_strangers = 1_024
+
+// A disagreement costs less than a rare detail earns, since people marry, move and misremember.
+const disagreement = -4
+
+const guessing_slack = 5  // Years of birth disagree only if they're further apart than this.
+
+pub type Points = Int where disagreement <= it <= 64
+
+// One key of one detail, such as a way to spell the family name.
+pub data Term { detail: Detail, key: Text }
+
+// A description, with the terms by which it's compared.
+pub data Profile { person: Person, terms: List<Term> }
+
+pub fn Profile.new(take person: Person, spellings: Spellings) -> Profile {
+  var terms = List<Term>()
+  for detail in Detail.all {
+    wording = person.wording(detail) else continue
+    for key in spellings.keys(wording) { terms.push(Term { detail, key }) }
+  }
+
+  Profile { person, terms }
+}
+
+// Returns what it's worth to agree on a term that `holders` of `population` callers have.
+pub fn weight(holders: Size, population: Size) -> Points {
+  require 1 <= holders <= population
+
+  ((population + assumed_strangers) / holders).bit_width() - 1
+}
+
+// Returns how well `found` fits the description `sought`, or none if it's someone else by name.
+// Brothers and sisters share nearly everything but that, so no other details can make up for it.
+pub fn fit(sought: Profile, found: Profile, weigh: fn(Term) -> Points) -> Int? {
+  if not sought.terms.any(term => term.detail is :name and found.terms.has(term)) { return none }
+  Detail.all.sum(detail => Int(detail_points(detail, sought, found, weigh)))
+    + birth_points(sought.person.born, found.person.born)
+}
+
+// Only the rarest shared term counts, so a detail isn't worth more for having more words.
+pub fn detail_points(
+  detail: Detail,
+  sought: Profile,
+  found: Profile,
+  weigh: fn(Term) -> Points,
+) -> Points {
+  if not sought.has(detail) or not found.has(detail) { return 0 }
+  var points: Points = disagreement
+  for term in sought.terms {
+    if term.detail == detail and found.terms.has(term) { points = max(points, weigh(term)) }
+  }
+
+  points
+}
+
+fn Profile.has(self, detail: Detail) -> Bool { @terms.any(term => term.detail == detail) }
+
+// The fewer years it takes to cover both guesses, the less likely it is that they agree by chance.
+pub fn birth_points(sought: Years?, found: Years?) -> Points {
+  (some(one), some(other)) = (sought, found) else return 0
+  gap = max(one.first, other.first) - min(one.last, other.last)
+  if gap > guessing_slack { return disagreement }
+  points_for_span(max(one.last, other.last) - min(one.first, other.first) + 1)
+}
+
+table points_for_span(years: Int) -> Points {
+  1..=3   => 4
+  4..=6   => 3
+  7..=12  => 2
+  13..=24 => 1
+  else    => 0
+}

@@ -1,0 +1,47 @@
+import ./helpers { profile }
+
+// Every term is worth 10 points here, but for Ali, which is common.
+fn fit_of(sought: Str, found: Str) -> Int? {
+  fit(profile(sought), profile(found), term => if term.key == "ali" { 3 } else { 10 })
+}
+
+fn born(first: years.Year, last: years.Year) -> Years { Years { first, last } }
+
+test "a detail loses a point each time its holders double" {
+  expect [1, 2, 4, 1_024].map(holders => weight(holders, 1_024)) == [11, 10, 9, 1]
+  expect weight(1, 2) == 10
+  expect weight(50_000, 50_000) == 0
+}
+
+test "details that agree add up, and rare ones count for more" {
+  expect fit_of("name=Amina", "name=Aamino") == 10
+  expect fit_of("name=Amina; family=Warsame", "name=Aamino; family=Warsami") == 20
+  expect fit_of("name=Amina; family=Ali", "name=Aamino; family=Cali") == 13
+  expect fit_of("name=Amina; born=1990", "name=Aamino; age=36") == 14
+}
+
+test "a detail that one side doesn't know costs nothing, and one that differs costs four" {
+  expect fit_of("name=Amina; mother=Hodan", "name=Amina; home=Kismayo; born=1990") == 10
+  expect fit_of("name=Amina; mother=Hodan", "name=Amina; mother=Sahra") == 6
+  expect fit_of("name=Amina; mother=Hodan; father=Nur", "name=Amina; mother=Nur; father=Hodan") == 2
+}
+
+test "only a detail's rarest shared word counts" {
+  expect fit_of("name=Ali Nur Warsame", "name=Ali Nur Warsame") == 10
+  expect fit_of("name=Ali Nur", "name=Ali Warsame") == 3
+}
+
+test "a sister doesn't fit, however much else she shares" {
+  family = "family=Warsame; mother=Hodan; father=Nur; home=Kismayo; born=1990"
+  expect fit_of("name=Amina; {family}", "name=Fatima; {family}") is none
+}
+
+test "a guessed age may be five years out, and a vague one earns nothing" {
+  expect [1990, 1992, 1993, 1995, 1996, 1984].map(year => {
+    birth_points(born(1990, 1990), born(year, year))
+  }) == [4, 4, 3, 3, -4, -4]
+
+  expect birth_points(born(1985, 1995), born(1990, 1990)) == 2
+  expect birth_points(born(1970, 1993), born(1990, 1990)) == 1
+  expect birth_points(born(1900, 2020), born(1990, 1990)) == 0
+}
