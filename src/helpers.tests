@@ -1,8 +1,10 @@
 // What the tests of several modules need.
 import time
 import ./people
+import ./registry { Search }
 import ./scoring { Profile }
 import ./spellings { Spellings }
+import ./tickets
 
 pub const spellings_file: Str = embed "../spellings.txt"
 
@@ -16,4 +18,13 @@ pub fn profile(description: Str) -> Profile {
   today = time.Date { year: 2027, month: 1, day: 8 }
   person = people.parse(description, today) catch e { panic("{description}: {e.name}") }
   Profile(person, sample_spellings)
+}
+
+pub fn search(caller: Str, sought: Str, ticket: Int) -> Search {
+  Search {
+    ticket: tickets.hash("{ticket}"),
+    filed: Moment.epoch(),
+    caller: profile(caller),
+    sought: profile(sought),
+  }
 }

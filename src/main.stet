@@ -1,25 +1,45 @@
 // A meeting line for separated relatives. README.md has the protocol.
 import cli
+import io
 import net
 import system
 import tasks
+import server/config
 import server/listener
 import server/saved_state
-import ./state { database }
-import ./talk
+import ./spellings { Spellings }
+import ./state { change, database }
+import ./talk { Setup }
+
+const respelling_batch_size = 1_000
 
 data Options is cli.Cli {
   listen: net.Address,  // where callers and caseworkers connect
+  spellings: cli.File,  // the group's spelling equivalences
   data: cli.File?,      // the folder that holds the searches (data by default)
 }
 
-fn run_listener(address: net.Address) {
+fn read_spellings(file: cli.File) -> Spellings {
+  spellings.parse(io.read_text(file.path())) catch spellings.BadLine(line) {
+    fail config.exit_error(2, "line {line.number} of {file} isn't a spelling equivalence")
+  }
+}
+
+// This runs at every start, so it also finishes what an interrupted start left undone.
+fn respell_searches(equivalences: Spellings) {
+  ids = database.state().registry.ids()
+  for batch in ids.chunks(respelling_batch_size) {
+    change(state => state.respell(batch, equivalences))
+  }
+}
+
+fn run_listener(address: net.Address, setup: Setup) {
   has_listened = listener.serve(
     address.host,
     address.port,
     talk.options,
     port => Console.line("listening on {address.line_with_port(port)}"),
-    connection => talk.handle_connection(edit connection),
+    connection => talk.handle_connection(edit connection, setup),
     talk.send_goodbye,
   )
   if not has_listened { tasks.quit(1) }
@@ -28,8 +48,10 @@ fn run_listener(address: net.Address) {
 fn main() {
   system.private_file_modes()  // so that this machine's other users can't read what it saves
   options = cli.read<Options>("meeting-line")
+  setup = Setup { spellings: read_spellings(options.spellings) }
   data: Path = options.data?.path() else "data"
   with saved_state.Store = database.open_in(data) {
-    database.upkeep().run(() => run_listener(options.listen))
+    respell_searches(setup.spellings)
+    database.upkeep().run(() => run_listener(options.listen, setup))
   }
 }

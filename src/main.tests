@@ -1,13 +1,21 @@
 // These tests run the real main on a simulated network, disk and clock.
-import server/scenarios { count_files_containing, day, power_loss, start, wait, write_bytes }
+import server/scenarios {
+  count_files_containing, day, power_loss, run_command, start, wait, write_bytes,
+}
+import ./helpers { spellings_file }
 
 with scenarios
 
-const amina = "name=Amina; family=Yusuf; home=Kismayo"
-const hassan = "name=Hassan; family=Yusuf; home=Kismayo"
+const amina = "name=Amina; family=Yusuf; home=Baidoa"
+const hassan = "name=Hassan; family=Yusuf; home=Baidoa"
 
 fn with_server(scenario: fn()) {
-  scenarios.run(main, settings: ["--listen", "127.0.0.1:8090"], scenario)
+  scenarios.run(
+    main,
+    settings: ["--listen", "127.0.0.1:8090", "--spellings", "spellings.txt"],
+    files: [("spellings.txt", spellings_file)],
+    scenario,
+  )
 }
 
 // Sends a request on the named connection, which stays open, and returns all that arrives.
@@ -33,13 +41,22 @@ fn file(connection: Str, me: Str, sought: Str) -> Text {
   ticket
 }
 
+// ## Starting
+
+test "the server doesn't start with spellings that it can't read" {
+  scenarios.run(main, autostart: false, files: [("bad.txt", "letters: k = q\nk = c\n")], () => {
+    outcome = run_command("--listen 127.0.0.1:8090 --spellings bad.txt")
+    expect outcome.exit_code == 2 and outcome.stderr.contains("line 2 of")
+  })
+}
+
 // ## Filing
 
 test "each search is saved and gets a ticket of its own, which isn't saved" {
   with_server(() => {
     ticket = file("amina", amina, hassan)
     expect ticket.size == 39 and ticket != file("again", amina, hassan)
-    expect count_files_containing("Kismayo") > 0
+    expect count_files_containing("Baidoa") > 0
     expect count_files_containing(ticket) + count_files_containing(ticket.replace("-", "")) == 0
   })
 }
@@ -102,6 +119,6 @@ test "withdrawing ends all of a search's connections, and erases it from the dis
     expect is_refused("later", "RESUME {ticket}", "ticket")
 
     wait(day)
-    expect count_files_containing("Kismayo") == 0
+    expect count_files_containing("Baidoa") == 0
   })
 }

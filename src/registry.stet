@@ -1,18 +1,33 @@
-// The searches that callers have filed.
+// The searches that callers have filed, and which of them match each other.
 import server/store
-import ./people { Person }
 import ./refusal { Refusal }
+import ./scoring { Points, Profile, Term }
+import ./spellings { Spellings }
 import ./tickets { TicketHash }
+
+pub const min_match_score = 7  // Each direction has to score this much by itself.
 
 // These count from 1 and are never reused. Only caseworkers see them.
 pub type SearchId = distinct Int
 
-pub data Search { ticket: TicketHash, filed: Moment, caller: Person, sought: Person }
+pub data Search { ticket: TicketHash, filed: Moment, caller: Profile, sought: Profile }
 
-data SearchIndexes { ticket: store.Index<TicketHash> }
+data SearchIndexes {
+  ticket: store.Index<TicketHash>,
+  names: store.Index<(Text, Text)>,         // the caller's name, and the name that they seek
+  caller_terms: store.Index<(Text, Text)>,  // a detail's name, and a key
+}
 
 SearchIndexes is store.Indexes<SearchId, Search> {
-  fn add_keys(edit self, _id: SearchId, search: Search) { @ticket.add_unique(search.ticket) }
+  fn add_keys(edit self, _id: SearchId, search: Search) {
+    @ticket.add_unique(search.ticket)
+    for pair in name_pairs(search.caller, search.sought) { @names.add(pair) }
+    for term in search.caller.terms { @caller_terms.add((term.detail.name, term.key)) }
+  }
+}
+
+fn name_pairs(first: Profile, second: Profile) -> List<(Text, Text)> {
+  first.name_keys().flat_map(one => second.name_keys().map(other => (one, other)))
 }
 
 pub type Registry {
@@ -23,6 +38,8 @@ pub type Registry {
 pub Registry is store.Tables
 
 pub fn Registry.new() -> Registry { Registry {} }
+
+// ## Filing
 
 pub fn Registry.file(edit self, take search: Search) -> SearchId {
   @filed_count += 1
@@ -36,9 +53,62 @@ pub fn Registry.remove(edit self, id: SearchId) {
   @searches.remove(id)
 }
 
+// Brings a search's terms up to date with the group's spellings, which may have been edited.
+pub fn Registry.respell(edit self, id: SearchId, spellings: Spellings) {
+  search = @get(id)
+  caller = Profile(search.caller.person, spellings)
+  sought = Profile(search.sought.person, spellings)
+  if caller != search.caller or sought != search.sought {
+    @searches.put(id, Search { ..search, caller, sought })
+  }
+}
+
+// ## Looking up
+
 pub fn Registry.has(self, id: SearchId) -> Bool { @searches.has(id) }
+
+pub fn Registry.get(self, id: SearchId) -> Search { @searches.get(id) else fail Refusal.missing }
+
+// Oldest first.
+pub fn Registry.ids(self) -> List<SearchId> { @searches.all().keys() }
 
 pub fn Registry.find_by_ticket(self, ticket: TicketHash) -> SearchId? {
   (id, _) = try @searches.find(it => it.ticket, ticket)
   id
+}
+
+// ## Matching
+
+// Rarity goes by how callers describe themselves. A person whom many are seeking is no less rare.
+// Some caller has to have the term.
+pub fn Registry.weigh(self, term: Term) -> Points {
+  holders = @searches.count_by(it => it.caller_terms, (term.detail.name, term.key))
+  scoring.weight(holders, @searches.size())
+}
+
+// Returns how well `other`'s caller fits the person whom `seeker` describes.
+pub fn Registry.fit(self, seeker: Search, other: Search) -> Int? {
+  scoring.fit(seeker.sought, other.caller, term => @weigh(term))
+}
+
+// Returns a pair's score, or none unless each is searching for the other. It's that of the weaker
+// direction, so a perfect fit one way never makes up for a poor one the other way.
+pub fn Registry.pair_score(self, one: Search, other: Search) -> Int? {
+  forward = try @fit(one, other)
+  if forward < min_match_score { return none }
+  backward = try @fit(other, one)
+  if backward < min_match_score { return none }
+  min(forward, backward)
+}
+
+// Returns the other searches whose two names are this one's, the other way round. No others can
+// match it.
+pub fn Registry.namesakes(self, id: SearchId) -> List<SearchId> {
+  search = @get(id)
+  var found = Set<SearchId>()
+  for pair in name_pairs(search.sought, search.caller) {
+    found.extend(@searches.all_with_key(it => it.names, pair).keys())
+  }
+
+  found.keys().filter(other => other != id)
 }

@@ -31,6 +31,10 @@ pub fn Profile.new(take person: Person, spellings: Spellings) -> Profile {
   Profile { person, terms }
 }
 
+pub fn Profile.name_keys(self) -> List<Text> {
+  @terms.filter(term => term.detail is :name).map(term => term.key)
+}
+
 // Returns what it's worth to agree on a term that `holders` of `population` callers have.
 pub fn weight(holders: Size, population: Size) -> Points {
   require 1 <= holders <= population

@@ -4,6 +4,7 @@ import server/saved_state
 import server/store
 import ./refusal { Refusal }
 import ./registry { Registry, Search, SearchId }
+import ./spellings { Spellings }
 
 pub type State { pub readonly registry: Registry = Registry() }
 
@@ -31,3 +32,7 @@ pub fn State.status(self, id: SearchId) -> Status {
 pub fn State.file_search(edit self, take search: Search) -> SearchId { @registry.file(search) }
 
 pub fn State.remove_search(edit self, id: SearchId) { @registry.remove(id) }
+
+pub fn State.respell(edit self, ids: [SearchId], spellings: Spellings) {
+  for id in ids { @registry.respell(id, spellings) }
+}

@@ -4,10 +4,12 @@ import net
 import time
 import server/listener
 import ./callers
-import ./people { Person }
+import ./people
 import ./protocol { Request }
 import ./refusal { Refusal }
 import ./registry { Search, SearchId }
+import ./scoring { Profile }
+import ./spellings { Spellings }
 import ./state { change, database }
 import ./tickets
 
@@ -17,26 +19,29 @@ pub const options: listener.Options = listener.Options {
   files_per_connection: 0,
 }
 
+// What the operator chose at startup.
+pub data Setup { spellings: Spellings }
+
 // Who a connection has turned out to be. Nothing changes that afterward.
 type Role = caller(SearchId)
 
 // What a stranger has told us so far.
-type Stranger { me: Person? = none, role: Role? = none }
+type Stranger { me: Profile? = none, role: Role? = none }
 
-pub fn handle_connection(edit connection: listener.Connection) {
-  role = identify(edit connection) else return
+pub fn handle_connection(edit connection: listener.Connection, setup: Setup) {
+  role = identify(edit connection, setup) else return
   match role {
     :caller(id) => callers.serve(edit connection, id)
   }
 }
 
 // Answers a stranger until their role is known. Returns none if the connection should be closed.
-fn identify(edit connection: listener.Connection) -> Role? {
+fn identify(edit connection: listener.Connection, setup: Setup) -> Role? {
   var stranger = Stranger {}
   while stranger.role is none {
     connection.mark_idle()
     line = connection.read_line(protocol.max_line_size)
-    reply = stranger.run(protocol.parse(line)) catch e {
+    reply = stranger.run(protocol.parse(line), setup) catch e {
       match e {
         // The client may be guessing, or speaking another protocol, so it gets no further lines.
         Refusal(reason) if reason is :unknown | :ticket => {
@@ -54,17 +59,17 @@ fn identify(edit connection: listener.Connection) -> Role? {
   stranger.role
 }
 
-fn Stranger.run(edit self, request: Request) -> Text {
+fn Stranger.run(edit self, request: Request, setup: Setup) -> Text {
   now = Clock.now()
   match request.verb {
     "ME" => {
       @me = none  // If this one is refused, SEEK mustn't file the one that it was to replace.
-      @me = people.parse(request.rest, time.date(now))
+      @me = Profile(people.parse(request.rest, time.date(now)), setup.spellings)
       "OK\n"
     }
     "SEEK" => {
       caller = @me else fail Refusal.order
-      sought = people.parse(request.rest, time.date(now))
+      sought = Profile(people.parse(request.rest, time.date(now)), setup.spellings)
       ticket = tickets.issue()
       search = Search { ticket: tickets.hash(ticket), filed: now, caller, sought }
       @role = :caller(change(state => state.file_search(search)))

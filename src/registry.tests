@@ -1,0 +1,71 @@
+import ./helpers { parse_spellings, search }
+
+const amina = "name=Amina; family=Warsame"
+const hassan = "name=Hassan; family=Warsame"
+
+// The searches get the ids 1, 2 and so on.
+fn registry_of(searches: [(Str, Str)]) -> Registry {
+  var registry = Registry()
+  for (caller, sought) in searches {
+    _ = registry.file(search(caller, sought, registry.ids().size))
+  }
+
+  registry
+}
+
+fn Registry.score_of(self, one: Int, other: Int) -> Int? {
+  @pair_score(@get(SearchId(one)), @get(SearchId(other)))
+}
+
+test "relatives match however they spell each other's names" {
+  registry = registry_of([(amina, "name=Xasan; family=Varsami"), (hassan, "name=Aamino Hodan")])
+  expect registry.namesakes(SearchId(1)) == [SearchId(2)]
+  expect registry.namesakes(SearchId(2)) == [SearchId(1)]
+
+  // Hassan gave only a name, so his direction is the weaker.
+  expect registry.score_of(1, 2) == 10 and registry.score_of(2, 1) == 10
+}
+
+test "a fit in only one direction is no match" {
+  registry = registry_of([
+    (amina, hassan),
+    (hassan, "name=Fatima; family=Warsame"),
+    (hassan, "name=Amina; family=Nur"),
+  ])
+  expect registry.namesakes(SearchId(1)) == [SearchId(3)]
+  expect registry.score_of(1, each(2, 3)) is none
+  expect registry.score_of(each(2, 3), 1) is none
+}
+
+test "a search isn't its own namesake" {
+  expect registry_of([("name=Nur", "name=Nur")]).namesakes(SearchId(1)).is_empty()
+}
+
+test "a detail is worth less while many callers have it" {
+  var registry = registry_of([(amina, hassan), (hassan, amina)])
+  expect registry.score_of(1, 2) == 19
+
+  others = List.filled_by(62, i => registry.file(search("name=Nur; family=Warsame", amina, 2 + i)))
+  expect registry.score_of(1, 2) == 14
+
+  for id in others { registry.remove(id) }
+  expect registry.score_of(1, 2) == 19
+}
+
+test "a new equivalence applies to searches that were filed before it" {
+  var registry = registry_of([("name=Bill", "name=Ann"), ("name=Ann", "name=William")])
+  expect registry.namesakes(SearchId(1)).is_empty()
+
+  for id in registry.ids() {
+    registry.respell(id, parse_spellings("names: Bill = William"))
+  }
+
+  expect registry.namesakes(SearchId(1)) == [SearchId(2)]
+  expect registry.score_of(1, 2) == 10
+}
+
+test "an id is never used again" {
+  var registry = registry_of([(amina, hassan)])
+  registry.remove(SearchId(1))
+  expect registry.file(search(amina, hassan, 0)) == SearchId(2)
+}
