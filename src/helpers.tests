@@ -4,7 +4,11 @@ import ./people
 import ./registry { Search }
 import ./scoring { Profile }
 import ./spellings { Spellings }
+import ./state { State }
 import ./tickets
+
+pub const amina = "name=Amina; family=Warsame"
+pub const hassan = "name=Hassan; family=Warsame"
 
 pub const spellings_file: Str = embed "../spellings.txt"
 
@@ -27,4 +31,12 @@ pub fn search(caller: Str, sought: Str, ticket: Int) -> Search {
     caller: profile(caller),
     sought: profile(sought),
   }
+}
+
+// Each search is a caller and the person they seek. They get the ids 1, 2 and so on.
+pub fn state_of(searches: [(Str, Str)]) -> State {
+  var filed = State()
+  for index, (caller, sought) in searches { _ = filed.file_search(search(caller, sought, index)) }
+
+  filed
 }

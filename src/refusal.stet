@@ -10,4 +10,5 @@ pub table Refusal | explanation: Str {
   order           | "describe yourself with ME first"
   ticket          | "no open search has that ticket"
   missing         | "there's no such search"
+  unmatched       | "those two aren't each searching for the other"
 }

@@ -1,5 +1,6 @@
 // The searches that callers have filed, and which of them match each other.
 import server/store
+import ./candidates { Candidate }
 import ./refusal { Refusal }
 import ./scoring { Points, Profile, Term }
 import ./spellings { Spellings }
@@ -99,6 +100,14 @@ pub fn Registry.pair_score(self, one: Search, other: Search) -> Int? {
   backward = try @fit(other, one)
   if backward < min_match_score { return none }
   min(forward, backward)
+}
+
+// Returns the searches that match this one in both directions.
+pub fn Registry.matches(self, id: SearchId) -> List<Candidate> {
+  search = @get(id)
+  @namesakes(id).filter_map(other => {
+    Candidate { id: other, score: try @pair_score(search, @get(other)) }
+  })
 }
 
 // Returns the other searches whose two names are this one's, the other way round. No others can

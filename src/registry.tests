@@ -1,17 +1,6 @@
-import ./helpers { parse_spellings, search }
+import ./helpers { amina, hassan, parse_spellings, search, state_of }
 
-const amina = "name=Amina; family=Warsame"
-const hassan = "name=Hassan; family=Warsame"
-
-// The searches get the ids 1, 2 and so on.
-fn registry_of(searches: [(Str, Str)]) -> Registry {
-  var registry = Registry()
-  for (caller, sought) in searches {
-    _ = registry.file(search(caller, sought, registry.ids().size))
-  }
-
-  registry
-}
+fn registry_of(searches: [(Str, Str)]) -> Registry { state_of(searches).registry }
 
 fn Registry.score_of(self, one: Int, other: Int) -> Int? {
   @pair_score(@get(SearchId(one)), @get(SearchId(other)))

@@ -2,6 +2,7 @@
 import server/rules
 import server/saved_state
 import server/store
+import ./candidates { Candidate }
 import ./refusal { Refusal }
 import ./registry { Registry, Search, SearchId }
 import ./spellings { Spellings }
@@ -11,6 +12,8 @@ pub type State { pub readonly registry: Registry = Registry() }
 pub State is store.Tables
 
 pub const database = saved_state.Database<State>.new()
+
+pub fn State.new() -> State { State {} }
 
 pub State is saved_state.Stored {
   fn rules(_before: State, _after: State, edit _tx: saved_state.Tx) {}
@@ -35,4 +38,19 @@ pub fn State.remove_search(edit self, id: SearchId) { @registry.remove(id) }
 
 pub fn State.respell(edit self, ids: [SearchId], spellings: Spellings) {
   for id in ids { @registry.respell(id, spellings) }
+}
+
+// Another candidate for one of a pair's searches, who fits it nearly as well or better.
+pub data Rival { search: SearchId, candidate: Candidate }
+
+pub fn State.rivals(self, one: SearchId, other: SearchId) -> List<Rival> {
+  @rivals_for(one, other) + @rivals_for(other, one)
+}
+
+fn State.rivals_for(self, search: SearchId, chosen_id: SearchId) -> List<Rival> {
+  matches = @registry.matches(search)
+  chosen = matches.first_where(candidate => candidate.id == chosen_id) else fail Refusal.unmatched
+  matches
+    .filter(candidate => candidate.is_rival_of(chosen))
+    .map(candidate => Rival { search, candidate })
 }

@@ -1,0 +1,53 @@
+import ./helpers { amina, hassan, state_of }
+
+// Returns each waiting pair's ids and its number of rivals, from all the pages.
+fn listing(state: State, limits: PageLimits = PageLimits {}) -> List<(Int, Int, Int)> {
+  var listed = List<(Int, Int, Int)>(), start = Position {}
+  loop {
+    Page { entries, next } = page(state, start, limits)
+    expect entries.size <= limits.entries
+    for entry in entries {
+      listed.push((Int(entry.one), Int(entry.other), entry.rival_count))
+    }
+
+    start = next else return listed
+  }
+}
+
+test "a promising pair is listed once, and a fit in one direction isn't listed" {
+  state = state_of([(amina, hassan), (hassan, "name=Fatima; family=Warsame"), (hassan, amina)])
+  expect listing(state) == [(1, 3, 0)]
+}
+
+test "both sides of a near tie are listed, whoever called first" {
+  expect listing(state_of([(amina, hassan), (hassan, amina), (hassan, amina)]))
+    == [(1, 2, 1), (1, 3, 1)]
+  expect listing(state_of([(hassan, amina), (hassan, amina), (amina, hassan)]))
+    == [(1, 3, 1), (2, 3, 1)]
+}
+
+test "a clear winner has no rival, but the other promising pair is still listed" {
+  expect listing(state_of([(amina, hassan), (hassan, amina), (hassan, "name=Amina")]))
+    == [(1, 2, 0), (1, 3, 1)]
+}
+
+test "a match that falls just short is listed only beside a promising one" {
+  // Two Hassans make the name worth 9, and the second one's age adds nothing to that.
+  sister = ("name=Amina", "name=Hassan; born=1990")
+  vague = ("name=Hassan", "name=Amina")
+  expect listing(state_of([sister, vague, vague])) == []
+  expect listing(state_of([vague, ("name=Hassan; born=1990", "name=Amina"), sister]))
+    == [(2, 3, 1), (3, 1, 1)]
+}
+
+test "the size of a page doesn't change what's listed" {
+  state = state_of([
+    (amina, hassan),
+    (hassan, amina),
+    ("name=Nur", "name=Ali"),
+    (amina, hassan),
+    (hassan, amina),
+  ])
+  limits = PageLimits { entries: each(1..6), comparisons: each(1, 3, 8, 100) }
+  expect listing(state, limits) == [(1, 2, 2), (1, 5, 2), (2, 4, 2), (4, 5, 2)]
+}
