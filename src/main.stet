@@ -48,7 +48,11 @@ fn run_listener(address: net.Address, setup: Setup) {
 fn main() {
   system.private_file_modes()  // so that this machine's other users can't read what it saves
   options = cli.read<Options>("meeting-line")
-  setup = Setup { spellings: read_spellings(options.spellings) }
+  setup = Setup {
+    spellings: read_spellings(options.spellings),
+    caseworkers: config.tokens_from_env("CASEWORKERS"),
+  }
+
   data: Path = options.data?.path() else "data"
   with saved_state.Store = database.open_in(data) {
     respell_searches(setup.spellings)

@@ -1,6 +1,6 @@
 // These tests run the real main on a simulated network, disk and clock.
 import server/scenarios {
-  count_files_containing, day, power_loss, run_command, start, wait, write_bytes,
+  count_files_containing, day, power_loss, run_command, start, wait, write_bytes, write_file,
 }
 import ./helpers { spellings_file }
 
@@ -8,11 +8,18 @@ with scenarios
 
 const amina = "name=Amina; family=Yusuf; home=Baidoa"
 const hassan = "name=Hassan; family=Yusuf; home=Baidoa"
+const token = "a-token-of-sixteen-bytes"
 
 fn with_server(scenario: fn()) {
   scenarios.run(
     main,
-    settings: ["--listen", "127.0.0.1:8090", "--spellings", "spellings.txt"],
+    settings: [
+      "--listen",
+      "127.0.0.1:8090",
+      "--spellings",
+      "spellings.txt",
+      "CASEWORKERS=maya:{token}",
+    ],
     files: [("spellings.txt", spellings_file)],
     scenario,
   )
@@ -40,6 +47,9 @@ fn file(connection: Str, me: Str, sought: Str) -> Text {
   ticket = reply.strip_prefix("OK ") else panic("no ticket")
   ticket
 }
+
+// Signs in as a caseworker, on the named connection.
+fn sign_in(connection: Str) { expect send(connection, "CASEWORKER {token}") == "OK" }
 
 // ## Starting
 
@@ -120,5 +130,73 @@ test "withdrawing ends all of a search's connections, and erases it from the dis
 
     wait(day)
     expect count_files_containing("Baidoa") == 0
+  })
+}
+
+// ## Reviewing
+
+test "a caseworker sees a promising pair, and why it's promising" {
+  with_server(() => {
+    _ = file("amina", "{amina}; born=1990", "name=Xasan; family=Yousef; mother=Hodan")
+    _ = file("hassan", "{hassan}; mother=Sahra; note=a scar", "name=Aamino; born=1988-1992")
+    sign_in("maya")
+    expect send("maya", "REVIEW") == "PAIR 1 2 score=13 rivals=0\nOK"
+    expect send("maya", "REVIEW 1 3") == "OK"
+    expect send("maya", "COMPARE 1 2").lines().filter(line => not line.starts_with("FILED")) == [
+      "SEEKS 1 name=Xasan; family=Yousef; mother=Hodan",
+      "IS 2 name=Hassan; family=Yusuf; mother=Sahra; home=Baidoa; note=a scar",
+      "FIT 15 name=10 family=9 mother=-4 father=0 home=0 born=0",
+      "SEEKS 2 name=Aamino; born=1988-1992",
+      "IS 1 name=Amina; family=Yusuf; home=Baidoa; born=1990",
+      "FIT 13 name=10 family=0 mother=0 father=0 home=0 born=3",
+      "OK",
+    ]
+  })
+}
+
+test "only a caseworker may review, and only pairs that match" {
+  with_server(() => {
+    ticket = file("amina", amina, hassan)
+    _ = file("hassan", hassan, "name=Fatima")
+    for request in ["REVIEW", "COMPARE 1 2", "REMOVE 2"] {
+      expect is_refused("amina", request, "unknown") and is_refused(request, request, "unknown")
+    }
+
+    guess = write_bytes("guess", "CASEWORKER {ticket}\nCASEWORKER {token}\n", 1s)
+    expect guess.bytes() == "ERR token that isn't a caseworker's token\n" and guess.is_closed()
+
+    sign_in("maya")
+    expect is_refused("maya", "COMPARE 1 2", "unmatched")
+    expect is_refused("maya", "COMPARE 1 1", "unmatched")
+    expect is_refused("maya", "COMPARE 3 1", "missing")
+    expect is_refused("maya", "COMPARE 1 x", "arguments")
+  })
+}
+
+test "a caseworker can remove a search that was filed twice" {
+  with_server(() => {
+    _ = file("amina", amina, hassan)
+    for connection in ["hassan", "again"] { _ = file(connection, hassan, amina) }
+
+    sign_in("maya")
+    expect send("maya", "REVIEW") == "PAIR 1 2 score=25 rivals=1\nPAIR 1 3 score=25 rivals=1\nOK"
+    expect send("maya", "COMPARE 1 3").ends_with("\nRIVAL 1 2 score=25\nOK")
+    expect send("maya", "REMOVE 2") == "OK"
+    expect receive("hassan") == "STATUS closed"
+    expect send("maya", "REVIEW") == "PAIR 1 3 score=28 rivals=0\nOK"
+  })
+}
+
+test "after a restart, an edit to the spellings applies to the searches already filed" {
+  with_server(() => {
+    _ = file("bill", "name=Bill", "name=Ann")
+    _ = file("ann", "name=Ann", "name=William")
+    sign_in("before")
+    expect send("before", "REVIEW") == "OK"
+
+    write_file("spellings.txt", "names: Bill = William")
+    start([])
+    sign_in("after")
+    expect send("after", "REVIEW") == "PAIR 1 2 score=10 rivals=0\nOK"
   })
 }

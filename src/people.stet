@@ -33,6 +33,14 @@ pub fn Person.wording(self, detail: Detail) -> Wording? {
   }
 }
 
+// Writes a person in the form that `parse` reads.
+pub fn Person.description(self) -> Text {
+  var fields = Detail.all.filter_map(detail => "{detail.name}={try @wording(detail)}")
+  if @born is some(born) { fields.push("born={born.range()}") }
+  if @note is some(note) { fields.push("note={note}") }
+  fields.join("; ")
+}
+
 // Reads a description such as "name=Amina; family=Yusuf; age=30-35".
 pub fn parse(description: Str, today: time.Date) -> Person {
   var fields = split_fields(description)

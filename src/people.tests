@@ -26,3 +26,12 @@ test "a description may have a year of birth or an age, but not both" {
   expect read_person("name=Amina; age=36").born == Years { first: 1990, last: 1991 }
   expect read_person("name=Amina; {each("born=36", "age=1990", "born=1990; age=36")}") fails :years
 }
+
+test "a description is shown as it was given" {
+  description = each(
+    "name=Amina",
+    "name=Amina; born=1990",
+    "name=Amína; family=Nur; mother=Hodan; father=Ali; home=Baidoa; born=1990-1992; note=a scar",
+  )
+  expect read_person(description).description() == description
+}

@@ -34,7 +34,7 @@ pub fn refused(reason: Refusal) -> Text { "ERR {reason.name} {reason.explanation
 pub fn report_unsaved(failure: error.Error) -> Text {
   Log.line("can't save a change: {failure}")
   if failure.had_no_effect() {
-    "ERR later nothing was saved, so try again later\n"
+    refused(:later)
   } else {
     "ERR unsure that may or may not have been saved\n"
   }

@@ -9,6 +9,8 @@ pub table Refusal | explanation: Str {
   nameless        | "a description needs a name"
   order           | "describe yourself with ME first"
   ticket          | "no open search has that ticket"
+  token           | "that isn't a caseworker's token"
+  later           | "nothing was done, so try again later"
   missing         | "there's no such search"
   unmatched       | "those two aren't each searching for the other"
 }

@@ -2,8 +2,11 @@
 import error
 import net
 import time
+import server/auth_throttle
+import server/config
 import server/listener
 import ./callers
+import ./caseworkers
 import ./people
 import ./protocol { Request }
 import ./refusal { Refusal }
@@ -20,10 +23,10 @@ pub const options: listener.Options = listener.Options {
 }
 
 // What the operator chose at startup.
-pub data Setup { spellings: Spellings }
+pub data Setup { spellings: Spellings, caseworkers: config.Tokens }
 
 // Who a connection has turned out to be. Nothing changes that afterward.
-type Role = caller(SearchId)
+type Role = caller(SearchId) | caseworker(name: Text)
 
 // What a stranger has told us so far.
 type Stranger { me: Profile? = none, role: Role? = none }
@@ -32,6 +35,7 @@ pub fn handle_connection(edit connection: listener.Connection, setup: Setup) {
   role = identify(edit connection, setup) else return
   match role {
     :caller(id) => callers.serve(edit connection, id)
+    :caseworker(name) => caseworkers.serve(edit connection, name)
   }
 }
 
@@ -41,10 +45,10 @@ fn identify(edit connection: listener.Connection, setup: Setup) -> Role? {
   while stranger.role is none {
     connection.mark_idle()
     line = connection.read_line(protocol.max_line_size)
-    reply = stranger.run(protocol.parse(line), setup) catch e {
+    reply = stranger.run(protocol.parse(line), connection, setup) catch e {
       match e {
         // The client may be guessing, or speaking another protocol, so it gets no further lines.
-        Refusal(reason) if reason is :unknown | :ticket => {
+        Refusal(reason) if reason is :unknown | :ticket | :token => {
           connection.send(protocol.refused(reason))
           return none
         }
@@ -59,7 +63,12 @@ fn identify(edit connection: listener.Connection, setup: Setup) -> Role? {
   stranger.role
 }
 
-fn Stranger.run(edit self, request: Request, setup: Setup) -> Text {
+fn Stranger.run(
+  edit self,
+  request: Request,
+  connection: listener.Connection,
+  setup: Setup,
+) -> Text {
   now = Clock.now()
   match request.verb {
     "ME" => {
@@ -78,6 +87,15 @@ fn Stranger.run(edit self, request: Request, setup: Setup) -> Text {
     "RESUME" => {
       found = database.state().registry.find_by_ticket(tickets.hash(request.rest))
       @role = :caller(found else fail Refusal.ticket)
+      "OK\n"
+    }
+    "CASEWORKER" => {
+      match auth_throttle.verify_token_text(connection.socket, request.rest, setup.caseworkers) {
+        :valid(name) => @role = :caseworker(name)
+        :invalid => fail Refusal.token
+        :try_later => fail Refusal.later
+      }
+
       "OK\n"
     }
     else => fail Refusal.unknown

@@ -9,6 +9,10 @@ pub type Year = Int where 0 <= it <= 9_999
 // Both ends are included.
 pub data Years { first: Year, last: Year } where first <= last
 
+pub fn Years.range(self) -> Text {
+  if @first == @last { "{@first}" } else { "{@first}-{@last}" }
+}
+
 // Reads "1988" or "1985-1990". Returns none for years in which nobody alive can have been born.
 pub fn from_birth(text: Str, today: time.Date) -> Years? {
   (first, last) = try parse_range(text)

@@ -1,0 +1,58 @@
+// Serves a caseworker who has signed in.
+import cores
+import server/listener
+import ./protocol { Request }
+import ./refusal { Refusal }
+import ./registry { SearchId }
+import ./reports
+import ./review { Position }
+import ./state { change, database, State }
+
+pub fn serve(edit connection: listener.Connection, caseworker: Str) {
+  loop {
+    connection.mark_idle()
+    line = connection.read_line(protocol.max_line_size)
+    connection.send(protocol.answer(line, request => run(caseworker, request)))
+  }
+}
+
+fn run(caseworker: Str, request: Request) -> Text {
+  match request.verb {
+    "REVIEW" => {
+      start = if request.rest.is_empty() { Position {} } else { parse_position(request.rest) }
+      report(state => reports.page(review.page(state, start)))
+    }
+    "COMPARE" => {
+      (one, other) = parse_pair(request.rest)
+      report(state => reports.comparison(state, one, other))
+    }
+    "REMOVE" => {
+      [id] = parse_ids(request.rest) else fail Refusal.arguments
+      change(state => state.remove_search(id))
+      Log.line("{caseworker} removed search {Int(id)}")
+      "OK\n"
+    }
+    else => fail Refusal.unknown
+  }
+}
+
+// A report may compare many searches, so callers are served while it's written.
+fn report(write: pure fn(State) -> Text fails Refusal uses nothing) -> Text {
+  saved = database.state()
+  lines = cores.compute(() => write(saved)) else fail Refusal.later
+  "{lines}OK\n"
+}
+
+fn parse_ids(text: Str) -> List<SearchId> {
+  text.words().map(word => SearchId(word.to_int() else fail Refusal.arguments))
+}
+
+fn parse_pair(text: Str) -> (SearchId, SearchId) {
+  [one, other] = parse_ids(text) else fail Refusal.arguments
+  (one, other)
+}
+
+fn parse_position(text: Str) -> Position {
+  (one, other) = parse_pair(text)
+  Position { one, other }
+}

@@ -1,0 +1,52 @@
+// The lines that a caseworker reads. Nothing here is ever sent to a caller.
+import time
+import ./people { Detail }
+import ./refusal { Refusal }
+import ./registry { Registry, SearchId }
+import ./review { Page }
+import ./scoring
+import ./state { State }
+
+pub fn page(listed: Page) -> Text {
+  var lines = ""
+  for entry in listed.entries {
+    lines.add("PAIR {ids(entry.one, entry.other)} score={entry.score} rivals={entry.rival_count}\n")
+  }
+
+  if listed.next is some(next) { lines.add("MORE {ids(next.one, next.other)}\n") }
+  lines
+}
+
+// This is refused unless the two match, so that a caseworker can't browse everyone's details.
+pub fn comparison(state: State, one: SearchId, other: SearchId) -> Text {
+  rivals = state.rivals(one, other)
+  var lines = direction(state.registry, one, other) + direction(state.registry, other, one)
+  for rival in rivals {
+    lines.add("RIVAL {ids(rival.search, rival.candidate.id)} score={rival.candidate.score}\n")
+  }
+
+  lines
+}
+
+// Sets whom one search seeks above who the other's caller is, and says what each detail scored.
+fn direction(registry: Registry, seeker_id: SearchId, other_id: SearchId) -> Text {
+  seeker = registry.get(seeker_id)
+  other = registry.get(other_id)
+  total = registry.fit(seeker, other) else fail Refusal.unmatched
+  points = Detail.all.map(detail => {
+    scored =
+      scoring.detail_points(detail, seeker.sought, other.caller, term => registry.weigh(term))
+    "{detail.name}={scored}"
+  })
+
+  birth = scoring.birth_points(seeker.sought.person.born, other.caller.person.born)
+  """
+    FILED {Int(seeker_id)} {time.date(seeker.filed)}
+    SEEKS {Int(seeker_id)} {seeker.sought.person.description()}
+    IS {Int(other_id)} {other.caller.person.description()}
+    FIT {total} {points.join(" ")} born={birth}
+
+    """
+}
+
+fn ids(one: SearchId, other: SearchId) -> Text { "{Int(one)} {Int(other)}" }
