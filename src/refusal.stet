@@ -13,4 +13,8 @@ pub table Refusal | explanation: Str {
   later           | "nothing was done, so try again later"
   missing         | "there's no such search"
   unmatched       | "those two aren't each searching for the other"
+  ended           | "that pair has been ruled out"
+  busy            | "one of the two has an offer already"
+  declined        | "one of the two said no"
+  offer           | "you have no offer with that number"
 }

@@ -1,0 +1,76 @@
+const amina = SearchId(1)
+const hassan = SearchId(2)
+const stranger = SearchId(3)
+
+fn introduced() -> Switchboard {
+  var board = Switchboard()
+  board.introduce(amina, hassan)
+  board
+}
+
+fn connected() -> Switchboard {
+  var board = introduced()
+  board.agree(amina, 1)
+  board.agree(hassan, 1)
+  board
+}
+
+fn Switchboard.statuses(self) -> (Status, Status) { (@status(amina), @status(hassan)) }
+
+test "two are connected once both agree, and neither sees the other's answer before that" {
+  var board = introduced()
+  expect board.statuses() == (:offered(1), :offered(1))
+  for _ in 0..2 { board.agree(amina, 1) }
+
+  expect board.statuses() == (:agreed(1), :offered(1))
+  board.agree(hassan, 1)
+  expect board.statuses() == (:connected(1), :connected(1))
+}
+
+test "a caller has one offer at a time" {
+  var board = introduced()
+  expect board.introduce(amina, stranger) fails :busy
+  expect board.introduce(stranger, hassan) fails :busy
+
+  board.reject(amina, stranger)
+  expect board.statuses() == (:offered(1), :offered(1))
+}
+
+test "a late answer to one offer isn't an answer to the next" {
+  var board = introduced()
+  expect board.agree(stranger, 1) fails :offer
+  board.decline(hassan, 1)
+  board.introduce(amina, stranger)
+  expect board.agree(amina, 1) fails :offer
+  expect board.decline(amina, 1) fails :offer
+  expect (board.status(amina), board.status(stranger)) == (:offered(2), :offered(1))
+}
+
+test "a caller's no is final, whatever a caseworker does" {
+  var board = if each(true, false) { introduced() } else { connected() }
+  board.decline(each(amina, hassan), 1)
+  expect board.statuses() == (:searching, :searching)
+
+  board.reject(amina, hassan)
+  expect board.reopen(hassan, amina) fails :declined
+  expect board.introduce(amina, hassan) fails :ended
+}
+
+test "a rejection can be taken back, but both have to agree again" {
+  var board = connected()
+  board.reject(hassan, amina)
+  expect board.statuses() == (:searching, :searching)
+  expect board.introduce(amina, hassan) fails :ended
+
+  board.reopen(amina, hassan)
+  board.introduce(amina, hassan)
+  expect board.statuses() == (:offered(2), :offered(2))
+}
+
+test "nothing is kept of a search that's forgotten" {
+  var board = connected()
+  board.reject(stranger, amina)
+  board.forget(amina)
+  expect board.status(hassan) == :searching
+  expect board.offers.size() + board.endings.size() == 0 and not board.counts.has(amina)
+}
