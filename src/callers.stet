@@ -3,7 +3,8 @@ import server/listener
 import ./protocol { Request }
 import ./refusal { Refusal }
 import ./registry { SearchId }
-import ./state { change, database, Status }
+import ./state { change, database }
+import ./switchboard { Status }
 
 // Keeps the caller up to date, and answers their requests until their search is closed.
 pub fn serve(edit connection: listener.Connection, id: SearchId) {
@@ -12,7 +13,7 @@ pub fn serve(edit connection: listener.Connection, id: SearchId) {
   var told: Status? = none
   loop {
     status = database.state().status(id)
-    if told != status { connection.send("STATUS {status.name}\n") }
+    if told != status { connection.send(status_line(status)) }
     if status is :closed { return }
     told = status
 
@@ -27,8 +28,21 @@ pub fn serve(edit connection: listener.Connection, id: SearchId) {
   }
 }
 
+fn status_line(status: Status) -> Text {
+  offer = status.offer() else return "STATUS {status.word()}\n"
+  "STATUS {status.word()} {offer}\n"
+}
+
 fn run(id: SearchId, request: Request) -> Text {
   match request.verb {
+    "YES" => {
+      offer = protocol.parse_number(request.rest)
+      change(state => state.agree(id, offer))
+    }
+    "NO" => {
+      offer = protocol.parse_number(request.rest)
+      change(state => state.decline(id, offer))
+    }
     "WITHDRAW" => {
       // This can't be undone, so "withdraw my answer" mustn't do it.
       if not request.rest.is_empty() { fail Refusal.arguments }

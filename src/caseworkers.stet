@@ -26,6 +26,27 @@ fn run(caseworker: Str, request: Request) -> Text {
       (one, other) = parse_pair(request.rest)
       report(state => reports.comparison(state, one, other))
     }
+    "APPROVE" => {
+      arguments = request.rest.upper_ascii()
+      (pair, rivals) = arguments.cut_text(" OVER ")
+      (one, other) = parse_pair(pair)
+      passed_over = parse_ids(rivals else "")
+      change(state => state.approve(one, other, passed_over))
+      Log.line("{caseworker} approved searches {Int(one)} and {Int(other)}")
+      "OK\n"
+    }
+    "REJECT" => {
+      (one, other) = parse_pair(request.rest)
+      change(state => state.reject(one, other))
+      Log.line("{caseworker} rejected searches {Int(one)} and {Int(other)}")
+      "OK\n"
+    }
+    "REOPEN" => {
+      (one, other) = parse_pair(request.rest)
+      change(state => state.reopen(one, other))
+      Log.line("{caseworker} reopened searches {Int(one)} and {Int(other)}")
+      "OK\n"
+    }
     "REMOVE" => {
       [id] = parse_ids(request.rest) else fail Refusal.arguments
       change(state => state.remove_search(id))
@@ -44,7 +65,7 @@ fn report(write: pure fn(State) -> Text fails Refusal uses nothing) -> Text {
 }
 
 fn parse_ids(text: Str) -> List<SearchId> {
-  text.words().map(word => SearchId(word.to_int() else fail Refusal.arguments))
+  text.words().map(word => SearchId(protocol.parse_number(word)))
 }
 
 fn parse_pair(text: Str) -> (SearchId, SearchId) {

@@ -1,6 +1,7 @@
 // These tests run the real main on a simulated network, disk and clock.
+import tasks
 import server/scenarios {
-  count_files_containing, day, power_loss, run_command, start, wait, write_bytes, write_file,
+  close, count_files_containing, day, power_loss, run_command, start, wait, write_bytes, write_file,
 }
 import ./helpers { spellings_file }
 
@@ -50,6 +51,21 @@ fn file(connection: Str, me: Str, sought: Str) -> Text {
 
 // Signs in as a caseworker, on the named connection.
 fn sign_in(connection: Str) { expect send(connection, "CASEWORKER {token}") == "OK" }
+
+// Files the searches 1 and 2, which match, and signs in Maya. Returns the two tickets.
+fn file_both() -> (Text, Text) {
+  sign_in("maya")
+  (file("amina", amina, hassan), file("hassan", hassan, amina))
+}
+
+// The same, and then Maya approves the pair.
+fn introduce_both() -> (Text, Text) {
+  both = file_both()
+  expect send("maya", "APPROVE 1 2") == "OK"
+  for caller in ["amina", "hassan"] { expect receive(caller) == "STATUS offered 1" }
+
+  both
+}
 
 // ## Starting
 
@@ -158,7 +174,7 @@ test "only a caseworker may review, and only pairs that match" {
   with_server(() => {
     ticket = file("amina", amina, hassan)
     _ = file("hassan", hassan, "name=Fatima")
-    for request in ["REVIEW", "COMPARE 1 2", "REMOVE 2"] {
+    for request in ["REVIEW", "COMPARE 1 2", "APPROVE 1 2", "REJECT 1 2", "REMOVE 2"] {
       expect is_refused("amina", request, "unknown") and is_refused(request, request, "unknown")
     }
 
@@ -198,5 +214,110 @@ test "after a restart, an edit to the spellings applies to the searches already 
     start([])
     sign_in("after")
     expect send("after", "REVIEW") == "PAIR 1 2 score=10 rivals=0\nOK"
+  })
+}
+
+// ## Approving and consenting
+
+test "even a perfect match waits for a caseworker, and then for both callers" {
+  with_server(() => {
+    _ = file_both()
+    wait(1h, jumps: 10)
+    expect receive("amina") == "" and receive("hassan") == ""
+    expect is_refused("amina", "YES 1", "offer")
+
+    // A caseworker's session doesn't stay open unattended.
+    expect receive("maya") == "BYE nothing was heard from you"
+    close("maya")
+    sign_in("maya")
+    expect send("maya", "APPROVE 2 1") == "OK"
+    expect send("maya", "REVIEW") == "OK"
+    for caller in ["amina", "hassan"] { expect receive(caller) == "STATUS offered 1" }
+
+    expect is_refused("maya", "YES 1", "unknown")
+    expect send("amina", "YES 1") == "OK\nSTATUS agreed 1"
+    expect receive("hassan") == ""
+    expect send("maya", "COMPARE 1 2").ends_with("\nOFFER 1 2 agreed\nOFFER 2 1 offered\nOK")
+    expect send("hassan", "YES 1") == "OK\nSTATUS connected 1"
+    expect receive("amina") == "STATUS connected 1"
+  })
+}
+
+test "a match in one direction tells neither caller anything, and can't be approved" {
+  with_server(() => {
+    _ = file("amina", amina, hassan)
+    _ = file(
+      "hassan",
+      hassan,
+      each("name=Fatima; family=Yusuf; home=Baidoa", "name=Amina; home=Homs"),
+    )
+    sign_in("maya")
+    expect send("maya", "REVIEW") == "OK"
+    expect is_refused("maya", "APPROVE 1 2", "unmatched")
+    expect is_refused("maya", "APPROVE 2 1", "unmatched")
+    expect receive("amina") == "" and receive("hassan") == ""
+  })
+}
+
+test "a rival who calls after the caseworker has looked can't be passed over unseen" {
+  with_server(() => {
+    _ = file_both()
+    expect send("maya", "REVIEW") == "PAIR 1 2 score=28 rivals=0\nOK"
+    _ = file("namesake", hassan, amina)
+    for request in ["APPROVE 1 2", "APPROVE 2 1", "APPROVE 1 3", "APPROVE 1 2 OVER 4"] {
+      expect is_refused("maya", request, "rivals")
+    }
+
+    expect send("maya", "approve 1 3 over 2") == "OK"
+    expect receive("namesake") == "STATUS offered 1" and receive("hassan") == ""
+  })
+}
+
+test "an offer that ends looks the same, whoever ended it" {
+  with_server(() => {
+    _ = introduce_both()
+    (who, request) = each(("hassan", "NO 1"), ("hassan", "WITHDRAW"), ("maya", "REJECT 1 2"))
+    expect send(who, request).starts_with("OK")
+    expect receive("amina") == "STATUS searching"
+    expect send("maya", "REVIEW") == "OK"
+  })
+}
+
+test "a caseworker can take back their own rejection, but not a caller's no" {
+  with_server(() => {
+    _ = file_both()
+    expect send("maya", "REJECT 1 2") == "OK"
+    expect is_refused("maya", "APPROVE 1 2", "ended")
+    for request in ["REOPEN 1 2", "APPROVE 1 2"] { expect send("maya", request) == "OK" }
+
+    expect receive("amina") == "STATUS offered 1"
+    expect send("amina", "NO 1") == "OK\nSTATUS searching"
+    expect is_refused("maya", "REOPEN 1 2", "declined")
+  })
+}
+
+test "when two caseworkers choose differently at once, only one of them succeeds" {
+  with_server(() => {
+    _ = file_both()
+    _ = file("namesake", hassan, amina)
+    sign_in("omar")
+    choices = [("maya", "APPROVE 1 2 OVER 3"), ("omar", "APPROVE 1 3 OVER 2")]
+    replies = simulate(only: [], () => tasks.map(choices, ((who, request)) => send(who, request)))
+    expect replies.sorted() == ["ERR busy one of the two has an offer already", "OK"]
+    expect [receive("hassan"), receive("namesake")].sorted() == ["", "STATUS offered 1"]
+  })
+}
+
+test "when one says yes as the other says no, they aren't connected" {
+  with_server(() => {
+    _ = introduce_both()
+    (yes, no) = simulate(only: [], () => {
+      tasks.all(() => send("amina", "YES 1"), () => send("hassan", "NO 1"))
+    })
+
+    heard = "{yes}\n{receive("amina")}"
+    expect no == "OK\nSTATUS searching"
+    expect heard.trim().ends_with("STATUS searching") or heard.starts_with("STATUS searching\nERR")
+    expect not heard.contains("connected")
   })
 }

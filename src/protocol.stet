@@ -18,6 +18,8 @@ pub fn parse(line: [u8]) -> Request {
   Request { verb: verb.upper_ascii(), rest: (rest else "").trim() }
 }
 
+pub fn parse_number(text: Str) -> Int { text.to_int() else fail Refusal.arguments }
+
 // Returns the reply that `run` gives to a line, or the error if it fails.
 pub fn answer(line: [u8], run: fn(Request) -> Text fails Refusal | error.Error) -> Text {
   run(parse(line)) catch e {

@@ -17,4 +17,5 @@ pub table Refusal | explanation: Str {
   busy            | "one of the two has an offer already"
   declined        | "one of the two said no"
   offer           | "you have no offer with that number"
+  rivals          | "it's a close call, so COMPARE the pair, and name each rival after OVER"
 }

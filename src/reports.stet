@@ -25,6 +25,11 @@ pub fn comparison(state: State, one: SearchId, other: SearchId) -> Text {
     lines.add("RIVAL {ids(rival.search, rival.candidate.id)} score={rival.candidate.score}\n")
   }
 
+  for id in [one, other] {
+    partner = state.switchboard.partner(id) else continue
+    lines.add("OFFER {ids(id, partner)} {state.status(id).word()}\n")
+  }
+
   lines
 }
 

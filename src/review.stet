@@ -43,5 +43,10 @@ pub fn page(state: State, start: Position, limits: PageLimits = PageLimits {}) -
 fn waiting_with(state: State, one: SearchId) -> Map<SearchId, Int> {
   listed = candidates.shortlist(state.registry.matches(one))
     .filter(candidate => one < candidate.id or not candidate.is_promising())
+    .filter(candidate => not is_decided(state, one, candidate.id))
   Map.of(listed.sorted_by(candidate => candidate.id), candidate => (candidate.id, candidate.score))
+}
+
+fn is_decided(state: State, one: SearchId, other: SearchId) -> Bool {
+  state.switchboard.partner(one) == other or state.switchboard.is_ruled_out(one, other)
 }

@@ -40,6 +40,20 @@ test "a match that falls just short is listed only beside a promising one" {
     == [(2, 3, 1), (3, 1, 1)]
 }
 
+test "a runner-up stays listed until it's decided, even if the winner says no" {
+  var state = state_of([
+    ("name=Amina", "name=Hassan; born=1990"),
+    ("name=Hassan; born=1990", "name=Amina"),
+    ("name=Hassan", "name=Amina"),
+  ])
+  state.approve(SearchId(1), SearchId(2), [SearchId(3)])
+  expect listing(state) == [(1, 3, 1)]
+  state.decline(SearchId(2), 1)
+  expect listing(state) == [(1, 3, 0)]
+  state.reject(SearchId(3), SearchId(1))
+  expect listing(state) == []
+}
+
 test "the size of a page doesn't change what's listed" {
   state = state_of([
     (amina, hassan),

@@ -6,8 +6,12 @@ import ./candidates { Candidate }
 import ./refusal { Refusal }
 import ./registry { Registry, Search, SearchId }
 import ./spellings { Spellings }
+import ./switchboard { Status, Switchboard }
 
-pub type State { pub readonly registry: Registry = Registry() }
+pub type State {
+  pub readonly registry: Registry = Registry(),
+  pub readonly switchboard: Switchboard = Switchboard(),
+}
 
 pub State is store.Tables
 
@@ -25,24 +29,35 @@ pub fn change<T: Copy + Owned>(apply: pure fn(edit State) -> T fails Refusal use
   database.change(rules.no_caller(), (state, _) => apply(edit state))
 }
 
-// All that a caller is told about their search.
-pub type Status = searching | closed
-
-pub fn State.status(self, id: SearchId) -> Status {
-  if @registry.has(id) { :searching } else { :closed }
-}
+// ## Searches
 
 pub fn State.file_search(edit self, take search: Search) -> SearchId { @registry.file(search) }
 
-pub fn State.remove_search(edit self, id: SearchId) { @registry.remove(id) }
+pub fn State.remove_search(edit self, id: SearchId) {
+  @registry.remove(id)
+  @switchboard.forget(id)
+}
 
 pub fn State.respell(edit self, ids: [SearchId], spellings: Spellings) {
   for id in ids { @registry.respell(id, spellings) }
 }
 
+// ## Callers
+
+pub fn State.status(self, id: SearchId) -> Status {
+  if @registry.has(id) { @switchboard.status(id) } else { :closed }
+}
+
+pub fn State.agree(edit self, id: SearchId, offer: Int) { @switchboard.agree(id, offer) }
+
+pub fn State.decline(edit self, id: SearchId, offer: Int) { @switchboard.decline(id, offer) }
+
+// ## Caseworkers
+
 // Another candidate for one of a pair's searches, who fits it nearly as well or better.
 pub data Rival { search: SearchId, candidate: Candidate }
 
+// Fails unless the two match.
 pub fn State.rivals(self, one: SearchId, other: SearchId) -> List<Rival> {
   @rivals_for(one, other) + @rivals_for(other, one)
 }
@@ -51,6 +66,33 @@ fn State.rivals_for(self, search: SearchId, chosen_id: SearchId) -> List<Rival> 
   matches = @registry.matches(search)
   chosen = matches.first_where(candidate => candidate.id == chosen_id) else fail Refusal.unmatched
   matches
-    .filter(candidate => candidate.is_rival_of(chosen))
+    .filter(rival => rival.is_rival_of(chosen) and not @switchboard.is_ruled_out(search, rival.id))
     .map(candidate => Rival { search, candidate })
+}
+
+// The caseworker has to name each rival that they're passing over, so one who called after they
+// last looked can't be passed over unseen.
+pub fn State.approve(edit self, one: SearchId, other: SearchId, passed_over: [SearchId]) {
+  for rival in @rivals(one, other) {
+    if not passed_over.has(rival.candidate.id) { fail Refusal.rivals }
+  }
+
+  @switchboard.introduce(one, other)
+}
+
+pub fn State.reject(edit self, one: SearchId, other: SearchId) {
+  @check_pair(one, other)
+  @switchboard.reject(one, other)
+}
+
+pub fn State.reopen(edit self, one: SearchId, other: SearchId) {
+  @check_pair(one, other)
+  @switchboard.reopen(one, other)
+}
+
+// Scores drift as people call, so a pair that was approved may no longer match. It can still be
+// rejected.
+fn State.check_pair(self, one: SearchId, other: SearchId) {
+  if not @registry.has(one) or not @registry.has(other) { fail Refusal.missing }
+  if one == other { fail Refusal.arguments }
 }

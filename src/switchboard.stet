@@ -7,6 +7,21 @@ import ./registry { SearchId }
 // All that a caller is told about their search. Each number is that of their current offer.
 pub type Status = searching | offered(Int) | agreed(Int) | connected(Int) | closed
 
+pub table Status.word(self) -> Str {
+  :searching    => "searching"
+  :offered(_)   => "offered"
+  :agreed(_)    => "agreed"
+  :connected(_) => "connected"
+  :closed       => "closed"
+}
+
+pub fn Status.offer(self) -> Int? {
+  match self {
+    :offered(number) | :agreed(number) | :connected(number) => number
+    :searching | :closed => none
+  }
+}
+
 // One caller's half of an introduction. Their offers are numbered from 1, so that a late answer to
 // one isn't taken as an answer to the next.
 pub data Offer { partner: SearchId, number: Int, has_agreed: Bool = false }
