@@ -10,14 +10,22 @@ import ./switchboard { Status }
 pub fn serve(edit connection: listener.Connection, id: SearchId) {
   connection.idle_timeout = forever  // A caller may just wait. TCP keepalive drops a dead one.
   connection.read_timeout = protocol.typing_timeout
-  var told: Status? = none
+  var told: Status? = none, last_line_sent = 0
   loop {
-    status = database.state().status(id)
-    if told != status { connection.send(status_line(status)) }
-    if status is :closed { return }
-    told = status
+    // The view is read again for each line, since a send may wait, and meanwhile someone may say
+    // no.
+    view = database.state().view(id, last_line_sent)
+    if told != view.status { connection.send(status_line(view.status)) }
+    if view.status is :closed { return }
+    told = view.status
 
-    news = database.watch(state => state.status(id) != status) catch _ {
+    if view.next_line is some(relayed) {
+      connection.send("LINE {relayed.number} {relayed.text}\n")
+      last_line_sent = relayed.number
+      continue
+    }
+
+    news = database.watch(state => state.view(id, last_line_sent) != view) catch _ {
       fail listener.EndReason.aborted
     }
 
@@ -42,6 +50,14 @@ fn run(id: SearchId, request: Request) -> Text {
     "NO" => {
       offer = protocol.parse_number(request.rest)
       change(state => state.decline(id, offer))
+    }
+    "SAY" => {
+      if request.rest.is_empty() { fail Refusal.arguments }
+      change(state => state.say(id, request.rest))
+    }
+    "CLEAR" => {
+      last = protocol.parse_number(request.rest)
+      change(state => state.clear_lines(id, last))
     }
     "WITHDRAW" => {
       // This can't be undone, so "withdraw my answer" mustn't do it.

@@ -67,6 +67,15 @@ fn introduce_both() -> (Text, Text) {
   both
 }
 
+// The same, and then both say yes.
+fn connect_both() -> (Text, Text) {
+  both = introduce_both()
+  expect send("amina", "YES 1") == "OK\nSTATUS agreed 1"
+  expect send("hassan", "YES 1") == "OK\nSTATUS connected 1"
+  expect receive("amina") == "STATUS connected 1"
+  both
+}
+
 // ## Starting
 
 test "the server doesn't start with spellings that it can't read" {
@@ -319,5 +328,69 @@ test "when one says yes as the other says no, they aren't connected" {
     expect no == "OK\nSTATUS searching"
     expect heard.trim().ends_with("STATUS searching") or heard.starts_with("STATUS searching\nERR")
     expect not heard.contains("connected")
+  })
+}
+
+// ## Talking
+
+test "a line that's said before both have agreed is refused, and doesn't arrive later" {
+  with_server(() => {
+    _ = introduce_both()
+    expect is_refused("amina", "SAY too soon", "unconnected")
+    _ = send("amina", "YES 1")
+    for caller in ["amina", "hassan"] { expect is_refused(caller, "SAY too soon", "unconnected") }
+
+    expect send("hassan", "YES 1") == "OK\nSTATUS connected 1"
+    expect send("hassan", "SAY Walaal, is it you?") == "OK"
+    expect receive("amina") == "STATUS connected 1\nLINE 1 Walaal, is it you?"
+    expect send("amina", "SAY نعم") == "OK"
+    expect receive("hassan") == "LINE 1 نعم"
+    expect receive("maya") == ""
+  })
+}
+
+test "lines wait for a relative who has hung up, until they're cleared" {
+  with_server(() => {
+    (_, ticket) = connect_both()
+    close("hassan")
+    expect send("amina", "SAY one\nSAY two") == "OK\nOK"
+    expect send("first", "RESUME {ticket}") == "OK\nSTATUS connected 1\nLINE 1 one\nLINE 2 two"
+    expect send("first", "CLEAR 1") == "OK"
+    expect send("second", "RESUME {ticket}") == "OK\nSTATUS connected 1\nLINE 2 two"
+  })
+}
+
+test "after a no, nothing passes, not even a line that was waiting" {
+  with_server(() => {
+    (_, ticket) = connect_both()
+    close("hassan")
+    expect send("amina", "SAY I'm in Dadaab\nNO 1") == "OK\nOK\nSTATUS searching"
+    expect send("later", "RESUME {ticket}") == "OK\nSTATUS searching"
+    expect is_refused("later", "SAY where are you?", "unconnected")
+    expect receive("amina") == ""
+  })
+}
+
+test "a line can't be made to look like the server's" {
+  with_server(() => {
+    _ = connect_both()
+    expect is_refused("amina", "SAY hi{each("\r", "\u{1b}[2K", "\u{2028}")}STATUS closed", "text")
+    expect receive("hassan") == ""
+  })
+}
+
+test "when both talk at once, each gets the other's lines in order" {
+  with_server(() => {
+    _ = connect_both()
+    callers = ["amina", "hassan"]
+    replies = simulate(only: [], () => {
+      tasks.map(callers, caller => send(caller, "SAY {caller} a\nSAY {caller} b"))
+    })
+
+    for index, caller in callers {
+      heard = "{replies[index]}\n{receive(caller)}"
+      other = callers[1 - index]
+      expect heard.lines().filter(line => line != "OK") == ["LINE 1 {other} a", "LINE 2 {other} b"]
+    }
   })
 }

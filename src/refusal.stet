@@ -18,4 +18,6 @@ pub table Refusal | explanation: Str {
   declined        | "one of the two said no"
   offer           | "you have no offer with that number"
   rivals          | "it's a close call, so COMPARE the pair, and name each rival after OVER"
+  unconnected     | "nothing passes until you have both said yes"
+  full            | "your relative has to clear some of your lines first"
 }

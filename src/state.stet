@@ -6,7 +6,7 @@ import ./candidates { Candidate }
 import ./refusal { Refusal }
 import ./registry { Registry, Search, SearchId }
 import ./spellings { Spellings }
-import ./switchboard { Status, Switchboard }
+import ./switchboard { Line, Status, Switchboard }
 
 pub type State {
   pub readonly registry: Registry = Registry(),
@@ -48,9 +48,20 @@ pub fn State.status(self, id: SearchId) -> Status {
   if @registry.has(id) { @switchboard.status(id) } else { :closed }
 }
 
+// All that a caller is told, apart from the replies to their own requests.
+pub data View { status: Status, next_line: Line? }
+
+pub fn State.view(self, id: SearchId, last_line_seen: Int) -> View {
+  View { status: @status(id), next_line: @switchboard.next_line(id, last_line_seen) }
+}
+
 pub fn State.agree(edit self, id: SearchId, offer: Int) { @switchboard.agree(id, offer) }
 
 pub fn State.decline(edit self, id: SearchId, offer: Int) { @switchboard.decline(id, offer) }
+
+pub fn State.say(edit self, id: SearchId, text: Str) { @switchboard.say(id, text) }
+
+pub fn State.clear_lines(edit self, id: SearchId, last: Int) { @switchboard.clear(id, last) }
 
 // ## Caseworkers
 

@@ -1,10 +1,12 @@
-// Who has been introduced to whom, and who has agreed. This module never sees a description or a
-// score, so what it tells a caller can't depend on one.
+// Who has been introduced to whom, who has agreed, and the lines that pass between them. This
+// module never sees a description or a score, so what it tells a caller can't depend on one.
 import server/store
 import ./refusal { Refusal }
 import ./registry { SearchId }
 
-// All that a caller is told about their search. Each number is that of their current offer.
+const max_kept_lines = 1_000  // for each caller
+
+// Where a search stands, as its caller is told. Each number is that of their current offer.
 pub type Status = searching | offered(Int) | agreed(Int) | connected(Int) | closed
 
 pub table Status.word(self) -> Str {
@@ -29,10 +31,15 @@ pub data Offer { partner: SearchId, number: Int, has_agreed: Bool = false }
 // Who ruled a pair out: a caseworker, or one of the two callers.
 pub type Ending = rejected | declined
 
-data Counts { offers: Int = 0 }
+// A line for a caller. Each caller's are numbered from 1, through all of their introductions.
+pub data Line { number: Int, text: Text }
+
+// How many of each a caller has ever been sent.
+data Counts { offers: Int = 0, lines: Int = 0 }
 
 pub type Switchboard {
   offers: store.Table<SearchId, Offer> = store.Table(),
+  lines: store.Table<(SearchId, Int), Text> = store.Table(),  // by receiver and number
   counts: store.Table<SearchId, Counts> = store.Table(),
   endings: store.Table<(SearchId, SearchId), Ending> = store.Table(),  // in both orders
 }
@@ -45,14 +52,26 @@ pub fn Switchboard.new() -> Switchboard { Switchboard {} }
 
 pub fn Switchboard.status(self, id: SearchId) -> Status {
   offer = @offers.get(id) else return :searching
-  if not offer.has_agreed { return :offered(offer.number) }
-  if @has_agreed_to(offer.partner, id) { :connected(offer.number) } else { :agreed(offer.number) }
+  if @connected_partner(id) is not none { return :connected(offer.number) }
+  if offer.has_agreed { :agreed(offer.number) } else { :offered(offer.number) }
 }
 
 pub fn Switchboard.partner(self, id: SearchId) -> SearchId? { @offers.get(id)?.partner }
 
 pub fn Switchboard.is_ruled_out(self, one: SearchId, other: SearchId) -> Bool {
   @endings.has((one, other)) or @endings.has((other, one))
+}
+
+// Returns the first line for a caller whose number is above `after`.
+pub fn Switchboard.next_line(self, id: SearchId, after: Int) -> Line? {
+  if @connected_partner(id) is none { return none }
+  ((_, number), text) = try @lines.all().under(id).after((id, after)).limit(1).to_list().first()
+  Line { number, text }
+}
+
+fn Switchboard.connected_partner(self, id: SearchId) -> SearchId? {
+  partner = try @partner(id)
+  if @has_agreed_to(id, partner) and @has_agreed_to(partner, id) { partner } else { none }
 }
 
 fn Switchboard.has_agreed_to(self, id: SearchId, partner: SearchId) -> Bool {
@@ -105,6 +124,21 @@ pub fn Switchboard.decline(edit self, id: SearchId, number: Int) {
   @rule_out(id, @numbered_offer(id, number).partner, :declined)
 }
 
+// The line is kept until its receiver clears it, since the two may seldom be on the line together.
+pub fn Switchboard.say(edit self, id: SearchId, text: Str) {
+  partner = @connected_partner(id) else fail Refusal.unconnected
+  if @lines.count_under(partner) >= max_kept_lines { fail Refusal.full }
+  var counts = @counts.get(partner) else Counts {}
+  counts.lines += 1
+  @counts.put(partner, counts)
+  @lines.insert((partner, counts.lines), text)
+}
+
+// Erases the lines that a caller has been sent, up to and including the one numbered `last`.
+pub fn Switchboard.clear(edit self, id: SearchId, last: Int) {
+  for key in @lines.all().under(id).through((id, last)).keys() { @lines.remove(key) }
+}
+
 fn Switchboard.numbered_offer(self, id: SearchId, number: Int) -> Offer {
   offer = @offers.get(id) else fail Refusal.offer
   if offer.number != number { fail Refusal.offer }
@@ -130,6 +164,12 @@ fn Switchboard.rule_out(edit self, one: SearchId, other: SearchId, ending: Endin
 }
 
 fn Switchboard.disconnect(edit self, one: SearchId, other: SearchId) {
-  if @partner(one) == other { @offers.remove(one) }
-  if @partner(other) == one { @offers.remove(other) }
+  if @partner(one) == other { @end_offer(one) }
+  if @partner(other) == one { @end_offer(other) }
+}
+
+// The lines go too, or they would seem to come from the next partner.
+fn Switchboard.end_offer(edit self, id: SearchId) {
+  @offers.remove(id)
+  @clear(id, Int.max_value())
 }

@@ -69,8 +69,39 @@ test "a rejection can be taken back, but both have to agree again" {
 
 test "nothing is kept of a search that's forgotten" {
   var board = connected()
+  for id in [amina, hassan] { board.say(id, "hello") }
+
   board.reject(stranger, amina)
   board.forget(amina)
   expect board.status(hassan) == :searching
-  expect board.offers.size() + board.endings.size() == 0 and not board.counts.has(amina)
+  expect board.offers.size() + board.lines.size() + board.endings.size() == 0
+  expect not board.counts.has(amina)
+}
+
+test "an earlier partner's lines don't reach a caller after their next introduction" {
+  var board = connected()
+  board.say(hassan, "from Hassan")
+  board.decline(amina, 1)
+  board.introduce(amina, stranger)
+  board.agree(amina, 2)
+  board.agree(stranger, 1)
+  expect board.say(hassan, "again") fails :unconnected
+  expect board.next_line(amina, 0) is none
+
+  board.say(stranger, "from someone else")
+  expect board.next_line(amina, 0) == Line { number: 2, text: "from someone else" }
+  expect board.next_line(each(hassan, stranger), 0) is none
+}
+
+test "a line that there's no room for is refused, until the receiver clears some" {
+  var board = connected()
+  for number in 1..=1_000 { board.say(amina, "line {number}") }
+
+  expect board.say(amina, "one too many") fails :full
+  board.say(hassan, "the other way")
+  board.clear(hassan, 1)
+  board.say(amina, "room again")
+  expect board.next_line(hassan, 0) == Line { number: 2, text: "line 2" }
+  expect board.next_line(hassan, 1_000) == Line { number: 1_001, text: "room again" }
+  expect board.next_line(amina, 0) == Line { number: 1, text: "the other way" }
 }
