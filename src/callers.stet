@@ -3,7 +3,7 @@ import server/listener
 import ./protocol { Request }
 import ./refusal { Refusal }
 import ./registry { SearchId }
-import ./state { change, database }
+import ./state { change, change_even_if_full, database }
 import ./switchboard { Status }
 
 // Keeps the caller up to date, and answers their requests until their search is closed.
@@ -49,7 +49,7 @@ fn run(id: SearchId, request: Request) -> Text {
     }
     "NO" => {
       offer = protocol.parse_number(request.rest)
-      change(state => state.decline(id, offer))
+      change_even_if_full(state => state.decline(id, offer))
     }
     "SAY" => {
       if request.rest.is_empty() { fail Refusal.arguments }
@@ -57,12 +57,12 @@ fn run(id: SearchId, request: Request) -> Text {
     }
     "CLEAR" => {
       last = protocol.parse_number(request.rest)
-      change(state => state.clear_lines(id, last))
+      change_even_if_full(state => state.clear_lines(id, last))
     }
     "WITHDRAW" => {
       // This can't be undone, so "withdraw my answer" mustn't do it.
       if not request.rest.is_empty() { fail Refusal.arguments }
-      change(state => state.remove_search(id))
+      change_even_if_full(state => state.remove_search(id))
     }
     else => fail Refusal.unknown
   }

@@ -6,7 +6,7 @@ import ./refusal { Refusal }
 import ./registry { SearchId }
 import ./reports
 import ./review { Position }
-import ./state { change, database, State }
+import ./state { change, change_even_if_full, database, State }
 
 pub fn serve(edit connection: listener.Connection, caseworker: Str) {
   loop {
@@ -37,7 +37,7 @@ fn run(caseworker: Str, request: Request) -> Text {
     }
     "REJECT" => {
       (one, other) = parse_pair(request.rest)
-      change(state => state.reject(one, other))
+      change_even_if_full(state => state.reject(one, other))
       Log.line("{caseworker} rejected searches {Int(one)} and {Int(other)}")
       "OK\n"
     }
@@ -49,7 +49,7 @@ fn run(caseworker: Str, request: Request) -> Text {
     }
     "REMOVE" => {
       [id] = parse_ids(request.rest) else fail Refusal.arguments
-      change(state => state.remove_search(id))
+      change_even_if_full(state => state.remove_search(id))
       Log.line("{caseworker} removed search {Int(id)}")
       "OK\n"
     }

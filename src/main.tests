@@ -1,7 +1,8 @@
 // These tests run the real main on a simulated network, disk and clock.
 import tasks
 import server/scenarios {
-  close, count_files_containing, day, power_loss, run_command, start, wait, write_bytes, write_file,
+  close, count_files_containing, day, power_loss, run_command, set_disk_fault, start, wait,
+  write_bytes, write_file,
 }
 import ./helpers { spellings_file }
 
@@ -392,5 +393,87 @@ test "when both talk at once, each gets the other's lines in order" {
       other = callers[1 - index]
       expect heard.lines().filter(line => line != "OK") == ["LINE 1 {other} a", "LINE 2 {other} b"]
     }
+  })
+}
+
+// ## Crashes and bad disks
+// `simulate` runs each of these many times, with a crash, a power loss, a full disk or a failed
+// sync at each step in turn.
+
+// Calls again with a ticket, and returns what the caller is told.
+fn call_back(ticket: Str) -> Text { send("back-{ticket}", "RESUME {ticket}").trim_prefix("OK\n") }
+
+test "whatever fails, a ticket that was given out works" {
+  with_server(() => {
+    expect send("amina", "ME {amina}") == "OK"
+    reply = simulate(() => send("amina", "SEEK {hassan}"))
+    if reply.cut('\n').0.strip_prefix("OK ") is some(ticket) {
+      expect call_back(ticket) == "STATUS searching"
+    }
+  })
+}
+
+test "whatever fails, both are made an offer or neither is, and a confirmed approval is kept" {
+  with_server(() => {
+    (first, second) = file_both()
+    reply = simulate(() => send("maya", "APPROVE 1 2"))
+    told = call_back(first)
+    expect call_back(second) == told
+    expect told == "STATUS offered 1"
+      or (told == "STATUS searching" and not reply.starts_with("OK"))
+  })
+}
+
+test "whatever fails, a confirmed yes is kept" {
+  with_server(() => {
+    (ticket, _) = introduce_both()
+    reply = simulate(() => send("amina", "YES 1"))
+    told = call_back(ticket)
+    expect told == "STATUS agreed 1" or (told == "STATUS offered 1" and not reply.starts_with("OK"))
+  })
+}
+
+test "whatever fails, a confirmed line arrives once" {
+  with_server(() => {
+    (_, ticket) = connect_both()
+    reply = simulate(() => send("amina", "SAY hello"))
+    told = call_back(ticket)
+    was_lost = told == "STATUS connected 1"
+    expect told == "STATUS connected 1\nLINE 1 hello" or (was_lost and not reply.starts_with("OK"))
+  })
+}
+
+test "whatever fails, a confirmed no is kept" {
+  with_server(() => {
+    (_, ticket) = connect_both()
+    reply = simulate(() => send("amina", "NO 1"))
+    told = call_back(ticket)
+    was_lost = told == "STATUS connected 1"
+    expect told == "STATUS searching" or (was_lost and not reply.starts_with("OK"))
+  })
+}
+
+test "a yes that can't be saved connects nobody" {
+  with_server(() => {
+    _ = introduce_both()
+    _ = send("amina", "YES 1")
+    set_disk_fault(:full)
+    expect is_refused("hassan", "YES 1", "later")
+    expect receive("amina") == ""
+
+    set_disk_fault(:ok)
+    expect send("hassan", "YES 1") == "OK\nSTATUS connected 1"
+  })
+}
+
+// The fake disk has no reserve when it's full. test/full.py tries the store's real one.
+test "a no that can't be saved isn't confirmed" {
+  with_server(() => {
+    _ = connect_both()
+    set_disk_fault(:full)
+    expect is_refused("amina", "NO 1", "later")
+
+    set_disk_fault(:ok)
+    expect send("amina", "NO 1") == "OK\nSTATUS searching"
   })
 }

@@ -29,6 +29,15 @@ pub fn change<T: Copy + Owned>(apply: pure fn(edit State) -> T fails Refusal use
   database.change(rules.no_caller(), (state, _) => apply(edit state))
 }
 
+// The same, for a change that parts two people or erases something. It may use the store's reserve,
+// so that nobody stays connected against their will because the disk or the memory is full.
+pub fn change_even_if_full(apply: pure fn(edit State) fails Refusal uses nothing) {
+  database.change(rules.no_caller(), (state, tx) => {
+    tx.allow_when_full()
+    apply(edit state)
+  })
+}
+
 // ## Searches
 
 pub fn State.file_search(edit self, take search: Search) -> SearchId { @registry.file(search) }
