@@ -16,7 +16,8 @@ const respelling_batch_size = 1_000
 data Options is cli.Cli {
   listen: net.Address,  // where callers and caseworkers connect
   spellings: cli.File,  // the group's spelling equivalences
-  data: cli.File?,      // the folder that holds the searches (data by default)
+  data: cli.File?,  // the folder that holds the searches (data by default)
+  searches_per_hour: talk.HourlyLimit = 120,  // how many searches one address may file
 }
 
 fn read_spellings(file: cli.File) -> Spellings {
@@ -51,6 +52,7 @@ fn main() {
   setup = Setup {
     spellings: read_spellings(options.spellings),
     caseworkers: config.tokens_from_env("CASEWORKERS"),
+    searches_per_hour: options.searches_per_hour,
   }
 
   data: Path = options.data?.path() else "data"

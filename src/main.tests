@@ -121,6 +121,21 @@ test "a line that's too long closes the connection" {
   })
 }
 
+test "an address may file only so many searches in an hour, but can always come back to one" {
+  with_server(() => {
+    start([
+      "--listen", "127.0.0.1:8090", "--spellings", "spellings.txt", "--searches-per-hour", "1",
+    ])
+    ticket = file("first", amina, hassan)
+    expect send("second", "ME {amina}") == "OK"
+    expect is_refused("second", "SEEK name=Nur", "often")
+    expect send("second", "RESUME {ticket}") == "OK\nSTATUS searching"
+
+    wait(2h, jumps: 10)
+    _ = file("third", amina, "name=Nur")
+  })
+}
+
 // ## Coming back
 
 test "a ticket still works after a power failure, and no other does" {

@@ -20,4 +20,5 @@ pub table Refusal | explanation: Str {
   rivals          | "it's a close call, so COMPARE the pair, and name each rival after OVER"
   unconnected     | "nothing passes until you have both said yes"
   full            | "your relative has to clear some of your lines first"
+  often           | "too many searches have come from your address, so try again later"
 }

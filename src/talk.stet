@@ -5,6 +5,7 @@ import time
 import server/auth_throttle
 import server/config
 import server/listener
+import server/rate
 import ./callers
 import ./caseworkers
 import ./people
@@ -22,8 +23,10 @@ pub const options: listener.Options = listener.Options {
   files_per_connection: 0,
 }
 
+pub type HourlyLimit = Int where 1 <= it <= 1_000_000_000
+
 // What the operator chose at startup.
-pub data Setup { spellings: Spellings, caseworkers: config.Tokens }
+pub data Setup { spellings: Spellings, caseworkers: config.Tokens, searches_per_hour: HourlyLimit }
 
 // Who a connection has turned out to be. Nothing changes that afterward.
 type Role = caller(SearchId) | caseworker(name: Text)
@@ -79,6 +82,11 @@ fn Stranger.run(
     "SEEK" => {
       caller = @me else fail Refusal.order
       sought = Profile(people.parse(request.rest, time.date(now)), setup.spellings)
+
+      // A flood of made-up searches would bury the real pairs, and make rare names look common.
+      filings = rate.Rate { name: "searches", n: setup.searches_per_hour, per: 1h }
+      if not rate.spend(filings, "{connection.source()}", 1) { fail Refusal.often }
+
       ticket = tickets.issue()
       search = Search { ticket: tickets.hash(ticket), filed: now, caller, sought }
       @role = :caller(change(state => state.file_search(search)))

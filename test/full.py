@@ -2,7 +2,7 @@
 """Once the server's memory is too full for another search, a caller can still say no."""
 from support.line import Call, connect, server
 
-with server(STET_MEMORY="64M"):
+with server("--searches-per-hour", "50000", STET_MEMORY="64M"):
     amina, hassan = Call(), Call()
     amina.file("name=Amina", "name=Hassan")
     hassan.file("name=Hassan", "name=Amina")
