@@ -33,7 +33,10 @@ fn name_pairs(first: Profile, second: Profile) -> List<(Text, Text)> {
 
 pub type Registry {
   searches: store.Table<SearchId, Search, store.InMemory, SearchIndexes> = store.Table(),
-  filed_count: Int = 0,
+
+  // Its one row counts the searches ever filed. A plain field would do, but that a change to one
+  // wakes every caller who is waiting on the line.
+  counters: store.Table<Text, Int> = store.Table(),
 }
 
 pub Registry is store.Tables
@@ -43,8 +46,9 @@ pub fn Registry.new() -> Registry { Registry {} }
 // ## Filing
 
 pub fn Registry.file(edit self, take search: Search) -> SearchId {
-  @filed_count += 1
-  id = SearchId(@filed_count)
+  filed = (@counters.get("filed") else 0) + 1
+  @counters.put("filed", filed)
+  id = SearchId(filed)
   @searches.insert(id, search)
   id
 }
