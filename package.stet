@@ -5,3 +5,7 @@ limits src/main.stet
   may listen on $--listen
   may read $BACKUP_SENT, args
   may edit $--data, data
+  only src/caseworkers may use src/state.State.approve
+  only src/callers may use src/state.State.agree
+  only src/state may use src/switchboard.Switchboard.introduce, src/switchboard.Switchboard.agree
+  nobody may use saved_state.Tx.skip_proof

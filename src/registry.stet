@@ -106,6 +106,11 @@ pub fn Registry.pair_score(self, one: Search, other: Search) -> Int? {
   min(forward, backward)
 }
 
+pub fn Registry.is_match(self, one: SearchId, other: SearchId) -> Bool {
+  (some(first), some(second)) = (@searches.get(one), @searches.get(other)) else return false
+  one != other and @pair_score(first, second) is not none
+}
+
 // Returns the searches that match this one in both directions.
 pub fn Registry.matches(self, id: SearchId) -> List<Candidate> {
   search = @get(id)

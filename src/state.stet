@@ -20,7 +20,23 @@ pub const database = saved_state.Database<State>.new()
 pub fn State.new() -> State { State {} }
 
 pub State is saved_state.Stored {
-  fn rules(_before: State, _after: State, edit _tx: saved_state.Tx) {}
+  // This runs after every change, and nothing is saved if a rule is broken.
+  fn rules(before: State, after: State, edit tx: saved_state.Tx) {
+    board = after.switchboard
+    offers_are_sound = board.offers_are_sound(before.switchboard, (one, other) => {
+      after.registry.is_match(one, other)
+    })
+
+    tx.guard_rule("an offer is only for two who match, and starts unanswered", offers_are_sound)
+
+    lines_have_consent = board.lines_have_consent(before.switchboard)
+    kept_consent = tx.keeps_rule("no line is saved until both have said yes", lines_have_consent)
+    proved require kept_consent
+
+    keeps_every_no = board.keeps_every_no(before.switchboard, id => after.registry.has(id))
+    kept_every_no = tx.keeps_rule("a no is never taken back", keeps_every_no)
+    proved require kept_every_no
+  }
 }
 
 // Runs `apply` on a draft of the State, and waits until its edits are on disk. If it fails, they're

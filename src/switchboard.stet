@@ -48,9 +48,32 @@ pub Switchboard is store.Tables
 
 pub fn Switchboard.new() -> Switchboard { Switchboard {} }
 
+// ## Terms for claims
+
+pub spec fn Switchboard.offer_to(self, id: SearchId) -> Offer? { @offers.row(id) }
+
+pub spec fn Switchboard.said_yes(self, id: SearchId, partner: SearchId) -> Bool {
+  @offers.row(id) is some(offer) and offer.partner == partner and offer.has_agreed
+}
+
+// The caller and their partner have each said yes to the other.
+pub spec fn Switchboard.both_said_yes(self, id: SearchId) -> Bool {
+  @offers.row(id) is some(offer) and offer.has_agreed and @said_yes(offer.partner, id)
+}
+
+pub spec fn Switchboard.said_no(self, id: SearchId, partner: SearchId) -> Bool {
+  @endings.row((id, partner)) == some(Ending.declined)
+}
+
 // ## Looking up
 
 pub fn Switchboard.status(self, id: SearchId) -> Status {
+  claim (result is :connected(_)) == @both_said_yes(id)
+
+  // Until a caller says yes, they learn nothing of the other's answer.
+  claim if @offer_to(id) is some(own) and not own.has_agreed { result == :offered(own.number) }
+  claim (result is :searching) == (@offer_to(id) is none)
+
   offer = @offers.get(id) else return :searching
   if @connected_partner(id) is not none { return :connected(offer.number) }
   if offer.has_agreed { :agreed(offer.number) } else { :offered(offer.number) }
@@ -64,6 +87,8 @@ pub fn Switchboard.is_ruled_out(self, one: SearchId, other: SearchId) -> Bool {
 
 // Returns the first line for a caller whose number is above `after`.
 pub fn Switchboard.next_line(self, id: SearchId, after: Int) -> Line? {
+  claim if result is not none { @both_said_yes(id) }
+
   if @connected_partner(id) is none { return none }
   ((_, number), text) = try @lines.all().under(id).after((id, after)).limit(1).to_list().first()
   Line { number, text }
@@ -86,6 +111,15 @@ fn Switchboard.is_declined(self, one: SearchId, other: SearchId) -> Bool {
 
 // Makes each of the two an offer.
 pub fn Switchboard.introduce(edit self, one: SearchId, other: SearchId) {
+  claim if (old self).said_no(one, other) or (old self).said_no(other, one) { fails }
+  claim if succeeds {
+    @offer_to(one)?.partner == other and @offer_to(other)?.partner == one
+  }
+
+  claim every id: SearchId {
+    if id != one and id != other { @offer_to(id) == (old self).offer_to(id) }
+  }
+
   if @is_ruled_out(one, other) { fail Refusal.ended }
   if @offers.has(one) or @offers.has(other) { fail Refusal.busy }
   @make_offer(one, other)
@@ -115,17 +149,38 @@ pub fn Switchboard.reopen(edit self, one: SearchId, other: SearchId) {
 // ## What a caller does
 
 pub fn Switchboard.agree(edit self, id: SearchId, number: Int) {
+  claim succeeds == ((old self).offer_to(id)?.number == number)
+  claim if succeeds {
+    (old self).offer_to(id) is some(own) and @said_yes(id, own.partner)
+  }
+
+  claim @offers.differs_only_at(old @offers, id)
+
   offer = @numbered_offer(id, number)
   @offers.put(id, Offer { ..offer, has_agreed: true })
 }
 
 // A caller may say no at any time, even after the two have been connected.
 pub fn Switchboard.decline(edit self, id: SearchId, number: Int) {
+  claim succeeds == ((old self).offer_to(id)?.number == number)
+  claim if succeeds and (old self).offer_to(id) is some(own) {
+    @said_no(id, own.partner) and not @said_yes(id, own.partner) and not @said_yes(own.partner, id)
+  }
+
   @rule_out(id, @numbered_offer(id, number).partner, :declined)
 }
 
 // The line is kept until its receiver clears it, since the two may seldom be on the line together.
 pub fn Switchboard.say(edit self, id: SearchId, text: Str) {
+  claim if not (old self).both_said_yes(id) { fails and identical(self, old self) }
+
+  // The line goes to the speaker's partner, and to nobody else.
+  claim every receiver: SearchId, number: Int {
+    if @lines.row((receiver, number)) != (old @lines).row((receiver, number)) {
+      (old self).said_yes(id, receiver) and (old self).said_yes(receiver, id)
+    }
+  }
+
   partner = @connected_partner(id) else fail Refusal.unconnected
   if @lines.count_under(partner) >= max_kept_lines { fail Refusal.full }
   var counts = @counts.get(partner) else Counts {}
@@ -172,4 +227,44 @@ fn Switchboard.disconnect(edit self, one: SearchId, other: SearchId) {
 fn Switchboard.end_offer(edit self, id: SearchId) {
   @offers.remove(id)
   @clear(id, Int.max_value())
+}
+
+// ## Rules for every change, which `State.rules` applies
+
+// A new offer starts unanswered, and is for a pair that `is_match` accepts and nobody has ruled
+// out. After that its partner stays the same, so a yes can't be moved to someone else.
+pub fn Switchboard.offers_are_sound(
+  self,
+  before: Switchboard,
+  is_match: fn(SearchId, SearchId) -> Bool,
+) -> Bool {
+  @offers.all_changes(before.offers, (id, old_offer, new_offer) => match (old_offer, new_offer) {
+    (_, none) => true
+    (some(earlier), some(offer)) => offer.partner == earlier.partner
+    (none, some(offer)) => {
+      not offer.has_agreed
+        and not before.endings.has((id, offer.partner))
+        and is_match(id, offer.partner)
+    }
+  })
+}
+
+pub fn Switchboard.lines_have_consent(self, before: Switchboard) -> Bool {
+  @lines.all_changes(before.lines, (key, _, line) => {
+    line is none or before.connected_partner(key.0) is not none
+  })
+}
+
+// A no is erased only along with one of its two searches.
+pub fn Switchboard.keeps_every_no(
+  self,
+  before: Switchboard,
+  is_open: fn(SearchId) -> Bool,
+) -> Bool {
+  @endings.all_changes(before.endings, (key, old_ending, new_ending) => {
+    old_ending is not some(:declined)
+      or new_ending is some(:declined)
+      or not is_open(key.0)
+      or not is_open(key.1)
+  })
 }
