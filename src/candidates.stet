@@ -12,14 +12,23 @@ pub data Candidate { id: SearchId, score: Int }
 
 pub fn Candidate.is_promising(self) -> Bool { @score >= promising_score }
 
+fn Candidate.nearly_reaches(self, other: Candidate) -> Bool {
+  @score >= other.score - near_tie_margin
+}
+
 // A rival scores nearly as well as the chosen candidate, or better.
 pub fn Candidate.is_rival_of(self, chosen: Candidate) -> Bool {
-  @id != chosen.id and @score >= chosen.score - near_tie_margin
+  @id != chosen.id and @nearly_reaches(chosen)
 }
 
 // Returns the promising candidates, and those that score nearly as well as one of them.
 pub fn shortlist(matches: [Candidate]) -> List<Candidate> {
+  // If two score nearly alike and one of them is promising, neither is left out.
+  claim every one in matches, other in matches {
+    if one.score >= 10 and other.score >= one.score - 3 { result.has(one) and result.has(other) }
+  }
+
   promising = matches.filter(candidate => candidate.is_promising())
   weakest = promising.min_by(candidate => candidate.score) else return []
-  matches.filter(candidate => candidate.is_promising() or candidate.is_rival_of(weakest))
+  matches.filter(candidate => candidate.nearly_reaches(weakest))
 }

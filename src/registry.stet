@@ -96,9 +96,24 @@ pub fn Registry.fit(self, seeker: Search, other: Search) -> Int? {
   scoring.fit(seeker.sought, other.caller, term => @weigh(term))
 }
 
+// The person whom `seeker` describes has the name of `other`'s caller, and fits well enough.
+pub spec fn Registry.seeks(self, seeker: Search, other: Search) -> Bool {
+  scoring.share_a_name(seeker.sought, other.caller) and (@fit(seeker, other) else 0) >= 7
+}
+
+pub spec fn Registry.seek_each_other(self, one: SearchId, other: SearchId) -> Bool {
+  one != other
+    and @searches.row(one) is some(first)
+    and @searches.row(other) is some(second)
+    and @seeks(first, second)
+    and @seeks(second, first)
+}
+
 // Returns a pair's score, or none unless each is searching for the other. It's that of the weaker
 // direction, so a perfect fit one way never makes up for a poor one the other way.
 pub fn Registry.pair_score(self, one: Search, other: Search) -> Int? {
+  claim (result is not none) == (@seeks(one, other) and @seeks(other, one))
+
   forward = try @fit(one, other)
   if forward < min_match_score { return none }
   backward = try @fit(other, one)
@@ -113,6 +128,10 @@ pub fn Registry.is_match(self, one: SearchId, other: SearchId) -> Bool {
 
 // Returns the searches that match this one in both directions.
 pub fn Registry.matches(self, id: SearchId) -> List<Candidate> {
+  claim if succeeds {
+    every candidate in result { @seek_each_other(id, candidate.id) }
+  }
+
   search = @get(id)
   @namesakes(id).filter_map(other => {
     Candidate { id: other, score: try @pair_score(search, @get(other)) }

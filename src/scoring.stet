@@ -42,9 +42,23 @@ pub fn weight(holders: Size, population: Size) -> Points {
   ((population + assumed_strangers) / holders).bit_width() - 1
 }
 
+// A rarer detail never weighs less, and one that's at least twice as rare weighs more.
+pub proof fn rarer_weighs_more(fewer: Size, more: Size, population: Size) {
+  require 1 <= fewer <= more <= population
+
+  claim weight(fewer, population) >= weight(more, population)
+  claim if 2 * fewer <= more { weight(fewer, population) > weight(more, population) }
+}
+
+pub spec fn share_a_name(one: Profile, other: Profile) -> Bool {
+  any term in one.terms { term.detail is :name and other.terms.has(term) }
+}
+
 // Returns how well `found` fits the description `sought`, or none if it's someone else by name.
 // Brothers and sisters share nearly everything but that, so no other details can make up for it.
 pub fn fit(sought: Profile, found: Profile, weigh: fn(Term) -> Points) -> Int? {
+  claim (result is not none) == share_a_name(sought, found)
+
   if not sought.terms.any(term => term.detail is :name and found.terms.has(term)) { return none }
   Detail.all.sum(detail => Int(detail_points(detail, sought, found, weigh)))
     + birth_points(sought.person.born, found.person.born)
@@ -70,6 +84,10 @@ fn Profile.has(self, detail: Detail) -> Bool { @terms.any(term => term.detail ==
 
 // The fewer years it takes to cover both guesses, the less likely it is that they agree by chance.
 pub fn birth_points(sought: Years?, found: Years?) -> Points {
+  // A guess that's out by five years or less never counts against a pair, and nor does no guess.
+  claim (result < 0)
+    == (sought is some(a) and found is some(b) and (a.last + 5 < b.first or b.last + 5 < a.first))
+
   (some(one), some(other)) = (sought, found) else return 0
   gap = max(one.first, other.first) - min(one.last, other.last)
   if gap > guessing_slack { return disagreement }

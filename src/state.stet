@@ -56,7 +56,16 @@ pub fn change_even_if_full(apply: pure fn(edit State) fails Refusal uses nothing
 
 // ## Searches
 
-pub fn State.file_search(edit self, take search: Search) -> SearchId { @registry.file(search) }
+pub fn State.file_search(edit self, take search: Search) -> SearchId {
+  // Whoever it matches, filing a search changes nothing that any other caller is told.
+  claim every id: SearchId, last_line_seen: Int {
+    if id != result {
+      @view(id, last_line_seen) == (old self).view(id, last_line_seen)
+    }
+  }
+
+  @registry.file(search)
+}
 
 pub fn State.remove_search(edit self, id: SearchId) {
   @registry.remove(id)
@@ -78,6 +87,19 @@ pub data View { status: Status, next_line: Line? }
 
 pub fn State.view(self, id: SearchId, last_line_seen: Int) -> View {
   View { status: @status(id), next_line: @switchboard.next_line(id, last_line_seen) }
+}
+
+// What a caller is told doesn't depend on what anyone wrote, or on which other searches there are.
+pub proof fn view_ignores_the_searches(
+  one: State,
+  other: State,
+  id: SearchId,
+  last_line_seen: Int,
+) {
+  require identical(one.switchboard, other.switchboard)
+  require one.registry.has(id) == other.registry.has(id)
+
+  claim one.view(id, last_line_seen) == other.view(id, last_line_seen)
 }
 
 pub fn State.agree(edit self, id: SearchId, offer: Int) { @switchboard.agree(id, offer) }
@@ -109,11 +131,30 @@ fn State.rivals_for(self, search: SearchId, chosen_id: SearchId) -> List<Rival> 
 // The caseworker has to name each rival that they're passing over, so one who called after they
 // last looked can't be passed over unseen.
 pub fn State.approve(edit self, one: SearchId, other: SearchId, passed_over: [SearchId]) {
+  claim if succeeds { (old @registry).seek_each_other(one, other) }
+  claim if succeeds {
+    (old self).names_near_ties(one, other, passed_over)
+      and (old self).names_near_ties(other, one, passed_over)
+  }
+
   for rival in @rivals(one, other) {
     if not passed_over.has(rival.candidate.id) { fail Refusal.rivals }
   }
 
   @switchboard.introduce(one, other)
+}
+
+// Each other match of `search` that's within three points of `chosen`, or better, has been named or
+// was ruled out before.
+spec fn State.names_near_ties(self, search: SearchId, chosen: SearchId, named: [SearchId]) -> Bool {
+  matches = @registry.matches(search) catch _ { return false }
+  any winner in matches {
+    winner.id == chosen and every rival in matches {
+      if rival.id != chosen and rival.score >= winner.score - 3 {
+        named.has(rival.id) or @switchboard.is_ruled_out(search, rival.id)
+      }
+    }
+  }
 }
 
 pub fn State.reject(edit self, one: SearchId, other: SearchId) {
