@@ -35,3 +35,9 @@ test "a description is shown as it was given" {
   )
   expect read_person(description).description() == description
 }
+
+test "any field is either refused or read back the same" (text: Text) {
+  field = each("name", "name=Nur; home", "name=Nur; age", "name=Nur; born", "name=Nur; note")
+  person = read_person("{field}={text}") catch _ { return }
+  expect read_person(person.description()) == person
+}

@@ -1,0 +1,280 @@
+// Compares the State with a slow, plain model that's written from README.md and calls none of the
+// program's code. There are few names, so that searches often match, tie and fall just short.
+import server/saved_state
+import ./helpers
+import ./registry { SearchId }
+import ./review
+import ./state { State }
+
+type Name = amina | hassan | nur
+type Family = warsame | ali
+type Birth = Int where 1985 <= it <= 1995
+data Who { name: Name, family: Family?, born: Birth? }
+
+// This picks one of the open searches, or one of the pairs in the queue.
+type Pick = Int where 0 <= it <= 7
+
+type Step =
+  | file(Who, Who)
+  | file_both_ways(Who, Who)
+  | withdraw(Pick)
+  | approve(Pick, Pick, names_rivals: Bool)
+  | approve_waiting(Pick)
+  | reject(Pick, Pick)
+  | reopen(Pick, Pick)
+  | yes(Pick)
+  | both_yes(Pick)
+  | no(Pick)
+  | say(Pick)
+
+data Caller {
+  me: Who,
+  sought: Who,
+  partner: Int? = none,
+  said_yes: Bool = false,
+  offers: Int = 0,
+  heard: List<Text> = [],
+}
+
+type Model {
+  callers: Map<Int, Caller> = Map(),
+  filed: Int = 0,
+  rejected: Set<(Int, Int)> = Set(),
+  declined: Set<(Int, Int)> = Set(),
+}
+
+fn pair(one: Int, other: Int) -> (Int, Int) { (min(one, other), max(one, other)) }
+
+// ## Scores
+
+fn Model.rarity(self, holders: Int) -> Int {
+  var points = 0
+  while holders * Int(2).pow(points + 1) <= @callers.size + 1_024 { points += 1 }
+
+  points
+}
+
+fn Model.fit(self, sought: Who, found: Who) -> Int {
+  if sought.name != found.name { return 0 }
+  var points = @rarity(@callers.count((_, caller) => caller.me.name == found.name))
+  if sought.family is not none and found.family is not none {
+    holders = @callers.count((_, caller) => caller.me.family == found.family)
+    points += if sought.family == found.family { @rarity(holders) } else { -4 }
+  }
+
+  if sought.born is some(guess) and found.born is some(year) {
+    points += match (Int(guess) - year).abs() {
+      0..=2 => 4
+      3..=5 => 3
+      else => -4
+    }
+  }
+
+  points
+}
+
+fn Model.score(self, one: Int, other: Int) -> Int {
+  if one == other { return 0 }
+  (first, second) = (@caller(one), @caller(other))
+  min(@fit(first.sought, second.me), @fit(second.sought, first.me))
+}
+
+fn Model.rivals(self, one: Int, other: Int) -> List<Int> {
+  bar = max(7, @score(one, other) - 3)
+  [one, other].flat_map(side => @callers.keys().filter(rival => {
+    rival != one and rival != other and @score(side, rival) >= bar and not @is_ended(side, rival)
+  }))
+}
+
+fn Model.queue(self) -> List<(Int, Int)> {
+  ids = @callers.keys()
+  var waiting = List<(Int, Int)>()
+  for one in ids {
+    for other in ids {
+      is_due =
+        ids.any(best => @score(one, best) >= 10 and @score(one, other) >= @score(one, best) - 3)
+      is_decided = @is_ended(one, other) or @caller(one).partner == other
+      if is_due and not is_decided { waiting.push_unique(pair(one, other)) }
+    }
+  }
+
+  waiting.sorted()
+}
+
+// ## Introductions
+
+fn Model.caller(self, id: Int) -> Caller { @callers.get(id) else panic("the search is open") }
+
+fn Model.edit_caller(edit self, id: Int, make_edit: fn(edit Caller)) {
+  edit caller = @callers.get(id) else panic("the search is open")
+  make_edit(edit caller)
+}
+
+fn Model.is_ended(self, one: Int, other: Int) -> Bool {
+  @rejected.has(pair(one, other)) or @declined.has(pair(one, other))
+}
+
+fn Model.is_connected(self, id: Int) -> Bool {
+  @caller(id).said_yes and @caller(id).partner is some(partner) and @caller(partner).said_yes
+}
+
+fn Model.part(edit self, id: Int) {
+  partner = @caller(id).partner else return
+  for side in [id, partner] {
+    caller = @caller(side)
+    @callers[side] = Caller { me: caller.me, sought: caller.sought, offers: caller.offers }
+  }
+}
+
+fn Model.status(self, id: Int) -> (Str, Int?) {
+  caller = @callers.get(id) else return ("closed", none)
+  if caller.partner is none { return ("searching", none) }
+  if @is_connected(id) { return ("connected", caller.offers) }
+  if caller.said_yes { ("agreed", caller.offers) } else { ("offered", caller.offers) }
+}
+
+// ## Taking a step in both
+
+type Both { model: Model = Model {}, real: State = State() }
+
+fn describe(who: Who) -> Text {
+  var text = "name={who.name}"
+  if who.family is some(family) { text.add("; family={family}") }
+  if who.born is some(year) { text.add("; born={year}") }
+  text
+}
+
+// Returns whether the State accepted a request. The store's rules have to allow what it did.
+fn Both.accepts<E>(edit self, request: fn(edit State) fails E) -> Bool {
+  var draft = copy @real, tx = saved_state.fake_tx("", Moment.epoch())
+  request(edit draft) catch _ { return false }
+  saved_state.run_rules(@real, draft, edit tx)
+  expect tx.broken_rule is none
+  @real = draft
+  true
+}
+
+fn Both.file(edit self, me: Who, sought: Who) {
+  @model.filed += 1
+  @model.callers[@model.filed] = Caller { me, sought }
+  search = helpers.search(describe(me), describe(sought), @model.filed)
+  expect @real.file_search(search) == SearchId(@model.filed)
+}
+
+fn Both.approve(edit self, one: Int, other: Int, names_rivals: Bool) {
+  rivals = @model.rivals(one, other)
+  is_allowed = @model.score(one, other) >= 7
+    and (names_rivals or rivals.is_empty())
+    and not @model.is_ended(one, other)
+    and [one, other].all(id => @model.caller(id).partner is none)
+  named = rivals.filter(_ => names_rivals).map(id => SearchId(id))
+  expect @accepts(real => real.approve(SearchId(one), SearchId(other), named)) == is_allowed
+  if not is_allowed { return }
+  for (id, partner) in [(one, other), (other, one)] {
+    @model.edit_caller(id, caller => {
+      caller.partner = partner
+      caller.offers += 1
+    })
+  }
+}
+
+fn Both.yes(edit self, id: Int) {
+  Caller { partner, offers, .. } = @model.caller(id)
+  expect @accepts(real => real.agree(SearchId(id), offers)) == (partner is not none)
+  @model.edit_caller(id, caller => { caller.said_yes = partner is not none })
+}
+
+fn Both.step(edit self, step: Step, text: Str) {
+  ids = @model.callers.keys()
+  if ids.is_empty() and step is not :file(_, _) | :file_both_ways(_, _) { return }
+  match step {
+    :file(me, sought) => @file(me, sought)
+    :file_both_ways(one, other) => {
+      @file(one, other)
+      @file(other, one)
+    }
+    :withdraw(pick) => {
+      id = ids[pick % ids.size]
+      expect @accepts(real => real.remove_search(SearchId(id)))
+      @model.part(id)
+      @model.callers.retain((open, _) => open != id)
+    }
+    :approve(a, b, names_rivals) => @approve(ids[a % ids.size], ids[b % ids.size], names_rivals)
+    :approve_waiting(pick) => {
+      queue = @model.queue()
+      if queue.is_empty() { return }
+      (one, other) = queue[pick % queue.size]
+      @approve(one, other, true)
+    }
+    :reject(a, b) => {
+      (one, other) = (ids[a % ids.size], ids[b % ids.size])
+      expect @accepts(real => real.reject(SearchId(one), SearchId(other))) == (one != other)
+      @model.rejected.add(pair(one, other))
+      if @model.caller(one).partner == other { @model.part(one) }
+    }
+    :reopen(a, b) => {
+      (one, other) = (ids[a % ids.size], ids[b % ids.size])
+      is_allowed = one != other and not @model.declined.has(pair(one, other))
+      expect @accepts(real => real.reopen(SearchId(one), SearchId(other))) == is_allowed
+      @model.rejected.swap_remove(pair(one, other))
+    }
+    :yes(pick) => @yes(ids[pick % ids.size])
+    :both_yes(pick) => {
+      id = ids[pick % ids.size]
+      @yes(id)
+      @yes(@model.caller(id).partner else return)
+    }
+    :no(pick) => {
+      id = ids[pick % ids.size]
+      Caller { partner, offers, .. } = @model.caller(id)
+      expect @accepts(real => real.decline(SearchId(id), offers)) == (partner is not none)
+      @model.declined.add(pair(id, partner else return))
+      @model.part(id)
+    }
+    :say(pick) => {
+      id = ids[pick % ids.size]
+      is_connected = @model.is_connected(id)
+      expect @accepts(real => real.say(SearchId(id), text)) == is_connected
+      if is_connected and @model.caller(id).partner is some(partner) {
+        @model.edit_caller(partner, caller => caller.heard.push(text))
+      }
+    }
+  }
+}
+
+fn Both.expect_agreement(self) {
+  for id in 1..=@model.filed {
+    status = @real.status(SearchId(id))
+    expect (status.word(), status.offer()) == @model.status(id)
+
+    var heard = List<Text>(), last = 0
+    while @real.view(SearchId(id), last).next_line is some(line) {
+      heard.push(line.text)
+      last = line.number
+    }
+
+    expect heard == (@model.callers.get(id)?.heard else [])
+  }
+
+  entries = review.page(@real, review.Position {}, review.PageLimits { entries: 10_000 }).entries
+  expect Set.of(entries.map(entry => pair(Int(entry.one), Int(entry.other))))
+    == Set.of(@model.queue())
+  for entry in entries {
+    expect entry.score == @model.score(Int(entry.one), Int(entry.other))
+    expect entry.rival_count == @model.rivals(Int(entry.one), Int(entry.other)).size
+  }
+}
+
+// Random steps seldom get as far as talking, so some runs begin with two who are connected.
+test "the State agrees with a plain model" (relatives: (Who, Who)?, steps: [Step; 12]) {
+  var both = Both {}
+  if relatives is some((one, other)) {
+    opening: List<Step> = [:file_both_ways(one, other), :approve_waiting(0), :both_yes(0), :say(0)]
+    for step in opening { both.step(step, "hello") }
+  }
+
+  for index, step in steps {
+    both.step(step, "line {index}")
+    both.expect_agreement()
+  }
+}
