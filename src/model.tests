@@ -1,5 +1,6 @@
 // Compares the State with a slow, plain model that's written from README.md and calls none of the
 // program's code. There are few names, so that searches often match, tie and fall just short.
+import random
 import server/saved_state
 import ./helpers
 import ./registry { SearchId }
@@ -275,6 +276,45 @@ test "the State agrees with a plain model" (relatives: (Who, Who)?, steps: [Step
 
   for index, step in steps {
     both.step(step, "line {index}")
+    both.expect_agreement()
+  }
+}
+
+// ## Busy days
+// Generated steps seldom make a crowd, or take one caller through two introductions. These do.
+
+fn random_who(edit rng: random.Rng) -> Who {
+  Who {
+    name: if rng.below(2) == 0 { :amina } else { :hassan },
+    family: Family.all.get(rng.below(4)),
+    born: Birth.of(1985 + rng.below(16)),
+  }
+}
+
+fn random_step(edit rng: random.Rng) -> Step {
+  pick: Pick = rng.below(8)
+  other: Pick = rng.below(8)
+  match rng.below(20) {
+    0 => :file(random_who(edit rng), random_who(edit rng))
+    1 => :withdraw(pick)
+    2 | 3 => :approve(pick, other, rng.below(2) == 0)
+    4..=7 => :approve_waiting(pick)
+    8 => :reject(pick, other)
+    9 => :reopen(pick, other)
+    10 => :yes(pick)
+    11..=13 => :both_yes(pick)
+    14 | 15 => :no(pick)
+    else => :say(pick)
+  }
+}
+
+test "the State agrees with the model through a busy day" {
+  set_time_limit(120s)
+  var rng = random.new(each(0..30)), both = Both {}
+  for _ in 0..8 { both.file(random_who(edit rng), random_who(edit rng)) }
+
+  for index in 0..80 {
+    both.step(random_step(edit rng), "line {index}")
     both.expect_agreement()
   }
 }
