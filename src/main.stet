@@ -4,6 +4,7 @@ import io
 import net
 import system
 import tasks
+import tls { Tls }
 import server/config
 import server/listener
 import server/saved_state
@@ -18,12 +19,23 @@ data Options is cli.Cli {
   spellings: cli.File,  // the group's spelling equivalences
   data: cli.File?,  // the folder that holds the searches (data by default)
   searches_per_hour: talk.HourlyLimit = 120,  // how many searches one address may file
+  certificate: cli.File?,  // a PEM certificate chain, to serve TLS
+  key: cli.File?,  // the certificate's private key
 }
 
 fn read_spellings(file: cli.File) -> Spellings {
   spellings.parse(io.read_text(file.path())) catch spellings.BadLine(line) {
     fail config.exit_error(2, "line {line.number} of {file} isn't a spelling equivalence")
   }
+}
+
+fn load_identity(options: Options) -> tls.Identity? {
+  if options.certificate is none and options.key is none { return none }
+  (some(certificate), some(key)) = (options.certificate, options.key)
+    else fail config.exit_error(2, "--certificate and --key go together")
+  :ok(identity) = Tls.load_identity(certificate.path(), key.path())
+    else fail config.exit_error(2, "can't use the certificate {certificate} with the key {key}")
+  identity
 }
 
 // This runs at every start, so it also finishes what an interrupted start left undone.
@@ -53,6 +65,7 @@ fn main() {
     spellings: read_spellings(options.spellings),
     caseworkers: config.tokens_from_env("CASEWORKERS"),
     searches_per_hour: options.searches_per_hour,
+    identity: load_identity(options),
   }
 
   data: Path = options.data?.path() else "data"

@@ -86,6 +86,19 @@ test "the server doesn't start with spellings that it can't read" {
   })
 }
 
+test "half of the TLS settings doesn't mean serving in the clear" {
+  scenarios.run(
+    main,
+    autostart: false,
+    settings: ["CASEWORKERS=maya:{token}"],
+    files: [("none.txt", "")],
+    () => {
+      outcome = run_command("--listen 127.0.0.1:8090 --spellings none.txt --certificate line.pem")
+      expect outcome.exit_code == 2 and outcome.stderr.contains("go together")
+    },
+  )
+}
+
 // ## Filing
 
 test "each search is saved and gets a ticket of its own, which isn't saved" {

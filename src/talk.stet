@@ -1,7 +1,8 @@
-// Greets a connection, and handles it until it's known who is calling.
+// Handles a connection until it's known who is calling, and then hands it on.
 import error
 import net
 import time
+import tls { Tls }
 import server/auth_throttle
 import server/config
 import server/listener
@@ -26,7 +27,12 @@ pub const options: listener.Options = listener.Options {
 pub type HourlyLimit = Int where 1 <= it <= 1_000_000_000
 
 // What the operator chose at startup.
-pub data Setup { spellings: Spellings, caseworkers: config.Tokens, searches_per_hour: HourlyLimit }
+pub data Setup {
+  spellings: Spellings,
+  caseworkers: config.Tokens,
+  searches_per_hour: HourlyLimit,
+  identity: tls.Identity?,  // With one, every connection has to use TLS.
+}
 
 // Who a connection has turned out to be. Nothing changes that afterward.
 type Role = caller(SearchId) | caseworker(name: Text)
@@ -35,6 +41,10 @@ type Role = caller(SearchId) | caseworker(name: Text)
 type Stranger { me: Profile? = none, role: Role? = none }
 
 pub fn handle_connection(edit connection: listener.Connection, setup: Setup) {
+  if setup.identity is some(identity) {
+    connection.start_tls(socket => Tls.accept(socket, identity, [], none) is :secured)
+  }
+
   role = identify(edit connection, setup) else return
   match role {
     :caller(id) => callers.serve(edit connection, id)

@@ -27,8 +27,10 @@ def server(*flags, **environment):
 
 
 class Call:
-    def __init__(self):
-        self.socket = socket.create_connection(("127.0.0.1", PORT), timeout=60)
+    def __init__(self, tls=None):
+        self.socket = socket.create_connection(("127.0.0.1", PORT), timeout=120)
+        if tls:
+            self.socket = tls.wrap_socket(self.socket, server_hostname="line.test")
         self.lines = self.socket.makefile("rb")
 
     def close(self):
