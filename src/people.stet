@@ -74,6 +74,9 @@ fn split_fields(description: Str) -> Map<Text, Text> {
 
 fn take_wording(edit fields: Map<Text, Text>, detail: Detail) -> Wording? {
   text = try fields.swap_remove(detail.name)
+
+  // In "name=Amina, family=Yusuf", the family name would otherwise pass for a nickname.
+  if text.has('=') { fail Refusal.field }
   if not 1 <= words.split(text).size <= max_words { fail Refusal.wording }
   wording = Wording.of(text) else fail Refusal.wording
   wording

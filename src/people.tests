@@ -12,6 +12,7 @@ test "a description that would lose something is refused" {
   expect read_person("family=Yusuf") fails :nameless
   expect read_person("Amina") fails :field
   expect read_person("name=Amina; famly=Yusuf") fails :field
+  expect read_person("name=Amina{each(",", "", "؛")} family=Yusuf") fails :field
   expect read_person("name=Amina; NAME=Hodan") fails :field
 }
 

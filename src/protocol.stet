@@ -10,12 +10,24 @@ pub const typing_timeout = 15m  // A caller may be typing a description by hand.
 pub data Request { verb: Text, rest: Text }
 
 pub fn parse(line: [u8]) -> Request {
-  text = line.utf8() else fail Refusal.text
+  text = without_direction_marks(line.utf8() else fail Refusal.text)
 
   // What one person writes is shown on another's terminal, where it mustn't pass for a reply.
   if text.chars.any(char => char.is_unsafe_to_print()) { fail Refusal.text }
   (verb, rest) = text.trim().cut(' ')
   Request { verb: verb.upper_ascii(), rest: (rest else "").trim() }
+}
+
+// A keyboard for Arabic or Persian may add these unseen, so a caller couldn't take them out.
+fn without_direction_marks(text: Str) -> Text {
+  var kept = ""
+  for char in text.chars {
+    is_mark = char is '\u{61c}' | '\u{200e}' | '\u{200f}' | '\u{202a}'..='\u{202e}'
+      | '\u{2066}'..='\u{2069}'
+    if not is_mark { kept.push_char(char) }
+  }
+
+  kept
 }
 
 pub fn parse_number(text: Str) -> Int { text.to_int() else fail Refusal.arguments }
@@ -44,4 +56,5 @@ pub fn report_unsaved(failure: error.Error) -> Text {
 
 expect parse(" me  name=Amina ") == Request { verb: "ME", rest: "name=Amina" }
 expect parse("ME name=a\rOK") fails :text
+expect parse("\u{200f}SAY \u{202b}نعم\u{202c}") == Request { verb: "SAY", rest: "نعم" }
 expect parse([0xff]) fails :text
