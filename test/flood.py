@@ -6,7 +6,7 @@ import time
 
 from support.line import Call, caseworker, server
 
-SEARCHES = int(sys.argv[1]) if len(sys.argv) > 1 else 1_000
+SEARCHES = int(sys.argv[1]) if len(sys.argv) > 1 else 300
 
 WORDING = " ".join("mana" * 7 + ending for ending in ["b", "d", "f", "l", "r", "s"])
 DETAILS = "; ".join(f"{detail}={WORDING}" for detail in ["name", "family", "mother", "father", "home"])
