@@ -1,8 +1,8 @@
 // These tests run the real main on a simulated network, disk and clock.
 import tasks
 import server/scenarios {
-  close, count_files_containing, day, power_loss, run_command, set_disk_fault, start, wait,
-  write_bytes, write_file,
+  close, count_files_containing, day, power_loss, run_command, server_log, set_disk_fault, start,
+  wait, write_bytes, write_file,
 }
 import ./helpers { spellings_file }
 
@@ -405,6 +405,18 @@ test "a line can't be made to look like the server's" {
     _ = connect_both()
     expect is_refused("amina", "SAY hi{each("\r", "\u{1b}[2K", "\u{2028}")}STATUS closed", "text")
     expect receive("hassan") == ""
+  })
+}
+
+test "the log says who approved a pair, and has nothing that a caller wrote" {
+  with_server(() => {
+    (ticket, _) = connect_both()
+    expect send("amina", "SAY I'm in Dadaab") == "OK"
+    logged = server_log(0).join("\n")
+    expect logged.contains("\"maya\" approved searches 1 and 2")
+    expect not ["Amina", "Baidoa", "Dadaab", ticket[..], token].any(
+      secret => logged.contains(secret)
+    )
   })
 }
 

@@ -132,6 +132,10 @@ fn State.rivals_for(self, search: SearchId, chosen_id: SearchId) -> List<Rival> 
 // last looked can't be passed over unseen.
 pub fn State.approve(edit self, one: SearchId, other: SearchId, passed_over: [SearchId]) {
   claim if succeeds { (old @registry).seek_each_other(one, other) }
+  claim if (old @switchboard).said_no(one, other) or (old @switchboard).said_no(other, one) {
+    fails
+  }
+
   claim if succeeds {
     (old self).names_near_ties(one, other, passed_over)
       and (old self).names_near_ties(other, one, passed_over)

@@ -25,6 +25,15 @@ test "an offer can't be saved for a fit in one direction, or with its answer fil
   })
 }
 
+test "an offer can't be moved to another partner" {
+  var before = state_of([(amina, hassan), (hassan, amina), (hassan, amina)])
+  before.approve(first, second, [SearchId(3)])
+  expect not is_allowed(before, state => {
+    state.reject(first, second)
+    state.approve(first, SearchId(3), [])
+  })
+}
+
 test "a line can't be saved unless both had already said yes" {
   var before = searching()
   before.approve(first, second, [])
