@@ -4,10 +4,16 @@
 - **Is a clear winner chosen automatically?** The spec only rules that out for a near tie. Here no
   pair is ever chosen automatically: a caseworker approves each one.
 - **What may a caller learn before consenting?** Here, only that a caseworker has approved a match.
-  They see nothing that the other person wrote, and not whether that person has answered.
-- **What if a near tie turns up after a pair was approved?** Both candidates go back to the
-  caseworker, but the approval stands until the caseworker ends it. Otherwise a stranger could cut
-  off two relatives just by filing a search.
+  They see nothing that the other person wrote, and not whether that person has said yes.
+- **What if a near tie turns up after a pair was approved?** The new pair is listed for the
+  caseworker, with the approved one as its rival, but the approval stands until they end it.
+  Otherwise a stranger could cut off two relatives just by filing a search.
+- **Are the scores right for real callers?** The spec gives no numbers, so those in README.md were
+  chosen here, and only tried on made-up people. spellings.txt is a sample, and not the group's list.
+  A given name that the list doesn't join to its other spelling is a missed match, and so is one
+  that has been changed, unless a caller gives both.
+- **Which dates are uncertain?** Only the year of birth is scored. When two people were parted can go
+  in the note.
 
 ## Rules that must always hold
 1. I'm only offered someone whom I'm looking for, and who is looking for me.
@@ -17,3 +23,27 @@
 5. No line reaches me or leaves me until we have both said yes, and only I can say yes for me.
 6. Once I say no, nothing more passes between us, and that search isn't offered to me again.
 7. A search, an answer or a line that the server confirmed isn't lost in a crash.
+
+## Other rules that a user would notice
+- A search can't be edited, so what a caseworker approved can't be swapped. Withdraw it and file again.
+- Searches and offers don't expire. A search stays open after it's connected, and can still match.
+- A search has one offer at a time. To make it another, the caseworker first rejects the current pair.
+- A caller whose offer ends is told only `STATUS searching`, whoever ended it.
+- A no is between two searches. If the other person files again, the new pair can be offered.
+- A pair that was passed over stays in `REVIEW` until it's rejected, in case the chosen one says no.
+- A rival that isn't promising itself is listed while a promising match that it's close to is open,
+  even one that has been ruled out. It's listed twice if that's so for both of its searches.
+- Scores move as callers come and go. That never ends an offer.
+- Rarity counts each open search's description of its own caller, so someone with three searches
+  counts three times.
+- A caseworker can compare only two searches that match, and never sees the lines that are relayed.
+- Approvals, rejections, reopenings and removals are logged, with the caseworker's name and the ids.
+  Nothing that a caller wrote is logged.
+- What's erased leaves the server's files within a day.
+- When the store is full, new searches and lines get `ERR later`. `NO`, `WITHDRAW`, `CLEAR`, `REJECT`
+  and `REMOVE` may use its reserve.
+- Before sign-in, an unknown command, ticket or token closes the connection.
+- A stranger or a caseworker who is silent for 15 minutes is dropped. A caller may wait for ever.
+- Commands and field names may be in any case. Direction marks are dropped from a request, and one
+  with a control character is refused.
+- An age is at most 130, and a year of birth can't be in the future.

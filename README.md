@@ -1,3 +1,138 @@
 # Looking for Each Other
 
-A meeting line that connects separated relatives only when each is searching for the other.
+A meeting line that connects separated relatives only when each is searching for the other. A
+caller describes themselves and the person they seek, with names spelled by ear and ages guessed. A
+caseworker reviews the promising pairs, and the two can talk once both have said yes.
+
+## Running it
+
+    stet build
+    export CASEWORKERS="maya:$(openssl rand -hex 16)"
+    tmp/main --listen 127.0.0.1:7000 --spellings spellings.txt
+
+If you move the program, keep the TLS helper that's built beside it in the same folder.
+
+| Setting | What it is |
+|-|-|
+| `CASEWORKERS` | Each caseworker's `name:token`, with commas between them |
+| `--spellings FILE` | The group's spelling equivalences. spellings.txt is a sample that explains the form. After a restart, an edit applies to the searches already filed too |
+| `--data FOLDER` | Where everything is saved, unencrypted. It's `data` by default |
+| `--certificate FILE --key FILE` | Serve TLS. Without these, anyone on the network can read the tickets and the details |
+| `--searches-per-hour N` | How many searches one address may file, 120 by default. Raise it if callers come through one gateway |
+
+## A reunion
+The protocol is lines of UTF-8 over TCP, so `nc 127.0.0.1 7000` will do as a client. Here three
+people each have a connection, and `>` marks what they type. Your tickets will differ.
+
+    amina>  ME name=Amina; family=Yusuf; home=Kismayo; born=1990
+    amina   OK
+    amina>  SEEK name=Xasan; family=Yousef; age=30-35
+    amina   OK 9d32-74c1-08be-5f7a-c3d9-1e60-a4b2-77f5
+    amina   STATUS searching
+
+    hassan> ME name=Hassan; family=Youssouf; age=33
+    hassan  OK
+    hassan> SEEK name=Aamino; home=Kismaayo; born=1988-1992
+    hassan  OK 41aa-d0c7-93e2-6b18-f5c4-2d79-80e3-b6d1
+    hassan  STATUS searching
+
+    maya>   CASEWORKER her-token
+    maya    OK
+    maya>   REVIEW
+    maya    PAIR 1 2 score=21 rivals=0
+    maya    OK
+    maya>   APPROVE 1 2
+    maya    OK
+    amina   STATUS offered 1
+    hassan  STATUS offered 1
+
+    amina>  YES 1
+    amina   OK
+    amina   STATUS agreed 1
+    hassan> YES 1
+    hassan  OK
+    hassan  STATUS connected 1
+    amina   STATUS connected 1
+    hassan> SAY Walaal, is it you?
+    hassan  OK
+    amina   LINE 1 Walaal, is it you?
+
+## The protocol
+A request is one line of up to 4,096 bytes. Its reply ends with a line that begins with `OK`, or
+with `ERR`, a word and an explanation. After `ERR unsure`, or no reply, the request may or may not
+have been saved. The server says `BYE` and why if it has to hang up.
+
+A description is fields with `;` between them. Only `name` is required.
+
+| Field | What it holds |
+|-|-|
+| `name` | The given name and any nicknames, but not the family name |
+| `family`, `mother`, `father`, `home` | The family name, the parents' names and the home place. Like `name`, each is up to six words and 200 bytes |
+| `born` or `age` | A year or the age today, or a range such as `1985-1990` or `30-35` |
+| `note` | Anything else. The caseworker reads it, and it isn't scored |
+
+| A new connection sends | To |
+|-|-|
+| `ME description`, then `SEEK description` | File a search, and get its ticket. File one for each relative, on a new connection |
+| `RESUME ticket` | Come back to a search. A lost ticket can't be recovered |
+| `CASEWORKER token` | Sign in as a caseworker |
+
+A caller is then sent `STATUS searching`, `offered N`, `agreed N`, `connected N` or `closed`, and is
+told whenever that changes. N is the number of their offer. Their relative's lines come as
+`LINE number text`, and come again at each call until they're cleared.
+
+| A caller sends | To |
+|-|-|
+| `YES N` | Agree to offer N |
+| `NO N` | Refuse it for good, even after being connected. Both mailboxes are erased |
+| `SAY text` | Send a line. Up to 1,000 wait for a relative |
+| `CLEAR number` | Erase the lines received, up to that one |
+| `WITHDRAW` | Erase the search, and both mailboxes if it's connected |
+
+| A caseworker sends | To |
+|-|-|
+| `REVIEW` | List the waiting pairs, oldest search first. After `MORE A B`, send `REVIEW A B` for the next page, even if this one was empty |
+| `COMPARE A B` | See both descriptions, what each detail scored, each `RIVAL` and any current `OFFER` |
+| `APPROVE A B` | Make both an offer. If the pair has rivals, each has to be named, as in `APPROVE 1 2 OVER 5 8` |
+| `REJECT A B`, `REOPEN A B` | Rule a pair out, which ends their offer or connection, or take that back |
+| `REMOVE A` | Erase a search, such as a duplicate or a hoax |
+
+## Scoring
+Each direction is scored separately, by comparing whom one caller seeks with who the other is.
+- The given names have to agree, under the group's spellings. One word in common is enough.
+- A detail that agrees earns log₂((callers + 1,024) ÷ callers who have it), rounded down. One that
+  differs loses 4, and one that either side left out counts for nothing.
+- Years of birth earn 4, 3, 2 or 1 if both guesses fit within 3, 6, 12 or 24 years. If they're more
+  than five years apart, they lose 4 instead.
+
+A pair's score is that of its weaker direction. The two *match* at 7, and are *promising* at 10. A
+*rival* is another match of either search that scores no more than 3 below the pair. `REVIEW` lists
+the promising pairs and their rivals.
+
+## What's proved
+These are about the functions that read and change the saved state, and take the store on trust.
+- An approval succeeds only if, in both directions, the names agree and the score is at least 7. It
+  fails if a rival among the matches that were found hasn't been named or ruled out, or if either
+  caller has said no to the other.
+- If two of a search's matches score within 3 and one is promising, both are on its shortlist.
+  Finding the matches, and putting the shortlists into `REVIEW`'s pages, are only tested.
+- A caller's status and lines don't depend on anyone's description, and filing a search changes no
+  other caller's. Until a caller says yes, their status doesn't show whether the other has.
+- No line is saved, or read out for a caller, unless both have said yes to each other. It's saved
+  only for the speaker's partner. A caller's yes changes nobody else's answer.
+- A no ends both sides' consent, and no command erases it while both searches are open.
+- A rarer detail never weighs less, and one that's twice as rare weighs more. Counting who has a
+  detail is only tested. A guess at a birth year that's out by up to five years costs nothing.
+
+One rule is checked on every change, and nothing is saved if it's broken: a new offer is for two who
+match, starts unanswered, and never changes its partner. The compiler checks that only the
+caseworkers' module calls the approval, and only the callers' module the yes.
+
+The rest is only tested. That includes spellings, adding up the scores, tickets and sign-in, that a
+fair approval or line goes through, that a connection acts for the right search, and that what was
+confirmed survives a crash. The matching and the introductions are compared with a plain model.
+Nothing here can tell a relative from an impostor who knows the family, which is the caseworker's job.
+
+With 100,000 made-up searches, the server started in 2 s, a page of `REVIEW` took under 0.4 s, and
+all 2,000 planted families were listed. A flood of the largest searches, all alike, slows a page to
+about 9 s, while callers are still served.
