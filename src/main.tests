@@ -255,6 +255,34 @@ test "after a restart, an edit to the spellings applies to the searches already 
   })
 }
 
+// ## Spellings
+
+// Amina seeks her brother by one of these names, and he gives the other. Maya signs in.
+fn file_brother_as(one: Str, other: Str) {
+  sister = "name=Amina; family=Yusuf; born=1990"
+  (sought, given) = each((one, other), (other, one))
+  _ = file("sister", sister, "name={sought}; family=Yusuf; born=1985")
+  _ = file("brother", "name={given}; family=Yusuf; born=1985", sister)
+  sign_in("maya")
+}
+
+test "relatives aren't missed over how a name is spelled" {
+  (one, other) =
+    each(("Abdulrahman", "Abdul Rahman Abboud"), ("Abdirahman", "Abboud Abd al Rahman"))
+  with_server(() => {
+    file_brother_as(one, other)
+    expect send("maya", "REVIEW") == "PAIR 1 2 score=23 rivals=0\nOK"
+  })
+}
+
+test "names that only begin with the same ignored words don't match" {
+  with_server(() => {
+    file_brother_as("Abd al Rahman Abboud", "Abd al Karim")
+    expect send("maya", "REVIEW") == "OK"
+    expect is_refused("maya", "COMPARE 1 2", "unmatched")
+  })
+}
+
 // ## Approving and consenting
 
 test "even a perfect match waits for a caseworker, and then for both callers" {

@@ -28,10 +28,21 @@ test "the sample keeps apart the names that brothers and sisters have" {
     ("Amin", "Amina"),
     ("Mohamed", "Mahmoud"),
     ("al-Masri", "al-Halabi"),
+    ("Abd al Rahman", "Abd al Karim"),
     ("11", "1"),
   ] {
     expect not agree(spellings_file, first, second)
   }
+}
+
+test "words that are run together agree, with a nickname or another word beside them" {
+  (first, second) = each(
+    ("Abdulrahman", "Abdul Rahman Abboud"),
+    ("Abdirahman", "Abboud Abd al Rahman"),
+    ("Nurjahan", "Nur Jahan Nuri"),
+    ("Deirezzor", "Deir ez Zor Syria"),
+  )
+  expect agree(spellings_file, first, second)
 }
 
 test "only the group's file makes different letters alike" {
