@@ -1,4 +1,4 @@
-import ./helpers { parse_spellings, spellings_file }
+import ./helpers { parse_spellings, sample_spellings, spellings_file }
 
 fn agree(file: Str, first: Str, second: Str) -> Bool {
   spellings = parse_spellings(file)
@@ -66,3 +66,21 @@ test "a line that makes no sense is reported" {
 }
 
 test "any text agrees with itself" (text: Text) { expect agree(spellings_file, text, text) }
+
+// ## Names of several words
+
+type Word = abd | al | abdul | rahman | nur | jahan | fatimah | saleh | maxamed | cali
+type FewWords = List<Word> where 1 <= it.size <= 3
+
+fn written(name: [Word]) -> Text { name.map(word => word.name).join(" ") }
+
+// A name that keeps all its keys keeps all its agreements.
+test "nicknames never take a key from a name of up to three words" (
+  name: FewWords,
+  nicknames: FewWords,
+) {
+  if name.last() is some(:abd | :al | :abdul) { return }
+  before = each(0..=nicknames.size)
+  longer = sample_spellings.keys(written(nicknames[..before] + name + nicknames[before..]))
+  expect sample_spellings.keys(written(name)).filter(key => not longer.has(key)) == []
+}
