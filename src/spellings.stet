@@ -2,7 +2,8 @@
 import unicode
 import ./words
 
-const end_mark = "$"  // This follows a word, so that an ending can be treated as letters.
+const end_mark = "$"   // This follows a word, so that an ending can be treated as letters.
+const longest_run = 3  // in words
 
 // Maps each member of a group to the one that stands for the group.
 type Groups { leaders: Map<Text, Text> = Map() }
@@ -69,13 +70,16 @@ fn Spellings.add_letters(edit self, members: [Text]) {
   @letters.add(members)
 }
 
-// Returns a key for each word of `text`, and one for all of them run together, since Abdul Rahman
-// may also be written Abdulrahman. Two texts agree if they have a key in common.
+// Returns a key for all the words of `text` run together, and one for each run of up to three,
+// since Abdul Rahman may also be written Abdulrahman. Two texts agree if they have a key in common.
 pub fn Spellings.keys(self, text: Str) -> List<Text> {
   all_words = words.split(text)
   var keys: List<Text> = [@key_of(all_words.join(""))]
-  for word in all_words {
-    if not @ignored.has(word) { keys.push_unique(@key_of(word)) }
+  for last, word in all_words {
+    if @ignored.has(word) { continue }  // Abd al Rahman isn't Abd al Karim.
+    for first in max(last + 1 - longest_run, 0)..=last {
+      keys.push_unique(@key_of(all_words[first..last + 1].join("")))
+    }
   }
 
   keys
