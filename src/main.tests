@@ -283,6 +283,22 @@ test "names that only begin with the same ignored words don't match" {
   })
 }
 
+test "a caller who spells a name as the seeker did is no better than fifteen who don't" {
+  (chosen, usual) =
+    each(("Fatimah", "Fatima"), ("Nur Jahan", "Nurjahan"), ("Maxamed Cali", "Muhammad Ali"))
+  with_server(() => {
+    brother = "name=Hassan; born=1985"
+    _ = file("1", brother, "name={chosen}; born=1990")
+    _ = file("2", "name={chosen}; born=1990", brother)
+    for id in 3..=17 { _ = file("{id}", "name={usual}; born=1990", brother) }
+
+    sign_in("maya")
+    pairs = List.filled_by(16, i => "PAIR 1 {i + 2} score=10 rivals=15\n")
+    expect send("maya", "REVIEW") == "{pairs.join("")}OK"
+    expect is_refused("maya", "APPROVE 1 2", "rivals")
+  })
+}
+
 // ## Approving and consenting
 
 test "even a perfect match waits for a caseworker, and then for both callers" {
