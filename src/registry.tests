@@ -58,3 +58,33 @@ test "an id is never used again" {
   registry.remove(SearchId(1))
   expect registry.file(search(amina, hassan, 0)) == SearchId(2)
 }
+
+// Each row is one name.
+const equivalent_spellings: List<List<Text>> = [
+  ["Fatima", "Fatimah", "Faadumo"],
+  ["Abdulrahman", "Abdul Rahman", "Abd al Rahman", "Abdirahman"],
+  ["Nurjahan", "Nur Jahan", "Noor Ja Han"],
+  ["Mohamed Ali", "Muhammad Ali", "Maxamed Cali"],
+  ["Fatima Zahra", "Fatimah Zahra", "Fatma Zahrah"],
+  ["Abdirahman Abboud", "Abdul Rahman Abboud", "Abd al Rahman Abud"],
+]
+
+type Pick = Int where 0 <= it < 12
+
+test "a name weighs by all who have it, however each of them spells it" (picks: [Pick; 6]) {
+  for row in equivalent_spellings {
+    names = picks.map(pick => "name={row[pick % row.size]}")
+    registry = registry_of(names.map(name => (name[..], name[..])))
+    for one, first in names {
+      for other, second in names {
+        expect (first, second, registry.score_of(one + 1, other + 1))
+          == (first, second, some(scoring.weight(names.size, names.size)))
+      }
+    }
+  }
+}
+
+test "a caller who gives a name twice is counted once" {
+  registry = registry_of([("name=Ali Cali", "name=Nur"), ("name=Nur", "name=Ali")])
+  expect registry.score_of(1, 2) == 10
+}
