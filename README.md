@@ -105,6 +105,8 @@ Each direction is scored separately, by comparing whom one caller seeks with who
   Abdulrahman, but Abd al Rahman doesn't with Abd al Karim. Only a detail's rarest agreement scores.
 - A detail that agrees earns log₂((callers + 1,024) ÷ callers who have it), rounded down. One that
   differs loses 4, and one that either side left out counts for nothing.
+- Words that agree together are one agreement, and all who have that name count, however they spell
+  it. So Nur Jahan earns what Nurjahan does, even if few callers have the word Jahan.
 - Years of birth earn 4, 3, 2 or 1 if both guesses fit within 3, 6, 12 or 24 years. If they're more
   than five years apart, they lose 4 instead.
 

@@ -1,7 +1,7 @@
 // Scores how well a person fits a description. A point stands for about one halving of the number
 // of people who would fit by chance.
 import ./people { Detail, Person }
-import ./spellings { Spellings }
+import ./spellings { Span, Spellings }
 import ./years { Years }
 
 // Rarity is judged as if this many unrelated people had also called. Otherwise every detail of the
@@ -15,17 +15,19 @@ const guessing_slack = 5  // Years of birth disagree only if they're further apa
 
 pub type Points = Int where disagreement <= it <= 64
 
-// One key of one detail, such as a way to spell the family name.
-pub data Term { detail: Detail, key: Text }
+// One key of one detail, such as a way to spell the family name, and the words that it came from.
+pub data Term { detail: Detail, key: Text, span: Span = Span {} }
 
-// A description, with the terms by which it's compared.
+// A description, with the terms by which it's compared, in the order of `Spellings.readings`.
 pub data Profile { person: Person, terms: List<Term> }
 
 pub fn Profile.new(take person: Person, spellings: Spellings) -> Profile {
   var terms = List<Term>()
   for detail in Detail.all {
     wording = person.wording(detail) else continue
-    for key in spellings.keys(wording) { terms.push(Term { detail, key }) }
+    for reading in spellings.readings(wording) {
+      terms.push(Term { detail, key: reading.key, span: reading.span })
+    }
   }
 
   Profile { person, terms }
@@ -51,7 +53,9 @@ pub proof fn rarer_weighs_more(fewer: Size, more: Size, population: Size) {
 }
 
 pub spec fn share_a_name(one: Profile, other: Profile) -> Bool {
-  any term in one.terms { term.detail is :name and other.terms.has(term) }
+  any term in one.terms, theirs in other.terms {
+    term.detail is :name and theirs.detail is :name and term.key == theirs.key
+  }
 }
 
 // Returns how well `found` fits the description `sought`, or none if it's someone else by name.
@@ -59,12 +63,14 @@ pub spec fn share_a_name(one: Profile, other: Profile) -> Bool {
 pub fn fit(sought: Profile, found: Profile, weigh: fn(Term) -> Points) -> Int? {
   claim (result is not none) == share_a_name(sought, found)
 
-  if not sought.terms.any(term => term.detail is :name and found.terms.has(term)) { return none }
+  if not sought.terms.any(term => term.detail is :name and found.shares(term)) { return none }
   Detail.all.sum(detail => Int(detail_points(detail, sought, found, weigh)))
     + birth_points(sought.person.born, found.person.born)
 }
 
-// Only the rarest shared term counts, so a detail isn't worth more for having more words.
+// Only the rarest agreement counts, so a detail isn't worth more for having more words. Nor is it
+// worth more for being spelled alike: words that agree are one agreement, which is as common as the
+// commonest key that they share. Nur Jahan is no rarer than Nurjahan, however rare Jahan is.
 pub fn detail_points(
   detail: Detail,
   sought: Profile,
@@ -72,15 +78,23 @@ pub fn detail_points(
   weigh: fn(Term) -> Points,
 ) -> Points {
   if not sought.has(detail) or not found.has(detail) { return 0 }
-  var points: Points = disagreement
-  for term in sought.terms {
-    if term.detail == detail and found.terms.has(term) { points = max(points, weigh(term)) }
+  var points: Points = disagreement, agreed = List<Span>()
+  for terms in sought.terms.chunks_by(term => (term.detail, term.span)) {
+    span = terms[0].span
+    if terms[0].detail != detail or agreed.any(longer => longer.covers(span)) { continue }
+    weights = terms.filter_map(term => if found.shares(term) { weigh(term) } else { none })
+    points = max(points, weights.min() else continue)
+    agreed.push(span)
   }
 
   points
 }
 
 fn Profile.has(self, detail: Detail) -> Bool { @terms.any(term => term.detail == detail) }
+
+fn Profile.shares(self, term: Term) -> Bool {
+  @terms.any(own => own.detail == term.detail and own.key == term.key)
+}
 
 // The fewer years it takes to cover both guesses, the less likely it is that they agree by chance.
 pub fn birth_points(sought: Years?, found: Years?) -> Points {

@@ -70,19 +70,56 @@ fn Spellings.add_letters(edit self, members: [Text]) {
   @letters.add(members)
 }
 
-// Returns a key for all the words of `text` run together, and one for each run of up to three,
-// since Abdul Rahman may also be written Abdulrahman. Two texts agree if they have a key in common.
-pub fn Spellings.keys(self, text: Str) -> List<Text> {
+// Some neighbouring words of a text, from `start` up to but not including `end`.
+pub data Span { start: Size = 0, end: Size = 0 }
+
+pub fn Span.covers(self, other: Span) -> Bool { @start <= other.start and other.end <= @end }
+
+pub data Reading { span: Span, key: Text }
+
+// Returns the keys of `text` span by span, longest first. Two texts agree if they have a key in
+// common.
+pub fn Spellings.readings(self, text: Str) -> List<Reading> {
   all_words = words.split(text)
-  var keys: List<Text> = [@key_of(all_words.join(""))]
-  for last, word in all_words {
-    if @ignored.has(word) { continue }  // Abd al Rahman isn't Abd al Karim.
-    for first in max(last + 1 - longest_run, 0)..=last {
-      keys.push_unique(@key_of(all_words[first..last + 1].join("")))
+  @spans(all_words).flat_map(span => {
+    @keys_of_run(all_words[span.start..span.end]).map(key => Reading { span, key })
+  })
+}
+
+// The whole text counts as one word, and so does each short run in it, since Abdul Rahman may also
+// be written Abdulrahman.
+fn Spellings.spans(self, all_words: [Text]) -> List<Span> {
+  var spans: List<Span> = [Span { start: 0, end: all_words.size }]
+  for size in reverse 1..=longest_run {
+    for end in size..=all_words.size {
+      if @ignored.has(all_words[end - 1]) { continue }  // Abd al Rahman isn't Abd al Karim.
+      spans.push_unique(Span { start: end - size, end })
     }
   }
 
+  spans
+}
+
+// Maxamed Cali and Muhammad Ali differ once they're run together. They also get a key that they
+// share, or each spelling would look as rare as the few who chose it.
+fn Spellings.keys_of_run(self, run: [Text]) -> List<Text> {
+  var keys: List<Text> = [@key_of(run.join(""))]
+  if run.size > 1 {
+    keys.push_unique(@names.leader_of(without_doubles(@name_by_name(run))))
+  }
+
   keys
+}
+
+// Joins the keys of the words, but takes a listed name of several words as one.
+fn Spellings.name_by_name(self, run: [Text]) -> Text {
+  if run.is_empty() { return "" }
+  for size in reverse 2..=min(longest_run, run.size) {
+    key = @key_of(run[..size].join(""))
+    if @names.leaders.has(key) { return key + @name_by_name(run[size..]) }
+  }
+
+  @key_of(run[0]) + @name_by_name(run[1..])
 }
 
 fn Spellings.key_of(self, word: Str) -> Text { @names.leader_of(@sound_of(word)) }
