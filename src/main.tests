@@ -267,11 +267,25 @@ fn file_brother_as(one: Str, other: Str) {
 }
 
 test "relatives aren't missed over how a name is spelled" {
-  (one, other) =
-    each(("Abdulrahman", "Abdul Rahman Abboud"), ("Abdirahman", "Abboud Abd al Rahman"))
+  (one, other) = each(
+    ("Saleh", "Salih"),
+    ("Saleh", "Salah"),
+    ("Marzieh", "Marzia"),
+    ("Abdulrahman", "Abdul Rahman Abboud"),
+    ("Abdirahman", "Abboud Abd al Rahman"),
+  )
   with_server(() => {
     file_brother_as(one, other)
     expect send("maya", "REVIEW") == "PAIR 1 2 score=23 rivals=0\nOK"
+  })
+}
+
+test "a family name earns its points in either spelling" {
+  with_server(() => {
+    _ = file("amina", "name=Amina; family=Saleh", "name=Hassan; family=Saleh")
+    _ = file("hassan", "name=Hassan; family=Salih", "name=Amina; family=Salih")
+    sign_in("maya")
+    expect send("maya", "REVIEW") == "PAIR 1 2 score=19 rivals=0\nOK"
   })
 }
 

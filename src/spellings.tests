@@ -28,6 +28,8 @@ test "the sample keeps apart the names that brothers and sisters have" {
   for (first, second) in [
     ("Hassan", "Hussein"),
     ("Amin", "Amina"),
+    ("Nadia", "Nada"),
+    ("Hanieh", "Hana"),
     ("Mohamed", "Mahmoud"),
     ("al-Masri", "al-Halabi"),
     ("Abd al Rahman", "Abd al Karim"),
@@ -35,6 +37,18 @@ test "the sample keeps apart the names that brothers and sisters have" {
   ] {
     expect not agree(spellings_file, first, second)
   }
+}
+
+test "an ending doesn't undo listed letters, nor letters an ending" {
+  (first, second) = each(
+    ("Saleh", "Salih"),
+    ("Saleh", "Salah"),
+    ("Sameh", "Samih"),
+    ("Fateh", "Fatih"),
+    ("Marzieh", "Marzia"),
+    ("Hanieh", "Hania"),
+  )
+  expect agree(spellings_file, first, second)
 }
 
 test "words that are run together agree, with a nickname or another word beside them" {
