@@ -62,6 +62,9 @@ test "an id is never used again" {
 // Each row is one name.
 const equivalent_spellings: List<List<Text>> = [
   ["Fatima", "Fatimah", "Faadumo"],
+  ["Saleh", "Salih", "Salah"],
+  ["Marzieh", "Marzia", "Marziyeh"],
+  ["Mohamed Saleh", "Muhammad Salih", "Mehmet Salah"],
   ["Abdulrahman", "Abdul Rahman", "Abd al Rahman", "Abdirahman"],
   ["Nurjahan", "Nur Jahan", "Noor Ja Han"],
   ["Mohamed Ali", "Muhammad Ali", "Maxamed Cali"],

@@ -100,3 +100,41 @@ test "nicknames never take a key from a name of up to three words" (
   longer = sample_spellings.keys(written(nicknames[..before] + name + nicknames[before..]))
   expect sample_spellings.keys(written(name)).filter(key => not longer.has(key)) == []
 }
+
+// ## Every short word
+
+const sample_endings: List<Text> = ["a", "ah", "eh"]
+
+// Each alphabet has letters that make listed pairs or endings with each other.
+fn short_words(longest: Size) -> List<Text> {
+  alphabet = each("aeihk", "ckshx", "pfhkt", "djzhg", "ouaeb")
+  var all_words: List<Text> = [""], latest: List<Text> = [""]
+  for _ in 0..longest {
+    latest = latest.flat_map(word => alphabet.chars.map(char => "{word}{char}"))
+    all_words.extend(latest)
+  }
+
+  all_words
+}
+
+fn expect_all_to_agree(spelled: [Text]) {
+  keys = spelled.map(word => sample_spellings.keys(word))
+  for one, first in spelled {
+    for other, second in spelled {
+      if not keys[one].any(key => keys[other].has(key)) { panic("{first} and {second} differ") }
+    }
+  }
+}
+
+test "a word agrees with itself under any listed ending" {
+  for stem in short_words(4) {
+    expect_all_to_agree(sample_endings.map(ending => stem + ending))
+  }
+}
+
+test "words whose letters agree still do once endings are listed" {
+  letters_only = parse_spellings(spellings_file.replace("endings:", "#"))
+  for _, alike in short_words(4).group_by(word => letters_only.keys(word)) {
+    expect_all_to_agree(alike)
+  }
+}
