@@ -114,6 +114,15 @@ A pair's score is that of its weaker direction. The two *match* at 7, and are *p
 *rival* is another match of either search that scores no more than 3 below the pair. `REVIEW` lists
 the promising pairs and their rivals.
 
+## Spellings
+A word agrees with itself under any listed ending or listed swap of letters, and neither undoes the
+other. So Saleh agrees with Salih and with Salah, and Marzieh with Marzia. The limits are these.
+- Letters that only sound like an ending count as one, so Salih also agrees with Salah, and Sheikh
+  with Shah. Other agreements don't chain: Nadieh agrees with Nadia and Nadih, but Nadia isn't Nada.
+- Where listed letters overlap inside a word, it's read from the left, taking the longest at each
+  point. So Michael is read with `ch`, and Mikhael with `kh`, and they differ unless they're listed
+  as names.
+
 ## What's proved
 These are about the functions that read and change the saved state, and take the store on trust.
 - An approval succeeds only if, in both directions, the names agree and the score is at least 7. It

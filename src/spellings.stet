@@ -2,7 +2,6 @@
 import unicode
 import ./words
 
-const end_mark = "$"   // This follows a word, so that an ending can be treated as letters.
 const longest_run = 3  // in words
 
 // Maps each member of a group to the one that stands for the group.
@@ -23,9 +22,13 @@ fn Groups.add(edit self, members: [Text]) {
 
 fn Groups.leader_of(self, member: Str) -> Text { @leaders.get(member) else member }
 
+// A listed ending, how its letters sound, and the ending that stands for its group.
+data Ending { letters: Text, sound: Text, leader: Text }
+
 pub type Spellings {
   letters: Groups = Groups {},
-  longest_letters: Size = 0,  // in bytes
+  longest_letters: Size = 0,   // in bytes
+  endings: List<Ending> = [],  // longest first
   names: Groups = Groups {},
   ignored: Set<Text> = Set(),
 }
@@ -34,7 +37,7 @@ pub data BadLine { number: Int }
 
 // Reads a file in the form of spellings.txt. The order of its lines doesn't matter.
 pub fn parse(file: Str) -> Spellings fails BadLine {
-  var spellings = Spellings {}, name_groups = List<List<Text>>()
+  var spellings = Spellings {}, endings = Groups {}, name_groups = List<List<Text>>()
   for index, line in file.trim_prefix("\u{feff}").lines() {
     (content, _comment) = line.cut('#')
     if content.is_blank() { continue }
@@ -51,15 +54,18 @@ pub fn parse(file: Str) -> Spellings fails BadLine {
     if members.size < 2 or members.has("") { fail bad_line }
     match kind.trim() {
       "letters" => spellings.add_letters(members)
-      "endings" => spellings.add_letters(members.map(member => member + end_mark))
+      "endings" => endings.add(members)
       "names" => name_groups.push(members)
       else => fail bad_line
     }
   }
 
-  // Names are listed by their sound, which isn't known until all the letters are.
+  // Endings and names are listed by their sound, which isn't known until all the letters are.
+  spellings.endings = endings.leaders
+    .map((letters, leader) => Ending { letters, sound: spellings.sound_of(letters), leader })
+    .sorted_by(ending => -ending.letters.size)
   for group in name_groups {
-    spellings.names.add(group.map(name => spellings.sound_of(name)))
+    spellings.names.add(group.flat_map(name => spellings.sounds_of(name)))
   }
 
   spellings
@@ -103,38 +109,66 @@ fn Spellings.spans(self, all_words: [Text]) -> List<Span> {
 // Maxamed Cali and Muhammad Ali differ once they're run together. They also get a key that they
 // share, or each spelling would look as rare as the few who chose it.
 fn Spellings.keys_of_run(self, run: [Text]) -> List<Text> {
-  var keys: List<Text> = [@key_of(run.join(""))]
-  if run.size > 1 {
-    keys.push_unique(@names.leader_of(without_doubles(@name_by_name(run))))
+  var keys = @keys_of(run.join(""))
+  if run.size > 1 { keys.push_unique(@names.leader_of(@name_by_name(run))) }
+  keys
+}
+
+// Joins the first key of each word, but takes a listed name of several words as one.
+fn Spellings.name_by_name(self, run: [Text]) -> Text {
+  var joined = "", rest = run
+  while not rest.is_empty() {
+    var size = min(longest_run, rest.size)
+    while size > 1 and not @names.leaders.has(@keys_of(rest[..size].join(""))[0]) { size -= 1 }
+
+    joined.add(@keys_of(rest[..size].join(""))[0])
+    rest = rest[size..]
   }
+
+  without_doubles(joined)
+}
+
+fn Spellings.keys_of(self, word: Str) -> List<Text> {
+  var keys = List<Text>()
+  for sound in @sounds_of(word) { keys.push_unique(@names.leader_of(sound)) }
 
   keys
 }
 
-// Joins the keys of the words, but takes a listed name of several words as one.
-fn Spellings.name_by_name(self, run: [Text]) -> Text {
-  if run.is_empty() { return "" }
-  for size in reverse 2..=min(longest_run, run.size) {
-    key = @key_of(run[..size].join(""))
-    if @names.leaders.has(key) { return key + @name_by_name(run[size..]) }
+// Reads a word with its ending replaced, and then as letters alone, so that neither undoes the
+// other.
+// One sound wouldn't do: Nadieh is both Nadia and Nadih, but Nadia isn't Nada.
+fn Spellings.sounds_of(self, word: Str) -> List<Text> {
+  by_letters = @sound_of(word)
+  var sounds = List<Text>()
+  for ending in @endings {
+    stem = word.strip_suffix(ending.letters) else continue
+    sounds.push(@sound_of(stem + ending.leader))
   }
 
-  @key_of(run[0]) + @name_by_name(run[1..])
-}
+  // Salih only sounds as if it had an ending. It's counted with Saleh and Salah, so that a seeker's
+  // candidates weigh the same in all three spellings.
+  if sounds.is_empty() {
+    for ending in @endings {
+      stem = by_letters.strip_suffix(ending.sound) else continue
+      sounds.push(without_doubles(stem + @sound_of(ending.leader)))
+    }
+  }
 
-fn Spellings.key_of(self, word: Str) -> Text { @names.leader_of(@sound_of(word)) }
+  sounds.push(by_letters)
+  sounds
+}
 
 // Goes through the word once, replacing the longest listed letters that begin at each point.
 fn Spellings.sound_of(self, word: Str) -> Text {
-  marked = word + end_mark
-  var sound = "", rest = marked[..]
+  var sound = "", rest = word
   while not rest.is_empty() {
     (size, replacement) = @leading_sound(rest)
     sound.add(replacement)
     rest = rest[size..]
   }
 
-  without_doubles(sound.trim_suffix(end_mark))
+  without_doubles(sound)
 }
 
 // Returns how many bytes make up the first sound of `text`, and how the group writes that sound.

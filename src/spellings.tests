@@ -43,6 +43,7 @@ test "an ending doesn't undo listed letters, nor letters an ending" {
   (first, second) = each(
     ("Saleh", "Salih"),
     ("Saleh", "Salah"),
+    ("Salih", "Salah"),
     ("Sameh", "Samih"),
     ("Fateh", "Fatih"),
     ("Marzieh", "Marzia"),
@@ -121,7 +122,7 @@ fn expect_all_to_agree(spelled: [Text]) {
   keys = spelled.map(word => sample_spellings.keys(word))
   for one, first in spelled {
     for other, second in spelled {
-      if not keys[one].any(key => keys[other].has(key)) { panic("{first} and {second} differ") }
+      expect (first, second, keys[one].any(key => keys[other].has(key))) == (first, second, true)
     }
   }
 }
