@@ -273,6 +273,7 @@ test "relatives aren't missed over how a name is spelled" {
     ("Marzieh", "Marzia"),
     ("Abdulrahman", "Abdul Rahman Abboud"),
     ("Abdirahman", "Abboud Abd al Rahman"),
+    ("Zacharia", "Zaccharia"),
   )
   with_server(() => {
     file_brother_as(one, other)

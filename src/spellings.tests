@@ -52,6 +52,20 @@ test "an ending doesn't undo listed letters, nor letters an ending" {
   expect agree(spellings_file, first, second)
 }
 
+test "a doubled letter doesn't count, even in a listed pair or an ending" {
+  (first, second) = each(
+    ("Zaccharia", "Zacharia"),
+    ("Mukkhtar", "Mukhtar"),
+    ("Saleeh", "Saleh"),
+    ("Saleeh", "Salih"),
+    ("Zaccharia", "Zakcharia"),
+    ("Mukkhtar", "Muqhtar"),
+    ("Sapphira", "Sapfira"),
+    ("Haneeeh", "Hania"),
+  )
+  expect agree(spellings_file, first, second)
+}
+
 test "words that are run together agree, with a nickname or another word beside them" {
   (first, second) = each(
     ("Abdulrahman", "Abdul Rahman Abboud"),
