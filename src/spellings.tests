@@ -118,6 +118,12 @@ test "nicknames never take a key from a name of up to three words" (
 
 // ## Every short word
 
+// The sample's letters and endings, written out. The first of each group stands for it.
+const sample_letters: List<List<Text>> = [
+  "u o ou oo", "i e y ee ie", "k c q ck", "sh ch sch", "j dj dzh", "f ph", "v w", "h kh", "d dh",
+  "t th", "g gh", "ks x",
+].map(group => group.words().map(member => "{member}"))
+
 const sample_endings: List<Text> = ["a", "ah", "eh"]
 
 // Each alphabet has letters that make listed pairs or endings with each other.
@@ -151,5 +157,54 @@ test "words whose letters agree still do once endings are listed" {
   letters_only = parse_spellings(spellings_file.replace("endings:", "#"))
   for _, alike in short_words(4).group_by(word => letters_only.keys(word)) {
     expect_all_to_agree(alike)
+  }
+}
+
+test "writing any letter twice leaves a word's keys as they were" {
+  for word in short_words(4) {
+    keys = sample_spellings.keys(word)
+    for at in 0..word.size {
+      doubled = word[..at + 1] + word[at..]
+      expect (doubled, sample_spellings.keys(doubled)) == (doubled, keys)
+    }
+  }
+}
+
+// README.md names these, and lets them be missed.
+fn is_overlap(before: Str, letters: Str, after: Str) -> Bool {
+  (letters.ends_with("c") and after.starts_with("h"))
+    or (letters.starts_with("h") and (before.ends_with("c") or before.ends_with("p")))
+}
+
+test "a word agrees with itself under any listed swap of letters, apart from the overlaps" {
+  for word in short_words(3) {
+    for at in 0..=word.size {
+      (before, after) = (word[..at], word[at..])
+      for group in sample_letters {
+        swaps = group.filter(letters => not is_overlap(before, letters, after))
+        expect_all_to_agree(swaps.map(letters => "{before}{letters}{after}"))
+      }
+    }
+  }
+}
+
+// Replaces the longest listed letters at each point of the word as it was written, doubles and all.
+fn plain_reading(word: Str) -> Text {
+  if word.is_empty() { return "" }
+  if sample_endings.has(word) { return "a" }
+  var size = 0, sound = word[..1]
+  for group in sample_letters {
+    for member in group {
+      if word.starts_with(member) and member.size > size { (size, sound) = (member.size, group[0]) }
+    }
+  }
+
+  rest = plain_reading(word[max(size, 1)..])
+  if rest.starts_with(sound.last_bytes(1)) { sound + rest[1..] } else { sound + rest }
+}
+
+test "words that read alike with their doubles in agree" {
+  for _, alike in short_words(5).group_by(word => plain_reading(word)) {
+    expect_all_to_agree(Map.of(alike, word => (sample_spellings.keys(word), word)).values())
   }
 }
