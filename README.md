@@ -116,12 +116,16 @@ the promising pairs and their rivals.
 
 ## Spellings
 A word agrees with itself under any listed ending or listed swap of letters, and neither undoes the
-other. So Saleh agrees with Salih and with Salah, and Marzieh with Marzia. The limits are these.
+other. So Saleh agrees with Salih and with Salah, and Marzieh with Marzia. Doubled letters don't
+count, though doubled digits do. With the sample spellings, these are the limits.
 - Letters that only sound like an ending count as one, so Salih also agrees with Salah, and Sheikh
   with Shah. Other agreements don't chain: Nadieh agrees with Nadia and Nadih, but Nadia isn't Nada.
 - Where listed letters overlap inside a word, it's read from the left, taking the longest at each
   point. So Michael is read with `ch`, and Mikhael with `kh`, and they differ unless they're listed
-  as names.
+  as names. That happens where a swap makes or breaks a `ch` or a `ph`.
+- Zaccharia is both Zacharia and Zaksharia, so `ksh` counts as `sh`, and Diksha agrees with Disha.
+  Likewise `pf` counts as `f`. Sameh is also Sameeh, which is Samea, so it agrees with Samia.
+- A word is ignored only as it's listed, so `de` and `van` don't hide the names Dee and Vann.
 
 ## What's proved
 These are about the functions that read and change the saved state, and take the store on trust.

@@ -27,8 +27,9 @@ data Ending { letters: Text, sound: Text, leader: Text }
 
 pub type Spellings {
   letters: Groups = Groups {},
-  longest_letters: Size = 0,   // in bytes
-  endings: List<Ending> = [],  // longest first
+  longest_letters: Size = 0,             // in bytes
+  shortenings: Map<Text, Text> = Map(),  // from one sound to a shorter one that it counts as
+  endings: List<Ending> = [],            // longest first
   names: Groups = Groups {},
   ignored: Set<Text> = Set(),
 }
@@ -50,7 +51,7 @@ pub fn parse(file: Str) -> Spellings fails BadLine {
       continue
     }
 
-    members = listed.split('=').map(member => words.split(member).join(""))
+    members = listed.split('=').map(member => run_together(words.split(member)))
     if members.size < 2 or members.has("") { fail bad_line }
     match kind.trim() {
       "letters" => spellings.add_letters(members)
@@ -60,7 +61,8 @@ pub fn parse(file: Str) -> Spellings fails BadLine {
     }
   }
 
-  // Endings and names are listed by their sound, which isn't known until all the letters are.
+  // The rest is listed by its sound, which isn't known until all the letters are.
+  spellings.shortenings = spellings.find_shortenings()
   spellings.endings = endings.leaders
     .map((letters, leader) => Ending { letters, sound: spellings.sound_of(letters), leader })
     .sorted_by(ending => -ending.letters.size)
@@ -74,6 +76,21 @@ pub fn parse(file: Str) -> Spellings fails BadLine {
 fn Spellings.add_letters(edit self, members: [Text]) {
   for member in members { @longest_letters = max(@longest_letters, member.size) }
   @letters.add(members)
+}
+
+// With its p doubled, ph reads as p and then f. Doubles never count, so pf has to count as f, or
+// Sapphira couldn't agree with both Saphira and Sapfira.
+fn Spellings.find_shortenings(self) -> Map<Text, Text> {
+  var found = Map<Text, Text>()
+  for letters, leader in @letters.leaders {
+    for (at, char) in unicode.char_indices(letters) {
+      sound = without_doubles(@replace_letters("{letters[..at]}{char}{letters[at..]}"))
+      has_digits = sound.chars.any(part => unicode.is_digit(part))
+      if sound.size > leader.size and not has_digits { found[sound] = leader }
+    }
+  }
+
+  found
 }
 
 // Some neighbouring words of a text, from `start` up to but not including `end`.
@@ -109,7 +126,7 @@ fn Spellings.spans(self, all_words: [Text]) -> List<Span> {
 // Maxamed Cali and Muhammad Ali differ once they're run together. They also get a key that they
 // share, or each spelling would look as rare as the few who chose it.
 fn Spellings.keys_of_run(self, run: [Text]) -> List<Text> {
-  var keys = @keys_of(run.join(""))
+  var keys = @keys_of(run)
   if run.size > 1 { keys.push_unique(@names.leader_of(@name_by_name(run))) }
   keys
 }
@@ -119,31 +136,33 @@ fn Spellings.name_by_name(self, run: [Text]) -> Text {
   var joined = "", rest = run
   while not rest.is_empty() {
     var size = min(longest_run, rest.size)
-    while size > 1 and not @names.leaders.has(@keys_of(rest[..size].join(""))[0]) { size -= 1 }
+    while size > 1 and not @names.leaders.has(@keys_of(rest[..size])[0]) { size -= 1 }
 
-    joined.add(@keys_of(rest[..size].join(""))[0])
+    joined.add(@keys_of(rest[..size])[0])
     rest = rest[size..]
   }
 
-  without_doubles(joined)
+  @shorten(joined)
 }
 
-fn Spellings.keys_of(self, word: Str) -> List<Text> {
+fn Spellings.keys_of(self, run: [Text]) -> List<Text> {
   var keys = List<Text>()
-  for sound in @sounds_of(word) { keys.push_unique(@names.leader_of(sound)) }
+  for sound in @sounds_of(run_together(run)) { keys.push_unique(@names.leader_of(sound)) }
 
   keys
 }
 
 // Reads a word with its ending replaced, and then as letters alone, so that neither undoes the
-// other.
-// One sound wouldn't do: Nadieh is both Nadia and Nadih, but Nadia isn't Nada.
+// other. One sound wouldn't do: Nadieh is both Nadia and Nadih, but Nadia isn't Nada.
 fn Spellings.sounds_of(self, word: Str) -> List<Text> {
   by_letters = @sound_of(word)
   var sounds = List<Text>()
   for ending in @endings {
     stem = word.strip_suffix(ending.letters) else continue
     sounds.push(@sound_of(stem + ending.leader))
+
+    // The stem may end with the ending's first letter, since Andreh is also Andre-eh.
+    sounds.push(@sound_of("{stem}{ending.letters.char_list()[0]}{ending.leader}"))
   }
 
   // Salih only sounds as if it had an ending. It's counted with Saleh and Salah, so that a seeker's
@@ -151,7 +170,7 @@ fn Spellings.sounds_of(self, word: Str) -> List<Text> {
   if sounds.is_empty() {
     for ending in @endings {
       stem = by_letters.strip_suffix(ending.sound) else continue
-      sounds.push(without_doubles(stem + @sound_of(ending.leader)))
+      sounds.push(@shorten(stem + @sound_of(ending.leader)))
     }
   }
 
@@ -159,8 +178,10 @@ fn Spellings.sounds_of(self, word: Str) -> List<Text> {
   sounds
 }
 
+fn Spellings.sound_of(self, word: Str) -> Text { @shorten(@replace_letters(without_doubles(word))) }
+
 // Goes through the word once, replacing the longest listed letters that begin at each point.
-fn Spellings.sound_of(self, word: Str) -> Text {
+fn Spellings.replace_letters(self, word: Str) -> Text {
   var sound = "", rest = word
   while not rest.is_empty() {
     (size, replacement) = @leading_sound(rest)
@@ -168,7 +189,7 @@ fn Spellings.sound_of(self, word: Str) -> Text {
     rest = rest[size..]
   }
 
-  without_doubles(sound)
+  sound
 }
 
 // Returns how many bytes make up the first sound of `text`, and how the group writes that sound.
@@ -181,6 +202,20 @@ fn Spellings.leading_sound(self, text: Str) -> (Size, Text) {
   (char, size) = text.decode_char(0) else panic("the text isn't empty")
   (size, "{char}")
 }
+
+fn Spellings.shorten(self, sound: Str) -> Text {
+  var short = without_doubles(sound)
+  loop {
+    size = short.size
+    for long, shorter in @shortenings {
+      if short.contains(long) { short = without_doubles(short.replace(long, shorter)) }
+    }
+
+    if short.size == size { return short }
+  }
+}
+
+fn run_together(run: [Text]) -> Text { without_doubles(run.join("")) }
 
 // Digits are left alone, since Block 11 isn't Block 1.
 fn without_doubles(sound: Str) -> Text {

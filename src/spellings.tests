@@ -76,12 +76,19 @@ test "words that are run together agree, with a nickname or another word beside 
   expect agree(spellings_file, first, second)
 }
 
+test "a name isn't ignored for being like an ignored word" {
+  name = each("Dee", "Vann")
+  expect agree(spellings_file, "{name} Sok", name)
+}
+
 test "only the group's file makes different letters alike" {
   expect agree("", "Hässan", "hasan")
   expect not agree("", "Qasim", "Kasim")
   expect agree("letters: k = q", "Qasim", "Kasim")
   expect agree("endings: a = ah", "Sarah", "Sara")
   expect not agree("endings: a = ah", "Ahmad", "Amad")
+  expect agree("letters: u = oo", "Nur", each("Noor", "Nor", "Nooor"))
+  expect not agree("letters: 7 = h", "77", "7")
 }
 
 test "groups that share a member are one group, in any order" {
