@@ -15,7 +15,7 @@ pub data Search { ticket: TicketHash, filed: Moment, caller: Profile, sought: Pr
 
 data SearchIndexes {
   ticket: store.Index<TicketHash>,
-  names: store.Index<(Text, Text)>,         // the caller's name, and the name that they seek
+  names: store.Index<(Text, Text)>,         // how the caller's name and the sought one begin
   caller_terms: store.Index<(Text, Text)>,  // a detail's name, and a key
 }
 
@@ -28,7 +28,8 @@ SearchIndexes is store.Indexes<SearchId, Search> {
 }
 
 fn name_pairs(first: Profile, second: Profile) -> List<(Text, Text)> {
-  first.name_keys().flat_map(one => second.name_keys().map(other => (one, other)))
+  others = second.name_beginnings()
+  first.name_beginnings().flat_map(one => others.map(other => (one, other)))
 }
 
 pub type Registry {
@@ -138,8 +139,8 @@ pub fn Registry.matches(self, id: SearchId) -> List<Candidate> {
   })
 }
 
-// Returns the other searches whose two names are this one's, the other way round. No others can
-// match it.
+// Returns the other searches whose two names begin as this one's do, the other way round. No others
+// can match it.
 pub fn Registry.namesakes(self, id: SearchId) -> List<SearchId> {
   search = @get(id)
   var found = Set<SearchId>()

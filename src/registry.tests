@@ -26,6 +26,11 @@ test "a fit in only one direction is no match" {
   expect registry.score_of(each(2, 3), 1) is none
 }
 
+test "names that only begin alike are no match" {
+  registry = registry_of([("name=Amina", "name=Nur"), ("name=Nur", "name=Amin")])
+  expect registry.matches(SearchId(each(1, 2))).is_empty()
+}
+
 test "a search isn't its own namesake" {
   expect registry_of([("name=Nur", "name=Nur")]).namesakes(SearchId(1)).is_empty()
 }

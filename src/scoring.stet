@@ -1,5 +1,6 @@
 // Scores how well a person fits a description. A point stands for about one halving of the number
 // of people who would fit by chance.
+import unicode
 import ./people { Detail, Person }
 import ./spellings { Span, Spellings }
 import ./years { Years }
@@ -12,6 +13,7 @@ const assumed_strangers = 1_024
 const disagreement = -4
 
 const guessing_slack = 5  // Years of birth disagree only if they're further apart than this.
+const beginning_size = 4  // in letters
 
 pub type Points = Int where disagreement <= it <= 64
 
@@ -33,8 +35,17 @@ pub fn Profile.new(take person: Person, spellings: Spellings) -> Profile {
   Profile { person, terms }
 }
 
-pub fn Profile.name_keys(self) -> List<Text> {
-  @terms.filter(term => term.detail is :name).map(term => term.key)
+// Names that agree have one of these in common. A name's many keys mostly begin alike, so there are
+// far fewer of these to index.
+pub fn Profile.name_beginnings(self) -> List<Text> {
+  var beginnings = List<Text>()
+  for term in @terms {
+    if term.detail is :name {
+      beginnings.push_unique(unicode.first_graphemes(term.key, beginning_size))
+    }
+  }
+
+  beginnings
 }
 
 // Returns what it's worth to agree on a term that `holders` of `population` callers have.

@@ -8,7 +8,8 @@ from support.line import Call, caseworker, server
 
 SEARCHES = int(sys.argv[1]) if len(sys.argv) > 1 else 300
 
-WORDING = " ".join("mana" * 7 + ending for ending in ["b", "d", "f", "l", "r", "s"])
+# A word that ends in "eh" has the most keys.
+WORDING = " ".join(f"{'mana' * 7}{letter}eh" for letter in "bdflrs")
 DETAILS = "; ".join(f"{detail}={WORDING}" for detail in ["name", "family", "mother", "father", "home"])
 LARGEST = f"{DETAILS}; born=1990; note=".ljust(4_096 - len("SEEK "), "x")
 
