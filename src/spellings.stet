@@ -104,45 +104,51 @@ pub data Reading { span: Span, key: Text }
 // common.
 pub fn Spellings.readings(self, text: Str) -> List<Reading> {
   all_words = words.split(text)
-  @spans(all_words).flat_map(span => {
-    @keys_of_run(all_words[span.start..span.end]).map(key => Reading { span, key })
-  })
+  spans = spans_of(all_words.size)
+  span_keys = Map.of(spans, span => (span, @keys_of(all_words[span.start..span.end])))
+  var readings = List<Reading>()
+  for span, keys in span_keys {
+    // Abd al Rahman isn't Abd al Karim.
+    if span != spans[0] and @ignored.has(all_words[span.end - 1]) { continue }
+    for key in keys { readings.push(Reading { span, key }) }
+
+    if span.end - span.start > 1 {
+      key = @name_by_name(span, span_keys)
+      if not keys.has(key) { readings.push(Reading { span, key }) }
+    }
+  }
+
+  readings
 }
 
-// The whole text counts as one word, and so does each short run in it, since Abdul Rahman may also
-// be written Abdulrahman.
-fn Spellings.spans(self, all_words: [Text]) -> List<Span> {
-  var spans: List<Span> = [Span { start: 0, end: all_words.size }]
+// The whole text comes first. It counts as one word, and so does each short run in it, since Abdul
+// Rahman may also be written Abdulrahman.
+fn spans_of(word_count: Size) -> List<Span> {
+  var spans: List<Span> = [Span { start: 0, end: word_count }]
   for size in reverse 1..=longest_run {
-    for end in size..=all_words.size {
-      if @ignored.has(all_words[end - 1]) { continue }  // Abd al Rahman isn't Abd al Karim.
-      spans.push_unique(Span { start: end - size, end })
-    }
+    for end in size..=word_count { spans.push_unique(Span { start: end - size, end }) }
   }
 
   spans
 }
 
-// Maxamed Cali and Muhammad Ali differ once they're run together. They also get a key that they
-// share, or each spelling would look as rare as the few who chose it.
-fn Spellings.keys_of_run(self, run: [Text]) -> List<Text> {
-  var keys = @keys_of(run)
-  if run.size > 1 { keys.push_unique(@names.leader_of(@name_by_name(run))) }
-  keys
-}
-
-// Joins the first key of each word, but takes a listed name of several words as one.
-fn Spellings.name_by_name(self, run: [Text]) -> Text {
-  var joined = "", rest = run
-  while not rest.is_empty() {
-    var size = min(longest_run, rest.size)
-    while size > 1 and not @names.leaders.has(@keys_of(rest[..size])[0]) { size -= 1 }
-
-    joined.add(@keys_of(rest[..size])[0])
-    rest = rest[size..]
+// Maxamed Cali and Muhammad Ali differ once they're run together, so each would look as rare as the
+// few who chose it. This key is the same for both. It joins the first key of each word, but takes a
+// listed name of several words as one.
+fn Spellings.name_by_name(self, span: Span, span_keys: Map<Span, List<Text>>) -> Text {
+  var joined = "", start = span.start
+  while start < span.end {
+    for end in reverse start + 1..=min(start + longest_run, span.end) {
+      key = (span_keys.get(Span { start, end }) else panic("every short run has keys"))[0]
+      if end == start + 1 or @names.leaders.has(key) {
+        joined.add(key)
+        start = end
+        break
+      }
+    }
   }
 
-  @shorten(joined)
+  @names.leader_of(@shorten(joined))
 }
 
 fn Spellings.keys_of(self, run: [Text]) -> List<Text> {
