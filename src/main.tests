@@ -255,6 +255,17 @@ test "after a restart, an edit to the spellings applies to the searches already 
   })
 }
 
+test "respelling at a restart keeps tickets, offers, answers and lines" {
+  with_server(() => {
+    (_, ticket) = connect_both()
+    expect send("amina", "SAY hello") == "OK"
+
+    write_file("spellings.txt", "names: Bill = Hassan")
+    start([])
+    expect send("later", "RESUME {ticket}") == "OK\nSTATUS connected 1\nLINE 1 hello"
+  })
+}
+
 // ## Spellings
 
 // Amina seeks her brother by one of these names, and he gives the other. Maya signs in.
