@@ -12,6 +12,11 @@
   chosen here, and only tried on made-up people. spellings.txt is a sample, and not the group's list.
   A given name that the list doesn't join to its other spelling is a missed match, and so is one
   that has been changed, unless a caller gives both.
+- **Is an ignored word still ignored with a letter doubled?** Doubled letters shouldn't count, but Vann
+  and Dee are names, and ignoring them as `van` and `de` would hide a relative. Here a word is ignored
+  only as it's listed. So Abdull Karim agrees with Abdull Rahman, unless the group lists `abdull`.
+- **Should Salih agree with Salah?** Here it does, so that Saleh weighs the same in each spelling.
+  README.md lists the other different names that the rules join, such as Sameh and Samia.
 - **Which dates are uncertain?** Only the year of birth is scored. When two people were parted can go
   in the note.
 
@@ -23,6 +28,11 @@
 5. No line reaches me or leaves me until we have both said yes, and only I can say yes for me.
 6. Once I say no, nothing more passes between us, and that search isn't offered to me again.
 7. A search, an answer or a line that the server confirmed isn't lost in a crash.
+8. My name isn't missed over one listed ending, one doubled letter or one listed swap of letters, apart
+   from the overlaps that README.md names.
+9. Adding a nickname before or after a name of up to three words never loses an agreement, unless that
+   name's last word is ignored.
+10. A name doesn't count as rarer because two callers chose the same one of its equivalent spellings.
 
 ## Other rules that a user would notice
 - A search can't be edited, so what a caseworker approved can't be swapped. Withdraw it and file again.
@@ -33,6 +43,8 @@
 - A pair that was passed over stays in `REVIEW` until it's rejected, in case the chosen one says no.
 - A rival that isn't promising itself is listed while a promising match that it's close to is open,
   even one that has been ruled out. It's listed twice if that's so for both of its searches.
+- Several words also agree with the one word that their listed spellings make, so Maxamed Cali agrees
+  with Mohamedali.
 - Scores move as callers come and go. That never ends an offer.
 - Rarity counts each open search's description of its own caller, so someone with three searches
   counts three times.

@@ -101,12 +101,13 @@ told whenever that changes. N is the number of their offer. Their relative's lin
 Each direction is scored separately, by comparing whom one caller seeks with who the other is.
 - The given names have to agree, under the group's spellings. One word in common is enough.
 - In any detail, two or three neighbouring words also count as the one word that they make, unless
-  the last of them is ignored, and so does the whole detail. So Abdul Rahman Abboud agrees with
+  the last of them is ignored. The whole detail always does. So Abdul Rahman Abboud agrees with
   Abdulrahman, but Abd al Rahman doesn't with Abd al Karim. Only a detail's rarest agreement scores.
 - A detail that agrees earns log₂((callers + 1,024) ÷ callers who have it), rounded down. One that
   differs loses 4, and one that either side left out counts for nothing.
 - Words that agree together are one agreement, and all who have that name count, however they spell
-  it. So Nur Jahan earns what Nurjahan does, even if few callers have the word Jahan.
+  it. So Nur Jahan earns what Nurjahan does, even if few callers have the word Jahan. A name of four
+  words or more is only known as one if it's the whole detail, and otherwise scores by its parts.
 - Years of birth earn 4, 3, 2 or 1 if both guesses fit within 3, 6, 12 or 24 years. If they're more
   than five years apart, they lose 4 instead.
 
@@ -149,8 +150,9 @@ caseworkers' module calls the approval, and only the callers' module the yes.
 The rest is only tested. That includes spellings, adding up the scores, tickets and sign-in, that a
 fair approval or line goes through, that a connection acts for the right search, and that what was
 confirmed survives a crash. The matching and the introductions are compared with a plain model.
+Endings, doubled letters and swaps are tried on every short word of a few small alphabets.
 Nothing here can tell a relative from an impostor who knows the family, which is the caseworker's job.
 
 With 100,000 made-up searches, the server started in 2 s, a page of `REVIEW` took under 0.4 s, and
-all 2,000 planted families were listed. A flood of the largest searches, all alike, slows a page to
-about 9 s, while callers are still served.
+all 2,000 planted families were listed. A flood of 10,000 of the largest searches, all alike, slows a page
+to between 13 and 30 s, while callers are still served. With 3,000 of them, a start took 13 s.
