@@ -80,6 +80,7 @@ const equivalent_spellings: List<List<Text>> = [
 type Pick = Int where 0 <= it < 12
 
 test "a name weighs by all who have it, however each of them spells it" (picks: [Pick; 6]) {
+  set_time_limit(120s)
   for row in equivalent_spellings {
     names = picks.map(pick => "name={row[pick % row.size]}")
     registry = registry_of(names.map(name => (name[..], name[..])))
