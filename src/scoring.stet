@@ -20,7 +20,7 @@ pub type Points = Int where disagreement <= it <= 64
 // One key of one detail, such as a way to spell the family name, and the words that it came from.
 pub data Term { detail: Detail, key: Text, span: Span = Span {} }
 
-// A description, with the terms by which it's compared, in the order of `Spellings.readings`.
+// A description, with the terms by which it's compared.
 pub data Profile { person: Person, terms: List<Term> }
 
 pub fn Profile.new(take person: Person, spellings: Spellings) -> Profile {
@@ -79,6 +79,9 @@ pub fn fit(sought: Profile, found: Profile, weigh: fn(Term) -> Points) -> Int? {
     + birth_points(sought.person.born, found.person.born)
 }
 
+// A term that two descriptions share: the words that it came from, and what it weighs.
+data Agreement { span: Span, points: Points }
+
 // Only the rarest agreement counts, so a detail isn't worth more for having more words. Nor is it
 // worth more for being spelled alike: words that agree are one agreement, which is as common as the
 // commonest key that they share. Nur Jahan is no rarer than Nurjahan, however rare Jahan is.
@@ -89,16 +92,33 @@ pub fn detail_points(
   weigh: fn(Term) -> Points,
 ) -> Points {
   if not sought.has(detail) or not found.has(detail) { return 0 }
-  var points: Points = disagreement, agreed = List<Span>()
-  for terms in sought.terms.chunks_by(term => (term.detail, term.span)) {
-    span = terms[0].span
-    if terms[0].detail != detail or agreed.any(longer => longer.covers(span)) { continue }
-    weights = terms.filter_map(term => if found.shares(term) { weigh(term) } else { none })
-    points = max(points, weights.min() else continue)
-    agreed.push(span)
+  agreed = longest_agreements(detail, sought, found, weigh)
+  agreed
+      .filter(one => agreed.all(other => other.span != one.span or other.points >= one.points))
+      .map(commonest => commonest.points)
+      .max()
+    else disagreement
+}
+
+// The terms may be in any order, but this is quickest if the longest spans come first.
+fn longest_agreements(
+  detail: Detail,
+  sought: Profile,
+  found: Profile,
+  weigh: fn(Term) -> Points,
+) -> List<Agreement> {
+  var agreed = List<Agreement>()
+  for term in sought.terms {
+    if term.detail == detail and not is_part_of_any(term.span, agreed) and found.shares(term) {
+      agreed.push(Agreement { span: term.span, points: weigh(term) })
+    }
   }
 
-  points
+  agreed.filter(agreement => not is_part_of_any(agreement.span, agreed))
+}
+
+fn is_part_of_any(span: Span, agreed: [Agreement]) -> Bool {
+  agreed.any(longer => span.is_part_of(longer.span))
 }
 
 fn Profile.has(self, detail: Detail) -> Bool { @terms.any(term => term.detail == detail) }

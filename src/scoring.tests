@@ -1,3 +1,4 @@
+import random
 import ./helpers { profile }
 
 // Every term is worth 10 points here, but for Ali, which is common.
@@ -44,4 +45,18 @@ test "a guessed age may be five years out, and a vague one earns nothing" {
   expect birth_points(born(1985, 1995), born(1990, 1990)) == 2
   expect birth_points(born(1970, 1993), born(1990, 1990)) == 1
   expect birth_points(born(1900, 2020), born(1990, 1990)) == 0
+}
+
+test "a score doesn't depend on the order of the terms" (seed: Int) {
+  (sought, found) = each(
+    ("name=Nur Ali", "name=Nur Ali"),
+    ("name=Nur Ali Saleh; home=Homs", "name=Nurali Salih; home=Homs"),
+    ("name=Saleh Nur", "name=Saleh"),
+  )
+  var shuffled = profile(sought), rng = random.new(seed)
+  rng.shuffle(edit shuffled.terms)
+
+  // The longer a key is, the less it weighs, so a part would outscore its whole.
+  expect fit(shuffled, profile(found), term => max(20 - term.key.size, 0))
+    == fit(profile(sought), profile(found), term => max(20 - term.key.size, 0))
 }
