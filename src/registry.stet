@@ -1,6 +1,7 @@
 // The searches that callers have filed, and which of them match each other.
 import server/store
 import ./candidates { Candidate }
+import ./people { Detail }
 import ./refusal { Refusal }
 import ./scoring { Points, Profile, Term }
 import ./spellings { Spellings }
@@ -21,9 +22,26 @@ data SearchIndexes {
 
 SearchIndexes is store.Indexes<SearchId, Search> {
   fn add_keys(edit self, _id: SearchId, search: Search) {
+    claim every detail: Detail, key: Text {
+      @caller_terms.has((detail.name, key))
+        == ((old @caller_terms).has((detail.name, key)) or search.caller.holds(detail, key))
+    }
+
     @ticket.add_unique(search.ticket)
     for pair in name_pairs(search.caller, search.sought) { @names.add(pair) }
-    for term in search.caller.terms { @caller_terms.add((term.detail.name, term.key)) }
+    spec var added = 0
+    for term in search.caller.terms {
+      invariant 0 <= added <= search.caller.terms.size
+      invariant every detail: Detail, key: Text {
+        @caller_terms.has((detail.name, key))
+          == ((old @caller_terms).has((detail.name, key)) or any i in 0..added {
+            search.caller.terms[i].detail == detail and search.caller.terms[i].key == key
+          })
+      }
+
+      @caller_terms.add((term.detail.name, term.key))
+      spec added += 1
+    }
   }
 }
 
@@ -85,21 +103,52 @@ pub fn Registry.find_by_ticket(self, ticket: TicketHash) -> SearchId? {
 
 // ## Matching
 
+spec fn Registry.holders(self, term: Term) -> Int {
+  @searches.contents().filter((_, search) => search.caller.holds(term.detail, term.key)).size()
+}
+
 // Rarity goes by how callers describe themselves. A person whom many are seeking is no less rare.
-// Some caller has to have the term.
-pub fn Registry.weigh(self, term: Term) -> Points {
-  holders = @searches.count_by(it => it.caller_terms, (term.detail.name, term.key))
-  scoring.weight(holders, @searches.size())
+pub Registry is scoring.Weights {
+  spec fn worth(self, term: Term) -> Int {
+    opaque
+    holders = min(@holders(term), 1 << 50)  // The store counts no further.
+    if 1 <= holders <= @searches.size() { scoring.weight(holders, @searches.size()) } else { 0 }
+  }
+
+  // Some caller has to have the term.
+  fn weigh(self, term: Term) -> Points {
+    claim result == @worth(term)
+
+    holders = @searches.count_by(it => it.caller_terms, (term.detail.name, term.key))
+    spec indexed = @searches.rows_with(it => it.caller_terms, (term.detail.name, term.key))
+    prove every id: SearchId {
+      indexed.has(id)
+        == (@searches.row(id) is some(search) and search.caller.holds(term.detail, term.key))
+    }
+
+    prove indexed
+      == @searches.contents().filter((_, search) => search.caller.holds(term.detail, term.key))
+    prove indexed.size() == @holders(term)
+    scoring.weight(holders, @searches.size())
+  }
 }
 
 // Returns how well `other`'s caller fits the person whom `seeker` describes.
 pub fn Registry.fit(self, seeker: Search, other: Search) -> Int? {
-  scoring.fit(seeker.sought, other.caller, term => @weigh(term))
+  claim (result is not none) == scoring.share_a_name(seeker.sought, other.caller)
+  claim if result is some(points) { points == @due(seeker, other) }
+
+  scoring.fit(seeker.sought, other.caller, self)
 }
 
 // The person whom `seeker` describes has the name of `other`'s caller, and fits well enough.
 pub spec fn Registry.seeks(self, seeker: Search, other: Search) -> Bool {
-  scoring.share_a_name(seeker.sought, other.caller) and (@fit(seeker, other) else 0) >= 7
+  scoring.share_a_name(seeker.sought, other.caller) and @due(seeker, other) >= 7
+}
+
+spec fn Registry.due(self, seeker: Search, other: Search) -> Int {
+  opaque
+  scoring.due(seeker.sought, other.caller, self)
 }
 
 pub spec fn Registry.seek_each_other(self, one: SearchId, other: SearchId) -> Bool {
@@ -114,6 +163,7 @@ pub spec fn Registry.seek_each_other(self, one: SearchId, other: SearchId) -> Bo
 // direction, so a perfect fit one way never makes up for a poor one the other way.
 pub fn Registry.pair_score(self, one: Search, other: Search) -> Int? {
   claim (result is not none) == (@seeks(one, other) and @seeks(other, one))
+  claim if result is some(score) { score == min(@due(one, other), @due(other, one)) }
 
   forward = try @fit(one, other)
   if forward < min_match_score { return none }

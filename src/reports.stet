@@ -39,8 +39,7 @@ fn direction(registry: Registry, seeker_id: SearchId, other_id: SearchId) -> Tex
   other = registry.get(other_id)
   total = registry.fit(seeker, other) else fail Refusal.unmatched
   points = Detail.all.map(detail => {
-    scored =
-      scoring.detail_points(detail, seeker.sought, other.caller, term => registry.weigh(term))
+    scored = scoring.detail_points(detail, seeker.sought, other.caller, registry)
     "{detail.name}={scored}"
   })
 

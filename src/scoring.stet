@@ -1,5 +1,7 @@
 // Scores how well a person fits a description. A point stands for about one halving of the number
 // of people who would fit by chance.
+part scoring_spec
+
 import unicode
 import ./people { Detail, Person }
 import ./spellings { Span, Spellings }
@@ -48,9 +50,19 @@ pub fn Profile.name_beginnings(self) -> List<Text> {
   beginnings
 }
 
+// Says what each term is worth. Claims use `worth`, since `weigh` may panic.
+pub trait Weights {
+  spec worth(self, term: Term) -> Int
+
+  weigh(self, term: Term) -> Points
+    claim result == @worth(term)
+}
+
 // Returns what it's worth to agree on a term that `holders` of `population` callers have.
 pub fn weight(holders: Size, population: Size) -> Points {
   require 1 <= holders <= population
+
+  claim 0 <= result and holders << result <= population + 1_024 < holders << (result + 1)
 
   ((population + assumed_strangers) / holders).bit_width() - 1
 }
@@ -63,19 +75,14 @@ pub proof fn rarer_weighs_more(fewer: Size, more: Size, population: Size) {
   claim if 2 * fewer <= more { weight(fewer, population) > weight(more, population) }
 }
 
-pub spec fn share_a_name(one: Profile, other: Profile) -> Bool {
-  any term in one.terms, theirs in other.terms {
-    term.detail is :name and theirs.detail is :name and term.key == theirs.key
-  }
-}
-
 // Returns how well `found` fits the description `sought`, or none if it's someone else by name.
 // Brothers and sisters share nearly everything but that, so no other details can make up for it.
-pub fn fit(sought: Profile, found: Profile, weigh: fn(Term) -> Points) -> Int? {
+pub fn fit(sought: Profile, found: Profile, weights: any Weights) -> Int? {
   claim (result is not none) == share_a_name(sought, found)
+  claim if result is some(points) { points == due(sought, found, weights) }
 
   if not sought.terms.any(term => term.detail is :name and found.shares(term)) { return none }
-  Detail.all.sum(detail => Int(detail_points(detail, sought, found, weigh)))
+  Detail.all.sum(detail => Int(detail_points(detail, sought, found, weights)))
     + birth_points(sought.person.born, found.person.born)
 }
 
@@ -89,15 +96,37 @@ pub fn detail_points(
   detail: Detail,
   sought: Profile,
   found: Profile,
-  weigh: fn(Term) -> Points,
+  weights: any Weights,
 ) -> Points {
+  claim result == due_for_detail(detail, sought, found, weights)
+
   if not sought.has(detail) or not found.has(detail) { return 0 }
-  agreed = longest_agreements(detail, sought, found, weigh)
-  agreed
-      .filter(one => agreed.all(other => other.span != one.span or other.points >= one.points))
-      .map(commonest => commonest.points)
-      .max()
-    else disagreement
+  agreed = longest_agreements(detail, sought, found, weights)
+  prove every term in sought.terms {
+    if agrees_whole(term, detail, sought, found) {
+      is_commonest(term, sought, found, weights)
+        == is_lightest(Agreement { span: term.span, points: weights.worth(term) }, agreed)
+    }
+  }
+
+  lightest = agreed.filter(one => is_lightest(one, agreed))
+  prove every term in sought.terms {
+    if may_score(term, detail, sought, found, weights) {
+      lightest.has(Agreement { span: term.span, points: weights.worth(term) })
+    }
+  }
+
+  prove every one in lightest {
+    any term in sought.terms {
+      may_score(term, detail, sought, found, weights) and weights.worth(term) == one.points
+    }
+  }
+
+  lightest.max_by(one => one.points)?.points else disagreement
+}
+
+fn is_lightest(one: Agreement, agreed: [Agreement]) -> Bool {
+  agreed.all(other => other.span != one.span or other.points >= one.points)
 }
 
 // The terms may be in any order, but this is quickest if the longest spans come first.
@@ -105,12 +134,39 @@ fn longest_agreements(
   detail: Detail,
   sought: Profile,
   found: Profile,
-  weigh: fn(Term) -> Points,
+  weights: any Weights,
 ) -> List<Agreement> {
+  claim every term in sought.terms {
+    if agrees_whole(term, detail, sought, found) {
+      result.has(Agreement { span: term.span, points: weights.worth(term) })
+    }
+  }
+
+  claim every agreement in result {
+    any term in sought.terms {
+      agrees_whole(term, detail, sought, found)
+        and agreement == Agreement { span: term.span, points: weights.worth(term) }
+    }
+  }
+
   var agreed = List<Agreement>()
-  for term in sought.terms {
+  for at, term in sought.terms {
+    invariant every earlier in sought.terms[..at] {
+      if agrees(earlier, detail, found) {
+        is_part_of_any(earlier.span, agreed)
+          or agreed.has(Agreement { span: earlier.span, points: weights.worth(earlier) })
+      }
+    }
+
+    invariant every agreement in agreed {
+      any earlier in sought.terms {
+        agrees(earlier, detail, found)
+          and agreement == Agreement { span: earlier.span, points: weights.worth(earlier) }
+      }
+    }
+
     if term.detail == detail and not is_part_of_any(term.span, agreed) and found.shares(term) {
-      agreed.push(Agreement { span: term.span, points: weigh(term) })
+      agreed.push(Agreement { span: term.span, points: weights.weigh(term) })
     }
   }
 
@@ -132,6 +188,7 @@ pub fn birth_points(sought: Years?, found: Years?) -> Points {
   // A guess that's out by five years or less never counts against a pair, and nor does no guess.
   claim (result < 0)
     == (sought is some(a) and found is some(b) and (a.last + 5 < b.first or b.last + 5 < a.first))
+  claim result == due_for_birth(sought, found)
 
   (some(one), some(other)) = (sought, found) else return 0
   gap = max(one.first, other.first) - min(one.last, other.last)

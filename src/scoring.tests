@@ -2,9 +2,24 @@ import random
 import ./helpers { profile }
 
 // Every term is worth 10 points here, but for Ali, which is common.
-fn fit_of(sought: Str, found: Str) -> Int? {
-  fit(profile(sought), profile(found), term => if term.key == "ali" { 3 } else { 10 })
+data AliIsCommon {}
+
+AliIsCommon is Weights {
+  spec fn worth(self, term: Term) -> Int { @weigh(term) }
+  fn weigh(self, term: Term) -> Points {
+    if term.key == "ali" { 3 } else { 10 }
+  }
 }
+
+// The longer a key is, the less it's worth, so a part would outscore its whole.
+data LongIsCommon {}
+
+LongIsCommon is Weights {
+  spec fn worth(self, term: Term) -> Int { @weigh(term) }
+  fn weigh(self, term: Term) -> Points { max(20 - term.key.size, 0) }
+}
+
+fn fit_of(sought: Str, found: Str) -> Int? { fit(profile(sought), profile(found), AliIsCommon {}) }
 
 fn born(first: years.Year, last: years.Year) -> Years { Years { first, last } }
 
@@ -55,8 +70,6 @@ test "a score doesn't depend on the order of the terms" (seed: Int) {
   )
   var shuffled = profile(sought), rng = random.new(seed)
   rng.shuffle(edit shuffled.terms)
-
-  // The longer a key is, the less it weighs, so a part would outscore its whole.
-  expect fit(shuffled, profile(found), term => max(20 - term.key.size, 0))
-    == fit(profile(sought), profile(found), term => max(20 - term.key.size, 0))
+  expect fit(shuffled, profile(found), LongIsCommon {})
+    == fit(profile(sought), profile(found), LongIsCommon {})
 }
