@@ -3,7 +3,7 @@ import server/store
 import ./candidates { Candidate }
 import ./people { Detail }
 import ./refusal { Refusal }
-import ./scoring { Points, Profile, Term }
+import ./scoring { beginning_of, Points, Profile, Term }
 import ./spellings { Spellings }
 import ./tickets { TicketHash }
 
@@ -27,6 +27,12 @@ SearchIndexes is store.Indexes<SearchId, Search> {
         == ((old @caller_terms).has((detail.name, key)) or search.caller.holds(detail, key))
     }
 
+    claim every own in search.caller.terms, sought in search.sought.terms {
+      if own.detail is :name and sought.detail is :name {
+        @names.has((beginning_of(own.key), beginning_of(sought.key)))
+      }
+    }
+
     @ticket.add_unique(search.ticket)
     for pair in name_pairs(search.caller, search.sought) { @names.add(pair) }
     spec var added = 0
@@ -46,6 +52,12 @@ SearchIndexes is store.Indexes<SearchId, Search> {
 }
 
 fn name_pairs(first: Profile, second: Profile) -> List<(Text, Text)> {
+  claim every one in first.terms, other in second.terms {
+    if one.detail is :name and other.detail is :name {
+      result.has((beginning_of(one.key), beginning_of(other.key)))
+    }
+  }
+
   others = second.name_beginnings()
   first.name_beginnings().flat_map(one => others.map(other => (one, other)))
 }
@@ -159,6 +171,12 @@ pub spec fn Registry.seek_each_other(self, one: SearchId, other: SearchId) -> Bo
     and @seeks(second, first)
 }
 
+// The score of the weaker direction.
+pub spec fn Registry.score(self, one: SearchId, other: SearchId) -> Int {
+  (some(first), some(second)) = (@searches.row(one), @searches.row(other)) else return 0
+  min(@due(first, second), @due(second, first))
+}
+
 // Returns a pair's score, or none unless each is searching for the other. It's that of the weaker
 // direction, so a perfect fit one way never makes up for a poor one the other way.
 pub fn Registry.pair_score(self, one: Search, other: Search) -> Int? {
@@ -173,18 +191,37 @@ pub fn Registry.pair_score(self, one: Search, other: Search) -> Int? {
 }
 
 pub fn Registry.is_match(self, one: SearchId, other: SearchId) -> Bool {
+  claim result == @seek_each_other(one, other)
+
   (some(first), some(second)) = (@searches.get(one), @searches.get(other)) else return false
   one != other and @pair_score(first, second) is not none
 }
 
 // Returns the searches that match this one in both directions.
 pub fn Registry.matches(self, id: SearchId) -> List<Candidate> {
+  claim succeeds == @has(id)
   claim if succeeds {
-    every candidate in result { @seek_each_other(id, candidate.id) }
+    every candidate in result {
+      @seek_each_other(id, candidate.id) and candidate.score == @score(id, candidate.id)
+    }
+  }
+
+  // Nobody is missed.
+  claim if succeeds {
+    every other: SearchId {
+      if @seek_each_other(id, other) {
+        any candidate in result { candidate.id == other }
+      }
+    }
   }
 
   search = @get(id)
-  @namesakes(id).filter_map(other => {
+  others = @namesakes(id)
+  prove every other: SearchId {
+    if @seek_each_other(id, other) { others.has(other) }
+  }
+
+  others.filter_map(other => {
     Candidate { id: other, score: try @pair_score(search, @get(other)) }
   })
 }
@@ -192,10 +229,55 @@ pub fn Registry.matches(self, id: SearchId) -> List<Candidate> {
 // Returns the other searches whose two names begin as this one's do, the other way round. No others
 // can match it.
 pub fn Registry.namesakes(self, id: SearchId) -> List<SearchId> {
+  claim succeeds == @has(id)
+  claim if succeeds {
+    every other in result { other != id and @has(other) }
+  }
+
+  claim if succeeds and @searches.row(id) is some(own) {
+    every other: SearchId {
+      if other != id
+          and @searches.row(other) is some(theirs)
+          and scoring.share_a_name(own.sought, theirs.caller)
+          and scoring.share_a_name(theirs.sought, own.caller) {
+        result.has(other)
+      }
+    }
+  }
+
   search = @get(id)
   var found = Set<SearchId>()
-  for pair in name_pairs(search.sought, search.caller) {
+  pairs = name_pairs(search.sought, search.caller)
+  for at, pair in pairs {
+    invariant every other in found { @has(other) }
+    invariant every earlier in pairs[..at], other: SearchId {
+      if @searches.rows_with(it => it.names, earlier).has(other) { found.has(other) }
+    }
+
     found.extend(@searches.all_with_key(it => it.names, pair).keys())
+  }
+
+  prove every other: SearchId {
+    if @searches.row(other) is some(theirs)
+        and scoring.share_a_name(search.sought, theirs.caller)
+        and scoring.share_a_name(theirs.sought, search.caller) {
+      found.has(other)
+    }
+  } by {
+    if @searches.row(other) is some(theirs) {
+      prove every sought in search.sought.terms, own in search.caller.terms {
+        if sought.detail is :name
+            and own.detail is :name
+            and theirs.caller.holds(:name, sought.key)
+            and theirs.sought.holds(:name, own.key) {
+          @searches
+            .rows_with(it => it.names, (beginning_of(sought.key), beginning_of(own.key)))
+            .has(other)
+        }
+      }
+
+      prove any pair in pairs { @searches.rows_with(it => it.names, pair).has(other) }
+    }
   }
 
   found.keys().filter(other => other != id)

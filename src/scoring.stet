@@ -40,6 +40,10 @@ pub fn Profile.new(take person: Person, spellings: Spellings) -> Profile {
 // Names that agree have one of these in common. A name's many keys mostly begin alike, so there are
 // far fewer of these to index.
 pub fn Profile.name_beginnings(self) -> List<Text> {
+  claim every term in @terms {
+    if term.detail is :name { result.has(beginning_of(term.key)) }
+  }
+
   var beginnings = List<Text>()
   for term in @terms {
     if term.detail is :name {
@@ -49,6 +53,8 @@ pub fn Profile.name_beginnings(self) -> List<Text> {
 
   beginnings
 }
+
+pub spec fn beginning_of(key: Str) -> Str { unicode.first_graphemes(key, beginning_size) }
 
 // Says what each term is worth. Claims use `worth`, since `weigh` may panic.
 pub trait Weights {
