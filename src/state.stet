@@ -117,10 +117,35 @@ pub data Rival { search: SearchId, candidate: Candidate }
 
 // Fails unless the two match.
 pub fn State.rivals(self, one: SearchId, other: SearchId) -> List<Rival> {
+  claim succeeds == @registry.seek_each_other(one, other)
+  claim if succeeds {
+    every id: SearchId {
+      (any rival in result { rival.candidate.id == id })
+        == (@nearly_ties(one, other, id) or @nearly_ties(other, one, id))
+    }
+  }
+
   @rivals_for(one, other) + @rivals_for(other, one)
 }
 
 fn State.rivals_for(self, search: SearchId, chosen_id: SearchId) -> List<Rival> {
+  claim succeeds == @registry.seek_each_other(search, chosen_id)
+  claim if succeeds {
+    every rival in result {
+      rival.search == search
+        and @nearly_ties(search, chosen_id, rival.candidate.id)
+        and rival.candidate.score == @registry.score(search, rival.candidate.id)
+    }
+  }
+
+  claim if succeeds {
+    every id: SearchId {
+      if @nearly_ties(search, chosen_id, id) {
+        any rival in result { rival.candidate.id == id }
+      }
+    }
+  }
+
   matches = @registry.matches(search)
   chosen = matches.first_where(candidate => candidate.id == chosen_id) else fail Refusal.unmatched
   matches
@@ -141,6 +166,20 @@ pub fn State.approve(edit self, one: SearchId, other: SearchId, passed_over: [Se
       and (old self).names_near_ties(other, one, passed_over)
   }
 
+  // Nothing else is a reason to refuse, but that one of the two has an offer or the pair has ended.
+  claim if (old @registry).seek_each_other(one, other)
+      and (old self).names_near_ties(one, other, passed_over)
+      and (old self).names_near_ties(other, one, passed_over) {
+    succeeds
+      == ((old @switchboard).offer_to(one) is none
+        and (old @switchboard).offer_to(other) is none
+        and not (old @switchboard).has_ended(one, other))
+  }
+
+  claim if succeeds {
+    @switchboard.offer_to(one)?.partner == other and @switchboard.offer_to(other)?.partner == one
+  }
+
   for rival in @rivals(one, other) {
     if not passed_over.has(rival.candidate.id) { fail Refusal.rivals }
   }
@@ -148,16 +187,18 @@ pub fn State.approve(edit self, one: SearchId, other: SearchId, passed_over: [Se
   @switchboard.introduce(one, other)
 }
 
-// Each other match of `search` that's within three points of `chosen`, or better, has been named or
-// was ruled out before.
+// `rival` is another match of `search` that's within three points of `chosen`, or better, and
+// hasn't been ruled out.
+pub spec fn State.nearly_ties(self, search: SearchId, chosen: SearchId, rival: SearchId) -> Bool {
+  rival != chosen
+    and @registry.seek_each_other(search, rival)
+    and @registry.score(search, rival) >= @registry.score(search, chosen) - 3
+    and not @switchboard.has_ended(search, rival)
+}
+
 spec fn State.names_near_ties(self, search: SearchId, chosen: SearchId, named: [SearchId]) -> Bool {
-  matches = @registry.matches(search) catch _ { return false }
-  any winner in matches {
-    winner.id == chosen and every rival in matches {
-      if rival.id != chosen and rival.score >= winner.score - 3 {
-        named.has(rival.id) or @switchboard.is_ruled_out(search, rival.id)
-      }
-    }
+  every rival: SearchId {
+    if @nearly_ties(search, chosen, rival) { named.has(rival) }
   }
 }
 

@@ -65,6 +65,17 @@ pub spec fn Switchboard.said_no(self, id: SearchId, partner: SearchId) -> Bool {
   @endings.row((id, partner)) == some(Ending.declined)
 }
 
+// A caseworker rejected the pair, or one of the two said no.
+pub spec fn Switchboard.has_ended(self, one: SearchId, other: SearchId) -> Bool {
+  @endings.row((one, other)) is not none or @endings.row((other, one)) is not none
+}
+
+pub spec fn Switchboard.line_for(self, id: SearchId, number: Int) -> Text? {
+  @lines.row((id, number))
+}
+
+spec fn Switchboard.last_line_number(self, id: SearchId) -> Int { @counts.row(id)?.lines else 0 }
+
 // ## Looking up
 
 pub fn Switchboard.status(self, id: SearchId) -> Status {
@@ -82,12 +93,24 @@ pub fn Switchboard.status(self, id: SearchId) -> Status {
 pub fn Switchboard.partner(self, id: SearchId) -> SearchId? { @offers.get(id)?.partner }
 
 pub fn Switchboard.is_ruled_out(self, one: SearchId, other: SearchId) -> Bool {
+  claim result == @has_ended(one, other)
+
   @endings.has((one, other)) or @endings.has((other, one))
 }
 
 // Returns the first line for a caller whose number is above `after`.
 pub fn Switchboard.next_line(self, id: SearchId, after: Int) -> Line? {
   claim if result is not none { @both_said_yes(id) }
+  claim if result is some(line) {
+    line.number > after and @line_for(id, line.number) == line.text
+  }
+
+  // No line is skipped.
+  claim every number: Int {
+    if @both_said_yes(id) and number > after and @line_for(id, number) is not none {
+      result is some(line) and line.number <= number
+    }
+  }
 
   if @connected_partner(id) is none { return none }
   ((_, number), text) = try @lines.all().under(id).after((id, after)).limit(1).to_list().first()
@@ -112,6 +135,10 @@ fn Switchboard.is_declined(self, one: SearchId, other: SearchId) -> Bool {
 // Makes each of the two an offer.
 pub fn Switchboard.introduce(edit self, one: SearchId, other: SearchId) {
   claim if (old self).said_no(one, other) or (old self).said_no(other, one) { fails }
+  claim succeeds
+    == (not (old self).has_ended(one, other)
+      and (old self).offer_to(one) is none
+      and (old self).offer_to(other) is none)
   claim if succeeds {
     @offer_to(one)?.partner == other and @offer_to(other)?.partner == one
   }
@@ -181,6 +208,24 @@ pub fn Switchboard.say(edit self, id: SearchId, text: Str) {
     }
   }
 
+  // Once both have said yes, only a full mailbox stops a line, and it's the partner's next.
+  claim if (old self).both_said_yes(id) and (old self).offer_to(id) is some(own) {
+    last = (old self).last_line_number(own.partner)
+    succeeds == ((old @lines).count_in(:under(own.partner)) < 1_000)
+      and if succeeds {
+        @line_for(own.partner, last + 1) == text and @last_line_number(own.partner) == last + 1
+      }
+  }
+
+  // It replaces no other line, and changes nobody's answer.
+  claim every receiver: SearchId, number: Int {
+    if (old self).line_for(receiver, number) is some(earlier) {
+      @line_for(receiver, number) == earlier
+    }
+  }
+
+  claim identical(@offers, old @offers)
+
   partner = @connected_partner(id) else fail Refusal.unconnected
   if @lines.count_under(partner) >= max_kept_lines { fail Refusal.full }
   var counts = @counts.get(partner) else Counts {}
@@ -191,7 +236,28 @@ pub fn Switchboard.say(edit self, id: SearchId, text: Str) {
 
 // Erases the lines that a caller has been sent, up to and including the one numbered `last`.
 pub fn Switchboard.clear(edit self, id: SearchId, last: Int) {
-  for key in @lines.all().under(id).through((id, last)).keys() { @lines.remove(key) }
+  claim every receiver: SearchId, number: Int {
+    @line_for(receiver, number)
+      == if receiver == id and number <= last {
+        none
+      } else {
+        (old self).line_for(receiver, number)
+      }
+  }
+
+  keys = @lines.all().under(id).through((id, last)).keys()
+  for done, key in keys {
+    invariant every receiver: SearchId, number: Int {
+      @line_for(receiver, number)
+        == if keys[..done].has((receiver, number)) {
+          none
+        } else {
+          (old self).line_for(receiver, number)
+        }
+    }
+
+    @lines.remove(key)
+  }
 }
 
 fn Switchboard.numbered_offer(self, id: SearchId, number: Int) -> Offer {
