@@ -28,6 +28,15 @@ pub fn shortlist(matches: [Candidate]) -> List<Candidate> {
     if one.score >= 10 and other.score >= one.score - 3 { result.has(one) and result.has(other) }
   }
 
+  // Nobody else is listed.
+  claim every other in result {
+    matches.has(other) and any one in matches { one.score >= 10 and other.score >= one.score - 3 }
+  }
+
+  claim if matches.all_distinct(candidate => candidate.id) {
+    result.all_distinct(candidate => candidate.id)
+  }
+
   promising = matches.filter(candidate => candidate.is_promising())
   weakest = promising.min_by(candidate => candidate.score) else return []
   matches.filter(candidate => candidate.nearly_reaches(weakest))

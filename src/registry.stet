@@ -106,7 +106,12 @@ pub fn Registry.has(self, id: SearchId) -> Bool { @searches.has(id) }
 pub fn Registry.get(self, id: SearchId) -> Search { @searches.get(id) else fail Refusal.missing }
 
 // Oldest first.
-pub fn Registry.ids(self) -> List<SearchId> { @searches.all().keys() }
+pub fn Registry.ids(self) -> List<SearchId> {
+  claim every id: SearchId { result.has(id) == @has(id) }
+  claim every i in 0..result.size, j in 0..i { result[j] < result[i] }
+
+  @searches.all().keys()
+}
 
 pub fn Registry.find_by_ticket(self, ticket: TicketHash) -> SearchId? {
   (id, _) = try @searches.find(it => it.ticket, ticket)
@@ -164,6 +169,7 @@ spec fn Registry.due(self, seeker: Search, other: Search) -> Int {
 }
 
 pub spec fn Registry.seek_each_other(self, one: SearchId, other: SearchId) -> Bool {
+  opaque
   one != other
     and @searches.row(one) is some(first)
     and @searches.row(other) is some(second)
@@ -206,6 +212,8 @@ pub fn Registry.matches(self, id: SearchId) -> List<Candidate> {
     }
   }
 
+  claim if succeeds { result.all_distinct(candidate => candidate.id) }
+
   // Nobody is missed.
   claim if succeeds {
     every other: SearchId {
@@ -221,9 +229,30 @@ pub fn Registry.matches(self, id: SearchId) -> List<Candidate> {
     if @seek_each_other(id, other) { others.has(other) }
   }
 
-  others.filter_map(other => {
-    Candidate { id: other, score: try @pair_score(search, @get(other)) }
-  })
+  var found = List<Candidate>()
+  for at, other in others {
+    invariant found.all_distinct(candidate => candidate.id)
+    invariant every candidate in found {
+      others[..at].has(candidate.id)
+        and @seek_each_other(id, candidate.id)
+        and candidate.score == @score(id, candidate.id)
+    }
+
+    invariant every earlier in others[..at] {
+      if @seek_each_other(id, earlier) {
+        any candidate in found { candidate.id == earlier }
+      }
+    }
+
+    score = @pair_score(search, @get(other)) else continue
+    prove every i in 0..at { others[i] != others[at] }
+    prove not others[..at].has(other)
+    prove every candidate in found { candidate.id != other }
+    proof distinct_push(found, Candidate { id: other, score }, candidate => candidate.id)
+    found.push(Candidate { id: other, score })
+  }
+
+  found
 }
 
 // Returns the other searches whose two names begin as this one's do, the other way round. No others

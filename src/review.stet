@@ -1,6 +1,6 @@
 // The pairs that are waiting for a caseworker. They're worked out when a caseworker asks and never
 // when a caller files, so not even the time that filing takes says whether anyone matches.
-import ./candidates
+import ./candidates { Candidate }
 import ./registry { SearchId }
 import ./state { State }
 
@@ -15,22 +15,121 @@ pub data Page { entries: List<Entry>, next: Position? }
 // up a reply for long, and may end a page that's still empty.
 pub data PageLimits { entries: Size = 50, comparisons: Size = 100_000 }
 
+// ## Terms for claims
+
+// `other` matches `one`, and is promising or within three points of a promising match of `one`.
+spec fn is_shortlisted(state: State, one: SearchId, other: SearchId) -> Bool {
+  registry = state.registry
+  registry.seek_each_other(one, other) and any best: SearchId {
+    registry.seek_each_other(one, best)
+      and registry.score(one, best) >= 10
+      and registry.score(one, other) >= registry.score(one, best) - 3
+  }
+}
+
+// The pair is to be listed as `one` and then `other`.
+spec fn is_due(state: State, one: SearchId, other: SearchId) -> Bool {
+  opaque
+  is_shortlisted(state, one, other)
+    and (one < other or state.registry.score(one, other) < 10)
+    and state.switchboard.offer_to(one)?.partner != other
+    and not state.switchboard.has_ended(one, other)
+}
+
+spec fn Position.is_after(self, one: SearchId, other: SearchId) -> Bool {
+  one < @one or (one == @one and other < @other)
+}
+
+spec fn lists(entries: [Entry], one: SearchId, other: SearchId) -> Bool {
+  any entry in entries { entry.one == one and entry.other == other }
+}
+
+// No pair on a shortlist is left out, unless it has been ruled out or has its offer.
+pub proof fn shortlists_are_due(state: State, one: SearchId, other: SearchId) {
+  require is_shortlisted(state, one, other), not state.switchboard.has_ended(one, other)
+  require state.switchboard.offer_to(one)?.partner != other
+  require state.switchboard.offer_to(other)?.partner != one
+
+  claim is_due(state, one, other) or is_due(state, other, one)
+}
+
+// ## Pages
+
 // Lists the pairs by their searches' ids, so those who have waited longest come first.
 pub fn page(state: State, start: Position, limits: PageLimits = PageLimits {}) -> Page {
+  claim succeeds and every entry in result.entries {
+    is_due(state, entry.one, entry.other)
+      and entry.score == state.registry.score(entry.one, entry.other)
+  }
+
+  // Nothing is missed between where this page starts and where the next does. Ids count from 1.
+  claim succeeds and every one: SearchId, other: SearchId {
+    if is_due(state, one, other) and other >= SearchId(1) and not start.is_after(one, other) {
+      lists(result.entries, one, other)
+        or (result.next is some(next) and not next.is_after(one, other))
+    }
+  }
+
+  // Each page gets further.
+  claim if succeeds and limits.comparisons > 0 and result.next is some(next) {
+    next.is_after(start.one, start.other)
+  }
+
   var entries = List<Entry>(), comparisons = 0
-  for one in state.registry.ids() {
+  ids = state.registry.ids()
+  for done, one in ids {
+    invariant every entry in entries {
+      is_due(state, entry.one, entry.other)
+        and entry.score == state.registry.score(entry.one, entry.other)
+    }
+
+    invariant every i in 0..done, other: SearchId {
+      if is_due(state, ids[i], other) and not start.is_after(ids[i], other) {
+        lists(entries, ids[i], other)
+      }
+    }
+
+    invariant (comparisons == 0 and entries.is_empty()) or (done > 0 and ids[done - 1] >= start.one)
+
     if one < start.one { continue }
     if comparisons >= limits.comparisons { return Page { entries, next: Position { one } } }
     comparisons += state.registry.namesakes(one).size
 
-    for other, score in waiting_with(state, one) {
+    waiting = waiting_with(state, one)
+    for at, candidate in waiting {
+      invariant every entry in entries {
+        is_due(state, entry.one, entry.other)
+          and entry.score == state.registry.score(entry.one, entry.other)
+      }
+
+      invariant every i in 0..done, other: SearchId {
+        if is_due(state, ids[i], other) and not start.is_after(ids[i], other) {
+          lists(entries, ids[i], other)
+        }
+      }
+
+      invariant every i in 0..at {
+        start.is_after(one, waiting[i].id) or lists(entries, one, waiting[i].id)
+      }
+
+      invariant entries.is_empty()
+        or one > start.one
+        or (at > 0 and waiting[at - 1].id >= start.other)
+
+      other = candidate.id
       if one == start.one and other < start.other { continue }
       is_full = entries.size >= limits.entries or comparisons >= limits.comparisons
       if is_full and not entries.is_empty() {
         return Page { entries, next: Position { one, other } }
       }
 
-      entries.push(Entry { one, other, score, rival_count: state.rivals(one, other).size })
+      entries.push(Entry {
+        one,
+        other,
+        score: candidate.score,
+        rival_count: state.rivals(one, other).size,
+      })
+
       comparisons += state.registry.namesakes(one).size + state.registry.namesakes(other).size
     }
   }
@@ -38,13 +137,49 @@ pub fn page(state: State, start: Position, limits: PageLimits = PageLimits {}) -
   Page { entries, next: none }
 }
 
-// Returns the scores of the pairs that are listed under `one`. A promising pair is on the
-// shortlists of both its searches, and is listed only under the older.
-fn waiting_with(state: State, one: SearchId) -> Map<SearchId, Int> {
-  listed = candidates.shortlist(state.registry.matches(one))
+// Returns the pairs that are listed under `one`, in order. A promising pair is on the shortlists of
+// both its searches, and is listed only under the older.
+fn waiting_with(state: State, one: SearchId) -> List<Candidate> {
+  claim succeeds == state.registry.has(one)
+  claim if succeeds {
+    every candidate in result {
+      is_due(state, one, candidate.id)
+        and candidate.score == state.registry.score(one, candidate.id)
+    }
+  }
+
+  claim if succeeds {
+    every other: SearchId {
+      if is_due(state, one, other) {
+        any candidate in result { candidate.id == other }
+      }
+    }
+  }
+
+  claim if succeeds {
+    every i in 0..result.size, j in 0..i { result[j].id < result[i].id }
+  }
+
+  shortlist = candidates.shortlist(state.registry.matches(one))
+  prove every other: SearchId {
+    if is_shortlisted(state, one, other) {
+      shortlist.has(Candidate { id: other, score: state.registry.score(one, other) })
+    }
+  }
+
+  listed = shortlist
     .filter(candidate => one < candidate.id or not candidate.is_promising())
     .filter(candidate => not is_decided(state, one, candidate.id))
-  Map.of(listed.sorted_by(candidate => candidate.id), candidate => (candidate.id, candidate.score))
+  prove every other: SearchId {
+    if is_due(state, one, other) {
+      any candidate in listed { candidate.id == other }
+    }
+  }
+
+  prove listed.all_distinct(candidate => candidate.id)
+  sorted = listed.sorted_by(candidate => candidate.id)
+  prove sorted.all_distinct(candidate => candidate.id)
+  sorted
 }
 
 fn is_decided(state: State, one: SearchId, other: SearchId) -> Bool {
