@@ -7,5 +7,12 @@ limits src/main.stet
   may edit $--data, data
   only src/caseworkers may use src/state.State.approve
   only src/callers may use src/state.State.agree
+  only src/callers, src/privacy may use src/callers.carry_out
   only src/state may use src/switchboard.Switchboard.introduce, src/switchboard.Switchboard.agree
+  // The code that answers a caller can't look at what anyone wrote, or at who matches.
+  only src/caseworkers may use src/reports.stet
+  only src/caseworkers, src/reports may use src/review.stet
+  only src/review, src/reports may use src/state.State.rivals
+  only src/reports may use src/registry.Registry.get, src/registry.Registry.fit
+  only src/state, src/review may use src/registry.Registry.matches, src/registry.Registry.namesakes, src/registry.Registry.is_match
   nobody may use saved_state.Tx.skip_proof

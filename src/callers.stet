@@ -3,11 +3,15 @@ import server/listener
 import ./protocol { Request }
 import ./refusal { Refusal }
 import ./registry { SearchId }
-import ./state { change, change_even_if_full, database }
+import ./state { change, change_even_if_full, database, State }
 import ./switchboard { Status }
 
 // Keeps the caller up to date, and answers their requests until their search is closed.
 pub fn serve(edit connection: listener.Connection, id: SearchId) {
+  // A connection acts for its own search, and is told only of that one.
+  claim before carry_out(_, acting, _) { acting == id }
+  claim before State.view(_, viewer, _) { viewer == id }
+
   connection.idle_timeout = forever  // A caller may just wait. TCP keepalive drops a dead one.
   connection.read_timeout = protocol.typing_timeout
   var told: Status? = none, last_line_sent = 0
@@ -42,30 +46,84 @@ fn status_line(status: Status) -> Text {
 }
 
 fn run(id: SearchId, request: Request) -> Text {
-  match request.verb {
-    "YES" => {
-      offer = protocol.parse_number(request.rest)
-      change(state => state.agree(id, offer))
-    }
-    "NO" => {
-      offer = protocol.parse_number(request.rest)
-      change_even_if_full(state => state.decline(id, offer))
-    }
-    "SAY" => {
-      if request.rest.is_empty() { fail Refusal.arguments }
-      change(state => state.say(id, request.rest))
-    }
-    "CLEAR" => {
-      last = protocol.parse_number(request.rest)
-      change_even_if_full(state => state.clear_lines(id, last))
-    }
-    "WITHDRAW" => {
-      // This can't be undone, so "withdraw my answer" mustn't do it.
-      if not request.rest.is_empty() { fail Refusal.arguments }
-      change_even_if_full(state => state.remove_search(id))
-    }
-    else => fail Refusal.unknown
+  command = parse_command(request)
+  match command {
+    :yes(_) | :say(_) => change(state => carry_out(edit state, id, command))
+    :no(_) | :clear(_) | :withdraw =>
+      change_even_if_full(state => carry_out(edit state, id, command))
   }
 
   "OK\n"
+}
+
+pub type Command = yes(offer: Int) | no(offer: Int) | say(Text) | clear(last: Int) | withdraw
+
+fn parse_command(request: Request) -> Command {
+  match request.verb {
+    "YES" => :yes(protocol.parse_number(request.rest))
+    "NO" => :no(protocol.parse_number(request.rest))
+    "SAY" => if request.rest.is_empty() { fail Refusal.arguments } else { :say(request.rest) }
+    "CLEAR" => :clear(protocol.parse_number(request.rest))
+
+    // This can't be undone, so "withdraw my answer" mustn't do it.
+    "WITHDRAW" => if request.rest.is_empty() { :withdraw } else { fail Refusal.arguments }
+    else => fail Refusal.unknown
+  }
+}
+
+// Why a command is to be refused, or none if it has to go through.
+pub spec fn due_refusal(state: State, id: SearchId, command: Command) -> Refusal? {
+  board = state.switchboard
+  match command {
+    :yes(offer) | :no(offer) => if board.offer_to(id)?.number == offer { none } else { :offer }
+    :say(_) => if board.both_said_yes(id) and board.offer_to(id) is some(own) {
+      if board.has_room(own.partner) { none } else { :full }
+    } else {
+      :unconnected
+    }
+    :clear(_) => none
+    :withdraw => if state.registry.has(id) { none } else { :missing }
+  }
+}
+
+// A caller's requests reach the State only through this, so that privacy.stet covers them all.
+pub fn carry_out(edit state: State, id: SearchId, command: Command) {
+  claim succeeds == (due_refusal(old state, id, command) is none)
+  claim if fails reason { due_refusal(old state, id, command) == reason }
+  claim if succeeds and (old state.switchboard).offer_to(id) is some(own) {
+    next_line = (old state.switchboard).last_line_number(own.partner) + 1
+    match command {
+      :yes(_) => state.switchboard.said_yes(id, own.partner)
+      :no(_) => state.switchboard.said_no(id, own.partner)
+      :say(text) =>
+        state.view(own.partner, next_line - 1).next_line is some(line) and line.text == text
+      :clear(_) | :withdraw => true
+    }
+  }
+
+  // It does nothing to anyone but the caller and the person to whom they've been introduced.
+  claim every other: SearchId {
+    if other != id and (old state.switchboard).offer_to(other)?.partner != id {
+      state.switchboard.is_unchanged_for(old state.switchboard, other)
+        and state.registry.has(other) == (old state.registry).has(other)
+    }
+  }
+
+  // Only its own caller can say yes for a search, and no caller can make an offer.
+  claim every one: SearchId {
+    if state.switchboard.offer_to(one) is some(offer) {
+      (old state.switchboard).offer_to(one) is some(earlier)
+        and offer.partner == earlier.partner
+        and (offer.has_agreed == earlier.has_agreed
+          or (one == id and command == :yes(earlier.number)))
+    }
+  }
+
+  match command {
+    :yes(offer) => state.agree(id, offer)
+    :no(offer) => state.decline(id, offer)
+    :say(text) => state.say(id, text)
+    :clear(last) => state.clear_lines(id, last)
+    :withdraw => state.remove_search(id)
+  }
 }

@@ -8,6 +8,7 @@ import tls { Tls }
 import server/config
 import server/listener
 import server/saved_state
+import ./privacy
 import ./spellings { Spellings }
 import ./state { change, database }
 import ./talk { Setup }

@@ -367,6 +367,36 @@ test "a match in one direction tells neither caller anything, and can't be appro
   })
 }
 
+// Returns all that Amina hears, but for her ticket, while she and `other` try every command.
+fn heard_beside(other: (Str, Str)?, is_first: Bool) -> List<Text> {
+  var heard = List<Text>()
+  with_server(() => {
+    if is_first and other is some((me, sought)) { _ = file("other", me, sought) }
+    ticket = file("amina", amina, hassan)
+    if not is_first and other is some((me, sought)) { _ = file("other", me, sought) }
+
+    for request in ["YES 1", "SAY hello", "CLEAR 1", "NO 1", "REVIEW", "YES 0", "YES 2"] {
+      if other is not none { _ = send("other", request) }
+      heard.push(send("amina", request))
+    }
+
+    heard.push(send("again", "RESUME {ticket}"))
+    if other is not none { expect send("other", "WITHDRAW") == "OK\nSTATUS closed" }
+    heard.push(send("amina", "WITHDRAW"))
+  })
+
+  heard
+}
+
+test "a caller hears the same whether or not someone who fits has called" {
+  other = each(
+    (hassan, "name=Fatima"),  // She seeks him, but he doesn't seek her.
+    ("name=Nur", amina),      // the other way round
+    (hassan, amina),          // a match that nobody has approved
+  )
+  expect heard_beside(other, each(true, false)) == heard_beside(none, false)
+}
+
 test "a rival who calls after the caseworker has looked can't be passed over unseen" {
   with_server(() => {
     _ = file_both()

@@ -185,7 +185,7 @@ pub spec fn Registry.score(self, one: SearchId, other: SearchId) -> Int {
 
 // Returns a pair's score, or none unless each is searching for the other. It's that of the weaker
 // direction, so a perfect fit one way never makes up for a poor one the other way.
-pub fn Registry.pair_score(self, one: Search, other: Search) -> Int? {
+fn Registry.pair_score(self, one: Search, other: Search) -> Int? {
   claim (result is not none) == (@seeks(one, other) and @seeks(other, one))
   claim if result is some(score) { score == min(@due(one, other), @due(other, one)) }
 

@@ -74,7 +74,18 @@ pub spec fn Switchboard.line_for(self, id: SearchId, number: Int) -> Text? {
   @lines.row((id, number))
 }
 
-spec fn Switchboard.last_line_number(self, id: SearchId) -> Int { @counts.row(id)?.lines else 0 }
+// The caller's offer, answer and mailbox are as they were.
+pub spec fn Switchboard.is_unchanged_for(self, before: Switchboard, id: SearchId) -> Bool {
+  @offer_to(id) == before.offer_to(id)
+    and @lines.count_in(:under(id)) == before.lines.count_in(:under(id))
+    and every number: Int { @line_for(id, number) == before.line_for(id, number) }
+}
+
+pub spec fn Switchboard.last_line_number(self, id: SearchId) -> Int {
+  @counts.row(id)?.lines else 0
+}
+
+pub spec fn Switchboard.has_room(self, id: SearchId) -> Bool { @lines.count_in(:under(id)) < 1_000 }
 
 // ## Looking up
 
@@ -211,7 +222,7 @@ pub fn Switchboard.say(edit self, id: SearchId, text: Str) {
   // Once both have said yes, only a full mailbox stops a line, and it's the partner's next.
   claim if (old self).both_said_yes(id) and (old self).offer_to(id) is some(own) {
     last = (old self).last_line_number(own.partner)
-    succeeds == ((old @lines).count_in(:under(own.partner)) < 1_000)
+    succeeds == (old self).has_room(own.partner)
       and if succeeds {
         @line_for(own.partner, last + 1) == text and @last_line_number(own.partner) == last + 1
       }
@@ -245,7 +256,16 @@ pub fn Switchboard.clear(edit self, id: SearchId, last: Int) {
       }
   }
 
+  claim every other: SearchId {
+    if other != id { @is_unchanged_for(old self, other) }
+  }
+
   keys = @lines.all().under(id).through((id, last)).keys()
+  prove every key in keys { key.0 == id and key.1 <= last }
+  prove every number: Int {
+    if number <= last and @line_for(id, number) is not none { keys.has((id, number)) }
+  }
+
   for done, key in keys {
     invariant every receiver: SearchId, number: Int {
       @line_for(receiver, number)
@@ -254,6 +274,12 @@ pub fn Switchboard.clear(edit self, id: SearchId, last: Int) {
         } else {
           (old self).line_for(receiver, number)
         }
+    }
+
+    invariant every other: SearchId {
+      if other != id {
+        @lines.count_in(:under(other)) == (old @lines).count_in(:under(other))
+      }
     }
 
     @lines.remove(key)
