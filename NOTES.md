@@ -30,8 +30,8 @@
 7. A search, an answer or a line that the server confirmed isn't lost in a crash.
 8. My name isn't missed over one listed ending, one doubled letter or one listed swap of letters, apart
    from the overlaps that README.md names.
-9. Adding a nickname before or after a name of up to three words never loses an agreement, unless that
-   name's last word is ignored.
+9. Adding a nickname before or after a name never loses an agreement, unless that name's last word is
+   ignored.
 10. A name doesn't count as rarer because two callers chose the same one of its equivalent spellings.
 
 ## Other rules that a user would notice

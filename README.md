@@ -100,14 +100,13 @@ told whenever that changes. N is the number of their offer. Their relative's lin
 ## Scoring
 Each direction is scored separately, by comparing whom one caller seeks with who the other is.
 - The given names have to agree, under the group's spellings. One word in common is enough.
-- In any detail, two or three neighbouring words also count as the one word that they make, unless
-  the last of them is ignored. The whole detail always does. So Abdul Rahman Abboud agrees with
+- In any detail, neighbouring words also count as the one word that they make, unless the last of
+  them is ignored. The whole detail always does. So Abdul Rahman Abboud agrees with
   Abdulrahman, but Abd al Rahman doesn't with Abd al Karim. Only a detail's rarest agreement scores.
 - A detail that agrees earns log₂((callers + 1,024) ÷ callers who have it), rounded down. One that
   differs loses 4, and one that either side left out counts for nothing.
 - Words that agree together are one agreement, and all who have that name count, however they spell
-  it. So Nur Jahan earns what Nurjahan does, even if few callers have the word Jahan. A name of four
-  words or more is only known as one if it's the whole detail, and otherwise scores by its parts.
+  it. So Nur Jahan earns what Nurjahan does, even if few callers have the word Jahan.
 - Years of birth earn 4, 3, 2 or 1 if both guesses fit within 3, 6, 12 or 24 years. If they're more
   than five years apart, they lose 4 instead.
 

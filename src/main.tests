@@ -325,6 +325,20 @@ test "a caller who spells a name as the seeker did is no better than fifteen who
   })
 }
 
+test "a long name beside a nickname is no rarer for being spelled as the seeker did" {
+  with_server(() => {
+    brother = "name=Hassan; born=1985"
+    _ = file("1", brother, "name=Abd al Rahman Abboud Nuri; born=1990")
+    _ = file("2", "name=Abd al Rahman Abboud; born=1990", brother)
+    for id in 3..=17 { _ = file("{id}", "name=Abdirahman Abud; born=1990", brother) }
+
+    sign_in("maya")
+    pairs = List.filled_by(16, i => "PAIR 1 {i + 2} score=10 rivals=15\n")
+    expect send("maya", "REVIEW") == "{pairs.join("")}OK"
+    expect is_refused("maya", "APPROVE 1 2", "rivals")
+  })
+}
+
 // ## Approving and consenting
 
 test "even a perfect match waits for a caseworker, and then for both callers" {

@@ -5,7 +5,7 @@ import ./words
 import ./years { Years }
 
 const max_wording_size = 200
-const max_words = 6
+pub const max_words = 6
 
 // The details that are given in words. `name` is the given name, with any nicknames.
 pub type Detail = name | family | mother | father | home

@@ -93,6 +93,60 @@ test "a name weighs by all who have it, however each of them spells it" (picks: 
   }
 }
 
+// Each row is one part of a name, in three spellings that agree.
+table Part   | spellings: [Str; 3] {
+  mohamed    | ["Mohamed", "Muhammad", "Maxamed"]
+  ali        | ["Ali", "Cali", "Aly"]
+  fatima     | ["Fatima", "Fatimah", "Faadumo"]
+  saleh      | ["Saleh", "Salih", "Salah"]
+  marzieh    | ["Marzieh", "Marzia", "Marziyeh"]
+  abdirahman | ["Abdirahman", "Abdul Rahman", "Abd al Rahman"]
+  nurjahan   | ["Nurjahan", "Nur Jahan", "Noor Ja Han"]
+  zacharia   | ["Zacharia", "Zaccharia", "Zakchariah"]
+  abboud     | ["Abboud", "Abud", "Abood"]
+}
+
+// A seeker and one caller write `chosen`, and three callers write `usual`. Any of them may add a
+// nickname. All four have the name, so it's to be worth the same for each.
+fn expect_same_weight(chosen: Str, usual: Str) {
+  for (sought, given) in [
+    ("{chosen}", "{chosen}"),
+    ("Bibi {chosen}", "{chosen}"),
+    ("{chosen} Bibi", "Tutu {chosen}"),
+  ] {
+    if max(sought.words().count(), usual.words().count()) > 6 { continue }
+    names = [given[..], usual, usual, usual].map(name => "name={name}")
+    registry = registry_of(names.map(name => (name[..], "name=Tom"[..])))
+    seeker = search("name=Tom", "name={sought}", 9)
+    fits = registry.ids().map(id => registry.fit(seeker, registry.get(id)))
+    expect (sought, usual, fits) == (sought, usual, List.filled(4, some(Int(scoring.weight(4, 4)))))
+  }
+}
+
+test "a name of two parts weighs the same in any spellings, with or without a nickname" {
+  set_time_limit(120s)
+  (first, second) = (each(Part.all).spellings, each(Part.all).spellings)
+  for one in 0..3 {
+    for other in 0..3 {
+      expect_same_weight(
+        "{first[one]} {second[other]}",
+        "{first[(one + 1) % 3]} {second[(other + 1) % 3]}",
+      )
+    }
+  }
+}
+
+type Spelling = Int where 0 <= it < 3
+type Parts = List<(Part, Spelling, Spelling)> where 1 <= it.size <= 5
+
+test "a longer name weighs the same in any spellings, with or without a nickname" (parts: Parts) {
+  set_time_limit(120s)
+  expect_same_weight(
+    parts.map(((part, chosen, _)) => part.spellings[chosen]).join(" "),
+    parts.map(((part, _, usual)) => part.spellings[usual]).join(" "),
+  )
+}
+
 test "a caller who gives a name twice is counted once" {
   registry = registry_of([("name=Ali Cali", "name=Nur"), ("name=Nur", "name=Ali")])
   expect registry.score_of(1, 2) == 10

@@ -1,8 +1,9 @@
 // The group's spelling equivalences, which give the same key to spellings of the same name.
 import unicode
+import ./people
 import ./words
 
-const longest_run = 3  // in words
+const longest_run = people.max_words  // so that any words of a detail can count as one name
 
 // Maps each member of a group to the one that stands for the group.
 type Groups { leaders: Map<Text, Text> = Map() }
@@ -123,7 +124,7 @@ pub fn Spellings.readings(self, text: Str) -> List<Reading> {
   readings
 }
 
-// The whole text comes first. It counts as one word, and so does each short run in it, since Abdul
+// The whole text comes first. It counts as one word, and so does each run in it, since Abdul
 // Rahman may also be written Abdulrahman.
 fn spans_of(word_count: Size) -> List<Span> {
   var spans: List<Span> = [Span { start: 0, end: word_count }]

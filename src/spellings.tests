@@ -109,14 +109,12 @@ test "any text agrees with itself" (text: Text) { expect agree(spellings_file, t
 
 type Word = abd | al | abdul | rahman | nur | jahan | fatimah | saleh | maxamed | cali
 type FewWords = List<Word> where 1 <= it.size <= 3
+type Name = List<Word> where 1 <= it.size <= 5
 
 fn written(name: [Word]) -> Text { name.map(word => word.name).join(" ") }
 
 // A name that keeps all its keys keeps all its agreements.
-test "nicknames never take a key from a name of up to three words" (
-  name: FewWords,
-  nicknames: FewWords,
-) {
+test "nicknames never take a key from a name" (name: Name, nicknames: FewWords) {
   if name.last() is some(:abd | :al | :abdul) { return }
   before = each(0..=nicknames.size)
   longer = sample_spellings.keys(written(nicknames[..before] + name + nicknames[before..]))
