@@ -4,6 +4,7 @@ import ./people
 import ./words
 
 const longest_run = people.max_words  // so that any words of a detail can count as one name
+const max_mixed_names = 2
 
 // Maps each member of a group to the one that stands for the group.
 type Groups { leaders: Map<Text, Text> = Map() }
@@ -116,8 +117,9 @@ pub fn Spellings.readings(self, text: Str) -> List<Reading> {
     for key in keys { readings.push(Reading { span, key }) }
 
     if span.end - span.start > 1 {
-      key = @name_by_name(span, span_keys)
-      if not keys.has(key) { readings.push(Reading { span, key }) }
+      for key in @joined_keys(@names_in(span, span_keys)) {
+        if not keys.has(key) { readings.push(Reading { span, key }) }
+      }
     }
   }
 
@@ -135,23 +137,44 @@ fn spans_of(word_count: Size) -> List<Span> {
   spans
 }
 
-// Maxamed Cali and Muhammad Ali differ once they're run together, so each would look as rare as the
-// few who chose it. This key is the same for both. It joins the first key of each word, but takes a
-// listed name of several words as one.
-fn Spellings.name_by_name(self, span: Span, span_keys: Map<Span, List<Text>>) -> Text {
-  var joined = "", start = span.start
+// Returns the keys of each word of a span, but takes a listed name of several words as one.
+fn Spellings.names_in(self, span: Span, span_keys: Map<Span, List<Text>>) -> List<List<Text>> {
+  var names = List<List<Text>>(), start = span.start
   while start < span.end {
     for end in reverse start + 1..=min(start + longest_run, span.end) {
-      key = (span_keys.get(Span { start, end }) else panic("every short run has keys"))[0]
-      if end == start + 1 or @names.leaders.has(key) {
-        joined.add(key)
+      keys = span_keys.get(Span { start, end }) else panic("every run has keys")
+      if end == start + 1 or @names.leaders.has(keys[0]) {
+        names.push(keys)
         start = end
         break
       }
     }
   }
 
-  @names.leader_of(@shorten(joined))
+  names
+}
+
+// Maxamed Cali and Muhammad Ali differ once they're run together, so each would look as rare as the
+// few who chose it. Joining a key of each name gives them one in common. Any of a name's keys may
+// be the one that it shares, as Rabieh does its first with Rabia and its last with Rabih.
+fn Spellings.joined_keys(self, names: [List<Text>]) -> List<Text> {
+  var keys = List<Text>()
+  for joined in ways_to_join(names) { keys.push_unique(@names.leader_of(@shorten(joined))) }
+
+  keys
+}
+
+// Six words could be joined in hundreds of ways. If there are too many, this only joins them all by
+// their endings, and all by their letters.
+fn ways_to_join(names: [List<Text>]) -> List<Text> {
+  if names.count(keys => keys.size > 1) > max_mixed_names {
+    return [names.map(keys => keys[0]).join(""), names.map(keys => keys[keys.size - 1]).join("")]
+  }
+
+  var ways: List<Text> = [""]
+  for keys in names { ways = ways.flat_map(start => keys.map(key => start + key)) }
+
+  ways
 }
 
 fn Spellings.keys_of(self, run: [Text]) -> List<Text> {

@@ -8,8 +8,8 @@ from support.line import Call, caseworker, server
 
 SEARCHES = int(sys.argv[1]) if len(sys.argv) > 1 else 300
 
-# A word that ends in "eh" has the most keys.
-WORDING = " ".join(f"{'mana' * 7}{letter}eh" for letter in "bdflrs")
+# Two words that end in "eh", among listed names, make the most keys that all have to be weighed.
+WORDING = f"Cali Cali {'mana' * 21}feh {'mana' * 21}leh Cali Cali"
 DETAILS = "; ".join(f"{detail}={WORDING}" for detail in ["name", "family", "mother", "father", "home"])
 LARGEST = f"{DETAILS}; born=1990; note=".ljust(4_096 - len("SEEK "), "x")
 
