@@ -9,6 +9,9 @@ import ./tickets { TicketHash }
 
 pub const min_match_score = 7  // Each direction has to score this much by itself.
 
+// Weighing all of a search's terms costs about as much as this many comparisons.
+const min_crowd = 16
+
 // These count from 1 and are never reused. Only caseworkers see them.
 pub type SearchId = distinct Int
 
@@ -132,7 +135,7 @@ pub Registry is scoring.Weights {
     if 1 <= holders <= @searches.size() { scoring.weight(holders, @searches.size()) } else { 0 }
   }
 
-  // Some caller has to have the term.
+  // A term that no caller has can't agree, so it's worth nothing.
   fn weigh(self, term: Term) -> Points {
     claim result == @worth(term)
 
@@ -146,8 +149,34 @@ pub Registry is scoring.Weights {
     prove indexed
       == @searches.contents().filter((_, search) => search.caller.holds(term.detail, term.key))
     prove indexed.size() == @holders(term)
-    scoring.weight(holders, @searches.size())
+    if holders == 0 { 0 } else { scoring.weight(holders, @searches.size()) }
   }
+}
+
+// The registry's weights, with some of them worked out beforehand.
+type Scales { registry: read Registry, known: Map<(Detail, Text), Points> = Map() }
+  claim every term: Term {
+    if @known.get((term.detail, term.key)) is some(points) { points == @registry.worth(term) }
+  }
+
+Scales is scoring.Weights {
+  spec fn worth(self, term: Term) -> Int { @registry.worth(term) }
+
+  fn weigh(self, term: Term) -> Points {
+    @known.get((term.detail, term.key)) else @registry.weigh(term)
+  }
+}
+
+// Each comparison with a search weighs the same few keys, so for a crowd they're weighed just once.
+fn Registry.scales_for(self, search: Search, comparisons: Size) -> Scales {
+  claim identical(result.registry, self)
+
+  if comparisons < min_crowd { return Scales { registry: self } }
+  known = Map.of(
+    search.caller.terms + search.sought.terms,
+    term => ((term.detail, term.key), @weigh(term)),
+  )
+  Scales { registry: self, known }
 }
 
 // Returns how well `other`'s caller fits the person whom `seeker` describes.
@@ -185,13 +214,17 @@ pub spec fn Registry.score(self, one: SearchId, other: SearchId) -> Int {
 
 // Returns a pair's score, or none unless each is searching for the other. It's that of the weaker
 // direction, so a perfect fit one way never makes up for a poor one the other way.
-fn Registry.pair_score(self, one: Search, other: Search) -> Int? {
-  claim (result is not none) == (@seeks(one, other) and @seeks(other, one))
-  claim if result is some(score) { score == min(@due(one, other), @due(other, one)) }
+fn Scales.pair_score(self, one: Search, other: Search) -> Int? {
+  claim (result is not none) == (@registry.seeks(one, other) and @registry.seeks(other, one))
+  claim if result is some(score) {
+    score == min(@registry.due(one, other), @registry.due(other, one))
+  }
 
-  forward = try @fit(one, other)
+  proof scoring.due_goes_by_worth(one.sought, other.caller, self, @registry)
+  proof scoring.due_goes_by_worth(other.sought, one.caller, self, @registry)
+  forward = try scoring.fit(one.sought, other.caller, self)
   if forward < min_match_score { return none }
-  backward = try @fit(other, one)
+  backward = try scoring.fit(other.sought, one.caller, self)
   if backward < min_match_score { return none }
   min(forward, backward)
 }
@@ -200,7 +233,7 @@ pub fn Registry.is_match(self, one: SearchId, other: SearchId) -> Bool {
   claim result == @seek_each_other(one, other)
 
   (some(first), some(second)) = (@searches.get(one), @searches.get(other)) else return false
-  one != other and @pair_score(first, second) is not none
+  one != other and Scales { registry: self }.pair_score(first, second) is not none
 }
 
 // Returns the searches that match this one in both directions.
@@ -229,6 +262,7 @@ pub fn Registry.matches(self, id: SearchId) -> List<Candidate> {
     if @seek_each_other(id, other) { others.has(other) }
   }
 
+  scales = @scales_for(search, others.size)
   var found = List<Candidate>()
   for at, other in others {
     invariant found.all_distinct(candidate => candidate.id)
@@ -244,7 +278,9 @@ pub fn Registry.matches(self, id: SearchId) -> List<Candidate> {
       }
     }
 
-    score = @pair_score(search, @get(other)) else continue
+    scored = @searches.read(other, theirs => scales.pair_score(search, theirs))
+      else panic("a namesake is in the table")
+    score = scored else continue
     prove every i in 0..at { others[i] != others[at] }
     prove not others[..at].has(other)
     prove every candidate in found { candidate.id != other }

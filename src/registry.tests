@@ -3,7 +3,7 @@ import ./helpers { amina, hassan, parse_spellings, search, state_of }
 fn registry_of(searches: [(Str, Str)]) -> Registry { state_of(searches).registry }
 
 fn Registry.score_of(self, one: Int, other: Int) -> Int? {
-  @pair_score(@get(SearchId(one)), @get(SearchId(other)))
+  Scales { registry: self }.pair_score(@get(SearchId(one)), @get(SearchId(other)))
 }
 
 test "relatives match however they spell each other's names" {

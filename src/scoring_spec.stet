@@ -108,3 +108,22 @@ pub spec fn due(sought: Profile, found: Profile, weights: any Weights) -> Int {
     + due_for_detail(:home, sought, found, weights)
     + due_for_birth(sought.person.born, found.person.born)
 }
+
+pub proof fn due_goes_by_worth(
+  sought: Profile,
+  found: Profile,
+  one: any Weights,
+  other: any Weights,
+) {
+  require every term in sought.terms { one.worth(term) == other.worth(term) }
+
+  claim due(sought, found, one) == due(sought, found, other)
+
+  prove every detail: Detail {
+    rarest_weight(detail, sought, found, one) == rarest_weight(detail, sought, found, other)
+  } by {
+    prove every term in sought.terms {
+      may_score(term, detail, sought, found, one) == may_score(term, detail, sought, found, other)
+    }
+  }
+}
