@@ -1,4 +1,6 @@
 // The group's spelling equivalences, which give the same key to spellings of the same name.
+part spellings_proofs
+
 import unicode
 import ./people
 import ./words
@@ -106,32 +108,77 @@ pub data Reading { span: Span, key: Text }
 
 // Returns the keys of `text` span by span, longest first. Two texts agree if they have a key in
 // common.
-pub fn Spellings.readings(self, text: Str) -> List<Reading> {
-  all_words = words.split(text)
-  spans = spans_of(all_words.size)
-  span_keys = Map.of(spans, span => (span, @keys_of(all_words[span.start..span.end])))
-  var readings = List<Reading>()
-  for span, keys in span_keys {
-    // Abd al Rahman isn't Abd al Karim.
-    if span != spans[0] and @ignored.has(all_words[span.end - 1]) { continue }
-    for key in keys { readings.push(Reading { span, key }) }
+pub fn Spellings.readings(self, text: Str) -> List<Reading> { @readings_of(words.split(text)) }
 
-    if span.end - span.start > 1 {
-      for key in @joined_keys(@names_in(span, span_keys)) {
-        if not keys.has(key) { readings.push(Reading { span, key }) }
-      }
+fn Spellings.readings_of(self, all_words: [Text]) -> List<Reading> {
+  claim @span_keys_of(all_words) returns _
+  claim every span: Span {
+    if @counts(all_words, span) { @keys_for(span, @span_keys_of(all_words)) returns _ }
+  }
+
+  claim every span: Span {
+    if @counts(all_words, span) {
+      every key in @keys_for(span, @span_keys_of(all_words)) { result.has(Reading { span, key }) }
     }
   }
 
-  readings
+  claim every reading in result {
+    @counts(all_words, reading.span)
+      and @keys_for(reading.span, @span_keys_of(all_words)).has(reading.key)
+  }
+
+  span_keys = @span_keys_of(all_words)
+  spans_of(all_words.size)
+    // Abd al Rahman isn't Abd al Karim.
+    .filter(
+      span => span.end - span.start == all_words.size or not @ignored.has(all_words[span.end - 1])
+    )
+    .flat_map(span => @keys_for(span, span_keys).map(key => Reading { span, key }))
+}
+
+fn Spellings.span_keys_of(self, all_words: [Text]) -> Map<Span, List<Text>> {
+  claim every span: Span {
+    if is_run(all_words.size, span) {
+      result.get(span) == some(@keys_of(all_words[span.start..span.end]))
+    }
+  }
+
+  Map.of(spans_of(all_words.size), span => (span, @keys_of(all_words[span.start..span.end])))
+}
+
+fn Spellings.keys_for(self, span: Span, span_keys: Map<Span, List<Text>>) -> List<Text> {
+  claim span_keys.get(span) is some(own)
+    and result == @with_joined_keys(own, @names_between(span_keys, span.start, span.end))
+
+  @with_joined_keys(keys_at(span_keys, span), @names_in(span, span_keys))
 }
 
 // The whole text comes first. It counts as one word, and so does each run in it, since Abdul
 // Rahman may also be written Abdulrahman.
 fn spans_of(word_count: Size) -> List<Span> {
+  claim every span: Span { result.has(span) == is_run(word_count, span) }
+
   var spans: List<Span> = [Span { start: 0, end: word_count }]
-  for size in reverse 1..=longest_run {
-    for end in size..=word_count { spans.push_unique(Span { start: end - size, end }) }
+  for size in reverse 1..longest_run + 1 {
+    invariant every span in spans { is_run(word_count, span) }
+    invariant spans.has(Span { start: 0, end: word_count })
+    invariant every span: Span {
+      if is_run(word_count, span) and span.end - span.start >= size { spans.has(span) }
+    }
+
+    for start in 0..word_count - size + 1 {
+      invariant every span in spans { is_run(word_count, span) }
+      invariant spans.has(Span { start: 0, end: word_count })
+      invariant every span: Span {
+        if is_run(word_count, span)
+            and (span.end - span.start > size
+              or (span.end - span.start == size and span.start < start)) {
+          spans.has(span)
+        }
+      }
+
+      spans.push_unique(Span { start, end: start + size })
+    }
   }
 
   spans
@@ -139,27 +186,41 @@ fn spans_of(word_count: Size) -> List<Span> {
 
 // Returns the keys of each word of a span, but takes a listed name of several words as one.
 fn Spellings.names_in(self, span: Span, span_keys: Map<Span, List<Text>>) -> List<List<Text>> {
+  claim result == @names_between(span_keys, span.start, span.end)
+
   var names = List<List<Text>>(), start = span.start
   while start < span.end {
-    for end in reverse start + 1..=min(start + longest_run, span.end) {
-      keys = span_keys.get(Span { start, end }) else panic("every run has keys")
-      if end == start + 1 or @names.leaders.has(keys[0]) {
-        names.push(keys)
-        start = end
-        break
-      }
+    invariant names + @names_between(span_keys, start, span.end)
+      == @names_between(span_keys, span.start, span.end)
+
+    var end = min(start + longest_run, span.end)
+    while end > start + 1 and not @names.leaders.has(keys_at(span_keys, Span { start, end })[0]) {
+      invariant start < end <= span.end
+      invariant @name_end(span_keys, start, end)
+        == @name_end(span_keys, start, min(start + 6, span.end))
+
+      end -= 1
     }
+
+    names.push(keys_at(span_keys, Span { start, end }))
+    start = end
   }
 
   names
 }
 
+fn keys_at(span_keys: Map<Span, List<Text>>, span: Span) -> read List<Text> {
+  span_keys.get(span) else panic("every run has keys")
+}
+
 // Maxamed Cali and Muhammad Ali differ once they're run together, so each would look as rare as the
 // few who chose it. Joining a key of each name gives them one in common. Any of a name's keys may
 // be the one that it shares, as Rabieh does its first with Rabia and its last with Rabih.
-fn Spellings.joined_keys(self, names: [List<Text>]) -> List<Text> {
-  var keys = List<Text>()
-  for joined in ways_to_join(names) { keys.push_unique(@names.leader_of(@shorten(joined))) }
+fn Spellings.with_joined_keys(self, own_keys: [Text], names: [List<Text>]) -> List<Text> {
+  var keys = copy own_keys
+  if names.size > 1 {
+    for joined in ways_to_join(names) { keys.push_unique(@names.leader_of(@shorten(joined))) }
+  }
 
   keys
 }

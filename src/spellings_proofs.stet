@@ -1,0 +1,149 @@
+// Proofs of rules 8 and 9 of NOTES.md, for any list of spellings.
+part of spellings
+
+// ## Nicknames
+
+// The span is all of the words, or up to six neighbouring ones.
+spec fn is_run(word_count: Int, span: Span) -> Bool {
+  (span.start == 0 and span.end == word_count)
+    or (span.start < span.end <= word_count and span.end - span.start <= 6)
+}
+
+spec fn Spellings.counts(self, all_words: [Text], span: Span) -> Bool {
+  is_run(all_words.size, span)
+    and (span.end - span.start == all_words.size or not @ignored.has(all_words[span.end - 1]))
+}
+
+// Where the longest listed name that begins at `start` ends, or else where that one word does.
+spec fn Spellings.name_end(
+  self,
+  span_keys: Map<Span, List<Text>>,
+  start: Size,
+  limit: Size,
+) -> Size {
+  require start < limit
+  decreases limit
+  claim start < result <= limit
+
+  is_listed = span_keys.get(Span { start, end: limit }) is some(keys)
+    and keys.size > 0
+    and @names.leaders.has(keys[0])
+  if limit == start + 1 or is_listed { limit } else { @name_end(span_keys, start, limit - 1) }
+}
+
+spec fn Spellings.names_between(
+  self,
+  span_keys: Map<Span, List<Text>>,
+  start: Size,
+  end: Size,
+) -> [List<Text>] {
+  decreases end - start
+  claim result.size <= max(end - start, 0)
+
+  if start >= end { return [] }
+  cut = @name_end(span_keys, start, min(start + 6, end))
+  keys = span_keys.get(Span { start, end: cut }) else return []
+  [keys] + @names_between(span_keys, cut, end)
+}
+
+// The first `size` words have the same keys in `alone` as they do `shift` words along in `inside`.
+spec fn is_shifted(
+  alone: Map<Span, List<Text>>,
+  inside: Map<Span, List<Text>>,
+  size: Size,
+  shift: Size,
+) -> Bool {
+  size + shift <= 1 << 48 and every start in 0..size, end in start + 1..=size {
+    alone.get(Span { start, end }) == inside.get(Span { start: start + shift, end: end + shift })
+  }
+}
+
+proof fn name_ends_shift(
+  spellings: Spellings,
+  alone: Map<Span, List<Text>>,
+  inside: Map<Span, List<Text>>,
+  size: Size,
+  shift: Size,
+  start: Size,
+  limit: Size,
+) {
+  require is_shifted(alone, inside, size, shift), start < limit <= size
+  decreases limit
+
+  claim spellings.name_end(alone, start, limit) + shift
+    == spellings.name_end(inside, start + shift, limit + shift)
+
+  if limit > start + 1 {
+    name_ends_shift(spellings, alone, inside, size, shift, start, limit - 1)
+  }
+}
+
+proof fn names_shift(
+  spellings: Spellings,
+  alone: Map<Span, List<Text>>,
+  inside: Map<Span, List<Text>>,
+  size: Size,
+  shift: Size,
+  start: Size,
+  end: Size,
+) {
+  require is_shifted(alone, inside, size, shift), start <= end <= size
+  decreases end - start
+
+  claim spellings.names_between(alone, start, end)
+    == spellings.names_between(inside, start + shift, end + shift)
+
+  if start < end {
+    name_ends_shift(spellings, alone, inside, size, shift, start, min(start + 6, end))
+    names_shift(
+      spellings,
+      alone,
+      inside,
+      size,
+      shift,
+      spellings.name_end(alone, start, min(start + 6, end)),
+      end,
+    )
+  }
+}
+
+// A name keeps all its keys, and so all its agreements, wherever it stands among other words.
+pub proof fn nicknames_take_no_key(spellings: Spellings, name: [Text], longer: [Text], at: Size) {
+  require 1 <= name.size <= 6, not spellings.ignored.has(name[name.size - 1])
+  require at + name.size <= longer.size, longer[at..at + name.size] == name
+
+  claim if spellings.readings_of(name) returns own {
+    if spellings.readings_of(longer) returns kept {
+      every reading in own {
+        any other in kept { other.key == reading.key }
+      }
+    }
+  }
+
+  if spellings.readings_of(name) returns own {
+    if spellings.readings_of(longer) returns kept {
+      alone = spellings.span_keys_of(name)
+      inside = spellings.span_keys_of(longer)
+      prove every start in 0..name.size, end in start + 1..=name.size {
+        alone.get(Span { start, end }) == inside.get(Span { start: start + at, end: end + at })
+      } by {
+        prove identical(name[start..end], longer[start + at..end + at])
+      }
+
+      prove is_shifted(alone, inside, name.size, at)
+      prove every reading in own {
+        kept.has(Reading {
+          span: Span { start: reading.span.start + at, end: reading.span.end + at },
+          key: reading.key,
+        })
+      } by {
+        span = reading.span
+        shifted = Span { start: span.start + at, end: span.end + at }
+        names_shift(spellings, alone, inside, name.size, at, span.start, span.end)
+        prove spellings.counts(longer, shifted)
+        prove alone.get(span) == inside.get(shifted)
+        prove spellings.keys_for(span, alone) == spellings.keys_for(shifted, inside)
+      }
+    }
+  }
+}
