@@ -4,7 +4,7 @@ part scoring_spec
 
 import unicode
 import ./people { Detail, Person }
-import ./spellings { Span, Spellings }
+import ./spellings { Reading, Span, Spellings }
 import ./years { Years }
 
 // Rarity is judged as if this many unrelated people had also called. Otherwise every detail of the
@@ -26,12 +26,35 @@ pub data Term { detail: Detail, key: Text, span: Span = Span {} }
 pub data Profile { person: Person, terms: List<Term> }
 
 pub fn Profile.new(take person: Person, spellings: Spellings) -> Profile {
-  var terms = List<Term>()
-  for detail in Detail.all {
-    wording = person.wording(detail) else continue
-    for reading in spellings.readings(wording) {
-      terms.push(Term { detail, key: reading.key, span: reading.span })
+  // Every reading of every detail is there to be compared, and nothing else is.
+  claim every detail: Detail {
+    if result.person.wording(detail) is some(wording) {
+      every reading in spellings.readings(wording) {
+        result.terms.has(Term { detail, key: reading.key, span: reading.span })
+      }
     }
+  }
+
+  claim every term in result.terms {
+    result.person.wording(term.detail) is some(wording)
+      and spellings.readings(wording).has(Reading { span: term.span, key: term.key })
+  }
+
+  claim result.person == old person
+
+  var terms = List<Term>()
+  for done, detail in Detail.all {
+    invariant every earlier in Detail.all[..done] {
+      if person.wording(earlier) is some(given) {
+        every reading in spellings.readings(given) {
+          terms.has(Term { detail: earlier, key: reading.key, span: reading.span })
+        }
+      }
+    }
+
+    wording = person.wording(detail) else continue
+    terms.append(spellings.readings(wording)
+      .map(reading => Term { detail, key: reading.key, span: reading.span }))
   }
 
   Profile { person, terms }

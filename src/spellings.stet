@@ -238,9 +238,22 @@ fn ways_to_join(names: [List<Text>]) -> List<Text> {
   ways
 }
 
-fn Spellings.keys_of(self, run: [Text]) -> List<Text> {
+fn Spellings.keys_of(self, run: [Text]) -> List<Text> { @keys_of_word(run_together(run)) }
+
+fn Spellings.keys_of_word(self, word: Str) -> List<Text> {
+  claim every ending in @endings {
+    if word.strip_suffix(ending.letters) is some(stem) {
+      result.has(@names.leader_of(@sound_with(stem, ending)))
+    }
+  }
+
   var keys = List<Text>()
-  for sound in @sounds_of(run_together(run)) { keys.push_unique(@names.leader_of(sound)) }
+  sounds = @sounds_of(word)
+  for at, sound in sounds {
+    invariant every earlier in sounds[..at] { keys.has(@names.leader_of(earlier)) }
+
+    keys.push_unique(@names.leader_of(sound))
+  }
 
   keys
 }
@@ -248,11 +261,19 @@ fn Spellings.keys_of(self, run: [Text]) -> List<Text> {
 // Reads a word with its ending replaced, and then as letters alone, so that neither undoes the
 // other. One sound wouldn't do: Nadieh is both Nadia and Nadih, but Nadia isn't Nada.
 fn Spellings.sounds_of(self, word: Str) -> List<Text> {
+  claim every ending in @endings {
+    if word.strip_suffix(ending.letters) is some(stem) { result.has(@sound_with(stem, ending)) }
+  }
+
   by_letters = @sound_of(word)
   var sounds = List<Text>()
-  for ending in @endings {
+  for at, ending in @endings {
+    invariant every earlier in @endings[..at] {
+      if word.strip_suffix(earlier.letters) is some(stem) { sounds.has(@sound_with(stem, earlier)) }
+    }
+
     stem = word.strip_suffix(ending.letters) else continue
-    sounds.push(@sound_of(stem + ending.leader))
+    sounds.push(@sound_with(stem, ending))
 
     // The stem may end with the ending's first letter, since Andreh is also Andre-eh.
     sounds.push(@sound_of("{stem}{ending.letters.char_list()[0]}{ending.leader}"))
@@ -270,6 +291,9 @@ fn Spellings.sounds_of(self, word: Str) -> List<Text> {
   sounds.push(by_letters)
   sounds
 }
+
+// How `stem` sounds with the ending that stands for this one's group.
+fn Spellings.sound_with(self, stem: Str, ending: Ending) -> Text { @sound_of(stem + ending.leader) }
 
 fn Spellings.sound_of(self, word: Str) -> Text { @shorten(@replace_letters(without_doubles(word))) }
 
@@ -312,8 +336,15 @@ fn run_together(run: [Text]) -> Text { without_doubles(run.join("")) }
 
 // Digits are left alone, since Block 11 isn't Block 1.
 fn without_doubles(sound: Str) -> Text {
+  claim result == undoubled(sound.char_list())
+
   var single = "", previous: Char? = none
+  spec var done: [Char] = []
   for char in sound.chars {
+    invariant done + _rest.char_list() == sound.char_list()
+    invariant single == undoubled(done) and previous == done.last()
+
+    spec done = done + [char]
     if previous != char or unicode.is_digit(char) { single.push_char(char) }
     previous = char
   }

@@ -1,3 +1,4 @@
+import random
 import ./helpers { parse_spellings, sample_spellings, spellings_file }
 
 fn Spellings.keys(self, text: Str) -> List<Text> { @readings(text).map(reading => reading.key) }
@@ -211,5 +212,37 @@ fn plain_reading(word: Str) -> Text {
 test "words that read alike with their doubles in agree" {
   for _, alike in short_words(5).group_by(word => plain_reading(word)) {
     expect_all_to_agree(Map.of(alike, word => (sample_spellings.keys(word), word)).values())
+  }
+}
+
+// ## Longer words, from the whole alphabet
+
+// Half of the letters are taken from listed spellings, so that they often meet.
+fn random_letters(edit rng: random.Rng) -> Text {
+  var letters = ""
+  for _ in 0..rng.below(5) {
+    group = sample_letters[rng.below(sample_letters.size)]
+    letters.add(
+      if rng.below(2) == 0 {
+        group[rng.below(group.size)]
+      } else {
+        "{Char(u8('a' + rng.below(26)))}"
+      }
+    )
+  }
+
+  letters
+}
+
+test "a longer word agrees with itself under any ending, doubled letter or swap" (seed: Int) {
+  var rng = random.new(seed)
+  (before, after) = (random_letters(edit rng), random_letters(edit rng))
+  expect_all_to_agree(sample_endings.map(ending => before + after + ending))
+  expect_all_to_agree([before + after, before + before.last_bytes(1) + after])
+  for group in sample_letters {
+    swaps = group.filter(letters => not is_overlap(before, letters, after))
+    for ending in ["", "eh", "ah"] {
+      expect_all_to_agree(swaps.map(letters => "{before}{letters}{after}{ending}"))
+    }
   }
 }

@@ -147,3 +147,70 @@ pub proof fn nicknames_take_no_key(spellings: Spellings, name: [Text], longer: [
     }
   }
 }
+
+// ## Doubled letters
+
+spec fn undoubled(chars: [Char]) -> [u8] {
+  last = chars.last() else return []
+  before = chars[..chars.size - 1]
+  if before.last() == last and not unicode.is_digit(last) {
+    undoubled(before)
+  } else {
+    undoubled(before) + "{last}".bytes
+  }
+}
+
+proof fn doubling_is_undone(before: [Char], letter: Char, after: [Char]) {
+  require not unicode.is_digit(letter)
+
+  claim undoubled(before + [letter, letter] + after) == undoubled(before + [letter] + after)
+
+  if after.size > 0 { doubling_is_undone(before, letter, after[..after.size - 1]) }
+}
+
+// Writing any letter twice leaves a word's keys as they were.
+pub proof fn doubles_never_count(
+  spellings: Spellings,
+  single: Text,
+  double: Text,
+  before: [Char],
+  letter: Char,
+  after: [Char],
+) {
+  require single.char_list() == before + [letter] + after
+  require double.char_list() == before + [letter, letter] + after, not unicode.is_digit(letter)
+
+  claim if spellings.keys_of([single]) returns keys {
+    if spellings.keys_of([double]) returns same { same == keys }
+  }
+
+  doubling_is_undone(before, letter, after)
+  prove [single].join("") == single and [double].join("") == double
+  prove run_together([single]) == run_together([double])
+}
+
+// ## Endings
+
+// Two words agree if, with their doubles dropped, they differ only in endings of one group.
+pub proof fn endings_agree(
+  spellings: Spellings,
+  one: Text,
+  other: Text,
+  stem: Text,
+  first: Ending,
+  second: Ending,
+) {
+  require spellings.endings.has(first), spellings.endings.has(second), first.leader == second.leader
+  require without_doubles(one).strip_suffix(first.letters) == some(stem[..])
+  require without_doubles(other).strip_suffix(second.letters) == some(stem[..])
+
+  claim if spellings.keys_of([one]) returns keys {
+    if spellings.keys_of([other]) returns others {
+      any key in keys { others.has(key) }
+    }
+  }
+
+  prove [one].join("") == one and [other].join("") == other
+  prove run_together([one]) == without_doubles(one)
+    and run_together([other]) == without_doubles(other)
+}
