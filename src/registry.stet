@@ -153,6 +153,24 @@ pub Registry is scoring.Weights {
   }
 }
 
+// If the whole of a detail agrees on a key, it earns no more than all who have that key make it
+// worth. So a rarer key that two callers share, for having chosen the same spelling, adds nothing.
+pub proof fn shared_spellings_add_nothing(
+  registry: Registry,
+  sought: Profile,
+  found: Profile,
+  whole: Term,
+) {
+  require sought.terms.has(whole), found.holds(whole.detail, whole.key)
+  require every term in sought.terms {
+    if term.detail == whole.detail {
+      whole.span.start <= term.span.start and term.span.end <= whole.span.end
+    }
+  }
+
+  claim scoring.due_for_detail(whole.detail, sought, found, registry) <= registry.worth(whole)
+}
+
 // The registry's weights, with some of them worked out beforehand.
 type Scales { registry: read Registry, known: Map<(Detail, Text), Points> = Map() }
   claim every term: Term {

@@ -81,7 +81,7 @@ spec fn rarest_weight(
   rarest
 }
 
-spec fn due_for_detail(
+pub spec fn due_for_detail(
   detail: Detail,
   sought: Profile,
   found: Profile,
