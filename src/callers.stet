@@ -1,5 +1,6 @@
 // Serves a caller who has filed a search, or has come back with its ticket.
 import server/listener
+import server/saved_state
 import ./protocol { Request }
 import ./refusal { Refusal }
 import ./registry { SearchId }
@@ -46,6 +47,9 @@ fn status_line(status: Status) -> Text {
 }
 
 fn run(id: SearchId, request: Request) -> Text {
+  // Nothing is confirmed until the store has said that it's saved.
+  claim if succeeds { saved_state.Database.change returned _ }
+
   command = parse_command(request)
   match command {
     :yes(_) | :say(_) => change(state => carry_out(edit state, id, command))

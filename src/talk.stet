@@ -12,7 +12,7 @@ import ./caseworkers
 import ./people
 import ./protocol { Request }
 import ./refusal { Refusal }
-import ./registry { Search, SearchId }
+import ./registry { Registry, Search, SearchId }
 import ./scoring { Profile }
 import ./spellings { Spellings }
 import ./state { change, database }
@@ -40,7 +40,18 @@ type Role = caller(SearchId) | caseworker(name: Text)
 // What a stranger has told us so far.
 type Stranger { me: Profile? = none, role: Role? = none }
 
+// This connection has filed the search, or found it by its ticket.
+spec fn is_own_search(id: SearchId) -> Bool {
+  (any change<SearchId>(_) returned filed { filed == id })
+    or (any Registry.find_by_ticket(_, _) returned found { found == id })
+}
+
 pub fn handle_connection(edit connection: listener.Connection, setup: Setup) {
+  // Nobody can review or approve without a caseworker's token.
+  claim before caseworkers.serve(_, _) { auth_throttle.verify_token_text returned :valid(_) }
+
+  claim before callers.serve(_, id) { is_own_search(id) }
+
   if setup.identity is some(identity) {
     connection.start_tls(socket => Tls.accept(socket, identity, [], none) is :secured)
   }
@@ -56,6 +67,11 @@ pub fn handle_connection(edit connection: listener.Connection, setup: Setup) {
 fn identify(edit connection: listener.Connection, setup: Setup) -> Role? {
   var stranger = Stranger {}
   while stranger.role is none {
+    invariant if stranger.role is some(:caller(id)) { is_own_search(id) }
+    invariant if stranger.role is some(:caseworker(_)) {
+      auth_throttle.verify_token_text returned :valid(_)
+    }
+
     connection.mark_idle()
     line = connection.read_line(protocol.max_line_size)
     reply = stranger.run(protocol.parse(line), connection, setup) catch e {
