@@ -67,8 +67,6 @@ pub fn strangers_change_nothing(
   prove callers.due_refusal(state, id, own_command)
     == callers.due_refusal(undisturbed, id, own_command)
   prove state.status(id) == undisturbed.status(id)
-  prove state.switchboard.next_line(id, last_line_seen)
-    == undisturbed.switchboard.next_line(id, last_line_seen)
   is_told_the_same = state.view(id, last_line_seen) == undisturbed.view(id, last_line_seen)
   reply = refusal_of(edit state, id, own_command)
 

@@ -78,17 +78,6 @@ pub fn page(state: State, start: Position, limits: PageLimits = PageLimits {}) -
   var entries = List<Entry>(), comparisons = 0
   ids = state.registry.ids()
   for done, one in ids {
-    invariant every entry in entries {
-      is_due(state, entry.one, entry.other)
-        and entry.score == state.registry.score(entry.one, entry.other)
-    }
-
-    invariant every i in 0..done, other: SearchId {
-      if is_due(state, ids[i], other) and not start.is_after(ids[i], other) {
-        lists(entries, ids[i], other)
-      }
-    }
-
     invariant (comparisons == 0 and entries.is_empty()) or (done > 0 and ids[done - 1] >= start.one)
 
     if one < start.one { continue }
@@ -97,11 +86,6 @@ pub fn page(state: State, start: Position, limits: PageLimits = PageLimits {}) -
 
     waiting = waiting_with(state, one)
     for at, candidate in waiting {
-      invariant every entry in entries {
-        is_due(state, entry.one, entry.other)
-          and entry.score == state.registry.score(entry.one, entry.other)
-      }
-
       invariant every i in 0..done, other: SearchId {
         if is_due(state, ids[i], other) and not start.is_after(ids[i], other) {
           lists(entries, ids[i], other)
@@ -170,15 +154,9 @@ fn waiting_with(state: State, one: SearchId) -> List<Candidate> {
   listed = shortlist
     .filter(candidate => one < candidate.id or not candidate.is_promising())
     .filter(candidate => not is_decided(state, one, candidate.id))
-  prove every other: SearchId {
-    if is_due(state, one, other) {
-      any candidate in listed { candidate.id == other }
-    }
-  }
 
   prove listed.all_distinct(candidate => candidate.id)
   sorted = listed.sorted_by(candidate => candidate.id)
-  prove sorted.all_distinct(candidate => candidate.id)
   sorted
 }
 

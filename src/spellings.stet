@@ -160,15 +160,8 @@ fn spans_of(word_count: Size) -> List<Span> {
 
   var spans: List<Span> = [Span { start: 0, end: word_count }]
   for size in reverse 1..longest_run + 1 {
-    invariant every span in spans { is_run(word_count, span) }
-    invariant spans.has(Span { start: 0, end: word_count })
-    invariant every span: Span {
-      if is_run(word_count, span) and span.end - span.start >= size { spans.has(span) }
-    }
-
     for start in 0..word_count - size + 1 {
       invariant every span in spans { is_run(word_count, span) }
-      invariant spans.has(Span { start: 0, end: word_count })
       invariant every span: Span {
         if is_run(word_count, span)
             and (span.end - span.start > size
@@ -195,7 +188,6 @@ fn Spellings.names_in(self, span: Span, span_keys: Map<Span, List<Text>>) -> Lis
 
     var end = min(start + longest_run, span.end)
     while end > start + 1 and not @names.leaders.has(keys_at(span_keys, Span { start, end })[0]) {
-      invariant start < end <= span.end
       invariant @name_end(span_keys, start, end)
         == @name_end(span_keys, start, min(start + 6, span.end))
 

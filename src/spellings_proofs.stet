@@ -124,13 +124,7 @@ pub proof fn nicknames_take_no_key(spellings: Spellings, name: [Text], longer: [
     if spellings.readings_of(longer) returns kept {
       alone = spellings.span_keys_of(name)
       inside = spellings.span_keys_of(longer)
-      prove every start in 0..name.size, end in start + 1..=name.size {
-        alone.get(Span { start, end }) == inside.get(Span { start: start + at, end: end + at })
-      } by {
-        prove identical(name[start..end], longer[start + at..end + at])
-      }
 
-      prove is_shifted(alone, inside, name.size, at)
       prove every reading in own {
         kept.has(Reading {
           span: Span { start: reading.span.start + at, end: reading.span.end + at },
@@ -138,11 +132,7 @@ pub proof fn nicknames_take_no_key(spellings: Spellings, name: [Text], longer: [
         })
       } by {
         span = reading.span
-        shifted = Span { start: span.start + at, end: span.end + at }
         names_shift(spellings, alone, inside, name.size, at, span.start, span.end)
-        prove spellings.counts(longer, shifted)
-        prove alone.get(span) == inside.get(shifted)
-        prove spellings.keys_for(span, alone) == spellings.keys_for(shifted, inside)
       }
     }
   }
@@ -185,8 +175,6 @@ pub proof fn doubles_never_count(
   }
 
   doubling_is_undone(before, letter, after)
-  prove [single].join("") == single and [double].join("") == double
-  prove run_together([single]) == run_together([double])
 }
 
 // ## Endings
@@ -209,8 +197,4 @@ pub proof fn endings_agree(
       any key in keys { others.has(key) }
     }
   }
-
-  prove [one].join("") == one and [other].join("") == other
-  prove run_together([one]) == without_doubles(one)
-    and run_together([other]) == without_doubles(other)
 }
