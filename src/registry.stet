@@ -25,6 +25,10 @@ data SearchIndexes {
 
 SearchIndexes is store.Indexes<SearchId, Search> {
   fn add_keys(edit self, _id: SearchId, search: Search) {
+    claim every hash: TicketHash {
+      @ticket.has(hash) == ((old @ticket).has(hash) or hash == search.ticket)
+    }
+
     claim every detail: Detail, key: Text {
       @caller_terms.has((detail.name, key))
         == ((old @caller_terms).has((detail.name, key)) or search.caller.holds(detail, key))
@@ -80,6 +84,9 @@ pub fn Registry.new() -> Registry { Registry {} }
 // ## Filing
 
 pub fn Registry.file(edit self, take search: Search) -> SearchId {
+  claim @searches.row(result) == some(old search)
+    and @searches.differs_only_at(old @searches, result)
+
   filed = (@counters.get("filed") else 0) + 1
   @counters.put("filed", filed)
   id = SearchId(filed)
@@ -117,6 +124,8 @@ pub fn Registry.ids(self) -> List<SearchId> {
 }
 
 pub fn Registry.find_by_ticket(self, ticket: TicketHash) -> SearchId? {
+  claim if result is some(found) { @searches.row(found)?.ticket == ticket }
+
   (id, _) = try @searches.find(it => it.ticket, ticket)
   id
 }

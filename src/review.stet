@@ -156,8 +156,7 @@ fn waiting_with(state: State, one: SearchId) -> List<Candidate> {
     .filter(candidate => not is_decided(state, one, candidate.id))
 
   prove listed.all_distinct(candidate => candidate.id)
-  sorted = listed.sorted_by(candidate => candidate.id)
-  sorted
+  listed.sorted_by(candidate => candidate.id)
 }
 
 fn is_decided(state: State, one: SearchId, other: SearchId) -> Bool {
