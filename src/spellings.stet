@@ -209,6 +209,9 @@ fn keys_at(span_keys: Map<Span, List<Text>>, span: Span) -> read List<Text> {
 // few who chose it. Joining a key of each name gives them one in common. Any of a name's keys may
 // be the one that it shares, as Rabieh does its first with Rabia and its last with Rabih.
 fn Spellings.with_joined_keys(self, own_keys: [Text], names: [List<Text>]) -> List<Text> {
+  claim every key in own_keys { result.has(key) }
+  claim if names.size <= 1 { result == own_keys }
+
   var keys = copy own_keys
   if names.size > 1 {
     for joined in ways_to_join(names) { keys.push_unique(@names.leader_of(@shorten(joined))) }

@@ -57,7 +57,7 @@ pub fn change_even_if_full(apply: pure fn(edit State) fails Refusal uses nothing
 // ## Searches
 
 pub fn State.file_search(edit self, take search: Search) -> SearchId {
-  claim @registry.has(result)
+  claim @registry.has(result) and identical(@switchboard, old @switchboard)
 
   // Whoever it matches, filing a search changes nothing that any other caller is told.
   claim every id: SearchId, last_line_seen: Int {
