@@ -1,6 +1,10 @@
 # Notes
 
 ## Open questions about the spec
+- **May rule 10 fall short for three words with endings?** It does today, if one of them agrees only by
+  its ending and another only by its letters. Saleh Rabieh Marzieh then agrees with Salah Rabih Marzia
+  word by word, and can score less than with someone who spells it the same. That could hide a near
+  tie. Keeping the rule there would give a six-word name over 1,500 keys, so a flood would cost more.
 - **Is a clear winner chosen automatically?** The spec only rules that out for a near tie. Here no
   pair is ever chosen automatically: a caseworker approves each one.
 - **What may a caller learn before consenting?** Here, only that a caseworker has approved a match.
@@ -17,10 +21,6 @@
   only as it's listed. So Abdull Karim agrees with Abdull Rahman, unless the group lists `abdull`.
 - **Should Salih agree with Salah?** Here it does, so that Saleh weighs the same in each spelling.
   README.md lists the other different names that the rules join, such as Sameh and Samia.
-- **May rule 10 fall short for three words with endings?** It does today, if one of them agrees only by
-  its ending and another only by its letters. Saleh Rabieh Marzieh then agrees with Salah Rabih Marzia
-  word by word, and can score less than with someone who spells it the same. That could hide a near
-  tie. Keeping the rule there would give a six-word name over 1,500 keys, so a flood would cost more.
 - **Which dates are uncertain?** Only the year of birth is scored. When two people were parted can go
   in the note.
 

@@ -126,32 +126,63 @@ count, though doubled digits do. With the sample spellings, these are the limits
 - Zaccharia is both Zacharia and Zaksharia, so `ksh` counts as `sh`, and Diksha agrees with Disha.
   Likewise `pf` counts as `f`. Sameh is also Sameeh, which is Samea, so it agrees with Samia.
 - A word is ignored only as it's listed, so `de` and `van` don't hide the names Dee and Vann.
+- Three or more words with endings count as one name only if all of them agree by their endings, or
+  all by their letters. So Saleh Rabieh Marzieh and Salah Rabih Marzia are weighed word by word.
 
 ## What's proved
-These are about the functions that read and change the saved state, and take the store on trust.
-- An approval succeeds only if, in both directions, the names agree and the score is at least 7. It
-  fails if a rival among the matches that were found hasn't been named or ruled out, or if either
-  caller has said no to the other.
-- If two of a search's matches score within 3 and one is promising, both are on its shortlist.
-  Finding the matches, and putting the shortlists into `REVIEW`'s pages, are only tested.
-- A caller's status and lines don't depend on anyone's description, and filing a search changes no
-  other caller's. Until a caller says yes, their status doesn't show whether the other has.
-- No line is saved, or read out for a caller, unless both have said yes to each other. It's saved
-  only for the speaker's partner. A caller's yes changes nobody else's answer.
-- A no ends both sides' consent, and no command erases it while both searches are open.
-- A rarer detail never weighs less, and one that's twice as rare weighs more. Counting who has a
-  detail is only tested. A guess at a birth year that's out by up to five years costs nothing.
+These take the store on trust, and say nothing of a request that panics, or of how long one takes.
+
+**Scores.** These start from the keys that the spellings give each detail.
+- A score is the one that "Scoring" describes, down to counting the callers who have each detail.
+- A search's matches are exactly those whose names agree and who score at least 7, in both
+  directions. The index misses none.
+- A rarer detail never weighs less, and one that's twice as rare weighs more. A guess at a birth year
+  that's out by up to five years costs nothing.
+- A detail that agrees as a whole earns no more than its commonest shared key is worth, however alike
+  the two spelled it. That equivalent spellings have a key in common is only tested.
+
+**Spellings.** These hold for any list. Reading the list, and splitting a detail into words, are only
+tested.
+- A name keeps all its keys beside any nicknames, unless its last word is ignored.
+- Doubling a letter leaves a word's keys as they were.
+- Two words agree if, with their doubles dropped, they're one stem with two endings of a group. A stem
+  that ends with its ending's first letter, as in Andreh, is only tested. So are swaps of letters.
+
+**Review.** Writing out the `PAIR` and `MORE` lines, the count of rivals and `COMPARE` are only tested.
+- Every promising pair, and every match within 3 points of one, is due to be listed until it's ruled
+  out or has its offer. A page lists only such pairs, with their scores. It misses none before the
+  next page, and always gets further. That ids count from 1, which this needs, is only tested.
+- An approval succeeds exactly when the two match, every rival has been named or ruled out, neither
+  has an offer, and the pair hasn't been rejected or refused. Both then have the offer.
+
+**Callers.** Reading a request's line, and writing out the reply, are only tested.
+- A caller's status, their lines and the replies to `YES`, `NO`, `SAY`, `CLEAR` and `WITHDRAW` don't
+  depend on anyone's description, or on which other searches there are. They don't change when
+  someone else files a search, or when a stranger sends one of those commands. A full store can
+  still refuse anyone. That the replies to `ME`, `SEEK` and `RESUME` reveal nothing is only tested.
+- Until a caller says yes, their status doesn't show whether the other has. No caller's command makes
+  an offer, or says yes for anyone else.
+- A yes or a no to the current offer goes through. A no ends both sides' consent, and no command
+  erases it while both searches are open.
+- No line is saved, or read out for a caller, unless both have said yes to each other. Once they have,
+  only a full mailbox stops a line. It's saved only for the speaker's partner, as their next.
+  Looking up a caller's next line skips none, and sending them in turn is only tested.
+- A connection acts only for the search that it filed or found by ticket, and as a caseworker only
+  after a token was accepted. Those five commands get `OK` only after the store confirms a change.
 
 One rule is checked on every change, and nothing is saved if it's broken: a new offer is for two who
 match, starts unanswered, and never changes its partner. The compiler checks that only the
-caseworkers' module calls the approval, and only the callers' module the yes.
+caseworkers' module calls the approval, and only the callers' module the yes. It also keeps the
+callers' module from fetching a search or asking who matches.
 
-The rest is only tested. That includes spellings, adding up the scores, tickets and sign-in, that a
-fair approval or line goes through, that a connection acts for the right search, and that what was
-confirmed survives a crash. The matching and the introductions are compared with a plain model.
-Endings, doubled letters and swaps are tried on every short word of a few small alphabets.
+The rest is only tested. That includes making and hashing tickets, what `REJECT`, `REOPEN` and
+`REMOVE` do, and that what was confirmed survives a crash. The matching and the introductions are
+compared with a plain model. Endings, doubled letters and swaps are tried on every short word of a few
+small alphabets, and on random longer ones. Rarity is tried on names of up to five parts, from eleven
+in three spellings each, with and without nicknames.
 Nothing here can tell a relative from an impostor who knows the family, which is the caseworker's job.
 
-With 100,000 made-up searches, the server started in 2 s, a page of `REVIEW` took under 0.4 s, and
-all 2,000 planted families were listed. A flood of 10,000 of the largest searches, all alike, slows a page
-to between 13 and 30 s, while callers are still served. With 3,000 of them, a start took 13 s.
+With 100,000 made-up searches, the server started in 3 s, a page of `REVIEW` took under 0.4 s, and
+all 2,000 planted families were listed. A flood of 10,000 of the largest searches, all alike, takes 3 GB
+of memory, and a flood of 1,000 slows a page to 6 s, while callers are still served. With 3,000 of
+them, a start took 12 s.
