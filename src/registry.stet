@@ -44,7 +44,6 @@ SearchIndexes is store.Indexes<SearchId, Search> {
     for pair in name_pairs(search.caller, search.sought) { @names.add(pair) }
     spec var added = 0
     for term in search.caller.terms {
-      invariant 0 <= added <= search.caller.terms.size
       invariant every detail: Detail, key: Text {
         @caller_terms.has((detail.name, key))
           == ((old @caller_terms).has((detail.name, key)) or any i in 0..added {
