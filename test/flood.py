@@ -4,14 +4,9 @@ import concurrent.futures
 import sys
 import time
 
-from support.line import Call, caseworker, server
+from support.line import LARGEST, Call, caseworker, server
 
 SEARCHES = int(sys.argv[1]) if len(sys.argv) > 1 else 300
-
-# Two words that end in "eh", among listed names, make the most keys that all have to be weighed.
-WORDING = f"Cali Cali {'mana' * 21}feh {'mana' * 21}leh Cali Cali"
-DETAILS = "; ".join(f"{detail}={WORDING}" for detail in ["name", "family", "mother", "father", "home"])
-LARGEST = f"{DETAILS}; born=1990; note=".ljust(4_096 - len("SEEK "), "x")
 
 
 def file(_):

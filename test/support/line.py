@@ -9,12 +9,25 @@ PORT = int(os.environ["PORT"])
 TOKEN = "a-token-of-sixteen-bytes"
 SPELLINGS = pathlib.Path(__file__).resolve().parents[2] / "spellings.txt"
 
+# Two words that end in "eh", among listed names, make the most keys that all have to be weighed.
+LARGEST_WORDING = f"Cali Cali {'mana' * 21}feh {'mana' * 21}leh Cali Cali"
+
+
+def description(wording):
+    """Gives every detail the same wording, and fills the rest of a line with the note."""
+    details = [f"{detail}={wording}" for detail in ["name", "family", "mother", "father", "home"]]
+    fields = f"{'; '.join(details)}; born=1990; note="
+    return fields + "x" * (4_096 - len(f"SEEK {fields}".encode()))
+
+
+LARGEST = description(LARGEST_WORDING)
+
 
 @contextlib.contextmanager
-def server(*flags, **environment):
+def server(*flags, spellings=SPELLINGS, **environment):
     """Runs the server on the folder ./data, and kills it at the end."""
     process = subprocess.Popen(
-        [os.environ["PROGRAM"], "--listen", f"127.0.0.1:{PORT}", "--spellings", SPELLINGS, *flags],
+        [os.environ["PROGRAM"], "--listen", f"127.0.0.1:{PORT}", "--spellings", spellings, *flags],
         env={**os.environ, "CASEWORKERS": f"maya:{TOKEN}", **environment},
         stdout=subprocess.PIPE,
     )
