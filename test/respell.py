@@ -2,19 +2,49 @@
 """After an edit to the spellings, the built server starts, whatever strangers have filed."""
 import pathlib
 
-from support.line import LARGEST, SPELLINGS, Call, caseworker, server
+from support.line import LARGEST, SPELLINGS, Call, caseworker, description, server
 
 FLAGS = ["--searches-per-hour", "1000000"]
+ORDINARY = description("Amina Mohamed")
+
+
+def edited(*lines):
+    file = pathlib.Path("edited.txt")
+    file.write_text("\n".join([SPELLINGS.read_text(), *lines]))
+    return file
+
+
+def try_to_file(me, sought):
+    call = Call()
+    call.do(f"ME {me}")
+    [reply] = call.ask(f"SEEK {sought}")
+    call.close()
+    return reply.startswith("OK")
+
+
+# The edit has to reach every search, so pairs that only match after it stand among the others.
+searches, pairs = [], []
+for crowd in [LARGEST] * 350, [ORDINARY] * 1_500, [LARGEST, ORDINARY] * 10:
+    searches += [(each, each) for each in crowd]
+    searches += [("name=Bill", "name=Ann"), ("name=Ann", "name=William")]
+    pairs.append(f"{len(searches) - 1} {len(searches)}")
 
 with server(*FLAGS):
-    for _ in range(350):
-        call = Call()
-        call.file(LARGEST, LARGEST)
-        call.close()
-    Call().file("name=Bill", "name=Ann")
-    Call().file("name=Ann", "name=William")
+    assert all(try_to_file(*search) for search in searches)
 
-edited = pathlib.Path("edited.txt")
-edited.write_text(f"{SPELLINGS.read_text()}letters: r = m\nnames: Bill = William\n")
-with server(*FLAGS, spellings=edited):
-    caseworker().do("APPROVE 351 352")
+# In turn, the keys are changed, made longer and made far shorter.
+for edit in "letters: r = m", "letters: rz = m", "letters: a = m = n":
+    with server(*FLAGS, spellings=edited(edit, "names: Bill = William")):
+        maya = caseworker()
+        for pair in pairs:
+            maya.do(f"COMPARE {pair}")
+
+# A full store takes an edit that needs no more room.
+SMALL = [*FLAGS, "--data", "small"]
+with server(*SMALL, STET_MEMORY="48M"):
+    ticket = Call().file("name=Bill", "name=Ann")
+    assert all(try_to_file(LARGEST, LARGEST) for _ in range(60))
+    assert not all(try_to_file(ORDINARY, ORDINARY) for _ in range(10_000))
+
+with server(*SMALL, spellings=edited("letters: r = m"), STET_MEMORY="48M"):
+    Call().do(f"RESUME {ticket}")
