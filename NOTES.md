@@ -58,6 +58,8 @@
 - What's erased leaves the server's files within a day.
 - When the store is full, new searches and lines get `ERR later`. `NO`, `WITHDRAW`, `CLEAR`, `REJECT`
   and `REMOVE` may use its reserve.
+- If an edit to the spellings needs more room than the store has, the server says so and doesn't
+  start. Give it more, or take the edit back.
 - Before sign-in, an unknown command, ticket or token closes the connection.
 - A stranger or a caseworker who is silent for 15 minutes is dropped. A caller may wait for ever.
 - Commands and field names may be in any case. Direction marks are dropped from a request, and one

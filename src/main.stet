@@ -13,8 +13,6 @@ import ./spellings { Spellings }
 import ./state { change, database }
 import ./talk { Setup }
 
-const respelling_batch_size = 1_000
-
 data Options is cli.Cli {
   listen: net.Address,  // where callers and caseworkers connect
   spellings: cli.File,  // the group's spelling equivalences
@@ -42,8 +40,9 @@ fn load_identity(options: Options) -> tls.Identity? {
 // This runs at every start, so it also finishes what an interrupted start left undone.
 fn respell_searches(equivalences: Spellings) {
   ids = database.state().registry.ids()
-  for batch in ids.chunks(respelling_batch_size) {
-    change(state => state.respell(batch, equivalences))
+  var done = 0
+  while done < ids.size {
+    done += change(state => state.respell_some(ids[done..], equivalences))
   }
 }
 

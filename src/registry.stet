@@ -99,13 +99,16 @@ pub fn Registry.remove(edit self, id: SearchId) {
 }
 
 // Brings a search's terms up to date with the group's spellings, which may have been edited.
-pub fn Registry.respell(edit self, id: SearchId, spellings: Spellings) {
+// Returns how many terms it took out and put in.
+pub fn Registry.respell(edit self, id: SearchId, spellings: Spellings) -> Int {
   search = @get(id)
   caller = Profile(search.caller.person, spellings)
   sought = Profile(search.sought.person, spellings)
-  if caller != search.caller or sought != search.sought {
-    @searches.put(id, Search { ..search, caller, sought })
-  }
+  if caller == search.caller and sought == search.sought { return 0 }
+  terms =
+    search.caller.terms.size + search.sought.terms.size + caller.terms.size + sought.terms.size
+  @searches.put(id, Search { ..search, caller, sought })
+  terms
 }
 
 // ## Looking up

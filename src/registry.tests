@@ -51,7 +51,7 @@ test "a new equivalence applies to searches that were filed before it" {
   expect registry.namesakes(SearchId(1)).is_empty()
 
   for id in registry.ids() {
-    registry.respell(id, parse_spellings("names: Bill = William"))
+    _ = registry.respell(id, parse_spellings("names: Bill = William"))
   }
 
   expect registry.namesakes(SearchId(1)) == [SearchId(2)]

@@ -8,6 +8,9 @@ import ./registry { Registry, Search, SearchId }
 import ./spellings { Spellings }
 import ./switchboard { Line, Status, Switchboard }
 
+// One change may write 64 MiB. A search can have a thousand terms, and a term a few kilobytes.
+const respelling_batch_terms = 5_000
+
 pub type State {
   pub readonly registry: Registry = Registry(),
   pub readonly switchboard: Switchboard = Switchboard(),
@@ -74,8 +77,17 @@ pub fn State.remove_search(edit self, id: SearchId) {
   @switchboard.forget(id)
 }
 
-pub fn State.respell(edit self, ids: [SearchId], spellings: Spellings) {
-  for id in ids { @registry.respell(id, spellings) }
+// Respells as many of `ids` as suit one change, from the first on, and returns how many that was.
+pub fn State.respell_some(edit self, ids: [SearchId], spellings: Spellings) -> Size {
+  claim if succeeds { result <= ids.size and (result > 0 or ids.is_empty()) }
+
+  var terms = 0
+  for done, id in ids {
+    if terms >= respelling_batch_terms { return done }
+    terms += @registry.respell(id, spellings)
+  }
+
+  ids.size
 }
 
 // ## Callers
