@@ -503,6 +503,18 @@ test "lines wait for a relative who has hung up, until they're cleared" {
   })
 }
 
+test "a line that's said just as its receiver clears ahead of it still arrives" {
+  with_server(() => {
+    _ = connect_both()
+    (said, cleared) = simulate(only: [], () => {
+      tasks.all(() => send("amina", "SAY I'm in Dadaab"), () => send("hassan", "CLEAR 99"))
+    })
+
+    expect said == "OK"
+    expect "{cleared}\n{receive("hassan")}".contains("LINE 1 I'm in Dadaab")
+  })
+}
+
 test "after a no, nothing passes, not even a line that was waiting" {
   with_server(() => {
     (_, ticket) = connect_both()
