@@ -5,7 +5,7 @@ import ./protocol { Request }
 import ./refusal { Refusal }
 import ./registry { SearchId }
 import ./state { change, change_even_if_full, database, State }
-import ./switchboard { Status }
+import ./switchboard { Line, Status }
 
 // Keeps the caller up to date, and answers their requests until their search is closed.
 pub fn serve(edit connection: listener.Connection, id: SearchId) {
@@ -13,10 +13,17 @@ pub fn serve(edit connection: listener.Connection, id: SearchId) {
   claim before carry_out(_, acting, _) { acting == id }
   claim before State.view(_, viewer, _) { viewer == id }
 
+  // A caller can only clear as far as this connection has sent them.
+  claim before carry_out(_, _, command) {
+    if command is :clear(last) { has_sent_as_far_as(last) }
+  }
+
   connection.idle_timeout = forever  // A caller may just wait. TCP keepalive drops a dead one.
   connection.read_timeout = protocol.typing_timeout
   var told: Status? = none, last_line_sent = 0
   loop {
+    invariant has_sent_as_far_as(last_line_sent)
+
     // The view is read again for each line, since a send may wait, and meanwhile someone may say
     // no.
     view = database.state().view(id, last_line_sent)
@@ -25,7 +32,7 @@ pub fn serve(edit connection: listener.Connection, id: SearchId) {
     told = view.status
 
     if view.next_line is some(relayed) {
-      connection.send("LINE {relayed.number} {relayed.text}\n")
+      send_line(edit connection, relayed)
       last_line_sent = relayed.number
       continue
     }
@@ -39,6 +46,15 @@ pub fn serve(edit connection: listener.Connection, id: SearchId) {
       connection.read_line_or(protocol.max_line_size, news.key, () => news.is_due()) else continue
     connection.send(protocol.answer(line, request => run(id, request)))
   }
+}
+
+fn send_line(edit connection: listener.Connection, line: Line) {
+  connection.send("LINE {line.number} {line.text}\n")
+}
+
+// Lines are numbered from 1.
+spec fn has_sent_as_far_as(number: Int) -> Bool {
+  number <= 0 or any send_line(_, line) returned _ { number <= line.number }
 }
 
 fn status_line(status: Status) -> Text {

@@ -515,6 +515,23 @@ test "a line that's said just as its receiver clears ahead of it still arrives" 
   })
 }
 
+test "whatever a caller clears while their relative talks, they get every line once, in order" {
+  last = each(-1, 0, 1, 2, 3, Int.max_value())
+  with_server(() => {
+    _ = connect_both()
+    (said, cleared) = simulate(only: [], () => {
+      tasks.all(
+        () => send("amina", "SAY a\nSAY b\nSAY c"),
+        () => send("hassan", "CLEAR {last}\n".repeat(3).trim_end()),
+      )
+    })
+
+    heard = "{cleared}\n{receive("hassan")}"
+    expect said == "OK\nOK\nOK"
+    expect heard.lines().filter(line => line != "OK") == ["LINE 1 a", "LINE 2 b", "LINE 3 c"]
+  })
+}
+
 test "after a no, nothing passes, not even a line that was waiting" {
   with_server(() => {
     (_, ticket) = connect_both()
