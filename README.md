@@ -86,7 +86,7 @@ told whenever that changes. N is the number of their offer. Their relative's lin
 | `YES N` | Agree to offer N |
 | `NO N` | Refuse it for good, even after being connected. Both mailboxes are erased |
 | `SAY text` | Send a line. Up to 1,000 wait for a relative |
-| `CLEAR number` | Erase the lines received, up to that one |
+| `CLEAR number` | Erase the lines received, up to that one. A line that hasn't been sent yet is kept |
 | `WITHDRAW` | Erase the search, and both mailboxes if it's connected |
 
 | A caseworker sends | To |

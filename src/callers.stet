@@ -44,7 +44,7 @@ pub fn serve(edit connection: listener.Connection, id: SearchId) {
     connection.mark_idle()
     line =
       connection.read_line_or(protocol.max_line_size, news.key, () => news.is_due()) else continue
-    connection.send(protocol.answer(line, request => run(id, request)))
+    connection.send(protocol.answer(line, request => run(id, request, last_line_sent)))
   }
 }
 
@@ -62,11 +62,11 @@ fn status_line(status: Status) -> Text {
   "STATUS {status.word()} {offer}\n"
 }
 
-fn run(id: SearchId, request: Request) -> Text {
+fn run(id: SearchId, request: Request, last_line_sent: Int) -> Text {
   // Nothing is confirmed until the store has said that it's saved.
   claim if succeeds { saved_state.Database.change returned _ }
 
-  command = parse_command(request)
+  command = parse_command(request, last_line_sent)
   match command {
     :yes(_) | :say(_) => change(state => carry_out(edit state, id, command))
     :no(_) | :clear(_) | :withdraw =>
@@ -78,12 +78,14 @@ fn run(id: SearchId, request: Request) -> Text {
 
 pub type Command = yes(offer: Int) | no(offer: Int) | say(Text) | clear(last: Int) | withdraw
 
-fn parse_command(request: Request) -> Command {
+fn parse_command(request: Request, last_line_sent: Int) -> Command {
   match request.verb {
     "YES" => :yes(protocol.parse_number(request.rest))
     "NO" => :no(protocol.parse_number(request.rest))
     "SAY" => if request.rest.is_empty() { fail Refusal.arguments } else { :say(request.rest) }
-    "CLEAR" => :clear(protocol.parse_number(request.rest))
+
+    // The relative may have just said a later line, which the caller has yet to see.
+    "CLEAR" => :clear(min(protocol.parse_number(request.rest), last_line_sent))
 
     // This can't be undone, so "withdraw my answer" mustn't do it.
     "WITHDRAW" => if request.rest.is_empty() { :withdraw } else { fail Refusal.arguments }
