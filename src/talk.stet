@@ -52,6 +52,9 @@ pub fn handle_connection(edit connection: listener.Connection, setup: Setup) {
 
   claim before callers.serve(_, id) { is_own_search(id) }
 
+  // A description's keys can be far larger than it is, so only a search that counts gets any.
+  claim before Profile.new(_, _) { rate.spend returned true }
+
   if setup.identity is some(identity) {
     connection.start_tls(socket => Tls.accept(socket, identity, [], none) is :secured)
   }
