@@ -9,7 +9,7 @@ import server/listener
 import server/rate
 import ./callers
 import ./caseworkers
-import ./people
+import ./people { Person }
 import ./protocol { Request }
 import ./refusal { Refusal }
 import ./registry { Registry, Search, SearchId }
@@ -38,7 +38,7 @@ pub data Setup {
 type Role = caller(SearchId) | caseworker(name: Text)
 
 // What a stranger has told us so far.
-type Stranger { me: Profile? = none, role: Role? = none }
+type Stranger { me: Person? = none, role: Role? = none }
 
 // This connection has filed the search, or found it by its ticket.
 spec fn is_own_search(id: SearchId) -> Bool {
@@ -105,19 +105,25 @@ fn Stranger.run(
   match request.verb {
     "ME" => {
       @me = none  // If this one is refused, SEEK mustn't file the one that it was to replace.
-      @me = Profile(people.parse(request.rest, time.date(now)), setup.spellings)
+      @me = people.parse(request.rest, time.date(now))
       "OK\n"
     }
     "SEEK" => {
       caller = @me else fail Refusal.order
-      sought = Profile(people.parse(request.rest, time.date(now)), setup.spellings)
+      sought = people.parse(request.rest, time.date(now))
 
       // A flood of made-up searches would bury the real pairs, and make rare names look common.
       filings = rate.Rate { name: "searches", n: setup.searches_per_hour, per: 1h }
       if not rate.spend(filings, "{connection.source()}", 1) { fail Refusal.often }
 
       ticket = tickets.issue()
-      search = Search { ticket: tickets.hash(ticket), filed: now, caller, sought }
+      search = Search {
+        ticket: tickets.hash(ticket),
+        filed: now,
+        caller: Profile(caller, setup.spellings),
+        sought: Profile(sought, setup.spellings),
+      }
+
       @role = :caller(change(state => state.file_search(search)))
       "OK {ticket}\n"
     }
