@@ -22,6 +22,12 @@ test "a detail has one to six words, in at most 200 bytes" {
   expect read_person("name={each("", "?", "a b c d e f g", "a".repeat(201))}") fails :wording
 }
 
+// This sign of three bytes is read as a word of fifteen.
+test "a detail isn't larger for being written in signs that stand for several letters" {
+  expect read_person("name={"\u{3316}".repeat(13)}").name.size == 39
+  expect read_person("name={"\u{3316}".repeat(each(14, 66))}") fails :wording
+}
+
 test "a description may have a year of birth or an age, but not both" {
   expect read_person("name=Amina; born=1990").born == Years { first: 1990, last: 1990 }
   expect read_person("name=Amina; age=36").born == Years { first: 1990, last: 1991 }
