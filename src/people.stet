@@ -73,6 +73,11 @@ fn split_fields(description: Str) -> Map<Text, Text> {
 }
 
 fn take_wording(edit fields: Map<Text, Text>, detail: Detail) -> Wording? {
+  // A search's keys are made from these words, so this is what limits its cost.
+  claim if succeeds and result is some(taken) {
+    words.split(taken).size <= 6 and words.split(taken).sum(word => word.size) <= 200
+  }
+
   text = try fields.swap_remove(detail.name)
 
   // In "name=Amina, family=Yusuf", the family name would otherwise pass for a nickname.

@@ -28,6 +28,12 @@ test "a detail isn't larger for being written in signs that stand for several le
   expect read_person("name={"\u{3316}".repeat(each(14, 66))}") fails :wording
 }
 
+test "a detail of the full size is accepted in any script" {
+  word = each("Amína", "مُحَمَّد", "Олена", "ሰላም", "सीता", "한글", "Işık")
+  wording = word.repeat(200 / word.size)
+  expect read_person("name={wording}").name == wording
+}
+
 test "a description may have a year of birth or an age, but not both" {
   expect read_person("name=Amina; born=1990").born == Years { first: 1990, last: 1990 }
   expect read_person("name=Amina; age=36").born == Years { first: 1990, last: 1991 }
