@@ -64,4 +64,5 @@
 - A stranger or a caseworker who is silent for 15 minutes is dropped. A caller may wait for ever.
 - Commands and field names may be in any case. Direction marks are dropped from a request, and one
   with a control character is refused.
+- A detail's 200 bytes also have to hold once a sign that stands for several letters is spelled out.
 - An age is at most 130, and a year of birth can't be in the future.

@@ -82,8 +82,12 @@ fn take_wording(edit fields: Map<Text, Text>, detail: Detail) -> Wording? {
 
   // In "name=Amina, family=Yusuf", the family name would otherwise pass for a nickname.
   if text.has('=') { fail Refusal.field }
-  if not 1 <= words.split(text).size <= max_words { fail Refusal.wording }
   wording = Wording.of(text) else fail Refusal.wording
+  spelled_out = words.split(wording)
+  if not 1 <= spelled_out.size <= max_words { fail Refusal.wording }
+
+  // One sign may stand for several letters.
+  if spelled_out.sum(word => word.size) > max_wording_size { fail Refusal.wording }
   wording
 }
 
