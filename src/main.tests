@@ -309,13 +309,13 @@ test "names that only begin with the same ignored words don't match" {
   })
 }
 
-test "a caller who spells a name as the seeker did is no better than fifteen who don't" {
-  (chosen, usual) =
-    each(("Fatimah", "Fatima"), ("Nur Jahan", "Nurjahan"), ("Maxamed Cali", "Muhammad Ali"))
+// A brother seeks his sister. One caller gives `odd` and fifteen give `usual`, and nothing else
+// tells them apart, so the caseworker has to be shown a tie.
+fn expect_a_tie(sought: Str, odd: Str, usual: Str) {
   with_server(() => {
     brother = "name=Hassan; born=1985"
-    _ = file("1", brother, "name={chosen}; born=1990")
-    _ = file("2", "name={chosen}; born=1990", brother)
+    _ = file("1", brother, "name={sought}; born=1990")
+    _ = file("2", "name={odd}; born=1990", brother)
     for id in 3..=17 { _ = file("{id}", "name={usual}; born=1990", brother) }
 
     sign_in("maya")
@@ -325,18 +325,23 @@ test "a caller who spells a name as the seeker did is no better than fifteen who
   })
 }
 
-test "a long name beside a nickname is no rarer for being spelled as the seeker did" {
-  with_server(() => {
-    brother = "name=Hassan; born=1985"
-    _ = file("1", brother, "name=Abd al Rahman Abboud Nuri; born=1990")
-    _ = file("2", "name=Abd al Rahman Abboud; born=1990", brother)
-    for id in 3..=17 { _ = file("{id}", "name=Abdirahman Abud; born=1990", brother) }
+test "a caller who spells a name as the seeker did is no better than fifteen who don't" {
+  (chosen, usual) =
+    each(("Fatimah", "Fatima"), ("Nur Jahan", "Nurjahan"), ("Maxamed Cali", "Muhammad Ali"))
+  expect_a_tie(chosen, chosen, usual)
+}
 
-    sign_in("maya")
-    pairs = List.filled_by(16, i => "PAIR 1 {i + 2} score=10 rivals=15\n")
-    expect send("maya", "REVIEW") == "{pairs.join("")}OK"
-    expect is_refused("maya", "APPROVE 1 2", "rivals")
-  })
+test "a long name beside a nickname is no rarer for being spelled as the seeker did" {
+  expect_a_tie("Abd al Rahman Abboud Nuri", "Abd al Rahman Abboud", "Abdirahman Abud")
+}
+
+test "a caller with an odd spelling, or just part of a name, is no better than fifteen who fit" {
+  (sought, odd, usual) = each(
+    ("Rabieh", "Rabih", "Rabia"),
+    ("Abdul Rahman", "Rahman", "Abdirahman"),
+    ("Nur Jahan", "Jahan", "Nurjahan"),
+  )
+  expect_a_tie(sought, odd, usual)
 }
 
 // ## Approving and consenting
