@@ -109,6 +109,30 @@ pub spec fn due(sought: Profile, found: Profile, weights: any Weights) -> Int {
     + due_for_birth(sought.person.born, found.person.born)
 }
 
+// If `other` agrees wherever `one` does, in any spelling, then `one` doesn't score more. So an odd
+// spelling, or having only part of a name, can't hide a near tie.
+pub proof fn less_never_scores_more(
+  detail: Detail,
+  sought: Profile,
+  one: Profile,
+  other: Profile,
+  weights: any Weights,
+) {
+  require any term in sought.terms { agrees(term, detail, one) }
+  require every term in sought.terms {
+    if agrees(term, detail, one) {
+      any theirs in sought.terms {
+        agrees(theirs, detail, other)
+          and theirs.span.start <= term.span.start
+          and term.span.end <= theirs.span.end
+      }
+    }
+  }
+
+  claim due_for_detail(detail, sought, one, weights)
+    <= due_for_detail(detail, sought, other, weights)
+}
+
 pub proof fn due_goes_by_worth(
   sought: Profile,
   found: Profile,
