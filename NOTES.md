@@ -37,6 +37,7 @@
 9. Adding a nickname before or after a name never loses an agreement, unless that name's last word is
    ignored.
 10. A name doesn't count as rarer because two callers chose the same one of its equivalent spellings.
+11. Someone who fits only part of the name that I seek never earns more for it than one who fits it all.
 
 ## Other rules that a user would notice
 - A search can't be edited, so what a caseworker approved can't be swapped. Withdraw it and file again.

@@ -105,8 +105,8 @@ Each direction is scored separately, by comparing whom one caller seeks with who
   Abdulrahman, but Abd al Rahman doesn't with Abd al Karim. Only a detail's rarest agreement scores.
 - A detail that agrees earns log₂((callers + 1,024) ÷ callers who have it), rounded down. One that
   differs loses 4, and one that either side left out counts for nothing.
-- Words that agree together are one agreement, and all who have that name count, however they spell
-  it. So Nur Jahan earns what Nurjahan does, even if few callers have the word Jahan.
+- A name that's sought is as common as the commonest way to read it, and no part of it is rarer than
+  the whole. So if Nur Jahan is sought, Nur Jahan earns what Nurjahan does, and Jahan earns no more.
 - Years of birth earn 4, 3, 2 or 1 if both guesses fit within 3, 6, 12 or 24 years. If they're more
   than five years apart, they lose 4 instead.
 
@@ -138,8 +138,9 @@ These take the store on trust, and say nothing of a request that panics, or of h
   directions. The index misses none.
 - A rarer detail never weighs less, and one that's twice as rare weighs more. A guess at a birth year
   that's out by up to five years costs nothing.
-- A detail that agrees as a whole earns no more than its commonest shared key is worth, however alike
-  the two spelled it. That equivalent spellings have a key in common is only tested.
+- A detail earns no more than the commonest key of the whole of it is worth, however alike the two
+  spelled it. Of two callers who agree with a detail, one who agrees wherever the other does never
+  earns less. That equivalent spellings have a key in common is only tested.
 
 **Spellings.** These hold for any list. Reading the list, and splitting a detail into words, are only
 tested.

@@ -143,10 +143,10 @@ pub Registry is scoring.Weights {
   spec fn worth(self, term: Term) -> Int {
     opaque
     holders = min(@holders(term), 1 << 50)  // The store counts no further.
-    if 1 <= holders <= @searches.size() { scoring.weight(holders, @searches.size()) } else { 0 }
+    if 1 <= holders <= @searches.size() { scoring.weight(holders, @searches.size()) } else { 64 }
   }
 
-  // A term that no caller has can't agree, so it's worth nothing.
+  // A key that no caller has makes nothing commoner.
   fn weigh(self, term: Term) -> Points {
     claim result == @worth(term)
 
@@ -160,19 +160,19 @@ pub Registry is scoring.Weights {
     prove indexed
       == @searches.contents().filter((_, search) => search.caller.holds(term.detail, term.key))
     prove indexed.size() == @holders(term)
-    if holders == 0 { 0 } else { scoring.weight(holders, @searches.size()) }
+    if holders == 0 { scoring.max_points } else { scoring.weight(holders, @searches.size()) }
   }
 }
 
-// If the whole of a detail agrees on a key, it earns no more than all who have that key make it
-// worth. So a rarer key that two callers share, for having chosen the same spelling, adds nothing.
+// A detail earns no more than any key of the whole of it is worth, whoever has that key. So a rarer
+// key that two callers share, for having chosen the same spelling, adds nothing.
 pub proof fn shared_spellings_add_nothing(
   registry: Registry,
   sought: Profile,
   found: Profile,
   whole: Term,
 ) {
-  require sought.terms.has(whole), found.holds(whole.detail, whole.key)
+  require sought.terms.has(whole)
   require every term in sought.terms {
     if term.detail == whole.detail {
       whole.span.start <= term.span.start and term.span.end <= whole.span.end

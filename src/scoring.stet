@@ -17,7 +17,9 @@ const disagreement = -4
 const guessing_slack = 5  // Years of birth disagree only if they're further apart than this.
 const beginning_size = 4  // in letters
 
-pub type Points = Int where disagreement <= it <= 64
+pub const max_points = 64
+
+pub type Points = Int where disagreement <= it <= max_points
 
 // One key of one detail, such as a way to spell the family name, and the words that it came from.
 pub data Term { detail: Detail, key: Text, span: Span = Span {} }
@@ -115,12 +117,7 @@ pub fn fit(sought: Profile, found: Profile, weights: any Weights) -> Int? {
     + birth_points(sought.person.born, found.person.born)
 }
 
-// A term that two descriptions share: the words that it came from, and what it weighs.
-data Agreement { span: Span, points: Points }
-
-// Only the rarest agreement counts, so a detail isn't worth more for having more words. Nor is it
-// worth more for being spelled alike: words that agree are one agreement, which is as common as the
-// commonest key that they share. Nur Jahan is no rarer than Nurjahan, however rare Jahan is.
+// Only the rarest agreement counts, so a detail isn't worth more for having more words.
 pub fn detail_points(
   detail: Detail,
   sought: Profile,
@@ -130,83 +127,67 @@ pub fn detail_points(
   claim result == due_for_detail(detail, sought, found, weights)
 
   if not sought.has(detail) or not found.has(detail) { return 0 }
-  agreed = longest_agreements(detail, sought, found, weights)
-  prove every term in sought.terms {
-    if agrees_whole(term, detail, sought, found) {
-      is_commonest(term, sought, found, weights)
-        == is_lightest(Agreement { span: term.span, points: weights.worth(term) }, agreed)
-    }
-  }
-
-  lightest = agreed.filter(one => is_lightest(one, agreed))
-  prove every term in sought.terms {
-    if may_score(term, detail, sought, found, weights) {
-      lightest.has(Agreement { span: term.span, points: weights.worth(term) })
-    }
-  }
-
-  prove every one in lightest {
-    any term in sought.terms {
-      may_score(term, detail, sought, found, weights) and weights.worth(term) == one.points
-    }
-  }
-
-  lightest.max_by(one => one.points)?.points else disagreement
-}
-
-fn is_lightest(one: Agreement, agreed: [Agreement]) -> Bool {
-  agreed.all(other => other.span != one.span or other.points >= one.points)
-}
-
-// The terms may be in any order, but this is quickest if the longest spans come first.
-fn longest_agreements(
-  detail: Detail,
-  sought: Profile,
-  found: Profile,
-  weights: any Weights,
-) -> List<Agreement> {
-  claim every term in sought.terms {
-    if agrees_whole(term, detail, sought, found) {
-      result.has(Agreement { span: term.span, points: weights.worth(term) })
-    }
-  }
-
-  claim every agreement in result {
-    any term in sought.terms {
-      agrees_whole(term, detail, sought, found)
-        and agreement == Agreement { span: term.span, points: weights.worth(term) }
-    }
-  }
-
-  var agreed = List<Agreement>()
+  found_keys = found.keys_of(detail)
+  var rarest: Points = disagreement, agreed = List<Span>()
   for at, term in sought.terms {
+    invariant every span in agreed { due_for_words(detail, span, sought, weights) <= rarest }
     invariant every earlier in sought.terms[..at] {
       if agrees(earlier, detail, found) {
-        is_part_of_any(earlier.span, agreed)
-          or agreed.has(Agreement { span: earlier.span, points: weights.worth(earlier) })
+        due_for_words(detail, earlier.span, sought, weights) <= rarest
       }
     }
 
-    invariant every agreement in agreed {
-      any earlier in sought.terms {
-        agrees(earlier, detail, found)
-          and agreement == Agreement { span: earlier.span, points: weights.worth(earlier) }
-      }
+    invariant rarest == -4 or any earlier in sought.terms {
+      agrees(earlier, detail, found)
+        and due_for_words(detail, earlier.span, sought, weights) == rarest
     }
 
-    if term.detail == detail and not is_part_of_any(term.span, agreed) and found.shares(term) {
-      agreed.push(Agreement { span: term.span, points: weights.weigh(term) })
+    // Part of what has agreed can't earn more, so this is quickest if the longest spans come first.
+    if term.detail != detail or agreed.any(span => term.span.is_within(span)) { continue }
+    if found_keys.has(term.key) {
+      agreed.push(term.span)
+      rarest = max(rarest, words_points(detail, term.span, sought, weights))
     }
   }
 
-  agreed.filter(agreement => not is_part_of_any(agreement.span, agreed))
+  rarest
 }
 
-fn is_part_of_any(span: Span, agreed: [Agreement]) -> Bool {
-  agreed.any(longer => span.is_part_of(longer.span))
+// Words that are sought earn the same whichever key they agree by. They're as common as their
+// commonest key, or that of a longer name that they're in: Jahan is no rarer than Nurjahan.
+fn words_points(detail: Detail, span: Span, sought: Profile, weights: any Weights) -> Points {
+  claim result == due_for_words(detail, span, sought, weights)
+
+  var commonest: Points = max_points
+  for at, term in sought.terms {
+    invariant every earlier in sought.terms[..at] {
+      if takes_in(earlier, detail, span) { commonest <= weights.worth(earlier) }
+    }
+
+    invariant commonest == 64 or any earlier in sought.terms {
+      takes_in(earlier, detail, span) and weights.worth(earlier) == commonest
+    }
+
+    if term.detail == detail and span.is_within(term.span) {
+      commonest = min(commonest, weights.weigh(term))
+    }
+  }
+
+  commonest
 }
 
 fn Profile.has(self, detail: Detail) -> Bool { @terms.any(term => term.detail == detail) }
+
+fn Profile.keys_of(self, detail: Detail) -> List<Str> {
+  claim every key: Text { result.has(key) == @holds(detail, key) }
+
+  var keys = List<Str>()
+  for term in @terms {
+    if term.detail == detail { keys.push(term.key) }
+  }
+
+  keys
+}
 
 fn Profile.shares(self, term: Term) -> Bool {
   @terms.any(own => own.detail == term.detail and own.key == term.key)

@@ -15,37 +15,43 @@ spec fn agrees(term: Term, detail: Detail, found: Profile) -> Bool {
   term.detail == detail and found.holds(detail, term.key)
 }
 
-// The term agrees, and its words aren't just some of those that agree together.
-spec fn agrees_whole(term: Term, detail: Detail, sought: Profile, found: Profile) -> Bool {
-  agrees(term, detail, found) and not any longer in sought.terms {
-    agrees(longer, detail, found)
-      and longer.span != term.span
-      and longer.span.start <= term.span.start
-      and longer.span.end >= term.span.end
-  }
+// The term is a key of those words, or of a longer run that has them.
+spec fn takes_in(term: Term, detail: Detail, span: Span) -> Bool {
+  term.detail == detail and term.span.start <= span.start and term.span.end >= span.end
 }
 
-// No other key that the same words share is commoner.
-spec fn is_commonest(term: Term, sought: Profile, found: Profile, weights: any Weights) -> Bool {
-  every other in sought.terms {
-    if agrees(other, term.detail, found) and other.span == term.span {
-      weights.worth(other) >= weights.worth(term)
-    }
-  }
-}
-
-spec fn may_score(
-  term: Term,
-  detail: Detail,
-  sought: Profile,
-  found: Profile,
-  weights: any Weights,
-) -> Bool {
+// The least that any term which takes in those words is worth.
+spec fn due_for_words(detail: Detail, span: Span, sought: Profile, weights: any Weights) -> Int {
   opaque
-  agrees_whole(term, detail, sought, found) and is_commonest(term, sought, found, weights)
+
+  claim every term in sought.terms {
+    if takes_in(term, detail, span) { result <= weights.worth(term) }
+  }
+
+  claim result == 64 or any term in sought.terms {
+    takes_in(term, detail, span) and weights.worth(term) == result
+  }
+
+  claim result <= 64
+
+  var least = 64
+  for at, term in sought.terms {
+    invariant least <= 64
+    invariant every earlier in sought.terms[..at] {
+      if takes_in(earlier, detail, span) { least <= weights.worth(earlier) }
+    }
+
+    invariant least == 64 or any earlier in sought.terms {
+      takes_in(earlier, detail, span) and weights.worth(earlier) == least
+    }
+
+    if takes_in(term, detail, span) { least = min(least, weights.worth(term)) }
+  }
+
+  least
 }
 
-// The most that any term which may score is worth, or -4 if there's none.
+// The most that's due for any words that agree, or -4 if none do.
 spec fn rarest_weight(
   detail: Detail,
   sought: Profile,
@@ -55,11 +61,11 @@ spec fn rarest_weight(
   opaque
 
   claim every term in sought.terms {
-    if may_score(term, detail, sought, found, weights) { weights.worth(term) <= result }
+    if agrees(term, detail, found) { due_for_words(detail, term.span, sought, weights) <= result }
   }
 
   claim result == -4 or any term in sought.terms {
-    may_score(term, detail, sought, found, weights) and weights.worth(term) == result
+    agrees(term, detail, found) and due_for_words(detail, term.span, sought, weights) == result
   }
 
   claim result >= -4
@@ -68,14 +74,19 @@ spec fn rarest_weight(
   for at, term in sought.terms {
     invariant rarest >= -4
     invariant every earlier in sought.terms[..at] {
-      if may_score(earlier, detail, sought, found, weights) { weights.worth(earlier) <= rarest }
+      if agrees(earlier, detail, found) {
+        due_for_words(detail, earlier.span, sought, weights) <= rarest
+      }
     }
 
     invariant rarest == -4 or any earlier in sought.terms {
-      may_score(earlier, detail, sought, found, weights) and weights.worth(earlier) == rarest
+      agrees(earlier, detail, found)
+        and due_for_words(detail, earlier.span, sought, weights) == rarest
     }
 
-    if may_score(term, detail, sought, found, weights) { rarest = max(rarest, weights.worth(term)) }
+    if agrees(term, detail, found) {
+      rarest = max(rarest, due_for_words(detail, term.span, sought, weights))
+    }
   }
 
   rarest
@@ -147,7 +158,8 @@ pub proof fn due_goes_by_worth(
     rarest_weight(detail, sought, found, one) == rarest_weight(detail, sought, found, other)
   } by {
     prove every term in sought.terms {
-      may_score(term, detail, sought, found, one) == may_score(term, detail, sought, found, other)
+      due_for_words(detail, term.span, sought, one)
+        == due_for_words(detail, term.span, sought, other)
     }
   }
 }

@@ -100,9 +100,7 @@ fn Spellings.find_shortenings(self) -> Map<Text, Text> {
 // Some neighbouring words of a text, from `start` up to but not including `end`.
 pub data Span { start: Size = 0, end: Size = 0 }
 
-pub fn Span.is_part_of(self, longer: Span) -> Bool {
-  self != longer and longer.start <= @start and @end <= longer.end
-}
+pub fn Span.is_within(self, other: Span) -> Bool { other.start <= @start and @end <= other.end }
 
 pub data Reading { span: Span, key: Text }
 
