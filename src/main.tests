@@ -344,6 +344,16 @@ test "a caller with an odd spelling, or just part of a name, is no better than f
   expect_a_tie(sought, odd, usual)
 }
 
+test "a name is no rarer for having an ignored word as the seeker wrote it" {
+  (chosen, usual) = each(
+    ("al-Masri", "el-Masri"),
+    ("Abdel Karim", "Abdul Karim"),
+    ("Kakuma camp", "Kakuma"),
+    ("Nur al Din", "Nur el Din"),
+  )
+  expect_a_tie(chosen, chosen, usual)
+}
+
 // ## Approving and consenting
 
 test "even a perfect match waits for a caseworker, and then for both callers" {
