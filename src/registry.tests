@@ -152,6 +152,28 @@ test "a longer name weighs the same in any spellings, with or without a nickname
   )
 }
 
+const ignored_words: List<Text> = ["", "al", "el", "bin", "de la", "camp"]
+
+test "a name weighs the same with any ignored words before, inside or after it" {
+  set_time_limit(120s)
+  (first, second) = (each(Part.all).spellings, each(Part.saleh, Part.abdirahman).spellings)
+  for at in 0..=2 {
+    for index, chosen in ignored_words {
+      usual = ignored_words[(index + 1) % ignored_words.size]
+      spelling = index % 3
+      next = (spelling + 1) % 3
+      expect_same_weight(
+        with_word_at([first[spelling], second[next]], at, chosen),
+        with_word_at([first[next], second[spelling]], at, usual),
+      )
+    }
+  }
+}
+
+fn with_word_at(parts: [Str], at: Size, word: Str) -> Text {
+  "{parts[..at].join(" ")} {word} {parts[at..].join(" ")}"
+}
+
 test "three words with endings weigh the same if all agree by their endings, or all by letters" {
   expect_same_weight("Fatimah Rabieh Marzieh", each("Fatima Rabia Marzia", "Fatimah Rabih Marzih"))
   expect_same_weight(
