@@ -49,7 +49,7 @@
 - A rival that isn't promising itself is listed while a promising match that it's close to is open,
   even one that has been ruled out. It's listed twice if that's so for both of its searches.
 - Several words also agree with the one word that their listed spellings make, so Maxamed Cali agrees
-  with Mohamedali.
+  with Mohamedali. They do so without their ignored words too, so Nur al Din agrees with Nurdin.
 - Scores move as callers come and go. That never ends an offer.
 - Rarity counts each open search's description of its own caller, so someone with three searches
   counts three times.

@@ -107,6 +107,8 @@ Each direction is scored separately, by comparing whom one caller seeks with who
   differs loses 4, and one that either side left out counts for nothing.
 - A name that's sought is as common as the commonest way to read it, and no part of it is rarer than
   the whole. So if Nur Jahan is sought, Nur Jahan earns what Nurjahan does, and Jahan earns no more.
+- An ignored word makes nothing rarer, unless it's part of a listed name. So al-Masri weighs the same
+  as el-Masri, and Kakuma camp as Kakuma.
 - Years of birth earn 4, 3, 2 or 1 if both guesses fit within 3, 6, 12 or 24 years. If they're more
   than five years apart, they lose 4 instead.
 

@@ -109,46 +109,53 @@ pub data Reading { span: Span, key: Text }
 pub fn Spellings.readings(self, text: Str) -> List<Reading> { @readings_of(words.split(text)) }
 
 fn Spellings.readings_of(self, all_words: [Text]) -> List<Reading> {
-  claim @span_keys_of(all_words) returns _
+  claim @runs_of(all_words) returns _
   claim every span: Span {
-    if @counts(all_words, span) { @keys_for(span, @span_keys_of(all_words)) returns _ }
+    if @counts(all_words, span) { @keys_for(span, @runs_of(all_words)) returns _ }
   }
 
   claim every span: Span {
     if @counts(all_words, span) {
-      every key in @keys_for(span, @span_keys_of(all_words)) { result.has(Reading { span, key }) }
+      every key in @keys_for(span, @runs_of(all_words)) { result.has(Reading { span, key }) }
     }
   }
 
   claim every reading in result {
     @counts(all_words, reading.span)
-      and @keys_for(reading.span, @span_keys_of(all_words)).has(reading.key)
+      and @keys_for(reading.span, @runs_of(all_words)).has(reading.key)
   }
 
-  span_keys = @span_keys_of(all_words)
+  runs = @runs_of(all_words)
   spans_of(all_words.size)
     // Abd al Rahman isn't Abd al Karim.
     .filter(
       span => span.end - span.start == all_words.size or not @ignored.has(all_words[span.end - 1])
     )
-    .flat_map(span => @keys_for(span, span_keys).map(key => Reading { span, key }))
+    .flat_map(span => @keys_for(span, runs).map(key => Reading { span, key }))
 }
 
-fn Spellings.span_keys_of(self, all_words: [Text]) -> Map<Span, List<Text>> {
+// Some neighbouring words, with their keys as one word.
+data Run { keys: List<Text>, is_ignored: Bool }
+
+fn Spellings.run_of(self, run: [Text]) -> Run {
+  Run { keys: @keys_of(run), is_ignored: run.size == 1 and @ignored.has(run[0]) }
+}
+
+fn Spellings.runs_of(self, all_words: [Text]) -> Map<Span, Run> {
   claim every span: Span {
     if is_run(all_words.size, span) {
-      result.get(span) == some(@keys_of(all_words[span.start..span.end]))
+      result.get(span) == some(@run_of(all_words[span.start..span.end]))
     }
   }
 
-  Map.of(spans_of(all_words.size), span => (span, @keys_of(all_words[span.start..span.end])))
+  Map.of(spans_of(all_words.size), span => (span, @run_of(all_words[span.start..span.end])))
 }
 
-fn Spellings.keys_for(self, span: Span, span_keys: Map<Span, List<Text>>) -> List<Text> {
-  claim span_keys.get(span) is some(own)
-    and result == @with_joined_keys(own, @names_between(span_keys, span.start, span.end))
+fn Spellings.keys_for(self, span: Span, runs: Map<Span, Run>) -> List<Text> {
+  claim runs.get(span) is some(own)
+    and result == @with_joined_keys(own.keys, @names_between(runs, span.start, span.end))
 
-  @with_joined_keys(keys_at(span_keys, span), @names_in(span, span_keys))
+  @with_joined_keys(run_at(runs, span).keys, @names_in(span, runs))
 }
 
 // The whole text comes first. It counts as one word, and so does each run in it, since Abdul
@@ -175,58 +182,66 @@ fn spans_of(word_count: Size) -> List<Span> {
   spans
 }
 
-// Returns the keys of each word of a span, but takes a listed name of several words as one.
-fn Spellings.names_in(self, span: Span, span_keys: Map<Span, List<Text>>) -> List<List<Text>> {
-  claim result == @names_between(span_keys, span.start, span.end)
+// Returns each word of a span, but takes a listed name of several words as one.
+fn Spellings.names_in(self, span: Span, runs: Map<Span, Run>) -> List<Run> {
+  claim result == @names_between(runs, span.start, span.end)
 
-  var names = List<List<Text>>(), start = span.start
+  var names = List<Run>(), start = span.start
   while start < span.end {
-    invariant names + @names_between(span_keys, start, span.end)
-      == @names_between(span_keys, span.start, span.end)
+    invariant names + @names_between(runs, start, span.end)
+      == @names_between(runs, span.start, span.end)
 
     var end = min(start + longest_run, span.end)
-    while end > start + 1 and not @names.leaders.has(keys_at(span_keys, Span { start, end })[0]) {
-      invariant @name_end(span_keys, start, end)
-        == @name_end(span_keys, start, min(start + 6, span.end))
+    while end > start + 1 and not @names.leaders.has(run_at(runs, Span { start, end }).keys[0]) {
+      invariant @name_end(runs, start, end) == @name_end(runs, start, min(start + 6, span.end))
 
       end -= 1
     }
 
-    names.push(keys_at(span_keys, Span { start, end }))
+    names.push(run_at(runs, Span { start, end }))
     start = end
   }
 
   names
 }
 
-fn keys_at(span_keys: Map<Span, List<Text>>, span: Span) -> read List<Text> {
-  span_keys.get(span) else panic("every run has keys")
+fn run_at(runs: Map<Span, Run>, span: Span) -> read Run {
+  runs.get(span) else panic("every run has keys")
 }
 
 // Maxamed Cali and Muhammad Ali differ once they're run together, so each would look as rare as the
 // few who chose it. Joining a key of each name gives them one in common. Any of a name's keys may
 // be the one that it shares, as Rabieh does its first with Rabia and its last with Rabih.
-fn Spellings.with_joined_keys(self, own_keys: [Text], names: [List<Text>]) -> List<Text> {
+fn Spellings.with_joined_keys(self, own_keys: [Text], names: [Run]) -> List<Text> {
   claim every key in own_keys { result.has(key) }
   claim if names.size <= 1 { result == own_keys }
 
   var keys = copy own_keys
-  if names.size > 1 {
-    for joined in ways_to_join(names) { keys.push_unique(@names.leader_of(@shorten(joined))) }
-  }
+  if names.size <= 1 { return keys }
+  var ways = ways_to_join(names)
+
+  // Otherwise al-Masri would look rare beside el-Masri, and Kakuma camp beside Kakuma.
+  telling = names.filter(name => not name.is_ignored)
+  if 0 < telling.size < names.size { ways.append(ways_to_join(telling)) }
+  for joined in ways { keys.push_unique(@names.leader_of(@shorten(joined))) }
 
   keys
 }
 
 // Six words could be joined in hundreds of ways. If there are too many, this only joins them all by
 // their endings, and all by their letters.
-fn ways_to_join(names: [List<Text>]) -> List<Text> {
-  if names.count(keys => keys.size > 1) > max_mixed_names {
-    return [names.map(keys => keys[0]).join(""), names.map(keys => keys[keys.size - 1]).join("")]
+fn ways_to_join(names: [Run]) -> List<Text> {
+  if names.count(name => name.keys.size > 1) > max_mixed_names {
+    return [
+      names.map(name => name.keys[0]).join(""),
+      names.map(name => name.keys[name.keys.size - 1]).join(""),
+    ]
   }
 
   var ways: List<Text> = [""]
-  for keys in names { ways = ways.flat_map(start => keys.map(key => start + key)) }
+  for name in names {
+    ways = ways.flat_map(start => name.keys.map(key => start + key))
+  }
 
   ways
 }

@@ -15,44 +15,29 @@ spec fn Spellings.counts(self, all_words: [Text], span: Span) -> Bool {
 }
 
 // Where the longest listed name that begins at `start` ends, or else where that one word does.
-spec fn Spellings.name_end(
-  self,
-  span_keys: Map<Span, List<Text>>,
-  start: Size,
-  limit: Size,
-) -> Size {
+spec fn Spellings.name_end(self, runs: Map<Span, Run>, start: Size, limit: Size) -> Size {
   require start < limit
   decreases limit
   claim start < result <= limit
 
-  is_listed = span_keys.get(Span { start, end: limit }) is some(keys)
-    and keys.size > 0
-    and @names.leaders.has(keys[0])
-  if limit == start + 1 or is_listed { limit } else { @name_end(span_keys, start, limit - 1) }
+  is_listed = runs.get(Span { start, end: limit }) is some(run)
+    and run.keys.size > 0
+    and @names.leaders.has(run.keys[0])
+  if limit == start + 1 or is_listed { limit } else { @name_end(runs, start, limit - 1) }
 }
 
-spec fn Spellings.names_between(
-  self,
-  span_keys: Map<Span, List<Text>>,
-  start: Size,
-  end: Size,
-) -> [List<Text>] {
+spec fn Spellings.names_between(self, runs: Map<Span, Run>, start: Size, end: Size) -> [Run] {
   decreases end - start
   claim result.size <= max(end - start, 0)
 
   if start >= end { return [] }
-  cut = @name_end(span_keys, start, min(start + 6, end))
-  keys = span_keys.get(Span { start, end: cut }) else return []
-  [keys] + @names_between(span_keys, cut, end)
+  cut = @name_end(runs, start, min(start + 6, end))
+  name = runs.get(Span { start, end: cut }) else return []
+  [name] + @names_between(runs, cut, end)
 }
 
 // The first `size` words have the same keys in `alone` as they do `shift` words along in `inside`.
-spec fn is_shifted(
-  alone: Map<Span, List<Text>>,
-  inside: Map<Span, List<Text>>,
-  size: Size,
-  shift: Size,
-) -> Bool {
+spec fn is_shifted(alone: Map<Span, Run>, inside: Map<Span, Run>, size: Size, shift: Size) -> Bool {
   size + shift <= 1 << 48 and every start in 0..size, end in start + 1..=size {
     alone.get(Span { start, end }) == inside.get(Span { start: start + shift, end: end + shift })
   }
@@ -60,8 +45,8 @@ spec fn is_shifted(
 
 proof fn name_ends_shift(
   spellings: Spellings,
-  alone: Map<Span, List<Text>>,
-  inside: Map<Span, List<Text>>,
+  alone: Map<Span, Run>,
+  inside: Map<Span, Run>,
   size: Size,
   shift: Size,
   start: Size,
@@ -80,8 +65,8 @@ proof fn name_ends_shift(
 
 proof fn names_shift(
   spellings: Spellings,
-  alone: Map<Span, List<Text>>,
-  inside: Map<Span, List<Text>>,
+  alone: Map<Span, Run>,
+  inside: Map<Span, Run>,
   size: Size,
   shift: Size,
   start: Size,
@@ -122,8 +107,8 @@ pub proof fn nicknames_take_no_key(spellings: Spellings, name: [Text], longer: [
 
   if spellings.readings_of(name) returns own {
     if spellings.readings_of(longer) returns kept {
-      alone = spellings.span_keys_of(name)
-      inside = spellings.span_keys_of(longer)
+      alone = spellings.runs_of(name)
+      inside = spellings.runs_of(longer)
 
       prove every reading in own {
         kept.has(Reading {

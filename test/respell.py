@@ -24,7 +24,7 @@ def try_to_file(me, sought):
 
 # The edit has to reach every search, so pairs that only match after it stand among the others.
 searches, pairs = [], []
-for crowd in [LARGEST] * 350, [ORDINARY] * 1_500, [LARGEST, ORDINARY] * 10:
+for crowd in [LARGEST] * 260, [ORDINARY] * 1_500, [LARGEST, ORDINARY] * 10:
     searches += [(each, each) for each in crowd]
     searches += [("name=Bill", "name=Ann"), ("name=Ann", "name=William")]
     pairs.append(f"{len(searches) - 1} {len(searches)}")
@@ -43,7 +43,7 @@ for edit in "letters: r = m", "letters: rz = m", "letters: a = m = n":
 SMALL = [*FLAGS, "--data", "small"]
 with server(*SMALL, STET_MEMORY="48M"):
     ticket = Call().file("name=Bill", "name=Ann")
-    assert all(try_to_file(LARGEST, LARGEST) for _ in range(60))
+    assert all(try_to_file(LARGEST, LARGEST) for _ in range(40))
     assert not all(try_to_file(ORDINARY, ORDINARY) for _ in range(10_000))
 
 with server(*SMALL, spellings=edited("letters: r = m"), STET_MEMORY="48M"):

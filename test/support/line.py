@@ -9,8 +9,8 @@ PORT = int(os.environ["PORT"])
 TOKEN = "a-token-of-sixteen-bytes"
 SPELLINGS = pathlib.Path(__file__).resolve().parents[2] / "spellings.txt"
 
-# Two words that end in "eh", among listed names, make the most keys that all have to be weighed.
-LARGEST_WORDING = f"Cali Cali {'mana' * 21}feh {'mana' * 21}leh Cali Cali"
+# Two words that end in "eh", among listed names and an ignored word, make the most keys.
+LARGEST_WORDING = f"Cali al {'mana' * 21}feh {'mana' * 21}leh Cali Cali"
 
 
 def description(wording):
