@@ -1,10 +1,25 @@
 # Notes
 
 ## Open questions about the spec
-- **May rule 10 fall short for three words with endings?** It does today, if one of them agrees only by
-  its ending and another only by its letters. Saleh Rabieh Marzieh then agrees with Salah Rabih Marzia
-  word by word, and can score less than with someone who spells it the same. That could hide a near
-  tie. Keeping the rule there would give a six-word name over 1,500 keys, so a flood would cost more.
+- **May rule 10 fall short for some names of several words?** It does today, for three words with endings
+  if one of them agrees only by its ending and another only by its letters. Saleh Rabieh Marzieh then
+  agrees with Salah Rabih Marzia word by word, and can score less than with someone who spells it the
+  same. That can hide a near tie. So it is with Abdul Karim al Masri and Abdulkarim Masri, where one
+  ignored word is run in and another is left out. Keeping the rule there would give a six-word name
+  over 1,500 keys, so a flood would cost more.
+- **Does the order of a detail's words matter?** Here it does, since Ali Mohamed isn't Mohamed Ali. But
+  then a seeker's Amina Hodan can score 4 more than fifteen who wrote Hodan Amina, and have no rival.
+- **How is a flood of made-up searches to be stopped?** Only the hourly limit slows it, and searches never
+  expire. One address can add over 1 GB a day, or in three hours slow the pages of `REVIEW` that its
+  searches are on to nearly a minute each. A caseworker has to `REMOVE` them one by one, and isn't shown
+  those that match nobody. Limiting an address's open searches would mean saving callers' addresses.
+- **Should a caseworker be warned of someone who was refused before?** They aren't. Someone to whom a
+  caller said no can file again, and that pair looks new. A warning would need a way to tell that two
+  searches are one person's, and the caller still has to say yes.
+- **Should Michael agree with Mikhael?** It doesn't, although c and k are listed, since `ch` and `kh`
+  are read first. Reading them both ways would also join Chadi to Hadi. The group can list such names.
+- **Should an ignored word count when it's someone's name?** It only does if it's the whole detail. So Van
+  misses Thi Van, and Abdul misses Abdul Abdi, unless the group takes those words off its list.
 - **Is a clear winner chosen automatically?** The spec only rules that out for a near tie. Here no
   pair is ever chosen automatically: a caseworker approves each one.
 - **What may a caller learn before consenting?** Here, only that a caseworker has approved a match.

@@ -130,6 +130,8 @@ count, though doubled digits do. With the sample spellings, these are the limits
 - A word is ignored only as it's listed, so `de` and `van` don't hide the names Dee and Vann.
 - Three or more words with endings count as one name only if all of them agree by their endings, or
   all by their letters. So Saleh Rabieh Marzieh and Salah Rabih Marzia are weighed word by word.
+- A name is read with all of its ignored words and with none. So Abdul Karim al Masri and Abdulkarim
+  Masri are weighed word by word too.
 
 ## What's proved
 These take the store on trust, and say nothing of a request that panics, or of how long one takes.
@@ -140,9 +142,9 @@ These take the store on trust, and say nothing of a request that panics, or of h
   directions. The index misses none.
 - A rarer detail never weighs less, and one that's twice as rare weighs more. A guess at a birth year
   that's out by up to five years costs nothing.
-- A detail earns no more than the commonest key of the whole of it is worth, however alike the two
-  spelled it. Of two callers who agree with a detail, one who agrees wherever the other does never
-  earns less. That equivalent spellings have a key in common is only tested.
+- A detail earns no more than the commonest way to read all that was sought, however alike the two
+  spelled it. A caller who agrees with only part of it never earns more than one who agrees with all
+  of it. That equivalent spellings have a key in common, with or without ignored words, is only tested.
 
 **Spellings.** These hold for any list. Reading the list, and splitting a detail into words, are only
 tested.
@@ -170,6 +172,9 @@ tested.
 - No line is saved, or read out for a caller, unless both have said yes to each other. Once they have,
   only a full mailbox stops a line. It's saved only for the speaker's partner, as their next.
   Looking up a caller's next line skips none, and sending them in turn is only tested.
+- `CLEAR` goes no further than a line that has been sent on that connection.
+- A detail is at most six words and 200 bytes, as it's read. No keys are made from it until the hourly
+  limit has let one of that connection's searches through.
 - A connection acts only for the search that it filed or found by ticket, and as a caseworker only
   after a token was accepted. Those five commands get `OK` only after the store confirms a change.
 
@@ -185,7 +190,7 @@ small alphabets, and on random longer ones. Rarity is tried on names of up to fi
 in three spellings each, with and without nicknames.
 Nothing here can tell a relative from an impostor who knows the family, which is the caseworker's job.
 
-With 100,000 made-up searches, the server started in 3 s, a page of `REVIEW` took under 0.4 s, and
-all 2,000 planted families were listed. A flood of 10,000 of the largest searches, all alike, takes 3 GB
-of memory, and a flood of 1,000 slows a page to 6 s, while callers are still served. With 3,000 of
-them, a start took 12 s.
+With 100,000 made-up searches, the server started in 4 s, a page of `REVIEW` took under 0.5 s, and
+all 2,000 planted families were listed. A flood of 3,000 of the largest searches takes 1.4 GB of memory,
+and slows a start to 25 s. A page takes 11 s with 1,000 of them that are alike, and 52 s with 300 that
+agree only in part. Callers are still served meanwhile.
