@@ -159,15 +159,7 @@ fn words_points(detail: Detail, span: Span, sought: Profile, weights: any Weight
   claim result == due_for_words(detail, span, sought, weights)
 
   var commonest: Points = max_points
-  for at, term in sought.terms {
-    invariant every earlier in sought.terms[..at] {
-      if takes_in(earlier, detail, span) { commonest <= weights.worth(earlier) }
-    }
-
-    invariant commonest == 64 or any earlier in sought.terms {
-      takes_in(earlier, detail, span) and weights.worth(earlier) == commonest
-    }
-
+  for term in sought.terms {
     if term.detail == detail and span.is_within(term.span) {
       commonest = min(commonest, weights.weigh(term))
     }

@@ -156,10 +156,5 @@ pub proof fn due_goes_by_worth(
 
   prove every detail: Detail {
     rarest_weight(detail, sought, found, one) == rarest_weight(detail, sought, found, other)
-  } by {
-    prove every term in sought.terms {
-      due_for_words(detail, term.span, sought, one)
-        == due_for_words(detail, term.span, sought, other)
-    }
   }
 }
