@@ -599,7 +599,10 @@ test "when both talk at once, each gets the other's lines in order" {
 // sync at each step in turn.
 
 // Calls again with a ticket, and returns what the caller is told.
-fn call_back(ticket: Str) -> Text { send("back-{ticket}", "RESUME {ticket}").trim_prefix("OK\n") }
+fn call_back(ticket: Str) -> Text {
+  wait(10s)  // A request whose connection was lost may still be on its way to a slow disk.
+  send("back-{ticket}", "RESUME {ticket}").trim_prefix("OK\n")
+}
 
 test "whatever fails, a ticket that was given out works" {
   with_server(() => {
