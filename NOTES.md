@@ -9,35 +9,6 @@
   over 1,500 keys, so a flood would cost more.
 - **Does the order of a detail's words matter?** Here it does, since Ali Mohamed isn't Mohamed Ali. But
   then a seeker's Amina Hodan can score 4 more than fifteen who wrote Hodan Amina, and have no rival.
-- **How is a flood of made-up searches to be stopped?** Only the hourly limit slows it, and searches never
-  expire. One address can add over 1 GB a day, or in three hours slow the pages of `REVIEW` that its
-  searches are on to nearly a minute each. A caseworker has to `REMOVE` them one by one, and isn't shown
-  those that match nobody. Limiting an address's open searches would mean saving callers' addresses.
-- **Should a caseworker be warned of someone who was refused before?** They aren't. Someone to whom a
-  caller said no can file again, and that pair looks new. A warning would need a way to tell that two
-  searches are one person's, and the caller still has to say yes.
-- **Should Michael agree with Mikhael?** It doesn't, although c and k are listed, since `ch` and `kh`
-  are read first. Reading them both ways would also join Chadi to Hadi. The group can list such names.
-- **Should an ignored word count when it's someone's name?** It only does if it's the whole detail. So Van
-  misses Thi Van, and Abdul misses Abdul Abdi, unless the group takes those words off its list.
-- **Is a clear winner chosen automatically?** The spec only rules that out for a near tie. Here no
-  pair is ever chosen automatically: a caseworker approves each one.
-- **What may a caller learn before consenting?** Here, only that a caseworker has approved a match.
-  They see nothing that the other person wrote, and not whether that person has said yes.
-- **What if a near tie turns up after a pair was approved?** The new pair is listed for the
-  caseworker, with the approved one as its rival, but the approval stands until they end it.
-  Otherwise a stranger could cut off two relatives just by filing a search.
-- **Are the scores right for real callers?** The spec gives no numbers, so those in README.md were
-  chosen here, and only tried on made-up people. spellings.txt is a sample, and not the group's list.
-  A given name that the list doesn't join to its other spelling is a missed match, and so is one
-  that has been changed, unless a caller gives both.
-- **Is an ignored word still ignored with a letter doubled?** Doubled letters shouldn't count, but Vann
-  and Dee are names, and ignoring them as `van` and `de` would hide a relative. Here a word is ignored
-  only as it's listed. So Abdull Karim agrees with Abdull Rahman, unless the group lists `abdull`.
-- **Should Salih agree with Salah?** Here it does, so that Saleh weighs the same in each spelling.
-  README.md lists the other different names that the rules join, such as Sameh and Samia.
-- **Which dates are uncertain?** Only the year of birth is scored. When two people were parted can go
-  in the note.
 
 ## Rules that must always hold
 1. I'm only offered someone whom I'm looking for, and who is looking for me.
@@ -53,18 +24,37 @@
    ignored.
 10. A name doesn't count as rarer because two callers chose the same one of its equivalent spellings.
 11. Someone who fits only part of the name that I seek never earns more for it than one who fits it all.
+12. Nobody whom I refused can make the caseworker's record of my no disappear.
+13. If my details are at most three words of up to ten letters each, my search counts as one against
+    the hourly limit, whatever its note.
 
 ## Other rules that a user would notice
 - A search can't be edited, so what a caseworker approved can't be swapped. Withdraw it and file again.
 - Searches and offers don't expire. A search stays open after it's connected, and can still match.
 - A search has one offer at a time. To make it another, the caseworker first rejects the current pair.
 - A caller whose offer ends is told only `STATUS searching`, whoever ended it.
-- A no is between two searches. If the other person files again, the new pair can be offered.
+- Before consenting, a caller learns only that a caseworker has approved a match. They see nothing that
+  the other person wrote, and not whether that person has said yes.
+- A no is between two searches. If the other person files again, the new pair can be offered, and
+  nothing tries to tell that two searches are one person's.
+- A search's count of noes is shown only by `COMPARE`. Scores, `REVIEW` and `APPROVE` take no account of
+  it, and no caller is told of it. Noes from before the count was kept aren't in it.
+- Even a clear winner waits for a caseworker's approval.
+- A near tie that turns up after an approval is listed, with the approved pair as its rival. The approval
+  stands until a caseworker ends it, so a stranger can't cut off two relatives by filing a search.
 - A pair that was passed over stays in `REVIEW` until it's rejected, in case the chosen one says no.
 - A rival that isn't promising itself is listed while a promising match that it's close to is open,
   even one that has been ruled out. It's listed twice if that's so for both of its searches.
 - Several words also agree with the one word that their listed spellings make, so Maxamed Cali agrees
   with Mohamedali. They do so without their ignored words too, so Nur al Din agrees with Nurdin.
+- An ignored word is a name by itself only if it's the whole detail. So Van misses Thi Van, and Abdul
+  misses Abdul Abdi, unless the group takes those words off its list.
+- A word with a letter doubled isn't ignored, so Abdull Karim agrees with Abdull Rahman unless the group
+  lists `abdull`.
+- A given name is missed if the list doesn't join it to its other spelling, or if it has been changed and
+  neither caller gives both.
+- The year of birth is the only date that's scored. When two people were parted can go in the note.
+- The scores have only been tried on made-up people.
 - Scores move as callers come and go. That never ends an offer.
 - Rarity counts each open search's description of its own caller, so someone with three searches
   counts three times.
@@ -72,6 +62,10 @@
 - Approvals, rejections, reopenings and removals are logged, with the caseworker's name and the ids.
   Nothing that a caller wrote is logged.
 - What's erased leaves the server's files within a day.
+- A search that takes the room of several counts as several against the hourly limit, whatever anyone
+  else has filed. One that doesn't fit isn't filed, and uses none of the allowance.
+- Addresses aren't saved, so a restart gives each its whole allowance again.
+- Made-up searches stay until a caseworker removes them, and those that match nobody aren't shown.
 - When the store is full, new searches and lines get `ERR later`. `NO`, `WITHDRAW`, `CLEAR`, `REJECT`
   and `REMOVE` may use its reserve.
 - If an edit to the spellings needs more room than the store has, the server says so and doesn't
