@@ -311,18 +311,28 @@ test "names that only begin with the same ignored words don't match" {
 
 // A brother seeks his sister. One caller gives `odd` and fifteen give `usual`, and nothing else
 // tells them apart, so the caseworker has to be shown a tie.
-fn expect_a_tie(sought: Str, odd: Str, usual: Str) {
+fn expect_descriptions_to_tie(sought: Str, odd: Str, usual: Str, score: Int) {
   with_server(() => {
-    brother = "name=Hassan; born=1985"
-    _ = file("1", brother, "name={sought}; born=1990")
-    _ = file("2", "name={odd}; born=1990", brother)
-    for id in 3..=17 { _ = file("{id}", "name={usual}; born=1990", brother) }
+    brother = "name=Hassan; family=Yusuf; born=1985"
+    _ = file("1", brother, sought)
+    _ = file("2", odd, brother)
+    for id in 3..=17 { _ = file("{id}", usual, brother) }
 
     sign_in("maya")
-    pairs = List.filled_by(16, i => "PAIR 1 {i + 2} score=10 rivals=15\n")
+    pairs = List.filled_by(16, i => "PAIR 1 {i + 2} score={score} rivals=15\n")
     expect send("maya", "REVIEW") == "{pairs.join("")}OK"
     expect is_refused("maya", "APPROVE 1 2", "rivals")
   })
+}
+
+// The same, where only the given names differ.
+fn expect_a_tie(sought: Str, odd: Str, usual: Str) {
+  expect_descriptions_to_tie(
+    "name={sought}; born=1990",
+    "name={odd}; born=1990",
+    "name={usual}; born=1990",
+    10,
+  )
 }
 
 test "a caller who spells a name as the seeker did is no better than fifteen who don't" {
@@ -352,6 +362,26 @@ test "a name is no rarer for having an ignored word as the seeker wrote it" {
     ("Nur al Din", "Nur el Din"),
   )
   expect_a_tie(chosen, chosen, usual)
+}
+
+// One long name in two spellings, which have no key in common for the whole of it.
+fn long_name() -> (Str, Str) {
+  (one, other) = each(
+    ("Abdul Karim al Masri", "Abdulkarim Masri"),
+    ("Saleh Rabieh Marzieh", "Salah Rabih Marzia"),
+  )
+  each((one, other), (other, one))
+}
+
+test "a long name is no rarer for being spelled as the seeker did" {
+  (chosen, usual) = long_name()
+  expect_a_tie(chosen, chosen, usual)
+}
+
+test "a father's long name is no rarer for being spelled as the seeker did" {
+  (chosen, usual) = long_name()
+  sought = "name=Idris; father={chosen}"
+  expect_descriptions_to_tie(sought, sought, "name=Idris; father={usual}", 12)
 }
 
 // ## Approving and consenting
