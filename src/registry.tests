@@ -143,9 +143,6 @@ type Parts = List<(Part, Spelling, Spelling)> where 1 <= it.size <= 5
 
 test "a longer name weighs the same in any spellings, with or without a nickname" (parts: Parts) {
   set_time_limit(120s)
-
-  // Past this, rule 10 isn't kept yet. See NOTES.md, and the next test.
-  if parts.count(((part, _, _)) => part.spellings.any(word => word.ends_with("h"))) > 2 { return }
   expect_same_weight(
     parts.map(((part, chosen, _)) => part.spellings[chosen]).join(" "),
     parts.map(((part, _, usual)) => part.spellings[usual]).join(" "),
@@ -174,6 +171,17 @@ fn with_word_at(parts: [Str], at: Size, word: Str) -> Text {
   "{parts[..at].join(" ")} {word} {parts[at..].join(" ")}"
 }
 
+test "a name weighs the same with its ignored words apart, run in or left out, in either order" {
+  set_time_limit(120s)
+  (part, spelling) = (each(Part.all).spellings, each(0..3))
+  (first, second) = (part[spelling], part[(spelling + 1) % 3])
+  for chosen in ["Abdul Karim al {first}", "Abdulkarim {first}", "Karim bin {first}"] {
+    for usual in ["Abdul Karim {second}", "Abdulkarim el {second}", "{second} Abdulkarim"] {
+      expect_same_weight(chosen, usual)
+    }
+  }
+}
+
 test "three words with endings weigh the same if all agree by their endings, or all by letters" {
   expect_same_weight("Fatimah Rabieh Marzieh", each("Fatima Rabia Marzia", "Fatimah Rabih Marzih"))
   expect_same_weight(
@@ -182,12 +190,8 @@ test "three words with endings weigh the same if all agree by their endings, or 
   )
 }
 
-// This records the shortfall that NOTES.md asks about. Under rule 10, both would score the same.
-test "three words with endings that agree in different ways are weighed word by word" {
-  names = ["Saleh Rabieh Marzieh", "Salah Rabih Marzia"]
-  registry = registry_of(names.map(name => "name={name}").map(name => (name[..], name[..])))
-  first = registry.get(SearchId(1))
-  expect registry.ids().map(id => registry.fit(first, registry.get(id))) == [some(10), some(9)]
+test "three words with endings weigh the same if they agree in different ways" {
+  expect_same_weight("Saleh Rabieh Marzieh", "Salah Rabih Marzia")
 }
 
 test "a caller who gives a name twice is counted once" {

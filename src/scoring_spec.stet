@@ -144,6 +144,22 @@ pub proof fn less_never_scores_more(
     <= due_for_detail(detail, sought, other, weights)
 }
 
+// Any two who agree with a detail earn the same for it, whichever of its words they have and
+// however they spell them. So neither can hide a near tie with the other.
+pub proof fn all_who_agree_earn_alike(
+  detail: Detail,
+  sought: Profile,
+  one: Profile,
+  other: Profile,
+  weights: any Weights,
+) {
+  require any term in sought.terms { agrees(term, detail, one) }
+  require any term in sought.terms { agrees(term, detail, other) }
+
+  claim due_for_detail(detail, sought, one, weights)
+    == due_for_detail(detail, sought, other, weights)
+}
+
 pub proof fn due_goes_by_worth(
   sought: Profile,
   found: Profile,
