@@ -1,14 +1,7 @@
 # Notes
 
 ## Open questions about the spec
-- **May rule 10 fall short for some names of several words?** It does today, for three words with endings
-  if one of them agrees only by its ending and another only by its letters. Saleh Rabieh Marzieh then
-  agrees with Salah Rabih Marzia word by word, and can score less than with someone who spells it the
-  same. That can hide a near tie. So it is with Abdul Karim al Masri and Abdulkarim Masri, where one
-  ignored word is run in and another is left out. Keeping the rule there would give a six-word name
-  over 1,500 keys, so a flood would cost more.
-- **Does the order of a detail's words matter?** Here it does, since Ali Mohamed isn't Mohamed Ali. But
-  then a seeker's Amina Hodan can score 4 more than fifteen who wrote Hodan Amina, and have no rival.
+None.
 
 ## Rules that must always hold
 1. I'm only offered someone whom I'm looking for, and who is looking for me.
@@ -23,6 +16,7 @@
 9. Adding a nickname before or after a name never loses an agreement, unless that name's last word is
    ignored.
 10. A name doesn't count as rarer because two callers chose the same one of its equivalent spellings.
+    If two people differ only in such spellings of the name that I seek, neither outscores the other.
 11. Someone who fits only part of the name that I seek never earns more for it than one who fits it all.
 12. Nobody whom I refused can make the caseworker's record of my no disappear.
 13. If my details are at most three words of up to ten letters each, my search counts as one against

@@ -102,11 +102,13 @@ Each direction is scored separately, by comparing whom one caller seeks with who
 - The given names have to agree, under the group's spellings. One word in common is enough.
 - In any detail, neighbouring words also count as the one word that they make, unless the last of
   them is ignored. The whole detail always does. So Abdul Rahman Abboud agrees with
-  Abdulrahman, but Abd al Rahman doesn't with Abd al Karim. Only a detail's rarest agreement scores.
+  Abdulrahman, but Abd al Rahman doesn't with Abd al Karim. Apart from that, the order of
+  the words doesn't count, so Amina Hodan earns what Hodan Amina does.
 - A detail that agrees earns log₂((callers + 1,024) ÷ callers who have it), rounded down. One that
   differs loses 4, and one that either side left out counts for nothing.
-- A name that's sought is as common as the commonest way to read it, and no part of it is rarer than
-  the whole. So if Nur Jahan is sought, Nur Jahan earns what Nurjahan does, and Jahan earns no more.
+- A detail that's sought is as common as its commonest word, or way to read its words, and everyone
+  who agrees with it earns the same. So if Nur Jahan is sought, then Nur Jahan, Nurjahan and Jahan all
+  earn alike. Seeking a rare name with a common nickname beside it earns only what the nickname does.
 - An ignored word makes nothing rarer, unless it's part of a listed name. So al-Masri weighs the same
   as el-Masri, and Kakuma camp as Kakuma.
 - Years of birth earn 4, 3, 2 or 1 if both guesses fit within 3, 6, 12 or 24 years. If they're more
@@ -128,10 +130,8 @@ count, though doubled digits do. With the sample spellings, these are the limits
 - Zaccharia is both Zacharia and Zaksharia, so `ksh` counts as `sh`, and Diksha agrees with Disha.
   Likewise `pf` counts as `f`. Sameh is also Sameeh, which is Samea, so it agrees with Samia.
 - A word is ignored only as it's listed, so `de` and `van` don't hide the names Dee and Vann.
-- Three or more words with endings count as one name only if all of them agree by their endings, or
-  all by their letters. So Saleh Rabieh Marzieh and Salah Rabih Marzia are weighed word by word.
-- A name is read with all of its ignored words and with none. So Abdul Karim al Masri and Abdulkarim
-  Masri are weighed word by word too.
+- Words that are run together are one word, so the endings and ignored words inside it count as
+  letters. Abdul Karim al Masri agrees with Abdulkarim Masri, but not with Abdelkarim Elmasri.
 
 ## What's proved
 These take the store on trust, and say nothing of a request that panics, or of how long one takes.
@@ -142,9 +142,9 @@ These take the store on trust, and say nothing of a request that panics, or of h
   directions. The index misses none.
 - A rarer detail never weighs less, and one that's twice as rare weighs more. A guess at a birth year
   that's out by up to five years costs nothing.
-- A detail earns no more than the commonest way to read all that was sought, however alike the two
-  spelled it. A caller who agrees with only part of it never earns more than one who agrees with all
-  of it. That equivalent spellings have a key in common, with or without ignored words, is only tested.
+- Any two callers who agree with a detail earn the same for it, whichever of its words they have and
+  however they spell them. That's no more than its commonest key is worth. That equivalent spellings
+  have a key in common, with or without ignored words, is only tested.
 
 **Spellings.** These hold for any list. Reading the list, and splitting a detail into words, are only
 tested.

@@ -164,22 +164,17 @@ pub Registry is scoring.Weights {
   }
 }
 
-// A detail earns no more than any key of the whole of it is worth, whoever has that key. So a rarer
-// key that two callers share, for having chosen the same spelling, adds nothing.
+// A detail earns no more than any of its keys is worth, whoever has that key. So a rarer key that
+// two callers share, for having chosen the same spelling, adds nothing.
 pub proof fn shared_spellings_add_nothing(
   registry: Registry,
   sought: Profile,
   found: Profile,
-  whole: Term,
+  term: Term,
 ) {
-  require sought.terms.has(whole)
-  require every term in sought.terms {
-    if term.detail == whole.detail {
-      whole.span.start <= term.span.start and term.span.end <= whole.span.end
-    }
-  }
+  require sought.terms.has(term)
 
-  claim scoring.due_for_detail(whole.detail, sought, found, registry) <= registry.worth(whole)
+  claim scoring.due_for_detail(term.detail, sought, found, registry) <= registry.worth(term)
 }
 
 // The registry's weights, with some of them worked out beforehand.

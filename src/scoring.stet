@@ -3,8 +3,9 @@
 part scoring_spec
 
 import unicode
+import server/store
 import ./people { Detail, Person }
-import ./spellings { Reading, Span, Spellings }
+import ./spellings { Spellings }
 import ./years { Years }
 
 // Rarity is judged as if this many unrelated people had also called. Otherwise every detail of the
@@ -21,25 +22,24 @@ pub const max_points = 64
 
 pub type Points = Int where disagreement <= it <= max_points
 
-// One key of one detail, such as a way to spell the family name, and the words that it came from.
-pub data Term { detail: Detail, key: Text, span: Span = Span {} }
+// One key of one detail, such as a way to spell the family name.
+pub data Term { detail: Detail, key: Text }
+
+Term is store.Row { removed = ["span"] }
 
 // A description, with the terms by which it's compared.
 pub data Profile { person: Person, terms: List<Term> }
 
 pub fn Profile.new(take person: Person, spellings: Spellings) -> Profile {
-  // Every reading of every detail is there to be compared, and nothing else is.
+  // Every key of every detail is there to be compared, and nothing else is.
   claim every detail: Detail {
     if result.person.wording(detail) is some(wording) {
-      every reading in spellings.readings(wording) {
-        result.terms.has(Term { detail, key: reading.key, span: reading.span })
-      }
+      every key in spellings.keys(wording) { result.terms.has(Term { detail, key }) }
     }
   }
 
   claim every term in result.terms {
-    result.person.wording(term.detail) is some(wording)
-      and spellings.readings(wording).has(Reading { span: term.span, key: term.key })
+    result.person.wording(term.detail) is some(wording) and spellings.keys(wording).has(term.key)
   }
 
   claim result.person == old person
@@ -48,15 +48,12 @@ pub fn Profile.new(take person: Person, spellings: Spellings) -> Profile {
   for done, detail in Detail.all {
     invariant every earlier in Detail.all[..done] {
       if person.wording(earlier) is some(given) {
-        every reading in spellings.readings(given) {
-          terms.has(Term { detail: earlier, key: reading.key, span: reading.span })
-        }
+        every key in spellings.keys(given) { terms.has(Term { detail: earlier, key }) }
       }
     }
 
     wording = person.wording(detail) else continue
-    terms.append(spellings.readings(wording)
-      .map(reading => Term { detail, key: reading.key, span: reading.span }))
+    terms.append(spellings.keys(wording).map(key => Term { detail, key }))
   }
 
   Profile { person, terms }
@@ -112,12 +109,13 @@ pub fn fit(sought: Profile, found: Profile, weights: any Weights) -> Int? {
   claim (result is not none) == share_a_name(sought, found)
   claim if result is some(points) { points == due(sought, found, weights) }
 
-  if not sought.terms.any(term => term.detail is :name and found.shares(term)) { return none }
+  if not sought.agrees_with(found, :name) { return none }
   Detail.all.sum(detail => Int(detail_points(detail, sought, found, weights)))
     + birth_points(sought.person.born, found.person.born)
 }
 
-// Only the rarest agreement counts, so a detail isn't worth more for having more words.
+// A detail that's sought is as common as its commonest key, whichever of its keys `found` has. So
+// nobody earns more for spelling it as the seeker did.
 pub fn detail_points(
   detail: Detail,
   sought: Profile,
@@ -127,42 +125,10 @@ pub fn detail_points(
   claim result == due_for_detail(detail, sought, found, weights)
 
   if not sought.has(detail) or not found.has(detail) { return 0 }
-  found_keys = found.keys_of(detail)
-  var rarest: Points = disagreement, agreed = List<Span>()
-  for at, term in sought.terms {
-    invariant every span in agreed { due_for_words(detail, span, sought, weights) <= rarest }
-    invariant every earlier in sought.terms[..at] {
-      if agrees(earlier, detail, found) {
-        due_for_words(detail, earlier.span, sought, weights) <= rarest
-      }
-    }
-
-    invariant rarest == -4 or any earlier in sought.terms {
-      agrees(earlier, detail, found)
-        and due_for_words(detail, earlier.span, sought, weights) == rarest
-    }
-
-    // Part of what has agreed can't earn more, so this is quickest if the longest spans come first.
-    if term.detail != detail or agreed.any(span => term.span.is_within(span)) { continue }
-    if found_keys.has(term.key) {
-      agreed.push(term.span)
-      rarest = max(rarest, words_points(detail, term.span, sought, weights))
-    }
-  }
-
-  rarest
-}
-
-// Words that are sought earn the same whichever key they agree by. They're as common as their
-// commonest key, or that of a longer name that they're in: Jahan is no rarer than Nurjahan.
-fn words_points(detail: Detail, span: Span, sought: Profile, weights: any Weights) -> Points {
-  claim result == due_for_words(detail, span, sought, weights)
-
+  if not sought.agrees_with(found, detail) { return disagreement }
   var commonest: Points = max_points
   for term in sought.terms {
-    if term.detail == detail and span.is_within(term.span) {
-      commonest = min(commonest, weights.weigh(term))
-    }
+    if term.detail == detail { commonest = min(commonest, weights.weigh(term)) }
   }
 
   commonest
@@ -181,8 +147,11 @@ fn Profile.keys_of(self, detail: Detail) -> List<Str> {
   keys
 }
 
-fn Profile.shares(self, term: Term) -> Bool {
-  @terms.any(own => own.detail == term.detail and own.key == term.key)
+fn Profile.agrees_with(self, other: Profile, detail: Detail) -> Bool {
+  claim result == any term in @terms { agrees(term, detail, other) }
+
+  theirs = other.keys_of(detail)
+  @terms.any(term => term.detail == detail and theirs.has(term.key))
 }
 
 // The fewer years it takes to cover both guesses, the less likely it is that they agree by chance.

@@ -42,9 +42,11 @@ test "a detail that one side doesn't know costs nothing, and one that differs co
   expect fit_of("name=Amina; mother=Hodan; father=Nur", "name=Amina; mother=Nur; father=Hodan") == 2
 }
 
-test "only a detail's rarest shared word counts" {
-  expect fit_of("name=Ali Nur Warsame", "name=Ali Nur Warsame") == 10
+test "a detail earns what its commonest word does, whichever of its words agree" {
+  expect fit_of("name=Ali Nur Warsame", each("name=Ali Nur Warsame", "name=Warsame Nur")) == 3
   expect fit_of("name=Ali Nur", "name=Ali Warsame") == 3
+  expect fit_of("name=Nur Warsame", "name=Nur Warsame") == 10
+  expect fit_of("name=Nur", "name=Ali Nur") == 10
 }
 
 test "a sister doesn't fit, however much else she shares" {

@@ -15,22 +15,16 @@ spec fn agrees(term: Term, detail: Detail, found: Profile) -> Bool {
   term.detail == detail and found.holds(detail, term.key)
 }
 
-// The term is a key of those words, or of a longer run that has them.
-spec fn takes_in(term: Term, detail: Detail, span: Span) -> Bool {
-  term.detail == detail and term.span.start <= span.start and term.span.end >= span.end
-}
-
-// The least that any term which takes in those words is worth.
-spec fn due_for_words(detail: Detail, span: Span, sought: Profile, weights: any Weights) -> Int {
+// The least that any key of the detail is worth.
+spec fn least_worth(detail: Detail, sought: Profile, weights: any Weights) -> Int {
   opaque
 
   claim every term in sought.terms {
-    if takes_in(term, detail, span) { result <= weights.worth(term) }
+    if term.detail == detail { result <= weights.worth(term) }
   }
 
-  claim result == 64 or any term in sought.terms {
-    takes_in(term, detail, span) and weights.worth(term) == result
-  }
+  claim result == 64
+    or any term in sought.terms { term.detail == detail and weights.worth(term) == result }
 
   claim result <= 64
 
@@ -38,58 +32,17 @@ spec fn due_for_words(detail: Detail, span: Span, sought: Profile, weights: any 
   for at, term in sought.terms {
     invariant least <= 64
     invariant every earlier in sought.terms[..at] {
-      if takes_in(earlier, detail, span) { least <= weights.worth(earlier) }
+      if earlier.detail == detail { least <= weights.worth(earlier) }
     }
 
     invariant least == 64 or any earlier in sought.terms {
-      takes_in(earlier, detail, span) and weights.worth(earlier) == least
+      earlier.detail == detail and weights.worth(earlier) == least
     }
 
-    if takes_in(term, detail, span) { least = min(least, weights.worth(term)) }
+    if term.detail == detail { least = min(least, weights.worth(term)) }
   }
 
   least
-}
-
-// The most that's due for any words that agree, or -4 if none do.
-spec fn rarest_weight(
-  detail: Detail,
-  sought: Profile,
-  found: Profile,
-  weights: any Weights,
-) -> Int {
-  opaque
-
-  claim every term in sought.terms {
-    if agrees(term, detail, found) { due_for_words(detail, term.span, sought, weights) <= result }
-  }
-
-  claim result == -4 or any term in sought.terms {
-    agrees(term, detail, found) and due_for_words(detail, term.span, sought, weights) == result
-  }
-
-  claim result >= -4
-
-  var rarest = -4
-  for at, term in sought.terms {
-    invariant rarest >= -4
-    invariant every earlier in sought.terms[..at] {
-      if agrees(earlier, detail, found) {
-        due_for_words(detail, earlier.span, sought, weights) <= rarest
-      }
-    }
-
-    invariant rarest == -4 or any earlier in sought.terms {
-      agrees(earlier, detail, found)
-        and due_for_words(detail, earlier.span, sought, weights) == rarest
-    }
-
-    if agrees(term, detail, found) {
-      rarest = max(rarest, due_for_words(detail, term.span, sought, weights))
-    }
-  }
-
-  rarest
 }
 
 pub spec fn due_for_detail(
@@ -100,7 +53,9 @@ pub spec fn due_for_detail(
 ) -> Int {
   is_given = sought.terms.any(term => term.detail == detail)
     and found.terms.any(term => term.detail == detail)
-  if is_given { rarest_weight(detail, sought, found, weights) } else { 0 }
+  if not is_given { return 0 }
+  is_agreed = any term in sought.terms { agrees(term, detail, found) }
+  if is_agreed { least_worth(detail, sought, weights) } else { -4 }
 }
 
 spec fn due_for_birth(sought: Years?, found: Years?) -> Int {
@@ -118,30 +73,6 @@ pub spec fn due(sought: Profile, found: Profile, weights: any Weights) -> Int {
     + due_for_detail(:father, sought, found, weights)
     + due_for_detail(:home, sought, found, weights)
     + due_for_birth(sought.person.born, found.person.born)
-}
-
-// If `other` agrees wherever `one` does, in any spelling, then `one` doesn't score more. So an odd
-// spelling, or having only part of a name, can't hide a near tie.
-pub proof fn less_never_scores_more(
-  detail: Detail,
-  sought: Profile,
-  one: Profile,
-  other: Profile,
-  weights: any Weights,
-) {
-  require any term in sought.terms { agrees(term, detail, one) }
-  require every term in sought.terms {
-    if agrees(term, detail, one) {
-      any theirs in sought.terms {
-        agrees(theirs, detail, other)
-          and theirs.span.start <= term.span.start
-          and term.span.end <= theirs.span.end
-      }
-    }
-  }
-
-  claim due_for_detail(detail, sought, one, weights)
-    <= due_for_detail(detail, sought, other, weights)
 }
 
 // Any two who agree with a detail earn the same for it, whichever of its words they have and
@@ -171,6 +102,6 @@ pub proof fn due_goes_by_worth(
   claim due(sought, found, one) == due(sought, found, other)
 
   prove every detail: Detail {
-    rarest_weight(detail, sought, found, one) == rarest_weight(detail, sought, found, other)
+    least_worth(detail, sought, one) == least_worth(detail, sought, other)
   }
 }

@@ -98,17 +98,12 @@ fn Spellings.find_shortenings(self) -> Map<Text, Text> {
 }
 
 // Some neighbouring words of a text, from `start` up to but not including `end`.
-pub data Span { start: Size = 0, end: Size = 0 }
+data Span { start: Size, end: Size }
 
-pub fn Span.is_within(self, other: Span) -> Bool { other.start <= @start and @end <= other.end }
+// Returns each key of `text` once. Two texts agree if they have a key in common.
+pub fn Spellings.keys(self, text: Str) -> List<Text> { @keys_in(words.split(text)) }
 
-pub data Reading { span: Span, key: Text }
-
-// Returns the keys of `text` span by span, longest first. Two texts agree if they have a key in
-// common.
-pub fn Spellings.readings(self, text: Str) -> List<Reading> { @readings_of(words.split(text)) }
-
-fn Spellings.readings_of(self, all_words: [Text]) -> List<Reading> {
+fn Spellings.keys_in(self, all_words: [Text]) -> List<Text> {
   claim @runs_of(all_words) returns _
   claim every span: Span {
     if @counts(all_words, span) { @keys_for(span, @runs_of(all_words)) returns _ }
@@ -116,22 +111,30 @@ fn Spellings.readings_of(self, all_words: [Text]) -> List<Reading> {
 
   claim every span: Span {
     if @counts(all_words, span) {
-      every key in @keys_for(span, @runs_of(all_words)) { result.has(Reading { span, key }) }
+      every key in @keys_for(span, @runs_of(all_words)) { result.has(key) }
     }
   }
 
-  claim every reading in result {
-    @counts(all_words, reading.span)
-      and @keys_for(reading.span, @runs_of(all_words)).has(reading.key)
+  claim every key in result {
+    any span: Span {
+      @counts(all_words, span) and @keys_for(span, @runs_of(all_words)).has(key)
+    }
   }
 
   runs = @runs_of(all_words)
-  spans_of(all_words.size)
+  keys = spans_of(all_words.size)
     // Abd al Rahman isn't Abd al Karim.
     .filter(
       span => span.end - span.start == all_words.size or not @ignored.has(all_words[span.end - 1])
     )
-    .flat_map(span => @keys_for(span, runs).map(key => Reading { span, key }))
+    .flat_map(span => @keys_for(span, runs))
+  without_repeats(keys)
+}
+
+fn without_repeats(keys: [Text]) -> List<Text> {
+  claim every key: Text { result.has(key) == keys.has(key) }
+
+  Set.of(keys).keys()
 }
 
 // Some neighbouring words, with their keys as one word.

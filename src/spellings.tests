@@ -1,8 +1,6 @@
 import random
 import ./helpers { parse_spellings, sample_spellings, spellings_file }
 
-fn Spellings.keys(self, text: Str) -> List<Text> { @readings(text).map(reading => reading.key) }
-
 fn agree(file: Str, first: Str, second: Str) -> Bool {
   spellings = parse_spellings(file)
   spellings.keys(first).any(key => spellings.keys(second).has(key))

@@ -97,27 +97,26 @@ pub proof fn nicknames_take_no_key(spellings: Spellings, name: [Text], longer: [
   require 1 <= name.size <= 6, not spellings.ignored.has(name[name.size - 1])
   require at + name.size <= longer.size, longer[at..at + name.size] == name
 
-  claim if spellings.readings_of(name) returns own {
-    if spellings.readings_of(longer) returns kept {
-      every reading in own {
-        any other in kept { other.key == reading.key }
-      }
+  claim if spellings.keys_in(name) returns own {
+    if spellings.keys_in(longer) returns kept {
+      every key in own { kept.has(key) }
     }
   }
 
-  if spellings.readings_of(name) returns own {
-    if spellings.readings_of(longer) returns kept {
+  if spellings.keys_in(name) returns _ {
+    if spellings.keys_in(longer) returns kept {
       alone = spellings.runs_of(name)
       inside = spellings.runs_of(longer)
 
-      prove every reading in own {
-        kept.has(Reading {
-          span: Span { start: reading.span.start + at, end: reading.span.end + at },
-          key: reading.key,
-        })
+      prove every span: Span {
+        if spellings.counts(name, span) {
+          every key in spellings.keys_for(span, alone) { kept.has(key) }
+        }
       } by {
-        span = reading.span
-        names_shift(spellings, alone, inside, name.size, at, span.start, span.end)
+        if spellings.counts(name, span) {
+          names_shift(spellings, alone, inside, name.size, at, span.start, span.end)
+          prove spellings.counts(longer, Span { start: span.start + at, end: span.end + at })
+        }
       }
     }
   }
