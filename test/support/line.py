@@ -8,14 +8,21 @@ import subprocess
 PORT = int(os.environ["PORT"])
 TOKEN = "a-token-of-sixteen-bytes"
 SPELLINGS = pathlib.Path(__file__).resolve().parents[2] / "spellings.txt"
+DETAILS = ["name", "family", "mother", "father", "home"]
 
 # Two words that end in "eh", among listed names and an ignored word, make the most keys.
 LARGEST_WORDING = f"Cali al {'mana' * 21}feh {'mana' * 21}leh Cali Cali"
 
 
+def hoax(first, second):
+    """Like the largest wording, but two hoaxes with other letters agree only in part."""
+    wording = f"Cali al {'mana' * 21}{first}eh {'mana' * 21}{second}eh Cali Cali"
+    return "; ".join([*(f"{detail}={wording}" for detail in DETAILS), "born=1990"])
+
+
 def description(wording):
     """Gives every detail the same wording, and fills the rest of a line with the note."""
-    details = [f"{detail}={wording}" for detail in ["name", "family", "mother", "father", "home"]]
+    details = [f"{detail}={wording}" for detail in DETAILS]
     fields = f"{'; '.join(details)}; born=1990; note="
     return fields + "x" * (4_096 - len(f"SEEK {fields}".encode()))
 
