@@ -1,9 +1,17 @@
 #!/usr/bin/env python3
-"""With 300 hoaxes filed, a page of REVIEW takes under 5 seconds."""
+"""With any 300 searches filed, a page of REVIEW takes under 5 seconds.
+
+Give a number to draw that many floods.
+"""
 import concurrent.futures
+import random
+import sys
 import time
 
+from support.floods import draw_flood
 from support.line import Call, caseworker, hoax, server
+
+FLOODS = int(sys.argv[1]) if len(sys.argv) > 1 else 6
 
 
 def file(descriptions):
@@ -29,4 +37,9 @@ def expect_quick_pages(flood, searches):
             request = heard[-2].replace("MORE", "REVIEW")
 
 
+for seed in range(FLOODS):
+    expect_quick_pages(f"drawn-{seed}", draw_flood(random.Random(seed), 300))
+
+# These have few keys but many name beginnings, and are too common to match, so no page fills up.
+expect_quick_pages("namesakes", [("name=beh deh feh geh jeh leh",) * 2] * 300)
 expect_quick_pages("partly-alike", [(hoax("j", "r"), hoax("f", "l"))] * 300)

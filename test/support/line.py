@@ -20,11 +20,15 @@ def hoax(first, second):
     return "; ".join([*(f"{detail}={wording}" for detail in DETAILS), "born=1990"])
 
 
-def description(wording):
-    """Gives every detail the same wording, and fills the rest of a line with the note."""
-    details = [f"{detail}={wording}" for detail in DETAILS]
-    fields = f"{'; '.join(details)}; born=1990; note="
+def with_note(details):
+    """Adds a year of birth, and fills the rest of a line with the note."""
+    fields = f"{details}; born=1990; note="
     return fields + "x" * (4_096 - len(f"SEEK {fields}".encode()))
+
+
+def description(wording):
+    """Gives every detail the same wording."""
+    return with_note("; ".join(f"{detail}={wording}" for detail in DETAILS))
 
 
 LARGEST = description(LARGEST_WORDING)
