@@ -91,7 +91,7 @@ told whenever that changes. N is the number of their offer. Their relative's lin
 
 | A caseworker sends | To |
 |-|-|
-| `REVIEW` | List the waiting pairs, oldest search first. After `MORE A B`, send `REVIEW A B` for the next page, even if this one was empty |
+| `REVIEW` | List the waiting pairs, oldest search first. After `MORE A B`, send `REVIEW A B` for the next page, even if this one was empty. Large searches make for shorter pages |
 | `COMPARE A B` | See both descriptions, what each detail scored, each `RIVAL` and any current `OFFER` |
 | `APPROVE A B` | Make both an offer. If the pair has rivals, each has to be named, as in `APPROVE 1 2 OVER 5 8` |
 | `REJECT A B`, `REOPEN A B` | Rule a pair out, which ends their offer or connection, or take that back |
@@ -192,5 +192,5 @@ Nothing here can tell a relative from an impostor who knows the family, which is
 
 With 100,000 made-up searches, the server started in 4 s, a page of `REVIEW` took under 0.5 s, and
 all 2,000 planted families were listed. A flood of 3,000 of the largest searches takes 1.4 GB of memory,
-and slows a start to 25 s. A page takes 11 s with 1,000 of them that are alike, and 52 s with 300 that
-agree only in part. Callers are still served meanwhile.
+and slows a start to 25 s. With 300 searches of any form that was tried, a page took about a second at
+most. Callers are still served meanwhile.

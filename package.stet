@@ -15,5 +15,5 @@ limits src/main.stet
   only src/caseworkers, src/reports may use src/review.stet
   only src/review, src/reports may use src/state.State.rivals
   only src/reports may use src/registry.Registry.get, src/registry.Registry.fit
-  only src/state, src/review may use src/registry.Registry.matches, src/registry.Registry.namesakes, src/registry.Registry.is_match
+  only src/state, src/review may use src/registry.Registry.matches, src/registry.Registry.matching_effort, src/registry.Registry.is_match
   nobody may use saved_state.Tx.skip_proof

@@ -12,6 +12,9 @@ pub const min_match_score = 7  // Each direction has to score this much by itsel
 // Weighing all of a search's terms costs about as much as this many comparisons.
 const min_crowd = 16
 
+// Two plain searches have this many terms between them, with one for each of their details.
+const terms_per_comparison = 20
+
 // These count from 1 and are never reused. Only caseworkers see them.
 pub type SearchId = distinct Int
 
@@ -315,9 +318,22 @@ pub fn Registry.matches(self, id: SearchId) -> List<Candidate> {
   found
 }
 
+// Returns how much work `matches` is for this search, in comparisons of two plain searches.
+pub fn Registry.matching_effort(self, id: SearchId) -> Int {
+  claim succeeds == @has(id)
+  claim if succeeds { result >= 0 }
+
+  @namesakes(id).sum(other => (@term_count(id) + @term_count(other)).ceil_div(terms_per_comparison))
+}
+
+fn Registry.term_count(self, id: SearchId) -> Int {
+  @searches.read(id, search => search.caller.terms.size + search.sought.terms.size)
+    else panic("the search is in the table")
+}
+
 // Returns the other searches whose two names begin as this one's do, the other way round. No others
 // can match it.
-pub fn Registry.namesakes(self, id: SearchId) -> List<SearchId> {
+fn Registry.namesakes(self, id: SearchId) -> List<SearchId> {
   claim succeeds == @has(id)
   claim if succeeds {
     every other in result { other != id and @has(other) }

@@ -12,7 +12,8 @@ pub data Position { one: SearchId = SearchId(0), other: SearchId = SearchId(0) }
 pub data Page { entries: List<Entry>, next: Position? }
 
 // A page ends once it reaches either of these. The second keeps a crowd of namesakes from holding
-// up a reply for long, and may end a page that's still empty.
+// up a reply for long, and may end a page that's still empty. Comparing large searches counts as
+// many comparisons.
 pub data PageLimits { entries: Size = 50, comparisons: Size = 100_000 }
 
 // ## Terms for claims
@@ -82,7 +83,7 @@ pub fn page(state: State, start: Position, limits: PageLimits = PageLimits {}) -
 
     if one < start.one { continue }
     if comparisons >= limits.comparisons { return Page { entries, next: Position { one } } }
-    comparisons += state.registry.namesakes(one).size
+    comparisons += state.registry.matching_effort(one)
 
     waiting = waiting_with(state, one)
     for at, candidate in waiting {
@@ -114,7 +115,7 @@ pub fn page(state: State, start: Position, limits: PageLimits = PageLimits {}) -
         rival_count: state.rivals(one, other).size,
       })
 
-      comparisons += state.registry.namesakes(one).size + state.registry.namesakes(other).size
+      comparisons += state.registry.matching_effort(one) + state.registry.matching_effort(other)
     }
   }
 

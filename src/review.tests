@@ -65,3 +65,13 @@ test "the size of a page doesn't change what's listed" {
   limits = PageLimits { entries: each(1..6), comparisons: each(1, 3, 8, 100) }
   expect listing(state, limits) == [(1, 2, 2), (1, 5, 2), (2, 4, 2), (4, 5, 2)]
 }
+
+test "a page of large searches is shorter than one of plain ones, and the next pages have the rest" {
+  large = "name=Cali al Saleh Rabieh Cali Cali; family=Warsame"
+  plain_state = state_of(List.filled(5, (amina, amina)))
+  large_state = state_of(List.filled(5, (large, large)))
+  limits = PageLimits { comparisons: 150 }
+  expect page(plain_state, Position {}, limits).entries.size == 10
+  expect page(large_state, Position {}, limits).entries.size < 5
+  expect listing(large_state, limits) == listing(plain_state, limits)
+}
