@@ -147,7 +147,7 @@ These take the store on trust, and say nothing of a request that panics, or of h
   have a key in common, with or without ignored words, is only tested.
 
 **Spellings.** These hold for any list. Reading the list, and splitting a detail into words, are only
-tested.
+tested. A key is at most 32 bytes, and a hash stands for the end of a longer one.
 - A name keeps all its keys beside any nicknames, unless its last word is ignored.
 - Doubling a letter leaves a word's keys as they were.
 - Two words agree if, with their doubles dropped, they're one stem with two endings of a group. A stem

@@ -2,7 +2,6 @@
 // of people who would fit by chance.
 part scoring_spec
 
-import unicode
 import server/store
 import ./people { Detail, Person }
 import ./spellings { Spellings }
@@ -16,7 +15,7 @@ const assumed_strangers = 1_024
 const disagreement = -4
 
 const guessing_slack = 5  // Years of birth disagree only if they're further apart than this.
-const beginning_size = 4  // in letters
+const beginning_size = 4  // in characters
 
 pub const max_points = 64
 
@@ -68,15 +67,13 @@ pub fn Profile.name_beginnings(self) -> List<Text> {
 
   var beginnings = List<Text>()
   for term in @terms {
-    if term.detail is :name {
-      beginnings.push_unique(unicode.first_graphemes(term.key, beginning_size))
-    }
+    if term.detail is :name { beginnings.push_unique(term.key.first_chars(beginning_size)) }
   }
 
   beginnings
 }
 
-pub spec fn beginning_of(key: Str) -> Str { unicode.first_graphemes(key, beginning_size) }
+pub spec fn beginning_of(key: Str) -> Str { key.first_chars(beginning_size) }
 
 // Says what each term is worth. Claims use `worth`, since `weigh` may panic.
 pub trait Weights {

@@ -49,6 +49,11 @@ test "a detail earns what its commonest word does, whichever of its words agree"
   expect fit_of("name=Nur", "name=Ali Nur") == 10
 }
 
+test "a name's long keys begin as its words do, so that there are few to index" {
+  word = each("mana", "𐌰𐌱𐌲𐌳", "काकि")
+  expect profile("name={word.repeat(3)}leh {word.repeat(3)}reh").name_beginnings() == [word]
+}
+
 test "a sister doesn't fit, however much else she shares" {
   family = "family=Warsame; mother=Hodan; father=Nur; home=Kismayo; born=1990"
   expect fit_of("name=Amina; {family}", "name=Fatima; {family}") is none

@@ -1,12 +1,15 @@
 // The group's spelling equivalences, which give the same key to spellings of the same name.
 part spellings_proofs
 
+import codec
+import sha256
 import unicode
 import ./people
 import ./words
 
 const longest_run = people.max_words  // so that any words of a detail can count as one name
 const max_mixed_names = 2
+const max_key_size = 32  // in bytes
 
 // Maps each member of a group to the one that stands for the group.
 type Groups { leaders: Map<Text, Text> = Map() }
@@ -101,7 +104,18 @@ fn Spellings.find_shortenings(self) -> Map<Text, Text> {
 data Span { start: Size, end: Size }
 
 // Returns each key of `text` once. Two texts agree if they have a key in common.
-pub fn Spellings.keys(self, text: Str) -> List<Text> { @keys_in(words.split(text)) }
+pub fn Spellings.keys(self, text: Str) -> List<Text> {
+  @keys_in(words.split(text)).map(key => abridged(key))
+}
+
+// Keys are only compared whole, or by their first four characters. So a hash can stand for the rest
+// of a long one, and then a detail's room goes by how many words it has, and not by their length.
+fn abridged(key: Str) -> Text {
+  claim result.size <= 32
+
+  if key.size <= max_key_size { return key }
+  key.first_bytes(16) + codec.base64(sha256.sha256(key)[..12])
+}
 
 fn Spellings.keys_in(self, all_words: [Text]) -> List<Text> {
   claim @runs_of(all_words) returns _

@@ -102,6 +102,13 @@ test "a line that makes no sense is reported" {
   expect parse("# comment\n\n{line}\n") fails BadLine { number: 3 }
 }
 
+test "long names agree and differ as short ones do, however late they part" {
+  stem = each("mana", "мана", "𐌰𐌱").repeat(each(1..20))
+  expect agree(spellings_file, "{stem}sali", each("{stem}saly", "{stem} Sali"))
+  expect agree(spellings_file, "{stem}saleh", "{stem}salah")
+  expect not agree(spellings_file, "{stem}sali", each("{stem}salu", "{stem}salin"))
+}
+
 test "any text agrees with itself" (text: Text) { expect agree(spellings_file, text, text) }
 
 // ## Names of several words

@@ -8,7 +8,7 @@ import ./registry { Registry, Search, SearchId }
 import ./spellings { Spellings }
 import ./switchboard { Line, Status, Switchboard }
 
-// One change may write 64 MiB. A search can have a thousand terms, and a term a few kilobytes.
+// One change may write 64 MiB, and a search can have over a thousand terms.
 const respelling_batch_terms = 5_000
 
 pub type State {
