@@ -20,6 +20,11 @@ If you move the program, keep the TLS helper that's built beside it in the same 
 | `--certificate FILE --key FILE` | Serve TLS. Without these, anyone on the network can read the tickets and the details |
 | `--searches-per-hour N` | How many searches one address may file, 120 by default. Raise it if callers come through one gateway |
 
+A search with many words takes the room of several, and counts as several against that limit. Raise each
+detail's number of words to the fourth power, and add those up for both descriptions. Each 810, or part
+of it, counts as one search. So three words in every detail count as one, and six in every detail as 16.
+A search never counts as more than the whole limit. One that doesn't fit gets `ERR often`.
+
 ## A reunion
 The protocol is lines of UTF-8 over TCP, so `nc 127.0.0.1 7000` will do as a client. Here three
 people each have a connection, and `>` marks what they type. Your tickets will differ.
@@ -175,6 +180,8 @@ tested. A key is at most 32 bytes, and a hash stands for the end of a longer one
 - `CLEAR` goes no further than a line that has been sent on that connection.
 - A detail is at most six words and 200 bytes, as it's read. No keys are made from it until the hourly
   limit has let one of that connection's searches through.
+- A search counts as at least one and at most the whole limit, and as just one if no detail has more
+  than three words. Charging that to the address, and how much room it buys, are only tested.
 - A connection acts only for the search that it filed or found by ticket, and as a caseworker only
   after a token was accepted. Those five commands get `OK` only after the store confirms a change.
 

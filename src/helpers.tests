@@ -24,6 +24,10 @@ pub fn profile(description: Str) -> Profile {
   Profile(person, sample_spellings)
 }
 
+pub fn in_every_detail(wording: Str) -> Text {
+  people.Detail.all.map(detail => "{detail.name}={wording}").join("; ")
+}
+
 pub fn search(caller: Str, sought: Str, ticket: Int) -> Search {
   Search {
     ticket: tickets.hash("{ticket}"),

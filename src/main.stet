@@ -8,18 +8,19 @@ import tls { Tls }
 import server/config
 import server/listener
 import server/saved_state
+import ./allowance { HourlyLimit }
 import ./privacy
 import ./spellings { Spellings }
 import ./state { change, database }
 import ./talk { Setup }
 
 data Options is cli.Cli {
-  listen: net.Address,  // where callers and caseworkers connect
-  spellings: cli.File,  // the group's spelling equivalences
-  data: cli.File?,  // the folder that holds the searches (data by default)
-  searches_per_hour: talk.HourlyLimit = 120,  // how many searches one address may file
-  certificate: cli.File?,  // a PEM certificate chain, to serve TLS
-  key: cli.File?,  // the certificate's private key
+  listen: net.Address,                   // where callers and caseworkers connect
+  spellings: cli.File,                   // the group's spelling equivalences
+  data: cli.File?,                       // the folder that holds the searches (data by default)
+  searches_per_hour: HourlyLimit = 120,  // how many searches one address may file
+  certificate: cli.File?,                // a PEM certificate chain, to serve TLS
+  key: cli.File?,                        // the certificate's private key
 }
 
 fn read_spellings(file: cli.File) -> Spellings {

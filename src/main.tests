@@ -4,7 +4,7 @@ import server/scenarios {
   close, count_files_containing, day, power_loss, run_command, server_log, set_disk_fault, start,
   wait, write_bytes, write_file,
 }
-import ./helpers { spellings_file }
+import ./helpers { in_every_detail, spellings_file }
 
 with scenarios
 
@@ -134,11 +134,20 @@ test "a line that's too long closes the connection" {
   })
 }
 
+fn start_with_limit(limit: Int) {
+  start([
+    "--listen",
+    "127.0.0.1:8090",
+    "--spellings",
+    "spellings.txt",
+    "--searches-per-hour",
+    "{limit}",
+  ])
+}
+
 test "an address may file only so many searches in an hour, but can always come back to one" {
   with_server(() => {
-    start([
-      "--listen", "127.0.0.1:8090", "--spellings", "spellings.txt", "--searches-per-hour", "1",
-    ])
+    start_with_limit(1)
     ticket = file("first", amina, hassan)
     expect send("second", "ME {amina}") == "OK"
     expect is_refused("second", "SEEK name=Nur", "often")
@@ -146,6 +155,58 @@ test "an address may file only so many searches in an hour, but can always come 
 
     wait(2h, jumps: 10)
     _ = file("third", amina, "name=Nur")
+  })
+}
+
+// One side of a search that takes the room of several.
+fn hoax(first: Str, second: Str) -> Text {
+  long = "mana".repeat(21)
+  "{in_every_detail("Cali al {long}{first}eh {long}{second}eh Cali Cali")}; born=1990"
+}
+
+// Files a search again and again until it's one too many, and returns how many were filed.
+fn file_until_refused(me: Str, sought: Str) -> Int {
+  var filed = 0
+  loop {
+    expect send("flood", "ME {me}") == "OK"
+    reply = send("flood", "SEEK {sought}")
+    close("flood")
+    if reply.starts_with("ERR often ") { return filed }
+    expect reply.starts_with("OK ")
+    filed += 1
+  }
+}
+
+test "the largest search counts as sixteen, but a whole allowance is always enough for one" {
+  set_time_limit(120s)
+  with_server(() => {
+    (limit, filed) = each((120, 7), (15, 1), (1, 1))
+    if limit != 120 { start_with_limit(limit) }
+    expect file_until_refused(hoax("j", "r"), hoax("f", "l")) == filed
+  })
+}
+
+test "an address may file 120 searches of three words to a detail" {
+  set_time_limit(120s)
+  with_server(() => {
+    ordinary = "{in_every_detail("Maxamed Saleh Rabieh")}; note={"x".repeat(500)}"
+    expect file_until_refused(ordinary, ordinary) == 120
+  })
+}
+
+test "of large searches that come at once, one that doesn't fit isn't filed and uses nothing up" {
+  with_server(() => {
+    start_with_limit(19)
+    callers = ["first", "second", "third"]
+    large = in_every_detail("a b c d e f")
+    for caller in callers { expect send(caller, "ME {large}") == "OK" }
+
+    replies = simulate(only: [], () => tasks.map(callers, caller => send(caller, "SEEK {large}")))
+    expect replies.count(reply => reply.starts_with("OK ")) == 1
+    expect replies.count(reply => reply.starts_with("ERR often ")) == 2
+    sign_in("maya")
+    expect is_refused("maya", "REMOVE 2", "missing")
+    expect file_until_refused(amina, hassan) == 3
   })
 }
 

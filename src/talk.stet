@@ -7,6 +7,7 @@ import server/auth_throttle
 import server/config
 import server/listener
 import server/rate
+import ./allowance { HourlyLimit }
 import ./callers
 import ./caseworkers
 import ./people { Person }
@@ -23,8 +24,6 @@ pub const options: listener.Options = listener.Options {
   shutdown_timeout: 4s,
   files_per_connection: 0,
 }
-
-pub type HourlyLimit = Int where 1 <= it <= 1_000_000_000
 
 // What the operator chose at startup.
 pub data Setup {
@@ -112,9 +111,10 @@ fn Stranger.run(
       caller = @me else fail Refusal.order
       sought = people.parse(request.rest, time.date(now))
 
-      // A flood of made-up searches would bury the real pairs, and make rare names look common.
+      // A flood of made-up searches would fill the memory, and make rare names look common.
       filings = rate.Rate { name: "searches", n: setup.searches_per_hour, per: 1h }
-      if not rate.spend(filings, "{connection.source()}", 1) { fail Refusal.often }
+      count = allowance.count_of(caller, sought, setup.searches_per_hour)
+      if not rate.spend(filings, "{connection.source()}", count) { fail Refusal.often }
 
       ticket = tickets.issue()
       search = Search {

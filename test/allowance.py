@@ -1,0 +1,27 @@
+#!/usr/bin/env python3
+"""One address uses up its allowance before it fills a small memory, whatever it files."""
+import random
+
+from support.floods import draw_flood
+from support.line import Call, hoax, server
+
+# Three times the default, which is to buy about 15 MB. The store is full at 24 of its 32.
+LIMIT = 360
+
+
+def first_refusal(searches):
+    for me, sought in searches:
+        call = Call()
+        call.do(f"ME {me}")
+        [reply] = call.ask(f"SEEK {sought}")
+        call.close()
+        if not reply.startswith("OK"):
+            return reply
+    return "all were filed"
+
+
+floods = [draw_flood(random.Random(seed), LIMIT + 1, word_counts=range(2, 7)) for seed in range(10)]
+for number, flood in enumerate([[(hoax("j", "r"), hoax("f", "l"))] * (LIMIT + 1), *floods]):
+    with server("--searches-per-hour", f"{LIMIT}", "--data", f"flood-{number}", STET_MEMORY="32M"):
+        refusal = first_refusal(flood)
+        assert refusal.startswith("ERR often"), (number, refusal)
