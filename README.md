@@ -97,7 +97,7 @@ told whenever that changes. N is the number of their offer. Their relative's lin
 | A caseworker sends | To |
 |-|-|
 | `REVIEW` | List the waiting pairs, oldest search first. After `MORE A B`, send `REVIEW A B` for the next page, even if this one was empty. Large searches make for shorter pages |
-| `COMPARE A B` | See both descriptions, what each detail scored, each `RIVAL` and any current `OFFER` |
+| `COMPARE A B` | See both descriptions, what each detail scored, each `RIVAL` and any current `OFFER`. Last comes `REFUSED id count` for each of the two whose caller has said no to an offer, since someone they refused may have filed again |
 | `APPROVE A B` | Make both an offer. If the pair has rivals, each has to be named, as in `APPROVE 1 2 OVER 5 8` |
 | `REJECT A B`, `REOPEN A B` | Rule a pair out, which ends their offer or connection, or take that back |
 | `REMOVE A` | Erase a search, such as a duplicate or a hoax |
@@ -174,6 +174,9 @@ tested. A key is at most 32 bytes, and a hash stands for the end of a longer one
   an offer, or says yes for anyone else.
 - A yes or a no to the current offer goes through. A no ends both sides' consent, and no command
   erases it while both searches are open.
+- A no that goes through adds one to its own search's count, and no other command of a caller's changes
+  an open search's count. Nothing that anyone does lowers it while that search is open. That a
+  caseworker's commands add nothing to it is only tested.
 - No line is saved, or read out for a caller, unless both have said yes to each other. Once they have,
   only a full mailbox stops a line. It's saved only for the speaker's partner, as their next.
   Looking up a caller's next line skips none, and sending them in turn is only tested.
@@ -188,7 +191,7 @@ tested. A key is at most 32 bytes, and a hash stands for the end of a longer one
 One rule is checked on every change, and nothing is saved if it's broken: a new offer is for two who
 match, starts unanswered, and never changes its partner. The compiler checks that only the
 caseworkers' module calls the approval, and only the callers' module the yes. It also keeps the
-callers' module from fetching a search or asking who matches.
+callers' module from fetching a search, asking who matches or reading a count of noes.
 
 The rest is only tested. That includes making and hashing tickets, what `REJECT`, `REOPEN` and
 `REMOVE` do, and that what was confirmed survives a crash. The matching and the introductions are

@@ -14,6 +14,6 @@ limits src/main.stet
   only src/caseworkers may use src/reports.stet
   only src/caseworkers, src/reports may use src/review.stet
   only src/review, src/reports may use src/state.State.rivals
-  only src/reports may use src/registry.Registry.get, src/registry.Registry.fit
+  only src/reports may use src/registry.Registry.get, src/registry.Registry.fit, src/switchboard.Switchboard.no_count
   only src/state, src/review may use src/registry.Registry.matches, src/registry.Registry.matching_effort, src/registry.Registry.is_match
   nobody may use saved_state.Tx.skip_proof

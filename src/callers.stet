@@ -141,6 +141,13 @@ pub fn carry_out(edit state: State, id: SearchId, command: Command) {
     }
   }
 
+  // A no that goes through counts for its own caller. Nothing else changes an open search's count.
+  claim every one: SearchId {
+    added = if succeeds and one == id and command is :no(_) { 1 } else { 0 }
+    (one == id and command is :withdraw)
+      or state.switchboard.noes_from(one) == (old state.switchboard).noes_from(one) + added
+  }
+
   match command {
     :yes(offer) => state.agree(id, offer)
     :no(offer) => state.decline(id, offer)

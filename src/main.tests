@@ -580,6 +580,65 @@ test "when one says yes as the other says no, they aren't connected" {
   })
 }
 
+// ## Noes
+
+// Returns the end of a comparison, from its first REFUSED line.
+fn refusals(caseworker: Str, pair: Str) -> List<Text> {
+  lines = send(caseworker, "COMPARE {pair}").lines().map(line => "{line}")
+  copy lines[(lines.find_where(line => line.starts_with("REFUSED")) else lines.size - 1)..]
+}
+
+test "a caseworker sees that a caller has said no, even after the one she refused files again" {
+  with_server(() => {
+    (sister, brother) =
+      ("name=Amina; family=Yusuf; born=1990", "name=Hassan; family=Yusuf; born=1988")
+    ticket = file("amina", sister, brother)
+    _ = file("hassan", brother, sister)
+    sign_in("maya")
+    expect refusals("maya", "1 2") == ["OK"]
+    expect send("maya", "APPROVE 1 2") == "OK"
+    for caller in ["amina", "hassan"] { expect receive(caller) == "STATUS offered 1" }
+
+    expect send("amina", "NO 1") == "OK\nSTATUS searching"
+    expect is_refused("amina", "NO 1", "offer")
+    expect send("hassan", "WITHDRAW") == "STATUS searching\nOK\nSTATUS closed"
+    again = file("again", brother, sister)
+
+    start([])
+    sign_in("omar")
+    for pair in ["1 3", "3 1"] { expect refusals("omar", pair) == ["REFUSED 1 1", "OK"] }
+
+    expect send("omar", "REVIEW") == "PAIR 1 3 score=23 rivals=0\nOK"
+    expect send("omar", "APPROVE 1 3") == "OK"
+    expect refusals("omar", "1 3") == ["REFUSED 1 1", "OK"]
+    expect send("she", "RESUME {ticket}\nYES 2") == "OK\nSTATUS offered 2\nOK\nSTATUS agreed 2"
+    expect send("he", "RESUME {again}\nYES 1") == "OK\nSTATUS offered 1\nOK\nSTATUS connected 1"
+    expect send("he", "NO 1") == "OK\nSTATUS searching"
+
+    _ = file("once more", brother, sister)
+    for request in ["APPROVE 1 4", "REJECT 1 4"] { expect send("omar", request) == "OK" }
+
+    expect refusals("omar", "1 4") == ["REFUSED 1 1", "OK"]
+    expect refusals("omar", "3 1") == ["REFUSED 3 1", "REFUSED 1 1", "OK"]
+
+    expect send("omar", "REMOVE 1") == "OK"
+    _ = file("anew", sister, brother)
+    expect refusals("omar", "5 3") == ["REFUSED 3 1", "OK"]
+  })
+}
+
+test "when a caller says no twice as the other says no, only the one that got OK counts" {
+  with_server(() => {
+    (ticket, _) = introduce_both()
+    expect send("office", "RESUME {ticket}") == "OK\nSTATUS offered 1"
+    callers = ["amina", "office", "hassan"]
+    replies = simulate(only: [], () => tasks.map(callers, caller => send(caller, "NO 1")))
+    confirmed = replies.map(reply => reply.lines().has("OK"))
+    expect confirmed.count(is_ok => is_ok) == 1
+    expect refusals("maya", "1 2") == ["REFUSED {if confirmed[2] { 2 } else { 1 }} 1", "OK"]
+  })
+}
+
 // ## Talking
 
 test "a line that's said before both have agreed is refused, and doesn't arrive later" {
@@ -742,6 +801,8 @@ test "whatever fails, a confirmed no is kept" {
     told = call_back(ticket)
     was_lost = told == "STATUS connected 1"
     expect told == "STATUS searching" or (was_lost and not reply.starts_with("OK"))
+    sign_in("omar")
+    expect refusals("omar", "1 2").has("REFUSED 1 1") == not was_lost
   })
 }
 

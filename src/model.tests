@@ -34,6 +34,7 @@ data Caller {
   partner: Int? = none,
   said_yes: Bool = false,
   offers: Int = 0,
+  noes: Int = 0,
   heard: List<Text> = [],
 }
 
@@ -122,8 +123,7 @@ fn Model.is_connected(self, id: Int) -> Bool {
 fn Model.part(edit self, id: Int) {
   partner = @caller(id).partner else return
   for side in [id, partner] {
-    caller = @caller(side)
-    @callers[side] = Caller { me: caller.me, sought: caller.sought, offers: caller.offers }
+    @callers[side] = Caller { ..@caller(side), partner: none, said_yes: false, heard: [] }
   }
 }
 
@@ -230,6 +230,7 @@ fn Both.step(edit self, step: Step, text: Str) {
       Caller { partner, offers, .. } = @model.caller(id)
       expect @accepts(real => real.decline(SearchId(id), offers)) == (partner is not none)
       @model.declined.add(pair(id, partner else return))
+      @model.edit_caller(id, caller => { caller.noes += 1 })
       @model.part(id)
     }
     :say(pick) => {
@@ -247,6 +248,7 @@ fn Both.expect_agreement(self) {
   for id in 1..=@model.filed {
     status = @real.status(SearchId(id))
     expect (status.word(), status.offer()) == @model.status(id)
+    expect @real.switchboard.no_count(SearchId(id)) == (@model.callers.get(id)?.noes else 0)
 
     var heard = List<Text>(), last = 0
     while @real.view(SearchId(id), last).next_line is some(line) {

@@ -30,6 +30,12 @@ pub fn comparison(state: State, one: SearchId, other: SearchId) -> Text {
     lines.add("OFFER {ids(id, partner)} {state.status(id).word()}\n")
   }
 
+  // Someone who was refused may have filed again, and this may be them.
+  for id in [one, other] {
+    noes = state.switchboard.no_count(id)
+    if noes > 0 { lines.add("REFUSED {Int(id)} {noes}\n") }
+  }
+
   lines
 }
 

@@ -39,6 +39,10 @@ pub State is saved_state.Stored {
     keeps_every_no = board.keeps_every_no(before.switchboard, id => after.registry.has(id))
     kept_every_no = tx.keeps_rule("a no is never taken back", keeps_every_no)
     proved require kept_every_no
+
+    keeps_counts = board.keeps_every_count_of_noes(before.switchboard, id => after.registry.has(id))
+    kept_counts = tx.keeps_rule("a search's noes are counted while it's open", keeps_counts)
+    proved require kept_counts
   }
 }
 

@@ -54,3 +54,12 @@ test "a no can't be erased while both searches are open" {
   expect not is_allowed(before, state => state.switchboard.forget(second))
   expect is_allowed(before, state => state.remove_search(second))
 }
+
+test "a count of noes can't be erased while its search is open" {
+  var before = searching()
+  before.approve(first, second, [])
+  before.decline(first, 1)
+  before.remove_search(second)
+  expect not is_allowed(before, state => state.switchboard.forget(first))
+  expect is_allowed(before, state => state.remove_search(first))
+}

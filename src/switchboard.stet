@@ -34,8 +34,9 @@ pub type Ending = rejected | declined
 // A line for a caller. Each caller's are numbered from 1, through all of their introductions.
 pub data Line { number: Int, text: Text }
 
-// How many of each a caller has ever been sent.
-data Counts { offers: Int = 0, lines: Int = 0 }
+// How many offers and lines a caller has ever been sent, and how many times they've said no. Unlike
+// an Ending, that outlasts the search that was refused.
+data Counts { offers: Int = 0, lines: Int = 0, noes: Int = 0 }
 
 pub type Switchboard {
   offers: store.Table<SearchId, Offer> = store.Table(),
@@ -85,6 +86,8 @@ pub spec fn Switchboard.last_line_number(self, id: SearchId) -> Int {
   @counts.row(id)?.lines else 0
 }
 
+pub spec fn Switchboard.noes_from(self, id: SearchId) -> Int { @counts.row(id)?.noes else 0 }
+
 pub spec fn Switchboard.has_room(self, id: SearchId) -> Bool { @lines.count_in(:under(id)) < 1_000 }
 
 // ## Looking up
@@ -107,6 +110,12 @@ pub fn Switchboard.is_ruled_out(self, one: SearchId, other: SearchId) -> Bool {
   claim result == @has_ended(one, other)
 
   @endings.has((one, other)) or @endings.has((other, one))
+}
+
+pub fn Switchboard.no_count(self, id: SearchId) -> Int {
+  claim result == @noes_from(id)
+
+  @counts.get(id)?.noes else 0
 }
 
 // Returns the first line for a caller whose number is above `after`.
@@ -205,7 +214,11 @@ pub fn Switchboard.decline(edit self, id: SearchId, number: Int) {
     @said_no(id, own.partner) and not @said_yes(id, own.partner) and not @said_yes(own.partner, id)
   }
 
-  @rule_out(id, @numbered_offer(id, number).partner, :declined)
+  partner = @numbered_offer(id, number).partner
+  var counts = @counts.get(id) else Counts {}
+  counts.noes += 1
+  @counts.put(id, counts)
+  @rule_out(id, partner, :declined)
 }
 
 // The line is kept until its receiver clears it, since the two may seldom be on the line together.
@@ -358,5 +371,16 @@ pub fn Switchboard.keeps_every_no(
       or new_ending is some(:declined)
       or not is_open(key.0)
       or not is_open(key.1)
+  })
+}
+
+// A search's count of noes never falls while it's open.
+pub fn Switchboard.keeps_every_count_of_noes(
+  self,
+  before: Switchboard,
+  is_open: fn(SearchId) -> Bool,
+) -> Bool {
+  @counts.all_changes(before.counts, (id, old_counts, new_counts) => {
+    (new_counts?.noes else 0) >= (old_counts?.noes else 0) or not is_open(id)
   })
 }

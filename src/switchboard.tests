@@ -78,6 +78,18 @@ test "nothing is kept of a search that's forgotten" {
   expect not board.counts.has(amina)
 }
 
+test "a caller's noes add up, outlast those whom they refused, and go with their own search" {
+  var board = connected()
+  board.decline(amina, 1)
+  board.introduce(amina, stranger)
+  board.decline(amina, 2)
+  for refused in [hassan, stranger] { board.forget(refused) }
+
+  expect board.no_count(amina) == 2
+  board.forget(amina)
+  expect board.no_count(amina) == 0
+}
+
 test "an earlier partner's lines don't reach a caller after their next introduction" {
   var board = connected()
   board.say(hassan, "from Hassan")
