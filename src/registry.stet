@@ -20,14 +20,17 @@ pub type SearchId = distinct Int
 
 pub data Search { ticket: TicketHash, filed: Moment, caller: Profile, sought: Profile }
 
+fn Search.term_count(self) -> Size { @caller.terms.size + @sought.terms.size }
+
 data SearchIndexes {
   ticket: store.Index<TicketHash>,
   names: store.Index<(Text, Text)>,         // how the caller's name and the sought one begin
   caller_terms: store.Index<(Text, Text)>,  // a detail's name, and a key
+  term_counts: store.Index<SearchId>,       // quicker to look up than the whole search
 }
 
 SearchIndexes is store.Indexes<SearchId, Search> {
-  fn add_keys(edit self, _id: SearchId, search: Search) {
+  fn add_keys(edit self, id: SearchId, search: Search) {
     claim every hash: TicketHash {
       @ticket.has(hash) == ((old @ticket).has(hash) or hash == search.ticket)
     }
@@ -44,6 +47,7 @@ SearchIndexes is store.Indexes<SearchId, Search> {
     }
 
     @ticket.add_unique(search.ticket)
+    @term_counts.add_amount(id, search.term_count())
     for pair in name_pairs(search.caller, search.sought) { @names.add(pair) }
     spec var added = 0
     for term in search.caller.terms {
@@ -108,9 +112,9 @@ pub fn Registry.respell(edit self, id: SearchId, spellings: Spellings) -> Int {
   caller = Profile(search.caller.person, spellings)
   sought = Profile(search.sought.person, spellings)
   if caller == search.caller and sought == search.sought { return 0 }
-  terms =
-    search.caller.terms.size + search.sought.terms.size + caller.terms.size + sought.terms.size
-  @searches.put(id, Search { ..search, caller, sought })
+  respelled = Search { ..search, caller, sought }
+  terms = search.term_count() + respelled.term_count()
+  @searches.put(id, respelled)
   terms
 }
 
@@ -284,7 +288,7 @@ pub fn Registry.matches(self, id: SearchId) -> List<Candidate> {
   }
 
   search = @get(id)
-  others = @namesakes(id)
+  others = @namesakes(id, search)
   prove every other: SearchId {
     if @seek_each_other(id, other) { others.has(other) }
   }
@@ -323,34 +327,26 @@ pub fn Registry.matching_effort(self, id: SearchId) -> Int {
   claim succeeds == @has(id)
   claim if succeeds { result >= 0 }
 
-  @namesakes(id).sum(other => (@term_count(id) + @term_count(other)).ceil_div(terms_per_comparison))
-}
-
-fn Registry.term_count(self, id: SearchId) -> Int {
-  @searches.read(id, search => search.caller.terms.size + search.sought.terms.size)
-    else panic("the search is in the table")
+  search = @get(id)
+  @namesakes(id, search).sum(other => {
+    terms = search.term_count() + @searches.sum_by(it => it.term_counts, other)
+    terms.ceil_div(terms_per_comparison)
+  })
 }
 
 // Returns the other searches whose two names begin as this one's do, the other way round. No others
 // can match it.
-fn Registry.namesakes(self, id: SearchId) -> List<SearchId> {
-  claim succeeds == @has(id)
-  claim if succeeds {
-    every other in result { other != id and @has(other) }
-  }
-
-  claim if succeeds and @searches.row(id) is some(own) {
-    every other: SearchId {
-      if other != id
-          and @searches.row(other) is some(theirs)
-          and scoring.share_a_name(own.sought, theirs.caller)
-          and scoring.share_a_name(theirs.sought, own.caller) {
-        result.has(other)
-      }
+fn Registry.namesakes(self, id: SearchId, search: Search) -> List<SearchId> {
+  claim every other in result { other != id and @has(other) }
+  claim every other: SearchId {
+    if other != id
+        and @searches.row(other) is some(theirs)
+        and scoring.share_a_name(search.sought, theirs.caller)
+        and scoring.share_a_name(theirs.sought, search.caller) {
+      result.has(other)
     }
   }
 
-  search = @get(id)
   var found = Set<SearchId>()
   pairs = name_pairs(search.sought, search.caller)
   for at, pair in pairs {

@@ -2,14 +2,16 @@ import ./helpers { amina, hassan, parse_spellings, search, state_of }
 
 fn registry_of(searches: [(Str, Str)]) -> Registry { state_of(searches).registry }
 
+fn Registry.namesakes_of(self, id: SearchId) -> List<SearchId> { @namesakes(id, @get(id)) }
+
 fn Registry.score_of(self, one: Int, other: Int) -> Int? {
   Scales { registry: self }.pair_score(@get(SearchId(one)), @get(SearchId(other)))
 }
 
 test "relatives match however they spell each other's names" {
   registry = registry_of([(amina, "name=Xasan; family=Varsami"), (hassan, "name=Aamino Hodan")])
-  expect registry.namesakes(SearchId(1)) == [SearchId(2)]
-  expect registry.namesakes(SearchId(2)) == [SearchId(1)]
+  expect registry.namesakes_of(SearchId(1)) == [SearchId(2)]
+  expect registry.namesakes_of(SearchId(2)) == [SearchId(1)]
 
   // Hassan gave only a name, so his direction is the weaker.
   expect registry.score_of(1, 2) == 10 and registry.score_of(2, 1) == 10
@@ -21,7 +23,7 @@ test "a fit in only one direction is no match" {
     (hassan, "name=Fatima; family=Warsame"),
     (hassan, "name=Amina; family=Nur"),
   ])
-  expect registry.namesakes(SearchId(1)) == [SearchId(3)]
+  expect registry.namesakes_of(SearchId(1)) == [SearchId(3)]
   expect registry.score_of(1, each(2, 3)) is none
   expect registry.score_of(each(2, 3), 1) is none
 }
@@ -32,7 +34,7 @@ test "names that only begin alike are no match" {
 }
 
 test "a search isn't its own namesake" {
-  expect registry_of([("name=Nur", "name=Nur")]).namesakes(SearchId(1)).is_empty()
+  expect registry_of([("name=Nur", "name=Nur")]).namesakes_of(SearchId(1)).is_empty()
 }
 
 test "a detail is worth less while many callers have it" {
@@ -48,13 +50,13 @@ test "a detail is worth less while many callers have it" {
 
 test "a new equivalence applies to searches that were filed before it" {
   var registry = registry_of([("name=Bill", "name=Ann"), ("name=Ann", "name=William")])
-  expect registry.namesakes(SearchId(1)).is_empty()
+  expect registry.namesakes_of(SearchId(1)).is_empty()
 
   for id in registry.ids() {
     _ = registry.respell(id, parse_spellings("names: Bill = William"))
   }
 
-  expect registry.namesakes(SearchId(1)) == [SearchId(2)]
+  expect registry.namesakes_of(SearchId(1)) == [SearchId(2)]
   expect registry.score_of(1, 2) == 10
 }
 
