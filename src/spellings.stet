@@ -175,8 +175,8 @@ fn Spellings.keys_for(self, span: Span, runs: Map<Span, Run>) -> List<Text> {
   @with_joined_keys(run_at(runs, span).keys, @names_in(span, runs))
 }
 
-// The whole text comes first. It counts as one word, and so does each run in it, since Abdul
-// Rahman may also be written Abdulrahman.
+// The whole text counts as one word, and so does each run in it, since Abdul Rahman may also be
+// written Abdulrahman.
 fn spans_of(word_count: Size) -> List<Span> {
   claim every span: Span { result.has(span) == is_run(word_count, span) }
 
@@ -226,9 +226,9 @@ fn run_at(runs: Map<Span, Run>, span: Span) -> read Run {
   runs.get(span) else panic("every run has keys")
 }
 
-// Maxamed Cali and Muhammad Ali differ once they're run together, so each would look as rare as the
-// few who chose it. Joining a key of each name gives them one in common. Any of a name's keys may
-// be the one that it shares, as Rabieh does its first with Rabia and its last with Rabih.
+// Maxamed Cali isn't Mohamedali once it's run together, but joining a key of each name gives them
+// one in common. Any of a name's keys may be the one that it shares, as Rabieh does its first with
+// Rabia and its last with Rabih.
 fn Spellings.with_joined_keys(self, own_keys: [Text], names: [Run]) -> List<Text> {
   claim every key in own_keys { result.has(key) }
   claim if names.size <= 1 { result == own_keys }
@@ -237,7 +237,7 @@ fn Spellings.with_joined_keys(self, own_keys: [Text], names: [Run]) -> List<Text
   if names.size <= 1 { return keys }
   var ways = ways_to_join(names)
 
-  // Otherwise al-Masri would look rare beside el-Masri, and Kakuma camp beside Kakuma.
+  // Nur al Din may also be written Nurdin.
   telling = names.filter(name => not name.is_ignored)
   if 0 < telling.size < names.size { ways.append(ways_to_join(telling)) }
   for joined in ways { keys.push_unique(@names.leader_of(@shorten(joined))) }
