@@ -1,9 +1,14 @@
 #!/usr/bin/env python3
-"""After an edit to the spellings, the built server starts, whatever strangers have filed."""
+"""After an edit to the spellings, the built server starts, whatever strangers have filed.
+
+Give a number of the largest searches to try more of them.
+"""
 import pathlib
+import sys
 
 from support.line import LARGEST, SPELLINGS, Call, caseworker, description, server
 
+LARGE_SEARCHES = int(sys.argv[1]) if len(sys.argv) > 1 else 260
 FLAGS = ["--searches-per-hour", "1000000"]
 ORDINARY = description("Amina Mohamed")
 
@@ -24,7 +29,7 @@ def try_to_file(me, sought):
 
 # The edit has to reach every search, so pairs that only match after it stand among the others.
 searches, pairs = [], []
-for crowd in [LARGEST] * 260, [ORDINARY] * 1_500, [LARGEST, ORDINARY] * 10:
+for crowd in [LARGEST] * LARGE_SEARCHES, [ORDINARY] * 1_500, [LARGEST, ORDINARY] * 10:
     searches += [(each, each) for each in crowd]
     searches += [("name=Bill", "name=Ann"), ("name=Ann", "name=William")]
     pairs.append(f"{len(searches) - 1} {len(searches)}")
