@@ -200,7 +200,8 @@ small alphabets, and on random longer ones. Rarity is tried on names of up to fi
 in three spellings each, with and without nicknames.
 Nothing here can tell a relative from an impostor who knows the family, which is the caseworker's job.
 
-With 100,000 made-up searches, the server started in 4 s, a page of `REVIEW` took under 0.5 s, and
-all 2,000 planted families were listed. A flood of 3,000 of the largest searches takes 1.4 GB of memory,
-and slows a start to 25 s. With 300 searches of any form that was tried, a page took about a second at
-most. Callers are still served meanwhile.
+With 100,000 made-up searches, the server started in 3 s, a page of `REVIEW` took under 0.5 s, and
+all 2,000 planted families were listed. With 300 searches of any form that was tried, a page took about
+a second at most, and callers were served meanwhile. Such a page may have just one pair, or none.
+With the sample spellings, an allowance of 120 buys up to about 5 MB, and 6.3 MB in the worst form that was
+found. A flood of 3,000 of the largest searches takes 370 MB of memory, and slows a start to 11 s.
