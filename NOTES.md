@@ -3,8 +3,8 @@
 ## Open questions about the spec
 - **Should an ignored word be ignored once it's run into another?** It isn't, so al Masri agrees with
   el Masri and with Almasri, but not with Elmasri. Of two who differ just so, only one earns points.
-  Taking `el` off the front of any word would also join Elias to Ias, and Alina to Ina. The group can
-  list such names.
+  Taking such words off the front of any name would also join Alina to Ina. The group can list the names
+  that it meets.
 
 ## Rules that must always hold
 1. I'm only offered someone whom I'm looking for, and who is looking for me.
