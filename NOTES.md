@@ -1,19 +1,21 @@
 # Notes
 
 ## Open questions about the spec
-- **Should an ignored word be ignored once it's run into another?** It isn't, so al Masri agrees with
-  el Masri and with Almasri, but not with Elmasri. Of two who differ just so, only one earns points.
-  Taking such words off the front of any name would also join Alina to Ina. The group can list the names
-  that it meets.
+- **Can a caller be asked once their approved pair has stopped matching?** Scores move as others call,
+  so a thin pair can be connected and later score under 7. Asking is to work while a caller is offered or
+  connected, but also needs a match. The match wins: `ASK` gets `ERR unmatched`, unless the caller has
+  another. `COMPARE` refuses such a pair too, so their answers can't be read until they match again.
 
 ## Rules that must always hold
 1. I'm only offered someone whom I'm looking for, and who is looking for me.
 2. If the match goes only one way, neither of us learns anything, not even that the other called.
 3. Nobody is introduced to me unless a caseworker approved the pair.
 4. If two people fit about equally well, the caseworker sees both, and neither is chosen for them.
-5. No line reaches me or leaves me until we have both said yes, and only I can say yes for me.
+5. No line passes between me and another caller until we have both said yes, and only I can say yes
+   for me.
 6. Once I say no, nothing more passes between us, and that search isn't offered to me again.
-7. A search, an answer or a line that the server confirmed isn't lost in a crash.
+7. A search, a yes or no, a line, a question or an answer that the server confirmed isn't lost in a
+   crash.
 8. My name isn't missed over one listed ending, one doubled letter or one listed swap of letters, apart
    from the overlaps that README.md names.
 9. Adding a nickname before or after a name never loses an agreement, unless that name's last word is
@@ -24,14 +26,24 @@
 12. Nobody whom I refused can make the caseworker's record of my no disappear.
 13. If my details are at most three words of up to ten letters each, my search counts as one against
     the hourly limit, whatever its note.
+14. What I'm asked and what I answer never reach another caller, even once we're connected, and only I
+    can answer for me.
+15. While a question to me is open, I'm neither given a new offer nor passed over as a rival.
+16. If my only matches go one way, nobody can ask me anything.
 
 ## Other rules that a user would notice
 - A search can't be edited, so what a caseworker approved can't be swapped. Withdraw it and file again.
 - Searches and offers don't expire. A search stays open after it's connected, and can still match.
 - A search has one offer at a time. To make it another, the caseworker first rejects the current pair.
 - A caller whose offer ends is told only `STATUS searching`, whoever ended it.
-- Before consenting, a caller learns only that a caseworker has approved a match. They see nothing that
-  the other person wrote, and not whether that person has said yes.
+- Before consenting, a caller learns only that a caseworker has approved a match, and what a caseworker
+  asks them. They see nothing that the other person wrote, and not whether that person has said yes.
+  Being asked hints at a match, which the owner accepts.
+- Questions don't expire. One that's never answered holds up approvals until a caseworker drops it.
+- An open question doesn't stop a yes to an offer that's already made, or a `REJECT`. A search that has
+  been ruled out with one of a pair is no longer that one's rival, so its question isn't waited for.
+- Questions and answers outlast the match that they were about, and are shown beside any later match.
+- A question's or an answer's 1,000 bytes don't count direction marks, or the spaces around it.
 - A no is between two searches. If the other person files again, the new pair can be offered, and
   nothing tries to tell that two searches are one person's.
 - A search's count of noes is shown only by `COMPARE`. Scores, `REVIEW` and `APPROVE` take no account of
@@ -56,15 +68,15 @@
 - Rarity counts each open search's description of its own caller, so someone with three searches
   counts three times.
 - A caseworker can compare only two searches that match, and never sees the lines that are relayed.
-- Approvals, rejections, reopenings and removals are logged, with the caseworker's name and the ids.
-  Nothing that a caller wrote is logged.
+- Approvals, rejections, reopenings, removals, questions and drops are logged, with the caseworker's name
+  and the ids. Nothing that a caller wrote is logged, and nor is a question's text.
 - What's erased leaves the server's files within a day.
 - A search that takes the room of several counts as several against the hourly limit, whatever anyone
   else has filed. One that doesn't fit isn't filed, and uses none of the allowance.
 - Addresses aren't saved, so a restart gives each its whole allowance again.
 - Made-up searches stay until a caseworker removes them, and those that match nobody aren't shown.
-- When the store is full, new searches and lines get `ERR later`. `NO`, `WITHDRAW`, `CLEAR`, `REJECT`
-  and `REMOVE` may use its reserve.
+- When the store is full, new searches, lines, questions and answers get `ERR later`. `NO`, `WITHDRAW`,
+  `CLEAR`, `REJECT`, `REMOVE` and `DROP` may use its reserve.
 - If an edit to the spellings needs more room than the store has, the server says so and doesn't
   start. Give it more, or take the edit back.
 - Before sign-in, an unknown command, ticket or token closes the connection.

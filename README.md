@@ -137,6 +137,7 @@ count, though doubled digits do. With the sample spellings, these are the limits
 - A word is ignored only as it's listed, so `de` and `van` don't hide the names Dee and Vann.
 - Words that are run together are one word, so the endings and ignored words inside it count as
   letters. Abdul Karim al Masri agrees with Abdulkarim Masri, but not with Abdelkarim Elmasri.
+  Likewise al Masri agrees with el Masri and with Almasri, but not with Elmasri, unless the group lists them.
 
 ## What's proved
 These take the store on trust, and say nothing of a request that panics, or of how long one takes.
