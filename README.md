@@ -97,6 +97,7 @@ told whenever that changes. N is the number of their offer. Their relative's lin
 | A caseworker sends | To |
 |-|-|
 | `REVIEW` | List the waiting pairs, oldest search first. After `MORE A B`, send `REVIEW A B` for the next page, even if this one was empty. Large searches make for shorter pages |
+| `WEAK` | List the matches that score 7 to 9 in the same way, each once, with the older search first. After `MORE A B`, send `WEAK A B` |
 | `COMPARE A B` | See both descriptions, what each detail scored, each `RIVAL` and any current `OFFER`. Last comes `REFUSED id count` for each of the two whose caller has said no to an offer, since someone they refused may have filed again |
 | `APPROVE A B` | Make both an offer. If the pair has rivals, each has to be named, as in `APPROVE 1 2 OVER 5 8` |
 | `REJECT A B`, `REOPEN A B` | Rule a pair out, which ends their offer or connection, or take that back |
@@ -121,7 +122,8 @@ Each direction is scored separately, by comparing whom one caller seeks with who
 
 A pair's score is that of its weaker direction. The two *match* at 7, and are *promising* at 10. A
 *rival* is another match of either search that scores no more than 3 below the pair. `REVIEW` lists
-the promising pairs and their rivals.
+the promising pairs and their rivals, and `WEAK` the matches that aren't promising, so some pairs are in
+both. Neither lists a pair that's ruled out or has its offer.
 
 ## Spellings
 A word agrees with itself under any listed ending or listed swap of letters, and neither undoes the

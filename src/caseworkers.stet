@@ -5,7 +5,7 @@ import ./protocol { Request }
 import ./refusal { Refusal }
 import ./registry { SearchId }
 import ./reports
-import ./review { Position }
+import ./review { Position, Queue }
 import ./state { change, change_even_if_full, database, State }
 
 pub fn serve(edit connection: listener.Connection, caseworker: Str) {
@@ -18,10 +18,8 @@ pub fn serve(edit connection: listener.Connection, caseworker: Str) {
 
 fn run(caseworker: Str, request: Request) -> Text {
   match request.verb {
-    "REVIEW" => {
-      start = if request.rest.is_empty() { Position {} } else { parse_position(request.rest) }
-      report(state => reports.page(review.page(state, start)))
-    }
+    "REVIEW" => list(:promising, request.rest)
+    "WEAK" => list(:weak, request.rest)
     "COMPARE" => {
       (one, other) = parse_pair(request.rest)
       report(state => reports.comparison(state, one, other))
@@ -55,6 +53,11 @@ fn run(caseworker: Str, request: Request) -> Text {
     }
     else => fail Refusal.unknown
   }
+}
+
+fn list(queue: Queue, arguments: Str) -> Text {
+  start = if arguments.is_empty() { Position {} } else { parse_position(arguments) }
+  report(state => reports.page(review.page(state, queue, start)))
 }
 
 // A report may compare many searches, so callers are served while it's written.

@@ -273,7 +273,7 @@ test "only a caseworker may review, and only pairs that match" {
   with_server(() => {
     ticket = file("amina", amina, hassan)
     _ = file("hassan", hassan, "name=Fatima")
-    for request in ["REVIEW", "COMPARE 1 2", "APPROVE 1 2", "REJECT 1 2", "REMOVE 2"] {
+    for request in ["REVIEW", "WEAK", "COMPARE 1 2", "APPROVE 1 2", "REJECT 1 2", "REMOVE 2"] {
       expect is_refused("amina", request, "unknown") and is_refused(request, request, "unknown")
     }
 
@@ -324,6 +324,45 @@ test "respelling at a restart keeps tickets, offers, answers and lines" {
     write_file("spellings.txt", "names: Bill = Hassan")
     start([])
     expect send("later", "RESUME {ticket}") == "OK\nSTATUS connected 1\nLINE 1 hello"
+  })
+}
+
+// ## Weak pairs
+
+test "a weak pair is listed until it has its offer or is ruled out" {
+  with_server(() => {
+    _ = file("amina", "name=Amina", "name=Hassan")
+    for connection in ["hassan", "namesake"] { _ = file(connection, "name=Hassan", "name=Amina") }
+
+    sign_in("maya")
+    expect send("maya", "REVIEW") == "OK"
+    expect send("maya", "WEAK") == "PAIR 1 2 score=9 rivals=1\nPAIR 1 3 score=9 rivals=1\nOK"
+    expect is_refused("maya", "WEAK 1", "arguments")
+    expect send("maya", "APPROVE 1 2 OVER 3") == "OK"
+    expect send("maya", "WEAK") == "PAIR 1 3 score=9 rivals=1\nOK"
+    expect send("maya", "REJECT 1 3") == "OK"
+    expect send("maya", "WEAK") == "OK"
+  })
+}
+
+test "following MORE lists each of 900 weak pairs once, in order" {
+  set_time_limit(120s)
+  with_server(() => {
+    (sister, brother) = ("name=Amina; born=1990", "name=Hassan; born=1988")
+    for id in 1..=30 { _ = file("{id}", sister, brother) }
+
+    for id in 31..=60 { _ = file("{id}", brother, sister) }
+
+    sign_in("maya")
+    var listed = List<Text>(), request = "WEAK"
+    loop {
+      (pairs, more) = send("maya", request).trim_suffix("\nOK").cut_text("\nMORE ")
+      for line in pairs.lines() { listed.push(line) }
+
+      request = "WEAK {more else break}"
+    }
+
+    expect listed == List.filled_by(900, i => "PAIR {1 + i / 30} {31 + i % 30} score=9 rivals=58")
   })
 }
 

@@ -103,6 +103,14 @@ fn Model.queue(self) -> List<(Int, Int)> {
   waiting.sorted()
 }
 
+fn Model.weak_pairs(self) -> List<(Int, Int)> {
+  ids = @callers.keys()
+  ids.flat_map(one => ids.map(other => (one, other))).filter(((one, other)) => {
+    is_decided = @is_ended(one, other) or @caller(one).partner == other
+    one < other and 7 <= @score(one, other) <= 9 and not is_decided
+  })
+}
+
 // ## Introductions
 
 fn Model.caller(self, id: Int) -> Caller { @callers.get(id) else panic("the search is open") }
@@ -259,10 +267,14 @@ fn Both.expect_agreement(self) {
     expect heard == (@model.callers.get(id)?.heard else [])
   }
 
-  entries = review.page(@real, review.Position {}, review.PageLimits { entries: 10_000 }).entries
+  limits = review.PageLimits { entries: 10_000 }
+  weak = review.page(@real, :weak, review.Position {}, limits).entries
+  expect weak.map(entry => (Int(entry.one), Int(entry.other))) == @model.weak_pairs()
+
+  entries = review.page(@real, :promising, review.Position {}, limits).entries
   expect Set.of(entries.map(entry => pair(Int(entry.one), Int(entry.other))))
     == Set.of(@model.queue())
-  for entry in entries {
+  for entry in entries + weak {
     expect entry.score == @model.score(Int(entry.one), Int(entry.other))
     expect entry.rival_count == @model.rivals(Int(entry.one), Int(entry.other)).size
   }

@@ -4,6 +4,9 @@ import ./candidates { Candidate }
 import ./registry { SearchId }
 import ./state { State }
 
+// Which pairs are listed: the promising ones with their rivals, or the matches that fall short.
+pub type Queue = promising | weak
+
 pub data Entry { one: SearchId, other: SearchId, score: Int, rival_count: Size }
 
 // Where a page starts: at `one`'s pair with `other`, or else at the next pair after that.
@@ -29,10 +32,15 @@ spec fn is_shortlisted(state: State, one: SearchId, other: SearchId) -> Bool {
 }
 
 // The pair is to be listed as `one` and then `other`.
-spec fn is_due(state: State, one: SearchId, other: SearchId) -> Bool {
+spec fn is_due(state: State, queue: Queue, one: SearchId, other: SearchId) -> Bool {
   opaque
-  is_shortlisted(state, one, other)
-    and (one < other or state.registry.score(one, other) < 10)
+  score = state.registry.score(one, other)
+  belongs = match queue {
+    :promising => is_shortlisted(state, one, other) and (one < other or score < 10)
+    :weak => state.registry.seek_each_other(one, other) and 7 <= score <= 9 and one < other
+  }
+
+  belongs
     and state.switchboard.offer_to(one)?.partner != other
     and not state.switchboard.has_ended(one, other)
 }
@@ -51,21 +59,28 @@ pub proof fn shortlists_are_due(state: State, one: SearchId, other: SearchId) {
   require state.switchboard.offer_to(one)?.partner != other
   require state.switchboard.offer_to(other)?.partner != one
 
-  claim is_due(state, one, other) or is_due(state, other, one)
+  claim is_due(state, :promising, one, other) or is_due(state, :promising, other, one)
 }
 
 // ## Pages
 
 // Lists the pairs by their searches' ids, so those who have waited longest come first.
-pub fn page(state: State, start: Position, limits: PageLimits = PageLimits {}) -> Page {
+pub fn page(
+  state: State,
+  queue: Queue,
+  start: Position,
+  limits: PageLimits = PageLimits {},
+) -> Page {
   claim succeeds and every entry in result.entries {
-    is_due(state, entry.one, entry.other)
+    is_due(state, queue, entry.one, entry.other)
       and entry.score == state.registry.score(entry.one, entry.other)
   }
 
   // Nothing is missed between where this page starts and where the next does. Ids count from 1.
   claim succeeds and every one: SearchId, other: SearchId {
-    if is_due(state, one, other) and other >= SearchId(1) and not start.is_after(one, other) {
+    if is_due(state, queue, one, other)
+        and other >= SearchId(1)
+        and not start.is_after(one, other) {
       lists(result.entries, one, other)
         or (result.next is some(next) and not next.is_after(one, other))
     }
@@ -85,10 +100,10 @@ pub fn page(state: State, start: Position, limits: PageLimits = PageLimits {}) -
     if comparisons >= limits.comparisons { return Page { entries, next: Position { one } } }
     comparisons += state.registry.matching_effort(one)
 
-    waiting = waiting_with(state, one)
+    waiting = waiting_with(state, queue, one)
     for at, candidate in waiting {
       invariant every i in 0..done, other: SearchId {
-        if is_due(state, ids[i], other) and not start.is_after(ids[i], other) {
+        if is_due(state, queue, ids[i], other) and not start.is_after(ids[i], other) {
           lists(entries, ids[i], other)
         }
       }
@@ -123,19 +138,19 @@ pub fn page(state: State, start: Position, limits: PageLimits = PageLimits {}) -
 }
 
 // Returns the pairs that are listed under `one`, in order. A promising pair is on the shortlists of
-// both its searches, and is listed only under the older.
-fn waiting_with(state: State, one: SearchId) -> List<Candidate> {
+// both its searches, and is listed only under the older. So is any pair in the weak queue.
+fn waiting_with(state: State, queue: Queue, one: SearchId) -> List<Candidate> {
   claim succeeds == state.registry.has(one)
   claim if succeeds {
     every candidate in result {
-      is_due(state, one, candidate.id)
+      is_due(state, queue, one, candidate.id)
         and candidate.score == state.registry.score(one, candidate.id)
     }
   }
 
   claim if succeeds {
     every other: SearchId {
-      if is_due(state, one, other) {
+      if is_due(state, queue, one, other) {
         any candidate in result { candidate.id == other }
       }
     }
@@ -145,17 +160,22 @@ fn waiting_with(state: State, one: SearchId) -> List<Candidate> {
     every i in 0..result.size, j in 0..i { result[j].id < result[i].id }
   }
 
-  shortlist = candidates.shortlist(state.registry.matches(one))
-  prove every other: SearchId {
-    if is_shortlisted(state, one, other) {
-      shortlist.has(Candidate { id: other, score: state.registry.score(one, other) })
+  matches = state.registry.matches(one)
+  queued = match queue {
+    :promising => {
+      shortlist = candidates.shortlist(matches)
+      prove every other: SearchId {
+        if is_shortlisted(state, one, other) {
+          shortlist.has(Candidate { id: other, score: state.registry.score(one, other) })
+        }
+      }
+
+      shortlist.filter(candidate => one < candidate.id or not candidate.is_promising())
     }
+    :weak => matches.filter(candidate => one < candidate.id and not candidate.is_promising())
   }
 
-  listed = shortlist
-    .filter(candidate => one < candidate.id or not candidate.is_promising())
-    .filter(candidate => not is_decided(state, one, candidate.id))
-
+  listed = queued.filter(candidate => not is_decided(state, one, candidate.id))
   prove listed.all_distinct(candidate => candidate.id)
   listed.sorted_by(candidate => candidate.id)
 }

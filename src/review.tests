@@ -1,10 +1,14 @@
 import ./helpers { amina, hassan, state_of }
 
 // Returns each waiting pair's ids and its number of rivals, from all the pages.
-fn listing(state: State, limits: PageLimits = PageLimits {}) -> List<(Int, Int, Int)> {
+fn listing(
+  state: State,
+  limits: PageLimits = PageLimits {},
+  queue: Queue = :promising,
+) -> List<(Int, Int, Int)> {
   var listed = List<(Int, Int, Int)>(), start = Position {}
   loop {
-    Page { entries, next } = page(state, start, limits)
+    Page { entries, next } = page(state, queue, start, limits)
     expect entries.size <= limits.entries
     for entry in entries {
       listed.push((Int(entry.one), Int(entry.other), entry.rival_count))
@@ -71,7 +75,33 @@ test "a page of large searches is shorter than one of plain ones, and the next p
   plain_state = state_of(List.filled(5, (amina, amina)))
   large_state = state_of(List.filled(5, (large, large)))
   limits = PageLimits { comparisons: 150 }
-  expect page(plain_state, Position {}, limits).entries.size == 10
-  expect page(large_state, Position {}, limits).entries.size < 5
+  expect page(plain_state, :promising, Position {}, limits).entries.size == 10
+  expect page(large_state, :promising, Position {}, limits).entries.size < 5
   expect listing(large_state, limits) == listing(plain_state, limits)
+}
+
+test "a weak match that's also a promising one's rival is in both queues, but is weak only once" {
+  state = state_of([
+    ("name=Hassan", "name=Amina"),
+    ("name=Hassan; born=1990", "name=Amina"),
+    ("name=Amina", "name=Hassan; born=1990"),
+  ])
+  expect listing(state) == [(2, 3, 1), (3, 1, 1)]
+  expect listing(state, queue: :weak) == [(1, 3, 1)]
+}
+
+test "a name that's worth 7 to 9 makes a weak pair, and one that's worth 6 or 10 doesn't" {
+  (hassans, score) = each((1, 10), (2, 9), (4, 8), (8, 7), (9, 6))
+  others = List.filled(hassans - 1, ("name=Hassan", "name=Fatima"))
+  state = state_of([("name=Amina", "name=Hassan"), ("name=Hassan", "name=Amina")] + others)
+  scores = page(state, :weak, Position {}).entries.map(entry => entry.score)
+  expect scores == if score is 7..=9 { [score] } else { [] }
+}
+
+test "the size of a page doesn't change which weak pairs are listed" {
+  sister = ("name=Amina", "name=Hassan")
+  brother = ("name=Hassan", "name=Amina")
+  state = state_of([sister, brother, ("name=Nur", "name=Ali"), sister, brother])
+  limits = PageLimits { entries: each(1..6), comparisons: each(1, 3, 8, 100) }
+  expect listing(state, limits, :weak) == [(1, 2, 2), (1, 5, 2), (2, 4, 2), (4, 5, 2)]
 }

@@ -1,5 +1,5 @@
 #!/usr/bin/env python3
-"""With any 300 searches filed, a page of REVIEW takes under 5 seconds.
+"""With any 300 searches filed, a page of REVIEW or WEAK takes under 5 seconds.
 
 Give a number to draw that many floods.
 """
@@ -9,7 +9,7 @@ import sys
 import time
 
 from support.floods import draw_flood
-from support.line import Call, caseworker, hoax, server
+from support.line import DETAILS, LARGEST_WORDING, Call, caseworker, hoax, server
 
 FLOODS = int(sys.argv[1]) if len(sys.argv) > 1 else 6
 
@@ -25,16 +25,18 @@ def expect_quick_pages(flood, searches):
         with concurrent.futures.ThreadPoolExecutor(16) as pool:
             list(pool.map(file, searches))
 
-        maya, request = caseworker(), "REVIEW"
-        for _ in range(2):
-            started = time.monotonic()
-            heard = maya.do(request)
-            seconds = time.monotonic() - started
-            print(f"{flood}: {len(heard)} lines in {seconds:.2f} s")
-            assert seconds < 5, f"{flood}: a page took {seconds:.0f} s"
-            if len(heard) == 1 or not heard[-2].startswith("MORE"):
-                break
-            request = heard[-2].replace("MORE", "REVIEW")
+        maya = caseworker()
+        for command in "REVIEW", "WEAK":
+            request = command
+            for _ in range(2):
+                started = time.monotonic()
+                heard = maya.do(request)
+                seconds = time.monotonic() - started
+                print(f"{flood}: {len(heard)} lines of {command} in {seconds:.2f} s")
+                assert seconds < 5, f"{flood}: a page of {command} took {seconds:.0f} s"
+                if len(heard) == 1 or not heard[-2].startswith("MORE"):
+                    break
+                request = heard[-2].replace("MORE", command)
 
 
 for seed in range(FLOODS):
@@ -43,3 +45,7 @@ for seed in range(FLOODS):
 # These have few keys but many name beginnings, and are too common to match, so no page fills up.
 expect_quick_pages("namesakes", [("name=beh deh feh geh jeh leh",) * 2] * 300)
 expect_quick_pages("partly-alike", [(hoax("j", "r"), hoax("f", "l"))] * 300)
+
+# These all match, but weakly, so each pair that WEAK lists has all the others as rivals.
+WEAK = "; ".join(f"{detail}={LARGEST_WORDING}" for detail in DETAILS[:4])
+expect_quick_pages("weak", [(WEAK, WEAK)] * 300)
