@@ -84,7 +84,8 @@ A description is fields with `;` between them. Only `name` is required.
 
 A caller is then sent `STATUS searching`, `offered N`, `agreed N`, `connected N` or `closed`, and is
 told whenever that changes. N is the number of their offer. Their relative's lines come as
-`LINE number text`, and come again at each call until they're cleared.
+`LINE number text`, and come again at each call until they're cleared. A caseworker's question comes as
+`QUESTION number text`, at once and then at each call while it's open, after `STATUS` and before any `LINE`.
 
 | A caller sends | To |
 |-|-|
@@ -99,6 +100,7 @@ told whenever that changes. N is the number of their offer. Their relative's lin
 | `REVIEW` | List the waiting pairs, oldest search first. After `MORE A B`, send `REVIEW A B` for the next page, even if this one was empty. Large searches make for shorter pages |
 | `WEAK` | List the matches that score 7 to 9 in the same way, each once, with the older search first. After `MORE A B`, send `WEAK A B` |
 | `COMPARE A B` | See both descriptions, what each detail scored, each `RIVAL` and any current `OFFER`. Last comes `REFUSED id count` for each of the two whose caller has said no to an offer, since someone they refused may have filed again |
+| `ASK A text` | Put a question of 1 to 1,000 bytes to A's caller, and get `OK number`. Each search's count from 1, and no number is used twice. It gets `ERR unmatched` unless A has a match that isn't ruled out, and `ERR many` if A holds ten questions, answered or not |
 | `APPROVE A B` | Make both an offer. If the pair has rivals, each has to be named, as in `APPROVE 1 2 OVER 5 8` |
 | `REJECT A B`, `REOPEN A B` | Rule a pair out, which ends their offer or connection, or take that back |
 | `REMOVE A` | Erase a search, such as a duplicate or a hoax |

@@ -6,7 +6,7 @@ limits src/main.stet
   may read $BACKUP_SENT, args
   may edit $--data, data
   only src/talk may use src/callers.serve, src/caseworkers.serve
-  only src/caseworkers may use src/state.State.approve
+  only src/caseworkers may use src/state.State.approve, src/state.State.ask
   only src/callers may use src/state.State.agree
   only src/callers, src/privacy may use src/callers.carry_out
   only src/state may use src/switchboard.Switchboard.introduce, src/switchboard.Switchboard.agree

@@ -4,7 +4,7 @@ import server/saved_state
 import ./protocol { Request }
 import ./refusal { Refusal }
 import ./registry { SearchId }
-import ./state { change, change_even_if_full, database, State }
+import ./state { change, change_even_if_full, database, Seen, State }
 import ./switchboard { Line, Status }
 
 // Keeps the caller up to date, and answers their requests until their search is closed.
@@ -20,31 +20,37 @@ pub fn serve(edit connection: listener.Connection, id: SearchId) {
 
   connection.idle_timeout = forever  // A caller may just wait. TCP keepalive drops a dead one.
   connection.read_timeout = protocol.typing_timeout
-  var told: Status? = none, last_line_sent = 0
+  var told: Status? = none, seen = Seen {}
   loop {
-    invariant has_sent_as_far_as(last_line_sent)
+    invariant has_sent_as_far_as(seen.line)
 
     // The view is read again for each line, since a send may wait, and meanwhile someone may say
     // no.
-    view = database.state().view(id, last_line_sent)
+    view = database.state().view(id, seen)
     if told != view.status { connection.send(status_line(view.status)) }
     if view.status is :closed { return }
     told = view.status
 
-    if view.next_line is some(relayed) {
-      send_line(edit connection, relayed)
-      last_line_sent = relayed.number
+    if view.next_question is some(question) {
+      connection.send("QUESTION {question.number} {question.text}\n")
+      seen.question = question.number
       continue
     }
 
-    news = database.watch(state => state.view(id, last_line_sent) != view) catch _ {
+    if view.next_line is some(relayed) {
+      send_line(edit connection, relayed)
+      seen.line = relayed.number
+      continue
+    }
+
+    news = database.watch(state => state.view(id, seen) != view) catch _ {
       fail listener.EndReason.aborted
     }
 
     connection.mark_idle()
     line =
       connection.read_line_or(protocol.max_line_size, news.key, () => news.is_due()) else continue
-    connection.send(protocol.answer(line, request => run(id, request, last_line_sent)))
+    connection.send(protocol.answer(line, request => run(id, request, seen.line)))
   }
 }
 
@@ -117,8 +123,8 @@ pub fn carry_out(edit state: State, id: SearchId, command: Command) {
     match command {
       :yes(_) => state.switchboard.said_yes(id, own.partner)
       :no(_) => state.switchboard.said_no(id, own.partner)
-      :say(text) =>
-        state.view(own.partner, next_line - 1).next_line is some(line) and line.text == text
+      :say(text) => state.view(own.partner, Seen { line: next_line - 1 }).next_line is some(line)
+        and line.text == text
       :clear(_) | :withdraw => true
     }
   }

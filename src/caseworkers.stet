@@ -24,6 +24,12 @@ fn run(caseworker: Str, request: Request) -> Text {
       (one, other) = parse_pair(request.rest)
       report(state => reports.comparison(state, one, other))
     }
+    "ASK" => {
+      (id, text) = protocol.parse_numbered_message(request.rest)
+      number = change(state => state.ask(SearchId(id), text))
+      Log.line("{caseworker} put question {number} to search {id}")
+      "OK {number}\n"
+    }
     "APPROVE" => {
       arguments = request.rest.upper_ascii()
       (pair, rivals) = arguments.cut_text(" OVER ")

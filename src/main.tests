@@ -273,7 +273,9 @@ test "only a caseworker may review, and only pairs that match" {
   with_server(() => {
     ticket = file("amina", amina, hassan)
     _ = file("hassan", hassan, "name=Fatima")
-    for request in ["REVIEW", "WEAK", "COMPARE 1 2", "APPROVE 1 2", "REJECT 1 2", "REMOVE 2"] {
+    for request in [
+      "REVIEW", "WEAK", "ASK 1 Hello", "COMPARE 1 2", "APPROVE 1 2", "REJECT 1 2", "REMOVE 2",
+    ] {
       expect is_refused("amina", request, "unknown") and is_refused(request, request, "unknown")
     }
 
@@ -783,6 +785,66 @@ test "when both talk at once, each gets the other's lines in order" {
   })
 }
 
+// ## Questions
+
+const born_1990 = "name=Amina; family=Yusuf; born=1990"
+const born_1988 = "name=Hassan; family=Yusuf; born=1988"
+
+// Like `file_both`, with years of birth.
+fn file_siblings() -> (Text, Text) {
+  sign_in("maya")
+  (file("amina", born_1990, born_1988), file("hassan", born_1988, born_1990))
+}
+
+test "a question reaches only its caller, at once and at each call, before their lines" {
+  with_server(() => {
+    (ticket, _) = connect_both()
+    expect send("hassan", "SAY Walaal") == "OK"
+    expect send("maya", "ASK 1 Which school?\nASK 1 Which teacher?") == "OK 1\nOK 2"
+    questions = "QUESTION 1 Which school?\nQUESTION 2 Which teacher?"
+    expect receive("amina") == "LINE 1 Walaal\n{questions}"
+    expect receive("hassan") == ""
+    expect send("later", "RESUME {ticket}") == "OK\nSTATUS connected 1\n{questions}\nLINE 1 Walaal"
+    expect send("maya", "ASK 2 Which school?") == "OK 1"
+  })
+}
+
+test "a caller can be asked only while they have a match, but the question outlasts it" {
+  with_server(() => {
+    ticket = file("amina", born_1990, born_1988)
+    _ = file("hassan", born_1988, "name=Fatima")
+    sign_in("maya")
+    for id in [1, 2] { expect is_refused("maya", "ASK {id} Hello", "unmatched") }
+
+    expect is_refused("maya", "ASK 9 Hello", "missing") and is_refused("maya", "ASK 9", "arguments")
+    expect receive("amina") == "" and receive("hassan") == ""
+
+    _ = file("brother", born_1988, born_1990)
+    expect send("maya", "REJECT 1 3") == "OK"
+    expect is_refused("maya", "ASK 1 Hello", "unmatched")
+    expect send("maya", "REOPEN 1 3\nASK 1 Hello") == "OK\nOK 1"
+    expect send("brother", "WITHDRAW") == "OK\nSTATUS closed"
+    expect send("later", "RESUME {ticket}") == "OK\nSTATUS searching\nQUESTION 1 Hello"
+  })
+}
+
+test "a search holds ten questions, of up to 1,000 bytes each" {
+  with_server(() => {
+    _ = file_siblings()
+    longest = "x".repeat(1_000)
+    for text in ["", "{longest}x"] { expect is_refused("maya", "ASK 1 {text}", "arguments") }
+
+    for number in 1..=10 {
+      expect send("maya", "ASK 1 {longest}") == "OK {number}"
+      expect receive("amina") == "QUESTION {number} {longest}"
+    }
+
+    expect is_refused("maya", "ASK 1 Hello", "many")
+    expect send("maya", "REJECT 1 2") == "OK"
+    expect is_refused("maya", "ASK 1 Hello", "unmatched")
+  })
+}
+
 // ## Crashes and bad disks
 // `simulate` runs each of these many times, with a crash, a power loss, a full disk or a failed
 // sync at each step in turn.
@@ -842,6 +904,16 @@ test "whatever fails, a confirmed no is kept" {
     expect told == "STATUS searching" or (was_lost and not reply.starts_with("OK"))
     sign_in("omar")
     expect refusals("omar", "1 2").has("REFUSED 1 1") == not was_lost
+  })
+}
+
+test "whatever fails, a confirmed question is kept" {
+  with_server(() => {
+    (ticket, _) = file_both()
+    reply = simulate(() => send("maya", "ASK 1 Which school?"))
+    told = call_back(ticket)
+    expect told == "STATUS searching\nQUESTION 1 Which school?"
+      or (told == "STATUS searching" and not reply.starts_with("OK"))
   })
 }
 

@@ -5,7 +5,7 @@ import server/saved_state
 import ./helpers
 import ./registry { SearchId }
 import ./review
-import ./state { State }
+import ./state { Seen, State }
 
 type Name = amina | hassan | nur
 type Family = warsame | ali
@@ -259,7 +259,7 @@ fn Both.expect_agreement(self) {
     expect @real.switchboard.no_count(SearchId(id)) == (@model.callers.get(id)?.noes else 0)
 
     var heard = List<Text>(), last = 0
-    while @real.view(SearchId(id), last).next_line is some(line) {
+    while @real.view(SearchId(id), Seen { line: last }).next_line is some(line) {
       heard.push(line.text)
       last = line.number
     }

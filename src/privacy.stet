@@ -3,7 +3,7 @@
 import ./callers { carry_out, Command }
 import ./refusal { Refusal }
 import ./registry { SearchId }
-import ./state { State }
+import ./state { Seen, State }
 
 // Returns what follows ERR in the reply, or none if it's OK.
 fn refusal_of(edit state: State, id: SearchId, command: Command) -> Refusal? {
@@ -51,7 +51,7 @@ pub fn strangers_change_nothing(
   their_command: Command,
   id: SearchId,
   own_command: Command,
-  last_line_seen: Int,
+  seen: Seen,
 ) -> ProofOnly<Bool> fails nothing {
   proved require is_stranger_to(state, stranger, id)
 
@@ -67,7 +67,7 @@ pub fn strangers_change_nothing(
   prove callers.due_refusal(state, id, own_command)
     == callers.due_refusal(undisturbed, id, own_command)
   prove state.status(id) == undisturbed.status(id)
-  is_told_the_same = state.view(id, last_line_seen) == undisturbed.view(id, last_line_seen)
+  is_told_the_same = state.view(id, seen) == undisturbed.view(id, seen)
   reply = refusal_of(edit state, id, own_command)
 
   // allow(lost-edit): only the reply matters

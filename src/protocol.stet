@@ -1,6 +1,7 @@
 // What all requests and replies have in common. A request is one line, and its reply ends with a
 // line that begins with OK or ERR.
 import error
+import ./questions { Message }
 import ./refusal { Refusal }
 
 pub const max_line_size = 4_096
@@ -32,6 +33,12 @@ fn without_direction_marks(text: Str) -> Text {
 
 pub fn parse_number(text: Str) -> Int { text.to_int() else fail Refusal.arguments }
 
+// Reads a number, and then the text of a question or of an answer.
+pub fn parse_numbered_message(arguments: Str) -> (Int, Message) {
+  (number, text) = arguments.cut(' ')
+  (parse_number(number), Message.of((text else "").trim()) else fail Refusal.arguments)
+}
+
 // Returns the reply that `run` gives to a line, or the error if it fails.
 pub fn answer(line: [u8], run: fn(Request) -> Text fails Refusal | error.Error) -> Text {
   run(parse(line)) catch e {
@@ -42,7 +49,7 @@ pub fn answer(line: [u8], run: fn(Request) -> Text fails Refusal | error.Error) 
   }
 }
 
-pub fn refused(reason: Refusal) -> Text { "ERR {reason.name} {reason.explanation}\n" }
+pub fn refused(reason: Refusal) -> Text { "ERR {reason.word()} {reason.explanation}\n" }
 
 // Logs a failure of the store, and returns the reply.
 pub fn report_unsaved(failure: error.Error) -> Text {
@@ -58,3 +65,6 @@ expect parse(" me  name=Amina ") == Request { verb: "ME", rest: "name=Amina" }
 expect parse("ME name=a\rOK") fails :text
 expect parse("\u{200f}SAY \u{202b}نعم\u{202c}") == Request { verb: "SAY", rest: "نعم" }
 expect parse([0xff]) fails :text
+expect parse_numbered_message("2  Which  school?") == (2, "Which  school?")
+expect parse_numbered_message("2 {"ن".repeat(501)}") fails :arguments
+expect parse_numbered_message("Which school?") fails :arguments

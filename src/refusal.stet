@@ -1,4 +1,4 @@
-// Why a request was refused. The client gets ERR, the case's name and its explanation.
+// Why a request was refused. The client gets ERR, the case's word and its explanation.
 pub table Refusal | explanation: Str {
   unknown         | "there's no such command here"
   arguments       | "that isn't what this command takes"
@@ -13,6 +13,7 @@ pub table Refusal | explanation: Str {
   later           | "nothing was done, so try again later"
   missing         | "there's no such search"
   unmatched       | "those two aren't each searching for the other"
+  alone           | "that search has no match that hasn't been ruled out"
   ended           | "that pair has been ruled out"
   busy            | "one of the two has an offer already"
   declined        | "one of the two said no"
@@ -21,4 +22,10 @@ pub table Refusal | explanation: Str {
   unconnected     | "nothing passes until you have both said yes"
   full            | "your relative has to clear some of your lines first"
   often           | "too many searches have come from your address, so try again later"
+  many            | "that search holds ten questions, so DROP one first"
+}
+
+// A search with no match gets the same word as a pair that doesn't match.
+pub fn Refusal.word(self) -> Str {
+  if self is :alone { "unmatched" } else { @name }
 }

@@ -3,6 +3,7 @@ import server/rules
 import server/saved_state
 import server/store
 import ./candidates { Candidate }
+import ./questions { Message, Question, Questions }
 import ./refusal { Refusal }
 import ./registry { Registry, Search, SearchId }
 import ./spellings { Spellings }
@@ -14,6 +15,7 @@ const respelling_batch_terms = 5_000
 pub type State {
   pub readonly registry: Registry = Registry(),
   pub readonly switchboard: Switchboard = Switchboard(),
+  pub readonly questions: Questions = Questions(),
 }
 
 pub State is store.Tables
@@ -67,10 +69,8 @@ pub fn State.file_search(edit self, take search: Search) -> SearchId {
   claim @registry.has(result) and identical(@switchboard, old @switchboard)
 
   // Whoever it matches, filing a search changes nothing that any other caller is told.
-  claim every id: SearchId, last_line_seen: Int {
-    if id != result {
-      @view(id, last_line_seen) == (old self).view(id, last_line_seen)
-    }
+  claim every id: SearchId, seen: Seen {
+    if id != result { @view(id, seen) == (old self).view(id, seen) }
   }
 
   @registry.file(search)
@@ -79,6 +79,7 @@ pub fn State.file_search(edit self, take search: Search) -> SearchId {
 pub fn State.remove_search(edit self, id: SearchId) {
   @registry.remove(id)
   @switchboard.forget(id)
+  @questions.forget(id)
 }
 
 // Respells as many of `ids` as suit one change, from the first on, and returns how many that was.
@@ -101,23 +102,25 @@ pub fn State.status(self, id: SearchId) -> Status {
 }
 
 // All that a caller is told, apart from the replies to their own requests.
-pub data View { status: Status, next_line: Line? }
+pub data View { status: Status, next_question: Question?, next_line: Line? }
 
-pub fn State.view(self, id: SearchId, last_line_seen: Int) -> View {
-  View { status: @status(id), next_line: @switchboard.next_line(id, last_line_seen) }
+// The numbers of the last question and the last line that a connection has been sent.
+pub data Seen { question: Int = 0, line: Int = 0 }
+
+pub fn State.view(self, id: SearchId, seen: Seen) -> View {
+  View {
+    status: @status(id),
+    next_question: @questions.next_open(id, seen.question),
+    next_line: @switchboard.next_line(id, seen.line),
+  }
 }
 
 // What a caller is told doesn't depend on what anyone wrote, or on which other searches there are.
-pub proof fn view_ignores_the_searches(
-  one: State,
-  other: State,
-  id: SearchId,
-  last_line_seen: Int,
-) {
+pub proof fn view_ignores_the_searches(one: State, other: State, id: SearchId, seen: Seen) {
   require identical(one.switchboard, other.switchboard)
   require one.registry.has(id) == other.registry.has(id)
 
-  claim one.view(id, last_line_seen) == other.view(id, last_line_seen)
+  claim one.view(id, seen) == other.view(id, seen)
 }
 
 pub fn State.agree(edit self, id: SearchId, offer: Int) { @switchboard.agree(id, offer) }
@@ -218,6 +221,15 @@ spec fn State.names_near_ties(self, search: SearchId, chosen: SearchId, named: [
   every rival: SearchId {
     if @nearly_ties(search, chosen, rival) { named.has(rival) }
   }
+}
+
+// Returns the question's number. Being asked hints at a match, so it takes one in both directions.
+pub fn State.ask(edit self, id: SearchId, text: Message) -> Int {
+  if @registry.matches(id).all(candidate => @switchboard.is_ruled_out(id, candidate.id)) {
+    fail Refusal.alone
+  }
+
+  @questions.ask(id, text)
 }
 
 pub fn State.reject(edit self, one: SearchId, other: SearchId) {
