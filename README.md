@@ -93,13 +93,14 @@ told whenever that changes. N is the number of their offer. Their relative's lin
 | `NO N` | Refuse it for good, even after being connected. Both mailboxes are erased |
 | `SAY text` | Send a line. Up to 1,000 wait for a relative |
 | `CLEAR number` | Erase the lines received, up to that one. A line that hasn't been sent yet is kept |
-| `WITHDRAW` | Erase the search, and both mailboxes if it's connected |
+| `ANSWER number text` | Answer an open question, in 1 to 1,000 bytes. That's final, and only caseworkers see it |
+| `WITHDRAW` | Erase the search with its questions and answers, and both mailboxes if it's connected |
 
 | A caseworker sends | To |
 |-|-|
-| `REVIEW` | List the waiting pairs, oldest search first. After `MORE A B`, send `REVIEW A B` for the next page, even if this one was empty. Large searches make for shorter pages |
+| `REVIEW` | List the waiting pairs, oldest search first. After `MORE A B`, send `REVIEW A B` for the next page, even if this one was empty. Large searches make for shorter pages. If either search holds a question, the `PAIR` line ends with `open=X answered=Y`, counting those of both |
 | `WEAK` | List the matches that score 7 to 9 in the same way, each once, with the older search first. After `MORE A B`, send `WEAK A B` |
-| `COMPARE A B` | See both descriptions, what each detail scored, each `RIVAL` and any current `OFFER`. Last comes `REFUSED id count` for each of the two whose caller has said no to an offer, since someone they refused may have filed again |
+| `COMPARE A B` | See both descriptions, what each detail scored, each `RIVAL` and any current `OFFER`. Then comes `ASKED id number text` for each question, A's first, each followed by any `ANSWERED id number text`. Last comes `REFUSED id count` for each of the two whose caller has said no to an offer, since someone they refused may have filed again |
 | `ASK A text` | Put a question of 1 to 1,000 bytes to A's caller, and get `OK number`. Each search's count from 1, and no number is used twice. It gets `ERR unmatched` unless A has a match that isn't ruled out, and `ERR many` if A holds ten questions, answered or not |
 | `APPROVE A B` | Make both an offer. If the pair has rivals, each has to be named, as in `APPROVE 1 2 OVER 5 8` |
 | `REJECT A B`, `REOPEN A B` | Rule a pair out, which ends their offer or connection, or take that back |

@@ -2,6 +2,7 @@
 import server/listener
 import server/saved_state
 import ./protocol { Request }
+import ./questions { Message }
 import ./refusal { Refusal }
 import ./registry { SearchId }
 import ./state { change, change_even_if_full, database, Seen, State }
@@ -74,7 +75,7 @@ fn run(id: SearchId, request: Request, last_line_sent: Int) -> Text {
 
   command = parse_command(request, last_line_sent)
   match command {
-    :yes(_) | :say(_) => change(state => carry_out(edit state, id, command))
+    :yes(_) | :say(_) | :answer(_, _) => change(state => carry_out(edit state, id, command))
     :no(_) | :clear(_) | :withdraw =>
       change_even_if_full(state => carry_out(edit state, id, command))
   }
@@ -82,7 +83,13 @@ fn run(id: SearchId, request: Request, last_line_sent: Int) -> Text {
   "OK\n"
 }
 
-pub type Command = yes(offer: Int) | no(offer: Int) | say(Text) | clear(last: Int) | withdraw
+pub type Command =
+  | yes(offer: Int)
+  | no(offer: Int)
+  | say(Text)
+  | clear(last: Int)
+  | answer(question: Int, Message)
+  | withdraw
 
 fn parse_command(request: Request, last_line_sent: Int) -> Command {
   match request.verb {
@@ -92,6 +99,11 @@ fn parse_command(request: Request, last_line_sent: Int) -> Command {
 
     // The relative may have just said a later line, which the caller has yet to see.
     "CLEAR" => :clear(min(protocol.parse_number(request.rest), last_line_sent))
+
+    "ANSWER" => {
+      (question, text) = protocol.parse_numbered_message(request.rest)
+      :answer(question, text)
+    }
 
     // This can't be undone, so "withdraw my answer" mustn't do it.
     "WITHDRAW" => if request.rest.is_empty() { :withdraw } else { fail Refusal.arguments }
@@ -110,6 +122,7 @@ pub spec fn due_refusal(state: State, id: SearchId, command: Command) -> Refusal
       :unconnected
     }
     :clear(_) => none
+    :answer(question, _) => if state.questions.is_open(id, question) { none } else { :question }
     :withdraw => if state.registry.has(id) { none } else { :missing }
   }
 }
@@ -125,7 +138,7 @@ pub fn carry_out(edit state: State, id: SearchId, command: Command) {
       :no(_) => state.switchboard.said_no(id, own.partner)
       :say(text) => state.view(own.partner, Seen { line: next_line - 1 }).next_line is some(line)
         and line.text == text
-      :clear(_) | :withdraw => true
+      :clear(_) | :answer(_, _) | :withdraw => true
     }
   }
 
@@ -159,6 +172,7 @@ pub fn carry_out(edit state: State, id: SearchId, command: Command) {
     :no(offer) => state.decline(id, offer)
     :say(text) => state.say(id, text)
     :clear(last) => state.clear_lines(id, last)
+    :answer(question, text) => state.answer(id, question, text)
     :withdraw => state.remove_search(id)
   }
 }

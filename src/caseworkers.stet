@@ -63,7 +63,7 @@ fn run(caseworker: Str, request: Request) -> Text {
 
 fn list(queue: Queue, arguments: Str) -> Text {
   start = if arguments.is_empty() { Position {} } else { parse_position(arguments) }
-  report(state => reports.page(review.page(state, queue, start)))
+  report(state => reports.page(state, review.page(state, queue, start)))
 }
 
 // A report may compare many searches, so callers are served while it's written.

@@ -1,8 +1,8 @@
 // These tests run the real main on a simulated network, disk and clock.
 import tasks
 import server/scenarios {
-  close, count_files_containing, day, power_loss, run_command, server_log, set_disk_fault, start,
-  wait, write_bytes, write_file,
+  close, count_files_containing, day, kill, power_loss, run_command, server_log, set_disk_fault,
+  start, wait, write_bytes, write_file,
 }
 import ./helpers { in_every_detail, spellings_file }
 
@@ -536,7 +536,9 @@ fn heard_beside(other: (Str, Str)?, is_first: Bool) -> List<Text> {
     ticket = file("amina", amina, hassan)
     if not is_first and other is some((me, sought)) { _ = file("other", me, sought) }
 
-    for request in ["YES 1", "SAY hello", "CLEAR 1", "NO 1", "REVIEW", "YES 0", "YES 2"] {
+    for request in [
+      "YES 1", "SAY hello", "CLEAR 1", "NO 1", "REVIEW", "ANSWER 1 Hodan", "YES 0", "YES 2",
+    ] {
       if other is not none { _ = send("other", request) }
       heard.push(send("amina", request))
     }
@@ -825,6 +827,7 @@ test "a caller can be asked only while they have a match, but the question outla
     expect send("maya", "REOPEN 1 3\nASK 1 Hello") == "OK\nOK 1"
     expect send("brother", "WITHDRAW") == "OK\nSTATUS closed"
     expect send("later", "RESUME {ticket}") == "OK\nSTATUS searching\nQUESTION 1 Hello"
+    expect send("later", "ANSWER 1 Hello") == "OK"
   })
 }
 
@@ -839,9 +842,79 @@ test "a search holds ten questions, of up to 1,000 bytes each" {
       expect receive("amina") == "QUESTION {number} {longest}"
     }
 
+    for text in ["", "{longest}x"] { expect is_refused("amina", "ANSWER 11 {text}", "arguments") }
+
+    expect send("amina", "ANSWER 4 {longest}") == "OK"
     expect is_refused("maya", "ASK 1 Hello", "many")
     expect send("maya", "REJECT 1 2") == "OK"
     expect is_refused("maya", "ASK 1 Hello", "unmatched")
+  })
+}
+
+// Returns what follows the scores in a comparison.
+fn after_scores(caseworker: Str, pair: Str) -> List<Text> {
+  send(caseworker, "COMPARE {pair}").lines()[8..].map(line => "{line}")
+}
+
+test "only its own caller can answer a question, just once, and only a caseworker reads it" {
+  with_server(() => {
+    (sister, brother) = file_siblings()
+    expect send("maya", "ASK 1 What was your goat called?") == "OK 1"
+    expect receive("amina") == "QUESTION 1 What was your goat called?" and receive("hassan") == ""
+    expect send("maya", "REVIEW") == "PAIR 1 2 score=23 rivals=0 open=1 answered=0\nOK"
+    expect is_refused("hassan", "ANSWER 1 Caddey", "question")
+    expect is_refused("maya", "ANSWER 1 Caddey", "unknown")
+    expect send("amina", "ANSWER 1 Caddey") == "OK"
+    expect is_refused("amina", "ANSWER 1 Madow", "question")
+    expect send("maya", "REVIEW") == "PAIR 1 2 score=23 rivals=0 open=0 answered=1\nOK"
+    goat: List<Text> = ["ASKED 1 1 What was your goat called?", "ANSWERED 1 1 Caddey"]
+    expect after_scores("maya", "1 2") == goat + ["OK"]
+    expect send("maya", "APPROVE 1 2") == "OK"
+
+    // They're connected, and the server is killed.
+    for caller in ["amina", "hassan"] { _ = send(caller, "YES 1") }
+
+    expect send("hassan", "SAY Walaal") == "OK"
+    close("amina")
+    expect send("maya", "ASK 1 Are you safe?") == "OK 2"
+    kill()
+    start([])
+    expect send("she", "RESUME {sister}")
+      == "OK\nSTATUS connected 1\nQUESTION 2 Are you safe?\nLINE 1 Walaal"
+    expect send("she", "ANSWER 2 No") == "OK"
+    expect send("he", "RESUME {brother}") == "OK\nSTATUS connected 1"
+
+    sign_in("omar")
+    expect send("omar", "ASK 2 Where are you?") == "OK 1"
+    hers = goat + ["ASKED 1 2 Are you safe?", "ANSWERED 1 2 No"]
+    expect after_scores("omar", "2 1")
+      == ["OFFER 2 1 connected", "OFFER 1 2 connected", "ASKED 2 1 Where are you?"] + hers + ["OK"]
+
+    // Her no leaves their questions alone, and his withdrawal erases only his.
+    expect send("she", "NO 1") == "OK\nSTATUS searching"
+    for id in [1, 2] { expect is_refused("omar", "ASK {id} Hello", "unmatched") }
+
+    expect receive("he") == "QUESTION 1 Where are you?\nSTATUS searching"
+    expect send("he", "ANSWER 1 Nairobi\nWITHDRAW") == "OK\nOK\nSTATUS closed"
+    _ = file("again", born_1988, born_1990)
+    expect after_scores("omar", "3 1") == hers + ["REFUSED 1 1", "OK"]
+  })
+}
+
+test "when a caller answers twice at once, the answer that got OK is the one that's kept" {
+  with_server(() => {
+    (ticket, _) = file_siblings()
+    expect send("maya", "ASK 1 Which school?") == "OK 1"
+    _ = send("office", "RESUME {ticket}")
+    callers = ["amina", "office", "hassan"]
+    replies = simulate(only: [], () => tasks.map(callers, who => send(who, "ANSWER 1 {who}")))
+    confirmed = replies.map(reply => reply.lines().has("OK"))
+    expect confirmed[0] != confirmed[1] and not confirmed[2]
+    expect after_scores("maya", "1 2") == [
+      "ASKED 1 1 Which school?",
+      "ANSWERED 1 1 {callers[if confirmed[0] { 0 } else { 1 }]}",
+      "OK",
+    ]
   })
 }
 
@@ -914,6 +987,20 @@ test "whatever fails, a confirmed question is kept" {
     told = call_back(ticket)
     expect told == "STATUS searching\nQUESTION 1 Which school?"
       or (told == "STATUS searching" and not reply.starts_with("OK"))
+  })
+}
+
+test "whatever fails, a confirmed answer is kept, and a question is open until it has one" {
+  with_server(() => {
+    (ticket, _) = file_both()
+    expect send("maya", "ASK 1 Which school?") == "OK 1"
+    expect receive("amina") == "QUESTION 1 Which school?"
+    reply = simulate(() => send("amina", "ANSWER 1 Hodan"))
+    told = call_back(ticket)
+    was_lost = told == "STATUS searching\nQUESTION 1 Which school?"
+    expect told == "STATUS searching" or (was_lost and not reply.starts_with("OK"))
+    sign_in("omar")
+    expect after_scores("omar", "1 2").has("ANSWERED 1 1 Hodan") == not was_lost
   })
 }
 

@@ -21,6 +21,17 @@ pub Questions is store.Tables
 
 pub fn Questions.new() -> Questions { Questions {} }
 
+// ## Terms for claims
+
+pub spec fn Questions.held(self, id: SearchId) -> [Question] {
+  inquiry = @inquiries.row(id) else return []
+  inquiry.held
+}
+
+pub spec fn Questions.is_open(self, id: SearchId, number: Int) -> Bool {
+  any question in @held(id) { question.number == number and question.answer is none }
+}
+
 // ## Looking up
 
 // Oldest first.
@@ -33,6 +44,10 @@ pub fn Questions.next_open(self, id: SearchId, after: Int) -> Question? {
 
 fn Questions.inquiry(self, id: SearchId) -> Inquiry { @inquiries.get(id) else Inquiry {} }
 
+fn Inquiry.position(self, number: Int) -> Size {
+  @held.find_where(question => question.number == number) else fail Refusal.question
+}
+
 // ## Changing
 
 // Returns the question's number.
@@ -42,6 +57,15 @@ pub fn Questions.ask(edit self, id: SearchId, text: Message) -> Int {
   number = asked + 1
   @inquiries.put(id, Inquiry { held: held + [Question { number, text }], asked: number })
   number
+}
+
+// An answer is final, so nobody gets a second guess.
+pub fn Questions.answer(edit self, id: SearchId, number: Int, text: Message) {
+  var inquiry = @inquiry(id)
+  at = inquiry.position(number)
+  if inquiry.held[at].answer is not none { fail Refusal.question }
+  inquiry.held[at].answer = text
+  @inquiries.put(id, inquiry)
 }
 
 // Erases all that a search was asked, and its answers.

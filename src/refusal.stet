@@ -23,6 +23,7 @@ pub table Refusal | explanation: Str {
   full            | "your relative has to clear some of your lines first"
   often           | "too many searches have come from your address, so try again later"
   many            | "that search holds ten questions, so DROP one first"
+  question        | "there's no such question, or it's closed"
 }
 
 // A search with no match gets the same word as a pair that doesn't match.

@@ -7,10 +7,13 @@ import ./review { Page }
 import ./scoring
 import ./state { State }
 
-pub fn page(listed: Page) -> Text {
+pub fn page(state: State, listed: Page) -> Text {
   var lines = ""
   for entry in listed.entries {
-    lines.add("PAIR {ids(entry.one, entry.other)} score={entry.score} rivals={entry.rival_count}\n")
+    lines.add("PAIR {ids(entry.one, entry.other)} score={entry.score} rivals={entry.rival_count}")
+    held = state.questions.held_by(entry.one) + state.questions.held_by(entry.other)
+    open = held.count(question => question.answer is none)
+    lines.add(if held.is_empty() { "\n" } else { " open={open} answered={held.size - open}\n" })
   }
 
   if listed.next is some(next) { lines.add("MORE {ids(next.one, next.other)}\n") }
@@ -28,6 +31,14 @@ pub fn comparison(state: State, one: SearchId, other: SearchId) -> Text {
   for id in [one, other] {
     partner = state.switchboard.partner(id) else continue
     lines.add("OFFER {ids(id, partner)} {state.status(id).word()}\n")
+  }
+
+  for id in [one, other] {
+    for question in state.questions.held_by(id) {
+      lines.add("ASKED {Int(id)} {question.number} {question.text}\n")
+      answer = question.answer else continue
+      lines.add("ANSWERED {Int(id)} {question.number} {answer}\n")
+    }
   }
 
   // Someone who was refused may have filed again, and this may be them.

@@ -131,6 +131,10 @@ pub fn State.say(edit self, id: SearchId, text: Str) { @switchboard.say(id, text
 
 pub fn State.clear_lines(edit self, id: SearchId, last: Int) { @switchboard.clear(id, last) }
 
+pub fn State.answer(edit self, id: SearchId, number: Int, text: Message) {
+  @questions.answer(id, number, text)
+}
+
 // ## Caseworkers
 
 // Another candidate for one of a pair's searches, who fits it nearly as well or better.
