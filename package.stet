@@ -6,11 +6,11 @@ limits src/main.stet
   may read $BACKUP_SENT, args
   may edit $--data, data
   only src/talk may use src/callers.serve, src/caseworkers.serve
-  only src/caseworkers may use src/state.State.approve, src/state.State.ask
+  only src/caseworkers may use src/state.State.approve, src/state.State.ask, src/state.State.drop_question
   only src/callers may use src/state.State.agree, src/state.State.answer
   only src/callers, src/privacy may use src/callers.carry_out
   only src/state may use src/switchboard.Switchboard.introduce, src/switchboard.Switchboard.agree
-  only src/state may use src/questions.Questions.ask, src/questions.Questions.answer, src/questions.Questions.next_open
+  only src/state may use src/questions.Questions.ask, src/questions.Questions.answer, src/questions.Questions.drop, src/questions.Questions.next_open
   // The code that answers a caller can't look at what anyone wrote, or at who matches.
   only src/caseworkers may use src/reports.stet
   only src/caseworkers, src/reports may use src/review.stet

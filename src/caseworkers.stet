@@ -30,6 +30,12 @@ fn run(caseworker: Str, request: Request) -> Text {
       Log.line("{caseworker} put question {number} to search {id}")
       "OK {number}\n"
     }
+    "DROP" => {
+      [id, number] = request.rest.words().map(protocol.parse_number) else fail Refusal.arguments
+      change_even_if_full(state => state.drop_question(SearchId(id), number))
+      Log.line("{caseworker} dropped question {number} to search {id}")
+      "OK\n"
+    }
     "APPROVE" => {
       arguments = request.rest.upper_ascii()
       (pair, rivals) = arguments.cut_text(" OVER ")

@@ -274,7 +274,8 @@ test "only a caseworker may review, and only pairs that match" {
     ticket = file("amina", amina, hassan)
     _ = file("hassan", hassan, "name=Fatima")
     for request in [
-      "REVIEW", "WEAK", "ASK 1 Hello", "COMPARE 1 2", "APPROVE 1 2", "REJECT 1 2", "REMOVE 2",
+      "REVIEW", "WEAK", "ASK 1 Hello", "DROP 1 1", "COMPARE 1 2", "APPROVE 1 2", "REJECT 1 2",
+      "REMOVE 2",
     ] {
       expect is_refused("amina", request, "unknown") and is_refused(request, request, "unknown")
     }
@@ -831,7 +832,7 @@ test "a caller can be asked only while they have a match, but the question outla
   })
 }
 
-test "a search holds ten questions, of up to 1,000 bytes each" {
+test "a search holds ten questions, of up to 1,000 bytes each, and no number is used twice" {
   with_server(() => {
     _ = file_siblings()
     longest = "x".repeat(1_000)
@@ -846,6 +847,10 @@ test "a search holds ten questions, of up to 1,000 bytes each" {
 
     expect send("amina", "ANSWER 4 {longest}") == "OK"
     expect is_refused("maya", "ASK 1 Hello", "many")
+    expect send("maya", "DROP 1 10") == "OK"
+    expect is_refused("maya", "DROP 1 10", "question")
+    expect send("maya", "ASK 1 Hello") == "OK 11"
+    expect receive("amina") == "QUESTION 11 Hello"
     expect send("maya", "REJECT 1 2") == "OK"
     expect is_refused("maya", "ASK 1 Hello", "unmatched")
   })
@@ -898,6 +903,55 @@ test "only its own caller can answer a question, just once, and only a caseworke
     expect send("he", "ANSWER 1 Nairobi\nWITHDRAW") == "OK\nOK\nSTATUS closed"
     _ = file("again", born_1988, born_1990)
     expect after_scores("omar", "3 1") == hers + ["REFUSED 1 1", "OK"]
+  })
+}
+
+test "a dropped question is gone with its answer, and its caller isn't told" {
+  with_server(() => {
+    (ticket, _) = file_siblings()
+    for number in 1..=3 { expect send("maya", "ASK 1 Hello") == "OK {number}" }
+
+    expect send("amina", "ANSWER 1 Hodan").ends_with("\nOK")
+    expect is_refused("maya", "DROP 9 1", "missing") and is_refused("maya", "DROP 2 1", "question")
+    for request in ["DROP 1", "DROP 1 2 3"] { expect is_refused("maya", request, "arguments") }
+
+    expect send("maya", "DROP 1 1\nDROP 1 2") == "OK\nOK"
+    expect receive("amina") == ""
+    expect is_refused("amina", "ANSWER 2 Hodan", "question")
+    expect send("later", "RESUME {ticket}") == "OK\nSTATUS searching\nQUESTION 3 Hello"
+    expect after_scores("maya", "1 2") == ["ASKED 1 3 Hello", "OK"]
+    expect send("maya", "DROP 1 3\nREVIEW") == "OK\nPAIR 1 2 score=23 rivals=0\nOK"
+  })
+}
+
+test "a question and its answer aren't logged, and leave the disk within a day of being erased" {
+  (who, request) = each(("maya", "DROP 1 1"), ("maya", "REMOVE 1"), ("amina", "WITHDRAW"))
+  with_server(() => {
+    _ = file_siblings()
+    expect send("maya", "ASK 1 What was your goat called?") == "OK 1"
+    expect send("amina", "ANSWER 1 Caddey").ends_with("\nOK")
+    expect count_files_containing("goat") > 0 and count_files_containing("Caddey") > 0
+    expect send(who, request).starts_with("OK")
+
+    logged = server_log(0).join("\n")
+    expect logged.contains("\"maya\" put question 1 to search 1")
+    expect logged.contains("\"maya\" dropped question 1 to search 1") == (request == "DROP 1 1")
+    expect not logged.contains("goat") and not logged.contains("Caddey")
+    wait(day)
+    expect count_files_containing("goat") + count_files_containing("Caddey") == 0
+  })
+}
+
+test "when two caseworkers ask at once, only one gets the last place" {
+  with_server(() => {
+    _ = file_siblings()
+    sign_in("omar")
+    for number in 1..=9 { expect send("maya", "ASK 1 Hello") == "OK {number}" }
+
+    replies = simulate(only: [], () => tasks.map(["maya", "omar"], who => send(who, "ASK 1 Hello")))
+    expect replies.sorted()
+      == ["ERR many that search holds ten questions, so DROP one first", "OK 10"]
+    expect receive("amina") == List.filled_by(10, i => "QUESTION {i + 1} Hello").join("\n")
   })
 }
 

@@ -68,5 +68,12 @@ pub fn Questions.answer(edit self, id: SearchId, number: Int, text: Message) {
   @inquiries.put(id, inquiry)
 }
 
+// Erases a question and any answer. That frees its place, but not its number.
+pub fn Questions.drop(edit self, id: SearchId, number: Int) {
+  var inquiry = @inquiry(id)
+  _ = inquiry.held.remove(inquiry.position(number))
+  @inquiries.put(id, inquiry)
+}
+
 // Erases all that a search was asked, and its answers.
 pub fn Questions.forget(edit self, id: SearchId) { @inquiries.remove(id) }

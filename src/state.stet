@@ -236,6 +236,11 @@ pub fn State.ask(edit self, id: SearchId, text: Message) -> Int {
   @questions.ask(id, text)
 }
 
+pub fn State.drop_question(edit self, id: SearchId, number: Int) {
+  if not @registry.has(id) { fail Refusal.missing }
+  @questions.drop(id, number)
+}
+
 pub fn State.reject(edit self, one: SearchId, other: SearchId) {
   @check_pair(one, other)
   @switchboard.reject(one, other)
