@@ -10,12 +10,14 @@ const max_held = 10  // for each search, answered or not
 pub type Message = Text where 1 <= it.size <= 1_000
 
 // It's open until it has an answer.
-pub data Question { number: Int, text: Message, answer: Message? = none }
+pub data Question { number: Int, text: Message, answer: Message? }
 
-// The questions that one search holds, oldest first, and how many it has ever been asked.
-data Inquiry { held: List<Question> = [], asked: Int = 0 }
-
-pub type Questions { inquiries: store.Table<SearchId, Inquiry> = store.Table() }
+// Each question and each answer is a new row, since a full store still lets a row grow a little.
+pub type Questions {
+  texts: store.Table<(SearchId, Int), Message> = store.Table(),  // by search and number
+  answers: store.Table<(SearchId, Int), Message> = store.Table(),  // likewise
+  counts: store.Table<SearchId, Int> = store.Table(),  // how many each has ever been asked
+}
 
 pub Questions is store.Tables
 
@@ -23,57 +25,52 @@ pub fn Questions.new() -> Questions { Questions {} }
 
 // ## Terms for claims
 
-pub spec fn Questions.held(self, id: SearchId) -> [Question] {
-  inquiry = @inquiries.row(id) else return []
-  inquiry.held
-}
-
 pub spec fn Questions.is_open(self, id: SearchId, number: Int) -> Bool {
-  any question in @held(id) { question.number == number and question.answer is none }
+  @texts.row((id, number)) is not none and @answers.row((id, number)) is none
 }
 
 // ## Looking up
 
 // Oldest first.
-pub fn Questions.held_by(self, id: SearchId) -> List<Question> { @inquiry(id).held }
+pub fn Questions.held_by(self, id: SearchId) -> List<Question> {
+  @texts.all()
+    .under(id)
+    .to_list()
+    .map(((key, text)) => { Question { number: key.1, text, answer: @answers.get(key) } })
+}
 
 // Returns a caller's first open question whose number is above `after`.
 pub fn Questions.next_open(self, id: SearchId, after: Int) -> Question? {
   @held_by(id).first_where(question => question.answer is none and question.number > after)
 }
 
-fn Questions.inquiry(self, id: SearchId) -> Inquiry { @inquiries.get(id) else Inquiry {} }
-
-fn Inquiry.position(self, number: Int) -> Size {
-  @held.find_where(question => question.number == number) else fail Refusal.question
-}
-
 // ## Changing
 
 // Returns the question's number.
 pub fn Questions.ask(edit self, id: SearchId, text: Message) -> Int {
-  Inquiry { held, asked } = @inquiry(id)
-  if held.size >= max_held { fail Refusal.many }
-  number = asked + 1
-  @inquiries.put(id, Inquiry { held: held + [Question { number, text }], asked: number })
+  if @texts.count_under(id) >= max_held { fail Refusal.many }
+  number = (@counts.get(id) else 0) + 1
+  @counts.put(id, number)
+  @texts.insert((id, number), text)
   number
 }
 
 // An answer is final, so nobody gets a second guess.
 pub fn Questions.answer(edit self, id: SearchId, number: Int, text: Message) {
-  var inquiry = @inquiry(id)
-  at = inquiry.position(number)
-  if inquiry.held[at].answer is not none { fail Refusal.question }
-  inquiry.held[at].answer = text
-  @inquiries.put(id, inquiry)
+  if not @texts.has((id, number)) or @answers.has((id, number)) { fail Refusal.question }
+  @answers.insert((id, number), text)
 }
 
 // Erases a question and any answer. That frees its place, but not its number.
 pub fn Questions.drop(edit self, id: SearchId, number: Int) {
-  var inquiry = @inquiry(id)
-  _ = inquiry.held.remove(inquiry.position(number))
-  @inquiries.put(id, inquiry)
+  if not @texts.has((id, number)) { fail Refusal.question }
+  @texts.remove((id, number))
+  @answers.remove((id, number))
 }
 
 // Erases all that a search was asked, and its answers.
-pub fn Questions.forget(edit self, id: SearchId) { @inquiries.remove(id) }
+pub fn Questions.forget(edit self, id: SearchId) {
+  _ = @texts.remove_range(:under(id))
+  _ = @answers.remove_range(:under(id))
+  @counts.remove(id)
+}
