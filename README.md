@@ -103,7 +103,7 @@ told whenever that changes. N is the number of their offer. Their relative's lin
 | `COMPARE A B` | See both descriptions, what each detail scored, each `RIVAL` and any current `OFFER`. Then comes `ASKED id number text` for each question, A's first, each followed by any `ANSWERED id number text`. Last comes `REFUSED id count` for each of the two whose caller has said no to an offer, since someone they refused may have filed again |
 | `ASK A text` | Put a question of 1 to 1,000 bytes to A's caller, and get `OK number`. Each search's count from 1, and no number is used twice. It gets `ERR unmatched` unless A has a match that isn't ruled out, and `ERR many` if A holds ten questions, answered or not |
 | `DROP A number` | Erase a question and any answer, which frees its place. The caller isn't told |
-| `APPROVE A B` | Make both an offer. If the pair has rivals, each has to be named, as in `APPROVE 1 2 OVER 5 8` |
+| `APPROVE A B` | Make both an offer. If the pair has rivals, each has to be named, as in `APPROVE 1 2 OVER 5 8`. It gets `ERR waiting` while either search, or any of those rivals, has an open question |
 | `REJECT A B`, `REOPEN A B` | Rule a pair out, which ends their offer or connection, or take that back |
 | `REMOVE A` | Erase a search, such as a duplicate or a hoax |
 

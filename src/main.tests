@@ -341,6 +341,9 @@ test "a weak pair is listed until it has its offer or is ruled out" {
     expect send("maya", "REVIEW") == "OK"
     expect send("maya", "WEAK") == "PAIR 1 2 score=9 rivals=1\nPAIR 1 3 score=9 rivals=1\nOK"
     expect is_refused("maya", "WEAK 1", "arguments")
+    expect send("maya", "ASK 2 Which school?") == "OK 1"
+    expect send("hassan", "ANSWER 1 Hodan") == "QUESTION 1 Which school?\nOK"
+    expect send("maya", "WEAK").starts_with("PAIR 1 2 score=9 rivals=1 open=0 answered=1\n")
     expect send("maya", "APPROVE 1 2 OVER 3") == "OK"
     expect send("maya", "WEAK") == "PAIR 1 3 score=9 rivals=1\nOK"
     expect send("maya", "REJECT 1 3") == "OK"
@@ -867,6 +870,8 @@ test "only its own caller can answer a question, just once, and only a caseworke
     expect send("maya", "ASK 1 What was your goat called?") == "OK 1"
     expect receive("amina") == "QUESTION 1 What was your goat called?" and receive("hassan") == ""
     expect send("maya", "REVIEW") == "PAIR 1 2 score=23 rivals=0 open=1 answered=0\nOK"
+    for pair in ["1 2", "2 1"] { expect is_refused("maya", "APPROVE {pair}", "waiting") }
+
     expect is_refused("hassan", "ANSWER 1 Caddey", "question")
     expect is_refused("maya", "ANSWER 1 Caddey", "unknown")
     expect send("amina", "ANSWER 1 Caddey") == "OK"
@@ -939,6 +944,60 @@ test "a question and its answer aren't logged, and leave the disk within a day o
     expect not logged.contains("goat") and not logged.contains("Caddey")
     wait(day)
     expect count_files_containing("goat") + count_files_containing("Caddey") == 0
+  })
+}
+
+test "a rival who has yet to answer can't be passed over, until the question is dropped" {
+  with_server(() => {
+    _ = file_siblings()
+    _ = file("namesake", born_1988, born_1990)
+    for id in [2, 3] { expect send("maya", "ASK {id} Which school?") == "OK 1" }
+
+    expect send("hassan", "ANSWER 1 Hodan") == "QUESTION 1 Which school?\nOK"
+    first = "PAIR 1 2 score=21 rivals=1 open=0 answered=1"
+    expect send("maya", "REVIEW") == "{first}\nPAIR 1 3 score=21 rivals=1 open=1 answered=0\nOK"
+    expect is_refused("maya", "APPROVE 1 2", "rivals")
+    for pair in ["1 2", "2 1"] {
+      expect is_refused("maya", "APPROVE {pair} OVER 3", "waiting")
+    }
+
+    expect receive("namesake") == "QUESTION 1 Which school?" and receive("amina") == ""
+    expect send("maya", "DROP 3 1") == "OK"
+    expect send("maya", "REVIEW") == "{first}\nPAIR 1 3 score=21 rivals=1\nOK"
+    expect is_refused("namesake", "ANSWER 1 Hodan", "question")
+    expect send("maya", "APPROVE 1 2 OVER 3") == "OK"
+  })
+}
+
+test "an approval's other refusals come before waiting, and an open question stops no yes" {
+  with_server(() => {
+    _ = introduce_both()
+    _ = file("stranger", hassan, "name=Fatima")
+    expect send("maya", "ASK 1 Hello") == "OK 1"
+    for (pair, reason) in [("9 1", "missing"), ("1 3", "unmatched"), ("1 2", "busy")] {
+      expect is_refused("maya", "APPROVE {pair}", reason)
+    }
+
+    expect send("amina", "YES 1") == "QUESTION 1 Hello\nOK\nSTATUS agreed 1"
+    expect send("maya", "REJECT 1 2") == "OK"
+    expect is_refused("maya", "APPROVE 1 2", "ended")
+    expect send("maya", "REOPEN 1 2") == "OK"
+    expect is_refused("maya", "APPROVE 1 2", "waiting")
+  })
+}
+
+test "when a question races an approval, the offer comes first or not at all" {
+  with_server(() => {
+    _ = file_siblings()
+    sign_in("omar")
+    (asked, approved) = simulate(only: [], () => {
+      tasks.all(() => send("omar", "ASK 1 Hello"), () => send("maya", "APPROVE 1 2"))
+    })
+
+    expect asked == "OK 1"
+    expect approved == "OK" or approved.starts_with("ERR waiting ")
+    offer = if approved == "OK" { "STATUS offered 1\n" } else { "" }
+    expect receive("amina") == "{offer}QUESTION 1 Hello"
   })
 }
 

@@ -44,6 +44,10 @@ pub fn Questions.next_open(self, id: SearchId, after: Int) -> Question? {
   @held_by(id).first_where(question => question.answer is none and question.number > after)
 }
 
+pub fn Questions.has_open(self, id: SearchId) -> Bool {
+  @texts.all().under(id).keys().any(key => not @answers.has(key))
+}
+
 // ## Changing
 
 // Returns the question's number.

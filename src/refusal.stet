@@ -24,6 +24,7 @@ pub table Refusal | explanation: Str {
   often           | "too many searches have come from your address, so try again later"
   many            | "that search holds ten questions, so DROP one first"
   question        | "there's no such question, or it's closed"
+  waiting         | "one of the two, or a rival, has a question to answer first"
 }
 
 // A search with no match gets the same word as a pair that doesn't match.

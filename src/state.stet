@@ -205,10 +205,16 @@ pub fn State.approve(edit self, one: SearchId, other: SearchId, passed_over: [Se
     @switchboard.offer_to(one)?.partner == other and @switchboard.offer_to(other)?.partner == one
   }
 
-  for rival in @rivals(one, other) {
+  rivals = @rivals(one, other)
+  for rival in rivals {
     if not passed_over.has(rival.candidate.id) { fail Refusal.rivals }
   }
 
+  @switchboard.check_free(one, other)
+  is_waiting = @questions.has_open(one)
+    or @questions.has_open(other)
+    or rivals.any(rival => @questions.has_open(rival.candidate.id))
+  if is_waiting { fail Refusal.waiting }
   @switchboard.introduce(one, other)
 }
 

@@ -167,10 +167,15 @@ pub fn Switchboard.introduce(edit self, one: SearchId, other: SearchId) {
     if id != one and id != other { @offer_to(id) == (old self).offer_to(id) }
   }
 
-  if @is_ruled_out(one, other) { fail Refusal.ended }
-  if @offers.has(one) or @offers.has(other) { fail Refusal.busy }
+  @check_free(one, other)
   @make_offer(one, other)
   @make_offer(other, one)
+}
+
+// Fails unless the two could be introduced.
+pub fn Switchboard.check_free(self, one: SearchId, other: SearchId) {
+  if @is_ruled_out(one, other) { fail Refusal.ended }
+  if @offers.has(one) or @offers.has(other) { fail Refusal.busy }
 }
 
 fn Switchboard.make_offer(edit self, id: SearchId, partner: SearchId) {
