@@ -27,6 +27,11 @@ type Step =
   | both_yes(Pick)
   | no(Pick)
   | say(Pick)
+  | ask(Pick)
+  | answer(Pick, back: Pick)  // `back` counts back from the caller's latest question.
+  | drop(Pick, back: Pick)
+
+data Asked { number: Int, text: Text, answer: Text? = none }
 
 data Caller {
   me: Who,
@@ -36,6 +41,8 @@ data Caller {
   offers: Int = 0,
   noes: Int = 0,
   heard: List<Text> = [],
+  ever_asked: Int = 0,
+  questions: List<Asked> = [],
 }
 
 type Model {
@@ -142,6 +149,12 @@ fn Model.status(self, id: Int) -> (Str, Int?) {
   if caller.said_yes { ("agreed", caller.offers) } else { ("offered", caller.offers) }
 }
 
+fn Model.open_questions(self, id: Int) -> List<(Int, Text)> {
+  (@callers.get(id)?.questions else [])
+    .filter(asked => asked.answer is none)
+    .map(asked => (asked.number, asked.text))
+}
+
 // ## Taking a step in both
 
 type Both { model: Model = Model {}, real: State = State() }
@@ -176,6 +189,7 @@ fn Both.approve(edit self, one: Int, other: Int, names_rivals: Bool) {
     and (names_rivals or rivals.is_empty())
     and not @model.is_ended(one, other)
     and [one, other].all(id => @model.caller(id).partner is none)
+    and (rivals + [one, other]).all(id => @model.open_questions(id).is_empty())
   named = rivals.filter(_ => names_rivals).map(id => SearchId(id))
   expect @accepts(real => real.approve(SearchId(one), SearchId(other), named)) == is_allowed
   if not is_allowed { return }
@@ -191,6 +205,41 @@ fn Both.yes(edit self, id: Int) {
   Caller { partner, offers, .. } = @model.caller(id)
   expect @accepts(real => real.agree(SearchId(id), offers)) == (partner is not none)
   @model.edit_caller(id, caller => { caller.said_yes = partner is not none })
+}
+
+fn Both.ask(edit self, id: Int, text: Str) {
+  is_allowed = @model.caller(id).questions.size < 10
+    and @model.callers.any(
+      (other, _) => @model.score(id, other) >= 7 and not @model.is_ended(id, other)
+    )
+  number = @model.caller(id).ever_asked + 1
+  was_accepted = @accepts(real => {
+    given = real.ask(SearchId(id), text)
+    expect given == number
+  })
+
+  expect was_accepted == is_allowed
+  if not is_allowed { return }
+  @model.edit_caller(id, caller => {
+    caller.ever_asked = number
+    caller.questions.push(Asked { number, text })
+  })
+}
+
+fn Both.answer(edit self, id: Int, number: Int, text: Str) {
+  is_open = @model.open_questions(id).any(open => open.0 == number)
+  expect @accepts(real => real.answer(SearchId(id), number, text)) == is_open
+  @model.edit_caller(id, caller => {
+    for edit asked in caller.questions {
+      if is_open and asked.number == number { asked.answer = text }
+    }
+  })
+}
+
+fn Both.drop(edit self, id: Int, number: Int) {
+  is_held = @model.caller(id).questions.any(asked => asked.number == number)
+  expect @accepts(real => real.drop_question(SearchId(id), number)) == is_held
+  @model.edit_caller(id, caller => caller.questions.retain(asked => asked.number != number))
 }
 
 fn Both.step(edit self, step: Step, text: Str) {
@@ -249,6 +298,15 @@ fn Both.step(edit self, step: Step, text: Str) {
         @model.edit_caller(partner, caller => caller.heard.push(text))
       }
     }
+    :ask(pick) => @ask(ids[pick % ids.size], text)
+    :answer(pick, back) => {
+      id = ids[pick % ids.size]
+      @answer(id, @model.caller(id).ever_asked - back, text)
+    }
+    :drop(pick, back) => {
+      id = ids[pick % ids.size]
+      @drop(id, @model.caller(id).ever_asked - back)
+    }
   }
 }
 
@@ -265,6 +323,17 @@ fn Both.expect_agreement(self) {
     }
 
     expect heard == (@model.callers.get(id)?.heard else [])
+
+    var open = List<(Int, Text)>(), seen = Seen {}
+    while @real.view(SearchId(id), seen).next_question is some(question) {
+      open.push((question.number, question.text))
+      seen.question = question.number
+    }
+
+    expect open == @model.open_questions(id)
+    held = @real.questions.held_by(SearchId(id))
+    expect held.map(it => Asked { number: it.number, text: it.text, answer: it.answer })
+      == (@model.callers.get(id)?.questions else [])
   }
 
   limits = review.PageLimits { entries: 10_000 }
@@ -329,6 +398,28 @@ test "the State agrees with the model through a busy day" {
 
   for index in 0..80 {
     both.step(random_step(edit rng), "line {index}")
+    both.expect_agreement()
+  }
+}
+
+fn random_follow_up(edit rng: random.Rng) -> Step {
+  pick: Pick = rng.below(8)
+  back: Pick = rng.below(2)
+  match rng.below(10) {
+    0 | 1 => :ask(pick)
+    2..=4 => :answer(pick, back)
+    5 => :drop(pick, back)
+    else => random_step(edit rng)
+  }
+}
+
+test "the State agrees with the model through a day of questions" {
+  set_time_limit(120s)
+  var rng = random.new(each(0..20)), both = Both {}
+  for _ in 0..8 { both.file(random_who(edit rng), random_who(edit rng)) }
+
+  for index in 0..80 {
+    both.step(random_follow_up(edit rng), "line {index}")
     both.expect_agreement()
   }
 }
