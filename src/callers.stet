@@ -167,6 +167,17 @@ pub fn carry_out(edit state: State, id: SearchId, command: Command) {
       or state.switchboard.noes_from(one) == (old state.switchboard).noes_from(one) + added
   }
 
+  // It touches nobody else's questions or answers, not even a partner's.
+  claim every other: SearchId {
+    if other != id or command is not :answer(_, _) | :withdraw {
+      state.questions.is_same_for(old state.questions, other)
+    }
+  }
+
+  claim if succeeds and command is :answer(question, text) {
+    state.questions.answer_to(id, question) == text
+  }
+
   match command {
     :yes(offer) => state.agree(id, offer)
     :no(offer) => state.decline(id, offer)

@@ -13,9 +13,10 @@ fn refusal_of(edit state: State, id: SearchId, command: Command) -> Refusal? {
   none
 }
 
-// Take two worlds that differ in what anyone wrote, and in which other searches there are. A
-// command gets the same reply in both, and leaves them differing in nothing else, so the same goes
-// for the next command, and for `view_ignores_the_searches`.
+// Take two worlds that differ in anyone's description, in which other searches there are, and in
+// the questions and answers of every other caller, even a partner. A command gets the same reply in
+// both, and leaves them differing in nothing else, so the same goes for the next command, and for
+// `view_ignores_the_searches`.
 pub fn replies_ignore_the_searches(
   edit one: State,
   edit other: State,
@@ -24,6 +25,7 @@ pub fn replies_ignore_the_searches(
 ) -> ProofOnly<Bool> fails nothing {
   proved require identical(one.switchboard, other.switchboard)
   proved require one.registry.has(id) == other.registry.has(id)
+  proved require one.questions.is_same_for(other.questions, id)
 
   claim result
 
@@ -33,6 +35,7 @@ pub fn replies_ignore_the_searches(
     first == second
       and identical(one.switchboard, other.switchboard)
       and one.registry.has(id) == other.registry.has(id)
+      and one.questions.is_same_for(other.questions, id)
   )
 }
 

@@ -115,10 +115,12 @@ pub fn State.view(self, id: SearchId, seen: Seen) -> View {
   }
 }
 
-// What a caller is told doesn't depend on what anyone wrote, or on which other searches there are.
+// What a caller is told doesn't depend on anyone's description, on which other searches there are,
+// or on what any other caller was asked or answered.
 pub proof fn view_ignores_the_searches(one: State, other: State, id: SearchId, seen: Seen) {
   require identical(one.switchboard, other.switchboard)
   require one.registry.has(id) == other.registry.has(id)
+  require one.questions.is_same_for(other.questions, id)
 
   claim one.view(id, seen) == other.view(id, seen)
 }
@@ -132,7 +134,18 @@ pub fn State.say(edit self, id: SearchId, text: Str) { @switchboard.say(id, text
 pub fn State.clear_lines(edit self, id: SearchId, last: Int) { @switchboard.clear(id, last) }
 
 pub fn State.answer(edit self, id: SearchId, number: Int, text: Message) {
+  claim @changes_only_questions_to(old self, id)
+
   @questions.answer(id, number, text)
+}
+
+// No score, status, offer or line is different, and nor is anyone else's question or answer.
+spec fn State.changes_only_questions_to(self, before: State, id: SearchId) -> Bool {
+  identical(@registry, before.registry)
+    and identical(@switchboard, before.switchboard)
+    and every other: SearchId {
+      if other != id { @questions.is_same_for(before.questions, other) }
+    }
 }
 
 // ## Caseworkers
@@ -191,14 +204,26 @@ pub fn State.approve(edit self, one: SearchId, other: SearchId, passed_over: [Se
       and (old self).names_near_ties(other, one, passed_over)
   }
 
-  // Nothing else is a reason to refuse, but that one of the two has an offer or the pair has ended.
+  // Nobody is made an offer, or passed over, while a question to them is open.
+  claim every id: SearchId {
+    if succeeds and (old @questions).is_waiting_for(id) {
+      @switchboard.offer_to(id) == (old @switchboard).offer_to(id)
+        and not (old self).nearly_ties(one, other, id)
+        and not (old self).nearly_ties(other, one, id)
+    }
+  }
+
+  // Nothing else is a reason to refuse, but that one of the two has an offer, the pair has ended or
+  // an answer is awaited.
   claim if (old @registry).seek_each_other(one, other)
       and (old self).names_near_ties(one, other, passed_over)
       and (old self).names_near_ties(other, one, passed_over) {
     succeeds
       == ((old @switchboard).offer_to(one) is none
         and (old @switchboard).offer_to(other) is none
-        and not (old @switchboard).has_ended(one, other))
+        and not (old @switchboard).has_ended(one, other)
+        and not (old self).awaits_an_answer(one, other)
+        and not (old self).awaits_an_answer(other, one))
   }
 
   claim if succeeds {
@@ -233,8 +258,23 @@ spec fn State.names_near_ties(self, search: SearchId, chosen: SearchId, named: [
   }
 }
 
+// `search` has an open question, or one of its near ties has.
+spec fn State.awaits_an_answer(self, search: SearchId, chosen: SearchId) -> Bool {
+  @questions.is_waiting_for(search) or any rival: SearchId {
+    @nearly_ties(search, chosen, rival) and @questions.is_waiting_for(rival)
+  }
+}
+
 // Returns the question's number. Being asked hints at a match, so it takes one in both directions.
 pub fn State.ask(edit self, id: SearchId, text: Message) -> Int {
+  claim succeeds
+    == ((old @questions).has_room(id) and any other: SearchId {
+      (old @registry).seek_each_other(id, other) and not (old @switchboard).has_ended(id, other)
+    })
+
+  claim if succeeds { @questions.text_of(id, result) == text }
+  claim @changes_only_questions_to(old self, id)
+
   if @registry.matches(id).all(candidate => @switchboard.is_ruled_out(id, candidate.id)) {
     fail Refusal.alone
   }
@@ -243,6 +283,8 @@ pub fn State.ask(edit self, id: SearchId, text: Message) -> Int {
 }
 
 pub fn State.drop_question(edit self, id: SearchId, number: Int) {
+  claim @changes_only_questions_to(old self, id)
+
   if not @registry.has(id) { fail Refusal.missing }
   @questions.drop(id, number)
 }
