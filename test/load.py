@@ -55,16 +55,16 @@ def file(descriptions):
     return ticket
 
 
-def review(maya):
+def review(maya, command="REVIEW"):
     """Returns the score of each pair that's waiting, and the longest that a page took."""
-    scores, request, slowest = {}, "REVIEW", 0
+    scores, request, slowest = {}, command, 0
     while request:
         started = time.monotonic()
         heard, request = maya.do(request), None
         slowest = max(slowest, time.monotonic() - started)
         for kind, one, other, *rest in (line.split() for line in heard[:-1]):
             if kind == "MORE":
-                request = f"REVIEW {one} {other}"
+                request = f"{command} {one} {other}"
             else:
                 scores[int(one), int(other)] = int(rest[0].removeprefix("score="))
     return scores, slowest
@@ -79,6 +79,13 @@ with server(*FLAGS):
     with concurrent.futures.ThreadPoolExecutor(32) as pool:
         assert len(set(pool.map(file, crowd))) == len(crowd)
 
+    # The last two give only their names, and one in 400 callers is a Hodan, so they match weakly.
+    for _ in range(SEARCHES // 400):
+        file(("name=Hodan", "name=Osman"))
+    file(("name=Hodan", "name=Warsame"))
+    file(("name=Warsame", "name=Hodan"))
+    last = SEARCHES + SEARCHES // 400 + 2
+
 started = time.monotonic()
 with server(*FLAGS) as process:
     print(f"{SEARCHES} searches: started in {time.monotonic() - started:.1f} s")
@@ -89,6 +96,11 @@ with server(*FLAGS) as process:
     print(f"listed {len(strangers)} pairs of strangers; the slowest page took {slowest:.2f} s")
     assert relatives <= scores.keys()
     assert len(strangers) <= FAMILIES // 20
+
+    weak, slowest = review(caseworker(), "WEAK")
+    print(f"listed {len(weak)} weak pairs; the slowest page took {slowest:.2f} s")
+    assert (last - 1, last) in weak
+    assert all(one < other and 7 <= score <= 9 for (one, other), score in weak.items())
 
     one, other = Call(), Call()
     for call, ticket in zip([one, other], tickets):
