@@ -4,7 +4,7 @@
 - **Can a caller be asked once their approved pair has stopped matching?** Scores move as others call,
   so a thin pair can be connected and later score under 7. Asking is to work while a caller is offered or
   connected, but also needs a match. The match wins: `ASK` gets `ERR unmatched`, unless the caller has
-  another. `COMPARE` refuses such a pair too, so their answers can't be read until they match again.
+  another. `COMPARE` refuses such a pair too, so the answers can't be read until there's a match again.
 
 ## Rules that must always hold
 1. I'm only offered someone whom I'm looking for, and who is looking for me.

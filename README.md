@@ -62,6 +62,48 @@ people each have a connection, and `>` marks what they type. Your tickets will d
     hassan  OK
     amina   LINE 1 Walaal, is it you?
 
+## A near tie
+Here, on a fresh server, Amina Yusuf is search 1, and two Hassan Yusufs who seek her are 2 and 3. They fit
+equally well, so Maya asks all three something that only the family would know.
+
+    maya>   REVIEW
+    maya    PAIR 1 2 score=21 rivals=1
+    maya    PAIR 1 3 score=21 rivals=1
+    maya    OK
+    maya>   ASK 1 What was your goat called?
+    maya    OK 1
+    amina   QUESTION 1 What was your goat called?
+            (She asks 2 and 3 the same.)
+
+    amina>  ANSWER 1 Caddey
+    amina   OK
+    hassan> ANSWER 1 Cadey, the white one
+    hassan  OK
+    maya>   APPROVE 1 2 OVER 3
+    maya    ERR waiting one of the two, or a rival, has a question to answer first
+    other>  ANSWER 1 We never kept goats
+    other   OK
+
+    maya>   COMPARE 1 2
+            (The descriptions and scores come first.)
+    maya    RIVAL 1 3 score=21
+    maya    ASKED 1 1 What was your goat called?
+    maya    ANSWERED 1 1 Caddey
+    maya    ASKED 2 1 What was your goat called?
+    maya    ANSWERED 2 1 Cadey, the white one
+    maya    OK
+    maya>   COMPARE 1 3
+            (It starts in the same way.)
+    maya    ASKED 3 1 What was your goat called?
+    maya    ANSWERED 3 1 We never kept goats
+    maya    OK
+    maya>   APPROVE 1 2 OVER 3
+    maya    OK
+
+**A question shouldn't give away what another caller wrote.** It's sent just as you type it, to someone who
+may be an impostor. Ask "Where did you grow up?", and not "Are you from Kismayo?". If a caller never
+answers, `DROP` the question, and the approval can go ahead.
+
 ## The protocol
 A request is one line of up to 4,096 bytes. Its reply ends with a line that begins with `OK`, or
 with `ERR`, a word and an explanation. After `ERR unsure`, or no reply, the request may or may not
@@ -165,18 +207,31 @@ tested. A key is at most 32 bytes, and a hash stands for the end of a longer one
 - Two words agree if, with their doubles dropped, they're one stem with two endings of a group. A stem
   that ends with its ending's first letter, as in Andreh, is only tested. So are swaps of letters.
 
-**Review.** Writing out the `PAIR` and `MORE` lines, the count of rivals and `COMPARE` are only tested.
-- Every promising pair, and every match within 3 points of one, is due to be listed until it's ruled
-  out or has its offer. A page lists only such pairs, with their scores. It misses none before the
-  next page, and always gets further. That ids count from 1, which this needs, is only tested.
+**Review.** Writing out the `PAIR` and `MORE` lines, their counts and `COMPARE` are only tested.
+- Every promising pair, and every match within 3 points of one, is due to be listed by `REVIEW` until it's
+  ruled out or has its offer. So is every match that scores 7 to 9 by `WEAK`, with the older search first.
+  A page lists only such pairs, with their scores. It misses none before the next page, and always gets
+  further. That ids count from 1, which this needs, and that no line is repeated, are only tested.
 - An approval succeeds exactly when the two match, every rival has been named or ruled out, neither
-  has an offer, and the pair hasn't been rejected or refused. Both then have the offer.
+  has an offer, the pair hasn't been rejected or refused, and neither they nor a rival has an open
+  question. Both then have the offer. Which refusal comes first is only tested.
+
+**Questions.** Reading a question or an answer from its line, and sending questions in turn, are only tested.
+- A search can be asked exactly when it holds fewer than ten questions, and matches both ways with a
+  search with which it isn't ruled out. The question gets that search's next number, and dropping a
+  question doesn't give its number back.
+- An answer goes through exactly when the caller has that question open, and is then saved as given.
+  No caller's command touches anyone else's questions or answers, not even a partner's.
+- Asking, answering and dropping change no score, status, offer or line, and no other search's questions.
+  Looking up a caller's next open question skips none.
+- An approval makes no offer to someone with an open question, and doesn't pass them over as a rival.
 
 **Callers.** Reading a request's line, and writing out the reply, are only tested.
-- A caller's status, their lines and the replies to `YES`, `NO`, `SAY`, `CLEAR` and `WITHDRAW` don't
-  depend on anyone's description, or on which other searches there are. They don't change when
-  someone else files a search, or when a stranger sends one of those commands. A full store can
-  still refuse anyone. That the replies to `ME`, `SEEK` and `RESUME` reveal nothing is only tested.
+- A caller's status, their questions, their lines and the replies to `YES`, `NO`, `SAY`, `CLEAR`, `ANSWER`
+  and `WITHDRAW` don't depend on anyone's description, on which other searches there are, or on what any
+  other caller was asked or answered, even a partner. They don't change when someone else files a
+  search, or when a stranger sends one of those commands. A full store can still refuse anyone.
+  That the replies to `ME`, `SEEK` and `RESUME` reveal nothing is only tested.
 - Until a caller says yes, their status doesn't show whether the other has. No caller's command makes
   an offer, or says yes for anyone else.
 - A yes or a no to the current offer goes through. A no ends both sides' consent, and no command
@@ -193,22 +248,23 @@ tested. A key is at most 32 bytes, and a hash stands for the end of a longer one
 - A search counts as at least one and at most the whole limit, and as just one if no detail has more
   than three words. Charging that to the address, and how much room it buys, are only tested.
 - A connection acts only for the search that it filed or found by ticket, and as a caseworker only
-  after a token was accepted. Those five commands get `OK` only after the store confirms a change.
+  after a token was accepted. Those six commands get `OK` only after the store confirms a change.
 
 One rule is checked on every change, and nothing is saved if it's broken: a new offer is for two who
 match, starts unanswered, and never changes its partner. The compiler checks that only the
-caseworkers' module calls the approval, and only the callers' module the yes. It also keeps the
-callers' module from fetching a search, asking who matches or reading a count of noes.
+caseworkers' module approves, asks and drops, and only the callers' module says yes and answers. It also
+keeps the callers' module from fetching a search, asking who matches, or reading an answer or a count of
+noes.
 
 The rest is only tested. That includes making and hashing tickets, what `REJECT`, `REOPEN` and
-`REMOVE` do, and that what was confirmed survives a crash. The matching and the introductions are
-compared with a plain model. Endings, doubled letters and swaps are tried on every short word of a few
+`REMOVE` do, and that what was confirmed survives a crash. The matching, the introductions and the questions
+are compared with a plain model. Endings, doubled letters and swaps are tried on every short word of a few
 small alphabets, and on random longer ones. Rarity is tried on names of up to five parts, from eleven
 in three spellings each, with and without nicknames.
 Nothing here can tell a relative from an impostor who knows the family, which is the caseworker's job.
 
-With 100,000 made-up searches, the server started in 3 s, a page of `REVIEW` took under 0.5 s, and
-all 2,000 planted families were listed. With 300 searches of any form that was tried, a page took about
-a second at most, and callers were served meanwhile. Such a page may have just one pair, or none.
+With 100,000 made-up searches, the server started in 3 s, a page of `REVIEW` or `WEAK` took about 0.5 s
+at most, and all 2,000 planted families were listed. With 300 searches of any form that was tried, a page
+took about a second at most, and callers were served meanwhile. Such a page may have just one pair, or none.
 With the sample spellings, an allowance of 120 buys up to about 5 MB, and 6.3 MB in the worst form that was
 found. A flood of 3,000 of the largest searches takes 370 MB of memory, and slows a start to 11 s.
