@@ -273,6 +273,10 @@ pub fn State.ask(edit self, id: SearchId, text: Message) -> Int {
     })
 
   claim if succeeds { @questions.text_of(id, result) == text }
+  claim if succeeds {
+    result == (old @questions).last_number(id) + 1 and @questions.last_number(id) == result
+  }
+
   claim @changes_only_questions_to(old self, id)
 
   if @registry.matches(id).all(candidate => @switchboard.is_ruled_out(id, candidate.id)) {
@@ -284,6 +288,7 @@ pub fn State.ask(edit self, id: SearchId, text: Message) -> Int {
 
 pub fn State.drop_question(edit self, id: SearchId, number: Int) {
   claim @changes_only_questions_to(old self, id)
+  claim @questions.last_number(id) == (old @questions).last_number(id)
 
   if not @registry.has(id) { fail Refusal.missing }
   @questions.drop(id, number)
