@@ -1,10 +1,10 @@
 # Notes
 
 ## Open questions about the spec
-- **Can a caller be asked once their approved pair has stopped matching?** Scores move as others call,
-  so a thin pair can be connected and later score under 7. Asking is to work while a caller is offered or
-  connected, but also needs a match. The match wins: `ASK` gets `ERR unmatched`, unless the caller has
-  another. `COMPARE` refuses such a pair too, so the answers can't be read until there's a match again.
+- **Is a pair that has its offer, but no longer matches, the rival of another pair?** Say 1 and 2 are
+  connected and now score 6, while 1 and 3 score 8. `COMPARE 1 2` works, and has 3 as a rival. But rivals go
+  by today's score, so `COMPARE 1 3` has no `RIVAL 1 2`, just as the lists and `APPROVE` count none. It does
+  show `OFFER 1 2`.
 
 ## Rules that must always hold
 1. I'm only offered someone whom I'm looking for, and who is looking for me.
@@ -29,7 +29,9 @@
 14. What I'm asked and what I answer never reach another caller, even once we're connected, and only I
     can answer for me.
 15. While a question to me is open, I'm neither given a new offer nor passed over as a rival.
-16. If my only matches go one way, nobody can ask me anything.
+16. If I have no offer, and my only matches go one way, nobody can ask me anything.
+17. I can't leave a line until I've said yes myself.
+18. Leaving a line never says yes for anyone, and never changes a score or an offer.
 
 ## Other rules that a user would notice
 - A search can't be edited, so what a caseworker approved can't be swapped. Withdraw it and file again.
@@ -39,6 +41,8 @@
 - Before consenting, a caller learns only that a caseworker has approved a match, and what a caseworker
   asks them. They see nothing that the other person wrote, and not whether that person has said yes.
   Being asked hints at a match, which the owner accepts.
+- A line that's left before the other has said yes waits for that yes. If the offer ends first, it's erased
+  unread and its number is used again, since a gap would show that someone had said yes and left it.
 - Questions don't expire. One that's never answered holds up approvals until a caseworker drops it.
 - An open question doesn't stop a yes to an offer that's already made, or a `REJECT`. A search that has
   been ruled out with one of a pair is no longer that one's rival, so its question isn't waited for.
@@ -67,7 +71,8 @@
 - Scores move as callers come and go. That never ends an offer.
 - Rarity counts each open search's description of its own caller, so someone with three searches
   counts three times.
-- A caseworker can compare only two searches that match, and never sees the lines that are relayed.
+- A caseworker can compare only two searches that match or have their offer, and never sees the lines that
+  are left or relayed.
 - Approvals, rejections, reopenings, removals, questions and drops are logged, with the caseworker's name
   and the ids. Nothing that a caller wrote is logged, and nor is a question's text.
 - What's erased leaves the server's files within a day.
