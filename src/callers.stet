@@ -116,7 +116,7 @@ pub spec fn due_refusal(state: State, id: SearchId, command: Command) -> Refusal
   board = state.switchboard
   match command {
     :yes(offer) | :no(offer) => if board.offer_to(id)?.number == offer { none } else { :offer }
-    :say(_) => if board.both_said_yes(id) and board.offer_to(id) is some(own) {
+    :say(_) => if board.may_speak(id) and board.offer_to(id) is some(own) {
       if board.has_room(own.partner) { none } else { :full }
     } else {
       :unconnected
@@ -136,8 +136,9 @@ pub fn carry_out(edit state: State, id: SearchId, command: Command) {
     match command {
       :yes(_) => state.switchboard.said_yes(id, own.partner)
       :no(_) => state.switchboard.said_no(id, own.partner)
-      :say(text) => state.view(own.partner, Seen { line: next_line - 1 }).next_line is some(line)
-        and line.text == text
+      :say(text) => state.switchboard.line_for(own.partner, next_line) == text
+        and state.view(own.partner, Seen { line: next_line - 1 }).next_line?.text
+          == if state.switchboard.both_said_yes(id) { text } else { none }
       :clear(_) | :answer(_, _) | :withdraw => true
     }
   }

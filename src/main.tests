@@ -77,6 +77,15 @@ fn connect_both() -> (Text, Text) {
   both
 }
 
+const born_1990 = "name=Amina; family=Yusuf; born=1990"
+const born_1988 = "name=Hassan; family=Yusuf; born=1988"
+
+// Like `file_both`, with years of birth.
+fn file_siblings() -> (Text, Text) {
+  sign_in("maya")
+  (file("amina", born_1990, born_1988), file("hassan", born_1988, born_1990))
+}
+
 // ## Starting
 
 test "the server doesn't start with spellings that it can't read" {
@@ -688,12 +697,12 @@ test "when a caller says no twice as the other says no, only the one that got OK
 
 // ## Talking
 
-test "a line that's said before both have agreed is refused, and doesn't arrive later" {
+test "a line that's said before its speaker has agreed is refused, and doesn't arrive later" {
   with_server(() => {
     _ = introduce_both()
     expect is_refused("amina", "SAY too soon", "unconnected")
     _ = send("amina", "YES 1")
-    for caller in ["amina", "hassan"] { expect is_refused(caller, "SAY too soon", "unconnected") }
+    expect is_refused("hassan", "SAY too soon", "unconnected")
 
     expect send("hassan", "YES 1") == "OK\nSTATUS connected 1"
     expect send("hassan", "SAY Walaal, is it you?") == "OK"
@@ -791,16 +800,114 @@ test "when both talk at once, each gets the other's lines in order" {
   })
 }
 
-// ## Questions
+// ## Greetings
 
-const born_1990 = "name=Amina; family=Yusuf; born=1990"
-const born_1988 = "name=Hassan; family=Yusuf; born=1988"
+// Like `introduce_both`, with years of birth.
+fn introduce_siblings() -> (Text, Text) {
+  both = file_siblings()
+  expect send("maya", "APPROVE 1 2") == "OK"
+  for caller in ["amina", "hassan"] { expect receive(caller) == "STATUS offered 1" }
 
-// Like `file_both`, with years of birth.
-fn file_siblings() -> (Text, Text) {
-  sign_in("maya")
-  (file("amina", born_1990, born_1988), file("hassan", born_1988, born_1990))
+  both
 }
+
+test "the first to say yes can leave a greeting and hang up, and the talk goes on from it" {
+  with_server(() => {
+    (sister, brother) = file_siblings()
+    expect is_refused("amina", "SAY Hello", "unconnected")
+    expect send("maya", "APPROVE 1 2") == "OK"
+    for caller in ["amina", "hassan"] { expect receive(caller) == "STATUS offered 1" }
+
+    expect is_refused("amina", "SAY Hello", "unconnected")
+    expect send("amina", "YES 1") == "OK\nSTATUS agreed 1"
+    expect is_refused("amina", "SAY", "arguments")
+    expect send("amina", "SAY Walaal, is it you?") == "OK"
+    close("amina")
+    greeted = "OK\nSTATUS connected 1\nLINE 1 Walaal, is it you?"
+    expect send("hassan", "YES 1") == greeted
+    close("hassan")
+    expect send("he", "RESUME {brother}") == greeted
+
+    expect send("he", "SAY Haa") == "OK"
+    expect send("she", "RESUME {sister}") == "OK\nSTATUS connected 1\nLINE 1 Haa"
+    expect send("she", "SAY Where are you?") == "OK"
+    expect receive("he") == "LINE 2 Where are you?"
+    expect send("he", "CLEAR 1") == "OK"
+    expect send("later", "RESUME {brother}") == "OK\nSTATUS connected 1\nLINE 2 Where are you?"
+  })
+}
+
+test "greetings don't come back to their speaker, and outlast a crash" {
+  with_server(() => {
+    (sister, brother) = introduce_siblings()
+    expect send("hassan", "YES 1\nSAY One\nSAY Two") == "OK\nSTATUS agreed 1\nOK\nOK"
+    expect send("he", "RESUME {brother}") == "OK\nSTATUS agreed 1"
+    greeted = "OK\nSTATUS connected 1\nLINE 1 One\nLINE 2 Two"
+    expect send("amina", "YES 1") == greeted
+    kill()
+    start([])
+    expect send("she", "RESUME {sister}") == greeted
+  })
+}
+
+test "a greeting isn't shown to a caseworker or logged" {
+  with_server(() => {
+    _ = introduce_siblings()
+    _ = send("amina", "YES 1")
+    compared = send("maya", "COMPARE 1 2")
+    expect compared.ends_with("\nOFFER 1 2 agreed\nOFFER 2 1 offered\nOK")
+    expect send("amina", "SAY Caddey") == "OK"
+    expect send("maya", "COMPARE 1 2") == compared
+    expect not server_log(0).join("\n").contains("Caddey")
+  })
+}
+
+test "until a caller says yes, they can neither hear a greeting nor clear it" {
+  with_server(() => {
+    (_, ticket) = introduce_siblings()
+    expect send("amina", "YES 1\nSAY Caddey") == "OK\nSTATUS agreed 1\nOK"
+    expect receive("hassan") == ""
+    expect send("he", "RESUME {ticket}\nCLEAR 1") == "OK\nSTATUS offered 1\nOK"
+    expect send("he", "YES 1") == "OK\nSTATUS connected 1\nLINE 1 Caddey"
+  })
+}
+
+test "greetings count toward the thousand lines that may wait" {
+  set_time_limit(120s)
+  with_server(() => {
+    (_, ticket) = introduce_siblings()
+    close("hassan")
+    _ = send("amina", "YES 1")
+    for number in 1..=1_000 { expect send("amina", "SAY line {number}") == "OK" }
+
+    expect is_refused("amina", "SAY More", "full")
+    _ = send("he", "RESUME {ticket}\nYES 1")
+    close("he")
+    expect receive("amina") == "STATUS connected 1"
+    expect is_refused("amina", "SAY More", "full")
+
+    lines = List.filled_by(1_000, i => "LINE {i + 1} line {i + 1}").join("\n")
+    expect send("later", "RESUME {ticket}") == "OK\nSTATUS connected 1\n{lines}"
+    expect send("later", "CLEAR 1") == "OK"
+    expect send("amina", "SAY More") == "OK"
+    expect receive("later") == "LINE 1001 More"
+  })
+}
+
+test "when one leaves greetings as the other says yes, each arrives once, in order" {
+  with_server(() => {
+    _ = introduce_both()
+    _ = send("amina", "YES 1")
+    (said, agreed) = simulate(only: [], () => {
+      tasks.all(() => send("amina", "SAY a\nSAY b"), () => send("hassan", "YES 1"))
+    })
+
+    expect said.lines().count(line => line == "OK") == 2
+    expect "{agreed}\n{receive("hassan")}".trim() == "OK\nSTATUS connected 1\nLINE 1 a\nLINE 2 b"
+  })
+}
+
+// ## Questions
 
 test "a question reaches only its caller, at once and at each call, before their lines" {
   with_server(() => {
@@ -1076,6 +1183,18 @@ test "whatever fails, a confirmed line arrives once" {
     (_, ticket) = connect_both()
     reply = simulate(() => send("amina", "SAY hello"))
     told = call_back(ticket)
+    was_lost = told == "STATUS connected 1"
+    expect told == "STATUS connected 1\nLINE 1 hello" or (was_lost and not reply.starts_with("OK"))
+  })
+}
+
+test "whatever fails, a confirmed greeting arrives once, and not before the second yes" {
+  with_server(() => {
+    (_, ticket) = introduce_both()
+    _ = send("amina", "YES 1")
+    reply = simulate(() => send("amina", "SAY hello"))
+    expect call_back(ticket) == "STATUS offered 1"
+    told = send("back-{ticket}", "YES 1").trim_prefix("OK\n")
     was_lost = told == "STATUS connected 1"
     expect told == "STATUS connected 1\nLINE 1 hello" or (was_lost and not reply.starts_with("OK"))
   })

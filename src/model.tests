@@ -40,7 +40,7 @@ data Caller {
   said_yes: Bool = false,
   offers: Int = 0,
   noes: Int = 0,
-  heard: List<Text> = [],
+  mailbox: List<Text> = [],
   ever_asked: Int = 0,
   questions: List<Asked> = [],
 }
@@ -138,7 +138,7 @@ fn Model.is_connected(self, id: Int) -> Bool {
 fn Model.part(edit self, id: Int) {
   partner = @caller(id).partner else return
   for side in [id, partner] {
-    @callers[side] = Caller { ..@caller(side), partner: none, said_yes: false, heard: [] }
+    @callers[side] = Caller { ..@caller(side), partner: none, said_yes: false, mailbox: [] }
   }
 }
 
@@ -292,10 +292,10 @@ fn Both.step(edit self, step: Step, text: Str) {
     }
     :say(pick) => {
       id = ids[pick % ids.size]
-      is_connected = @model.is_connected(id)
-      expect @accepts(real => real.say(SearchId(id), text)) == is_connected
-      if is_connected and @model.caller(id).partner is some(partner) {
-        @model.edit_caller(partner, caller => caller.heard.push(text))
+      may_speak = @model.status(id).0 is "agreed" | "connected"
+      expect @accepts(real => real.say(SearchId(id), text)) == may_speak
+      if may_speak and @model.caller(id).partner is some(partner) {
+        @model.edit_caller(partner, caller => caller.mailbox.push(text))
       }
     }
     :ask(pick) => @ask(ids[pick % ids.size], text)
@@ -322,7 +322,7 @@ fn Both.expect_agreement(self) {
       last = line.number
     }
 
-    expect heard == (@model.callers.get(id)?.heard else [])
+    expect heard == if @model.status(id).0 == "connected" { @model.caller(id).mailbox } else { [] }
 
     var open = List<(Int, Text)>(), seen = Seen {}
     while @real.view(SearchId(id), seen).next_question is some(question) {

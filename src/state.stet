@@ -35,7 +35,7 @@ pub State is saved_state.Stored {
     tx.guard_rule("an offer is only for two who match, and starts unanswered", offers_are_sound)
 
     lines_have_consent = board.lines_have_consent(before.switchboard)
-    kept_consent = tx.keeps_rule("no line is saved until both have said yes", lines_have_consent)
+    kept_consent = tx.keeps_rule("a line's speaker has already said yes", lines_have_consent)
     proved require kept_consent
 
     keeps_every_no = board.keeps_every_no(before.switchboard, id => after.registry.has(id))
@@ -129,7 +129,16 @@ pub fn State.agree(edit self, id: SearchId, offer: Int) { @switchboard.agree(id,
 
 pub fn State.decline(edit self, id: SearchId, offer: Int) { @switchboard.decline(id, offer) }
 
-pub fn State.say(edit self, id: SearchId, text: Str) { @switchboard.say(id, text) }
+pub fn State.say(edit self, id: SearchId, text: Str) {
+  // No score, status, offer or question is different, for anyone.
+  claim identical(@registry, old @registry) and identical(@questions, old @questions)
+  claim every one: SearchId {
+    @switchboard.offer_to(one) == (old @switchboard).offer_to(one)
+      and @status(one) == (old self).status(one)
+  }
+
+  @switchboard.say(id, text)
+}
 
 pub fn State.clear_lines(edit self, id: SearchId, last: Int) { @switchboard.clear(id, last) }
 

@@ -34,16 +34,16 @@ test "an offer can't be moved to another partner" {
   })
 }
 
-test "a line can't be saved unless both had already said yes" {
+test "a line can't be saved unless its speaker had already said yes" {
   var before = searching()
   before.approve(first, second, [])
-  before.agree(first, 1)
+  if each(true, false) { before.agree(second, 1) }
   expect not is_allowed(before, state => {
-    state.agree(second, 1)
+    state.agree(first, 1)
     state.say(first, "hello")
   })
 
-  before.agree(second, 1)
+  before.agree(first, 1)
   expect is_allowed(before, state => state.say(first, "hello"))
 }
 

@@ -57,6 +57,16 @@ pub spec fn Switchboard.said_yes(self, id: SearchId, partner: SearchId) -> Bool 
   @offers.row(id) is some(offer) and offer.partner == partner and offer.has_agreed
 }
 
+// Each of the two has an offer of the other, answered or not.
+pub spec fn Switchboard.have_their_offer(self, one: SearchId, other: SearchId) -> Bool {
+  @offer_to(one)?.partner == other and @offer_to(other)?.partner == one
+}
+
+// The caller has said yes, whether or not their partner has.
+pub spec fn Switchboard.may_speak(self, id: SearchId) -> Bool {
+  @offers.row(id) is some(offer) and offer.has_agreed and @have_their_offer(id, offer.partner)
+}
+
 // The caller and their partner have each said yes to the other.
 pub spec fn Switchboard.both_said_yes(self, id: SearchId) -> Bool {
   @offers.row(id) is some(offer) and offer.has_agreed and @said_yes(offer.partner, id)
@@ -140,6 +150,12 @@ pub fn Switchboard.next_line(self, id: SearchId, after: Int) -> Line? {
 fn Switchboard.connected_partner(self, id: SearchId) -> SearchId? {
   partner = try @partner(id)
   if @has_agreed_to(id, partner) and @has_agreed_to(partner, id) { partner } else { none }
+}
+
+// Returns the caller's partner, if that partner has said yes. Nobody else may leave them a line.
+fn Switchboard.willing_partner(self, id: SearchId) -> SearchId? {
+  partner = try @partner(id)
+  if @has_agreed_to(partner, id) { partner } else { none }
 }
 
 fn Switchboard.has_agreed_to(self, id: SearchId, partner: SearchId) -> Bool {
@@ -227,18 +243,19 @@ pub fn Switchboard.decline(edit self, id: SearchId, number: Int) {
 }
 
 // The line is kept until its receiver clears it, since the two may seldom be on the line together.
+// The first to say yes may leave some, which `next_line` holds back until the other says yes too.
 pub fn Switchboard.say(edit self, id: SearchId, text: Str) {
-  claim if not (old self).both_said_yes(id) { fails and identical(self, old self) }
+  claim if not (old self).may_speak(id) { fails and identical(self, old self) }
 
   // The line goes to the speaker's partner, and to nobody else.
   claim every receiver: SearchId, number: Int {
     if @lines.row((receiver, number)) != (old @lines).row((receiver, number)) {
-      (old self).said_yes(id, receiver) and (old self).said_yes(receiver, id)
+      (old self).said_yes(id, receiver) and (old self).have_their_offer(id, receiver)
     }
   }
 
-  // Once both have said yes, only a full mailbox stops a line, and it's the partner's next.
-  claim if (old self).both_said_yes(id) and (old self).offer_to(id) is some(own) {
+  // Once the speaker has said yes, only a full mailbox stops a line, and it's the partner's next.
+  claim if (old self).may_speak(id) and (old self).offer_to(id) is some(own) {
     last = (old self).last_line_number(own.partner)
     succeeds == (old self).has_room(own.partner)
       and if succeeds {
@@ -255,7 +272,8 @@ pub fn Switchboard.say(edit self, id: SearchId, text: Str) {
 
   claim identical(@offers, old @offers)
 
-  partner = @connected_partner(id) else fail Refusal.unconnected
+  partner = @partner(id) else fail Refusal.unconnected
+  if @willing_partner(partner) != id { fail Refusal.unconnected }
   if @lines.count_under(partner) >= max_kept_lines { fail Refusal.full }
   var counts = @counts.get(partner) else Counts {}
   counts.lines += 1
@@ -361,7 +379,7 @@ pub fn Switchboard.offers_are_sound(
 
 pub fn Switchboard.lines_have_consent(self, before: Switchboard) -> Bool {
   @lines.all_changes(before.lines, (key, _, line) => {
-    line is none or before.connected_partner(key.0) is not none
+    line is none or before.willing_partner(key.0) is not none
   })
 }
 
