@@ -872,6 +872,55 @@ test "until a caller says yes, they can neither hear a greeting nor clear it" {
   })
 }
 
+// Returns all that Hassan hears from an offer that `who` ends before he has said yes, until his
+// next partner has spoken.
+fn heard_after(from_amina: Str, who: Str, ending: Str) -> List<Text> {
+  var heard = List<Text>()
+  with_server(() => {
+    (_, ticket) = introduce_siblings()
+    expect not send("amina", from_amina).contains("ERR")
+    heard.push(send("he", "RESUME {ticket}\nSAY Hello\nCLEAR 1"))
+    expect send(who, ending).starts_with("OK")
+    heard.push(receive("he"))
+
+    _ = file("namesake", born_1990, born_1988)
+    expect send("maya", "APPROVE 2 3") == "OK"
+    _ = send("namesake", "YES 1\nSAY Walaal")
+    heard.push(send("he", "YES 2"))
+  })
+
+  heard
+}
+
+test "if the offer ends first, nothing shows that a greeting was left, not even a later number" {
+  (who, ending) = each(
+    ("hassan", "NO 1"),
+    ("amina", "NO 1"),
+    ("amina", "WITHDRAW"),
+    ("maya", "REJECT 1 2"),
+    ("maya", "REMOVE 1"),
+  )
+  heard = heard_after("YES 1\nSAY One\nSAY Two", who, ending)
+  expect heard == heard_after("CLEAR 0", who, ending)
+  expect heard.last() == "STATUS offered 2\nOK\nSTATUS connected 2\nLINE 1 Walaal"
+}
+
+test "when one leaves a greeting as the other says no, it never arrives, and leaves the disk" {
+  with_server(() => {
+    (_, ticket) = introduce_both()
+    expect send("amina", "YES 1\nSAY Caddey") == "OK\nSTATUS agreed 1\nOK"
+    expect count_files_containing("Caddey") > 0
+    (_, declined) = simulate(only: [], () => {
+      tasks.all(() => send("amina", "SAY Caddey"), () => send("hassan", "NO 1"))
+    })
+
+    expect declined == "OK\nSTATUS searching"
+    expect send("later", "RESUME {ticket}") == "OK\nSTATUS searching"
+    wait(day)
+    expect count_files_containing("Caddey") == 0
+  })
+}
+
 test "greetings count toward the thousand lines that may wait" {
   set_time_limit(120s)
   with_server(() => {

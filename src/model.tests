@@ -25,6 +25,7 @@ type Step =
   | reopen(Pick, Pick)
   | yes(Pick)
   | both_yes(Pick)
+  | greet(Pick)
   | no(Pick)
   | say(Pick)
   | ask(Pick)
@@ -41,6 +42,7 @@ data Caller {
   offers: Int = 0,
   noes: Int = 0,
   mailbox: List<Text> = [],
+  heard_earlier: Int = 0,  // how many lines they got from earlier partners
   ever_asked: Int = 0,
   questions: List<Asked> = [],
 }
@@ -137,7 +139,12 @@ fn Model.is_connected(self, id: Int) -> Bool {
 
 fn Model.part(edit self, id: Int) {
   partner = @caller(id).partner else return
+  was_connected = @is_connected(id)
   for side in [id, partner] {
+    if was_connected {
+      @edit_caller(side, caller => { caller.heard_earlier += caller.mailbox.size })
+    }
+
     @callers[side] = Caller { ..@caller(side), partner: none, said_yes: false, mailbox: [] }
   }
 }
@@ -282,6 +289,10 @@ fn Both.step(edit self, step: Step, text: Str) {
       @yes(id)
       @yes(@model.caller(id).partner else return)
     }
+    :greet(pick) => {
+      @step(:yes(pick), text)
+      @step(:say(pick), text)
+    }
     :no(pick) => {
       id = ids[pick % ids.size]
       Caller { partner, offers, .. } = @model.caller(id)
@@ -319,6 +330,7 @@ fn Both.expect_agreement(self) {
     var heard = List<Text>(), last = 0
     while @real.view(SearchId(id), Seen { line: last }).next_line is some(line) {
       heard.push(line.text)
+      expect line.number == @model.caller(id).heard_earlier + heard.size
       last = line.number
     }
 
@@ -377,7 +389,7 @@ fn random_who(edit rng: random.Rng) -> Who {
 fn random_step(edit rng: random.Rng) -> Step {
   pick: Pick = rng.below(8)
   other: Pick = rng.below(8)
-  match rng.below(20) {
+  match rng.below(22) {
     0 => :file(random_who(edit rng), random_who(edit rng))
     1 => :withdraw(pick)
     2 | 3 => :approve(pick, other, rng.below(2) == 0)
@@ -387,6 +399,7 @@ fn random_step(edit rng: random.Rng) -> Step {
     10 => :yes(pick)
     11..=13 => :both_yes(pick)
     14 | 15 => :no(pick)
+    16 | 17 => :greet(pick)
     else => :say(pick)
   }
 }

@@ -34,8 +34,8 @@ pub type Ending = rejected | declined
 // A line for a caller. Each caller's are numbered from 1, through all of their introductions.
 pub data Line { number: Int, text: Text }
 
-// How many offers and lines a caller has ever been sent, and how many times they've said no. Unlike
-// an Ending, that outlasts the search that was refused.
+// How many offers and lines a caller has ever been sent or has waiting, and how many times they've
+// said no. Unlike an Ending, that outlasts the search that was refused.
 data Counts { offers: Int = 0, lines: Int = 0, noes: Int = 0 }
 
 pub type Switchboard {
@@ -353,6 +353,14 @@ fn Switchboard.disconnect(edit self, one: SearchId, other: SearchId) {
 
 // The lines go too, or they would seem to come from the next partner.
 fn Switchboard.end_offer(edit self, id: SearchId) {
+  // Greetings that the caller never agreed to hear give their numbers back, or a gap would tell of
+  // them.
+  if @offers.get(id) is some(offer) and not offer.has_agreed {
+    var counts = @counts.get(id) else Counts {}
+    counts.lines -= @lines.count_under(id)
+    @counts.put(id, counts)
+  }
+
   @offers.remove(id)
   @clear(id, Int.max_value())
 }

@@ -105,6 +105,21 @@ test "an earlier partner's lines don't reach a caller after their next introduct
   expect board.next_line(each(hassan, stranger), 0) is none
 }
 
+test "a greeting that's erased unread gives its number back, and a line that could be read doesn't" {
+  var board = connected()
+  board.say(hassan, "readable")
+  for number in 2..=3 {
+    board.reject(amina, hassan)
+    board.reopen(amina, hassan)
+    board.introduce(amina, hassan)
+    board.agree(hassan, number)
+    board.say(hassan, "greeting for offer {number}")
+  }
+
+  board.agree(amina, 3)
+  expect board.next_line(amina, 0) == Line { number: 2, text: "greeting for offer 3" }
+}
+
 test "a line that there's no room for is refused, until the receiver clears some" {
   var board = connected()
   for number in 1..=1_000 { board.say(amina, "line {number}") }
