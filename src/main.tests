@@ -1187,6 +1187,37 @@ test "when a caller answers twice at once, the answer that got OK is the one tha
   })
 }
 
+// ## Pairs that no longer match
+
+// Approves the searches 1 and 2, which give only names. Then eight more Hassans call, so the pair
+// scores 6.
+fn introduce_fading_pair(agreeing: [Str]) {
+  sign_in("maya")
+  _ = file("amina", "name=Amina", "name=Hassan")
+  _ = file("hassan", "name=Hassan", "name=Amina")
+  expect send("maya", "APPROVE 1 2") == "OK"
+  for caller in agreeing { _ = send(caller, "YES 1") }
+
+  for id in 3..=10 { _ = file("{id}", "name=Hassan", "name=Zed") }
+
+  for caller in ["amina", "hassan"] { _ = receive(caller) }
+}
+
+test "a pair can be asked while it has its offer, accepted or not, whatever it scores" {
+  with_server(() => {
+    introduce_fading_pair(["amina", "hassan"][..each(0..=2)])
+    for id in [1, 2] { expect send("maya", "ASK {id} Are you safe?") == "OK 1" }
+
+    expect send("amina", "ANSWER 1 No") == "QUESTION 1 Are you safe?\nOK"
+    expect is_refused("maya", "ASK 3 Hello", "unmatched")
+    expect is_refused("maya", "APPROVE 1 2", "unmatched")
+
+    (who, request) = each(("maya", "REJECT 1 2\nREOPEN 1 2"), ("amina", "NO 1"))
+    expect not send(who, request).contains("ERR")
+    for id in [1, 2] { expect is_refused("maya", "ASK {id} Hello", "unmatched") }
+  })
+}
+
 // ## Crashes and bad disks
 // `simulate` runs each of these many times, with a crash, a power loss, a full disk or a failed
 // sync at each step in turn.

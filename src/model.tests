@@ -90,6 +90,10 @@ fn Model.score(self, one: Int, other: Int) -> Int {
   min(@fit(first.sought, second.me), @fit(second.sought, first.me))
 }
 
+fn Model.counts_as_match(self, one: Int, other: Int) -> Bool {
+  @score(one, other) >= 7 or @caller(one).partner == other
+}
+
 fn Model.rivals(self, one: Int, other: Int) -> List<Int> {
   bar = max(7, @score(one, other) - 3)
   [one, other].flat_map(side => @callers.keys().filter(rival => {
@@ -217,7 +221,7 @@ fn Both.yes(edit self, id: Int) {
 fn Both.ask(edit self, id: Int, text: Str) {
   is_allowed = @model.caller(id).questions.size < 10
     and @model.callers.any(
-      (other, _) => @model.score(id, other) >= 7 and not @model.is_ended(id, other)
+      (other, _) => @model.counts_as_match(id, other) and not @model.is_ended(id, other)
     )
   number = @model.caller(id).ever_asked + 1
   was_accepted = @accepts(real => {

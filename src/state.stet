@@ -274,12 +274,10 @@ spec fn State.awaits_an_answer(self, search: SearchId, chosen: SearchId) -> Bool
   }
 }
 
-// Returns the question's number. Being asked hints at a match, so it takes one in both directions.
+// Returns the question's number. Being asked hints at a match, so it takes one in both directions,
+// or an offer, which has told the caller as much.
 pub fn State.ask(edit self, id: SearchId, text: Message) -> Int {
-  claim succeeds
-    == ((old @questions).has_room(id) and any other: SearchId {
-      (old @registry).seek_each_other(id, other) and not (old @switchboard).has_ended(id, other)
-    })
+  claim succeeds == ((old @questions).has_room(id) and (old self).may_be_asked(id))
 
   claim if succeeds { @questions.text_of(id, result) == text }
   claim if succeeds {
@@ -288,11 +286,16 @@ pub fn State.ask(edit self, id: SearchId, text: Message) -> Int {
 
   claim @changes_only_questions_to(old self, id)
 
-  if @registry.matches(id).all(candidate => @switchboard.is_ruled_out(id, candidate.id)) {
-    fail Refusal.alone
-  }
-
+  is_alone = @switchboard.partner(id) is none
+    and @registry.matches(id).all(candidate => @switchboard.is_ruled_out(id, candidate.id))
+  if is_alone { fail Refusal.alone }
   @questions.ask(id, text)
+}
+
+spec fn State.may_be_asked(self, id: SearchId) -> Bool {
+  @switchboard.offer_to(id) is not none or any other: SearchId {
+    @registry.seek_each_other(id, other) and not @switchboard.has_ended(id, other)
+  }
 }
 
 pub fn State.drop_question(edit self, id: SearchId, number: Int) {
