@@ -17,5 +17,5 @@ limits src/main.stet
   only src/review, src/reports may use src/state.State.rivals
   only src/reports may use src/registry.Registry.get, src/registry.Registry.fit, src/switchboard.Switchboard.no_count
   only src/questions, src/reports may use src/questions.Questions.held_by
-  only src/state, src/review may use src/registry.Registry.matches, src/registry.Registry.matching_effort, src/registry.Registry.is_match
+  only src/state, src/review may use src/registry.Registry.matches, src/registry.Registry.matching_effort, src/registry.Registry.is_match, src/registry.Registry.weaker_fit
   nobody may use saved_state.Tx.skip_proof

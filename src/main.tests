@@ -1218,6 +1218,94 @@ test "a pair can be asked while it has its offer, accepted or not, whatever it s
   })
 }
 
+// Returns a comparison without the descriptions.
+fn findings(caseworker: Str, pair: Str) -> List<Text> {
+  send(caseworker, "COMPARE {pair}")
+    .lines()
+    .filter(line => line.cut(' ').0 is not "FILED" | "SEEKS" | "IS")
+    .map(line => "{line}")
+}
+
+test "a caseworker can read a connected pair's answer at today's points, until their offer ends" {
+  with_server(() => {
+    introduce_fading_pair(["amina", "hassan"])
+    expect send("maya", "ASK 1 Are you safe?") == "OK 1"
+    expect send("amina", "ANSWER 1 No") == "QUESTION 1 Are you safe?\nOK"
+    expect findings("maya", "1 2") == [
+      "FIT 6 name=6 family=0 mother=0 father=0 home=0 born=0",
+      "FIT 10 name=10 family=0 mother=0 father=0 home=0 born=0",
+      "OFFER 1 2 connected",
+      "OFFER 2 1 connected",
+      "ASKED 1 1 Are you safe?",
+      "ANSWERED 1 1 No",
+      "OK",
+    ]
+    for request in ["ASK 3 Hello", "COMPARE 1 3", "COMPARE 3 1", "COMPARE 1 1"] {
+      expect is_refused("maya", request, "unmatched")
+    }
+
+    expect send("maya", "REJECT 1 2\nREOPEN 1 2") == "OK\nOK"
+    for request in ["ASK 1 Hello", "COMPARE 1 2", "APPROVE 1 2"] {
+      expect is_refused("maya", request, "unmatched")
+    }
+
+    expect send("maya", "REVIEW\nWEAK") == "OK\nOK"
+  })
+}
+
+// Approves Ann and Bill, whom she seeks as William, and then takes that pair of names off the list.
+// Meanwhile two Williams call, of whom 3 scores 9 and 4 scores 13. Omar signs in.
+fn introduce_respelled_pair(bill: Str) {
+  write_file("spellings.txt", "names: Bill = William")
+  start([])
+  ann = "name=Ann; born=1990"
+  _ = file("ann", ann, "name=William; family=Hart; home=Leeds; born=1988")
+  _ = file("bill", "name=Bill; {bill}", ann)
+  sign_in("maya")
+  expect send("maya", "APPROVE 1 2") == "OK"
+  _ = file("vague", "name=William", ann)
+  _ = file("peer", "name=William; born=1988", ann)
+
+  write_file("spellings.txt", "")
+  start([])
+  sign_in("omar")
+}
+
+test "given names that no longer agree lose 4, and the pair's rivals go by what's left" {
+  with_server(() => {
+    introduce_respelled_pair("family=Hart; home=Leeds")
+    expect send("omar", "ASK 2 Are you safe?") == "OK 1"
+    expect findings("omar", "1 2") == [
+      "FIT 16 name=-4 family=10 mother=0 father=0 home=10 born=0",
+      "FIT 14 name=10 family=0 mother=0 father=0 home=0 born=4",
+      "RIVAL 1 4 score=13",
+      "OFFER 1 2 offered",
+      "OFFER 2 1 offered",
+      "ASKED 2 1 Are you safe?",
+      "OK",
+    ]
+    for request in ["APPROVE 1 2", "APPROVE 1 2 OVER 4"] {
+      expect is_refused("omar", request, "unmatched")
+    }
+  })
+}
+
+test "a pair that only has its offer has rivals, but is no other pair's rival" {
+  with_server(() => {
+    introduce_respelled_pair("family=Hart")
+    expect findings("omar", "2 1")[1..] == [
+      "FIT 6 name=-4 family=10 mother=0 father=0 home=0 born=0",
+      "RIVAL 1 3 score=9",
+      "RIVAL 1 4 score=13",
+      "OFFER 2 1 offered",
+      "OFFER 1 2 offered",
+      "OK",
+    ]
+    expect findings("omar", "1 3")[2..] == ["RIVAL 1 4 score=13", "OFFER 1 2 offered", "OK"]
+    expect send("omar", "WEAK") == "PAIR 1 3 score=9 rivals=1\nOK"
+  })
+}
+
 // ## Crashes and bad disks
 // `simulate` runs each of these many times, with a crash, a power loss, a full disk or a failed
 // sync at each step in turn.

@@ -352,6 +352,12 @@ fn Both.expect_agreement(self) {
       == (@model.callers.get(id)?.questions else [])
   }
 
+  for id, caller in @model.callers {
+    partner = caller.partner else continue
+    rivals = @real.rivals(SearchId(id), SearchId(partner)).map(rival => Int(rival.candidate.id))
+    expect rivals.sorted() == @model.rivals(id, partner).sorted()
+  }
+
   limits = review.PageLimits { entries: 10_000 }
   weak = review.page(@real, :weak, review.Position {}, limits).entries
   expect weak.map(entry => (Int(entry.one), Int(entry.other))) == @model.weak_pairs()

@@ -210,12 +210,21 @@ fn Registry.scales_for(self, search: Search, comparisons: Size) -> Scales {
   Scales { registry: self, known }
 }
 
-// Returns how well `other`'s caller fits the person whom `seeker` describes.
-pub fn Registry.fit(self, seeker: Search, other: Search) -> Int? {
-  claim (result is not none) == scoring.share_a_name(seeker.sought, other.caller)
-  claim if result is some(points) { points == @due(seeker, other) }
+// Returns how well `other`'s caller fits the person whom `seeker` describes, even if the names
+// differ.
+pub fn Registry.fit(self, seeker: Search, other: Search) -> Int {
+  claim result == @due(seeker, other)
 
-  scoring.fit(seeker.sought, other.caller, self)
+  scoring.total_points(seeker.sought, other.caller, self)
+}
+
+// Returns what a pair scores, whether or not they match.
+pub fn Registry.weaker_fit(self, one: SearchId, other: SearchId) -> Int {
+  claim succeeds == (@has(one) and @has(other))
+  claim if succeeds { result == @score(one, other) }
+
+  (first, second) = (@get(one), @get(other))
+  min(@fit(first, second), @fit(second, first))
 }
 
 // The person whom `seeker` describes has the name of `other`'s caller, and fits well enough.

@@ -123,7 +123,7 @@ fn expect_same_weight(chosen: Str, usual: Str) {
     registry = registry_of(names.map(name => (name[..], "name=Tom"[..])))
     seeker = search("name=Tom", "name={sought}", 9)
     fits = registry.ids().map(id => registry.fit(seeker, registry.get(id)))
-    expect (sought, usual, fits) == (sought, usual, List.filled(4, some(Int(scoring.weight(4, 4)))))
+    expect (sought, usual, fits) == (sought, usual, List.filled(4, Int(scoring.weight(4, 4))))
   }
 }
 

@@ -1,7 +1,6 @@
 // The lines that a caseworker reads. Nothing here is ever sent to a caller.
 import time
 import ./people { Detail }
-import ./refusal { Refusal }
 import ./registry { Registry, SearchId }
 import ./review { Page }
 import ./scoring
@@ -20,8 +19,11 @@ pub fn page(state: State, listed: Page) -> Text {
   lines
 }
 
-// This is refused unless the two match, so that a caseworker can't browse everyone's details.
+// This is refused unless the two match or have their offer, so that a caseworker can't browse
+// everyone's details.
 pub fn comparison(state: State, one: SearchId, other: SearchId) -> Text {
+  claim succeeds == state.may_be_compared(one, other)
+
   rivals = state.rivals(one, other)
   var lines = direction(state.registry, one, other) + direction(state.registry, other, one)
   for rival in rivals {
@@ -54,7 +56,7 @@ pub fn comparison(state: State, one: SearchId, other: SearchId) -> Text {
 fn direction(registry: Registry, seeker_id: SearchId, other_id: SearchId) -> Text {
   seeker = registry.get(seeker_id)
   other = registry.get(other_id)
-  total = registry.fit(seeker, other) else fail Refusal.unmatched
+  total = registry.fit(seeker, other)
   points = Detail.all.map(detail => {
     scored = scoring.detail_points(detail, seeker.sought, other.caller, registry)
     "{detail.name}={scored}"

@@ -107,6 +107,13 @@ pub fn fit(sought: Profile, found: Profile, weights: any Weights) -> Int? {
   claim if result is some(points) { points == due(sought, found, weights) }
 
   if not sought.agrees_with(found, :name) { return none }
+  total_points(sought, found, weights)
+}
+
+// Here a given name that differs only loses points, like any other detail.
+pub fn total_points(sought: Profile, found: Profile, weights: any Weights) -> Int {
+  claim result == due(sought, found, weights)
+
   Detail.all.sum(detail => Int(detail_points(detail, sought, found, weights)))
     + birth_points(sought.person.born, found.person.born)
 }

@@ -65,7 +65,7 @@ spec fn due_for_birth(sought: Years?, found: Years?) -> Int {
   [3, 6, 12, 24].count(limit => years <= limit)
 }
 
-// What one direction scores, if the names agree.
+// What one direction scores. To match, the names have to agree as well.
 pub spec fn due(sought: Profile, found: Profile, weights: any Weights) -> Int {
   due_for_detail(:name, sought, found, weights)
     + due_for_detail(:family, sought, found, weights)

@@ -162,9 +162,15 @@ spec fn State.changes_only_questions_to(self, before: State, id: SearchId) -> Bo
 // Another candidate for one of a pair's searches, who fits it nearly as well or better.
 pub data Rival { search: SearchId, candidate: Candidate }
 
-// Fails unless the two match.
+// The two match, or have their offer, whatever they score now.
+pub spec fn State.may_be_compared(self, one: SearchId, other: SearchId) -> Bool {
+  @registry.seek_each_other(one, other)
+    or (@registry.has(one) and @registry.has(other) and @switchboard.have_their_offer(one, other))
+}
+
+// Fails unless the two match or have their offer. Either way, the rivals go by today's scores.
 pub fn State.rivals(self, one: SearchId, other: SearchId) -> List<Rival> {
-  claim succeeds == @registry.seek_each_other(one, other)
+  claim succeeds == @may_be_compared(one, other)
   claim if succeeds {
     every id: SearchId {
       (any rival in result { rival.candidate.id == id })
@@ -176,7 +182,7 @@ pub fn State.rivals(self, one: SearchId, other: SearchId) -> List<Rival> {
 }
 
 fn State.rivals_for(self, search: SearchId, chosen_id: SearchId) -> List<Rival> {
-  claim succeeds == @registry.seek_each_other(search, chosen_id)
+  claim succeeds == @may_be_compared(search, chosen_id)
   claim if succeeds {
     every rival in result {
       rival.search == search
@@ -194,10 +200,17 @@ fn State.rivals_for(self, search: SearchId, chosen_id: SearchId) -> List<Rival> 
   }
 
   matches = @registry.matches(search)
-  chosen = matches.first_where(candidate => candidate.id == chosen_id) else fail Refusal.unmatched
+  chosen =
+    matches.first_where(candidate => candidate.id == chosen_id) else @as_offered(search, chosen_id)
   matches
     .filter(rival => rival.is_rival_of(chosen) and not @switchboard.is_ruled_out(search, rival.id))
     .map(candidate => Rival { search, candidate })
+}
+
+// Returns a search's partner as a candidate, for when the two no longer match.
+fn State.as_offered(self, search: SearchId, partner: SearchId) -> Candidate {
+  if not @switchboard.are_partners(search, partner) { fail Refusal.unmatched }
+  Candidate { id: partner, score: @registry.weaker_fit(search, partner) }
 }
 
 // The caseworker has to name each rival that they're passing over, so one who called after they
@@ -240,6 +253,7 @@ pub fn State.approve(edit self, one: SearchId, other: SearchId, passed_over: [Se
   }
 
   rivals = @rivals(one, other)
+  if not @registry.is_match(one, other) { fail Refusal.unmatched }
   for rival in rivals {
     if not passed_over.has(rival.candidate.id) { fail Refusal.rivals }
   }

@@ -116,6 +116,12 @@ pub fn Switchboard.status(self, id: SearchId) -> Status {
 
 pub fn Switchboard.partner(self, id: SearchId) -> SearchId? { @offers.get(id)?.partner }
 
+pub fn Switchboard.are_partners(self, one: SearchId, other: SearchId) -> Bool {
+  claim result == @have_their_offer(one, other)
+
+  @partner(one) == other and @partner(other) == one
+}
+
 pub fn Switchboard.is_ruled_out(self, one: SearchId, other: SearchId) -> Bool {
   claim result == @has_ended(one, other)
 
