@@ -1,14 +1,14 @@
 #!/usr/bin/env python3
 """Once the server's memory is too full for another search, a caller can still say no.
 
-Even the shortest question or answer has to wait, but a question can be dropped.
+Even the shortest greeting, question or answer has to wait, but a question can be dropped.
 """
-from support.line import Call, caseworker, connect, server
+from support.line import Call, caseworker, connect, introduce, server
 
 
 def fill():
-    """Files searches until there's no room, and returns how many fitted."""
-    for filed in range(50_000):
+    """Files searches until there's no room for one."""
+    for _ in range(50_000):
         call = Call()
         call.do(f"ME name=Nur; note={'x' * 4_000}")
         [reply] = call.ask(f"SEEK name=Ali; note={'x' * 4_000}")
@@ -16,7 +16,6 @@ def fill():
         if not reply.startswith("OK"):
             break
     assert reply.startswith("ERR later"), reply
-    return filed
 
 
 with server("--searches-per-hour", "50000", STET_MEMORY="64M"):
@@ -24,6 +23,11 @@ with server("--searches-per-hour", "50000", STET_MEMORY="64M"):
     amina.file("name=Amina", "name=Hassan")
     hassan.file("name=Hassan", "name=Amina")
     connect(amina, hassan)
+    ann, bill = Call(), Call()
+    ann.file("name=Ann", "name=Bill")
+    bill.file("name=Bill", "name=Ann")
+    introduce(ann, bill, "3 4")
+    ann.do("SAY Hello")
     maya, longest = caseworker(), "x" * 1_000
     for number in range(1, 10):
         maya.do(f"ASK 1 {longest}")
@@ -31,20 +35,31 @@ with server("--searches-per-hour", "50000", STET_MEMORY="64M"):
     for number in range(1, 9):
         amina.do(f"ANSWER {number} {longest}")
 
-    # A little room comes and goes at the brim. Rejections may use the reserve, so they go past it.
-    for one in range(3, 20):
-        filed = fill()
-        for other in range(20, 1_020):
+    # Searches may be refused while small rows still fit, and a little room comes and goes at the
+    # brim. Rejections may use the reserve, so they go on until a connected caller's shortest line
+    # has been refused three times running.
+    refusals = 0
+    for one in range(5, 45):
+        fill()
+        for other in range(45, 1_045):
             maya.do(f"REJECT {one} {other}")
-        if filed == 0:
+        if amina.ask("SAY x")[-1].startswith("ERR later"):
+            refusals += 1
+        else:
+            refusals = 0
+            assert hassan.hear().startswith("LINE")
+        if refusals == 3:
             break
 
-    for call, request in (maya, "ASK 1 x"), (maya, "ASK 2 x"), (amina, "ANSWER 9 x"):
+    additions = (maya, "ASK 1 x"), (maya, "ASK 2 x"), (amina, "ANSWER 9 x"), (ann, "SAY x")
+    for call, request in additions:
         [reply] = call.ask(request)
         assert reply.startswith("ERR later"), (request, reply)
     for number in range(1, 10):
         maya.do(f"DROP 1 {number}")
 
+    bill.do("NO 1")
+    assert ann.hear() == "STATUS searching"
     amina.do("NO 1")
     assert hassan.hear() == "STATUS searching"
     hassan.do("WITHDRAW")

@@ -93,13 +93,18 @@ def caseworker():
     return call
 
 
-def connect(one, other, ids="1 2"):
-    """Approves two callers' searches, and has both say yes."""
+def introduce(one, other, ids="1 2"):
+    """Approves two callers' searches, and has the first say yes."""
     caseworker().do(f"APPROVE {ids}")
     for call in one, other:
         assert call.hear() == "STATUS offered 1"
     one.do("YES 1")
     assert one.hear() == "STATUS agreed 1"
+
+
+def connect(one, other, ids="1 2"):
+    """The same, and then the other says yes too."""
+    introduce(one, other, ids)
     other.do("YES 1")
     for call in one, other:
         assert call.hear() == "STATUS connected 1"
