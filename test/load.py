@@ -9,7 +9,7 @@ import random
 import sys
 import time
 
-from support.line import Call, caseworker, connect, server
+from support.line import Call, caseworker, connect, introduce, server
 
 SEARCHES = int(sys.argv[1]) if len(sys.argv) > 1 else 10_000
 FAMILIES = SEARCHES // 50
@@ -119,6 +119,22 @@ with server(*FLAGS) as process:
     assert other.hear() == "STATUS connected 1"
     for number in range(1, 1_001):
         assert other.hear() == f"LINE {number} {longest}"
+
+    # As many again are left as greetings, for one caller who says yes and one who says no.
+    for first, answer, status in (3, "YES", "connected 1"), (5, "NO", "searching"):
+        one, other = Call(), Call()
+        for call, ticket in zip([one, other], tickets[first - 1 :]):
+            call.do(f"RESUME {ticket}")
+            assert call.hear() == "STATUS searching"
+        introduce(one, other, f"{first} {first + 1}")
+        for _ in range(1_000):
+            one.do(f"SAY {longest}")
+        assert one.ask("SAY more")[-1].startswith("ERR full")
+        assert other.do(f"{answer} 1") == ["OK"]
+        assert other.hear() == f"STATUS {status}"
+        for number in range(1, 1_001) if answer == "YES" else []:
+            assert other.hear() == f"LINE {number} {longest}"
+        assert other.do("CLEAR 1000") == ["OK"]
 
     process.terminate()
     assert process.wait(10) == 0
