@@ -161,6 +161,14 @@ pub fn carry_out(edit state: State, id: SearchId, command: Command) {
     }
   }
 
+  // Greetings leave no trace in the numbers of a caller's lines, unless that caller says yes.
+  claim every one: SearchId {
+    if (old state.switchboard).status(one) is :offered(_) and (one != id or command is :no(_)) {
+      state.switchboard.last_readable_number(one)
+        == (old state.switchboard).last_readable_number(one)
+    }
+  }
+
   // A no that goes through counts for its own caller. Nothing else changes an open search's count.
   claim every one: SearchId {
     added = if succeeds and one == id and command is :no(_) { 1 } else { 0 }

@@ -96,6 +96,12 @@ pub spec fn Switchboard.last_line_number(self, id: SearchId) -> Int {
   @counts.row(id)?.lines else 0
 }
 
+// The same, leaving out greetings that are waiting for the caller's yes.
+pub spec fn Switchboard.last_readable_number(self, id: SearchId) -> Int {
+  is_held_back = @offer_to(id) is some(own) and not own.has_agreed
+  @last_line_number(id) - if is_held_back { @lines.count_in(:under(id)) } else { 0 }
+}
+
 pub spec fn Switchboard.noes_from(self, id: SearchId) -> Int { @counts.row(id)?.noes else 0 }
 
 pub spec fn Switchboard.has_room(self, id: SearchId) -> Bool { @lines.count_in(:under(id)) < 1_000 }
@@ -209,6 +215,10 @@ fn Switchboard.make_offer(edit self, id: SearchId, partner: SearchId) {
 
 // Rules a pair out, and ends their introduction if they have one.
 pub fn Switchboard.reject(edit self, one: SearchId, other: SearchId) {
+  claim every id: SearchId {
+    @last_readable_number(id) == (old self).last_readable_number(id)
+  }
+
   // A caller's no mustn't become a rejection, which could be taken back.
   if not @is_declined(one, other) { @rule_out(one, other, :rejected) }
 }
@@ -277,6 +287,9 @@ pub fn Switchboard.say(edit self, id: SearchId, text: Str) {
   }
 
   claim identical(@offers, old @offers)
+  claim every other: SearchId {
+    if not (old self).have_their_offer(id, other) { @is_unchanged_for(old self, other) }
+  }
 
   partner = @partner(id) else fail Refusal.unconnected
   if @willing_partner(partner) != id { fail Refusal.unconnected }
@@ -338,6 +351,12 @@ fn Switchboard.numbered_offer(self, id: SearchId, number: Int) -> Offer {
 
 // Erases all that's known of a search. Its partner, if it has one, goes back to searching.
 pub fn Switchboard.forget(edit self, id: SearchId) {
+  claim every other: SearchId {
+    if other != id {
+      @last_readable_number(other) == (old self).last_readable_number(other)
+    }
+  }
+
   if @partner(id) is some(partner) { @disconnect(id, partner) }
   @counts.remove(id)
   for (_, other) in @endings.all().under(id).keys() {
@@ -359,6 +378,13 @@ fn Switchboard.disconnect(edit self, one: SearchId, other: SearchId) {
 
 // The lines go too, or they would seem to come from the next partner.
 fn Switchboard.end_offer(edit self, id: SearchId) {
+  claim @offer_to(id) is none and @offers.differs_only_at(old @offers, id)
+  claim @last_line_number(id) == (old self).last_readable_number(id)
+  claim @counts.differs_only_at(old @counts, id)
+  claim every other: SearchId {
+    if other != id { @is_unchanged_for(old self, other) }
+  }
+
   // Greetings that the caller never agreed to hear give their numbers back, or a gap would tell of
   // them.
   if @offers.get(id) is some(offer) and not offer.has_agreed {
