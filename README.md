@@ -2,7 +2,8 @@
 
 A meeting line that connects separated relatives only when each is searching for the other. A
 caller describes themselves and the person they seek, with names spelled by ear and ages guessed. A
-caseworker reviews the promising pairs, and the two can talk once both have said yes.
+caseworker reviews the promising pairs, and the two can talk once both have said yes. The first to say
+yes can leave a greeting, which waits for the other's yes.
 
 ## Running it
 
@@ -54,13 +55,22 @@ people each have a connection, and `>` marks what they type. Your tickets will d
     amina>  YES 1
     amina   OK
     amina   STATUS agreed 1
+    amina>  SAY Walaal, is it you?
+    amina   OK
+            (She hangs up. Hassan hears nothing of this until he says yes.)
+
     hassan> YES 1
     hassan  OK
     hassan  STATUS connected 1
-    amina   STATUS connected 1
-    hassan> SAY Walaal, is it you?
+    hassan  LINE 1 Walaal, is it you?
+    hassan> SAY Haa
     hassan  OK
-    amina   LINE 1 Walaal, is it you?
+
+            (Weeks later, she calls again.)
+    amina>  RESUME 9d32-74c1-08be-5f7a-c3d9-1e60-a4b2-77f5
+    amina   OK
+    amina   STATUS connected 1
+    amina   LINE 1 Haa
 
 ## A near tie
 Here, on a fresh server, Amina Yusuf is search 1, and two Hassan Yusufs who seek her are 2 and 3. They fit
@@ -133,17 +143,17 @@ told whenever that changes. N is the number of their offer. Their relative's lin
 |-|-|
 | `YES N` | Agree to offer N |
 | `NO N` | Refuse it for good, even after being connected. Both mailboxes are erased |
-| `SAY text` | Send a line. Up to 1,000 wait for a relative |
+| `SAY text` | Send a line, once you're `agreed` or `connected`. Your relative gets it only after their own yes, and never if the offer ends first. Up to 1,000 wait for them |
 | `CLEAR number` | Erase the lines received, up to that one. A line that hasn't been sent yet is kept |
 | `ANSWER number text` | Answer an open question, in 1 to 1,000 bytes. That's final, and only caseworkers see it |
-| `WITHDRAW` | Erase the search with its questions and answers, and both mailboxes if it's connected |
+| `WITHDRAW` | Erase the search with its questions and answers, and both mailboxes if it has an offer |
 
 | A caseworker sends | To |
 |-|-|
 | `REVIEW` | List the waiting pairs, oldest search first. After `MORE A B`, send `REVIEW A B` for the next page, even if this one was empty. Large searches make for shorter pages. If either search holds a question, the `PAIR` line ends with `open=X answered=Y`, counting those of both |
 | `WEAK` | List the matches that score 7 to 9 in the same way, each once, with the older search first. After `MORE A B`, send `WEAK A B` |
-| `COMPARE A B` | See both descriptions, what each detail scored, each `RIVAL` and any current `OFFER`. Then comes `ASKED id number text` for each question, A's first, each followed by any `ANSWERED id number text`. Last comes `REFUSED id count` for each of the two whose caller has said no to an offer, since someone they refused may have filed again |
-| `ASK A text` | Put a question of 1 to 1,000 bytes to A's caller, and get `OK number`. Each search's count from 1, and no number is used twice. It gets `ERR unmatched` unless A has a match that isn't ruled out, and `ERR many` if A holds ten questions, answered or not |
+| `COMPARE A B` | For two who match or have their offer, see both descriptions, what each detail scored, each `RIVAL` and any current `OFFER`. Then comes `ASKED id number text` for each question, A's first, each followed by any `ANSWERED id number text`. Last comes `REFUSED id count` for each of the two whose caller has said no to an offer, since someone they refused may have filed again |
+| `ASK A text` | Put a question of 1 to 1,000 bytes to A's caller, and get `OK number`. Each search's count from 1, and no number is used twice. It gets `ERR unmatched` unless A has an offer, or a match that isn't ruled out, and `ERR many` if A holds ten questions, answered or not |
 | `DROP A number` | Erase a question and any answer, which frees its place. The caller isn't told |
 | `APPROVE A B` | Make both an offer. If the pair has rivals, each has to be named, as in `APPROVE 1 2 OVER 5 8`. It gets `ERR waiting` while either search, or any of those rivals, has an open question |
 | `REJECT A B`, `REOPEN A B` | Rule a pair out, which ends their offer or connection, or take that back |
@@ -170,6 +180,10 @@ A pair's score is that of its weaker direction. The two *match* at 7, and are *p
 *rival* is another match of either search that scores no more than 3 below the pair. `REVIEW` lists
 the promising pairs and their rivals, and `WEAK` the matches that aren't promising, so some pairs are in
 both. Neither lists a pair that's ruled out or has its offer.
+
+While a pair has its offer, accepted or not, `ASK` and `COMPARE` work whatever it scores now. `COMPARE`
+gives today's points, and the rivals by today's score. Given names that no longer agree, after an edit to
+the spellings, lose 4 there like any other detail. The lists and `APPROVE` still need a real match.
 
 ## Spellings
 A word agrees with itself under any listed ending or listed swap of letters, and neither undoes the
@@ -207,19 +221,22 @@ tested. A key is at most 32 bytes, and a hash stands for the end of a longer one
 - Two words agree if, with their doubles dropped, they're one stem with two endings of a group. A stem
   that ends with its ending's first letter, as in Andreh, is only tested. So are swaps of letters.
 
-**Review.** Writing out the `PAIR` and `MORE` lines, their counts and `COMPARE` are only tested.
+**Review.** Writing out the `PAIR` and `MORE` lines, their counts and what `COMPARE` prints are only tested.
 - Every promising pair, and every match within 3 points of one, is due to be listed by `REVIEW` until it's
   ruled out or has its offer. So is every match that scores 7 to 9 by `WEAK`, with the older search first.
   A page lists only such pairs, with their scores. It misses none before the next page, and always gets
   further. That ids count from 1, which this needs, and that no line is repeated, are only tested.
+- `COMPARE` goes through exactly when two open searches match or have their offer. The rivals that are
+  found for it are exactly the other matches that aren't ruled out and score no more than 3 below what the
+  pair scores today.
 - An approval succeeds exactly when the two match, every rival has been named or ruled out, neither
   has an offer, the pair hasn't been rejected or refused, and neither they nor a rival has an open
   question. Both then have the offer. Which refusal comes first is only tested.
 
 **Questions.** Reading a question or an answer from its line, and sending questions in turn, are only tested.
-- A search can be asked exactly when it holds fewer than ten questions, and matches both ways with a
-  search with which it isn't ruled out. The question gets that search's next number, and dropping a
-  question doesn't give its number back.
+- A search can be asked exactly when it holds fewer than ten questions, and either has an offer or matches
+  both ways with a search with which it isn't ruled out. The question gets that search's next number, and
+  dropping a question doesn't give its number back.
 - An answer goes through exactly when the caller has that question open, and is then saved as given.
   No caller's command touches anyone else's questions or answers, not even a partner's.
 - Asking, answering and dropping change no score, status, offer or line, and no other search's questions.
@@ -239,9 +256,13 @@ tested. A key is at most 32 bytes, and a hash stands for the end of a longer one
 - A no that goes through adds one to its own search's count, and no other command of a caller's changes
   an open search's count. Nothing that anyone does lowers it while that search is open. That a
   caseworker's commands add nothing to it is only tested.
-- No line is saved, or read out for a caller, unless both have said yes to each other. Once they have,
-  only a full mailbox stops a line. It's saved only for the speaker's partner, as their next.
+- No line is saved until its speaker has said yes, and none is read out for a caller until both have said
+  yes to each other. While both have their offer and the speaker has said yes, only a full mailbox stops a
+  line. It's saved only for the speaker's partner, as their next, and changes no score, status or offer.
   Looking up a caller's next line skips none, and sending them in turn is only tested.
+- Greetings that a caller never said yes to leave no gap in the numbers of their later lines, whether the
+  offer ends by a no, a rejection or the speaker's search being erased. That the greetings are erased then,
+  and that no caseworker sees a line, are only tested.
 - `CLEAR` goes no further than a line that has been sent on that connection.
 - A detail is at most six words and 200 bytes, as it's read. No keys are made from it until the hourly
   limit has let one of that connection's searches through.
