@@ -277,7 +277,7 @@ caseworkers' module approves, asks and drops, and only the callers' module says 
 keeps the callers' module from fetching a search, asking who matches, or reading an answer or a count of
 noes.
 
-The rest is only tested. That includes making and hashing tickets, what `REJECT`, `REOPEN` and
+The rest is only tested. That includes making and hashing tickets, what else `REJECT`, `REOPEN` and
 `REMOVE` do, and that what was confirmed survives a crash. The matching, the introductions and the questions
 are compared with a plain model. Endings, doubled letters and swaps are tried on every short word of a few
 small alphabets, and on random longer ones. Rarity is tried on names of up to five parts, from eleven
