@@ -202,74 +202,98 @@ count, though doubled digits do. With the sample spellings, these are the limits
   Likewise al Masri agrees with el Masri and with Almasri, but not with Elmasri, unless the group lists them.
 
 ## What's proved
-These take the store on trust, and say nothing of a request that panics, or of how long one takes.
+These take the store on trust, and a full store can still refuse a command that would otherwise go through.
+They say nothing of a request that panics, or of how long one takes. Reading a request from its line, and
+writing out the reply, are only tested. That includes turning an age into years of birth, the counts on a
+`PAIR` line, and what `COMPARE` prints.
 
-**Scores.** These start from the keys that the spellings give each detail.
-- A score is the one that "Scoring" describes, down to counting the callers who have each detail.
+**Scores.** The spellings turn each detail into *keys*, which are the ways to read its words. Two details
+agree if they share a key. These rules start from the keys, so they don't say that the right names agree.
+- A score is the one that "Scoring" describes, down to counting the callers who have each key.
 - A search's matches are exactly those whose names agree and who score at least 7, in both
-  directions. The index misses none.
-- A rarer detail never weighs less, and one that's twice as rare weighs more. A guess at a birth year
-  that's out by up to five years costs nothing.
-- Any two callers who agree with a detail earn the same for it, whichever of its words they have and
-  however they spell them. That's no more than its commonest key is worth. That equivalent spellings
-  have a key in common, with or without ignored words, is only tested.
+  directions. None is missed.
+- A rarer key never weighs less, and one that's twice as rare weighs more.
+- Any two callers who agree with a detail earn the same for it, whichever of its keys they share.
+  That's no more than its commonest key is worth.
+- A guess at a birth year that's out by up to five years never scores below 0, though it may earn less
+  than a closer one.
 
-**Spellings.** These hold for any list. Reading the list, and splitting a detail into words, are only
-tested. A key is at most 32 bytes, and a hash stands for the end of a longer one.
-- A name keeps all its keys beside any nicknames, unless its last word is ignored.
-- Doubling a letter leaves a word's keys as they were.
-- Two words agree if, with their doubles dropped, they're one stem with two endings of a group. A stem
-  that ends with its ending's first letter, as in Andreh, is only tested. So are swaps of letters.
+**Spellings.** These hold for any list.
+- A name keeps all its keys beside any nicknames, unless its last word is ignored. It may still earn
+  less, if a nickname is common.
+- A word by itself has the same keys with any letter doubled.
+- Two words by themselves agree if, with their doubles dropped, they're one stem with two endings that
+  are listed together.
+- A key is at most 32 bytes. A hash stands for the end of a longer one.
 
-**Review.** Writing out the `PAIR` and `MORE` lines, their counts and what `COMPARE` prints are only tested.
-- Every promising pair, and every match within 3 points of one, is due to be listed by `REVIEW` until it's
-  ruled out or has its offer. So is every match that scores 7 to 9 by `WEAK`, with the older search first.
-  A page lists only such pairs, with their scores. It misses none before the next page, and always gets
+That other equivalent spellings agree is only tested: listed names, swaps of letters, ignored words, words
+that are run together, and a stem that ends with its ending's first letter, as in Andreh. So are reading
+the list, and splitting a detail into words. REVIEWS.md has cases in which these go wrong.
+
+**Review.** Only matches are listed or count as rivals, so a near tie that scores under 7 isn't shown.
+- `REVIEW` lists every promising pair, and every other match of either search that scores no more than 3
+  below it. `WEAK` lists every match that scores 7 to 9, with the older search first. Both leave out a pair
+  that's ruled out or has its offer.
+- A page lists only such pairs, with their scores. It misses none before the next page, and always gets
   further. That ids count from 1, which this needs, and that no line is repeated, are only tested.
-- `COMPARE` goes through exactly when two open searches match or have their offer. The rivals that are
-  found for it are exactly the other matches that aren't ruled out and score no more than 3 below what the
-  pair scores today.
-- An approval succeeds exactly when the two match, every rival has been named or ruled out, neither
-  has an offer, the pair hasn't been rejected or refused, and neither they nor a rival has an open
-  question. Both then have the offer. Which refusal comes first is only tested.
+- `COMPARE` goes through exactly when two open searches match or have their offer. Their rivals are
+  exactly the other matches of either that aren't ruled out, and score no more than 3 below what the pair
+  scores today.
+- An approval succeeds exactly when the two match, every rival has been named, neither has an offer, the
+  pair hasn't been rejected or refused, and neither they nor a rival has an open question. Both then have
+  the offer. Which refusal comes first is only tested.
 
-**Questions.** Reading a question or an answer from its line, and sending questions in turn, are only tested.
-- A search can be asked exactly when it holds fewer than ten questions, and either has an offer or matches
-  both ways with a search with which it isn't ruled out. The question gets that search's next number, and
-  dropping a question doesn't give its number back.
+**Questions.**
+- A search can be asked exactly when it holds fewer than ten questions, and has an offer or a match that
+  isn't ruled out. The question gets that search's next number, and dropping a question doesn't give its
+  number back.
 - An answer goes through exactly when the caller has that question open, and is then saved as given.
   No caller's command touches anyone else's questions or answers, not even a partner's.
 - Asking, answering and dropping change no score, status, offer or line, and no other search's questions.
-  Looking up a caller's next open question skips none.
 - An approval makes no offer to someone with an open question, and doesn't pass them over as a rival.
+- Looking up a caller's next open question skips none. Sending them in turn is only tested.
 
-**Callers.** Reading a request's line, and writing out the reply, are only tested.
-- A caller's status, their questions, their lines and the replies to `YES`, `NO`, `SAY`, `CLEAR`, `ANSWER`
-  and `WITHDRAW` don't depend on anyone's description, on which other searches there are, or on what any
-  other caller was asked or answered, even a partner. They don't change when someone else files a
-  search, or when a stranger sends one of those commands. A full store can still refuse anyone.
-  That the replies to `ME`, `SEEK` and `RESUME` reveal nothing is only tested.
-- Until a caller says yes, their status doesn't show whether the other has. No caller's command makes
-  an offer, or says yes for anyone else.
+**What a caller learns.** This covers their status, questions and lines, and the replies to the six
+*caller's commands*: `YES`, `NO`, `SAY`, `CLEAR`, `ANSWER` and `WITHDRAW`. That the replies to `ME`, `SEEK` and
+`RESUME` reveal nothing is only tested.
+- A caseworker's offer or question does hint at a match, and a question can say anything. Apart from
+  that, what a caller is told doesn't depend on anyone's description, on which other searches there are, or on
+  what any other caller was asked or answered, even a partner.
+- It doesn't change when someone else files a search, or when any other caller but their partner sends
+  a command.
+- Until a caller says yes, their status doesn't show whether the other has.
+
+**Yes and no.**
+- No caller's command makes an offer, or says yes for anyone else.
 - A yes or a no to the current offer goes through. A no ends both sides' consent, and no command
   erases it while both searches are open.
-- A no that goes through adds one to its own search's count, and no other command of a caller's changes
-  an open search's count. Nothing that anyone does lowers it while that search is open. That a
-  caseworker's commands add nothing to it is only tested.
-- No line is saved until its speaker has said yes, and none is read out for a caller until both have said
-  yes to each other. While both have their offer and the speaker has said yes, only a full mailbox stops a
-  line. It's saved only for the speaker's partner, as their next, and changes no score, status or offer.
-  Looking up a caller's next line skips none, and sending them in turn is only tested.
+- A no that goes through adds one to its own search's count of noes, and nothing else that a caller sends
+  changes that count. Nothing lowers it while the search is open. That a caseworker's commands add
+  nothing to it is only tested.
+
+**Lines.**
+- No line is saved until its speaker has said yes. It's saved only for the speaker's partner, as their
+  next, and changes no score, status or offer.
+- Once the speaker has said yes, and while both have their offer, only a full mailbox stops a line.
+- A caller is given no line until they and their current partner have both said yes. Looking up their
+  next line then skips none.
 - Greetings that a caller never said yes to leave no gap in the numbers of their later lines, whether the
-  offer ends by a no, a rejection or the speaker's search being erased. That the greetings are erased then,
-  and that no caseworker sees a line, are only tested.
-- `CLEAR` goes no further than a line that has been sent on that connection.
-- A detail is at most six words and 200 bytes, as it's read. No keys are made from it until the hourly
-  limit has let one of that connection's searches through.
-- A search counts as at least one and at most the whole limit, and as just one if no detail has more
-  than three words. Charging that to the address, and how much room it buys, are only tested.
+  offer ends by a no, a rejection or the speaker's search being erased.
+- The number in a `CLEAR` never counts for more than the last line that was sent on that connection.
+
+It's only tested that a mailbox is emptied when its offer ends, which is what keeps an earlier partner's
+lines from arriving with the next partner's. It's also only tested that lines are otherwise kept until
+they're cleared, that they're sent in turn, and that no caseworker sees them.
+
+**Connections and limits.**
 - A connection acts only for the search that it filed or found by ticket, and as a caseworker only
-  after a token was accepted. Those six commands get `OK` only after the store confirms a change.
+  after a token was accepted.
+- A caller's command gets `OK` only after the store confirms a change. For `SEEK` and a caseworker's
+  commands, that's only tested.
+- A detail that's accepted is at most six words and 200 bytes. No keys are made from it until the hourly
+  limit has let one of that connection's searches through.
+- Against that limit, a search counts as at least one and at most the whole limit, and as just one if no
+  detail has more than three words. Charging that to the address, and how much room it buys, are only tested.
 
 One rule is checked on every change, and nothing is saved if it's broken: a new offer is for two who
 match, starts unanswered, and never changes its partner. The compiler checks that only the
