@@ -66,3 +66,76 @@ These follow README.md and NOTES.md, but could hurt a caller.
   `name=Hassan; mother=Hodan` seeks her. That loses 4, so they're in neither list. Left out, it would cost nothing.
 - **Finding that nothing is waiting takes many pages.** With those 30,000 searches, `REVIEW` gave 29 empty
   pages in a row. That's 5 s for a script, but a caseworker with `nc` types each one.
+
+## 2027-01-08, at ad2e188
+A second review of the same code, which looked where the first didn't. Its cases are written in the same
+way, and were all seen in the built server.
+
+### What was tried
+- TLS: 1,001 of the longest lines sent at once, a late reader, a killed helper, a stop, and one ticket on
+  every connection that fits. The 15 minutes' silence was waited out, with and without TLS.
+- 400 rounds in which two caseworkers approve rival pairs at once, and then a yes races a greeting and a
+  `REJECT` or `REMOVE`. One approval won each time, and no old line arrived with the next partner's.
+- Data saved by the builds of f25a1b1 and bb7fe7c, a write that fails, and whether a withdrawn search leaves
+  the files after a restart. All went as they should.
+- The lists with a store that's full of 133,000 searches, `ASK` and `APPROVE` among 1,000 of the largest, and
+  200 `SEEK`s at once against the hourly limit.
+- The spellings as the group might write them: each `letters` line with each of its members first, new
+  letters and endings, other encodings, and very long lists. All three bugs are here, and none shows with
+  the sample as it is.
+
+Erasing within a day wasn't tried without a restart.
+
+### Bugs, worst first
+**1. The order within a `letters` line decides which names agree.** So a relative is missed, and a tie is
+hidden from the caseworker.
+- Input: search 1 is `name=Amina; family=Karimov`, who seeks `name=Maksud; family=Karimov`. Search 2 is
+  `name=Maksud; family=Karimov` and 3 is `name=Maqsud; family=Karimov`, and both seek `name=Amina; family=Karimov`.
+  In the spellings, rewrite `letters: k = c = q = ck` as `letters: c = k = q = ck`, and restart.
+- Right answer: as before the edit, `REVIEW` lists both pairs with `score=17 rivals=1`, and `APPROVE 1 2` gets
+  `ERR rivals`. The list has just the same equivalences, and the same overlaps. See NOTES.md's rules 4 and 8.
+- What it did: `REVIEW` has only `PAIR 1 2 score=18 rivals=0`, and `WEAK` has nothing. `COMPARE 1 3` gets
+  `ERR unmatched`, and `APPROVE 1 2` gets `OK`.
+- The same happens if `ks = x` is written `x = ks`, or if `letters: q = k`, which says nothing new, is added at
+  the end. With either rewritten line, Jackson also misses Jakson.
+
+**2. A new ending doesn't work together with a listed swap of letters.**
+- Input: add `endings: ov = ova` to the spellings. `name=Olena; family=Karimowa` seeks `name=Timur`, who seeks
+  `name=Olena; family=Karimow`.
+- Right answer: `PAIR 1 2 score=10 rivals=0`, as when she spells it Karimova. The list has `v = w`, and README.md
+  says of endings and swaps that "neither undoes the other", and that "letters that only sound like an ending
+  count as one".
+- What it did: `REVIEW` and `WEAK` list nothing, and `COMPARE 1 2` gets `ERR unmatched`. The pair is listed if the
+  unrelated line `endings: a = ah = eh` is taken out. Karimowa also misses Karimov.
+
+**3. A long list with one spelling to a line takes minutes to load.** This one is minor, since the list has
+to be very long, and can be written the other way.
+- Input: add 10,000 made-up names with ten other spellings each, as 100,000 lines such as `names: A = B` and
+  `names: A = C`. That's 3 MB, as a two-column table of variants would give.
+- Right answer: a start in seconds. The same names, with each group on one line, take 0.3 s.
+- What it did: 220 s passed before it listened, with no word of why. Half the list took 54 s, and a fifth 5 s.
+
+### For the owner to decide
+These follow README.md and NOTES.md, or aren't covered there, but could hurt a caller.
+- **The other caller can put an answer out of the caseworker's reach.** 1 and 2 are connected. After
+  `ASK 1 Are you safe?` she sends `ANSWER 1 No`, and he sends `WITHDRAW`. Then `COMPARE 1 2` and `ASK 1 Where?` get
+  `ERR unmatched`. Nobody can read her answer, or ask her more, until she has another match.
+- **Someone who leaves first can't be refused.** He sends a threat and then `WITHDRAW`. Her `NO 1` gets `ERR offer`.
+  He files again, `COMPARE` has no `REFUSED`, and `APPROVE` gets `OK`.
+- **Listing more letters can take matches away, with no warning.** After `letters: ai = ei` is added, Leila
+  misses Leyla. After `letters: ya = я`, Maryam misses Mariam. That's README.md's rule on overlaps, but
+  spellings.txt asks the group to extend the list, and doesn't mention it.
+- **A word that says nothing is enough for given names to agree.** Someone who seeks `name=Abdoul Karim` has a
+  promising match with Abdoul Rahman, though `abdul` is ignored and `u = ou` is listed. It's the same for
+  عبد الكريم with عبد الرحمن, and for Hassan A. with Omar A.
+- **A caller can match himself.** `name=Mohamed Ali; family=Warsame; mother=Hodan; born=1990` files one search for
+  each brother, Mohamed Hassan (1988) and Mohamed Omar (1993), with the same family and mother. `REVIEW` has
+  `PAIR 1 2 score=30 rivals=0`.
+- **A spellings file that gives nothing is accepted.** If it's empty, or is the sample with only CR between its
+  lines, the server starts, and Mohamed misses Mehmet.
+- **A full store stops approvals too.** `APPROVE` got `ERR later` for a pair that was already waiting. NOTES.md's
+  list of what a full store refuses doesn't have it.
+- **One ticket can hold every connection, and a caller is never timed out.** With 1,024 file descriptors, 701
+  `RESUME`s of one ticket filled the line. The next connection was turned away before it could sign in, and over
+  TLS saw only a failed handshake. This was from a local address. The server library's page says that one on the
+  Internet may hold half.
