@@ -1,10 +1,7 @@
 # Notes
 
 ## Open questions about the spec
-- **Is a pair that has its offer, but no longer matches, the rival of another pair?** Say 1 and 2 are
-  connected and now score 6, while 1 and 3 score 8. `COMPARE 1 2` works, and has 3 as a rival. But rivals go
-  by today's score, so `COMPARE 1 3` has no `RIVAL 1 2`, just as the lists and `APPROVE` count none. It does
-  show `OFFER 1 2`.
+None.
 
 ## Rules that must always hold
 1. I'm only offered someone whom I'm looking for, and who is looking for me.
@@ -55,6 +52,7 @@
 - Even a clear winner waits for a caseworker's approval.
 - A near tie that turns up after an approval is listed, with the approved pair as its rival. The approval
   stands until a caseworker ends it, so a stranger can't cut off two relatives by filing a search.
+- A pair that has its offer but no longer matches isn't another pair's rival. `COMPARE` still shows its `OFFER`.
 - A pair that was passed over stays in `REVIEW` until it's rejected, in case the chosen one says no.
 - A rival that isn't promising itself is listed while a promising match that it's close to is open,
   even one that has been ruled out. It's listed twice if that's so for both of its searches.
