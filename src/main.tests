@@ -695,6 +695,48 @@ test "when a caller says no twice as the other says no, only the one that got OK
   })
 }
 
+const amina_yusuf = "name=Amina; family=Yusuf"
+const hassan_yusuf = "name=Hassan; family=Yusuf"
+
+test "someone who leaves first can still be refused" {
+  with_server(() => {
+    _ = connect_both()
+    if each(false, true) { expect send("hassan", "NO 1") == "OK\nSTATUS searching" }
+    expect send("hassan", "WITHDRAW") == "OK\nSTATUS closed"
+    expect receive("amina") == "STATUS searching"
+    expect is_refused("amina", "YES 1", "offer")
+    expect send("amina", "NO 1") == "OK"
+    expect is_refused("amina", "NO 1", "offer")
+
+    kill()
+    start([])
+    _ = file("again", hassan, amina)
+    sign_in("omar")
+    expect refusals("omar", "1 3") == ["REFUSED 1 1", "OK"]
+  })
+}
+
+test "a no that comes after a rejection is for good, and leaves the other's newer offer alone" {
+  with_server(() => {
+    _ = file("1", amina_yusuf, hassan_yusuf)
+    ticket = file("2", hassan_yusuf, amina_yusuf)
+    _ = file("3", amina_yusuf, hassan_yusuf)
+    sign_in("maya")
+    for request in ["APPROVE 1 2 OVER 3", "REJECT 1 2", "APPROVE 2 3"] {
+      expect send("maya", request) == "OK"
+    }
+
+    for caller in ["1", "2", "3"] { _ = receive(caller) }
+
+    expect send("2", "YES 2") == "OK\nSTATUS agreed 2"
+    expect send("3", "YES 1\nSAY Hello") == "OK\nSTATUS connected 1\nOK"
+    expect send("1", "NO 1") == "OK"
+    expect send("later", "RESUME {ticket}") == "OK\nSTATUS connected 2\nLINE 1 Hello"
+    expect is_refused("later", "NO 1", "offer")
+    expect is_refused("maya", "REOPEN 1 2", "declined")
+  })
+}
+
 // ## Talking
 
 test "a line that's said before its speaker has agreed is refused, and doesn't arrive later" {
