@@ -151,6 +151,13 @@ pub fn carry_out(edit state: State, id: SearchId, command: Command) {
     }
   }
 
+  // Whoever could refuse an offer still can, whatever another caller sends.
+  claim every other: SearchId, offer: Int {
+    if other != id and due_refusal(old state, other, :no(offer)) is none {
+      due_refusal(state, other, :no(offer)) is none
+    }
+  }
+
   // Only its own caller can say yes for a search, and no caller can make an offer.
   claim every one: SearchId {
     if state.switchboard.offer_to(one) is some(offer) {

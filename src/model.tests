@@ -27,6 +27,7 @@ type Step =
   | both_yes(Pick)
   | greet(Pick)
   | no(Pick)
+  | no_to_older(Pick)
   | say(Pick)
   | ask(Pick)
   | answer(Pick, back: Pick)  // `back` counts back from the caller's latest question.
@@ -40,6 +41,7 @@ data Caller {
   partner: Int? = none,
   said_yes: Bool = false,
   offers: Int = 0,
+  may_refuse: Int? = none,  // whom their latest offer was of, until they say no to it
   noes: Int = 0,
   mailbox: List<Text> = [],
   heard_earlier: Int = 0,  // how many lines they got from earlier partners
@@ -207,6 +209,7 @@ fn Both.approve(edit self, one: Int, other: Int, names_rivals: Bool) {
   for (id, partner) in [(one, other), (other, one)] {
     @model.edit_caller(id, caller => {
       caller.partner = partner
+      caller.may_refuse = partner
       caller.offers += 1
     })
   }
@@ -299,11 +302,20 @@ fn Both.step(edit self, step: Step, text: Str) {
     }
     :no(pick) => {
       id = ids[pick % ids.size]
-      Caller { partner, offers, .. } = @model.caller(id)
-      expect @accepts(real => real.decline(SearchId(id), offers)) == (partner is not none)
-      @model.declined.add(pair(id, partner else return))
-      @model.edit_caller(id, caller => { caller.noes += 1 })
+      Caller { may_refuse, offers, .. } = @model.caller(id)
+      expect @accepts(real => real.decline(SearchId(id), offers)) == (may_refuse is not none)
+      @model.declined.add(pair(id, may_refuse else return))
+      @model.edit_caller(id, caller => {
+        caller.noes += 1
+        caller.may_refuse = none
+      })
+
       @model.part(id)
+    }
+    :no_to_older(pick) => {
+      id = ids[pick % ids.size]
+      older = @model.caller(id).offers - 1
+      expect not @accepts(real => real.decline(SearchId(id), older))
     }
     :say(pick) => {
       id = ids[pick % ids.size]
@@ -399,7 +411,7 @@ fn random_who(edit rng: random.Rng) -> Who {
 fn random_step(edit rng: random.Rng) -> Step {
   pick: Pick = rng.below(8)
   other: Pick = rng.below(8)
-  match rng.below(22) {
+  match rng.below(23) {
     0 => :file(random_who(edit rng), random_who(edit rng))
     1 => :withdraw(pick)
     2 | 3 => :approve(pick, other, rng.below(2) == 0)
@@ -410,6 +422,7 @@ fn random_step(edit rng: random.Rng) -> Step {
     11..=13 => :both_yes(pick)
     14 | 15 => :no(pick)
     16 | 17 => :greet(pick)
+    18 => :no_to_older(pick)
     else => :say(pick)
   }
 }
