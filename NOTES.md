@@ -29,6 +29,7 @@ None.
 16. If I have no offer, and my only matches go one way, nobody can ask me anything.
 17. I can't leave a line until I've said yes myself.
 18. Leaving a line never says yes for anyone, and never changes a score or an offer.
+19. Nothing that the other caller does can stop me from refusing my latest offer.
 
 ## Other rules that a user would notice
 - A search can't be edited, so what a caseworker approved can't be swapped. Withdraw it and file again.
@@ -45,6 +46,9 @@ None.
   been ruled out with one of a pair is no longer that one's rival, so its question isn't waited for.
 - Questions and answers outlast the match that they were about, and are shown beside any later match.
 - A question's or an answer's 1,000 bytes don't count direction marks, or the spaces around it.
+- A no to an offer that has ended counts like any other, and is for good if the other search is open. Its
+  reply doesn't show how the offer ended. So an erased search's id stays with its last partner's search.
+- An offer that had ended before late noes were taken can't be refused.
 - A no is between two searches. If the other person files again, the new pair can be offered, and
   nothing tries to tell that two searches are one person's.
 - A search's count of noes is shown only by `COMPARE`. Scores, `REVIEW` and `APPROVE` take no account of

@@ -142,7 +142,7 @@ told whenever that changes. N is the number of their offer. Their relative's lin
 | A caller sends | To |
 |-|-|
 | `YES N` | Agree to offer N |
-| `NO N` | Refuse it for good, even after being connected. Both mailboxes are erased |
+| `NO N` | Refuse it for good, even after being connected. Both mailboxes are erased. Your latest offer can be refused once even after it has ended, which changes nobody's status or lines |
 | `SAY text` | Send a line, once you're `agreed` or `connected`. Your relative gets it only after their own yes, and never if the offer ends first. Up to 1,000 wait for them |
 | `CLEAR number` | Erase the lines received, up to that one. A line that hasn't been sent yet is kept |
 | `ANSWER number text` | Answer an open question, in 1 to 1,000 bytes. That's final, and only caseworkers see it |
@@ -267,6 +267,8 @@ the list, and splitting a detail into words. REVIEWS.md has cases in which these
 - No caller's command makes an offer, or says yes for anyone else.
 - A yes or a no to the current offer goes through. A no ends both sides' consent, and no command
   erases it while both searches are open.
+- A caller who could refuse an offer still can, whatever another caller sends, and after a rejection or
+  the other search being erased. Such a late no goes through once, and changes nobody's offer or lines.
 - A no that goes through adds one to its own search's count of noes, and nothing else that a caller sends
   changes that count. Nothing lowers it while the search is open. That a caseworker's commands add
   nothing to it is only tested.

@@ -115,7 +115,8 @@ fn parse_command(request: Request, last_line_sent: Int) -> Command {
 pub spec fn due_refusal(state: State, id: SearchId, command: Command) -> Refusal? {
   board = state.switchboard
   match command {
-    :yes(offer) | :no(offer) => if board.offer_to(id)?.number == offer { none } else { :offer }
+    :yes(offer) => if board.offer_to(id)?.number == offer { none } else { :offer }
+    :no(offer) => if board.refusable(id)?.number == offer { none } else { :offer }
     :say(_) => if board.may_speak(id) and board.offer_to(id) is some(own) {
       if board.has_room(own.partner) { none } else { :full }
     } else {
@@ -135,12 +136,15 @@ pub fn carry_out(edit state: State, id: SearchId, command: Command) {
     next_line = (old state.switchboard).last_line_number(own.partner) + 1
     match command {
       :yes(_) => state.switchboard.said_yes(id, own.partner)
-      :no(_) => state.switchboard.said_no(id, own.partner)
       :say(text) => state.switchboard.line_for(own.partner, next_line) == text
         and state.view(own.partner, Seen { line: next_line - 1 }).next_line?.text
           == if state.switchboard.both_said_yes(id) { text } else { none }
-      :clear(_) | :answer(_, _) | :withdraw => true
+      :no(_) | :clear(_) | :answer(_, _) | :withdraw => true
     }
+  }
+
+  claim if succeeds and command is :no(_) and (old state.switchboard).refusable(id) is some(own) {
+    state.switchboard.said_no(id, own.partner)
   }
 
   // It does nothing to anyone but the caller and the person to whom they've been introduced.

@@ -683,15 +683,37 @@ test "a caseworker sees that a caller has said no, even after the one she refuse
   })
 }
 
-test "when a caller says no twice as the other says no, only the one that got OK counts" {
+test "when a caller says no twice as the other says no, each is counted once" {
   with_server(() => {
     (ticket, _) = introduce_both()
     expect send("office", "RESUME {ticket}") == "OK\nSTATUS offered 1"
     callers = ["amina", "office", "hassan"]
     replies = simulate(only: [], () => tasks.map(callers, caller => send(caller, "NO 1")))
     confirmed = replies.map(reply => reply.lines().has("OK"))
-    expect confirmed.count(is_ok => is_ok) == 1
-    expect refusals("maya", "1 2") == ["REFUSED {if confirmed[2] { 2 } else { 1 }} 1", "OK"]
+    expect confirmed[0] != confirmed[1] and confirmed[2]
+    expect refusals("maya", "1 2") == ["REFUSED 1 1", "REFUSED 2 1", "OK"]
+  })
+}
+
+test "a no gets the same reply however the offer ended, even in a race or after a crash" {
+  with_server(() => {
+    (ticket, _) = introduce_both()
+    (who, request) =
+      each(("hassan", "NO 1"), ("hassan", "WITHDRAW"), ("maya", "REJECT 1 2"), ("maya", "REMOVE 2"))
+    if each(true, false) {
+      (no, _) =
+        simulate(only: [], () => tasks.all(() => send("amina", "NO 1"), () => send(who, request)))
+      expect no.lines().sorted() == ["OK", "STATUS searching"]
+    } else {
+      expect send(who, request).starts_with("OK")
+      power_loss()
+      start([])
+      expect send("later", "RESUME {ticket}\nNO 1") == "OK\nSTATUS searching\nOK"
+    }
+
+    _ = file("again", hassan, amina)
+    sign_in("omar")
+    expect refusals("omar", "1 3") == ["REFUSED 1 1", "OK"]
   })
 }
 

@@ -40,7 +40,8 @@ data Counts { offers: Int = 0, lines: Int = 0, noes: Int = 0 }
 
 pub type Switchboard {
   offers: store.Table<SearchId, Offer> = store.Table(),
-  lines: store.Table<(SearchId, Int), Text> = store.Table(),  // by receiver and number
+  ended_offers: store.Table<SearchId, Offer> = store.Table(),  // which may still be refused
+  lines: store.Table<(SearchId, Int), Text> = store.Table(),   // by receiver and number
   counts: store.Table<SearchId, Counts> = store.Table(),
   endings: store.Table<(SearchId, SearchId), Ending> = store.Table(),  // in both orders
 }
@@ -52,6 +53,11 @@ pub fn Switchboard.new() -> Switchboard { Switchboard {} }
 // ## Terms for claims
 
 pub spec fn Switchboard.offer_to(self, id: SearchId) -> Offer? { @offers.row(id) }
+
+// The caller's latest offer, whether or not it has ended, unless they've said no to it.
+pub spec fn Switchboard.refusable(self, id: SearchId) -> Offer? {
+  @offers.row(id) else @ended_offers.row(id)
+}
 
 pub spec fn Switchboard.said_yes(self, id: SearchId, partner: SearchId) -> Bool {
   @offers.row(id) is some(offer) and offer.partner == partner and offer.has_agreed
@@ -88,6 +94,7 @@ pub spec fn Switchboard.line_for(self, id: SearchId, number: Int) -> Text? {
 // The caller's offer, answer and mailbox are as they were.
 pub spec fn Switchboard.is_unchanged_for(self, before: Switchboard, id: SearchId) -> Bool {
   @offer_to(id) == before.offer_to(id)
+    and @refusable(id) == before.refusable(id)
     and @lines.count_in(:under(id)) == before.lines.count_in(:under(id))
     and every number: Int { @line_for(id, number) == before.line_for(id, number) }
 }
@@ -211,6 +218,7 @@ fn Switchboard.make_offer(edit self, id: SearchId, partner: SearchId) {
   counts.offers += 1
   @counts.put(id, counts)
   @offers.put(id, Offer { partner, number: counts.offers })
+  @ended_offers.remove(id)
 }
 
 // Rules a pair out, and ends their introduction if they have one.
@@ -219,8 +227,12 @@ pub fn Switchboard.reject(edit self, one: SearchId, other: SearchId) {
     @last_readable_number(id) == (old self).last_readable_number(id)
   }
 
+  claim every id: SearchId { @refusable(id) == (old self).refusable(id) }
+
   // A caller's no mustn't become a rejection, which could be taken back.
-  if not @is_declined(one, other) { @rule_out(one, other, :rejected) }
+  if @is_declined(one, other) { return }
+  @rule_out(one, other, :rejected)
+  @disconnect(one, other)
 }
 
 // Takes back a rejection.
@@ -240,22 +252,34 @@ pub fn Switchboard.agree(edit self, id: SearchId, number: Int) {
 
   claim @offers.differs_only_at(old @offers, id)
 
-  offer = @numbered_offer(id, number)
+  offer = numbered(@offers.get(id), number)
   @offers.put(id, Offer { ..offer, has_agreed: true })
 }
 
-// A caller may say no at any time, even after the two have been connected.
+// A caller may say no to their latest offer at any time, even after the two have been connected or
+// parted. It takes the same steps whether or not the other search is still open.
 pub fn Switchboard.decline(edit self, id: SearchId, number: Int) {
-  claim succeeds == ((old self).offer_to(id)?.number == number)
-  claim if succeeds and (old self).offer_to(id) is some(own) {
-    @said_no(id, own.partner) and not @said_yes(id, own.partner) and not @said_yes(own.partner, id)
+  claim succeeds == ((old self).refusable(id)?.number == number)
+  claim if succeeds and (old self).refusable(id) is some(own) {
+    @said_no(id, own.partner) and @refusable(id) is none
   }
 
-  partner = @numbered_offer(id, number).partner
+  claim if succeeds and (old self).offer_to(id) is some(own) {
+    not @said_yes(id, own.partner) and not @said_yes(own.partner, id)
+  }
+
+  // Once the offer has ended, a no changes nobody's offer or lines.
+  claim if (old self).offer_to(id) is none {
+    identical(@offers, old @offers) and identical(@lines, old @lines)
+  }
+
+  partner = numbered(@offers.get(id) else @ended_offers.get(id), number).partner
   var counts = @counts.get(id) else Counts {}
   counts.noes += 1
   @counts.put(id, counts)
   @rule_out(id, partner, :declined)
+  if @offers.has(id) { @disconnect(id, partner) }
+  @ended_offers.remove(id)
 }
 
 // The line is kept until its receiver clears it, since the two may seldom be on the line together.
@@ -341,23 +365,26 @@ pub fn Switchboard.clear(edit self, id: SearchId, last: Int) {
   }
 }
 
-fn Switchboard.numbered_offer(self, id: SearchId, number: Int) -> Offer {
-  offer = @offers.get(id) else fail Refusal.offer
+fn numbered(found: Offer?, number: Int) -> Offer {
+  offer = found else fail Refusal.offer
   if offer.number != number { fail Refusal.offer }
   offer
 }
 
 // ## Parting
 
-// Erases all that's known of a search. Its partner, if it has one, goes back to searching.
+// Erases all that's known of a search. Its partner, if it has one, goes back to searching, and
+// keeps its id so as to be able to say no.
 pub fn Switchboard.forget(edit self, id: SearchId) {
   claim every other: SearchId {
     if other != id {
       @last_readable_number(other) == (old self).last_readable_number(other)
+        and @refusable(other) == (old self).refusable(other)
     }
   }
 
   if @partner(id) is some(partner) { @disconnect(id, partner) }
+  @ended_offers.remove(id)
   @counts.remove(id)
   for (_, other) in @endings.all().under(id).keys() {
     @endings.remove((id, other))
@@ -368,7 +395,6 @@ pub fn Switchboard.forget(edit self, id: SearchId) {
 fn Switchboard.rule_out(edit self, one: SearchId, other: SearchId, ending: Ending) {
   @endings.put((one, other), ending)
   @endings.put((other, one), ending)
-  @disconnect(one, other)
 }
 
 fn Switchboard.disconnect(edit self, one: SearchId, other: SearchId) {
@@ -381,9 +407,12 @@ fn Switchboard.end_offer(edit self, id: SearchId) {
   claim @offer_to(id) is none and @offers.differs_only_at(old @offers, id)
   claim @last_line_number(id) == (old self).last_readable_number(id)
   claim @counts.differs_only_at(old @counts, id)
+  claim @refusable(id) == (old self).refusable(id)
   claim every other: SearchId {
     if other != id { @is_unchanged_for(old self, other) }
   }
+
+  if @offers.get(id) is some(offer) { @ended_offers.put(id, offer) }
 
   // Greetings that the caller never agreed to hear give their numbers back, or a gap would tell of
   // them.

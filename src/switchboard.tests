@@ -75,7 +75,7 @@ test "nothing is kept of a search that's forgotten" {
   board.forget(amina)
   expect board.status(hassan) == :searching
   expect board.offers.size() + board.lines.size() + board.endings.size() == 0
-  expect not board.counts.has(amina)
+  expect not board.counts.has(amina) and not board.ended_offers.has(amina)
 }
 
 test "a caller's noes add up, outlast those whom they refused, and go with their own search" {

@@ -60,6 +60,7 @@ with server("--searches-per-hour", "50000", STET_MEMORY="64M"):
 
     bill.do("NO 1")
     assert ann.hear() == "STATUS searching"
+    ann.do("NO 1")
     amina.do("NO 1")
     assert hassan.hear() == "STATUS searching"
     hassan.do("WITHDRAW")
