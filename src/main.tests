@@ -499,6 +499,53 @@ test "a father's long name is no rarer for being spelled as the seeker did" {
   expect_descriptions_to_tie(sought, sought, "name=Idris; father={usual}", 12)
 }
 
+// ## Details that aren't known
+
+// Amina and Hassan each say who his mother is. Maya signs in.
+fn file_with_mother(hers: Str, his: Str) {
+  _ = file("amina", "name=Amina", "name=Hassan; mother={hers}")
+  _ = file("hassan", "name=Hassan; mother={his}", "name=Amina")
+  sign_in("maya")
+}
+
+test "a mother who isn't known neither loses nor earns, and the caseworker sees what was typed" {
+  (hers, his, points) = each(
+    ("unknown", "Hodan", 0),
+    ("Don't know.", "Hodan", 0),
+    ("unknown", "unknown", 0),
+    ("Hodan", "NOT KNOWN", 0),
+    ("Hodan unknown", "Hodan", 10),
+  )
+  with_server(() => {
+    file_with_mother(hers, his)
+    expect send("maya", "REVIEW") == "PAIR 1 2 score=10 rivals=0\nOK"
+    expect send("maya", "COMPARE 1 2").lines()[1..4] == [
+      "SEEKS 1 name=Hassan; mother={hers}",
+      "IS 2 name=Hassan; mother={his}",
+      "FIT {10 + points} name=10 family=0 mother={points} father=0 home=0 born=0",
+    ]
+  })
+}
+
+// Restarts the server with other spellings, and signs in the named caseworker.
+fn restart_with(spellings: Str, caseworker: Str) {
+  write_file("spellings.txt", spellings)
+  start([])
+  sign_in(caseworker)
+}
+
+test "a new way to say unknown applies to the searches already filed" {
+  with_server(() => {
+    without = spellings_file.replace("unknown:", "#")
+    restart_with(without, "before")
+    file_with_mother("unknown", "Hodan")
+    for list in ["REVIEW", "WEAK"] { expect send("before", list) == "OK" }
+
+    restart_with("{without}\nunknown: unknown", "after")
+    expect send("after", "REVIEW") == "PAIR 1 2 score=10 rivals=0\nOK"
+  })
+}
+
 // ## Approving and consenting
 
 test "even a perfect match waits for a caseworker, and then for both callers" {
