@@ -200,3 +200,58 @@ test "a caller who gives a name twice is counted once" {
   registry = registry_of([("name=Ali Cali", "name=Nur"), ("name=Nur", "name=Ali")])
   expect registry.score_of(1, 2) == 10
 }
+
+// ## Details that aren't known
+
+// What a caller writes for a detail, and whether the sample says that it means they don't know.
+table Wording  | text: Str       | is_unknown: Bool {
+  plain        | "unknown"       | true
+  accented     | "Únknown?"      | true
+  hyphenated   | "NOT-KNOWN"     | true
+  apostrophe   | "Don’t know."   | true
+  acute        | "don´t know"    | true
+  bare         | "dont know"     | true
+  hodan        | "Hodan"         | false
+  with_a_name  | "Hodan unknown" | false
+  misspelled   | "unnknown"      | false
+  by_ear       | "unknovn"       | false
+  part         | "known"         | false
+  out_of_order | "known not"     | false
+}
+
+// The family name, the parents and the home.
+type Wordings = [Wording; 4]
+
+fn described(wordings: Wordings, leaves_out_unknowns: Bool) -> Text {
+  var description = "name=Unknown"
+  for at, wording in wordings {
+    if wording.is_unknown and leaves_out_unknowns { continue }
+    description.add("; {Detail.all[at + 1].name}={wording.text}")
+  }
+
+  description
+}
+
+// Returns how well each caller fits the person whom each seeks.
+fn all_fits(searches: [(Wordings, Wordings)], leaves_out_unknowns: Bool) -> List<Int> {
+  descriptions = searches.map(((me, sought)) => {
+    (described(me, leaves_out_unknowns), described(sought, leaves_out_unknowns))
+  })
+
+  registry = registry_of(descriptions.map(((me, sought)) => (me[..], sought[..])))
+  filed = registry.ids().map(id => registry.get(id))
+  filed.flat_map(seeker => filed.map(other => registry.fit(seeker, other)))
+}
+
+test "saying that a detail isn't known scores the same as leaving it out" (
+  searches: [(Wordings, Wordings); 4],
+) {
+  expect all_fits(searches, false) == all_fits(searches, true)
+}
+
+test "a given name is scored whatever it says, and so is a detail that isn't just as listed" {
+  wording = each(Wording.all)
+  both = "name={wording.text}; home={wording.text}"
+  expect registry_of([(both, both), (both, both)]).score_of(1, 2)
+    == if wording.is_unknown { 9 } else { 18 }
+}
