@@ -168,6 +168,9 @@ Each direction is scored separately, by comparing whom one caller seeks with who
   the words doesn't count, so Amina Hodan earns what Hodan Amina does.
 - A detail that agrees earns log₂((callers + 1,024) ÷ callers who have it), rounded down. One that
   differs loses 4, and one that either side left out counts for nothing.
+- A family name, parent or home whose words are exactly those of a member of an `unknown` line is scored as
+  if it were left out, and adds to no word's count. Case, accents and punctuation don't matter, but spelling
+  does. `COMPARE` still shows what was typed, and a given name is scored whatever it says.
 - A detail that's sought is as common as its commonest word, or way to read its words, and everyone
   who agrees with it earns the same. So if Nur Jahan is sought, then Nur Jahan, Nurjahan and Jahan all
   earn alike. Seeking a rare name with a common nickname beside it earns only what the nickname does.
@@ -212,6 +215,8 @@ agree if they share a key. These rules start from the keys, so they don't say th
 - A score is the one that "Scoring" describes, down to counting the callers who have each key.
 - A search's matches are exactly those whose names agree and who score at least 7, in both
   directions. None is missed.
+- A detail that the list says isn't known has no keys, just like one that's left out. Telling which
+  wordings those are is only tested.
 - A rarer key never weighs less, and one that's twice as rare weighs more.
 - Any two callers who agree with a detail earn the same for it, whichever of its keys they share.
   That's no more than its commonest key is worth.

@@ -36,3 +36,6 @@ names: Mogadishu = Muqdisho = Xamar
 
 # Words that say nothing by themselves.
 ignore: al el abd abdul abdel bin bint ibn de la van camp
+
+# Ways to say that a family name, a parent or a home isn't known. These count only as they're spelled here.
+unknown: unknown = not known = don't know

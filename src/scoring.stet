@@ -30,15 +30,17 @@ Term is store.Row { removed = ["span"] }
 pub data Profile { person: Person, terms: List<Term> }
 
 pub fn Profile.new(take person: Person, spellings: Spellings) -> Profile {
-  // Every key of every detail is there to be compared, and nothing else is.
+  // Every key of every detail that's known is there to be compared, and nothing else is.
   claim every detail: Detail {
-    if result.person.wording(detail) is some(wording) {
+    if result.person.wording(detail) is some(wording) and is_known(detail, wording, spellings) {
       every key in spellings.keys(wording) { result.terms.has(Term { detail, key }) }
     }
   }
 
   claim every term in result.terms {
-    result.person.wording(term.detail) is some(wording) and spellings.keys(wording).has(term.key)
+    result.person.wording(term.detail) is some(wording)
+      and (term.detail is :name or not spellings.means_unknown(wording))
+      and spellings.keys(wording).has(term.key)
   }
 
   claim result.person == old person
@@ -46,16 +48,22 @@ pub fn Profile.new(take person: Person, spellings: Spellings) -> Profile {
   var terms = List<Term>()
   for done, detail in Detail.all {
     invariant every earlier in Detail.all[..done] {
-      if person.wording(earlier) is some(given) {
+      if person.wording(earlier) is some(given) and is_known(earlier, given, spellings) {
         every key in spellings.keys(given) { terms.has(Term { detail: earlier, key }) }
       }
     }
 
     wording = person.wording(detail) else continue
+    if not is_known(detail, wording, spellings) { continue }
     terms.append(spellings.keys(wording).map(key => Term { detail, key }))
   }
 
   Profile { person, terms }
+}
+
+// A given name is taken as it's written, since nobody can be matched without one.
+fn is_known(detail: Detail, wording: Str, spellings: Spellings) -> Bool {
+  detail is :name or not spellings.means_unknown(wording)
 }
 
 // Names that agree have one of these in common. A name's many keys mostly begin alike, so there are

@@ -39,6 +39,7 @@ pub type Spellings {
   endings: List<Ending> = [],            // longest first
   names: Groups = Groups {},
   ignored: Set<Text> = Set(),
+  unknowns: Set<List<Text>> = Set(),  // the words of each way to say that a detail isn't known
 }
 
 pub data BadLine { number: Int }
@@ -55,6 +56,13 @@ pub fn parse(file: Str) -> Spellings fails BadLine {
     listed = rest else fail bad_line
     if kind.trim() == "ignore" {
       spellings.ignored.extend(words.split(listed))
+      continue
+    }
+
+    if kind.trim() == "unknown" {
+      phrases = listed.split('=').map(member => words_of_phrase(member))
+      if phrases.any(phrase => phrase.is_empty()) { fail bad_line }
+      spellings.unknowns.extend(phrases)
       continue
     }
 
@@ -99,6 +107,12 @@ fn Spellings.find_shortenings(self) -> Map<Text, Text> {
 
   found
 }
+
+// Whether `text` is, word for word, a listed way to say that a detail isn't known.
+pub fn Spellings.means_unknown(self, text: Str) -> Bool { @unknowns.has(words_of_phrase(text)) }
+
+// Some keyboards have ´ where the apostrophe would be, and it would cut "don´t" in two.
+fn words_of_phrase(text: Str) -> List<Text> { words.split(text.replace("´", "'")) }
 
 // Some neighbouring words of a text, from `start` up to but not including `end`.
 data Span { start: Size, end: Size }

@@ -98,7 +98,15 @@ test "groups that share a member are one group, in any order" {
 }
 
 test "a line that makes no sense is reported" {
-  line = each("k = q", "letter: k = q", "letters: k", "letters: k = ", "names: Ali = ?")
+  line = each(
+    "k = q",
+    "letter: k = q",
+    "letters: k",
+    "letters: k = ",
+    "names: Ali = ?",
+    "unknown:",
+    "unknown: none = ?",
+  )
   expect parse("# comment\n\n{line}\n") fails BadLine { number: 3 }
 }
 
