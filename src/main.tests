@@ -499,6 +499,48 @@ test "a father's long name is no rarer for being spelled as the seeker did" {
   expect_descriptions_to_tie(sought, sought, "name=Idris; father={usual}", 12)
 }
 
+// Restarts the server with other spellings, and signs in the named caseworker.
+fn restart_with(spellings: Str, caseworker: Str) {
+  write_file("spellings.txt", spellings)
+  start([])
+  sign_in(caseworker)
+}
+
+// Olena Karimov seeks one name, and two who seek her give the others. Neither can be chosen unseen.
+fn expect_two_karimovs_to_tie(caseworker: Str, sought: Str, one: Str, other: Str) {
+  olena = "name=Olena; family=Karimov"
+  _ = file("olena", olena, "name={sought}; family=Karimov")
+  _ = file("one", "name={one}; family=Karimov", olena)
+  _ = file("other", "name={other}; family=Karimov", olena)
+  expect send(caseworker, "REVIEW") == "PAIR 1 2 score=17 rivals=1\nPAIR 1 3 score=17 rivals=1\nOK"
+  expect is_refused(caseworker, "APPROVE 1 2", "rivals")
+}
+
+// The sample's lines, and the members of each, in reverse order.
+fn reversed_sample() -> Text {
+  lines = spellings_file.lines().filter(line => not line.starts_with("#")).filter_map(line => {
+    (kind, members) = line.cut(':')
+    "{kind}:{(try members).split('=').list().reversed().join("=")}"
+  })
+
+  lines.reversed().join("\n")
+}
+
+test "the order within the list hides no tie" {
+  (one, other) = each(("Maksud", "Maqsud"), ("Jackson", "Jakson"))
+  spellings = each(
+    "{spellings_file}",
+    spellings_file.replace("k = c = q = ck", "c = k = q = ck"),
+    spellings_file.replace("ks = x", "x = ks"),
+    "{spellings_file}letters: q = k",
+    reversed_sample(),
+  )
+  with_server(() => {
+    restart_with(spellings, "maya")
+    expect_two_karimovs_to_tie("maya", one, one, other)
+  })
+}
+
 // ## Details that aren't known
 
 // Amina and Hassan each say who his mother is. Maya signs in.
@@ -525,13 +567,6 @@ test "a mother who isn't known neither loses nor earns, and the caseworker sees 
       "FIT {10 + points} name=10 family=0 mother={points} father=0 home=0 born=0",
     ]
   })
-}
-
-// Restarts the server with other spellings, and signs in the named caseworker.
-fn restart_with(spellings: Str, caseworker: Str) {
-  write_file("spellings.txt", spellings)
-  start([])
-  sign_in(caseworker)
 }
 
 test "a new way to say unknown applies to the searches already filed" {
