@@ -259,3 +259,67 @@ test "a longer word agrees with itself under any ending, doubled letter or swap"
     }
   }
 }
+
+// ## The order of the list
+
+// Lines that the group might add, most of which touch or overlap the sample's.
+const further_lines: List<Text> = [
+  "letters: ai = ei",
+  "letters: s = z",
+  "letters: zh = j",
+  "letters: ts = tz = ц",
+  "letters: sh = ш",
+  "letters: ch = tch",
+  "letters: s = th",
+  "endings: ov = ova = off",
+  "endings: i = a",
+  "names: Mahamat = Mohamed",
+  "names: Rahman = Rehman",
+  "names: Mohamedali = Mamadali",
+]
+
+// Writes the same list in another order, with parts of some lines repeated.
+fn rearranged(file: Str, edit rng: random.Rng) -> Text {
+  var lines = List<Text>()
+  for line in file.lines() {
+    (kind, listed) = line.cut('#').0.cut(':')
+    separator = if kind == "ignore" { " " } else { "=" }
+    var members = (listed else continue).split_text(separator).list()
+    rng.shuffle(edit members)
+    lines.push("{kind}: {members.join(separator)}")
+    if rng.below(3) == 0 {
+      rng.shuffle(edit members)
+      lines.push("{kind}: {members.first_items(2).join(separator)}")
+    }
+  }
+
+  rng.shuffle(edit lines)
+  lines.join("\n")
+}
+
+// For each key, the names that have it. That decides every match and score among them.
+fn sharers(file: Str, names: [Text]) -> List<List<Text>> {
+  spellings = parse_spellings(file)
+  var by_key = Map<Text, List<Text>>()
+  for name in names {
+    for key in spellings.keys(name) { by_key.get_or_insert(key, []).push(name) }
+  }
+
+  by_key.values().sorted()
+}
+
+test "no order of the list, and no repeat in it, changes who shares a key" (seed: Int) {
+  set_time_limit(120s)
+  var rng = random.new(seed)
+  file = spellings_file + further_lines.filter(_ => rng.below(3) == 0).join("\n")
+  var names: List<Text> = [
+    "Maxamed Cali", "Mohamedali", "Mahamatali", "Mamadali", "Abdul Rehman", "Abdirahman", "Iskhak",
+    "Ishak", "Diksha", "Disha", "Karimova", "Karimoff", "Leila", "Leyla", "Laila", "Saleh", "Salia",
+  ]
+  (before, after) = (random_letters(edit rng), random_letters(edit rng))
+  for letters in sample_letters.flat_map(group => group) {
+    names.extend(["{before}{letters}{after}", "ma{letters}sud", "is{letters}a", "a{letters}ha"])
+  }
+
+  expect sharers(rearranged(file, edit rng), names) == sharers(file, names)
+}
