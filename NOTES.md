@@ -31,6 +31,7 @@ None.
 18. Leaving a line never says yes for anyone, and never changes a score or an offer.
 19. Nothing that the other caller does can stop me from refusing my latest offer.
 20. Saying that I don't know a detail, in a listed way, scores the same as leaving it out.
+21. Reordering the list's lines or their members, or repeating part of a line, changes no match or score.
 
 ## Other rules that a user would notice
 - A search can't be edited, so what a caseworker approved can't be swapped. Withdraw it and file again.

@@ -191,12 +191,13 @@ the spellings, lose 4 there like any other detail. The lists and `APPROVE` still
 ## Spellings
 A word agrees with itself under any listed ending or listed swap of letters, and neither undoes the
 other. So Saleh agrees with Salih and with Salah, and Marzieh with Marzia. Doubled letters don't
-count, though doubled digits do. With the sample spellings, these are the limits.
+count, though doubled digits do. Lines that share a member make one group, and the order of the lines
+and of their members never matters. With the sample spellings, these are the limits.
 - Letters that only sound like an ending count as one, so Salih also agrees with Salah, and Sheikh
   with Shah. Other agreements don't chain: Nadieh agrees with Nadia and Nadih, but Nadia isn't Nada.
 - Where listed letters overlap inside a word, it's read from the left, taking the longest at each
   point. So Michael is read with `ch`, and Mikhael with `kh`, and they differ unless they're listed
-  as names. That happens where a swap makes or breaks a `ch` or a `ph`.
+  as names. That happens where a swap makes or breaks a `ch`.
 - Zaccharia is both Zacharia and Zaksharia, so `ksh` counts as `sh`, and Diksha agrees with Disha.
   Likewise `pf` counts as `f`. Sameh is also Sameeh, which is Samea, so it agrees with Samia.
 - A word is ignored only as it's listed, so `de` and `van` don't hide the names Dee and Vann.

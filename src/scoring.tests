@@ -1,13 +1,13 @@
 import random
 import ./helpers { profile }
 
-// Every term is worth 10 points here, but for Ali, which is common.
+// Every term is worth 10 points here, but for the key of Ali, which is common.
 data AliIsCommon {}
 
 AliIsCommon is Weights {
   spec fn worth(self, term: Term) -> Int { @weigh(term) }
   fn weigh(self, term: Term) -> Points {
-    if term.key == "ali" { 3 } else { 10 }
+    if term.key == "ale" { 3 } else { 10 }
   }
 }
 

@@ -1,9 +1,10 @@
 // The group's spelling equivalences, which give the same key to spellings of the same name.
-part spellings_proofs
+part spellings_letters, spellings_proofs
 
 import codec
 import sha256
 import unicode
+import ./groups
 import ./people
 import ./words
 
@@ -11,42 +12,28 @@ const longest_run = people.max_words  // so that any words of a detail can count
 const max_mixed_names = 2
 const max_key_size = 32  // in bytes
 
-// Maps each member of a group to the one that stands for the group.
-type Groups { leaders: Map<Text, Text> = Map() }
-
-// Groups that share a member become one.
-fn Groups.add(edit self, members: [Text]) {
-  leader = members[0]
-  absorbed = Set.of(members.filter_map(member => @leaders.get(member)))
-  if not absorbed.is_empty() {
-    for member in @leaders.keys() {
-      if absorbed.has(@leader_of(member)) { @leaders[member] = leader }
-    }
-  }
-
-  for member in members { @leaders[member] = leader }
-}
-
-fn Groups.leader_of(self, member: Str) -> Text { @leaders.get(member) else member }
-
 // A listed ending, how its letters sound, and the ending that stands for its group.
 data Ending { letters: Text, sound: Text, leader: Text }
 
 pub type Spellings {
-  letters: Groups = Groups {},
+  letters: Map<Text, Text> = Map(),      // from listed letters to their sound
   longest_letters: Size = 0,             // in bytes
   shortenings: Map<Text, Text> = Map(),  // from one sound to a shorter one that it counts as
   endings: List<Ending> = [],            // longest first
-  names: Groups = Groups {},
+  // from a listed name's sound to the one that stands for its group
+  names: Map<Text, Text> = Map(),
   ignored: Set<Text> = Set(),
   unknowns: Set<List<Text>> = Set(),  // the words of each way to say that a detail isn't known
 }
 
 pub data BadLine { number: Int }
 
-// Reads a file in the form of spellings.txt. The order of its lines doesn't matter.
+// Reads a file in the form of spellings.txt. The order of its lines and their members doesn't
+// matter.
 pub fn parse(file: Str) -> Spellings fails BadLine {
-  var spellings = Spellings {}, endings = Groups {}, name_groups = List<List<Text>>()
+  var spellings = Spellings {}
+  var letter_lines = List<List<Text>>(), ending_lines = List<List<Text>>()
+  var name_lines = List<List<Text>>()
   for index, line in file.trim_prefix("\u{feff}").lines() {
     (content, _comment) = line.cut('#')
     if content.is_blank() { continue }
@@ -69,39 +56,35 @@ pub fn parse(file: Str) -> Spellings fails BadLine {
     members = listed.split('=').map(member => run_together(words.split(member)))
     if members.size < 2 or members.has("") { fail bad_line }
     match kind.trim() {
-      "letters" => spellings.add_letters(members)
-      "endings" => endings.add(members)
-      "names" => name_groups.push(members)
+      "letters" => letter_lines.push(members)
+      "endings" => ending_lines.push(members)
+      "names" => name_lines.push(members)
       else => fail bad_line
     }
   }
 
+  spellings.letters = sounds_of_letters(groups.merged(letter_lines))
+  spellings.longest_letters = spellings.letters.map((letters, _) => letters.size).max() else 0
+
   // The rest is listed by its sound, which isn't known until all the letters are.
   spellings.shortenings = spellings.find_shortenings()
-  spellings.endings = endings.leaders
+  spellings.endings = groups.leaders(groups.merged(ending_lines))
     .map((letters, leader) => Ending { letters, sound: spellings.sound_of(letters), leader })
     .sorted_by(ending => -ending.letters.size)
-  for group in name_groups {
-    spellings.names.add(group.flat_map(name => spellings.sounds_of(name)))
-  }
-
+  name_sounds = name_lines.map(line => line.flat_map(name => spellings.sounds_of(name)))
+  spellings.names = groups.leaders(groups.merged(name_sounds))
   spellings
 }
 
-fn Spellings.add_letters(edit self, members: [Text]) {
-  for member in members { @longest_letters = max(@longest_letters, member.size) }
-  @letters.add(members)
-}
-
-// With its p doubled, ph reads as p and then f. Doubles never count, so pf has to count as f, or
-// Sapphira couldn't agree with both Saphira and Sapfira.
+// With its c doubled, ch reads as k and then sh. Doubles never count, so ksh has to count as sh, or
+// Zaccharia couldn't agree with both Zacharia and Zaksharia.
 fn Spellings.find_shortenings(self) -> Map<Text, Text> {
   var found = Map<Text, Text>()
-  for letters, leader in @letters.leaders {
+  for letters, whole in @letters {
     for (at, char) in unicode.char_indices(letters) {
       sound = without_doubles(@replace_letters("{letters[..at]}{char}{letters[at..]}"))
       has_digits = sound.chars.any(part => unicode.is_digit(part))
-      if sound.size > leader.size and not has_digits { found[sound] = leader }
+      if sound.size > whole.size and not has_digits { found[sound] = whole }
     }
   }
 
@@ -223,7 +206,7 @@ fn Spellings.names_in(self, span: Span, runs: Map<Span, Run>) -> List<Run> {
       == @names_between(runs, span.start, span.end)
 
     var end = min(start + longest_run, span.end)
-    while end > start + 1 and not @names.leaders.has(run_at(runs, Span { start, end }).keys[0]) {
+    while end > start + 1 and not @names.has(run_at(runs, Span { start, end }).keys[0]) {
       invariant @name_end(runs, start, end) == @name_end(runs, start, min(start + 6, span.end))
 
       end -= 1
@@ -254,7 +237,7 @@ fn Spellings.with_joined_keys(self, own_keys: [Text], names: [Run]) -> List<Text
   // Nur al Din may also be written Nurdin.
   telling = names.filter(name => not name.is_ignored)
   if 0 < telling.size < names.size { ways.append(ways_to_join(telling)) }
-  for joined in ways { keys.push_unique(@names.leader_of(@shorten(joined))) }
+  for joined in ways { keys.push_unique(@key_for(@shorten(joined))) }
 
   keys
 }
@@ -277,21 +260,23 @@ fn ways_to_join(names: [Run]) -> List<Text> {
   ways
 }
 
+fn Spellings.key_for(self, sound: Str) -> Text { @names.get(sound) else sound }
+
 fn Spellings.keys_of(self, run: [Text]) -> List<Text> { @keys_of_word(run_together(run)) }
 
 fn Spellings.keys_of_word(self, word: Str) -> List<Text> {
   claim every ending in @endings {
     if word.strip_suffix(ending.letters) is some(stem) {
-      result.has(@names.leader_of(@sound_with(stem, ending)))
+      result.has(@key_for(@sound_with(stem, ending)))
     }
   }
 
   var keys = List<Text>()
   sounds = @sounds_of(word)
   for at, sound in sounds {
-    invariant every earlier in sounds[..at] { keys.has(@names.leader_of(earlier)) }
+    invariant every earlier in sounds[..at] { keys.has(@key_for(earlier)) }
 
-    keys.push_unique(@names.leader_of(sound))
+    keys.push_unique(@key_for(sound))
   }
 
   keys
@@ -352,7 +337,7 @@ fn Spellings.replace_letters(self, word: Str) -> Text {
 fn Spellings.leading_sound(self, text: Str) -> (Size, Text) {
   for size in reverse 1..=min(@longest_letters, text.size) {
     letters = text.first_bytes(size)
-    if @letters.leaders.get(letters) is some(leader) { return (letters.size, leader) }
+    if @letters.get(letters) is some(sound) { return (letters.size, sound) }
   }
 
   (char, size) = text.decode_char(0) else panic("the text isn't empty")

@@ -97,6 +97,12 @@ test "groups that share a member are one group, in any order" {
   expect agree("{file}\nletters: i = y", "Bill", "Liam")
 }
 
+test "letters that could only be spelled out as another group's don't sound like that group" {
+  file = "letters: k = c\nletters: h = kh\nletters: ch = tch"
+  expect agree(file, "Chad", "Tchad")
+  expect not agree(file, "Chad", each("Khad", "Had"))
+}
+
 test "a line that makes no sense is reported" {
   line = each(
     "k = q",
@@ -192,7 +198,7 @@ test "writing any letter twice leaves a word's keys as they were" {
 // README.md names these, and lets them be missed.
 fn is_overlap(before: Str, letters: Str, after: Str) -> Bool {
   (letters.ends_with("c") and after.starts_with("h"))
-    or (letters.starts_with("h") and (before.ends_with("c") or before.ends_with("p")))
+    or (letters.starts_with("h") and before.ends_with("c"))
 }
 
 test "a word agrees with itself under any listed swap of letters, apart from the overlaps" {

@@ -22,7 +22,7 @@ spec fn Spellings.name_end(self, runs: Map<Span, Run>, start: Size, limit: Size)
 
   is_listed = runs.get(Span { start, end: limit }) is some(run)
     and run.keys.size > 0
-    and @names.leaders.has(run.keys[0])
+    and @names.has(run.keys[0])
   if limit == start + 1 or is_listed { limit } else { @name_end(runs, start, limit - 1) }
 }
 
