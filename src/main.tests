@@ -541,6 +541,21 @@ test "the order within the list hides no tie" {
   })
 }
 
+test "a new ending works together with a listed swap of letters" {
+  with_server(() => {
+    (sought, given, listed) = each(
+      ("Karimow", "Karimowa", "PAIR 1 2 score=10 rivals=0\nOK"),
+      ("Karimowa", "Karimov", "PAIR 1 2 score=10 rivals=0\nOK"),
+      ("Karim", "Karimowa", "OK"),
+    )
+    restart_with("{spellings_file}endings: ov = ova", "maya")
+    _ = file("olena", "name=Olena; family={given}", "name=Timur")
+    _ = file("timur", "name=Timur", "name=Olena; family={sought}")
+    expect send("maya", "REVIEW") == listed
+    expect send("maya", "WEAK") == "OK"
+  })
+}
+
 // ## Details that aren't known
 
 // Amina and Hassan each say who his mother is. Maya signs in.
