@@ -1,9 +1,11 @@
 import random
 import ./helpers { parse_spellings, sample_spellings, spellings_file }
 
+fn share_a_key(one: [Text], other: [Text]) -> Bool { one.any(key => other.has(key)) }
+
 fn agree(file: Str, first: Str, second: Str) -> Bool {
   spellings = parse_spellings(file)
-  spellings.keys(first).any(key => spellings.keys(second).has(key))
+  share_a_key(spellings.keys(first), spellings.keys(second))
 }
 
 test "the sample joins spellings of one name" {
@@ -163,11 +165,11 @@ fn short_words(longest: Size) -> List<Text> {
   all_words
 }
 
-fn expect_all_to_agree(spelled: [Text]) {
-  keys = spelled.map(word => sample_spellings.keys(word))
+fn expect_all_to_agree(spelled: [Text], spellings: Spellings = sample_spellings) {
+  keys = spelled.map(word => spellings.keys(word))
   for one, first in spelled {
     for other, second in spelled {
-      expect (first, second, keys[one].any(key => keys[other].has(key))) == (first, second, true)
+      expect (first, second, share_a_key(keys[one], keys[other])) == (first, second, true)
     }
   }
 }
@@ -262,6 +264,51 @@ test "a longer word agrees with itself under any ending, doubled letter or swap"
     swaps = group.filter(letters => not is_overlap(before, letters, after))
     for ending in ["", "eh", "ah"] {
       expect_all_to_agree(swaps.map(letters => "{before}{letters}{after}{ending}"))
+    }
+  }
+}
+
+// ## Other endings
+
+// Some of these end with others, or with the sample's.
+const further_endings: List<List<Text>> = [
+  ["ov", "ova"],
+  ["ev", "eva"],
+  ["ski", "skaya"],
+  ["enko", "ko"],
+  ["vich", "vna"],
+  ["ullah", "ula"],
+]
+
+// Returns each way to write `word` with one listed swap of letters.
+fn swaps_of(word: Str) -> List<Text> {
+  var swapped = List<Text>()
+  for at in 0..word.size {
+    for group in sample_letters {
+      for letters in group {
+        after = word[at..].strip_prefix(letters) else continue
+        if is_overlap(word[..at], letters, after) { continue }
+        others = group.filter(other => not is_overlap(word[..at], other, after))
+        swapped.extend(others.map(other => word[..at] + other + after))
+      }
+    }
+  }
+
+  swapped
+}
+
+test "letters that sound like an ending count as it, whatever other endings are listed" (
+  seed: Int,
+) {
+  var rng = random.new(seed)
+  listed = further_endings.filter(_ => rng.below(2) == 0)
+  spellings =
+    parse_spellings(spellings_file + listed.map(group => "endings: {group.join("=")}\n").join(""))
+  for group in listed {
+    spelled = group.flat_map(ending => swaps_of(ending)).map(ending => "karim{ending}")
+    expect_all_to_agree(spelled, spellings)
+    for word in spelled {
+      expect not share_a_key(spellings.keys(word), spellings.keys("karim"))
     }
   }
 }
