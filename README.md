@@ -194,7 +194,8 @@ other. So Saleh agrees with Salih and with Salah, and Marzieh with Marzia. Doubl
 count, though doubled digits do. Lines that share a member make one group, and the order of the lines
 and of their members never matters. With the sample spellings, these are the limits.
 - Letters that only sound like an ending count as one, so Salih also agrees with Salah, and Sheikh
-  with Shah. Other agreements don't chain: Nadieh agrees with Nadia and Nadih, but Nadia isn't Nada.
+  with Shah. That's so even if the word has a shorter listed ending, so with `endings: ov = ova` added,
+  Karimowa agrees with Karimov. Other agreements don't chain: Nadieh agrees with Nadia and Nadih, but Nadia isn't Nada.
 - Where listed letters overlap inside a word, it's read from the left, taking the longest at each
   point. So Michael is read with `ch`, and Mikhael with `kh`, and they differ unless they're listed
   as names. That happens where a swap makes or breaks a `ch`.

@@ -305,15 +305,21 @@ fn Spellings.sounds_of(self, word: Str) -> List<Text> {
 
   // Salih only sounds as if it had an ending. It's counted with Saleh and Salah, so that a seeker's
   // candidates weigh the same in all three spellings.
-  if sounds.is_empty() {
-    for ending in @endings {
-      stem = by_letters.strip_suffix(ending.sound) else continue
-      sounds.push(@shorten(stem + @sound_of(ending.leader)))
-    }
+  for ending in @endings {
+    stem = by_letters.strip_suffix(ending.sound) else continue
+    if not @has_written(word, ending) { sounds.push(@shorten(stem + @sound_of(ending.leader))) }
   }
 
   sounds.push(by_letters)
   sounds
+}
+
+// Whether `word` has this ending as it's listed, or one of its group that sounds the same. The
+// letters show where the stem ends, which the sound can't: Nadieh sounds as if its stem were Nad.
+fn Spellings.has_written(self, word: Str, ending: Ending) -> Bool {
+  @endings.any(other => {
+    other.leader == ending.leader and other.sound == ending.sound and word.ends_with(other.letters)
+  })
 }
 
 // How `stem` sounds with the ending that stands for this one's group.

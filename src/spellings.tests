@@ -305,7 +305,12 @@ test "letters that sound like an ending count as it, whatever other endings are 
   spellings =
     parse_spellings(spellings_file + listed.map(group => "endings: {group.join("=")}\n").join(""))
   for group in listed {
-    spelled = group.flat_map(ending => swaps_of(ending)).map(ending => "karim{ending}")
+    // Karimcko is Karimc with ko, just as Nadieh is Nadi with eh, and isn't Nada.
+    endings = group.flat_map(ending => {
+      swaps_of(ending).filter(swapped => swapped == ending or not swapped.ends_with(ending))
+    })
+
+    spelled = endings.map(ending => "karim{ending}")
     expect_all_to_agree(spelled, spellings)
     for word in spelled {
       expect not share_a_key(spellings.keys(word), spellings.keys("karim"))
