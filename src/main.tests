@@ -516,6 +516,33 @@ fn expect_two_karimovs_to_tie(caseworker: Str, sought: Str, one: Str, other: Str
   expect is_refused(caseworker, "APPROVE 1 2", "rivals")
 }
 
+test "a run-together name hides no tie between its listed spellings" {
+  (sought, one, other) = each(
+    ("Muhammadali", "Muhammad Ali", "Mohamed Ali"),
+    ("Mehmetali", "Muhammad Ali", "Mohamed Ali"),
+    ("Nurahmad", "Nur Ahmad", "Nur Ahmed"),
+    ("Muhammadali", "Muhammadali", "Mohamed Ali"),
+    ("Mohamed Ali", "Muhammadali", "Mehmetali"),
+  )
+  with_server(() => {
+    sign_in("maya")
+    expect_two_karimovs_to_tie("maya", sought, one, other)
+  })
+}
+
+test "one more spelling of a name takes no match from a run-together name" {
+  with_server(() => {
+    sister = "name=Amina; family=Warsame; born=1990"
+    _ = file("brother", "name=Maxamed Cali; family=Warsame; born=1988", sister)
+    _ = file("sister", sister, "name=Mohamedali; family=Warsame; born=1988")
+    sign_in("before")
+    expect send("before", "REVIEW") == "PAIR 1 2 score=23 rivals=0\nOK"
+
+    restart_with("{spellings_file}names: Mahamat = Mohamed", "after")
+    expect send("after", "REVIEW") == "PAIR 1 2 score=23 rivals=0\nOK"
+  })
+}
+
 // The sample's lines, and the members of each, in reverse order.
 fn reversed_sample() -> Text {
   lines = spellings_file.lines().filter(line => not line.starts_with("#")).filter_map(line => {
