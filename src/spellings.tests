@@ -143,6 +143,65 @@ test "nicknames never take a key from a name" (name: Name, nicknames: FewWords) 
   expect sample_spellings.keys(written(name)).filter(key => not longer.has(key)) == []
 }
 
+// ## Words that are run together
+
+// Most of these have a listed name inside them, or make one or a listed pair with a neighbour.
+const unlisted_words: List<Text> = [
+  "Nur", "Li", "Din", "Amin", "Jamal", "Khalid", "Malik", "Tarik", "Idris", "Isaac", "Dawud",
+  "Huda", "Farah", "Saleh", "Zahra", "Shah", "Philip", "Nuh", "Idil",
+]
+
+// Each name that `file` lists, in all its spellings, and then each unlisted word by itself.
+fn names_of(file: Str) -> List<List<Text>> {
+  listed = file.lines().filter_map(line => line.strip_prefix("names:"))
+  listed.map(line => line.split('=').map(name => "{name.trim()}"))
+    + unlisted_words.map(word => [word])
+}
+
+fn expect_to_agree_when_run_together(spellings: Spellings, apart: [Text], together: [Text]) {
+  (several, one) = (apart.join(" "), together.join("").replace(" ", ""))
+  if several.words().count() > 6 { return }
+  expect (several, one, share_a_key(spellings.keys(several), spellings.keys(one)))
+    == (several, one, true)
+}
+
+test "two words agree with the one word that any of their listed spellings make" {
+  set_time_limit(120s)
+  names = names_of(spellings_file)
+  first = names[each(0..names.size)]
+  for second in names {
+    apart = [first[first.size - 1], second[0]]
+    for one in first {
+      for other in second {
+        expect_to_agree_when_run_together(sample_spellings, apart, [one, other])
+      }
+    }
+  }
+}
+
+// The second is inside a name that the sample lists, and the third begins and ends with letters
+// that its neighbours may swallow.
+const further_names: Str = """
+  names: Mahamat = Mohamed
+  names: Rahman = Rehman
+  names: Habak = Kabat = Shuf
+  """
+
+test "three words agree with the one word that any of their listed spellings make" (seed: Int) {
+  set_time_limit(120s)
+  var rng = random.new(seed)
+  file = spellings_file + if rng.below(2) == 0 { further_names } else { "" }
+  (spellings, names) = (parse_spellings(file), names_of(file))
+  for _ in 0..50 {
+    chosen = List.filled_by(3, _ => names[rng.below(names.size)])
+    expect_to_agree_when_run_together(
+      spellings,
+      chosen.map(name => name[rng.below(name.size)]),
+      chosen.map(name => name[rng.below(name.size)]),
+    )
+  }
+}
+
 // ## Every short word
 
 // The sample's letters and endings, written out. The first of each group stands for it.
