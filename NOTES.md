@@ -32,6 +32,8 @@ None.
 19. Nothing that the other caller does can stop me from refusing my latest offer.
 20. Saying that I don't know a detail, in a listed way, scores the same as leaving it out.
 21. Reordering the list's lines or their members, or repeating part of a line, changes no match or score.
+22. Two or three neighbouring words of my name agree with the one word that any of their listed spellings
+    make, apart from the overlaps and the limit that README.md names.
 
 ## Other rules that a user would notice
 - A search can't be edited, so what a caseworker approved can't be swapped. Withdraw it and file again.
@@ -62,8 +64,8 @@ None.
 - A pair that was passed over stays in `REVIEW` until it's rejected, in case the chosen one says no.
 - A rival that isn't promising itself is listed while a promising match that it's close to is open,
   even one that has been ruled out. It's listed twice if that's so for both of its searches.
-- Several words also agree with the one word that their listed spellings make, so Maxamed Cali agrees
-  with Mohamedali. They do so without their ignored words too, so Nur al Din agrees with Nurdin.
+- Several words agree with the one word that they make without their ignored words too, so Nur al Din
+  agrees with Nurdin.
 - An ignored word is a name by itself only if it's the whole detail. So Van misses Thi Van, and Abdul
   misses Abdul Abdi, unless the group takes those words off its list.
 - A word with a letter doubled isn't ignored, so Abdull Karim agrees with Abdull Rahman unless the group

@@ -202,9 +202,21 @@ and of their members never matters. With the sample spellings, these are the lim
 - Zaccharia is both Zacharia and Zaksharia, so `ksh` counts as `sh`, and Diksha agrees with Disha.
   Likewise `pf` counts as `f`. Sameh is also Sameeh, which is Samea, so it agrees with Samia.
 - A word is ignored only as it's listed, so `de` and `van` don't hide the names Dee and Vann.
-- Words that are run together are one word, so the endings and ignored words inside it count as
-  letters. Abdul Karim al Masri agrees with Abdulkarim Masri, but not with Abdelkarim Elmasri.
-  Likewise al Masri agrees with el Masri and with Almasri, but not with Elmasri, unless the group lists them.
+- Words that are run together are one word, so the ignored words inside it count as letters, and so do
+  the endings of names that aren't listed. Abdul Karim al Masri agrees with Abdulkarim Masri, but not with
+  Abdelkarim Elmasri. Likewise al Masri agrees with el Masri and with Almasri, but not with Elmasri, unless
+  the group lists them.
+
+**Names that are run together.** Neighbouring words agree with the one word that any of their listed
+spellings make, so Maxamed Cali agrees with Mohamedali, Muhammadali and Mehmetali. That holds for all six
+words of a detail.
+- The one limit is that a word is read in at most twelve ways, with the longest listed names first. It
+  takes several listed names that overlap by chance to reach that, as Amina and Ali do in Aminali.
+- Two run-together words don't agree just because their parts do. So Nurahmad and Nurahmed both agree
+  with Nur Ahmed, but not with each other. Otherwise `Ali = Cali` would make Alim agree with Kalim.
+- A letter that a listed name could swallow doesn't count where it meets that name. Mohamed Hassan may be
+  written Mohamedassan, so Mohamed Huda agrees with Mehmetuda, and also with Mohamedjuda.
+- A run-together word is as common as the words that make it, once some caller has written those apart.
 
 ## What's proved
 These take the store on trust, and a full store can still refuse a command that would otherwise go through.
@@ -213,7 +225,7 @@ writing out the reply, are only tested. That includes turning an age into years 
 `PAIR` line, and what `COMPARE` prints.
 
 **Scores.** The spellings turn each detail into *keys*, which are the ways to read its words. Two details
-agree if they share a key. These rules start from the keys, so they don't say that the right names agree.
+agree if they share a key, unless both only have it as a guess at where a run-together word parts. These rules start from the keys, so they don't say that the right names agree.
 - A score is the one that "Scoring" describes, down to counting the callers who have each key.
 - A search's matches are exactly those whose names agree and who score at least 7, in both
   directions. None is missed.

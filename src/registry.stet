@@ -24,9 +24,10 @@ fn Search.term_count(self) -> Size { @caller.terms.size + @sought.terms.size }
 
 data SearchIndexes {
   ticket: store.Index<TicketHash>,
-  names: store.Index<(Text, Text)>,         // how the caller's name and the sought one begin
-  caller_terms: store.Index<(Text, Text)>,  // a detail's name, and a key
-  term_counts: store.Index<SearchId>,       // quicker to look up than the whole search
+  names: store.Index<(Text, Text)>,  // how the caller's name and the sought one begin
+  // a detail's name, a key, and whether it's a guess
+  caller_terms: store.Index<(Text, Text, Bool)>,
+  term_counts: store.Index<SearchId>,  // quicker to look up than the whole search
 }
 
 SearchIndexes is store.Indexes<SearchId, Search> {
@@ -35,9 +36,10 @@ SearchIndexes is store.Indexes<SearchId, Search> {
       @ticket.has(hash) == ((old @ticket).has(hash) or hash == search.ticket)
     }
 
-    claim every detail: Detail, key: Text {
-      @caller_terms.has((detail.name, key))
-        == ((old @caller_terms).has((detail.name, key)) or search.caller.holds(detail, key))
+    claim every detail: Detail, is_guess: Bool, key: Text {
+      @caller_terms.has((detail.name, key, is_guess))
+        == ((old @caller_terms).has((detail.name, key, is_guess))
+          or search.caller.holds(detail, key, is_guess))
     }
 
     claim every own in search.caller.terms, sought in search.sought.terms {
@@ -51,14 +53,13 @@ SearchIndexes is store.Indexes<SearchId, Search> {
     for pair in name_pairs(search.caller, search.sought) { @names.add(pair) }
     spec var added = 0
     for term in search.caller.terms {
-      invariant every detail: Detail, key: Text {
-        @caller_terms.has((detail.name, key))
-          == ((old @caller_terms).has((detail.name, key)) or any i in 0..added {
-            search.caller.terms[i].detail == detail and search.caller.terms[i].key == key
-          })
+      invariant every detail: Detail, is_guess: Bool, key: Text {
+        @caller_terms.has((detail.name, key, is_guess))
+          == ((old @caller_terms).has((detail.name, key, is_guess))
+            or any i in 0..added { search.caller.terms[i] == Term { detail, key, is_guess } })
       }
 
-      @caller_terms.add((term.detail.name, term.key))
+      @caller_terms.add((term.detail.name, term.key, term.is_guess))
       spec added += 1
     }
   }
@@ -141,32 +142,44 @@ pub fn Registry.find_by_ticket(self, ticket: TicketHash) -> SearchId? {
 
 // ## Matching
 
-spec fn Registry.holders(self, term: Term) -> Int {
-  @searches.contents().filter((_, search) => search.caller.holds(term.detail, term.key)).size()
+spec fn Registry.holders(self, term: Term, is_guess: Bool) -> Int {
+  rows =
+    @searches.contents().filter((_, search) => search.caller.holds(term.detail, term.key, is_guess))
+  min(rows.size(), 1 << 50)  // The store counts no further.
+}
+
+fn Registry.count_holders(self, term: Term, is_guess: Bool) -> Size {
+  claim result == @holders(term, is_guess)
+
+  spec indexed = @searches.rows_with(it => it.caller_terms, (term.detail.name, term.key, is_guess))
+  prove every id: SearchId {
+    indexed.has(id)
+      == (@searches.row(id) is some(search)
+        and search.caller.holds(term.detail, term.key, is_guess))
+  }
+
+  prove indexed == @searches.contents()
+    .filter((_, search) => search.caller.holds(term.detail, term.key, is_guess))
+  @searches.count_by(it => it.caller_terms, (term.detail.name, term.key, is_guess))
 }
 
 // Rarity goes by how callers describe themselves. A person whom many are seeking is no less rare.
 pub Registry is scoring.Weights {
   spec fn worth(self, term: Term) -> Int {
     opaque
-    holders = min(@holders(term), 1 << 50)  // The store counts no further.
+    if term.is_guess and @holders(term, false) == 0 { return 64 }
+    holders = @holders(term, false) + @holders(term, true)
     if 1 <= holders <= @searches.size() { scoring.weight(holders, @searches.size()) } else { 64 }
   }
 
-  // A key that no caller has makes nothing commoner.
+  // A key that no caller has makes nothing commoner. Nor does a guess, until some caller has
+  // written those words apart, or Alim would be as common as Kalim.
   fn weigh(self, term: Term) -> Points {
     claim result == @worth(term)
 
-    holders = @searches.count_by(it => it.caller_terms, (term.detail.name, term.key))
-    spec indexed = @searches.rows_with(it => it.caller_terms, (term.detail.name, term.key))
-    prove every id: SearchId {
-      indexed.has(id)
-        == (@searches.row(id) is some(search) and search.caller.holds(term.detail, term.key))
-    }
-
-    prove indexed
-      == @searches.contents().filter((_, search) => search.caller.holds(term.detail, term.key))
-    prove indexed.size() == @holders(term)
+    written = @count_holders(term, false)
+    if term.is_guess and written == 0 { return scoring.max_points }
+    holders = written + @count_holders(term, true)
     if holders == 0 { scoring.max_points } else { scoring.weight(holders, @searches.size()) }
   }
 }
@@ -185,17 +198,15 @@ pub proof fn shared_spellings_add_nothing(
 }
 
 // The registry's weights, with some of them worked out beforehand.
-type Scales { registry: read Registry, known: Map<(Detail, Text), Points> = Map() }
+type Scales { registry: read Registry, known: Map<Term, Points> = Map() }
   claim every term: Term {
-    if @known.get((term.detail, term.key)) is some(points) { points == @registry.worth(term) }
+    if @known.get(term) is some(points) { points == @registry.worth(term) }
   }
 
 Scales is scoring.Weights {
   spec fn worth(self, term: Term) -> Int { @registry.worth(term) }
 
-  fn weigh(self, term: Term) -> Points {
-    @known.get((term.detail, term.key)) else @registry.weigh(term)
-  }
+  fn weigh(self, term: Term) -> Points { @known.get(term) else @registry.weigh(term) }
 }
 
 // Each comparison with a search weighs the same few keys, so for a crowd they're weighed just once.
@@ -203,10 +214,7 @@ fn Registry.scales_for(self, search: Search, comparisons: Size) -> Scales {
   claim identical(result.registry, self)
 
   if comparisons < min_crowd { return Scales { registry: self } }
-  known = Map.of(
-    search.caller.terms + search.sought.terms,
-    term => ((term.detail, term.key), @weigh(term)),
-  )
+  known = Map.of(search.caller.terms + search.sought.terms, term => (term, @weigh(term)))
   Scales { registry: self, known }
 }
 
@@ -378,8 +386,8 @@ fn Registry.namesakes(self, id: SearchId, search: Search) -> List<SearchId> {
       prove every sought in search.sought.terms, own in search.caller.terms {
         if sought.detail is :name
             and own.detail is :name
-            and theirs.caller.holds(:name, sought.key)
-            and theirs.sought.holds(:name, own.key) {
+            and theirs.caller.terms.any(term => term.detail is :name and term.key == sought.key)
+            and theirs.sought.terms.any(term => term.detail is :name and term.key == own.key) {
           @searches
             .rows_with(it => it.names, (beginning_of(sought.key), beginning_of(own.key)))
             .has(other)

@@ -196,8 +196,22 @@ test "three words with endings weigh the same if they agree in different ways" {
   expect_same_weight("Saleh Rabieh Marzieh", "Salah Rabih Marzia")
 }
 
+test "a run-together name weighs by all who have it, but only if someone wrote it apart" {
+  (sought, others, holders) = each(
+    ("Nurahmad", "Nur Ahmed", 4),
+    ("Nur Ahmed", "Nuraxmed", 4),
+    ("Nurahmad", "Nurahmed", 1),
+    ("Alim", "Kalim", 1),
+  )
+  names = [sought, others, others, others].map(name => "name={name}")
+  registry = registry_of(names.map(name => (name[..], "name=Tom"[..])))
+  expect registry.fit(search("name=Tom", "name={sought}", 9), registry.get(SearchId(1)))
+    == scoring.weight(holders, 4)
+}
+
 test "a caller who gives a name twice is counted once" {
-  registry = registry_of([("name=Ali Cali", "name=Nur"), ("name=Nur", "name=Ali")])
+  (given, sought) = each(("Ali Cali", "Ali"), ("Nurahmad Nur Ahmed", "Nuraxmed"))
+  registry = registry_of([("name={given}", "name=Tom"), ("name=Tom", "name={sought}")])
   expect registry.score_of(1, 2) == 10
 }
 

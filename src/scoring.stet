@@ -4,7 +4,7 @@ part scoring_spec
 
 import server/store
 import ./people { Detail, Person }
-import ./spellings { Spellings }
+import ./spellings { Key, Spellings }
 import ./years { Years }
 
 // Rarity is judged as if this many unrelated people had also called. Otherwise every detail of the
@@ -21,10 +21,14 @@ pub const max_points = 64
 
 pub type Points = Int where disagreement <= it <= max_points
 
-// One key of one detail, such as a way to spell the family name.
-pub data Term { detail: Detail, key: Text }
+// One key of one detail, such as a way to spell the family name. See `spellings.Key` for guesses.
+pub data Term { detail: Detail, key: Text, is_guess: Bool = false }
 
 Term is store.Row { removed = ["span"] }
+
+fn term_of(detail: Detail, key: Key) -> Term {
+  Term { detail, key: key.text, is_guess: key.is_guess }
+}
 
 // A description, with the terms by which it's compared.
 pub data Profile { person: Person, terms: List<Term> }
@@ -33,14 +37,14 @@ pub fn Profile.new(take person: Person, spellings: Spellings) -> Profile {
   // Every key of every detail that's known is there to be compared, and nothing else is.
   claim every detail: Detail {
     if result.person.wording(detail) is some(wording) and is_known(detail, wording, spellings) {
-      every key in spellings.keys(wording) { result.terms.has(Term { detail, key }) }
+      every key in spellings.keys(wording) { result.terms.has(term_of(detail, key)) }
     }
   }
 
   claim every term in result.terms {
     result.person.wording(term.detail) is some(wording)
       and (term.detail is :name or not spellings.means_unknown(wording))
-      and spellings.keys(wording).has(term.key)
+      and spellings.keys(wording).has(Key { text: term.key, is_guess: term.is_guess })
   }
 
   claim result.person == old person
@@ -49,13 +53,13 @@ pub fn Profile.new(take person: Person, spellings: Spellings) -> Profile {
   for done, detail in Detail.all {
     invariant every earlier in Detail.all[..done] {
       if person.wording(earlier) is some(given) and is_known(earlier, given, spellings) {
-        every key in spellings.keys(given) { terms.has(Term { detail: earlier, key }) }
+        every key in spellings.keys(given) { terms.has(term_of(earlier, key)) }
       }
     }
 
     wording = person.wording(detail) else continue
     if not is_known(detail, wording, spellings) { continue }
-    terms.append(spellings.keys(wording).map(key => Term { detail, key }))
+    terms.append(spellings.keys(wording).map(key => term_of(detail, key)))
   }
 
   Profile { person, terms }
@@ -148,12 +152,12 @@ pub fn detail_points(
 
 fn Profile.has(self, detail: Detail) -> Bool { @terms.any(term => term.detail == detail) }
 
-fn Profile.keys_of(self, detail: Detail) -> List<Str> {
-  claim every key: Text { result.has(key) == @holds(detail, key) }
+fn Profile.keys_of(self, detail: Detail, are_guesses: Bool) -> List<Str> {
+  claim every key: Text { result.has(key) == @holds(detail, key, are_guesses) }
 
   var keys = List<Str>()
   for term in @terms {
-    if term.detail == detail { keys.push(term.key) }
+    if term.detail == detail and term.is_guess == are_guesses { keys.push(term.key) }
   }
 
   keys
@@ -162,8 +166,11 @@ fn Profile.keys_of(self, detail: Detail) -> List<Str> {
 fn Profile.agrees_with(self, other: Profile, detail: Detail) -> Bool {
   claim result == any term in @terms { agrees(term, detail, other) }
 
-  theirs = other.keys_of(detail)
-  @terms.any(term => term.detail == detail and theirs.has(term.key))
+  (written, guessed) = (other.keys_of(detail, false), other.keys_of(detail, true))
+  @terms.any(term => {
+    term.detail == detail
+      and (written.has(term.key) or (not term.is_guess and guessed.has(term.key)))
+  })
 }
 
 // The fewer years it takes to cover both guesses, the less likely it is that they agree by chance.

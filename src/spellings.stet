@@ -4,13 +4,16 @@ part spellings_letters, spellings_proofs
 import codec
 import sha256
 import unicode
+import ./compounds { Compounds }
 import ./groups
 import ./people
 import ./words
 
 const longest_run = people.max_words  // so that any words of a detail can count as one name
+const longest_guessed_run = 2         // Abu Lhassan is Abul Hassan, cut in another place.
 const max_mixed_names = 2
-const max_key_size = 32  // in bytes
+const max_keys_with_guesses = 12  // for one run of words, so that a search fits its allowance
+const max_key_size = 32           // in bytes
 
 // A listed ending, how its letters sound, and the ending that stands for its group.
 data Ending { letters: Text, sound: Text, leader: Text }
@@ -22,6 +25,9 @@ pub type Spellings {
   endings: List<Ending> = [],            // longest first
   // from a listed name's sound to the one that stands for its group
   names: Map<Text, Text> = Map(),
+  compounds: Compounds = Compounds(),
+  // from a compound's key, to the names that it makes
+  compound_names: Map<Text, List<Text>> = Map(),
   ignored: Set<Text> = Set(),
   unknowns: Set<List<Text>> = Set(),  // the words of each way to say that a detail isn't known
 }
@@ -73,7 +79,27 @@ pub fn parse(file: Str) -> Spellings fails BadLine {
     .sorted_by(ending => -ending.letters.size)
   name_sounds = name_lines.map(line => line.flat_map(name => spellings.sounds_of(name)))
   spellings.names = groups.leaders(groups.merged(name_sounds))
+  spellings.add_compounds()
   spellings
+}
+
+fn Spellings.add_compounds(edit self) {
+  for sound, leader in @names {
+    @compounds.add(sound, leader, @shortenings)
+
+    // Fatimah is Fatima inside a word too.
+    for own in @endings {
+      stem = sound.strip_suffix(own.sound) else continue
+      for other in @endings.filter(ending => ending.leader == own.leader) {
+        @compounds.add(@shorten(stem + other.sound), leader, @shortenings)
+      }
+    }
+  }
+
+  // A listed name may itself be made of others, as Abdulrahman is if Rahman is listed.
+  for sound, leader in @names {
+    for key in @split(sound) { @compound_names.get_or_insert(key, []).push_unique(leader) }
+  }
 }
 
 // With its c doubled, ch reads as k and then sh. Doubles never count, so ksh has to count as sh, or
@@ -100,9 +126,17 @@ fn words_of_phrase(text: Str) -> List<Text> { words.split(text.replace("´", "'"
 // Some neighbouring words of a text, from `start` up to but not including `end`.
 data Span { start: Size, end: Size }
 
-// Returns each key of `text` once. Two texts agree if they have a key in common.
-pub fn Spellings.keys(self, text: Str) -> List<Text> {
-  @keys_in(words.split(text)).map(key => abridged(key))
+// One way to read some words. It's a guess if it cuts a word up where no space was written.
+pub data Key { text: Text, is_guess: Bool = false }
+
+// Returns each key of `text` once. Two texts agree if they have a key in common that isn't a guess
+// for both. So Nurahmad agrees with Nur Ahmed, but Alim doesn't with Kalim, though Ali is Cali.
+pub fn Spellings.keys(self, text: Str) -> List<Key> {
+  // Nobody is counted twice for one key.
+  claim every key in result { not (key.is_guess and result.has(Key { text: key.text })) }
+
+  keys = @keys_in(words.split(text)).map(key => Key { ..key, text: abridged(key.text) })
+  keys.filter(key => not (key.is_guess and keys.has(Key { text: key.text })))
 }
 
 // Keys are only compared whole, or by their first four characters. So a hash can stand for the rest
@@ -114,7 +148,7 @@ fn abridged(key: Str) -> Text {
   key.first_bytes(16) + codec.base64(sha256.sha256(key)[..12])
 }
 
-fn Spellings.keys_in(self, all_words: [Text]) -> List<Text> {
+fn Spellings.keys_in(self, all_words: [Text]) -> List<Key> {
   claim @runs_of(all_words) returns _
   claim every span: Span {
     if @counts(all_words, span) { @keys_for(span, @runs_of(all_words)) returns _ }
@@ -142,17 +176,37 @@ fn Spellings.keys_in(self, all_words: [Text]) -> List<Text> {
   without_repeats(keys)
 }
 
-fn without_repeats(keys: [Text]) -> List<Text> {
-  claim every key: Text { result.has(key) == keys.has(key) }
+fn without_repeats(keys: [Key]) -> List<Key> {
+  claim every key: Key { result.has(key) == keys.has(key) }
 
   Set.of(keys).keys()
 }
 
 // Some neighbouring words, with their keys as one word.
-data Run { keys: List<Text>, is_ignored: Bool }
+data Run { keys: List<Text>, guesses: List<Text>, is_ignored: Bool }
 
 fn Spellings.run_of(self, run: [Text]) -> Run {
-  Run { keys: @keys_of(run), is_ignored: run.size == 1 and @ignored.has(run[0]) }
+  Run {
+    keys: @keys_of(run),
+    guesses: @guesses_for(run),
+    is_ignored: run.size == 1 and @ignored.has(run[0]),
+  }
+}
+
+// Returns the keys that a run would have if it were other words, run together. The likeliest for
+// each way to read its ending come first, and then the others by its letters.
+fn Spellings.guesses_for(self, run: [Text]) -> List<Text> {
+  if run.size > longest_guessed_run { return [] }
+  sounds = Set.of(@sounds_of(run_together(run)).reversed()).keys()
+  splits = sounds.map(sound => @split(sound))
+  Set.of(splits.filter_map(keys => keys.first()) + splits.flatten()).keys()
+}
+
+// A listed name needs no guess to say that it's itself.
+fn Spellings.split(self, sound: Str) -> List<Text> {
+  keys = @compounds.split(sound, max_keys_with_guesses)
+  itself = @compounds.join([@names.get(sound) else return keys])
+  keys.filter(key => key != itself)
 }
 
 fn Spellings.runs_of(self, all_words: [Text]) -> Map<Span, Run> {
@@ -165,11 +219,25 @@ fn Spellings.runs_of(self, all_words: [Text]) -> Map<Span, Run> {
   Map.of(spans_of(all_words.size), span => (span, @run_of(all_words[span.start..span.end])))
 }
 
-fn Spellings.keys_for(self, span: Span, runs: Map<Span, Run>) -> List<Text> {
+fn Spellings.keys_for(self, span: Span, runs: Map<Span, Run>) -> List<Key> {
   claim runs.get(span) is some(own)
-    and result == @with_joined_keys(own.keys, @names_between(runs, span.start, span.end))
+    and result == @keys_from(
+      own,
+      @names_between(runs, span.start, span.end, 6),
+      @names_between(runs, span.start, span.end, 1),
+    )
 
-  @with_joined_keys(run_at(runs, span).keys, @names_in(span, runs))
+  @keys_from(run_at(runs, span), @names_in(span, runs, longest_run), @names_in(span, runs, 1))
+}
+
+// Returns all of a run's keys, given its names and its words.
+fn Spellings.keys_from(self, own: Run, names: [Run], apart: [Run]) -> List<Key> {
+  claim every text in own.keys { result.has(Key { text }) }
+
+  var keys = own.keys + @joined_keys(names)
+  if apart.size > names.size { keys.append(@joined_keys(apart)) }
+  guesses = own.guesses.first_items(max(max_keys_with_guesses - Set.of(keys).size, 0))
+  keys.map(text => Key { text }) + guesses.map(text => Key { text, is_guess: true })
 }
 
 // The whole text counts as one word, and so does each run in it, since Abdul Rahman may also be
@@ -196,18 +264,21 @@ fn spans_of(word_count: Size) -> List<Span> {
   spans
 }
 
-// Returns each word of a span, but takes a listed name of several words as one.
-fn Spellings.names_in(self, span: Span, runs: Map<Span, Run>) -> List<Run> {
-  claim result == @names_between(runs, span.start, span.end)
+type NameSize = Int where 1 <= it <= longest_run  // in words
+
+// Returns each word of a span, but takes a listed name of up to `longest` words as one.
+fn Spellings.names_in(self, span: Span, runs: Map<Span, Run>, longest: NameSize) -> List<Run> {
+  claim result == @names_between(runs, span.start, span.end, longest)
 
   var names = List<Run>(), start = span.start
   while start < span.end {
-    invariant names + @names_between(runs, start, span.end)
-      == @names_between(runs, span.start, span.end)
+    invariant names + @names_between(runs, start, span.end, longest)
+      == @names_between(runs, span.start, span.end, longest)
 
-    var end = min(start + longest_run, span.end)
+    var end = min(start + longest, span.end)
     while end > start + 1 and not @names.has(run_at(runs, Span { start, end }).keys[0]) {
-      invariant @name_end(runs, start, end) == @name_end(runs, start, min(start + 6, span.end))
+      invariant @name_end(runs, start, end)
+        == @name_end(runs, start, min(start + longest, span.end))
 
       end -= 1
     }
@@ -226,38 +297,53 @@ fn run_at(runs: Map<Span, Run>, span: Span) -> read Run {
 // Maxamed Cali isn't Mohamedali once it's run together, but joining a key of each name gives them
 // one in common. Any of a name's keys may be the one that it shares, as Rabieh does its first with
 // Rabia and its last with Rabih.
-fn Spellings.with_joined_keys(self, own_keys: [Text], names: [Run]) -> List<Text> {
-  claim every key in own_keys { result.has(key) }
-  claim if names.size <= 1 { result == own_keys }
+fn Spellings.joined_keys(self, names: [Run]) -> List<Text> {
+  claim if names.size <= 1 { result.is_empty() }
 
-  var keys = copy own_keys
-  if names.size <= 1 { return keys }
-  var ways = ways_to_join(names)
+  if names.size <= 1 { return [] }
+  var ways = @ways_to_join(names)
 
   // Nur al Din may also be written Nurdin.
   telling = names.filter(name => not name.is_ignored)
-  if 0 < telling.size < names.size { ways.append(ways_to_join(telling)) }
-  for joined in ways { keys.push_unique(@key_for(@shorten(joined))) }
-
-  keys
+  if 0 < telling.size < names.size { ways.append(@ways_to_join(telling)) }
+  ways.flat_map(way => @keys_of_way(way))
 }
 
 // Six words could be joined in hundreds of ways. If there are too many, this only joins them all by
-// their endings, and all by their letters.
-fn ways_to_join(names: [Run]) -> List<Text> {
+// their endings, all by their letters, and the listed ones as listed with the rest by their
+// letters.
+fn Spellings.ways_to_join(self, names: [Run]) -> List<List<Str>> {
+  from names
+
   if names.count(name => name.keys.size > 1) > max_mixed_names {
     return [
-      names.map(name => name.keys[0]).join(""),
-      names.map(name => name.keys[name.keys.size - 1]).join(""),
+      names.map(name => name.keys[0][..]),
+      names.map(name => name.keys[name.keys.size - 1][..]),
+      names.map(name => {
+        name.keys[name.keys.find_where(key => @names.has(key)) else name.keys.size - 1][..]
+      }),
     ]
   }
 
-  var ways: List<Text> = [""]
+  var ways: List<List<Str>> = [[]]
   for name in names {
-    ways = ways.flat_map(start => name.keys.map(key => start + key))
+    ways = ways.flat_map(start => name.keys.map(key => start + [key[..]]))
   }
 
   ways
+}
+
+// `way` has one key of each name.
+fn Spellings.keys_of_way(self, way: [Str]) -> List<Text> {
+  parts = way.chunks_by(key => @names.has(key)).flat_map(alike => if @names.has(alike[0]) {
+    alike.map(key => "{key}")
+  } else {
+    [@shorten(alike.join(""))]
+  })
+
+  if parts.size == 1 { return [@key_for(parts[0])] }
+  key = @compounds.join(parts)
+  (@compound_names.get(key) else []) + [key]
 }
 
 fn Spellings.key_for(self, sound: Str) -> Text { @names.get(sound) else sound }

@@ -1,7 +1,11 @@
 import random
 import ./helpers { parse_spellings, sample_spellings, spellings_file }
 
-fn share_a_key(one: [Text], other: [Text]) -> Bool { one.any(key => other.has(key)) }
+fn share_a_key(one: [Key], other: [Key]) -> Bool {
+  one.any(
+    key => other.any(theirs => key.text == theirs.text and not (key.is_guess and theirs.is_guess))
+  )
+}
 
 fn agree(file: Str, first: Str, second: Str) -> Bool {
   spellings = parse_spellings(file)
@@ -200,6 +204,45 @@ test "three words agree with the one word that any of their listed spellings mak
       chosen.map(name => name[rng.below(name.size)]),
     )
   }
+}
+
+test "longer names agree with the one word that their listed spellings make" {
+  (apart, together) = each(
+    ("Maxamed Cali Xasan Axmed", "Mohamedalihassanahmed"),
+    ("Mohamed Khalid Hassan Nur Yusuf Ali", "Mehmetkhalidxasannurjosephcali"),
+  )
+  expect agree(spellings_file, apart, together)
+}
+
+test "a listed name is found under any ending, across a space, or where it's part of another" {
+  (apart, together) = each(
+    ("Fatma Zahra", "Fatimahzahra"),
+    ("Axmed Salah", "Ahmedsaleh"),
+    ("Fatimah Saleh Rabieh", "Fatmasalehrabieh"),
+    ("Amin Ahmad Saleh", "Aminahmedsaleh"),
+    ("Maxamed Xasan", "Mohamedassan"),
+    ("Maxamed al Din", "Mehmetdin"),
+    ("Abul Xasan", "Abu Lhassan"),
+    ("Abdul Rahman", "Abdulrehman"),
+    ("Abdul Rehman", "Abdirahman"),
+  )
+  expect agree(spellings_file + further_names, apart, together)
+}
+
+test "a word doesn't agree with others for having a listed name inside it" {
+  (first, second) = each(
+    ("Alim", "Kalim"),
+    ("Alina", "Kalina"),
+    ("Nurahmad", "Nurahmed"),
+    ("Abdul Alim", "Abdul Kalim"),
+    ("Mohamedali", "Mohamed"),
+    ("Mohamedali", "Mohamed Omar"),
+    ("Mahmoudali", "Mohamed Ali"),
+    ("Nurhussein", "Nur Hassan"),
+    ("Alinada", "Cali Nadia"),
+    ("Ghassan", "Hassan"),
+  )
+  expect not agree(spellings_file, first, second)
 }
 
 // ## Every short word
@@ -419,7 +462,9 @@ fn sharers(file: Str, names: [Text]) -> List<List<Text>> {
   spellings = parse_spellings(file)
   var by_key = Map<Text, List<Text>>()
   for name in names {
-    for key in spellings.keys(name) { by_key.get_or_insert(key, []).push(name) }
+    for key in spellings.keys(name) {
+      by_key.get_or_insert(key.text, []).push(if key.is_guess { "{name}?" } else { name })
+    }
   }
 
   by_key.values().sorted()

@@ -26,14 +26,20 @@ spec fn Spellings.name_end(self, runs: Map<Span, Run>, start: Size, limit: Size)
   if limit == start + 1 or is_listed { limit } else { @name_end(runs, start, limit - 1) }
 }
 
-spec fn Spellings.names_between(self, runs: Map<Span, Run>, start: Size, end: Size) -> [Run] {
+spec fn Spellings.names_between(
+  self,
+  runs: Map<Span, Run>,
+  start: Size,
+  end: Size,
+  longest: NameSize,
+) -> [Run] {
   decreases end - start
   claim result.size <= max(end - start, 0)
 
   if start >= end { return [] }
-  cut = @name_end(runs, start, min(start + 6, end))
+  cut = @name_end(runs, start, min(start + longest, end))
   name = runs.get(Span { start, end: cut }) else return []
-  [name] + @names_between(runs, cut, end)
+  [name] + @names_between(runs, cut, end, longest)
 }
 
 // The first `size` words have the same keys in `alone` as they do `shift` words along in `inside`.
@@ -71,23 +77,25 @@ proof fn names_shift(
   shift: Size,
   start: Size,
   end: Size,
+  longest: NameSize,
 ) {
   require is_shifted(alone, inside, size, shift), start <= end <= size
   decreases end - start
 
-  claim spellings.names_between(alone, start, end)
-    == spellings.names_between(inside, start + shift, end + shift)
+  claim spellings.names_between(alone, start, end, longest)
+    == spellings.names_between(inside, start + shift, end + shift, longest)
 
   if start < end {
-    name_ends_shift(spellings, alone, inside, size, shift, start, min(start + 6, end))
+    name_ends_shift(spellings, alone, inside, size, shift, start, min(start + longest, end))
     names_shift(
       spellings,
       alone,
       inside,
       size,
       shift,
-      spellings.name_end(alone, start, min(start + 6, end)),
+      spellings.name_end(alone, start, min(start + longest, end)),
       end,
+      longest,
     )
   }
 }
@@ -114,7 +122,8 @@ pub proof fn nicknames_take_no_key(spellings: Spellings, name: [Text], longer: [
         }
       } by {
         if spellings.counts(name, span) {
-          names_shift(spellings, alone, inside, name.size, at, span.start, span.end)
+          names_shift(spellings, alone, inside, name.size, at, span.start, span.end, 6)
+          names_shift(spellings, alone, inside, name.size, at, span.start, span.end, 1)
           prove spellings.counts(longer, Span { start: span.start + at, end: span.end + at })
         }
       }
@@ -156,6 +165,10 @@ pub proof fn doubles_never_count(
 
   claim if spellings.keys_of([single]) returns keys {
     if spellings.keys_of([double]) returns same { same == keys }
+  }
+
+  claim if spellings.guesses_for([single]) returns guesses {
+    if spellings.guesses_for([double]) returns same { same == guesses }
   }
 
   doubling_is_undone(before, letter, after)
