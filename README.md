@@ -225,7 +225,7 @@ writing out the reply, are only tested. That includes turning an age into years 
 `PAIR` line, and what `COMPARE` prints.
 
 **Scores.** The spellings turn each detail into *keys*, which are the ways to read its words. Two details
-agree if they share a key, unless both only have it as a guess at where a run-together word parts. These rules start from the keys, so they don't say that the right names agree.
+agree if they share a key, unless both only have it as a guess at where a run-together word parts. A key is kept as a 64-bit hash. These rules start from those, so they don't say that the right names agree.
 - A score is the one that "Scoring" describes, down to counting the callers who have each key.
 - A search's matches are exactly those whose names agree and who score at least 7, in both
   directions. None is missed.
@@ -243,7 +243,6 @@ agree if they share a key, unless both only have it as a guess at where a run-to
 - A word by itself has the same keys with any letter doubled.
 - Two words by themselves agree if, with their doubles dropped, they're one stem with two endings that
   are listed together.
-- A key is at most 32 bytes. A hash stands for the end of a longer one.
 
 That other equivalent spellings agree is only tested: listed names, swaps of letters, ignored words, words
 that are run together, and a stem that ends with its ending's first letter, as in Andreh. So are reading

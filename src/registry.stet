@@ -1,9 +1,10 @@
 // The searches that callers have filed, and which of them match each other.
 import server/store
 import ./candidates { Candidate }
+import ./codes { beginning_of, Code }
 import ./people { Detail }
 import ./refusal { Refusal }
-import ./scoring { beginning_of, Points, Profile, Term }
+import ./scoring { Points, Profile, Term }
 import ./spellings { Spellings }
 import ./tickets { TicketHash }
 
@@ -22,11 +23,14 @@ pub data Search { ticket: TicketHash, filed: Moment, caller: Profile, sought: Pr
 
 fn Search.term_count(self) -> Size { @caller.terms.size + @sought.terms.size }
 
+// A detail's number, a code, and whether it's a guess. An index isn't saved, so the numbers may
+// change.
+type IndexedTerm = (u8, Code, Bool)
+
 data SearchIndexes {
   ticket: store.Index<TicketHash>,
-  names: store.Index<(Text, Text)>,  // how the caller's name and the sought one begin
-  // a detail's name, a key, and whether it's a guess
-  caller_terms: store.Index<(Text, Text, Bool)>,
+  names: store.Index<(u16, u16)>,  // how the caller's name and the sought one begin
+  caller_terms: store.Index<IndexedTerm>,
   term_counts: store.Index<SearchId>,  // quicker to look up than the whole search
 }
 
@@ -36,15 +40,15 @@ SearchIndexes is store.Indexes<SearchId, Search> {
       @ticket.has(hash) == ((old @ticket).has(hash) or hash == search.ticket)
     }
 
-    claim every detail: Detail, is_guess: Bool, key: Text {
-      @caller_terms.has((detail.name, key, is_guess))
-        == ((old @caller_terms).has((detail.name, key, is_guess))
-          or search.caller.holds(detail, key, is_guess))
+    claim every detail: Detail, is_guess: Bool, code: Code {
+      @caller_terms.has(index_key(detail, code, is_guess))
+        == ((old @caller_terms).has(index_key(detail, code, is_guess))
+          or search.caller.holds(detail, code, is_guess))
     }
 
     claim every own in search.caller.terms, sought in search.sought.terms {
       if own.detail is :name and sought.detail is :name {
-        @names.has((beginning_of(own.key), beginning_of(sought.key)))
+        @names.has((beginning_of(own.code), beginning_of(sought.code)))
       }
     }
 
@@ -53,22 +57,26 @@ SearchIndexes is store.Indexes<SearchId, Search> {
     for pair in name_pairs(search.caller, search.sought) { @names.add(pair) }
     spec var added = 0
     for term in search.caller.terms {
-      invariant every detail: Detail, is_guess: Bool, key: Text {
-        @caller_terms.has((detail.name, key, is_guess))
-          == ((old @caller_terms).has((detail.name, key, is_guess))
-            or any i in 0..added { search.caller.terms[i] == Term { detail, key, is_guess } })
+      invariant every detail: Detail, is_guess: Bool, code: Code {
+        @caller_terms.has(index_key(detail, code, is_guess))
+          == ((old @caller_terms).has(index_key(detail, code, is_guess))
+            or any i in 0..added { search.caller.terms[i] == Term { detail, code, is_guess } })
       }
 
-      @caller_terms.add((term.detail.name, term.key, term.is_guess))
+      @caller_terms.add(index_key(term.detail, term.code, term.is_guess))
       spec added += 1
     }
   }
 }
 
-fn name_pairs(first: Profile, second: Profile) -> List<(Text, Text)> {
+fn index_key(detail: Detail, code: Code, is_guess: Bool) -> IndexedTerm {
+  (u8(Int(detail)), code, is_guess)
+}
+
+fn name_pairs(first: Profile, second: Profile) -> List<(u16, u16)> {
   claim every one in first.terms, other in second.terms {
     if one.detail is :name and other.detail is :name {
-      result.has((beginning_of(one.key), beginning_of(other.key)))
+      result.has((beginning_of(one.code), beginning_of(other.code)))
     }
   }
 
@@ -143,24 +151,25 @@ pub fn Registry.find_by_ticket(self, ticket: TicketHash) -> SearchId? {
 // ## Matching
 
 spec fn Registry.holders(self, term: Term, is_guess: Bool) -> Int {
-  rows =
-    @searches.contents().filter((_, search) => search.caller.holds(term.detail, term.key, is_guess))
+  rows = @searches.contents()
+    .filter((_, search) => search.caller.holds(term.detail, term.code, is_guess))
   min(rows.size(), 1 << 50)  // The store counts no further.
 }
 
 fn Registry.count_holders(self, term: Term, is_guess: Bool) -> Size {
   claim result == @holders(term, is_guess)
 
-  spec indexed = @searches.rows_with(it => it.caller_terms, (term.detail.name, term.key, is_guess))
+  spec indexed =
+    @searches.rows_with(it => it.caller_terms, index_key(term.detail, term.code, is_guess))
   prove every id: SearchId {
     indexed.has(id)
       == (@searches.row(id) is some(search)
-        and search.caller.holds(term.detail, term.key, is_guess))
+        and search.caller.holds(term.detail, term.code, is_guess))
   }
 
   prove indexed == @searches.contents()
-    .filter((_, search) => search.caller.holds(term.detail, term.key, is_guess))
-  @searches.count_by(it => it.caller_terms, (term.detail.name, term.key, is_guess))
+    .filter((_, search) => search.caller.holds(term.detail, term.code, is_guess))
+  @searches.count_by(it => it.caller_terms, index_key(term.detail, term.code, is_guess))
 }
 
 // Rarity goes by how callers describe themselves. A person whom many are seeking is no less rare.
@@ -386,10 +395,10 @@ fn Registry.namesakes(self, id: SearchId, search: Search) -> List<SearchId> {
       prove every sought in search.sought.terms, own in search.caller.terms {
         if sought.detail is :name
             and own.detail is :name
-            and theirs.caller.terms.any(term => term.detail is :name and term.key == sought.key)
-            and theirs.sought.terms.any(term => term.detail is :name and term.key == own.key) {
+            and theirs.caller.terms.any(term => term.detail is :name and term.code == sought.code)
+            and theirs.sought.terms.any(term => term.detail is :name and term.code == own.code) {
           @searches
-            .rows_with(it => it.names, (beginning_of(sought.key), beginning_of(own.key)))
+            .rows_with(it => it.names, (beginning_of(sought.code), beginning_of(own.code)))
             .has(other)
         }
       }

@@ -3,6 +3,7 @@
 part scoring_spec
 
 import server/store
+import ./codes { beginning_of, Code }
 import ./people { Detail, Person }
 import ./spellings { Key, Spellings }
 import ./years { Years }
@@ -15,19 +16,20 @@ const assumed_strangers = 1_024
 const disagreement = -4
 
 const guessing_slack = 5  // Years of birth disagree only if they're further apart than this.
-const beginning_size = 4  // in characters
 
 pub const max_points = 64
 
 pub type Points = Int where disagreement <= it <= max_points
 
 // One key of one detail, such as a way to spell the family name. See `spellings.Key` for guesses.
-pub data Term { detail: Detail, key: Text, is_guess: Bool = false }
+pub data Term { detail: Detail, code: Code = 0, is_guess: Bool = false }
 
-Term is store.Row { removed = ["span"] }
+// Terms that were saved with a `key` get their codes when they're respelled, before the server
+// listens.
+Term is store.Row { removed = ["span", "key"] }
 
 fn term_of(detail: Detail, key: Key) -> Term {
-  Term { detail, key: key.text, is_guess: key.is_guess }
+  Term { detail, code: key.code, is_guess: key.is_guess }
 }
 
 // A description, with the terms by which it's compared.
@@ -44,7 +46,7 @@ pub fn Profile.new(take person: Person, spellings: Spellings) -> Profile {
   claim every term in result.terms {
     result.person.wording(term.detail) is some(wording)
       and (term.detail is :name or not spellings.means_unknown(wording))
-      and spellings.keys(wording).has(Key { text: term.key, is_guess: term.is_guess })
+      and spellings.keys(wording).has(Key { code: term.code, is_guess: term.is_guess })
   }
 
   claim result.person == old person
@@ -72,20 +74,18 @@ fn is_known(detail: Detail, wording: Str, spellings: Spellings) -> Bool {
 
 // Names that agree have one of these in common. A name's many keys mostly begin alike, so there are
 // far fewer of these to index.
-pub fn Profile.name_beginnings(self) -> List<Text> {
+pub fn Profile.name_beginnings(self) -> List<u16> {
   claim every term in @terms {
-    if term.detail is :name { result.has(beginning_of(term.key)) }
+    if term.detail is :name { result.has(beginning_of(term.code)) }
   }
 
-  var beginnings = List<Text>()
+  var beginnings = List<u16>()
   for term in @terms {
-    if term.detail is :name { beginnings.push_unique(term.key.first_chars(beginning_size)) }
+    if term.detail is :name { beginnings.push_unique(beginning_of(term.code)) }
   }
 
   beginnings
 }
-
-pub spec fn beginning_of(key: Str) -> Str { key.first_chars(beginning_size) }
 
 // Says what each term is worth. Claims use `worth`, since `weigh` may panic.
 pub trait Weights {
@@ -152,12 +152,12 @@ pub fn detail_points(
 
 fn Profile.has(self, detail: Detail) -> Bool { @terms.any(term => term.detail == detail) }
 
-fn Profile.keys_of(self, detail: Detail, are_guesses: Bool) -> List<Str> {
-  claim every key: Text { result.has(key) == @holds(detail, key, are_guesses) }
+fn Profile.keys_of(self, detail: Detail, are_guesses: Bool) -> List<Code> {
+  claim every code: Code { result.has(code) == @holds(detail, code, are_guesses) }
 
-  var keys = List<Str>()
+  var keys = List<Code>()
   for term in @terms {
-    if term.detail == detail and term.is_guess == are_guesses { keys.push(term.key) }
+    if term.detail == detail and term.is_guess == are_guesses { keys.push(term.code) }
   }
 
   keys
@@ -169,7 +169,7 @@ fn Profile.agrees_with(self, other: Profile, detail: Detail) -> Bool {
   (written, guessed) = (other.keys_of(detail, false), other.keys_of(detail, true))
   @terms.any(term => {
     term.detail == detail
-      and (written.has(term.key) or (not term.is_guess and guessed.has(term.key)))
+      and (written.has(term.code) or (not term.is_guess and guessed.has(term.code)))
   })
 }
 

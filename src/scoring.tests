@@ -7,16 +7,16 @@ data AliIsCommon {}
 AliIsCommon is Weights {
   spec fn worth(self, term: Term) -> Int { @weigh(term) }
   fn weigh(self, term: Term) -> Points {
-    if term.key == "ale" { 3 } else { 10 }
+    if term.code == codes.of("ale") { 3 } else { 10 }
   }
 }
 
-// The longer a key is, the less it's worth, so a part would outscore its whole.
-data LongIsCommon {}
+// Keys differ in what they're worth, so a part may outscore its whole.
+data Uneven {}
 
-LongIsCommon is Weights {
+Uneven is Weights {
   spec fn worth(self, term: Term) -> Int { @weigh(term) }
-  fn weigh(self, term: Term) -> Points { max(20 - term.key.size, 0) }
+  fn weigh(self, term: Term) -> Points { Int(term.code % 20) }
 }
 
 fn fit_of(sought: Str, found: Str) -> Int? { fit(profile(sought), profile(found), AliIsCommon {}) }
@@ -51,7 +51,8 @@ test "a detail earns what its commonest word does, whichever of its words agree"
 
 test "a name's long keys begin as its words do, so that there are few to index" {
   word = each("mana", "𐌰𐌱𐌲𐌳", "काकि")
-  expect profile("name={word.repeat(3)}leh {word.repeat(3)}reh").name_beginnings() == [word]
+  expect profile("name={word.repeat(3)}leh {word.repeat(3)}reh").name_beginnings()
+    == [beginning_of(codes.of(word))]
 }
 
 test "a sister doesn't fit, however much else she shares" {
@@ -77,6 +78,5 @@ test "a score doesn't depend on the order of the terms" (seed: Int) {
   )
   var shuffled = profile(sought), rng = random.new(seed)
   rng.shuffle(edit shuffled.terms)
-  expect fit(shuffled, profile(found), LongIsCommon {})
-    == fit(profile(sought), profile(found), LongIsCommon {})
+  expect fit(shuffled, profile(found), Uneven {}) == fit(profile(sought), profile(found), Uneven {})
 }

@@ -1,9 +1,9 @@
 // The score as README.md words it, for claims to use. It calls none of the code that it judges.
 part of scoring
 
-pub spec fn Profile.holds(self, detail: Detail, key: Str, is_guess: Bool) -> Bool {
+pub spec fn Profile.holds(self, detail: Detail, code: Code, is_guess: Bool) -> Bool {
   any term in @terms {
-    term.detail == detail and term.key == key and term.is_guess == is_guess
+    term.detail == detail and term.code == code and term.is_guess == is_guess
   }
 }
 
@@ -11,15 +11,15 @@ pub spec fn share_a_name(one: Profile, other: Profile) -> Bool {
   any term in one.terms, theirs in other.terms {
     term.detail is :name
       and theirs.detail is :name
-      and term.key == theirs.key
+      and term.code == theirs.code
       and not (term.is_guess and theirs.is_guess)
   }
 }
 
 spec fn agrees(term: Term, detail: Detail, found: Profile) -> Bool {
   term.detail == detail
-    and (found.holds(detail, term.key, false)
-      or (not term.is_guess and found.holds(detail, term.key, true)))
+    and (found.holds(detail, term.code, false)
+      or (not term.is_guess and found.holds(detail, term.code, true)))
 }
 
 // The least that any key of the detail is worth.

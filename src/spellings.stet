@@ -1,9 +1,8 @@
 // The group's spelling equivalences, which give the same key to spellings of the same name.
 part spellings_letters, spellings_proofs
 
-import codec
-import sha256
 import unicode
+import ./codes { Code }
 import ./compounds { Compounds }
 import ./groups
 import ./people
@@ -13,7 +12,6 @@ const longest_run = people.max_words  // so that any words of a detail can count
 const longest_guessed_run = 2         // Abu Lhassan is Abul Hassan, cut in another place.
 const max_mixed_names = 2
 const max_keys_with_guesses = 12  // for one run of words, so that a search fits its allowance
-const max_key_size = 32           // in bytes
 
 // A listed ending, how its letters sound, and the ending that stands for its group.
 data Ending { letters: Text, sound: Text, leader: Text }
@@ -127,25 +125,16 @@ fn words_of_phrase(text: Str) -> List<Text> { words.split(text.replace("´", "'"
 data Span { start: Size, end: Size }
 
 // One way to read some words. It's a guess if it cuts a word up where no space was written.
-pub data Key { text: Text, is_guess: Bool = false }
+pub data Key { code: Code, is_guess: Bool = false }
 
 // Returns each key of `text` once. Two texts agree if they have a key in common that isn't a guess
 // for both. So Nurahmad agrees with Nur Ahmed, but Alim doesn't with Kalim, though Ali is Cali.
 pub fn Spellings.keys(self, text: Str) -> List<Key> {
   // Nobody is counted twice for one key.
-  claim every key in result { not (key.is_guess and result.has(Key { text: key.text })) }
+  claim every key in result { not (key.is_guess and result.has(Key { code: key.code })) }
 
-  keys = @keys_in(words.split(text)).map(key => Key { ..key, text: abridged(key.text) })
-  keys.filter(key => not (key.is_guess and keys.has(Key { text: key.text })))
-}
-
-// Keys are only compared whole, or by their first four characters. So a hash can stand for the rest
-// of a long one, and then a detail's room goes by how many words it has, and not by their length.
-fn abridged(key: Str) -> Text {
-  claim result.size <= 32
-
-  if key.size <= max_key_size { return key }
-  key.first_bytes(16) + codec.base64(sha256.sha256(key)[..12])
+  keys = @keys_in(words.split(text))
+  keys.filter(key => not (key.is_guess and keys.has(Key { code: key.code })))
 }
 
 fn Spellings.keys_in(self, all_words: [Text]) -> List<Key> {
@@ -232,12 +221,13 @@ fn Spellings.keys_for(self, span: Span, runs: Map<Span, Run>) -> List<Key> {
 
 // Returns all of a run's keys, given its names and its words.
 fn Spellings.keys_from(self, own: Run, names: [Run], apart: [Run]) -> List<Key> {
-  claim every text in own.keys { result.has(Key { text }) }
+  claim every text in own.keys { result.has(Key { code: codes.of(text) }) }
 
-  var keys = own.keys + @joined_keys(names)
-  if apart.size > names.size { keys.append(@joined_keys(apart)) }
-  guesses = own.guesses.first_items(max(max_keys_with_guesses - Set.of(keys).size, 0))
-  keys.map(text => Key { text }) + guesses.map(text => Key { text, is_guess: true })
+  var keys = Set.of(own.keys + @joined_keys(names))
+  if apart.size > names.size { keys.extend(@joined_keys(apart)) }
+  guesses = own.guesses.first_items(max(max_keys_with_guesses - keys.size, 0))
+  keys.map(text => Key { code: codes.of(text) })
+    + guesses.map(text => Key { code: codes.of(text), is_guess: true })
 }
 
 // The whole text counts as one word, and so does each run in it, since Abdul Rahman may also be

@@ -3,7 +3,7 @@ import ./helpers { parse_spellings, sample_spellings, spellings_file }
 
 fn share_a_key(one: [Key], other: [Key]) -> Bool {
   one.any(
-    key => other.any(theirs => key.text == theirs.text and not (key.is_guess and theirs.is_guess))
+    key => other.any(theirs => key.code == theirs.code and not (key.is_guess and theirs.is_guess))
   )
 }
 
@@ -460,10 +460,10 @@ fn rearranged(file: Str, edit rng: random.Rng) -> Text {
 // For each key, the names that have it. That decides every match and score among them.
 fn sharers(file: Str, names: [Text]) -> List<List<Text>> {
   spellings = parse_spellings(file)
-  var by_key = Map<Text, List<Text>>()
+  var by_key = Map<Code, List<Text>>()
   for name in names {
     for key in spellings.keys(name) {
-      by_key.get_or_insert(key.text, []).push(if key.is_guess { "{name}?" } else { name })
+      by_key.get_or_insert(key.code, []).push(if key.is_guess { "{name}?" } else { name })
     }
   }
 

@@ -8,7 +8,7 @@ import random
 import sys
 import time
 
-from support.floods import draw_flood
+from support.floods import draw_compounds, draw_flood
 from support.line import DETAILS, LARGEST_WORDING, Call, caseworker, hoax, server
 
 FLOODS = int(sys.argv[1]) if len(sys.argv) > 1 else 6
@@ -41,6 +41,12 @@ def expect_quick_pages(flood, searches):
 
 for seed in range(FLOODS):
     expect_quick_pages(f"drawn-{seed}", draw_flood(random.Random(seed), 300))
+
+# Run-together words have the most keys. They're filed once all different, and once all alike.
+for words in 3, 6:
+    expect_quick_pages(f"compounds-{words}", draw_compounds(random.Random(words), 300, words))
+    [(alike, _)] = draw_compounds(random.Random(words), 1, words)
+    expect_quick_pages(f"same-compounds-{words}", [(alike, alike)] * 300)
 
 # These have few keys but many name beginnings, and are too common to match, so no page fills up.
 expect_quick_pages("namesakes", [("name=beh deh feh geh jeh leh",) * 2] * 300)

@@ -29,3 +29,17 @@ def draw_flood(chance, size, word_counts=(4, 5, 6, 6)):
     if chance.random() < 0.3:
         return [(describe(), describe())] * size
     return [(describe(), describe()) for _ in range(size)]
+
+
+def draw_compounds(chance, size, word_count):
+    """Returns searches whose words each have so many listed names in them that they're read in every way."""
+
+    def word():
+        parts = chance.choices(["aminali", "aliyusuf", "aminalielena"], k=2 if word_count > 3 else 4)
+        return "".join(chance.choice("bgmnrs") + part for part in parts) + chance.choice("bgmnr") + "eh"
+
+    def describe():
+        wordings = (" ".join(word() for _ in range(word_count)) for _ in DETAILS)
+        return with_note("; ".join(f"{detail}={wording}" for detail, wording in zip(DETAILS, wordings)))
+
+    return [(describe(), describe()) for _ in range(size)]
