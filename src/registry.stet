@@ -40,10 +40,9 @@ SearchIndexes is store.Indexes<SearchId, Search> {
       @ticket.has(hash) == ((old @ticket).has(hash) or hash == search.ticket)
     }
 
-    claim every detail: Detail, is_guess: Bool, code: Code {
-      @caller_terms.has(index_key(detail, code, is_guess))
-        == ((old @caller_terms).has(index_key(detail, code, is_guess))
-          or search.caller.holds(detail, code, is_guess))
+    claim every term: Term {
+      @caller_terms.has(index_key(term))
+        == ((old @caller_terms).has(index_key(term)) or search.caller.terms.has(term))
     }
 
     claim every own in search.caller.terms, sought in search.sought.terms {
@@ -55,23 +54,18 @@ SearchIndexes is store.Indexes<SearchId, Search> {
     @ticket.add_unique(search.ticket)
     @term_counts.add_amount(id, search.term_count())
     for pair in name_pairs(search.caller, search.sought) { @names.add(pair) }
-    spec var added = 0
-    for term in search.caller.terms {
-      invariant every detail: Detail, is_guess: Bool, code: Code {
-        @caller_terms.has(index_key(detail, code, is_guess))
-          == ((old @caller_terms).has(index_key(detail, code, is_guess))
-            or any i in 0..added { search.caller.terms[i] == Term { detail, code, is_guess } })
+    for added, held in search.caller.terms {
+      invariant every term: Term {
+        @caller_terms.has(index_key(term))
+          == ((old @caller_terms).has(index_key(term)) or search.caller.terms[..added].has(term))
       }
 
-      @caller_terms.add(index_key(term.detail, term.code, term.is_guess))
-      spec added += 1
+      @caller_terms.add(index_key(held))
     }
   }
 }
 
-fn index_key(detail: Detail, code: Code, is_guess: Bool) -> IndexedTerm {
-  (u8(Int(detail)), code, is_guess)
-}
+fn index_key(term: Term) -> IndexedTerm { (u8(Int(term.detail)), term.code, term.is_guess) }
 
 fn name_pairs(first: Profile, second: Profile) -> List<(u16, u16)> {
   claim every one in first.terms, other in second.terms {
@@ -150,34 +144,31 @@ pub fn Registry.find_by_ticket(self, ticket: TicketHash) -> SearchId? {
 
 // ## Matching
 
-spec fn Registry.holders(self, term: Term, is_guess: Bool) -> Int {
-  rows = @searches.contents()
-    .filter((_, search) => search.caller.holds(term.detail, term.code, is_guess))
+spec fn Registry.holders(self, term: Term) -> Int {
+  rows = @searches.contents().filter((_, search) => search.caller.terms.has(term))
   min(rows.size(), 1 << 50)  // The store counts no further.
 }
 
-fn Registry.count_holders(self, term: Term, is_guess: Bool) -> Size {
-  claim result == @holders(term, is_guess)
+fn Registry.count_holders(self, term: Term) -> Size {
+  claim result == @holders(term)
 
-  spec indexed =
-    @searches.rows_with(it => it.caller_terms, index_key(term.detail, term.code, is_guess))
+  holders = @searches.count_by(it => it.caller_terms, index_key(term))
+  spec indexed = @searches.rows_with(it => it.caller_terms, index_key(term))
   prove every id: SearchId {
-    indexed.has(id)
-      == (@searches.row(id) is some(search)
-        and search.caller.holds(term.detail, term.code, is_guess))
+    indexed.has(id) == (@searches.row(id) is some(search) and search.caller.terms.has(term))
   }
 
-  prove indexed == @searches.contents()
-    .filter((_, search) => search.caller.holds(term.detail, term.code, is_guess))
-  @searches.count_by(it => it.caller_terms, index_key(term.detail, term.code, is_guess))
+  prove indexed == @searches.contents().filter((_, search) => search.caller.terms.has(term))
+  holders
 }
 
 // Rarity goes by how callers describe themselves. A person whom many are seeking is no less rare.
 pub Registry is scoring.Weights {
   spec fn worth(self, term: Term) -> Int {
     opaque
-    if term.is_guess and @holders(term, false) == 0 { return 64 }
-    holders = @holders(term, false) + @holders(term, true)
+    written = @holders(Term { ..term, is_guess: false })
+    if term.is_guess and written == 0 { return 64 }
+    holders = written + @holders(Term { ..term, is_guess: true })
     if 1 <= holders <= @searches.size() { scoring.weight(holders, @searches.size()) } else { 64 }
   }
 
@@ -186,9 +177,9 @@ pub Registry is scoring.Weights {
   fn weigh(self, term: Term) -> Points {
     claim result == @worth(term)
 
-    written = @count_holders(term, false)
+    written = @count_holders(Term { ..term, is_guess: false })
     if term.is_guess and written == 0 { return scoring.max_points }
-    holders = written + @count_holders(term, true)
+    holders = written + @count_holders(Term { ..term, is_guess: true })
     if holders == 0 { scoring.max_points } else { scoring.weight(holders, @searches.size()) }
   }
 }

@@ -175,19 +175,18 @@ fn without_repeats(keys: [Key]) -> List<Key> {
 data Run { keys: List<Text>, guesses: List<Text>, is_ignored: Bool }
 
 fn Spellings.run_of(self, run: [Text]) -> Run {
+  sounds = @sounds_of(run_together(run))
   Run {
-    keys: @keys_of(run),
-    guesses: @guesses_for(run),
+    keys: @keys_of(sounds),
+    guesses: if run.size <= longest_guessed_run { @guesses_for(sounds) } else { [] },
     is_ignored: run.size == 1 and @ignored.has(run[0]),
   }
 }
 
-// Returns the keys that a run would have if it were other words, run together. The likeliest for
-// each way to read its ending come first, and then the others by its letters.
-fn Spellings.guesses_for(self, run: [Text]) -> List<Text> {
-  if run.size > longest_guessed_run { return [] }
-  sounds = Set.of(@sounds_of(run_together(run)).reversed()).keys()
-  splits = sounds.map(sound => @split(sound))
+// Returns the keys that a word would have if it were other words, run together. The likeliest for
+// each of its sounds come first, and then the others by its letters.
+fn Spellings.guesses_for(self, sounds: [Text]) -> List<Text> {
+  splits = Set.of(sounds.reversed()).keys().map(sound => @split(sound))
   Set.of(splits.filter_map(keys => keys.first()) + splits.flatten()).keys()
 }
 
@@ -338,17 +337,10 @@ fn Spellings.keys_of_way(self, way: [Str]) -> List<Text> {
 
 fn Spellings.key_for(self, sound: Str) -> Text { @names.get(sound) else sound }
 
-fn Spellings.keys_of(self, run: [Text]) -> List<Text> { @keys_of_word(run_together(run)) }
-
-fn Spellings.keys_of_word(self, word: Str) -> List<Text> {
-  claim every ending in @endings {
-    if word.strip_suffix(ending.letters) is some(stem) {
-      result.has(@key_for(@sound_with(stem, ending)))
-    }
-  }
+fn Spellings.keys_of(self, sounds: [Text]) -> List<Text> {
+  claim every sound in sounds { result.has(@key_for(sound)) }
 
   var keys = List<Text>()
-  sounds = @sounds_of(word)
   for at, sound in sounds {
     invariant every earlier in sounds[..at] { keys.has(@key_for(earlier)) }
 

@@ -163,12 +163,10 @@ pub proof fn doubles_never_count(
   require single.char_list() == before + [letter] + after
   require double.char_list() == before + [letter, letter] + after, not unicode.is_digit(letter)
 
-  claim if spellings.keys_of([single]) returns keys {
-    if spellings.keys_of([double]) returns same { same == keys }
-  }
-
-  claim if spellings.guesses_for([single]) returns guesses {
-    if spellings.guesses_for([double]) returns same { same == guesses }
+  claim if spellings.run_of([single]) returns run {
+    if spellings.run_of([double]) returns same {
+      same.keys == run.keys and same.guesses == run.guesses
+    }
   }
 
   doubling_is_undone(before, letter, after)
@@ -189,9 +187,19 @@ pub proof fn endings_agree(
   require without_doubles(one).strip_suffix(first.letters) == some(stem[..])
   require without_doubles(other).strip_suffix(second.letters) == some(stem[..])
 
-  claim if spellings.keys_of([one]) returns keys {
-    if spellings.keys_of([other]) returns others {
-      any key in keys { others.has(key) }
+  claim if spellings.run_of([one]) returns run {
+    if spellings.run_of([other]) returns others {
+      any key in run.keys { others.keys.has(key) }
+    }
+  }
+
+  if spellings.run_of([one]) returns run {
+    if spellings.run_of([other]) returns others {
+      if spellings.sound_with(stem, first) returns sound {
+        prove spellings.sounds_of(run_together([one])).has(sound)
+        prove spellings.sounds_of(run_together([other])).has(sound)
+        prove run.keys.has(spellings.key_for(sound)) and others.keys.has(spellings.key_for(sound))
+      }
     }
   }
 }
