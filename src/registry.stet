@@ -54,14 +54,7 @@ SearchIndexes is store.Indexes<SearchId, Search> {
     @ticket.add_unique(search.ticket)
     @term_counts.add_amount(id, search.term_count())
     for pair in name_pairs(search.caller, search.sought) { @names.add(pair) }
-    for added, held in search.caller.terms {
-      invariant every term: Term {
-        @caller_terms.has(index_key(term))
-          == ((old @caller_terms).has(index_key(term)) or search.caller.terms[..added].has(term))
-      }
-
-      @caller_terms.add(index_key(held))
-    }
+    for held in search.caller.terms { @caller_terms.add(index_key(held)) }
   }
 }
 

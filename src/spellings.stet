@@ -341,11 +341,7 @@ fn Spellings.keys_of(self, sounds: [Text]) -> List<Text> {
   claim every sound in sounds { result.has(@key_for(sound)) }
 
   var keys = List<Text>()
-  for at, sound in sounds {
-    invariant every earlier in sounds[..at] { keys.has(@key_for(earlier)) }
-
-    keys.push_unique(@key_for(sound))
-  }
+  for sound in sounds { keys.push_unique(@key_for(sound)) }
 
   keys
 }

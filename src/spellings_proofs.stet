@@ -197,7 +197,6 @@ pub proof fn endings_agree(
     if spellings.run_of([other]) returns others {
       if spellings.sound_with(stem, first) returns sound {
         prove spellings.sounds_of(run_together([one])).has(sound)
-        prove spellings.sounds_of(run_together([other])).has(sound)
         prove run.keys.has(spellings.key_for(sound)) and others.keys.has(spellings.key_for(sound))
       }
     }
