@@ -172,11 +172,13 @@ fn without_repeats(keys: [Key]) -> List<Key> {
 }
 
 // Some neighbouring words, with their keys as one word.
-data Run { keys: List<Text>, guesses: List<Text>, is_ignored: Bool }
+data Run { letters: Text, keys: List<Text>, guesses: List<Text>, is_ignored: Bool }
 
 fn Spellings.run_of(self, run: [Text]) -> Run {
-  sounds = @sounds_of(run_together(run))
+  letters = run_together(run)
+  sounds = @sounds_of(letters)
   Run {
+    letters,
     keys: @keys_of(sounds),
     guesses: if run.size <= longest_guessed_run { @guesses_for(sounds) } else { [] },
     is_ignored: run.size == 1 and @ignored.has(run[0]),
@@ -290,27 +292,47 @@ fn Spellings.joined_keys(self, names: [Run]) -> List<Text> {
   claim if names.size <= 1 { result.is_empty() }
 
   if names.size <= 1 { return [] }
-  var ways = @ways_to_join(names)
+  var keys = @join(names)
 
   // Nur al Din may also be written Nurdin.
   telling = names.filter(name => not name.is_ignored)
-  if 0 < telling.size < names.size { ways.append(@ways_to_join(telling)) }
+  if 0 < telling.size < names.size { keys.append(@join(telling)) }
+  keys
+}
+
+fn Spellings.join(self, names: [Run]) -> List<Text> {
+  written = @as_written(names)
+  var ways = ways_to_join(names)
+  ways.push_unique(written.map(sound => sound[..]))
   ways.flat_map(way => @keys_of_way(way))
 }
 
+// Takes each listed name as listed, and runs the letters of the others together, since Isaac Huda
+// has a ch once it's one word.
+fn Spellings.as_written(self, names: [Run]) -> List<Text> {
+  var way = List<Text>(), letters = ""
+  for name in names {
+    if name.keys.first_where(key => @names.has(key)) is some(listed) {
+      if not letters.is_empty() { way.push(@sound_of(replace(edit letters, ""))) }
+      way.push(listed)
+    } else {
+      letters.add(name.letters)
+    }
+  }
+
+  if not letters.is_empty() { way.push(@sound_of(letters)) }
+  way
+}
+
 // Six words could be joined in hundreds of ways. If there are too many, this only joins them all by
-// their endings, all by their letters, and the listed ones as listed with the rest by their
-// letters.
-fn Spellings.ways_to_join(self, names: [Run]) -> List<List<Str>> {
+// their endings, and all by their letters.
+fn ways_to_join(names: [Run]) -> List<List<Str>> {
   from names
 
   if names.count(name => name.keys.size > 1) > max_mixed_names {
     return [
       names.map(name => name.keys[0][..]),
       names.map(name => name.keys[name.keys.size - 1][..]),
-      names.map(name => {
-        name.keys[name.keys.find_where(key => @names.has(key)) else name.keys.size - 1][..]
-      }),
     ]
   }
 
@@ -322,7 +344,7 @@ fn Spellings.ways_to_join(self, names: [Run]) -> List<List<Str>> {
   ways
 }
 
-// `way` has one key of each name.
+// `way` has the sounds of some names, with each listed one as its group's.
 fn Spellings.keys_of_way(self, way: [Str]) -> List<Text> {
   parts = way.chunks_by(key => @names.has(key)).flat_map(alike => if @names.has(alike[0]) {
     alike.map(key => "{key}")

@@ -222,6 +222,7 @@ test "a listed name is found under any ending, across a space, or where it's par
     ("Amin Ahmad Saleh", "Aminahmedsaleh"),
     ("Maxamed Xasan", "Mohamedassan"),
     ("Maxamed al Din", "Mehmetdin"),
+    ("Isaac Huda Hassen", "Isaachudaxasan"),
     ("Abul Xasan", "Abu Lhassan"),
     ("Abdul Rahman", "Abdulrehman"),
     ("Abdul Rehman", "Abdirahman"),
