@@ -88,10 +88,11 @@ None.
 - Made-up searches stay until a caseworker removes them, and those that match nobody aren't shown.
 - When the store is full, new searches, lines, questions and answers get `ERR later`. `NO`, `WITHDRAW`,
   `CLEAR`, `REJECT`, `REMOVE` and `DROP` may use its reserve.
-- If an edit to the spellings needs more room than the store has, the server says so and doesn't
-  start. Give it more, or take the edit back.
+- If an edit to the spellings, or a new build's keys, need more room than the store has, the server says so
+  and doesn't start. Give it more, or take the edit back.
 - Before sign-in, an unknown command, ticket or token closes the connection.
 - A stranger or a caseworker who is silent for 15 minutes is dropped. A caller may wait for ever.
+- The group's own list needs its `unknown` line added. Without one, "unknown" is scored as a name.
 - Commands and field names may be in any case. Direction marks are dropped from a request, and one
   with a control character is refused.
 - A detail's 200 bytes also have to hold once a sign that stands for several letters is spelled out.

@@ -16,7 +16,7 @@ If you move the program, keep the TLS helper that's built beside it in the same 
 | Setting | What it is |
 |-|-|
 | `CASEWORKERS` | Each caseworker's `name:token`, with commas between them |
-| `--spellings FILE` | The group's spelling equivalences. spellings.txt is a sample that explains the form. After a restart, an edit applies to the searches already filed too |
+| `--spellings FILE` | The group's spelling equivalences, and the ways to say that a detail isn't known. spellings.txt is a sample that explains the form. After a restart, an edit applies to the searches already filed too |
 | `--data FOLDER` | Where everything is saved, unencrypted. It's `data` by default |
 | `--certificate FILE --key FILE` | Serve TLS. Without these, anyone on the network can read the tickets and the details |
 | `--searches-per-hour N` | How many searches one address may file, 120 by default. Raise it if callers come through one gateway |
@@ -195,7 +195,8 @@ count, though doubled digits do. Lines that share a member make one group, and t
 and of their members never matters. With the sample spellings, these are the limits.
 - Letters that only sound like an ending count as one, so Salih also agrees with Salah, and Sheikh
   with Shah. That's so even if the word has a shorter listed ending, so with `endings: ov = ova` added,
-  Karimowa agrees with Karimov. Other agreements don't chain: Nadieh agrees with Nadia and Nadih, but Nadia isn't Nada.
+  Karimowa agrees with Karimov. Other agreements don't chain: Nadieh agrees with Nadia and Nadih, but
+  Nadia isn't Nada.
 - Where listed letters overlap inside a word, it's read from the left, taking the longest at each
   point. So Michael is read with `ch`, and Mikhael with `kh`, and they differ unless they're listed
   as names. That happens where a swap makes or breaks a `ch`.
@@ -224,8 +225,9 @@ They say nothing of a request that panics, or of how long one takes. Reading a r
 writing out the reply, are only tested. That includes turning an age into years of birth, the counts on a
 `PAIR` line, and what `COMPARE` prints.
 
-**Scores.** The spellings turn each detail into *keys*, which are the ways to read its words. Two details
-agree if they share a key, unless both only have it as a guess at where a run-together word parts. A key is kept as a 64-bit hash. These rules start from those, so they don't say that the right names agree.
+**Scores.** The spellings turn each detail into *keys*, which are the ways to read its words. Each is kept
+as a 64-bit hash. Two details agree if they share a key, unless both only have it as a guess at the parts of
+a run-together word. These rules start from the keys, so they don't say that the right names agree.
 - A score is the one that "Scoring" describes, down to counting the callers who have each key.
 - A search's matches are exactly those whose names agree and who score at least 7, in both
   directions. None is missed.
@@ -245,8 +247,9 @@ agree if they share a key, unless both only have it as a guess at where a run-to
   are listed together.
 
 That other equivalent spellings agree is only tested: listed names, swaps of letters, ignored words, words
-that are run together, and a stem that ends with its ending's first letter, as in Andreh. So are reading
-the list, and splitting a detail into words. REVIEWS.md has cases in which these go wrong.
+that are run together, letters that only sound like an ending, and a stem that ends with its ending's first
+letter, as in Andreh. So are reading the list, that its order doesn't matter, and splitting a detail into
+words. One fault in the last is known: `´` typed as an apostrophe cuts a name in two.
 
 **Review.** Only matches are listed or count as rivals, so a near tie that scores under 7 isn't shown.
 - `REVIEW` lists every promising pair, and every other match of either search that scores no more than 3
@@ -283,10 +286,10 @@ the list, and splitting a detail into words. REVIEWS.md has cases in which these
 
 **Yes and no.**
 - No caller's command makes an offer, or says yes for anyone else.
-- A yes or a no to the current offer goes through. A no ends both sides' consent, and no command
-  erases it while both searches are open.
+- A yes or a no to the current offer goes through, and a no ends both sides' consent.
 - A caller who could refuse an offer still can, whatever another caller sends, and after a rejection or
   the other search being erased. Such a late no goes through once, and changes nobody's offer or lines.
+- Any no rules the pair out, and no command erases it while both searches are open.
 - A no that goes through adds one to its own search's count of noes, and nothing else that a caller sends
   changes that count. Nothing lowers it while the search is open. That a caseworker's commands add
   nothing to it is only tested.
@@ -324,12 +327,14 @@ noes.
 The rest is only tested. That includes making and hashing tickets, what else `REJECT`, `REOPEN` and
 `REMOVE` do, and that what was confirmed survives a crash. The matching, the introductions and the questions
 are compared with a plain model. Endings, doubled letters and swaps are tried on every short word of a few
-small alphabets, and on random longer ones. Rarity is tried on names of up to five parts, from eleven
+small alphabets, and on random longer ones. Running together is tried on every two of the sample's names,
+in all their spellings, and on random threes. The list is tried in random orders. Rarity is tried on names of up to five parts, from eleven
 in three spellings each, with and without nicknames.
 Nothing here can tell a relative from an impostor who knows the family, which is the caseworker's job.
 
-With 100,000 made-up searches, the server started in 3 s, a page of `REVIEW` or `WEAK` took about 0.5 s
+With 100,000 made-up searches, the server started in 2 s, a page of `REVIEW` or `WEAK` took about 0.3 s
 at most, and all 2,000 planted families were listed. With 300 searches of any form that was tried, a page
 took about a second at most, and callers were served meanwhile. Such a page may have just one pair, or none.
-With the sample spellings, an allowance of 120 buys up to about 5 MB, and 6.3 MB in the worst form that was
-found. A flood of 3,000 of the largest searches takes 370 MB of memory, and slows a start to 11 s.
+With the sample spellings, an allowance of 120 buys up to about 5 MB, in the worst form that was found. A
+flood of 3,000 of the largest searches takes up to 170 MB of memory. It slows a start to about 20 s, or to
+50 s if its words are packed with listed names.

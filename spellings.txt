@@ -1,5 +1,6 @@
 # A sample to start from. The group should extend it for the languages of its own callers.
 # Case, accents, apostrophes and doubled letters never count, so they needn't be listed.
+# The order of the lines, and of the members of each, doesn't matter.
 
 # Letters that stand for the same sound, anywhere in a word.
 letters: u = o = ou = oo

@@ -221,6 +221,8 @@ test "a listed name is found under any ending, across a space, or where it's par
     ("Fatimah Saleh Rabieh", "Fatmasalehrabieh"),
     ("Amin Ahmad Saleh", "Aminahmedsaleh"),
     ("Maxamed Xasan", "Mohamedassan"),
+    ("Mohamed Huda", "Mehmetuda"),
+    ("Mohamed Huda", "Mohamedjuda"),
     ("Maxamed al Din", "Mehmetdin"),
     ("Isaac Huda Hassen", "Isaachudaxasan"),
     ("Abul Xasan", "Abu Lhassan"),
