@@ -348,6 +348,7 @@ pub fn Registry.matching_effort(self, id: SearchId) -> Int {
 // can match it.
 fn Registry.namesakes(self, id: SearchId, search: Search) -> List<SearchId> {
   claim every other in result { other != id and @has(other) }
+  claim every i in 0..result.size, j in 0..i { result[j] != result[i] }
   claim every other: SearchId {
     if other != id
         and @searches.row(other) is some(theirs)

@@ -130,7 +130,12 @@ pub data Key { code: Code, is_guess: Bool = false }
 // Returns each key of `text` once. Two texts agree if they have a key in common that isn't a guess
 // for both. So Nurahmad agrees with Nur Ahmed, but Alim doesn't with Kalim, though Ali is Cali.
 pub fn Spellings.keys(self, text: Str) -> List<Key> {
-  // Nobody is counted twice for one key.
+  // A guess is only dropped where the text has the same key for certain, so that nobody is counted
+  // twice for it.
+  claim every key in @keys_in(words.split(text)) {
+    result.has(key) or result.has(Key { code: key.code })
+  }
+
   claim every key in result { not (key.is_guess and result.has(Key { code: key.code })) }
 
   keys = @keys_in(words.split(text))
