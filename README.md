@@ -202,7 +202,8 @@ and of their members never matters. With the sample spellings, these are the lim
   as names. That happens where a swap makes or breaks a `ch`.
 - Zaccharia is both Zacharia and Zaksharia, so `ksh` counts as `sh`, and Diksha agrees with Disha.
   Likewise `pf` counts as `f`. Sameh is also Sameeh, which is Samea, so it agrees with Samia.
-- A word is ignored only as it's listed, so `de` and `van` don't hide the names Dee and Vann.
+- A word is ignored only as it's listed, so `de` and `van` don't hide the names Dee and Vann. But Abdull
+  Karim agrees with Abdull Rahman, unless the group lists `abdull`.
 - Words that are run together are one word, so the ignored words inside it count as letters, and so do
   the endings of names that aren't listed. Abdul Karim al Masri agrees with Abdulkarim Masri, but not with
   Abdelkarim Elmasri. Likewise al Masri agrees with el Masri and with Almasri, but not with Elmasri, unless
@@ -330,7 +331,7 @@ are compared with a plain model. Endings, doubled letters and swaps are tried on
 small alphabets, and on random longer ones. Running together is tried on every two of the sample's names,
 in all their spellings, and on random threes. The list is tried in random orders. Rarity is tried on names of up to five parts, from eleven
 in three spellings each, with and without nicknames.
-Nothing here can tell a relative from an impostor who knows the family, which is the caseworker's job.
+The scores have only been tried on made-up people. Nothing here can tell a relative from an impostor who knows the family, which is the caseworker's job.
 
 With 100,000 made-up searches, the server started in 2 s, a page of `REVIEW` or `WEAK` took about 0.3 s
 at most, and all 2,000 planted families were listed. With 300 searches of any form that was tried, a page

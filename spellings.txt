@@ -39,4 +39,5 @@ names: Mogadishu = Muqdisho = Xamar
 ignore: al el abd abdul abdel bin bint ibn de la van camp
 
 # Ways to say that a family name, a parent or a home isn't known. These count only as they're spelled here.
+# Keep this line in the group's own list, or "unknown" is scored as a name.
 unknown: unknown = not known = don't know

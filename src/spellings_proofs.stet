@@ -1,4 +1,4 @@
-// Proofs of rules 8 and 9 of NOTES.md, for any list of spellings.
+// Proofs of rule 10 of NOTES.md and of part of rule 9, for any list of spellings.
 part of spellings
 
 // ## Nicknames
