@@ -72,11 +72,12 @@ None.
 - A search that doesn't fit the hourly limit uses none of the allowance. Addresses aren't saved, so a
   restart gives each its whole allowance again.
 - Before sign-in, an unknown command, ticket or token closes the connection.
-- A stranger or a caseworker who is silent for 15 minutes is dropped. A caller may wait for ever.
+- A stranger or a caseworker who is silent for 15 minutes is dropped. A caller may wait for ever, and
+  one ticket can hold many connections, even enough to fill the line.
 
 ### The store and the log
-- When the store is full, new searches, lines, questions and answers get `ERR later`. `NO`, `WITHDRAW`,
-  `CLEAR`, `REJECT`, `REMOVE` and `DROP` may use its reserve.
+- When the store is full, new searches, lines, questions, answers and approvals get `ERR later`. `NO`,
+  `WITHDRAW`, `CLEAR`, `REJECT`, `REMOVE` and `DROP` may use its reserve.
 - If an edit to the spellings, or a new build's keys, need more room than the store has, the server says so
   and doesn't start. Give it more, or take the edit back.
 - Made-up searches stay until a caseworker removes them, and those that match nobody aren't shown.

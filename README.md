@@ -114,6 +114,17 @@ equally well, so Maya asks all three something that only the family would know.
 may be an impostor. Ask "Where did you grow up?", and not "Are you from Kismayo?". If a caller never
 answers, `DROP` the question, and the approval can go ahead.
 
+## What a caseworker should watch for
+- **Compare a pair before you approve it.** `APPROVE` works without `COMPARE`, but only `COMPARE` shows that
+  a caller has `REFUSED` someone, who may have filed again.
+- **A caller's own two searches can match.** If Mohamed Ali files one search for his brother Mohamed Hassan
+  and another for his brother Mohamed Omar, they're listed as a pair.
+- **Made-up searches can hide a family that gave few details.** They make its names look common, and one
+  address can file enough within its hourly limit. Two who give only a given name and a family name drop out
+  of both lists after 68 of them.
+- **Read an answer soon.** Once a caller's partner withdraws, her answers can't be read, and she can't be
+  asked anything more, until she has another match.
+
 ## The protocol
 A request is one line of up to 4,096 bytes. Its reply ends with a line that begins with `OK`, or
 with `ERR`, a word and an explanation. After `ERR unsure`, or no reply, the request may or may not
@@ -125,7 +136,7 @@ A description is fields with `;` between them. Only `name` is required.
 |-|-|
 | `name` | The given name and any nicknames, but not the family name |
 | `family`, `mother`, `father`, `home` | The family name, the parents' names and the home place. Like `name`, each is up to six words and 200 bytes |
-| `born` or `age` | A year or the age today, or a range such as `1985-1990` or `30-35` |
+| `born` or `age` | A year or the age today, or a range such as `1985-1990` or `30-35`. Only the digits 0 to 9 are accepted |
 | `note` | Anything else. The caseworker reads it, and it isn't scored |
 
 | A new connection sends | To |
@@ -146,7 +157,7 @@ told whenever that changes. N is the number of their offer. Their relative's lin
 | `SAY text` | Send a line, once you're `agreed` or `connected`. Your relative gets it only after their own yes, and never if the offer ends first. Up to 1,000 wait for them |
 | `CLEAR number` | Erase the lines received, up to that one. A line that hasn't been sent yet is kept |
 | `ANSWER number text` | Answer an open question, in 1 to 1,000 bytes. That's final, and only caseworkers see it |
-| `WITHDRAW` | Erase the search with its questions and answers, and both mailboxes if it has an offer |
+| `WITHDRAW` | Erase the search with its questions and answers, and both mailboxes if it has an offer. So a line that's still waiting for your relative is lost |
 
 | A caseworker sends | To |
 |-|-|
@@ -202,8 +213,11 @@ and of their members never matters. With the sample spellings, these are the lim
   as names. That happens where a swap makes or breaks a `ch`.
 - Zaccharia is both Zacharia and Zaksharia, so `ksh` counts as `sh`, and Diksha agrees with Disha.
   Likewise `pf` counts as `f`. Sameh is also Sameeh, which is Samea, so it agrees with Samia.
-- A word is ignored only as it's listed, so `de` and `van` don't hide the names Dee and Vann. But Abdull
-  Karim agrees with Abdull Rahman, unless the group lists `abdull`.
+- A word is ignored only as it's listed, so `de` and `van` don't hide the names Dee and Vann. But any word that isn't
+  ignored is enough for given names to agree, even an initial, Abdoul, Abdull or عبد. So Hassan A. agrees
+  with Omar A., and Abdoul Karim with Abdoul Rahman, unless the group lists those words.
+- Different words can run together into the same letters, so Amin Ahmed agrees with Amina Hamid.
+- `´` or `‛` typed as an apostrophe cuts a name in two, so Sa´ed agrees with Ra´ed.
 - Words that are run together are one word, so the ignored words inside it count as letters, and so do
   the endings of names that aren't listed. Abdul Karim al Masri agrees with Abdulkarim Masri, but not with
   Abdelkarim Elmasri. Likewise al Masri agrees with el Masri and with Almasri, but not with Elmasri, unless
@@ -250,7 +264,7 @@ a run-together word. These rules start from the keys, so they don't say that the
 That other equivalent spellings agree is only tested: listed names, swaps of letters, ignored words, words
 that are run together, letters that only sound like an ending, and a stem that ends with its ending's first
 letter, as in Andreh. So are reading the list, that its order doesn't matter, and splitting a detail into
-words. One fault in the last is known: `´` typed as an apostrophe cuts a name in two.
+words.
 
 **Review.** Only matches are listed or count as rivals, so a near tie that scores under 7 isn't shown.
 - `REVIEW` lists every promising pair, and every other match of either search that scores no more than 3

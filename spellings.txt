@@ -1,8 +1,10 @@
 # A sample to start from. The group should extend it for the languages of its own callers.
 # Case, accents, apostrophes and doubled letters never count, so they needn't be listed.
 # The order of the lines, and of the members of each, doesn't matter.
+# A file that lists nothing is accepted with no warning, and then Mohamed misses Mehmet.
 
-# Letters that stand for the same sound, anywhere in a word.
+# Letters that stand for the same sound, anywhere in a word. Listing more can take a match away, where
+# the new letters overlap others. For example, with ai = ei listed, Leila misses Leyla.
 letters: u = o = ou = oo
 letters: i = e = y = ee = ie
 letters: k = c = q = ck
