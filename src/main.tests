@@ -339,6 +339,17 @@ test "respelling at a restart keeps tickets, offers, answers and lines" {
   })
 }
 
+test "only a first search that doesn't exist is missing, and a second is just unmatched" {
+  with_server(() => {
+    _ = introduce_both()
+    for verb in ["COMPARE", "APPROVE"] {
+      for pair in ["9 1", "9 9"] { expect is_refused("maya", "{verb} {pair}", "missing") }
+
+      for pair in ["1 9", "1 1"] { expect is_refused("maya", "{verb} {pair}", "unmatched") }
+    }
+  })
+}
+
 // ## Weak pairs
 
 test "a weak pair is listed until it has its offer or is ruled out" {
@@ -357,6 +368,19 @@ test "a weak pair is listed until it has its offer or is ruled out" {
     expect send("maya", "WEAK") == "PAIR 1 3 score=9 rivals=1\nOK"
     expect send("maya", "REJECT 1 3") == "OK"
     expect send("maya", "WEAK") == "OK"
+  })
+}
+
+test "a near tie that scores under 7 isn't shown, and isn't a rival" {
+  with_server(() => {
+    _ = file("amina", "name=Amina", "name=Hassan; home=Kismayo; born=1990")
+    _ = file("hassan", "name=Hassan; home=Nairobi; born=1995-2000", "name=Amina")
+    _ = file("namesake", "name=Hassan; home=Nairobi; born=1995-2005", "name=Amina")
+    sign_in("maya")
+    expect send("maya", "REVIEW") == "OK"
+    expect send("maya", "WEAK") == "PAIR 1 2 score=7 rivals=0\nOK"
+    expect is_refused("maya", "COMPARE 1 3", "unmatched")
+    expect send("maya", "APPROVE 1 2") == "OK"
   })
 }
 
@@ -530,6 +554,19 @@ test "a run-together name hides no tie between its listed spellings" {
   })
 }
 
+test "a run-together name matches its words written apart, but not another run-together spelling" {
+  with_server(() => {
+    _ = file("olena", "name=Olena", "name=Nurahmad")
+    _ = file("together", "name=Nurahmed", "name=Olena")
+    sign_in("maya")
+    for list in ["REVIEW", "WEAK"] { expect send("maya", list) == "OK" }
+
+    _ = file("apart", "name=Nur Ahmed", "name=Olena")
+    expect send("maya", "REVIEW") == "OK"
+    expect send("maya", "WEAK") == "PAIR 1 3 score=9 rivals=0\nOK"
+  })
+}
+
 test "one more spelling of a name takes no match from a run-together name" {
   with_server(() => {
     sister = "name=Amina; family=Warsame; born=1990"
@@ -608,6 +645,15 @@ test "a mother who isn't known neither loses nor earns, and the caseworker sees 
       "IS 2 name=Hassan; mother={his}",
       "FIT {10 + points} name=10 family=0 mother={points} father=0 home=0 born=0",
     ]
+  })
+}
+
+test "a caller who doesn't know his mother is still a rival of one who names her" {
+  with_server(() => {
+    file_with_mother("Hodan", "Hodan")
+    _ = file("namesake", "name=Hassan; mother=not known", "name=Amina")
+    expect send("maya", "REVIEW") == "PAIR 1 2 score=10 rivals=1\nPAIR 1 3 score=9 rivals=1\nOK"
+    expect send("maya", "WEAK") == "PAIR 1 3 score=9 rivals=1\nOK"
   })
 }
 
@@ -844,6 +890,42 @@ test "a no gets the same reply however the offer ended, even in a race or after 
 const amina_yusuf = "name=Amina; family=Yusuf"
 const hassan_yusuf = "name=Hassan; family=Yusuf"
 
+fn file_yusufs() -> (Text, Text) {
+  sign_in("maya")
+  (file("amina", amina_yusuf, hassan_yusuf), file("hassan", hassan_yusuf, amina_yusuf))
+}
+
+test "rejecting and reopening take two open searches, and a pair needn't have been rejected" {
+  with_server(() => {
+    _ = file_yusufs()
+    for request in ["REJECT 1 1", "REOPEN 1 1"] { expect is_refused("maya", request, "arguments") }
+
+    for request in ["REJECT 1 9", "REOPEN 9 9"] { expect is_refused("maya", request, "missing") }
+
+    expect send("maya", "REOPEN 1 2") == "OK"
+    expect send("maya", "REVIEW") == "PAIR 1 2 score=19 rivals=0\nOK"
+  })
+}
+
+test "a late no rules out a pair that was reopened, and the other can still say no too" {
+  with_server(() => {
+    _ = file_yusufs()
+    for verb in ["APPROVE", "REJECT", "REOPEN"] { expect send("maya", "{verb} 1 2") == "OK" }
+
+    expect send("maya", "REVIEW") == "PAIR 1 2 score=19 rivals=0\nOK"
+    for caller in ["amina", "hassan"] {
+      expect receive(caller) == "STATUS offered 1\nSTATUS searching"
+    }
+
+    expect send("amina", "NO 1") == "OK"
+    for list in ["REVIEW", "WEAK"] { expect send("maya", list) == "OK" }
+
+    expect is_refused("maya", "APPROVE 1 2", "ended")
+    expect send("hassan", "NO 1") == "OK"
+    expect refusals("maya", "1 2") == ["REFUSED 1 1", "REFUSED 2 1", "OK"]
+  })
+}
+
 test "someone who leaves first can still be refused" {
   with_server(() => {
     _ = connect_both()
@@ -949,6 +1031,15 @@ test "after a no, nothing passes, not even a line that was waiting" {
     expect send("later", "RESUME {ticket}") == "OK\nSTATUS searching"
     expect is_refused("later", "SAY where are you?", "unconnected")
     expect receive("amina") == ""
+  })
+}
+
+test "a waiting line is lost if its speaker withdraws" {
+  with_server(() => {
+    (_, ticket) = connect_both()
+    close("hassan")
+    expect send("amina", "SAY Call me\nWITHDRAW") == "OK\nOK\nSTATUS closed"
+    expect send("later", "RESUME {ticket}") == "OK\nSTATUS searching"
   })
 }
 
