@@ -3,6 +3,7 @@ import time
 import ./people
 import ./registry { Search }
 import ./scoring { Profile }
+import ./spelling_list
 import ./spellings { Spellings }
 import ./state { State }
 import ./tickets
@@ -15,7 +16,7 @@ pub const spellings_file: Str = embed "../spellings.txt"
 pub const sample_spellings: Spellings = parse_spellings(spellings_file)
 
 pub fn parse_spellings(file: Str) -> Spellings {
-  spellings.parse(file) catch e { panic("line {e.number} is bad") }
+  Spellings(spelling_list.parse(file) catch e { panic("line {e.number} is bad") })
 }
 
 pub fn profile(description: Str) -> Profile {

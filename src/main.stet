@@ -10,6 +10,7 @@ import server/listener
 import server/saved_state
 import ./allowance { HourlyLimit }
 import ./privacy
+import ./spelling_list
 import ./spellings { Spellings }
 import ./state { change, database }
 import ./talk { Setup }
@@ -24,9 +25,11 @@ data Options is cli.Cli {
 }
 
 fn read_spellings(file: cli.File) -> Spellings {
-  spellings.parse(io.read_text(file.path())) catch spellings.BadLine(line) {
+  list = spelling_list.parse(io.read_text(file.path())) catch spelling_list.BadLine(line) {
     fail config.exit_error(2, "line {line.number} of {file} isn't a spelling equivalence")
   }
+
+  Spellings(list)
 }
 
 fn load_identity(options: Options) -> tls.Identity? {

@@ -4,8 +4,10 @@ part spellings_letters, spellings_proofs
 import unicode
 import ./codes { Code }
 import ./compounds { Compounds }
+import ./doubles { without_doubles }
 import ./groups
 import ./people
+import ./spelling_list { SpellingList, words_of_phrase }
 import ./words
 
 const longest_run = people.max_words  // so that any words of a detail can count as one name
@@ -30,52 +32,18 @@ pub type Spellings {
   unknowns: Set<List<Text>> = Set(),  // the words of each way to say that a detail isn't known
 }
 
-pub data BadLine { number: Int }
-
-// Reads a file in the form of spellings.txt. The order of its lines and their members doesn't
-// matter.
-pub fn parse(file: Str) -> Spellings fails BadLine {
-  var spellings = Spellings {}
-  var letter_lines = List<List<Text>>(), ending_lines = List<List<Text>>()
-  var name_lines = List<List<Text>>()
-  for index, line in file.trim_prefix("\u{feff}").lines() {
-    (content, _comment) = line.cut('#')
-    if content.is_blank() { continue }
-
-    bad_line = BadLine { number: index + 1 }
-    (kind, rest) = content.cut(':')
-    listed = rest else fail bad_line
-    if kind.trim() == "ignore" {
-      spellings.ignored.extend(words.split(listed))
-      continue
-    }
-
-    if kind.trim() == "unknown" {
-      phrases = listed.split('=').map(member => words_of_phrase(member))
-      if phrases.any(phrase => phrase.is_empty()) { fail bad_line }
-      spellings.unknowns.extend(phrases)
-      continue
-    }
-
-    members = listed.split('=').map(member => run_together(words.split(member)))
-    if members.size < 2 or members.has("") { fail bad_line }
-    match kind.trim() {
-      "letters" => letter_lines.push(members)
-      "endings" => ending_lines.push(members)
-      "names" => name_lines.push(members)
-      else => fail bad_line
-    }
-  }
-
-  spellings.letters = sounds_of_letters(groups.merged(letter_lines))
+// The order of the list's lines, and of their members, makes no difference.
+pub fn Spellings.new(list: SpellingList) -> Spellings {
+  var spellings = Spellings { ignored: list.ignored, unknowns: list.unknowns }
+  spellings.letters = sounds_of_letters(groups.merged(list.letters))
   spellings.longest_letters = spellings.letters.map((letters, _) => letters.size).max() else 0
 
   // The rest is listed by its sound, which isn't known until all the letters are.
   spellings.shortenings = spellings.find_shortenings()
-  spellings.endings = groups.leaders(groups.merged(ending_lines))
+  spellings.endings = groups.leaders(groups.merged(list.endings))
     .map((letters, leader) => Ending { letters, sound: spellings.sound_of(letters), leader })
     .sorted_by(ending => -ending.letters.size)
-  name_sounds = name_lines.map(line => line.flat_map(name => spellings.sounds_of(name)))
+  name_sounds = list.names.map(line => line.flat_map(name => spellings.sounds_of(name)))
   spellings.names = groups.leaders(groups.merged(name_sounds))
   spellings.add_compounds()
   spellings
@@ -117,9 +85,6 @@ fn Spellings.find_shortenings(self) -> Map<Text, Text> {
 
 // Whether `text` is, word for word, a listed way to say that a detail isn't known.
 pub fn Spellings.means_unknown(self, text: Str) -> Bool { @unknowns.has(words_of_phrase(text)) }
-
-// Some keyboards have ´ where the apostrophe would be, and it would cut "don´t" in two.
-fn words_of_phrase(text: Str) -> List<Text> { words.split(text.replace("´", "'")) }
 
 // Some neighbouring words of a text, from `start` up to but not including `end`.
 data Span { start: Size, end: Size }
@@ -454,21 +419,3 @@ fn Spellings.shorten(self, sound: Str) -> Text {
 }
 
 fn run_together(run: [Text]) -> Text { without_doubles(run.join("")) }
-
-// Digits are left alone, since Block 11 isn't Block 1.
-fn without_doubles(sound: Str) -> Text {
-  claim result == undoubled(sound.char_list())
-
-  var single = "", previous: Char? = none
-  spec var done: [Char] = []
-  for char in sound.chars {
-    invariant done + _rest.char_list() == sound.char_list()
-    invariant single == undoubled(done) and previous == done.last()
-
-    spec done = done + [char]
-    if previous != char or unicode.is_digit(char) { single.push_char(char) }
-    previous = char
-  }
-
-  single
-}

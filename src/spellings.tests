@@ -109,19 +109,6 @@ test "letters that could only be spelled out as another group's don't sound like
   expect not agree(file, "Chad", each("Khad", "Had"))
 }
 
-test "a line that makes no sense is reported" {
-  line = each(
-    "k = q",
-    "letter: k = q",
-    "letters: k",
-    "letters: k = ",
-    "names: Ali = ?",
-    "unknown:",
-    "unknown: none = ?",
-  )
-  expect parse("# comment\n\n{line}\n") fails BadLine { number: 3 }
-}
-
 test "long names agree and differ as short ones do, however late they part" {
   stem = each("mana", "мана", "𐌰𐌱").repeat(each(1..20))
   expect agree(spellings_file, "{stem}sali", each("{stem}saly", "{stem} Sali"))

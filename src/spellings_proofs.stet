@@ -133,24 +133,6 @@ pub proof fn nicknames_take_no_key(spellings: Spellings, name: [Text], longer: [
 
 // ## Doubled letters
 
-spec fn undoubled(chars: [Char]) -> [u8] {
-  last = chars.last() else return []
-  before = chars[..chars.size - 1]
-  if before.last() == last and not unicode.is_digit(last) {
-    undoubled(before)
-  } else {
-    undoubled(before) + "{last}".bytes
-  }
-}
-
-proof fn doubling_is_undone(before: [Char], letter: Char, after: [Char]) {
-  require not unicode.is_digit(letter)
-
-  claim undoubled(before + [letter, letter] + after) == undoubled(before + [letter] + after)
-
-  if after.size > 0 { doubling_is_undone(before, letter, after[..after.size - 1]) }
-}
-
 // Writing any letter twice leaves a word's keys as they were.
 pub proof fn doubles_never_count(
   spellings: Spellings,
@@ -169,7 +151,7 @@ pub proof fn doubles_never_count(
     }
   }
 
-  doubling_is_undone(before, letter, after)
+  doubles.doubling_is_undone(before, letter, after)
 }
 
 // ## Endings
