@@ -1,12 +1,11 @@
 // The group's spelling equivalences, which give the same key to spellings of the same name.
-part spellings_letters, spellings_proofs
+part spellings_proofs
 
-import unicode
 import ./codes { Code }
 import ./compounds { Compounds }
 import ./doubles { without_doubles }
-import ./groups
 import ./people
+import ./phonetics { Ending, Phonetics }
 import ./spelling_list { SpellingList, words_of_phrase }
 import ./words
 
@@ -15,16 +14,8 @@ const longest_guessed_run = 2         // Abu Lhassan is Abul Hassan, cut in anot
 const max_mixed_names = 2
 const max_keys_with_guesses = 12  // for one run of words, so that a search fits its allowance
 
-// A listed ending, how its letters sound, and the ending that stands for its group.
-data Ending { letters: Text, sound: Text, leader: Text }
-
 pub type Spellings {
-  letters: Map<Text, Text> = Map(),      // from listed letters to their sound
-  longest_letters: Size = 0,             // in bytes
-  shortenings: Map<Text, Text> = Map(),  // from one sound to a shorter one that it counts as
-  endings: List<Ending> = [],            // longest first
-  // from a listed name's sound to the one that stands for its group
-  names: Map<Text, Text> = Map(),
+  phonetics: Phonetics,
   compounds: Compounds = Compounds(),
   // from a compound's key, to the names that it makes
   compound_names: Map<Text, List<Text>> = Map(),
@@ -34,53 +25,33 @@ pub type Spellings {
 
 // The order of the list's lines, and of their members, makes no difference.
 pub fn Spellings.new(list: SpellingList) -> Spellings {
-  var spellings = Spellings { ignored: list.ignored, unknowns: list.unknowns }
-  spellings.letters = sounds_of_letters(groups.merged(list.letters))
-  spellings.longest_letters = spellings.letters.map((letters, _) => letters.size).max() else 0
+  var spellings = Spellings {
+    phonetics: Phonetics(list),
+    ignored: list.ignored,
+    unknowns: list.unknowns,
+  }
 
-  // The rest is listed by its sound, which isn't known until all the letters are.
-  spellings.shortenings = spellings.find_shortenings()
-  spellings.endings = groups.leaders(groups.merged(list.endings))
-    .map((letters, leader) => Ending { letters, sound: spellings.sound_of(letters), leader })
-    .sorted_by(ending => -ending.letters.size)
-  name_sounds = list.names.map(line => line.flat_map(name => spellings.sounds_of(name)))
-  spellings.names = groups.leaders(groups.merged(name_sounds))
   spellings.add_compounds()
   spellings
 }
 
 fn Spellings.add_compounds(edit self) {
-  for sound, leader in @names {
-    @compounds.add(sound, leader, @shortenings)
+  for sound, leader in @phonetics.names {
+    @compounds.add(sound, leader, @phonetics.shortenings)
 
     // Fatimah is Fatima inside a word too.
-    for own in @endings {
+    for own in @phonetics.endings {
       stem = sound.strip_suffix(own.sound) else continue
-      for other in @endings.filter(ending => ending.leader == own.leader) {
-        @compounds.add(@shorten(stem + other.sound), leader, @shortenings)
+      for other in @phonetics.endings.filter(ending => ending.leader == own.leader) {
+        @compounds.add(@phonetics.shorten(stem + other.sound), leader, @phonetics.shortenings)
       }
     }
   }
 
   // A listed name may itself be made of others, as Abdulrahman is if Rahman is listed.
-  for sound, leader in @names {
+  for sound, leader in @phonetics.names {
     for key in @split(sound) { @compound_names.get_or_insert(key, []).push_unique(leader) }
   }
-}
-
-// With its c doubled, ch reads as k and then sh. Doubles never count, so ksh has to count as sh, or
-// Zaccharia couldn't agree with both Zacharia and Zaksharia.
-fn Spellings.find_shortenings(self) -> Map<Text, Text> {
-  var found = Map<Text, Text>()
-  for letters, whole in @letters {
-    for (at, char) in unicode.char_indices(letters) {
-      sound = without_doubles(@replace_letters("{letters[..at]}{char}{letters[at..]}"))
-      has_digits = sound.chars.any(part => unicode.is_digit(part))
-      if sound.size > whole.size and not has_digits { found[sound] = whole }
-    }
-  }
-
-  found
 }
 
 // Whether `text` is, word for word, a listed way to say that a detail isn't known.
@@ -146,10 +117,10 @@ data Run { letters: Text, keys: List<Text>, guesses: List<Text>, is_ignored: Boo
 
 fn Spellings.run_of(self, run: [Text]) -> Run {
   letters = run_together(run)
-  sounds = @sounds_of(letters)
+  sounds = @phonetics.sound_out(letters)
   Run {
     letters,
-    keys: @keys_of(sounds),
+    keys: @phonetics.readings_of(sounds),
     guesses: if run.size <= longest_guessed_run { @guesses_for(sounds) } else { [] },
     is_ignored: run.size == 1 and @ignored.has(run[0]),
   }
@@ -165,7 +136,7 @@ fn Spellings.guesses_for(self, sounds: [Text]) -> List<Text> {
 // A listed name needs no guess to say that it's itself.
 fn Spellings.split(self, sound: Str) -> List<Text> {
   keys = @compounds.split(sound, max_keys_with_guesses)
-  itself = @compounds.join([@names.get(sound) else return keys])
+  itself = @compounds.join([@phonetics.names.get(sound) else return keys])
   keys.filter(key => key != itself)
 }
 
@@ -237,7 +208,7 @@ fn Spellings.names_in(self, span: Span, runs: Map<Span, Run>, longest: NameSize)
       == @names_between(runs, span.start, span.end, longest)
 
     var end = min(start + longest, span.end)
-    while end > start + 1 and not @names.has(run_at(runs, Span { start, end }).keys[0]) {
+    while end > start + 1 and not @phonetics.names.has(run_at(runs, Span { start, end }).keys[0]) {
       invariant @name_end(runs, start, end)
         == @name_end(runs, start, min(start + longest, span.end))
 
@@ -282,15 +253,15 @@ fn Spellings.join(self, names: [Run]) -> List<Text> {
 fn Spellings.as_written(self, names: [Run]) -> List<Text> {
   var way = List<Text>(), letters = ""
   for name in names {
-    if name.keys.first_where(key => @names.has(key)) is some(listed) {
-      if not letters.is_empty() { way.push(@sound_of(replace(edit letters, ""))) }
+    if name.keys.first_where(key => @phonetics.names.has(key)) is some(listed) {
+      if not letters.is_empty() { way.push(@phonetics.sound_of(replace(edit letters, ""))) }
       way.push(listed)
     } else {
       letters.add(name.letters)
     }
   }
 
-  if not letters.is_empty() { way.push(@sound_of(letters)) }
+  if not letters.is_empty() { way.push(@phonetics.sound_of(letters)) }
   way
 }
 
@@ -316,106 +287,17 @@ fn ways_to_join(names: [Run]) -> List<List<Str>> {
 
 // `way` has the sounds of some names, with each listed one as its group's.
 fn Spellings.keys_of_way(self, way: [Str]) -> List<Text> {
-  parts = way.chunks_by(key => @names.has(key)).flat_map(alike => if @names.has(alike[0]) {
-    alike.map(key => "{key}")
-  } else {
-    [@shorten(alike.join(""))]
-  })
+  parts = way
+    .chunks_by(key => @phonetics.names.has(key))
+    .flat_map(alike => if @phonetics.names.has(alike[0]) {
+      alike.map(key => "{key}")
+    } else {
+      [@phonetics.shorten(alike.join(""))]
+    })
 
-  if parts.size == 1 { return [@key_for(parts[0])] }
+  if parts.size == 1 { return [@phonetics.reading_of(parts[0])] }
   key = @compounds.join(parts)
   (@compound_names.get(key) else []) + [key]
-}
-
-fn Spellings.key_for(self, sound: Str) -> Text { @names.get(sound) else sound }
-
-fn Spellings.keys_of(self, sounds: [Text]) -> List<Text> {
-  claim every sound in sounds { result.has(@key_for(sound)) }
-
-  var keys = List<Text>()
-  for sound in sounds { keys.push_unique(@key_for(sound)) }
-
-  keys
-}
-
-// Reads a word with its ending replaced, and then as letters alone, so that neither undoes the
-// other. One sound wouldn't do: Nadieh is both Nadia and Nadih, but Nadia isn't Nada.
-fn Spellings.sounds_of(self, word: Str) -> List<Text> {
-  claim every ending in @endings {
-    if word.strip_suffix(ending.letters) is some(stem) { result.has(@sound_with(stem, ending)) }
-  }
-
-  by_letters = @sound_of(word)
-  var sounds = List<Text>()
-  for at, ending in @endings {
-    invariant every earlier in @endings[..at] {
-      if word.strip_suffix(earlier.letters) is some(stem) { sounds.has(@sound_with(stem, earlier)) }
-    }
-
-    stem = word.strip_suffix(ending.letters) else continue
-    sounds.push(@sound_with(stem, ending))
-
-    // The stem may end with the ending's first letter, since Andreh is also Andre-eh.
-    sounds.push(@sound_of("{stem}{ending.letters.char_list()[0]}{ending.leader}"))
-  }
-
-  // Salih only sounds as if it had an ending. It's counted with Saleh and Salah, so that a seeker's
-  // candidates weigh the same in all three spellings.
-  for ending in @endings {
-    stem = by_letters.strip_suffix(ending.sound) else continue
-    if not @has_written(word, ending) { sounds.push(@shorten(stem + @sound_of(ending.leader))) }
-  }
-
-  sounds.push(by_letters)
-  sounds
-}
-
-// Whether `word` has this ending as it's listed, or one of its group that sounds the same. The
-// letters show where the stem ends, which the sound can't: Nadieh sounds as if its stem were Nad.
-fn Spellings.has_written(self, word: Str, ending: Ending) -> Bool {
-  @endings.any(other => {
-    other.leader == ending.leader and other.sound == ending.sound and word.ends_with(other.letters)
-  })
-}
-
-// How `stem` sounds with the ending that stands for this one's group.
-fn Spellings.sound_with(self, stem: Str, ending: Ending) -> Text { @sound_of(stem + ending.leader) }
-
-fn Spellings.sound_of(self, word: Str) -> Text { @shorten(@replace_letters(without_doubles(word))) }
-
-// Goes through the word once, replacing the longest listed letters that begin at each point.
-fn Spellings.replace_letters(self, word: Str) -> Text {
-  var sound = "", rest = word
-  while not rest.is_empty() {
-    (size, replacement) = @leading_sound(rest)
-    sound.add(replacement)
-    rest = rest[size..]
-  }
-
-  sound
-}
-
-// Returns how many bytes make up the first sound of `text`, and how the group writes that sound.
-fn Spellings.leading_sound(self, text: Str) -> (Size, Text) {
-  for size in reverse 1..=min(@longest_letters, text.size) {
-    letters = text.first_bytes(size)
-    if @letters.get(letters) is some(sound) { return (letters.size, sound) }
-  }
-
-  (char, size) = text.decode_char(0) else panic("the text isn't empty")
-  (size, "{char}")
-}
-
-fn Spellings.shorten(self, sound: Str) -> Text {
-  var short = without_doubles(sound)
-  loop {
-    size = short.size
-    for long, shorter in @shortenings {
-      if short.contains(long) { short = without_doubles(short.replace(long, shorter)) }
-    }
-
-    if short.size == size { return short }
-  }
 }
 
 fn run_together(run: [Text]) -> Text { without_doubles(run.join("")) }

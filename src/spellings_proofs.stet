@@ -1,6 +1,8 @@
 // Proofs of rule 10 of NOTES.md and of part of rule 9, for any list of spellings.
 part of spellings
 
+import unicode
+
 // ## Nicknames
 
 // The span is all of the words, or up to six neighbouring ones.
@@ -22,7 +24,7 @@ spec fn Spellings.name_end(self, runs: Map<Span, Run>, start: Size, limit: Size)
 
   is_listed = runs.get(Span { start, end: limit }) is some(run)
     and run.keys.size > 0
-    and @names.has(run.keys[0])
+    and @phonetics.names.has(run.keys[0])
   if limit == start + 1 or is_listed { limit } else { @name_end(runs, start, limit - 1) }
 }
 
@@ -165,7 +167,9 @@ pub proof fn endings_agree(
   first: Ending,
   second: Ending,
 ) {
-  require spellings.endings.has(first), spellings.endings.has(second), first.leader == second.leader
+  require spellings.phonetics.endings.has(first),
+    spellings.phonetics.endings.has(second),
+    first.leader == second.leader
   require without_doubles(one).strip_suffix(first.letters) == some(stem[..])
   require without_doubles(other).strip_suffix(second.letters) == some(stem[..])
 
@@ -177,9 +181,10 @@ pub proof fn endings_agree(
 
   if spellings.run_of([one]) returns run {
     if spellings.run_of([other]) returns others {
-      if spellings.sound_with(stem, first) returns sound {
-        prove spellings.sounds_of(run_together([one])).has(sound)
-        prove run.keys.has(spellings.key_for(sound)) and others.keys.has(spellings.key_for(sound))
+      if spellings.phonetics.sound_with(stem, first) returns sound {
+        prove spellings.phonetics.sound_out(run_together([one])).has(sound)
+        prove run.keys.has(spellings.phonetics.reading_of(sound))
+          and others.keys.has(spellings.phonetics.reading_of(sound))
       }
     }
   }

@@ -1,6 +1,6 @@
 // Chooses how each group of letters is written in a key, from what the groups hold and not from
 // their order.
-part of spellings
+part of phonetics
 
 // Maps each member of a group to the group's sound.
 fn sounds_of_letters(letter_groups: [List<Text>]) -> Map<Text, Text> {
