@@ -1,228 +1,142 @@
-// Gives keys to words that are run together, with each listed name written as its group. So
-// Muhammad Ali, Maxamed Cali and Mehmetali get one key between them, however many spellings are
-// listed. This module only sees sounds.
-import unicode
+// Runs words together, and guesses at the words that one word was run together from. Both give the
+// same reading, so Muhammad Ali, Maxamed Cali and Mehmetali have one between them.
+import ./name_finder { NameFinder }
+import ./phonetics { Phonetics }
 
-// Where two words meet, a doubled letter is dropped or a listed pair is made, as when Mohamed takes
-// the h of Hassan. A key leaves out the letters that can come and go like that, at the `front` and
-// the `back` of any of a name's spellings.
-data Name { leader: Text, front: Set<Char> = Set(), back: Set<Char> = Set() }
+// Guesses stop once a run of words has this many readings, so that a search fits its allowance.
+pub const max_readings_with_guesses = 12
+
+// Each name with several readings multiplies the ways to join a run. With the sample it has up to
+// three, so two such names make 9 ways, but three would make 27 and six 729, each of them a key.
+const max_mixed_names = 2
+
+// Some neighbouring words, read as one word.
+pub data Run { letters: Text, readings: List<Text>, guesses: List<Text>, is_ignored: Bool }
 
 pub type Compounds {
-  names: List<Name> = [],
-  by_leader: Map<Text, Size> = Map(),  // a name's position, by the sound that stands for its group
-  forms: List<Node> = [Node {}],       // a trie of the ways that names can look inside a word
+  finder: NameFinder,
+  // from the reading of some parts, to the leaders of the listed names that they make
+  names_made: Map<Text, List<Text>> = Map(),
 }
 
-// `next` has the position of the node that follows each of `bytes`.
-data Node { bytes: List<u8> = [], next: List<Size> = [], names: List<Size> = [] }
+pub fn Compounds.new(phonetics: Phonetics) -> Compounds {
+  var compounds = Compounds { finder: finder_for(phonetics) }
 
-fn Node.child(self, byte: u8) -> Size? { @next[try @bytes.find(byte)] }
+  // A listed name may itself be made of others, as Abdulrahman is if Rahman is listed.
+  for sound, leader in phonetics.names {
+    for parts in compounds.guesses_for(sound, phonetics) {
+      compounds.names_made.get_or_insert(parts, []).push_unique(leader)
+    }
+  }
 
-pub fn Compounds.new() -> Compounds { Compounds {} }
+  compounds
+}
 
-// Adds one spelling of the name that `leader` stands for. `shortenings` maps some sounds to shorter
-// ones that they count as.
-pub fn Compounds.add(edit self, sound: Str, leader: Str, shortenings: Map<Text, Text>) {
-  position = @by_leader.get_or_insert(leader, @names.size)
-  if position == @names.size { @names.push(Name { leader }) }
-  edit name = @names[position]
-  letters = sound.char_list()
-  name.front.add(letters[0])
-  name.back.add(letters[letters.size - 1])
+fn finder_for(phonetics: Phonetics) -> NameFinder {
+  var finder = NameFinder()
+  for sound, leader in phonetics.names {
+    finder.add(sound, leader, phonetics.shortenings)
 
-  var forms = Set<Text>.of([sound])
-  for long, short in shortenings {
-    for (cut, _) in unicode.char_indices(long) {
-      if cut == 0 { continue }
-      if sound.starts_with(long[cut..]) {
-        name.front.extend((long + short).char_list())
-        forms.extend(forms.filter_map(form => short + try form.strip_prefix(long[cut..])))
-      }
-
-      if sound.ends_with(long[..cut]) {
-        name.back.extend((long + short).char_list())
-        forms.extend(forms.filter_map(form => (try form.strip_suffix(long[..cut])) + short))
+    // Fatimah is Fatima inside a word too.
+    for own in phonetics.endings {
+      stem = sound.strip_suffix(own.sound) else continue
+      for other in phonetics.endings.filter(ending => ending.leader == own.leader) {
+        finder.add(phonetics.shorten(stem + other.sound), leader, phonetics.shortenings)
       }
     }
   }
 
-  for form in forms { @add_form(form, position) }
+  finder
 }
 
-fn Compounds.add_form(edit self, form: Str, name: Size) {
-  var node: Size = 0
-  for byte in form.bytes {
-    if @forms[node].child(byte) is some(child) {
-      node = child
-      continue
-    }
+// ## Running words together
 
-    added = @forms.size
-    @forms[node].bytes.push(byte)
-    @forms[node].next.push(added)
-    @forms.push(Node {})
-    node = added
+// Returns the readings of the one word that `names` make. Maxamed Cali isn't Mohamedali once its
+// letters are run together, but joining a reading of each name gives them one in common.
+pub fn Compounds.join(self, names: [Run], phonetics: Phonetics) -> List<Text> {
+  claim if names.size <= 1 { result.is_empty() }
+
+  if names.size <= 1 { return [] }
+  var readings = @join_in_each_way(names, phonetics)
+
+  // Nur al Din may also be written Nurdin.
+  telling = names.filter(name => not name.is_ignored)
+  if 0 < telling.size < names.size { readings.append(@join_in_each_way(telling, phonetics)) }
+  readings
+}
+
+fn Compounds.join_in_each_way(self, names: [Run], phonetics: Phonetics) -> List<Text> {
+  written = way_as_written(names, phonetics)
+  var ways = ways_to_read(names)
+  ways.push_unique(written.map(sound => sound[..]))
+  ways.flat_map(way => @join_in_one_way(way, phonetics))
+}
+
+// A *way* has one reading of each name. Any of them may be the one that a name shares, since Rabieh
+// is Rabia by its ending and Rabih by its letters. If there would be too many ways, this only reads
+// all the names by their endings, and all by their letters.
+fn ways_to_read(names: [Run]) -> List<List<Str>> {
+  from names
+
+  if names.count(name => name.readings.size > 1) > max_mixed_names {
+    return [
+      names.map(name => name.readings[0][..]),
+      names.map(name => name.readings[name.readings.size - 1][..]),
+    ]
   }
 
-  @forms[node].names.push_unique(name)
-}
-
-// ## Keys
-
-// Returns the key for the sounds of several words, in which a listed name is given by its leader.
-// The other words are read as they would be in one word, so Khalid has Ali in it here too.
-pub fn Compounds.join(self, sounds: [Text]) -> Text {
-  var whole = "", places = List<Place>()
-  for sound in sounds {
-    at = whole.size
-    if @by_leader.get(sound) is some(name) {
-      places.push(Place { name, start: at, end: at, core_start: at, core_end: at })
-      continue
-    }
-
-    whole.add(sound)
-    places.extend(readings(@places_in(whole, at), 1).flatten())
+  var ways: List<List<Str>> = [[]]
+  for name in names {
+    ways = ways.flat_map(start => name.readings.map(reading => start + [reading[..]]))
   }
 
-  @key_of(whole, places)
+  ways
 }
 
-// Returns the keys for up to `most` ways to find listed names in one word, likeliest first.
-pub fn Compounds.split(self, sound: Str, most: Size) -> List<Text> {
-  readings(@places_in(sound, 0), most).map(places => @key_of(sound, places))
-}
-
-fn Compounds.key_of(self, sound: Str, places: [Place]) -> Text {
-  var key = "", done = 0
-  for at, place in places {
-    name = @names[place.name]
-    between = trim_end(@after(places[..at], sound[done..place.core_start]), name.front)
-    if not between.is_empty() { key.add("{between}-") }
-    key.add("{name.leader}+")
-    done = place.core_end
-  }
-
-  key + @after(places, sound[done..])
-}
-
-// Returns what's left of some letters that follow the last of `places`.
-fn Compounds.after(self, places: [Place], letters: Str) -> Str {
-  from letters
-
-  previous = places.last() else return letters
-  trim_start(letters, @names[previous.name].back)
-}
-
-fn trim_start(text: Str, letters: Set<Char>) -> Str {
-  from text
-
-  var rest = text
-  while rest.decode_char(0) is some((char, size)) and letters.has(char) { rest = rest[size..] }
-
-  rest
-}
-
-fn trim_end(text: Str, letters: Set<Char>) -> Str {
-  from text
-
-  var rest = text
-  while rest.next_back() is some(char) {
-    if not letters.has(char) { return text[..rest.size + char.utf8_size()] }
-  }
-
-  rest
-}
-
-// ## Finding names
-
-// Where a name is in a word, in bytes. Its core is the part that a neighbouring name can't share.
-data Place { name: Size, start: Size, end: Size, core_start: Size, core_end: Size }
-
-fn Compounds.place_of(self, name: Size, sound: Str, start: Size, end: Size) -> Place {
-  core_start = end - trim_start(sound[start..end], @names[name].front).size
-  core_end = core_start + trim_end(sound[core_start..end], @names[name].back).size
-  Place { name, start, end, core_start, core_end }
-}
-
-fn Place.has_core_of(self, other: Place) -> Bool {
-  (@name, @core_start, @core_end) == (other.name, other.core_start, other.core_end)
-}
-
-fn Place.can_precede(self, next: Place) -> Bool {
-  @start < next.start and @core_end <= next.core_start and @end < next.end
-}
-
-// Returns the places from the offset `first` on, in the order that they start.
-fn Compounds.places_in(self, sound: Str, first: Size) -> List<Place> {
-  var places = List<Place>()
-  for start in first..sound.size {
-    var node: Size = 0
-    for end in start + 1..=sound.size {
-      node = @forms[node].child(sound[end - 1]) else break
-      for name in @forms[node].names {
-        place = @place_of(name, sound, start, end)
-
-        // Cali has Ali in it, but is only one name.
-        if edit places.last_where(other => other.has_core_of(place)) is some(same) {
-          same.end = max(same.end, end)
-        } else {
-          places.push(place)
-        }
-      }
+// Takes each listed name as listed, and runs the letters of the others together, since Isaac Huda
+// has a ch once it's one word.
+fn way_as_written(names: [Run], phonetics: Phonetics) -> List<Text> {
+  var way = List<Text>(), letters = ""
+  for name in names {
+    if name.readings.first_where(reading => phonetics.is_name(reading)) is some(listed) {
+      if not letters.is_empty() { way.push(phonetics.sound_of(replace(edit letters, ""))) }
+      way.push(listed)
+    } else {
+      letters.add(name.letters)
     }
   }
 
-  places
+  if not letters.is_empty() { way.push(phonetics.sound_of(letters)) }
+  way
 }
 
-// ## Choosing among them
-
-// A way to read a word as far as one of its places. A long name is less likely to be there by
-// chance.
-data Step { place: Size, previous: Size?, likelihood: Int }
-
-// Returns the places in each of the `most` likeliest readings, of which a word with no name in
-// it has none. A name is only left out for another that overlaps it, which may be the real one:
-// Aminali could be Amina Ali, Amin Ali or Amina Li.
-fn readings(places: [Place], most: Size) -> List<List<Place>> {
-  var steps = List<Step>()
-  for at, place in places {
-    likelihood = (place.end - place.start).pow(2)
-    if not places[..at].any(earlier => earlier.end <= place.start) {
-      steps.push(Step { place: at, previous: none, likelihood })
+fn Compounds.join_in_one_way(self, way: [Str], phonetics: Phonetics) -> List<Text> {
+  // Each listed name is a part by itself, and all that's between two of them is one part.
+  parts = way.chunks_by(reading => phonetics.is_name(reading)).flat_map(alike => {
+    if phonetics.is_name(alike[0]) {
+      alike.map(name => "{name}")
+    } else {
+      [phonetics.shorten(alike.join(""))]
     }
-
-    for previous in steps_before(place, places[..at], steps, most) {
-      steps.push(Step { place: at, previous, likelihood: steps[previous].likelihood + likelihood })
-    }
-  }
-
-  steps_before(none, places, steps, most).map(last => {
-    var chosen = List<Place>(), next: Size? = last
-    while next is some(at) {
-      chosen.push(places[steps[at].place])
-      next = steps[at].previous
-    }
-
-    chosen.reversed()
   })
+
+  if parts.size == 1 { return [phonetics.reading_of(parts[0])] }
+  joined = @finder.rewrite_parts(parts)
+  (@names_made.get(joined) else []) + [joined]
 }
 
-// Returns the positions of the likeliest steps that can lead to `next`, or to the end of the word.
-fn steps_before(next: Place?, places: [Place], steps: [Step], most: Size) -> List<Size> {
-  // The last name that's clear of `next` has to be taken, or overlapped by one that is.
-  reach = places.last_where(place => next is not some(later) or place.end <= later.start)?.start
-  first = places.find_where(place => place.end > (reach else 0)) else return []
-  var found = List<Size>()
-  for at in steps.partition_point(step => step.place < first)..steps.size {
-    place = places.get(steps[at].place) else break
-    if place.end > (reach else 0) and (next is not some(later) or place.can_precede(later)) {
-      found.push(at)
-    }
-  }
+// ## Taking a word apart
 
-  found.sort_by(at => -steps[at].likelihood)
-  found.truncate(most)
-  found
+// Returns the readings that a word would have if it were other words, run together. The likeliest
+// for each of its sounds come first, and then the others by its letters.
+pub fn Compounds.split(self, sounds: [Text], phonetics: Phonetics) -> List<Text> {
+  by_sound = Set.of(sounds.reversed()).keys().map(sound => @guesses_for(sound, phonetics))
+  Set.of(by_sound.filter_map(guesses => guesses.first()) + by_sound.flatten()).keys()
+}
+
+// A listed name needs no guess to say that it's itself.
+fn Compounds.guesses_for(self, sound: Str, phonetics: Phonetics) -> List<Text> {
+  guesses = @finder.rewrite_word(sound, max_readings_with_guesses)
+  itself = @finder.rewrite_parts([phonetics.names.get(sound) else return guesses])
+  guesses.filter(guess => guess != itself)
 }

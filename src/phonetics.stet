@@ -53,6 +53,8 @@ fn Phonetics.find_shortenings(self) -> Map<Text, Text> {
 
 // ## Readings
 
+pub fn Phonetics.is_name(self, sound: Str) -> Bool { @names.has(sound) }
+
 pub fn Phonetics.reading_of(self, sound: Str) -> Text { @names.get(sound) else sound }
 
 pub fn Phonetics.readings_of(self, sounds: [Text]) -> List<Text> {

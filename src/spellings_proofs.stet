@@ -23,8 +23,8 @@ spec fn Spellings.name_end(self, runs: Map<Span, Run>, start: Size, limit: Size)
   claim start < result <= limit
 
   is_listed = runs.get(Span { start, end: limit }) is some(run)
-    and run.keys.size > 0
-    and @phonetics.names.has(run.keys[0])
+    and run.readings.size > 0
+    and @phonetics.names.has(run.readings[0])
   if limit == start + 1 or is_listed { limit } else { @name_end(runs, start, limit - 1) }
 }
 
@@ -149,7 +149,7 @@ pub proof fn doubles_never_count(
 
   claim if spellings.run_of([single]) returns run {
     if spellings.run_of([double]) returns same {
-      same.keys == run.keys and same.guesses == run.guesses
+      same.readings == run.readings and same.guesses == run.guesses
     }
   }
 
@@ -175,16 +175,16 @@ pub proof fn endings_agree(
 
   claim if spellings.run_of([one]) returns run {
     if spellings.run_of([other]) returns others {
-      any key in run.keys { others.keys.has(key) }
+      any key in run.readings { others.readings.has(key) }
     }
   }
 
   if spellings.run_of([one]) returns run {
     if spellings.run_of([other]) returns others {
       if spellings.phonetics.sound_with(stem, first) returns sound {
-        prove spellings.phonetics.sound_out(run_together([one])).has(sound)
-        prove run.keys.has(spellings.phonetics.reading_of(sound))
-          and others.keys.has(spellings.phonetics.reading_of(sound))
+        prove spellings.phonetics.sound_out(without_doubles([one].join(""))).has(sound)
+        prove run.readings.has(spellings.phonetics.reading_of(sound))
+          and others.readings.has(spellings.phonetics.reading_of(sound))
       }
     }
   }
