@@ -1,7 +1,7 @@
 // Runs words together, and guesses at the words that one word was run together from. Both give the
 // same reading, so Muhammad Ali, Maxamed Cali and Mehmetali have one between them.
 import ./name_finder { NameFinder }
-import ./phonetics { Phonetics }
+import ./phonetics { Phonetics, Readings, Sounds }
 
 // Guesses stop once a run of words has this many readings, so that a search fits its allowance.
 pub const max_readings_with_guesses = 12
@@ -11,7 +11,7 @@ pub const max_readings_with_guesses = 12
 const max_mixed_names = 2
 
 // Some neighbouring words, read as one word.
-pub data Run { letters: Text, readings: List<Text>, guesses: List<Text>, is_ignored: Bool }
+pub data Run { letters: Text, readings: Readings, guesses: List<Text>, is_ignored: Bool }
 
 pub type Compounds {
   finder: NameFinder,
@@ -78,16 +78,16 @@ fn Compounds.join_in_each_way(self, names: [Run], phonetics: Phonetics) -> List<
 fn ways_to_read(names: [Run]) -> List<List<Str>> {
   from names
 
-  if names.count(name => name.readings.size > 1) > max_mixed_names {
+  if names.count(name => name.readings.all.size > 1) > max_mixed_names {
     return [
-      names.map(name => name.readings[0][..]),
-      names.map(name => name.readings[name.readings.size - 1][..]),
+      names.map(name => name.readings.by_ending[..]),
+      names.map(name => name.readings.by_letters[..]),
     ]
   }
 
   var ways: List<List<Str>> = [[]]
   for name in names {
-    ways = ways.flat_map(start => name.readings.map(reading => start + [reading[..]]))
+    ways = ways.flat_map(start => name.readings.all.map(reading => start + [reading[..]]))
   }
 
   ways
@@ -98,7 +98,7 @@ fn ways_to_read(names: [Run]) -> List<List<Str>> {
 fn way_as_written(names: [Run], phonetics: Phonetics) -> List<Text> {
   var way = List<Text>(), letters = ""
   for name in names {
-    if name.readings.first_where(reading => phonetics.is_name(reading)) is some(listed) {
+    if name.readings.all.first_where(reading => phonetics.is_name(reading)) is some(listed) {
       if not letters.is_empty() { way.push(phonetics.sound_of(replace(edit letters, ""))) }
       way.push(listed)
     } else {
@@ -129,8 +129,9 @@ fn Compounds.join_in_one_way(self, way: [Str], phonetics: Phonetics) -> List<Tex
 
 // Returns the readings that a word would have if it were other words, run together. The likeliest
 // for each of its sounds come first, and then the others by its letters.
-pub fn Compounds.split(self, sounds: [Text], phonetics: Phonetics) -> List<Text> {
-  by_sound = Set.of(sounds.reversed()).keys().map(sound => @guesses_for(sound, phonetics))
+pub fn Compounds.split(self, sounds: Sounds, phonetics: Phonetics) -> List<Text> {
+  in_turn = Set.of([sounds.by_letters] + sounds.by_endings.reversed()).keys()
+  by_sound = in_turn.map(sound => @guesses_for(sound, phonetics))
   Set.of(by_sound.filter_map(guesses => guesses.first()) + by_sound.flatten()).keys()
 }
 

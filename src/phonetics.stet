@@ -31,7 +31,7 @@ pub fn Phonetics.new(list: SpellingList) -> Phonetics {
   rules.endings = groups.leaders(groups.merged(list.endings))
     .map((letters, leader) => Ending { letters, sound: rules.sound_of(letters), leader })
     .sorted_by(ending => -ending.letters.size)
-  name_sounds = list.names.map(line => line.flat_map(name => rules.sound_out(name)))
+  name_sounds = list.names.map(line => line.flat_map(name => rules.sound_out(name).all()))
   rules.names = groups.leaders(groups.merged(name_sounds))
   rules
 }
@@ -57,47 +57,65 @@ pub fn Phonetics.is_name(self, sound: Str) -> Bool { @names.has(sound) }
 
 pub fn Phonetics.reading_of(self, sound: Str) -> Text { @names.get(sound) else sound }
 
-pub fn Phonetics.readings_of(self, sounds: [Text]) -> List<Text> {
-  claim every sound in sounds { result.has(@reading_of(sound)) }
+// `all` has each of a word's readings once, and the other two are among them.
+pub data Readings { all: List<Text>, by_ending: Text, by_letters: Text }
 
-  var readings = List<Text>()
-  for sound in sounds { readings.push_unique(@reading_of(sound)) }
+pub fn Phonetics.readings_of(self, sounds: Sounds) -> Readings {
+  claim every sound in sounds.by_endings { result.all.has(@reading_of(sound)) }
+  claim result.all.has(@reading_of(sounds.by_letters))
 
-  readings
+  var all = List<Text>()
+  for sound in sounds.by_endings { all.push_unique(@reading_of(sound)) }
+
+  own = @reading_of(sounds.by_letters)
+  by_ending = all.first() else own
+
+  // Where an ending already gives the letters' own reading, the endings' last one takes its place.
+  by_letters = if all.has(own) { all[all.size - 1] } else { own }
+  all.push_unique(own)
+  Readings { all, by_ending, by_letters }
 }
 
 // ## Sounds
 
-// Reads a word with its ending replaced, and then as letters alone, so that neither undoes the
-// other. One sound wouldn't do: Nadieh is both Nadia and Nadih, but Nadia isn't Nada.
-pub fn Phonetics.sound_out(self, word: Str) -> List<Text> {
+// A word is sounded out with each of its endings replaced, and also as letters alone, so that
+// neither undoes the other. One sound wouldn't do: Nadieh is both Nadia and Nadih, but Nadia isn't
+// Nada. `by_endings` has those that are written, longest first, and then those that only sound so.
+pub data Sounds { by_endings: List<Text>, by_letters: Text }
+
+pub fn Sounds.all(self) -> List<Text> { @by_endings + [@by_letters] }
+
+pub fn Phonetics.sound_out(self, word: Str) -> Sounds {
   claim every ending in @endings {
-    if word.strip_suffix(ending.letters) is some(stem) { result.has(@sound_with(stem, ending)) }
+    if word.strip_suffix(ending.letters) is some(stem) {
+      result.by_endings.has(@sound_with(stem, ending))
+    }
   }
 
   by_letters = @sound_of(word)
-  var sounds = List<Text>()
+  var by_endings = List<Text>()
   for at, ending in @endings {
     invariant every earlier in @endings[..at] {
-      if word.strip_suffix(earlier.letters) is some(stem) { sounds.has(@sound_with(stem, earlier)) }
+      if word.strip_suffix(earlier.letters) is some(stem) {
+        by_endings.has(@sound_with(stem, earlier))
+      }
     }
 
     stem = word.strip_suffix(ending.letters) else continue
-    sounds.push(@sound_with(stem, ending))
+    by_endings.push(@sound_with(stem, ending))
 
     // The stem may end with the ending's first letter, since Andreh is also Andre-eh.
-    sounds.push(@sound_of("{stem}{ending.letters.char_list()[0]}{ending.leader}"))
+    by_endings.push(@sound_of("{stem}{ending.letters.char_list()[0]}{ending.leader}"))
   }
 
   // Salih only sounds as if it had an ending. It's counted with Saleh and Salah, so that a seeker's
   // candidates weigh the same in all three spellings.
   for ending in @endings {
     stem = by_letters.strip_suffix(ending.sound) else continue
-    if not @has_written(word, ending) { sounds.push(@shorten(stem + @sound_of(ending.leader))) }
+    if not @has_written(word, ending) { by_endings.push(@shorten(stem + @sound_of(ending.leader))) }
   }
 
-  sounds.push(by_letters)
-  sounds
+  Sounds { by_endings, by_letters }
 }
 
 // Whether `word` has this ending as it's listed, or one of its group that sounds the same. The

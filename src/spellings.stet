@@ -122,9 +122,9 @@ fn Spellings.keys_for(self, span: Span, runs: Map<Span, Run>) -> List<Key> {
 
 // Returns all of a run's keys, given its names and its words.
 fn Spellings.keys_from(self, own: Run, names: [Run], apart: [Run]) -> List<Key> {
-  claim every text in own.readings { result.has(Key { code: codes.of(text) }) }
+  claim every text in own.readings.all { result.has(Key { code: codes.of(text) }) }
 
-  var keys = Set.of(own.readings + @compounds.join(names, @phonetics))
+  var keys = Set.of(own.readings.all + @compounds.join(names, @phonetics))
   if apart.size > names.size { keys.extend(@compounds.join(apart, @phonetics)) }
   guesses = own.guesses.first_items(max(max_readings_with_guesses - keys.size, 0))
   keys.map(text => Key { code: codes.of(text) })
@@ -168,7 +168,7 @@ fn Spellings.names_in(self, span: Span, runs: Map<Span, Run>, longest: NameSize)
 
     var end = min(start + longest, span.end)
     while end > start + 1
-        and not @phonetics.is_name(run_at(runs, Span { start, end }).readings[0]) {
+        and not @phonetics.is_name(run_at(runs, Span { start, end }).readings.by_ending) {
       invariant @name_end(runs, start, end)
         == @name_end(runs, start, min(start + longest, span.end))
 

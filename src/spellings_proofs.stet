@@ -23,8 +23,7 @@ spec fn Spellings.name_end(self, runs: Map<Span, Run>, start: Size, limit: Size)
   claim start < result <= limit
 
   is_listed = runs.get(Span { start, end: limit }) is some(run)
-    and run.readings.size > 0
-    and @phonetics.names.has(run.readings[0])
+    and @phonetics.names.has(run.readings.by_ending)
   if limit == start + 1 or is_listed { limit } else { @name_end(runs, start, limit - 1) }
 }
 
@@ -175,16 +174,16 @@ pub proof fn endings_agree(
 
   claim if spellings.run_of([one]) returns run {
     if spellings.run_of([other]) returns others {
-      any key in run.readings { others.readings.has(key) }
+      any reading in run.readings.all { others.readings.all.has(reading) }
     }
   }
 
   if spellings.run_of([one]) returns run {
     if spellings.run_of([other]) returns others {
       if spellings.phonetics.sound_with(stem, first) returns sound {
-        prove spellings.phonetics.sound_out(without_doubles([one].join(""))).has(sound)
-        prove run.readings.has(spellings.phonetics.reading_of(sound))
-          and others.readings.has(spellings.phonetics.reading_of(sound))
+        prove spellings.phonetics.sound_out(without_doubles([one].join(""))).by_endings.has(sound)
+        prove run.readings.all.has(spellings.phonetics.reading_of(sound))
+          and others.readings.all.has(spellings.phonetics.reading_of(sound))
       }
     }
   }
