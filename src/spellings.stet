@@ -1,4 +1,5 @@
-// The group's spelling equivalences, which give the same key to spellings of the same name.
+// Turns a detail's words into the keys by which it's compared, so that spellings of the same name
+// have one in common. Each span of words is sounded out by `phonetics` and joined by `compounds`.
 part spellings_proofs
 
 import ./codes { Code }
@@ -35,36 +36,38 @@ data Span { start: Size, end: Size }
 // One way to read some words. It's a guess if it cuts a word up where no space was written.
 pub data Key { code: Code, is_guess: Bool = false }
 
+// ## Keys
+
 // Returns each key of `text` once. Two texts agree if they have a key in common that isn't a guess
 // for both. So Nurahmad agrees with Nur Ahmed, but Alim doesn't with Kalim, though Ali is Cali.
 pub fn Spellings.keys(self, text: Str) -> List<Key> {
   // A guess is only dropped where the text has the same key for certain, so that nobody is counted
   // twice for it.
-  claim every key in @keys_in(words.split(text)) {
+  claim every key in @keys_of_all_spans(words.split(text)) {
     result.has(key) or result.has(Key { code: key.code })
   }
 
   claim every key in result { not (key.is_guess and result.has(Key { code: key.code })) }
 
-  keys = @keys_in(words.split(text))
+  keys = @keys_of_all_spans(words.split(text))
   keys.filter(key => not (key.is_guess and keys.has(Key { code: key.code })))
 }
 
-fn Spellings.keys_in(self, all_words: [Text]) -> List<Key> {
+fn Spellings.keys_of_all_spans(self, all_words: [Text]) -> List<Key> {
   claim @runs_of(all_words) returns _
   claim every span: Span {
-    if @counts(all_words, span) { @keys_for(span, @runs_of(all_words)) returns _ }
+    if @counts(all_words, span) { @keys_of_span(span, @runs_of(all_words)) returns _ }
   }
 
   claim every span: Span {
     if @counts(all_words, span) {
-      every key in @keys_for(span, @runs_of(all_words)) { result.has(key) }
+      every key in @keys_of_span(span, @runs_of(all_words)) { result.has(key) }
     }
   }
 
   claim every key in result {
     any span: Span {
-      @counts(all_words, span) and @keys_for(span, @runs_of(all_words)).has(key)
+      @counts(all_words, span) and @keys_of_span(span, @runs_of(all_words)).has(key)
     }
   }
 
@@ -74,7 +77,7 @@ fn Spellings.keys_in(self, all_words: [Text]) -> List<Key> {
     .filter(
       span => span.end - span.start == all_words.size or not @ignored.has(all_words[span.end - 1])
     )
-    .flat_map(span => @keys_for(span, runs))
+    .flat_map(span => @keys_of_span(span, runs))
   without_repeats(keys)
 }
 
@@ -82,6 +85,55 @@ fn without_repeats(keys: [Key]) -> List<Key> {
   claim every key: Key { result.has(key) == keys.has(key) }
 
   Set.of(keys).keys()
+}
+
+fn Spellings.keys_of_span(self, span: Span, runs: Map<Span, Run>) -> List<Key> {
+  claim runs.get(span) is some(whole)
+    and result == @make_keys(
+      whole,
+      @names_between(runs, span.start, span.end),
+      words_between(runs, span.start, span.end),
+    )
+
+  @make_keys(run_at(runs, span), @names_in(span, runs), words_in(span, runs))
+}
+
+// A span is read as one word, and then as its names joined. If a name of several words was among
+// them, its single words are joined too. Guesses take any room that's left.
+fn Spellings.make_keys(self, whole: Run, names: [Run], single_words: [Run]) -> List<Key> {
+  claim every reading in whole.readings.all { result.has(Key { code: codes.of(reading) }) }
+
+  var readings = Set.of(whole.readings.all + @compounds.join(names, @phonetics))
+  if single_words.size > names.size { readings.extend(@compounds.join(single_words, @phonetics)) }
+  guesses = whole.guesses.first_items(max(max_readings_with_guesses - readings.size, 0))
+  readings.map(reading => Key { code: codes.of(reading) })
+    + guesses.map(guess => Key { code: codes.of(guess), is_guess: true })
+}
+
+// ## Runs of words
+
+// The whole text counts as one word, and so does each run in it, since Abdul Rahman may also be
+// written Abdulrahman.
+fn spans_of(word_count: Size) -> List<Span> {
+  claim every span: Span { result.has(span) == is_run(word_count, span) }
+
+  var spans: List<Span> = [Span { start: 0, end: word_count }]
+  for size in reverse 1..longest_run + 1 {
+    for start in 0..word_count - size + 1 {
+      invariant every span in spans { is_run(word_count, span) }
+      invariant every span: Span {
+        if is_run(word_count, span)
+            and (span.end - span.start > size
+              or (span.end - span.start == size and span.start < start)) {
+          spans.has(span)
+        }
+      }
+
+      spans.push_unique(Span { start, end: start + size })
+    }
+  }
+
+  spans
 }
 
 fn Spellings.run_of(self, run: [Text]) -> Run {
@@ -109,68 +161,18 @@ fn Spellings.runs_of(self, all_words: [Text]) -> Map<Span, Run> {
   Map.of(spans_of(all_words.size), span => (span, @run_of(all_words[span.start..span.end])))
 }
 
-fn Spellings.keys_for(self, span: Span, runs: Map<Span, Run>) -> List<Key> {
-  claim runs.get(span) is some(own)
-    and result == @keys_from(
-      own,
-      @names_between(runs, span.start, span.end, 6),
-      @names_between(runs, span.start, span.end, 1),
-    )
-
-  @keys_from(run_at(runs, span), @names_in(span, runs, longest_run), @names_in(span, runs, 1))
-}
-
-// Returns all of a run's keys, given its names and its words.
-fn Spellings.keys_from(self, own: Run, names: [Run], apart: [Run]) -> List<Key> {
-  claim every text in own.readings.all { result.has(Key { code: codes.of(text) }) }
-
-  var keys = Set.of(own.readings.all + @compounds.join(names, @phonetics))
-  if apart.size > names.size { keys.extend(@compounds.join(apart, @phonetics)) }
-  guesses = own.guesses.first_items(max(max_readings_with_guesses - keys.size, 0))
-  keys.map(text => Key { code: codes.of(text) })
-    + guesses.map(text => Key { code: codes.of(text), is_guess: true })
-}
-
-// The whole text counts as one word, and so does each run in it, since Abdul Rahman may also be
-// written Abdulrahman.
-fn spans_of(word_count: Size) -> List<Span> {
-  claim every span: Span { result.has(span) == is_run(word_count, span) }
-
-  var spans: List<Span> = [Span { start: 0, end: word_count }]
-  for size in reverse 1..longest_run + 1 {
-    for start in 0..word_count - size + 1 {
-      invariant every span in spans { is_run(word_count, span) }
-      invariant every span: Span {
-        if is_run(word_count, span)
-            and (span.end - span.start > size
-              or (span.end - span.start == size and span.start < start)) {
-          spans.has(span)
-        }
-      }
-
-      spans.push_unique(Span { start, end: start + size })
-    }
-  }
-
-  spans
-}
-
-type NameSize = Int where 1 <= it <= longest_run  // in words
-
-// Returns each word of a span, but takes a listed name of up to `longest` words as one.
-fn Spellings.names_in(self, span: Span, runs: Map<Span, Run>, longest: NameSize) -> List<Run> {
-  claim result == @names_between(runs, span.start, span.end, longest)
+// Returns each word of a span, but takes a listed name of several words as one.
+fn Spellings.names_in(self, span: Span, runs: Map<Span, Run>) -> List<Run> {
+  claim result == @names_between(runs, span.start, span.end)
 
   var names = List<Run>(), start = span.start
   while start < span.end {
-    invariant names + @names_between(runs, start, span.end, longest)
-      == @names_between(runs, span.start, span.end, longest)
+    invariant names + @names_between(runs, start, span.end)
+      == @names_between(runs, span.start, span.end)
 
-    var end = min(start + longest, span.end)
-    while end > start + 1
-        and not @phonetics.is_name(run_at(runs, Span { start, end }).readings.by_ending) {
-      invariant @name_end(runs, start, end)
-        == @name_end(runs, start, min(start + longest, span.end))
+    var end = min(start + longest_run, span.end)
+    while end > start + 1 and not @is_listed(run_at(runs, Span { start, end })) {
+      invariant @name_end(runs, start, end) == @name_end(runs, start, min(start + 6, span.end))
 
       end -= 1
     }
@@ -182,6 +184,22 @@ fn Spellings.names_in(self, span: Span, runs: Map<Span, Run>, longest: NameSize)
   names
 }
 
+fn Spellings.is_listed(self, run: Run) -> Bool { @phonetics.is_name(run.readings.by_ending) }
+
+fn words_in(span: Span, runs: Map<Span, Run>) -> List<Run> {
+  claim result == words_between(runs, span.start, span.end)
+
+  var single_words = List<Run>()
+  for start in span.start..span.end {
+    invariant single_words + words_between(runs, start, span.end)
+      == words_between(runs, span.start, span.end)
+
+    single_words.push(run_at(runs, Span { start, end: start + 1 }))
+  }
+
+  single_words
+}
+
 fn run_at(runs: Map<Span, Run>, span: Span) -> read Run {
-  runs.get(span) else panic("every run has keys")
+  runs.get(span) else panic("every span has its run")
 }

@@ -27,20 +27,23 @@ spec fn Spellings.name_end(self, runs: Map<Span, Run>, start: Size, limit: Size)
   if limit == start + 1 or is_listed { limit } else { @name_end(runs, start, limit - 1) }
 }
 
-spec fn Spellings.names_between(
-  self,
-  runs: Map<Span, Run>,
-  start: Size,
-  end: Size,
-  longest: NameSize,
-) -> [Run] {
+spec fn Spellings.names_between(self, runs: Map<Span, Run>, start: Size, end: Size) -> [Run] {
   decreases end - start
   claim result.size <= max(end - start, 0)
 
   if start >= end { return [] }
-  cut = @name_end(runs, start, min(start + longest, end))
+  cut = @name_end(runs, start, min(start + 6, end))
   name = runs.get(Span { start, end: cut }) else return []
-  [name] + @names_between(runs, cut, end, longest)
+  [name] + @names_between(runs, cut, end)
+}
+
+spec fn words_between(runs: Map<Span, Run>, start: Size, end: Size) -> [Run] {
+  decreases end - start
+  claim result.size <= max(end - start, 0)
+
+  if start >= end { return [] }
+  word = runs.get(Span { start, end: start + 1 }) else return []
+  [word] + words_between(runs, start + 1, end)
 }
 
 // The first `size` words have the same keys in `alone` as they do `shift` words along in `inside`.
@@ -78,27 +81,34 @@ proof fn names_shift(
   shift: Size,
   start: Size,
   end: Size,
-  longest: NameSize,
 ) {
   require is_shifted(alone, inside, size, shift), start <= end <= size
   decreases end - start
 
-  claim spellings.names_between(alone, start, end, longest)
-    == spellings.names_between(inside, start + shift, end + shift, longest)
+  claim spellings.names_between(alone, start, end)
+    == spellings.names_between(inside, start + shift, end + shift)
 
   if start < end {
-    name_ends_shift(spellings, alone, inside, size, shift, start, min(start + longest, end))
-    names_shift(
-      spellings,
-      alone,
-      inside,
-      size,
-      shift,
-      spellings.name_end(alone, start, min(start + longest, end)),
-      end,
-      longest,
-    )
+    name_ends_shift(spellings, alone, inside, size, shift, start, min(start + 6, end))
+    cut = spellings.name_end(alone, start, min(start + 6, end))
+    names_shift(spellings, alone, inside, size, shift, cut, end)
   }
+}
+
+proof fn words_shift(
+  alone: Map<Span, Run>,
+  inside: Map<Span, Run>,
+  size: Size,
+  shift: Size,
+  start: Size,
+  end: Size,
+) {
+  require is_shifted(alone, inside, size, shift), start <= end <= size
+  decreases end - start
+
+  claim words_between(alone, start, end) == words_between(inside, start + shift, end + shift)
+
+  if start < end { words_shift(alone, inside, size, shift, start + 1, end) }
 }
 
 // A name keeps all its keys, and so all its agreements, wherever it stands among other words.
@@ -106,25 +116,25 @@ pub proof fn nicknames_take_no_key(spellings: Spellings, name: [Text], longer: [
   require 1 <= name.size <= 6, not spellings.ignored.has(name[name.size - 1])
   require at + name.size <= longer.size, longer[at..at + name.size] == name
 
-  claim if spellings.keys_in(name) returns own {
-    if spellings.keys_in(longer) returns kept {
+  claim if spellings.keys_of_all_spans(name) returns own {
+    if spellings.keys_of_all_spans(longer) returns kept {
       every key in own { kept.has(key) }
     }
   }
 
-  if spellings.keys_in(name) returns _ {
-    if spellings.keys_in(longer) returns kept {
+  if spellings.keys_of_all_spans(name) returns _ {
+    if spellings.keys_of_all_spans(longer) returns kept {
       alone = spellings.runs_of(name)
       inside = spellings.runs_of(longer)
 
       prove every span: Span {
         if spellings.counts(name, span) {
-          every key in spellings.keys_for(span, alone) { kept.has(key) }
+          every key in spellings.keys_of_span(span, alone) { kept.has(key) }
         }
       } by {
         if spellings.counts(name, span) {
-          names_shift(spellings, alone, inside, name.size, at, span.start, span.end, 6)
-          names_shift(spellings, alone, inside, name.size, at, span.start, span.end, 1)
+          names_shift(spellings, alone, inside, name.size, at, span.start, span.end)
+          words_shift(alone, inside, name.size, at, span.start, span.end)
           prove spellings.counts(longer, Span { start: span.start + at, end: span.end + at })
         }
       }
