@@ -36,27 +36,24 @@ test "more words count as more, on either side, but never as more than the limit
 type Word = beh | deh | feh | saleh | rabieh | cali | al
 type Words = List<Word> where 1 <= it.size <= 6
 
-// A term takes about 40 bytes with its place in the index, and the notes take 8 KB.
-test "a search has at most 400 terms for each that it counts as" (
-  name: Words,
-  others: [Words?; 4],
-) {
+// A key takes about 40 bytes with its place in the index, and the notes take 8 KB.
+test "a search has at most 400 keys for each that it counts as" (name: Words, others: [Words?; 4]) {
   var description = "name={name.map(word => word.name).join(" ")}"
   for index, given in others {
     wording = (given else continue).map(word => word.name).join(" ")
     description.add("; {Detail.all[index + 1].name}={wording}")
   }
 
-  expect 2 * profile(description).terms.size <= 400 * count_for(description, description)
+  expect 2 * profile(description).keys.size <= 400 * count_for(description, description)
 }
 
 // Listed names overlap in these, so each is read in as many ways as a word may be.
 type Compound = aminalielena | aminaliyusufeh | saminalibaminaliyusufeh | maxamed | al
 type Compounds = List<Compound> where 1 <= it.size <= 6
 
-test "run-together words take at most 650 terms for each search that they count as" (
+test "run-together words take at most 650 keys for each search that they count as" (
   wording: Compounds,
 ) {
   description = in_every_detail(wording.map(word => word.name).join(" "))
-  expect 2 * profile(description).terms.size <= 650 * count_for(description, description)
+  expect 2 * profile(description).keys.size <= 650 * count_for(description, description)
 }

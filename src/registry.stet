@@ -1,37 +1,37 @@
 // The searches that callers have filed, and which of them match each other.
 import server/store
 import ./candidates { Candidate }
-import ./codes { beginning_of, Code }
+import ./keys { Code, Key }
 import ./people { Detail }
 import ./refusal { Refusal }
-import ./scoring { Points, Profile, Term }
+import ./scoring { Points, Profile }
 import ./spellings { Spellings }
 import ./tickets { TicketHash }
 
 pub const min_match_score = 7  // Each direction has to score this much by itself.
 
-// Weighing all of a search's terms costs about as much as this many comparisons.
+// Weighing all of a search's keys costs about as much as this many comparisons.
 const min_crowd = 16
 
-// Two plain searches have this many terms between them, with one for each of their details.
-const terms_per_comparison = 20
+// Two plain searches have this many keys between them, with one for each of their details.
+const keys_per_comparison = 20
 
 // These count from 1 and are never reused. Only caseworkers see them.
 pub type SearchId = distinct Int
 
 pub data Search { ticket: TicketHash, filed: Moment, caller: Profile, sought: Profile }
 
-fn Search.term_count(self) -> Size { @caller.terms.size + @sought.terms.size }
+fn Search.key_count(self) -> Size { @caller.keys.size + @sought.keys.size }
 
-// A detail's number, a code, and whether it's a guess. An index isn't saved, so the numbers may
-// change.
-type IndexedTerm = (u8, Code, Bool)
+// A key as the store can index it, with its detail as a number. An index isn't saved, so the
+// numbers may change.
+type IndexedKey = (u8, Code, Bool)
 
 data SearchIndexes {
   ticket: store.Index<TicketHash>,
   names: store.Index<(u16, u16)>,  // how the caller's name and the sought one begin
-  caller_terms: store.Index<IndexedTerm>,
-  term_counts: store.Index<SearchId>,  // quicker to look up than the whole search
+  caller_keys: store.Index<IndexedKey>,
+  key_counts: store.Index<SearchId>,  // quicker to look up than the whole search
 }
 
 SearchIndexes is store.Indexes<SearchId, Search> {
@@ -40,30 +40,30 @@ SearchIndexes is store.Indexes<SearchId, Search> {
       @ticket.has(hash) == ((old @ticket).has(hash) or hash == search.ticket)
     }
 
-    claim every term: Term {
-      @caller_terms.has(index_key(term))
-        == ((old @caller_terms).has(index_key(term)) or search.caller.terms.has(term))
+    claim every key: Key {
+      @caller_keys.has(indexed_as(key))
+        == ((old @caller_keys).has(indexed_as(key)) or search.caller.keys.has(key))
     }
 
-    claim every own in search.caller.terms, sought in search.sought.terms {
+    claim every own in search.caller.keys, sought in search.sought.keys {
       if own.detail is :name and sought.detail is :name {
-        @names.has((beginning_of(own.code), beginning_of(sought.code)))
+        @names.has((own.beginning(), sought.beginning()))
       }
     }
 
     @ticket.add_unique(search.ticket)
-    @term_counts.add_amount(id, search.term_count())
+    @key_counts.add_amount(id, search.key_count())
     for pair in name_pairs(search.caller, search.sought) { @names.add(pair) }
-    for held in search.caller.terms { @caller_terms.add(index_key(held)) }
+    for held in search.caller.keys { @caller_keys.add(indexed_as(held)) }
   }
 }
 
-fn index_key(term: Term) -> IndexedTerm { (u8(Int(term.detail)), term.code, term.is_guess) }
+fn indexed_as(key: Key) -> IndexedKey { (u8(Int(key.detail)), key.code, key.is_guess) }
 
 fn name_pairs(first: Profile, second: Profile) -> List<(u16, u16)> {
-  claim every one in first.terms, other in second.terms {
+  claim every one in first.keys, other in second.keys {
     if one.detail is :name and other.detail is :name {
-      result.has((beginning_of(one.code), beginning_of(other.code)))
+      result.has((one.beginning(), other.beginning()))
     }
   }
 
@@ -101,17 +101,17 @@ pub fn Registry.remove(edit self, id: SearchId) {
   @searches.remove(id)
 }
 
-// Brings a search's terms up to date with the group's spellings, which may have been edited.
-// Returns how many terms it took out and put in.
+// Brings a search's keys up to date with the group's spellings, which may have been edited.
+// Returns how many keys it took out and put in.
 pub fn Registry.respell(edit self, id: SearchId, spellings: Spellings) -> Int {
   search = @get(id)
   caller = Profile(search.caller.person, spellings)
   sought = Profile(search.sought.person, spellings)
   if caller == search.caller and sought == search.sought { return 0 }
   respelled = Search { ..search, caller, sought }
-  terms = search.term_count() + respelled.term_count()
+  keys = search.key_count() + respelled.key_count()
   @searches.put(id, respelled)
-  terms
+  keys
 }
 
 // ## Looking up
@@ -137,42 +137,42 @@ pub fn Registry.find_by_ticket(self, ticket: TicketHash) -> SearchId? {
 
 // ## Matching
 
-spec fn Registry.holders(self, term: Term) -> Int {
-  rows = @searches.contents().filter((_, search) => search.caller.terms.has(term))
+spec fn Registry.holders(self, key: Key) -> Int {
+  rows = @searches.contents().filter((_, search) => search.caller.keys.has(key))
   min(rows.size(), 1 << 50)  // The store counts no further.
 }
 
-fn Registry.count_holders(self, term: Term) -> Size {
-  claim result == @holders(term)
+fn Registry.count_holders(self, key: Key) -> Size {
+  claim result == @holders(key)
 
-  holders = @searches.count_by(it => it.caller_terms, index_key(term))
-  spec indexed = @searches.rows_with(it => it.caller_terms, index_key(term))
+  holders = @searches.count_by(it => it.caller_keys, indexed_as(key))
+  spec indexed = @searches.rows_with(it => it.caller_keys, indexed_as(key))
   prove every id: SearchId {
-    indexed.has(id) == (@searches.row(id) is some(search) and search.caller.terms.has(term))
+    indexed.has(id) == (@searches.row(id) is some(search) and search.caller.keys.has(key))
   }
 
-  prove indexed == @searches.contents().filter((_, search) => search.caller.terms.has(term))
+  prove indexed == @searches.contents().filter((_, search) => search.caller.keys.has(key))
   holders
 }
 
 // Rarity goes by how callers describe themselves. A person whom many are seeking is no less rare.
 pub Registry is scoring.Weights {
-  spec fn worth(self, term: Term) -> Int {
+  spec fn worth(self, key: Key) -> Int {
     opaque
-    written = @holders(Term { ..term, is_guess: false })
-    if term.is_guess and written == 0 { return 64 }
-    holders = written + @holders(Term { ..term, is_guess: true })
+    written = @holders(Key { ..key, is_guess: false })
+    if key.is_guess and written == 0 { return 64 }
+    holders = written + @holders(Key { ..key, is_guess: true })
     if 1 <= holders <= @searches.size() { scoring.weight(holders, @searches.size()) } else { 64 }
   }
 
   // A key that no caller has makes nothing commoner. Nor does a guess, until some caller has
   // written those words apart, or Alim would be as common as Kalim.
-  fn weigh(self, term: Term) -> Points {
-    claim result == @worth(term)
+  fn weigh(self, key: Key) -> Points {
+    claim result == @worth(key)
 
-    written = @count_holders(Term { ..term, is_guess: false })
-    if term.is_guess and written == 0 { return scoring.max_points }
-    holders = written + @count_holders(Term { ..term, is_guess: true })
+    written = @count_holders(key.as_written())
+    if key.is_guess and written == 0 { return scoring.max_points }
+    holders = written + @count_holders(key.as_guess())
     if holders == 0 { scoring.max_points } else { scoring.weight(holders, @searches.size()) }
   }
 }
@@ -183,23 +183,23 @@ pub proof fn shared_spellings_add_nothing(
   registry: Registry,
   sought: Profile,
   found: Profile,
-  term: Term,
+  key: Key,
 ) {
-  require sought.terms.has(term)
+  require sought.keys.has(key)
 
-  claim scoring.due_for_detail(term.detail, sought, found, registry) <= registry.worth(term)
+  claim scoring.due_for_detail(key.detail, sought, found, registry) <= registry.worth(key)
 }
 
 // The registry's weights, with some of them worked out beforehand.
-type Scales { registry: read Registry, known: Map<Term, Points> = Map() }
-  claim every term: Term {
-    if @known.get(term) is some(points) { points == @registry.worth(term) }
+type Scales { registry: read Registry, known: Map<Key, Points> = Map() }
+  claim every key: Key {
+    if @known.get(key) is some(points) { points == @registry.worth(key) }
   }
 
 Scales is scoring.Weights {
-  spec fn worth(self, term: Term) -> Int { @registry.worth(term) }
+  spec fn worth(self, key: Key) -> Int { @registry.worth(key) }
 
-  fn weigh(self, term: Term) -> Points { @known.get(term) else @registry.weigh(term) }
+  fn weigh(self, key: Key) -> Points { @known.get(key) else @registry.weigh(key) }
 }
 
 // Each comparison with a search weighs the same few keys, so for a crowd they're weighed just once.
@@ -207,7 +207,7 @@ fn Registry.scales_for(self, search: Search, comparisons: Size) -> Scales {
   claim identical(result.registry, self)
 
   if comparisons < min_crowd { return Scales { registry: self } }
-  known = Map.of(search.caller.terms + search.sought.terms, term => (term, @weigh(term)))
+  known = Map.of(search.caller.keys + search.sought.keys, key => (key, @weigh(key)))
   Scales { registry: self, known }
 }
 
@@ -339,8 +339,8 @@ pub fn Registry.matching_effort(self, id: SearchId) -> Int {
 
   search = @get(id)
   @namesakes(id, search).sum(other => {
-    terms = search.term_count() + @searches.sum_by(it => it.term_counts, other)
-    terms.ceil_div(terms_per_comparison)
+    keys = search.key_count() + @searches.sum_by(it => it.key_counts, other)
+    keys.ceil_div(keys_per_comparison)
   })
 }
 
@@ -377,14 +377,12 @@ fn Registry.namesakes(self, id: SearchId, search: Search) -> List<SearchId> {
     }
   } by {
     if @searches.row(other) is some(theirs) {
-      prove every sought in search.sought.terms, own in search.caller.terms {
+      prove every sought in search.sought.keys, own in search.caller.keys {
         if sought.detail is :name
             and own.detail is :name
-            and theirs.caller.terms.any(term => term.detail is :name and term.code == sought.code)
-            and theirs.sought.terms.any(term => term.detail is :name and term.code == own.code) {
-          @searches
-            .rows_with(it => it.names, (beginning_of(sought.code), beginning_of(own.code)))
-            .has(other)
+            and theirs.caller.keys.any(key => key.detail is :name and key.code == sought.code)
+            and theirs.sought.keys.any(key => key.detail is :name and key.code == own.code) {
+          @searches.rows_with(it => it.names, (sought.beginning(), own.beginning())).has(other)
         }
       }
 

@@ -3,9 +3,9 @@
 part scoring_spec
 
 import server/store
-import ./codes { beginning_of, Code }
+import ./keys { agree_on, Key }
 import ./people { Detail, Person }
-import ./spellings { Key, Spellings }
+import ./spellings { Spellings }
 import ./years { Years }
 
 // Rarity is judged as if this many unrelated people had also called. Otherwise every detail of the
@@ -21,50 +21,41 @@ pub const max_points = 64
 
 pub type Points = Int where disagreement <= it <= max_points
 
-// One key of one detail, such as a way to spell the family name. See `spellings.Key` for guesses.
-pub data Term { detail: Detail, code: Code = 0, is_guess: Bool = false }
+// A description, with the keys by which it's compared.
+pub data Profile { person: Person, keys: List<Key> }
 
-// Terms that were saved with a `key` get their codes when they're respelled, before the server
-// listens.
-Term is store.Row { removed = ["span", "key"] }
-
-fn term_of(detail: Detail, key: Key) -> Term {
-  Term { detail, code: key.code, is_guess: key.is_guess }
-}
-
-// A description, with the terms by which it's compared.
-pub data Profile { person: Person, terms: List<Term> }
+pub Profile is store.Row { keys as "terms" }
 
 pub fn Profile.new(take person: Person, spellings: Spellings) -> Profile {
   // Every key of every detail that's known is there to be compared, and nothing else is.
   claim every detail: Detail {
     if result.person.wording(detail) is some(wording) and is_known(detail, wording, spellings) {
-      every key in spellings.keys(wording) { result.terms.has(term_of(detail, key)) }
+      every key in spellings.keys(detail, wording) { result.keys.has(key) }
     }
   }
 
-  claim every term in result.terms {
-    result.person.wording(term.detail) is some(wording)
-      and (term.detail is :name or not spellings.means_unknown(wording))
-      and spellings.keys(wording).has(Key { code: term.code, is_guess: term.is_guess })
+  claim every key in result.keys {
+    result.person.wording(key.detail) is some(wording)
+      and (key.detail is :name or not spellings.means_unknown(wording))
+      and spellings.keys(key.detail, wording).has(key)
   }
 
   claim result.person == old person
 
-  var terms = List<Term>()
+  var keys = List<Key>()
   for done, detail in Detail.all {
     invariant every earlier in Detail.all[..done] {
       if person.wording(earlier) is some(given) and is_known(earlier, given, spellings) {
-        every key in spellings.keys(given) { terms.has(term_of(earlier, key)) }
+        every key in spellings.keys(earlier, given) { keys.has(key) }
       }
     }
 
     wording = person.wording(detail) else continue
     if not is_known(detail, wording, spellings) { continue }
-    terms.append(spellings.keys(wording).map(key => term_of(detail, key)))
+    keys.append(spellings.keys(detail, wording))
   }
 
-  Profile { person, terms }
+  Profile { person, keys }
 }
 
 // A given name is taken as it's written, since nobody can be matched without one.
@@ -75,27 +66,27 @@ fn is_known(detail: Detail, wording: Str, spellings: Spellings) -> Bool {
 // Names that agree have one of these in common. A name's many keys mostly begin alike, so there are
 // far fewer of these to index.
 pub fn Profile.name_beginnings(self) -> List<u16> {
-  claim every term in @terms {
-    if term.detail is :name { result.has(beginning_of(term.code)) }
+  claim every key in @keys {
+    if key.detail is :name { result.has(key.beginning()) }
   }
 
   var beginnings = List<u16>()
-  for term in @terms {
-    if term.detail is :name { beginnings.push_unique(beginning_of(term.code)) }
+  for key in @keys {
+    if key.detail is :name { beginnings.push_unique(key.beginning()) }
   }
 
   beginnings
 }
 
-// Says what each term is worth. Claims use `worth`, since `weigh` may panic.
+// Says what each key is worth. Claims use `worth`, since `weigh` may panic.
 pub trait Weights {
-  spec worth(self, term: Term) -> Int
+  spec worth(self, key: Key) -> Int
 
-  weigh(self, term: Term) -> Points
-    claim result == @worth(term)
+  weigh(self, key: Key) -> Points
+    claim result == @worth(key)
 }
 
-// Returns what it's worth to agree on a term that `holders` of `population` callers have.
+// Returns what it's worth to agree on a key that `holders` of `population` callers have.
 pub fn weight(holders: Size, population: Size) -> Points {
   require 1 <= holders <= population
 
@@ -143,34 +134,19 @@ pub fn detail_points(
   if not sought.has(detail) or not found.has(detail) { return 0 }
   if not sought.agrees_with(found, detail) { return disagreement }
   var commonest: Points = max_points
-  for term in sought.terms {
-    if term.detail == detail { commonest = min(commonest, weights.weigh(term)) }
+  for key in sought.keys {
+    if key.detail == detail { commonest = min(commonest, weights.weigh(key)) }
   }
 
   commonest
 }
 
-fn Profile.has(self, detail: Detail) -> Bool { @terms.any(term => term.detail == detail) }
-
-fn Profile.keys_of(self, detail: Detail, are_guesses: Bool) -> List<Code> {
-  claim every code: Code { result.has(code) == @holds(detail, code, are_guesses) }
-
-  var keys = List<Code>()
-  for term in @terms {
-    if term.detail == detail and term.is_guess == are_guesses { keys.push(term.code) }
-  }
-
-  keys
-}
+fn Profile.has(self, detail: Detail) -> Bool { @keys.any(key => key.detail == detail) }
 
 fn Profile.agrees_with(self, other: Profile, detail: Detail) -> Bool {
-  claim result == any term in @terms { agrees(term, detail, other) }
+  claim result == any key in @keys { agrees(key, detail, other) }
 
-  (written, guessed) = (other.keys_of(detail, false), other.keys_of(detail, true))
-  @terms.any(term => {
-    term.detail == detail
-      and (written.has(term.code) or (not term.is_guess and guessed.has(term.code)))
-  })
+  agree_on(detail, @keys, other.keys)
 }
 
 // The fewer years it takes to cover both guesses, the less likely it is that they agree by chance.

@@ -1,13 +1,13 @@
 import random
 import ./helpers { profile }
 
-// Every term is worth 10 points here, but for the key of Ali, which is common.
+// Every key is worth 10 points here, but for the key of Ali, which is common.
 data AliIsCommon {}
 
 AliIsCommon is Weights {
-  spec fn worth(self, term: Term) -> Int { @weigh(term) }
-  fn weigh(self, term: Term) -> Points {
-    if term.code == codes.of("ale") { 3 } else { 10 }
+  spec fn worth(self, key: Key) -> Int { @weigh(key) }
+  fn weigh(self, key: Key) -> Points {
+    if key.code == Key(key.detail, "ale").code { 3 } else { 10 }
   }
 }
 
@@ -15,8 +15,8 @@ AliIsCommon is Weights {
 data Uneven {}
 
 Uneven is Weights {
-  spec fn worth(self, term: Term) -> Int { @weigh(term) }
-  fn weigh(self, term: Term) -> Points { Int(term.code % 20) }
+  spec fn worth(self, key: Key) -> Int { @weigh(key) }
+  fn weigh(self, key: Key) -> Points { Int(key.code % 20) }
 }
 
 fn fit_of(sought: Str, found: Str) -> Int? { fit(profile(sought), profile(found), AliIsCommon {}) }
@@ -52,7 +52,7 @@ test "a detail earns what its commonest word does, whichever of its words agree"
 test "a name's long keys begin as its words do, so that there are few to index" {
   word = each("mana", "𐌰𐌱𐌲𐌳", "काकि")
   expect profile("name={word.repeat(3)}leh {word.repeat(3)}reh").name_beginnings()
-    == [beginning_of(codes.of(word))]
+    == [Key(:name, word).beginning()]
 }
 
 test "a sister doesn't fit, however much else she shares" {
@@ -70,13 +70,13 @@ test "a guessed age may be five years out, and a vague one earns nothing" {
   expect birth_points(born(1900, 2020), born(1990, 1990)) == 0
 }
 
-test "a score doesn't depend on the order of the terms" (seed: Int) {
+test "a score doesn't depend on the order of the keys" (seed: Int) {
   (sought, found) = each(
     ("name=Nur Ali", "name=Nur Ali"),
     ("name=Nur Ali Saleh; home=Homs", "name=Nurali Salih; home=Homs"),
     ("name=Saleh Nur", "name=Saleh"),
   )
   var shuffled = profile(sought), rng = random.new(seed)
-  rng.shuffle(edit shuffled.terms)
+  rng.shuffle(edit shuffled.keys)
   expect fit(shuffled, profile(found), Uneven {}) == fit(profile(sought), profile(found), Uneven {})
 }

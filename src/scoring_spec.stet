@@ -1,52 +1,45 @@
 // The score as README.md words it, for claims to use. It calls none of the code that it judges.
 part of scoring
 
-pub spec fn Profile.holds(self, detail: Detail, code: Code, is_guess: Bool) -> Bool {
-  any term in @terms {
-    term.detail == detail and term.code == code and term.is_guess == is_guess
-  }
-}
-
 pub spec fn share_a_name(one: Profile, other: Profile) -> Bool {
-  any term in one.terms, theirs in other.terms {
-    term.detail is :name
+  any key in one.keys, theirs in other.keys {
+    key.detail is :name
       and theirs.detail is :name
-      and term.code == theirs.code
-      and not (term.is_guess and theirs.is_guess)
+      and key.code == theirs.code
+      and not (key.is_guess and theirs.is_guess)
   }
 }
 
-spec fn agrees(term: Term, detail: Detail, found: Profile) -> Bool {
-  term.detail == detail
-    and (found.holds(detail, term.code, false)
-      or (not term.is_guess and found.holds(detail, term.code, true)))
+spec fn agrees(key: Key, detail: Detail, found: Profile) -> Bool {
+  key.detail == detail
+    and (found.keys.has(Key { ..key, is_guess: false })
+      or (not key.is_guess and found.keys.has(Key { ..key, is_guess: true })))
 }
 
 // The least that any key of the detail is worth.
 spec fn least_worth(detail: Detail, sought: Profile, weights: any Weights) -> Int {
   opaque
 
-  claim every term in sought.terms {
-    if term.detail == detail { result <= weights.worth(term) }
+  claim every key in sought.keys {
+    if key.detail == detail { result <= weights.worth(key) }
   }
 
   claim result == 64
-    or any term in sought.terms { term.detail == detail and weights.worth(term) == result }
+    or any key in sought.keys { key.detail == detail and weights.worth(key) == result }
 
   claim result <= 64
 
   var least = 64
-  for at, term in sought.terms {
+  for at, key in sought.keys {
     invariant least <= 64
-    invariant every earlier in sought.terms[..at] {
+    invariant every earlier in sought.keys[..at] {
       if earlier.detail == detail { least <= weights.worth(earlier) }
     }
 
-    invariant least == 64 or any earlier in sought.terms {
-      earlier.detail == detail and weights.worth(earlier) == least
-    }
+    invariant least == 64
+      or any earlier in sought.keys { earlier.detail == detail and weights.worth(earlier) == least }
 
-    if term.detail == detail { least = min(least, weights.worth(term)) }
+    if key.detail == detail { least = min(least, weights.worth(key)) }
   }
 
   least
@@ -58,10 +51,10 @@ pub spec fn due_for_detail(
   found: Profile,
   weights: any Weights,
 ) -> Int {
-  is_given = sought.terms.any(term => term.detail == detail)
-    and found.terms.any(term => term.detail == detail)
+  is_given =
+    sought.keys.any(key => key.detail == detail) and found.keys.any(key => key.detail == detail)
   if not is_given { return 0 }
-  is_agreed = any term in sought.terms { agrees(term, detail, found) }
+  is_agreed = any key in sought.keys { agrees(key, detail, found) }
   if is_agreed { least_worth(detail, sought, weights) } else { -4 }
 }
 
@@ -91,8 +84,8 @@ pub proof fn all_who_agree_earn_alike(
   other: Profile,
   weights: any Weights,
 ) {
-  require any term in sought.terms { agrees(term, detail, one) }
-  require any term in sought.terms { agrees(term, detail, other) }
+  require any key in sought.keys { agrees(key, detail, one) }
+  require any key in sought.keys { agrees(key, detail, other) }
 
   claim due_for_detail(detail, sought, one, weights)
     == due_for_detail(detail, sought, other, weights)
@@ -104,7 +97,7 @@ pub proof fn due_goes_by_worth(
   one: any Weights,
   other: any Weights,
 ) {
-  require every term in sought.terms { one.worth(term) == other.worth(term) }
+  require every key in sought.keys { one.worth(key) == other.worth(key) }
 
   claim due(sought, found, one) == due(sought, found, other)
 

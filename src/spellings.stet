@@ -2,10 +2,10 @@
 // have one in common. Each span of words is sounded out by `phonetics` and joined by `compounds`.
 part spellings_proofs
 
-import ./codes { Code }
 import ./compounds { Compounds, max_readings_with_guesses, Run }
 import ./doubles { without_doubles }
-import ./people
+import ./keys { Key }
+import ./people { Detail }
 import ./phonetics { Ending, Phonetics }
 import ./spelling_list { SpellingList, words_of_phrase }
 import ./words
@@ -33,81 +33,89 @@ pub fn Spellings.means_unknown(self, text: Str) -> Bool { @unknowns.has(words_of
 // Some neighbouring words of a text, from `start` up to but not including `end`.
 data Span { start: Size, end: Size }
 
-// One way to read some words. It's a guess if it cuts a word up where no space was written.
-pub data Key { code: Code, is_guess: Bool = false }
-
 // ## Keys
 
-// Returns each key of `text` once. Two texts agree if they have a key in common that isn't a guess
-// for both. So Nurahmad agrees with Nur Ahmed, but Alim doesn't with Kalim, though Ali is Cali.
-pub fn Spellings.keys(self, text: Str) -> List<Key> {
-  // A guess is only dropped where the text has the same key for certain, so that nobody is counted
-  // twice for it.
-  claim every key in @keys_of_all_spans(words.split(text)) {
-    result.has(key) or result.has(Key { code: key.code })
+// Returns each key of a detail once.
+pub fn Spellings.keys(self, detail: Detail, wording: Str) -> List<Key> {
+  claim every key in result { key.detail == detail }
+
+  // A guess is only dropped where the wording has the same key for certain, so that nobody is
+  // counted twice for it.
+  claim every key in @keys_of_all_spans(detail, words.split(wording)) {
+    result.has(key) or result.has(Key { ..key, is_guess: false })
   }
 
-  claim every key in result { not (key.is_guess and result.has(Key { code: key.code })) }
+  claim every key in result {
+    not (key.is_guess and result.has(Key { ..key, is_guess: false }))
+  }
 
-  keys = @keys_of_all_spans(words.split(text))
-  keys.filter(key => not (key.is_guess and keys.has(Key { code: key.code })))
+  found = @keys_of_all_spans(detail, words.split(wording))
+  found.filter(key => not (key.is_guess and found.has(key.as_written())))
 }
 
-fn Spellings.keys_of_all_spans(self, all_words: [Text]) -> List<Key> {
+fn Spellings.keys_of_all_spans(self, detail: Detail, all_words: [Text]) -> List<Key> {
   claim @runs_of(all_words) returns _
   claim every span: Span {
-    if @counts(all_words, span) { @keys_of_span(span, @runs_of(all_words)) returns _ }
+    if @counts(all_words, span) { @keys_of_span(detail, span, @runs_of(all_words)) returns _ }
   }
 
   claim every span: Span {
     if @counts(all_words, span) {
-      every key in @keys_of_span(span, @runs_of(all_words)) { result.has(key) }
+      every key in @keys_of_span(detail, span, @runs_of(all_words)) { result.has(key) }
     }
   }
 
   claim every key in result {
     any span: Span {
-      @counts(all_words, span) and @keys_of_span(span, @runs_of(all_words)).has(key)
+      @counts(all_words, span) and @keys_of_span(detail, span, @runs_of(all_words)).has(key)
     }
   }
 
   runs = @runs_of(all_words)
-  keys = spans_of(all_words.size)
+  found = spans_of(all_words.size)
     // Abd al Rahman isn't Abd al Karim.
     .filter(
       span => span.end - span.start == all_words.size or not @ignored.has(all_words[span.end - 1])
     )
-    .flat_map(span => @keys_of_span(span, runs))
-  without_repeats(keys)
+    .flat_map(span => @keys_of_span(detail, span, runs))
+  without_repeats(found)
 }
 
-fn without_repeats(keys: [Key]) -> List<Key> {
-  claim every key: Key { result.has(key) == keys.has(key) }
+fn without_repeats(found: [Key]) -> List<Key> {
+  claim every key: Key { result.has(key) == found.has(key) }
 
-  Set.of(keys).keys()
+  Set.of(found).keys()
 }
 
-fn Spellings.keys_of_span(self, span: Span, runs: Map<Span, Run>) -> List<Key> {
+fn Spellings.keys_of_span(self, detail: Detail, span: Span, runs: Map<Span, Run>) -> List<Key> {
   claim runs.get(span) is some(whole)
     and result == @make_keys(
+      detail,
       whole,
       @names_between(runs, span.start, span.end),
       words_between(runs, span.start, span.end),
     )
 
-  @make_keys(run_at(runs, span), @names_in(span, runs), words_in(span, runs))
+  @make_keys(detail, run_at(runs, span), @names_in(span, runs), words_in(span, runs))
 }
 
 // A span is read as one word, and then as its names joined. If a name of several words was among
 // them, its single words are joined too. Guesses take any room that's left.
-fn Spellings.make_keys(self, whole: Run, names: [Run], single_words: [Run]) -> List<Key> {
-  claim every reading in whole.readings.all { result.has(Key { code: codes.of(reading) }) }
+fn Spellings.make_keys(
+  self,
+  detail: Detail,
+  whole: Run,
+  names: [Run],
+  single_words: [Run],
+) -> List<Key> {
+  claim every key in result { key.detail == detail }
+  claim every reading in whole.readings.all { result.has(Key(detail, reading)) }
 
   var readings = Set.of(whole.readings.all + @compounds.join(names, @phonetics))
   if single_words.size > names.size { readings.extend(@compounds.join(single_words, @phonetics)) }
   guesses = whole.guesses.first_items(max(max_readings_with_guesses - readings.size, 0))
-  readings.map(reading => Key { code: codes.of(reading) })
-    + guesses.map(guess => Key { code: codes.of(guess), is_guess: true })
+  readings.map(reading => Key(detail, reading))
+    + guesses.map(guess => Key(detail, guess, is_guess: true))
 }
 
 // ## Runs of words

@@ -1,5 +1,6 @@
 import random
 import ./helpers { parse_spellings, sample_spellings, spellings_file }
+import ./keys { Code }
 
 fn share_a_key(one: [Key], other: [Key]) -> Bool {
   one.any(
@@ -9,7 +10,7 @@ fn share_a_key(one: [Key], other: [Key]) -> Bool {
 
 fn agree(file: Str, first: Str, second: Str) -> Bool {
   spellings = parse_spellings(file)
-  share_a_key(spellings.keys(first), spellings.keys(second))
+  share_a_key(spellings.keys(:name, first), spellings.keys(:name, second))
 }
 
 test "the sample joins spellings of one name" {
@@ -130,8 +131,8 @@ fn written(name: [Word]) -> Text { name.map(word => word.name).join(" ") }
 test "nicknames never take a key from a name" (name: Name, nicknames: FewWords) {
   if name.last() is some(:abd | :al | :abdul) { return }
   before = each(0..=nicknames.size)
-  longer = sample_spellings.keys(written(nicknames[..before] + name + nicknames[before..]))
-  expect sample_spellings.keys(written(name)).filter(key => not longer.has(key)) == []
+  longer = sample_spellings.keys(:name, written(nicknames[..before] + name + nicknames[before..]))
+  expect sample_spellings.keys(:name, written(name)).filter(key => not longer.has(key)) == []
 }
 
 // ## Words that are run together
@@ -152,7 +153,7 @@ fn names_of(file: Str) -> List<List<Text>> {
 fn expect_to_agree_when_run_together(spellings: Spellings, apart: [Text], together: [Text]) {
   (several, one) = (apart.join(" "), together.join("").replace(" ", ""))
   if several.words().count() > 6 { return }
-  expect (several, one, share_a_key(spellings.keys(several), spellings.keys(one)))
+  expect (several, one, share_a_key(spellings.keys(:name, several), spellings.keys(:name, one)))
     == (several, one, true)
 }
 
@@ -258,7 +259,7 @@ fn short_words(longest: Size) -> List<Text> {
 }
 
 fn expect_all_to_agree(spelled: [Text], spellings: Spellings = sample_spellings) {
-  keys = spelled.map(word => spellings.keys(word))
+  keys = spelled.map(word => spellings.keys(:name, word))
   for one, first in spelled {
     for other, second in spelled {
       expect (first, second, share_a_key(keys[one], keys[other])) == (first, second, true)
@@ -274,17 +275,17 @@ test "a word agrees with itself under any listed ending" {
 
 test "words whose letters agree still do once endings are listed" {
   letters_only = parse_spellings(spellings_file.replace("endings:", "#"))
-  for _, alike in short_words(4).group_by(word => letters_only.keys(word)) {
+  for _, alike in short_words(4).group_by(word => letters_only.keys(:name, word)) {
     expect_all_to_agree(alike)
   }
 }
 
 test "writing any letter twice leaves a word's keys as they were" {
   for word in short_words(4) {
-    keys = sample_spellings.keys(word)
+    keys = sample_spellings.keys(:name, word)
     for at in 0..word.size {
       doubled = word[..at + 1] + word[at..]
-      expect (doubled, sample_spellings.keys(doubled)) == (doubled, keys)
+      expect (doubled, sample_spellings.keys(:name, doubled)) == (doubled, keys)
     }
   }
 }
@@ -324,7 +325,7 @@ fn plain_reading(word: Str) -> Text {
 
 test "words that read alike with their doubles in agree" {
   for _, alike in short_words(5).group_by(word => plain_reading(word)) {
-    expect_all_to_agree(Map.of(alike, word => (sample_spellings.keys(word), word)).values())
+    expect_all_to_agree(Map.of(alike, word => (sample_spellings.keys(:name, word), word)).values())
   }
 }
 
@@ -405,7 +406,7 @@ test "letters that sound like an ending count as it, whatever other endings are 
     spelled = endings.map(ending => "karim{ending}")
     expect_all_to_agree(spelled, spellings)
     for word in spelled {
-      expect not share_a_key(spellings.keys(word), spellings.keys("karim"))
+      expect not share_a_key(spellings.keys(:name, word), spellings.keys(:name, "karim"))
     }
   }
 }
@@ -452,7 +453,7 @@ fn sharers(file: Str, names: [Text]) -> List<List<Text>> {
   spellings = parse_spellings(file)
   var by_key = Map<Code, List<Text>>()
   for name in names {
-    for key in spellings.keys(name) {
+    for key in spellings.keys(:name, name) {
       by_key.get_or_insert(key.code, []).push(if key.is_guess { "{name}?" } else { name })
     }
   }

@@ -112,24 +112,30 @@ proof fn words_shift(
 }
 
 // A name keeps all its keys, and so all its agreements, wherever it stands among other words.
-pub proof fn nicknames_take_no_key(spellings: Spellings, name: [Text], longer: [Text], at: Size) {
+pub proof fn nicknames_take_no_key(
+  spellings: Spellings,
+  detail: Detail,
+  name: [Text],
+  longer: [Text],
+  at: Size,
+) {
   require 1 <= name.size <= 6, not spellings.ignored.has(name[name.size - 1])
   require at + name.size <= longer.size, longer[at..at + name.size] == name
 
-  claim if spellings.keys_of_all_spans(name) returns own {
-    if spellings.keys_of_all_spans(longer) returns kept {
+  claim if spellings.keys_of_all_spans(detail, name) returns own {
+    if spellings.keys_of_all_spans(detail, longer) returns kept {
       every key in own { kept.has(key) }
     }
   }
 
-  if spellings.keys_of_all_spans(name) returns _ {
-    if spellings.keys_of_all_spans(longer) returns kept {
+  if spellings.keys_of_all_spans(detail, name) returns _ {
+    if spellings.keys_of_all_spans(detail, longer) returns kept {
       alone = spellings.runs_of(name)
       inside = spellings.runs_of(longer)
 
       prove every span: Span {
         if spellings.counts(name, span) {
-          every key in spellings.keys_of_span(span, alone) { kept.has(key) }
+          every key in spellings.keys_of_span(detail, span, alone) { kept.has(key) }
         }
       } by {
         if spellings.counts(name, span) {

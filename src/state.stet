@@ -9,8 +9,8 @@ import ./registry { Registry, Search, SearchId }
 import ./spellings { Spellings }
 import ./switchboard { Line, Status, Switchboard }
 
-// One change may write 64 MiB, and a search can have over a thousand terms.
-const respelling_batch_terms = 5_000
+// One change may write 64 MiB, and a search can have over a thousand keys.
+const respelling_batch_keys = 5_000
 
 pub type State {
   pub readonly registry: Registry = Registry(),
@@ -86,10 +86,10 @@ pub fn State.remove_search(edit self, id: SearchId) {
 pub fn State.respell_some(edit self, ids: [SearchId], spellings: Spellings) -> Size {
   claim if succeeds { result <= ids.size and (result > 0 or ids.is_empty()) }
 
-  var terms = 0
+  var keys = 0
   for done, id in ids {
-    if terms >= respelling_batch_terms { return done }
-    terms += @registry.respell(id, spellings)
+    if keys >= respelling_batch_keys { return done }
+    keys += @registry.respell(id, spellings)
   }
 
   ids.size
