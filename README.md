@@ -187,7 +187,7 @@ Each direction is scored separately, by comparing whom one caller seeks with who
   earn alike. Seeking a rare name with a common nickname beside it earns only what the nickname does.
 - An ignored word makes nothing rarer, unless it's part of a listed name. So al-Masri weighs the same
   as el-Masri, and Kakuma camp as Kakuma.
-- Years of birth earn 4, 3, 2 or 1 if both guesses fit within 3, 6, 12 or 24 years. If they're more
+- Years of birth earn 4, 3, 2 or 1 if both estimates fit within 3, 6, 12 or 24 years. If they're more
   than five years apart, they lose 4 instead.
 
 A pair's score is that of its weaker direction. The two *match* at 7, and are *promising* at 10. A
@@ -251,7 +251,7 @@ a run-together word. These rules start from the keys, so they don't say that the
 - A rarer key never weighs less, and one that's twice as rare weighs more.
 - Any two callers who agree with a detail earn the same for it, whichever of its keys they share.
   That's no more than its commonest key is worth.
-- A guess at a birth year that's out by up to five years never scores below 0, though it may earn less
+- An estimate of a birth year that's out by up to five years never scores below 0, though it may earn less
   than a closer one.
 
 **Spellings.** These hold for any list.

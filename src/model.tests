@@ -75,8 +75,8 @@ fn Model.fit(self, sought: Who, found: Who) -> Int {
     points += if sought.family == found.family { @rarity(holders) } else { -4 }
   }
 
-  if sought.born is some(guess) and found.born is some(year) {
-    points += match (Int(guess) - year).abs() {
+  if sought.born is some(estimate) and found.born is some(year) {
+    points += match (Int(estimate) - year).abs() {
       0..=2 => 4
       3..=5 => 3
       else => -4
@@ -99,7 +99,10 @@ fn Model.counts_as_match(self, one: Int, other: Int) -> Bool {
 fn Model.rivals(self, one: Int, other: Int) -> List<Int> {
   bar = max(7, @score(one, other) - 3)
   [one, other].flat_map(side => @callers.keys().filter(rival => {
-    rival != one and rival != other and @score(side, rival) >= bar and not @is_ended(side, rival)
+    rival != one
+      and rival != other
+      and @score(side, rival) >= bar
+      and not @is_ruled_out(side, rival)
   }))
 }
 
@@ -110,7 +113,7 @@ fn Model.queue(self) -> List<(Int, Int)> {
     for other in ids {
       is_due =
         ids.any(best => @score(one, best) >= 10 and @score(one, other) >= @score(one, best) - 3)
-      is_decided = @is_ended(one, other) or @caller(one).partner == other
+      is_decided = @is_ruled_out(one, other) or @caller(one).partner == other
       if is_due and not is_decided { waiting.push_unique(pair(one, other)) }
     }
   }
@@ -121,7 +124,7 @@ fn Model.queue(self) -> List<(Int, Int)> {
 fn Model.weak_pairs(self) -> List<(Int, Int)> {
   ids = @callers.keys()
   ids.flat_map(one => ids.map(other => (one, other))).filter(((one, other)) => {
-    is_decided = @is_ended(one, other) or @caller(one).partner == other
+    is_decided = @is_ruled_out(one, other) or @caller(one).partner == other
     one < other and 7 <= @score(one, other) <= 9 and not is_decided
   })
 }
@@ -135,7 +138,7 @@ fn Model.edit_caller(edit self, id: Int, make_edit: fn(edit Caller)) {
   make_edit(edit caller)
 }
 
-fn Model.is_ended(self, one: Int, other: Int) -> Bool {
+fn Model.is_ruled_out(self, one: Int, other: Int) -> Bool {
   @rejected.has(pair(one, other)) or @declined.has(pair(one, other))
 }
 
@@ -200,7 +203,7 @@ fn Both.approve(edit self, one: Int, other: Int, names_rivals: Bool) {
   rivals = @model.rivals(one, other)
   is_allowed = @model.score(one, other) >= 7
     and (names_rivals or rivals.is_empty())
-    and not @model.is_ended(one, other)
+    and not @model.is_ruled_out(one, other)
     and [one, other].all(id => @model.caller(id).partner is none)
     and (rivals + [one, other]).all(id => @model.open_questions(id).is_empty())
   named = rivals.filter(_ => names_rivals).map(id => SearchId(id))
@@ -224,7 +227,7 @@ fn Both.yes(edit self, id: Int) {
 fn Both.ask(edit self, id: Int, text: Str) {
   is_allowed = @model.caller(id).questions.size < 10
     and @model.callers.any(
-      (other, _) => @model.counts_as_match(id, other) and not @model.is_ended(id, other)
+      (other, _) => @model.counts_as_match(id, other) and not @model.is_ruled_out(id, other)
     )
   number = @model.caller(id).ever_asked + 1
   was_accepted = @accepts(real => {

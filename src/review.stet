@@ -42,7 +42,7 @@ spec fn is_due(state: State, queue: Queue, one: SearchId, other: SearchId) -> Bo
 
   belongs
     and state.switchboard.offer_to(one)?.partner != other
-    and not state.switchboard.has_ended(one, other)
+    and not state.switchboard.has_ruling(one, other)
 }
 
 spec fn Position.is_after(self, one: SearchId, other: SearchId) -> Bool {
@@ -55,7 +55,7 @@ spec fn lists(entries: [Entry], one: SearchId, other: SearchId) -> Bool {
 
 // No pair on a shortlist is left out, unless it has been ruled out or has its offer.
 pub proof fn shortlists_are_due(state: State, one: SearchId, other: SearchId) {
-  require is_shortlisted(state, one, other), not state.switchboard.has_ended(one, other)
+  require is_shortlisted(state, one, other), not state.switchboard.has_ruling(one, other)
   require state.switchboard.offer_to(one)?.partner != other
   require state.switchboard.offer_to(other)?.partner != one
 

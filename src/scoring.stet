@@ -15,7 +15,7 @@ const assumed_strangers = 1_024
 // A disagreement costs less than a rare detail earns, since people marry, move and misremember.
 const disagreement = -4
 
-const guessing_slack = 5  // Years of birth disagree only if they're further apart than this.
+const birth_slack = 5  // Years of birth disagree only if they're further apart than this.
 
 pub const max_points = 64
 
@@ -149,16 +149,17 @@ fn Profile.agrees_with(self, other: Profile, detail: Detail) -> Bool {
   agree_on(detail, @keys, other.keys)
 }
 
-// The fewer years it takes to cover both guesses, the less likely it is that they agree by chance.
+// The fewer years it takes to cover both estimates, the less likely it is that they agree by
+// chance.
 pub fn birth_points(sought: Years?, found: Years?) -> Points {
-  // A guess that's out by five years or less never counts against a pair, and nor does no guess.
+  // An estimate that's out by five years or less never counts against a pair, and nor does none.
   claim (result < 0)
     == (sought is some(a) and found is some(b) and (a.last + 5 < b.first or b.last + 5 < a.first))
   claim result == due_for_birth(sought, found)
 
   (some(one), some(other)) = (sought, found) else return 0
   gap = max(one.first, other.first) - min(one.last, other.last)
-  if gap > guessing_slack { return disagreement }
+  if gap > birth_slack { return disagreement }
   points_for_span(max(one.last, other.last) - min(one.first, other.first) + 1)
 }
 

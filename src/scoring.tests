@@ -60,7 +60,7 @@ test "a sister doesn't fit, however much else she shares" {
   expect fit_of("name=Amina; {family}", "name=Fatima; {family}") is none
 }
 
-test "a guessed age may be five years out, and a vague one earns nothing" {
+test "an estimated age may be five years out, and a vague one earns nothing" {
   expect [1990, 1992, 1993, 1995, 1996, 1984].map(year => {
     birth_points(born(1990, 1990), born(year, year))
   }) == [4, 4, 3, 3, -4, -4]

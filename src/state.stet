@@ -235,15 +235,15 @@ pub fn State.approve(edit self, one: SearchId, other: SearchId, passed_over: [Se
     }
   }
 
-  // Nothing else is a reason to refuse, but that one of the two has an offer, the pair has ended or
-  // an answer is awaited.
+  // Nothing else is a reason to refuse, but that one of the two has an offer, the pair is ruled out
+  // or an answer is awaited.
   claim if (old @registry).seek_each_other(one, other)
       and (old self).names_near_ties(one, other, passed_over)
       and (old self).names_near_ties(other, one, passed_over) {
     succeeds
       == ((old @switchboard).offer_to(one) is none
         and (old @switchboard).offer_to(other) is none
-        and not (old @switchboard).has_ended(one, other)
+        and not (old @switchboard).has_ruling(one, other)
         and not (old self).awaits_an_answer(one, other)
         and not (old self).awaits_an_answer(other, one))
   }
@@ -272,7 +272,7 @@ pub spec fn State.nearly_ties(self, search: SearchId, chosen: SearchId, rival: S
   rival != chosen
     and @registry.seek_each_other(search, rival)
     and @registry.score(search, rival) >= @registry.score(search, chosen) - 3
-    and not @switchboard.has_ended(search, rival)
+    and not @switchboard.has_ruling(search, rival)
 }
 
 spec fn State.names_near_ties(self, search: SearchId, chosen: SearchId, named: [SearchId]) -> Bool {
@@ -308,7 +308,7 @@ pub fn State.ask(edit self, id: SearchId, text: Message) -> Int {
 
 spec fn State.may_be_asked(self, id: SearchId) -> Bool {
   @switchboard.offer_to(id) is not none or any other: SearchId {
-    @registry.seek_each_other(id, other) and not @switchboard.has_ended(id, other)
+    @registry.seek_each_other(id, other) and not @switchboard.has_ruling(id, other)
   }
 }
 

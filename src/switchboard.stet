@@ -29,13 +29,13 @@ pub fn Status.offer(self) -> Int? {
 pub data Offer { partner: SearchId, number: Int, has_agreed: Bool = false }
 
 // Who ruled a pair out: a caseworker, or one of the two callers.
-pub type Ending = rejected | declined
+pub type Ruling = rejected | declined
 
 // A line for a caller. Each caller's are numbered from 1, through all of their introductions.
 pub data Line { number: Int, text: Text }
 
 // How many offers and lines a caller has ever been sent or has waiting, and how many times they've
-// said no. Unlike an Ending, that outlasts the search that was refused.
+// said no. Unlike a Ruling, that outlasts the search that was refused.
 data Counts { offers: Int = 0, lines: Int = 0, noes: Int = 0 }
 
 pub type Switchboard {
@@ -43,10 +43,10 @@ pub type Switchboard {
   ended_offers: store.Table<SearchId, Offer> = store.Table(),  // which may still be refused
   lines: store.Table<(SearchId, Int), Text> = store.Table(),   // by receiver and number
   counts: store.Table<SearchId, Counts> = store.Table(),
-  endings: store.Table<(SearchId, SearchId), Ending> = store.Table(),  // in both orders
+  rulings: store.Table<(SearchId, SearchId), Ruling> = store.Table(),  // in both orders
 }
 
-pub Switchboard is store.Tables
+pub Switchboard is store.Tables { rulings as "endings" }
 
 pub fn Switchboard.new() -> Switchboard { Switchboard {} }
 
@@ -79,12 +79,12 @@ pub spec fn Switchboard.both_said_yes(self, id: SearchId) -> Bool {
 }
 
 pub spec fn Switchboard.said_no(self, id: SearchId, partner: SearchId) -> Bool {
-  @endings.row((id, partner)) == some(Ending.declined)
+  @rulings.row((id, partner)) == some(Ruling.declined)
 }
 
 // A caseworker rejected the pair, or one of the two said no.
-pub spec fn Switchboard.has_ended(self, one: SearchId, other: SearchId) -> Bool {
-  @endings.row((one, other)) is not none or @endings.row((other, one)) is not none
+pub spec fn Switchboard.has_ruling(self, one: SearchId, other: SearchId) -> Bool {
+  @rulings.row((one, other)) is not none or @rulings.row((other, one)) is not none
 }
 
 pub spec fn Switchboard.line_for(self, id: SearchId, number: Int) -> Text? {
@@ -136,9 +136,9 @@ pub fn Switchboard.are_partners(self, one: SearchId, other: SearchId) -> Bool {
 }
 
 pub fn Switchboard.is_ruled_out(self, one: SearchId, other: SearchId) -> Bool {
-  claim result == @has_ended(one, other)
+  claim result == @has_ruling(one, other)
 
-  @endings.has((one, other)) or @endings.has((other, one))
+  @rulings.has((one, other)) or @rulings.has((other, one))
 }
 
 pub fn Switchboard.no_count(self, id: SearchId) -> Int {
@@ -182,7 +182,7 @@ fn Switchboard.has_agreed_to(self, id: SearchId, partner: SearchId) -> Bool {
 }
 
 fn Switchboard.is_declined(self, one: SearchId, other: SearchId) -> Bool {
-  @endings.get((one, other)) is some(:declined) or @endings.get((other, one)) is some(:declined)
+  @rulings.get((one, other)) is some(:declined) or @rulings.get((other, one)) is some(:declined)
 }
 
 // ## What a caseworker does
@@ -191,7 +191,7 @@ fn Switchboard.is_declined(self, one: SearchId, other: SearchId) -> Bool {
 pub fn Switchboard.introduce(edit self, one: SearchId, other: SearchId) {
   claim if (old self).said_no(one, other) or (old self).said_no(other, one) { fails }
   claim succeeds
-    == (not (old self).has_ended(one, other)
+    == (not (old self).has_ruling(one, other)
       and (old self).offer_to(one) is none
       and (old self).offer_to(other) is none)
   claim if succeeds {
@@ -238,8 +238,8 @@ pub fn Switchboard.reject(edit self, one: SearchId, other: SearchId) {
 // Takes back a rejection.
 pub fn Switchboard.reopen(edit self, one: SearchId, other: SearchId) {
   if @is_declined(one, other) { fail Refusal.declined }
-  @endings.remove((one, other))
-  @endings.remove((other, one))
+  @rulings.remove((one, other))
+  @rulings.remove((other, one))
 }
 
 // ## What a caller does
@@ -386,15 +386,15 @@ pub fn Switchboard.forget(edit self, id: SearchId) {
   if @partner(id) is some(partner) { @disconnect(id, partner) }
   @ended_offers.remove(id)
   @counts.remove(id)
-  for (_, other) in @endings.all().under(id).keys() {
-    @endings.remove((id, other))
-    @endings.remove((other, id))
+  for (_, other) in @rulings.all().under(id).keys() {
+    @rulings.remove((id, other))
+    @rulings.remove((other, id))
   }
 }
 
-fn Switchboard.rule_out(edit self, one: SearchId, other: SearchId, ending: Ending) {
-  @endings.put((one, other), ending)
-  @endings.put((other, one), ending)
+fn Switchboard.rule_out(edit self, one: SearchId, other: SearchId, ruling: Ruling) {
+  @rulings.put((one, other), ruling)
+  @rulings.put((other, one), ruling)
 }
 
 fn Switchboard.disconnect(edit self, one: SearchId, other: SearchId) {
@@ -440,7 +440,7 @@ pub fn Switchboard.offers_are_sound(
     (some(earlier), some(offer)) => offer.partner == earlier.partner
     (none, some(offer)) => {
       not offer.has_agreed
-        and not before.endings.has((id, offer.partner))
+        and not before.rulings.has((id, offer.partner))
         and is_match(id, offer.partner)
     }
   })
@@ -458,9 +458,9 @@ pub fn Switchboard.keeps_every_no(
   before: Switchboard,
   is_open: fn(SearchId) -> Bool,
 ) -> Bool {
-  @endings.all_changes(before.endings, (key, old_ending, new_ending) => {
-    old_ending is not some(:declined)
-      or new_ending is some(:declined)
+  @rulings.all_changes(before.rulings, (key, old_ruling, new_ruling) => {
+    old_ruling is not some(:declined)
+      or new_ruling is some(:declined)
       or not is_open(key.0)
       or not is_open(key.1)
   })

@@ -74,7 +74,7 @@ test "nothing is kept of a search that's forgotten" {
   board.reject(stranger, amina)
   board.forget(amina)
   expect board.status(hassan) == :searching
-  expect board.offers.size() + board.lines.size() + board.endings.size() == 0
+  expect board.offers.size() + board.lines.size() + board.rulings.size() == 0
   expect not board.counts.has(amina) and not board.ended_offers.has(amina)
 }
 
