@@ -34,8 +34,8 @@ pub State is saved_state.Stored {
 
     tx.guard_rule("an offer is only for two who match, and starts unanswered", offers_are_sound)
 
-    lines_have_consent = board.lines_have_consent(before.switchboard)
-    kept_consent = tx.keeps_rule("a line's speaker has already said yes", lines_have_consent)
+    speakers_had_agreed = board.speakers_had_agreed(before.switchboard)
+    kept_consent = tx.keeps_rule("a line's speaker has already said yes", speakers_had_agreed)
     proved require kept_consent
 
     keeps_every_no = board.keeps_every_no(before.switchboard, id => after.registry.has(id))
@@ -217,10 +217,6 @@ fn State.as_offered(self, search: SearchId, partner: SearchId) -> Candidate {
 // last looked can't be passed over unseen.
 pub fn State.approve(edit self, one: SearchId, other: SearchId, passed_over: [SearchId]) {
   claim if succeeds { (old @registry).seek_each_other(one, other) }
-  claim if (old @switchboard).said_no(one, other) or (old @switchboard).said_no(other, one) {
-    fails
-  }
-
   claim if succeeds {
     (old self).names_near_ties(one, other, passed_over)
       and (old self).names_near_ties(other, one, passed_over)

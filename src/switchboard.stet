@@ -171,10 +171,9 @@ fn Switchboard.connected_partner(self, id: SearchId) -> SearchId? {
   if @has_agreed_to(id, partner) and @has_agreed_to(partner, id) { partner } else { none }
 }
 
-// Returns the caller's partner, if that partner has said yes. Nobody else may leave them a line.
-fn Switchboard.willing_partner(self, id: SearchId) -> SearchId? {
-  partner = try @partner(id)
-  if @has_agreed_to(partner, id) { partner } else { none }
+// The speaker has said yes to the receiver, whose offer is of the speaker, answered or not.
+fn Switchboard.may_leave_line(self, speaker: SearchId, receiver: SearchId) -> Bool {
+  @has_agreed_to(speaker, receiver) and @partner(receiver) == speaker
 }
 
 fn Switchboard.has_agreed_to(self, id: SearchId, partner: SearchId) -> Bool {
@@ -185,11 +184,22 @@ fn Switchboard.is_declined(self, one: SearchId, other: SearchId) -> Bool {
   @rulings.get((one, other)) is some(:declined) or @rulings.get((other, one)) is some(:declined)
 }
 
+// ## Counting
+
+// Returns the caller's new counts.
+fn Switchboard.add_to_counts(edit self, id: SearchId, added: Counts) -> Counts {
+  var counts = @counts.get(id) else Counts {}
+  counts.offers += added.offers
+  counts.lines += added.lines
+  counts.noes += added.noes
+  @counts.put(id, counts)
+  counts
+}
+
 // ## What a caseworker does
 
 // Makes each of the two an offer.
 pub fn Switchboard.introduce(edit self, one: SearchId, other: SearchId) {
-  claim if (old self).said_no(one, other) or (old self).said_no(other, one) { fails }
   claim succeeds
     == (not (old self).has_ruling(one, other)
       and (old self).offer_to(one) is none
@@ -214,10 +224,8 @@ pub fn Switchboard.check_free(self, one: SearchId, other: SearchId) {
 }
 
 fn Switchboard.make_offer(edit self, id: SearchId, partner: SearchId) {
-  var counts = @counts.get(id) else Counts {}
-  counts.offers += 1
-  @counts.put(id, counts)
-  @offers.put(id, Offer { partner, number: counts.offers })
+  number = @add_to_counts(id, Counts { offers: 1 }).offers
+  @offers.put(id, Offer { partner, number })
   @ended_offers.remove(id)
 }
 
@@ -274,9 +282,7 @@ pub fn Switchboard.decline(edit self, id: SearchId, number: Int) {
   }
 
   partner = numbered(@offers.get(id) else @ended_offers.get(id), number).partner
-  var counts = @counts.get(id) else Counts {}
-  counts.noes += 1
-  @counts.put(id, counts)
+  _ = @add_to_counts(id, Counts { noes: 1 })
   @rule_out(id, partner, :declined)
   if @offers.has(id) { @disconnect(id, partner) }
   @ended_offers.remove(id)
@@ -316,12 +322,10 @@ pub fn Switchboard.say(edit self, id: SearchId, text: Str) {
   }
 
   partner = @partner(id) else fail Refusal.unconnected
-  if @willing_partner(partner) != id { fail Refusal.unconnected }
+  if not @may_leave_line(id, partner) { fail Refusal.unconnected }
   if @lines.count_under(partner) >= max_kept_lines { fail Refusal.full }
-  var counts = @counts.get(partner) else Counts {}
-  counts.lines += 1
-  @counts.put(partner, counts)
-  @lines.insert((partner, counts.lines), text)
+  number = @add_to_counts(partner, Counts { lines: 1 }).lines
+  @lines.insert((partner, number), text)
 }
 
 // Erases the lines that a caller has been sent, up to and including the one numbered `last`.
@@ -412,14 +416,14 @@ fn Switchboard.end_offer(edit self, id: SearchId) {
     if other != id { @is_unchanged_for(old self, other) }
   }
 
-  if @offers.get(id) is some(offer) { @ended_offers.put(id, offer) }
+  if @offers.get(id) is some(offer) {
+    @ended_offers.put(id, offer)
 
-  // Greetings that the caller never agreed to hear give their numbers back, or a gap would tell of
-  // them.
-  if @offers.get(id) is some(offer) and not offer.has_agreed {
-    var counts = @counts.get(id) else Counts {}
-    counts.lines -= @lines.count_under(id)
-    @counts.put(id, counts)
+    // Greetings that the caller never agreed to hear give their numbers back, or a gap would tell
+    // of them.
+    if not offer.has_agreed {
+      _ = @add_to_counts(id, Counts { lines: -@lines.count_under(id) })
+    }
   }
 
   @offers.remove(id)
@@ -446,9 +450,12 @@ pub fn Switchboard.offers_are_sound(
   })
 }
 
-pub fn Switchboard.lines_have_consent(self, before: Switchboard) -> Bool {
+// A line is saved only once its speaker has said yes. It may still be waiting for its receiver's.
+pub fn Switchboard.speakers_had_agreed(self, before: Switchboard) -> Bool {
   @lines.all_changes(before.lines, (key, _, line) => {
-    line is none or before.willing_partner(key.0) is not none
+    (receiver, _) = key
+    line is none
+      or (before.partner(receiver) is some(speaker) and before.may_leave_line(speaker, receiver))
   })
 }
 
