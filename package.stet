@@ -14,7 +14,7 @@ limits src/main.stet
   // The code that answers a caller can't look at what anyone wrote, or at who matches.
   only src/caseworkers may use src/reports.stet
   only src/caseworkers, src/reports may use src/review.stet
-  only src/review, src/reports may use src/state.State.rivals
+  only src/review, src/reports may use src/state.State.rivals, src/state.State.check_comparable
   only src/reports may use src/registry.Registry.get, src/registry.Registry.fit, src/switchboard.Switchboard.no_count
   only src/questions, src/reports may use src/questions.Questions.held_by
   only src/state, src/review may use src/registry.Registry.matches, src/registry.Registry.matching_effort, src/registry.Registry.is_match, src/registry.Registry.weaker_fit

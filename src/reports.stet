@@ -19,14 +19,12 @@ pub fn page(state: State, listed: Page) -> Text {
   lines
 }
 
-// This is refused unless the two match or have their offer, so that a caseworker can't browse
-// everyone's details.
 pub fn comparison(state: State, one: SearchId, other: SearchId) -> Text {
   claim succeeds == state.may_be_compared(one, other)
 
-  rivals = state.rivals(one, other)
+  state.check_comparable(one, other)
   var lines = direction(state.registry, one, other) + direction(state.registry, other, one)
-  for rival in rivals {
+  for rival in state.rivals(one, other) {
     lines.add("RIVAL {ids(rival.search, rival.candidate.id)} score={rival.candidate.score}\n")
   }
 

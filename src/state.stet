@@ -168,9 +168,27 @@ pub spec fn State.may_be_compared(self, one: SearchId, other: SearchId) -> Bool 
     or (@registry.has(one) and @registry.has(other) and @switchboard.have_their_offer(one, other))
 }
 
-// Fails unless the two match or have their offer. Either way, the rivals go by today's scores.
-pub fn State.rivals(self, one: SearchId, other: SearchId) -> List<Rival> {
+// A caseworker may only compare two who match or have their offer, and so can't browse everyone's
+// details.
+pub fn State.check_comparable(self, one: SearchId, other: SearchId) {
   claim succeeds == @may_be_compared(one, other)
+
+  are_offered =
+    @registry.has(one) and @registry.has(other) and @switchboard.are_partners(one, other)
+  if not are_offered { @check_match(one, other) }
+}
+
+// A second search that doesn't exist is just one that the first doesn't match.
+fn State.check_match(self, one: SearchId, other: SearchId) {
+  claim succeeds == @registry.seek_each_other(one, other)
+
+  if not @registry.has(one) { fail Refusal.missing }
+  if not @registry.is_match(one, other) { fail Refusal.unmatched }
+}
+
+// Goes by what two open searches score today, whether or not they match.
+pub fn State.rivals(self, one: SearchId, other: SearchId) -> List<Rival> {
+  claim succeeds == (@registry.has(one) and @registry.has(other))
   claim if succeeds {
     every id: SearchId {
       (any rival in result { rival.candidate.id == id })
@@ -182,7 +200,7 @@ pub fn State.rivals(self, one: SearchId, other: SearchId) -> List<Rival> {
 }
 
 fn State.rivals_for(self, search: SearchId, chosen_id: SearchId) -> List<Rival> {
-  claim succeeds == @may_be_compared(search, chosen_id)
+  claim succeeds == (@registry.has(search) and @registry.has(chosen_id))
   claim if succeeds {
     every rival in result {
       rival.search == search
@@ -200,17 +218,11 @@ fn State.rivals_for(self, search: SearchId, chosen_id: SearchId) -> List<Rival> 
   }
 
   matches = @registry.matches(search)
-  chosen =
-    matches.first_where(candidate => candidate.id == chosen_id) else @as_offered(search, chosen_id)
+  chosen = matches.first_where(candidate => candidate.id == chosen_id)
+    else Candidate { id: chosen_id, score: @registry.weaker_fit(search, chosen_id) }
   matches
     .filter(rival => rival.is_rival_of(chosen) and not @switchboard.is_ruled_out(search, rival.id))
     .map(candidate => Rival { search, candidate })
-}
-
-// Returns a search's partner as a candidate, for when the two no longer match.
-fn State.as_offered(self, search: SearchId, partner: SearchId) -> Candidate {
-  if not @switchboard.are_partners(search, partner) { fail Refusal.unmatched }
-  Candidate { id: partner, score: @registry.weaker_fit(search, partner) }
 }
 
 // The caseworker has to name each rival that they're passing over, so one who called after they
@@ -248,8 +260,8 @@ pub fn State.approve(edit self, one: SearchId, other: SearchId, passed_over: [Se
     @switchboard.offer_to(one)?.partner == other and @switchboard.offer_to(other)?.partner == one
   }
 
+  @check_match(one, other)
   rivals = @rivals(one, other)
-  if not @registry.is_match(one, other) { fail Refusal.unmatched }
   for rival in rivals {
     if not passed_over.has(rival.candidate.id) { fail Refusal.rivals }
   }
