@@ -8,8 +8,8 @@ import ./spellings { Spellings }
 import ./state { State }
 import ./tickets
 
-pub const amina = "name=Amina; family=Warsame"
-pub const hassan = "name=Hassan; family=Warsame"
+pub const amina = "name=Amina; family=Yusuf"
+pub const hassan = "name=Hassan; family=Yusuf"
 
 pub const spellings_file: Str = embed "../spellings.txt"
 

@@ -4,12 +4,10 @@ import server/scenarios {
   close, count_files_containing, day, kill, power_loss, run_command, server_log, set_disk_fault,
   start, wait, write_bytes, write_file,
 }
-import ./helpers { in_every_detail, spellings_file }
+import ./helpers { amina, hassan, in_every_detail, spellings_file }
 
 with scenarios
 
-const amina = "name=Amina; family=Yusuf; home=Baidoa"
-const hassan = "name=Hassan; family=Yusuf; home=Baidoa"
 const token = "a-token-of-sixteen-bytes"
 
 fn with_server(scenario: fn()) {
@@ -59,12 +57,16 @@ fn file_both() -> (Text, Text) {
   (file("amina", amina, hassan), file("hassan", hassan, amina))
 }
 
-// The same, and then Maya approves the pair.
-fn introduce_both() -> (Text, Text) {
-  both = file_both()
+// Maya approves the searches 1 and 2, and both callers are told.
+fn approve_both() {
   expect send("maya", "APPROVE 1 2") == "OK"
   for caller in ["amina", "hassan"] { expect receive(caller) == "STATUS offered 1" }
+}
 
+// Does `file_both`, and then `approve_both`.
+fn introduce_both() -> (Text, Text) {
+  both = file_both()
+  approve_both()
   both
 }
 
@@ -75,15 +77,6 @@ fn connect_both() -> (Text, Text) {
   expect send("hassan", "YES 1") == "OK\nSTATUS connected 1"
   expect receive("amina") == "STATUS connected 1"
   both
-}
-
-const born_1990 = "name=Amina; family=Yusuf; born=1990"
-const born_1988 = "name=Hassan; family=Yusuf; born=1988"
-
-// Like `file_both`, with years of birth.
-fn file_siblings() -> (Text, Text) {
-  sign_in("maya")
-  (file("amina", born_1990, born_1988), file("hassan", born_1988, born_1990))
 }
 
 // ## Starting
@@ -112,7 +105,7 @@ test "half of the TLS settings doesn't mean serving in the clear" {
 
 test "each search is saved and gets a ticket of its own, which isn't saved" {
   with_server(() => {
-    ticket = file("amina", amina, hassan)
+    ticket = file("amina", "{amina}; home=Baidoa", hassan)
     expect ticket.size == 39 and ticket != file("again", amina, hassan)
     expect count_files_containing("Baidoa") > 0
     expect count_files_containing(ticket) + count_files_containing(ticket.replace("-", "")) == 0
@@ -246,7 +239,7 @@ test "a caller may wait on the line, and mistype, but a silent stranger is dropp
 
 test "withdrawing ends all of a search's connections, and erases it from the disk within a day" {
   with_server(() => {
-    ticket = file("phone", amina, hassan)
+    ticket = file("phone", "{amina}; home=Baidoa", "{hassan}; home=Baidoa")
     expect send("office", "RESUME {ticket}") == "OK\nSTATUS searching"
     expect send("phone", "WITHDRAW") == "OK\nSTATUS closed"
     expect receive("office") == "STATUS closed"
@@ -261,8 +254,12 @@ test "withdrawing ends all of a search's connections, and erases it from the dis
 
 test "a caseworker sees a promising pair, and why it's promising" {
   with_server(() => {
-    _ = file("amina", "{amina}; born=1990", "name=Xasan; family=Yousef; mother=Hodan")
-    _ = file("hassan", "{hassan}; mother=Sahra; note=a scar", "name=Aamino; born=1988-1992")
+    _ = file("amina", "{amina}; home=Baidoa; born=1990", "name=Xasan; family=Yousef; mother=Hodan")
+    _ = file(
+      "hassan",
+      "{hassan}; home=Baidoa; mother=Sahra; note=a scar",
+      "name=Aamino; born=1988-1992",
+    )
     sign_in("maya")
     expect send("maya", "REVIEW") == "PAIR 1 2 score=13 rivals=0\nOK"
     expect send("maya", "REVIEW 1 3") == "OK"
@@ -306,11 +303,11 @@ test "a caseworker can remove a search that was filed twice" {
     for connection in ["hassan", "again"] { _ = file(connection, hassan, amina) }
 
     sign_in("maya")
-    expect send("maya", "REVIEW") == "PAIR 1 2 score=25 rivals=1\nPAIR 1 3 score=25 rivals=1\nOK"
-    expect send("maya", "COMPARE 1 3").ends_with("\nRIVAL 1 2 score=25\nOK")
+    expect send("maya", "REVIEW") == "PAIR 1 2 score=17 rivals=1\nPAIR 1 3 score=17 rivals=1\nOK"
+    expect send("maya", "COMPARE 1 3").ends_with("\nRIVAL 1 2 score=17\nOK")
     expect send("maya", "REMOVE 2") == "OK"
     expect receive("hassan") == "STATUS closed"
-    expect send("maya", "REVIEW") == "PAIR 1 3 score=28 rivals=0\nOK"
+    expect send("maya", "REVIEW") == "PAIR 1 3 score=19 rivals=0\nOK"
   })
 }
 
@@ -409,7 +406,7 @@ test "following MORE lists each of 900 weak pairs once, in order" {
 
 // Amina seeks her brother by one of these names, and he gives the other. Maya signs in.
 fn file_brother_as(one: Str, other: Str) {
-  sister = "name=Amina; family=Yusuf; born=1990"
+  sister = "{amina}; born=1990"
   (sought, given) = each((one, other), (other, one))
   _ = file("sister", sister, "name={sought}; family=Yusuf; born=1985")
   _ = file("brother", "name={given}; family=Yusuf; born=1985", sister)
@@ -452,7 +449,7 @@ test "names that only begin with the same ignored words don't match" {
 // tells them apart, so the caseworker has to be shown a tie.
 fn expect_descriptions_to_tie(sought: Str, odd: Str, usual: Str, score: Int) {
   with_server(() => {
-    brother = "name=Hassan; family=Yusuf; born=1985"
+    brother = "{hassan}; born=1985"
     _ = file("1", brother, sought)
     _ = file("2", odd, brother)
     for id in 3..=17 { _ = file("{id}", usual, brother) }
@@ -569,9 +566,9 @@ test "a run-together name matches its words written apart, but not another run-t
 
 test "one more spelling of a name takes no match from a run-together name" {
   with_server(() => {
-    sister = "name=Amina; family=Warsame; born=1990"
-    _ = file("brother", "name=Maxamed Cali; family=Warsame; born=1988", sister)
-    _ = file("sister", sister, "name=Mohamedali; family=Warsame; born=1988")
+    sister = "{amina}; born=1990"
+    _ = file("brother", "name=Maxamed Cali; family=Yusuf; born=1988", sister)
+    _ = file("sister", sister, "name=Mohamedali; family=Yusuf; born=1988")
     sign_in("before")
     expect send("before", "REVIEW") == "PAIR 1 2 score=23 rivals=0\nOK"
 
@@ -697,7 +694,7 @@ test "even a perfect match waits for a caseworker, and then for both callers" {
 
 test "a match in one direction tells neither caller anything, and can't be approved" {
   with_server(() => {
-    _ = file("amina", amina, hassan)
+    _ = file("amina", "{amina}; home=Baidoa", hassan)
     _ = file(
       "hassan",
       hassan,
@@ -746,7 +743,7 @@ test "a caller hears the same whether or not someone who fits has called" {
 test "a rival who calls after the caseworker has looked can't be passed over unseen" {
   with_server(() => {
     _ = file_both()
-    expect send("maya", "REVIEW") == "PAIR 1 2 score=28 rivals=0\nOK"
+    expect send("maya", "REVIEW") == "PAIR 1 2 score=19 rivals=0\nOK"
     _ = file("namesake", hassan, amina)
     for request in ["APPROVE 1 2", "APPROVE 2 1", "APPROVE 1 3", "APPROVE 1 2 OVER 4"] {
       expect is_refused("maya", request, "rivals")
@@ -816,15 +813,12 @@ fn refusals(caseworker: Str, pair: Str) -> List<Text> {
 
 test "a caseworker sees that a caller has said no, even after the one she refused files again" {
   with_server(() => {
-    (sister, brother) =
-      ("name=Amina; family=Yusuf; born=1990", "name=Hassan; family=Yusuf; born=1988")
+    (sister, brother) = ("{amina}; born=1990", "{hassan}; born=1988")
     ticket = file("amina", sister, brother)
     _ = file("hassan", brother, sister)
     sign_in("maya")
     expect refusals("maya", "1 2") == ["OK"]
-    expect send("maya", "APPROVE 1 2") == "OK"
-    for caller in ["amina", "hassan"] { expect receive(caller) == "STATUS offered 1" }
-
+    approve_both()
     expect send("amina", "NO 1") == "OK\nSTATUS searching"
     expect is_refused("amina", "NO 1", "offer")
     expect send("hassan", "WITHDRAW") == "STATUS searching\nOK\nSTATUS closed"
@@ -887,17 +881,9 @@ test "a no gets the same reply however the offer ended, even in a race or after 
   })
 }
 
-const amina_yusuf = "name=Amina; family=Yusuf"
-const hassan_yusuf = "name=Hassan; family=Yusuf"
-
-fn file_yusufs() -> (Text, Text) {
-  sign_in("maya")
-  (file("amina", amina_yusuf, hassan_yusuf), file("hassan", hassan_yusuf, amina_yusuf))
-}
-
 test "rejecting and reopening take two open searches, and a pair needn't have been rejected" {
   with_server(() => {
-    _ = file_yusufs()
+    _ = file_both()
     for request in ["REJECT 1 1", "REOPEN 1 1"] { expect is_refused("maya", request, "arguments") }
 
     for request in ["REJECT 1 9", "REOPEN 9 9"] { expect is_refused("maya", request, "missing") }
@@ -909,7 +895,7 @@ test "rejecting and reopening take two open searches, and a pair needn't have be
 
 test "a late no rules out a pair that was reopened, and the other can still say no too" {
   with_server(() => {
-    _ = file_yusufs()
+    _ = file_both()
     for verb in ["APPROVE", "REJECT", "REOPEN"] { expect send("maya", "{verb} 1 2") == "OK" }
 
     expect send("maya", "REVIEW") == "PAIR 1 2 score=19 rivals=0\nOK"
@@ -946,9 +932,9 @@ test "someone who leaves first can still be refused" {
 
 test "a no that comes after a rejection is for good, and leaves the other's newer offer alone" {
   with_server(() => {
-    _ = file("1", amina_yusuf, hassan_yusuf)
-    ticket = file("2", hassan_yusuf, amina_yusuf)
-    _ = file("3", amina_yusuf, hassan_yusuf)
+    _ = file("1", amina, hassan)
+    ticket = file("2", hassan, amina)
+    _ = file("3", amina, hassan)
     sign_in("maya")
     for request in ["APPROVE 1 2 OVER 3", "REJECT 1 2", "APPROVE 2 3"] {
       expect send("maya", request) == "OK"
@@ -1057,7 +1043,7 @@ test "the log says who approved a pair, and has nothing that a caller wrote" {
     expect send("amina", "SAY I'm in Dadaab") == "OK"
     logged = server_log(0).join("\n")
     expect logged.contains("\"maya\" approved searches 1 and 2")
-    expect not ["Amina", "Baidoa", "Dadaab", ticket[..], token].any(
+    expect not ["Amina", "Yusuf", "Dadaab", ticket[..], token].any(
       secret => logged.contains(secret)
     )
   })
@@ -1081,22 +1067,11 @@ test "when both talk at once, each gets the other's lines in order" {
 
 // ## Greetings
 
-// Like `introduce_both`, with years of birth.
-fn introduce_siblings() -> (Text, Text) {
-  both = file_siblings()
-  expect send("maya", "APPROVE 1 2") == "OK"
-  for caller in ["amina", "hassan"] { expect receive(caller) == "STATUS offered 1" }
-
-  both
-}
-
 test "the first to say yes can leave a greeting and hang up, and the talk goes on from it" {
   with_server(() => {
-    (sister, brother) = file_siblings()
+    (sister, brother) = file_both()
     expect is_refused("amina", "SAY Hello", "unconnected")
-    expect send("maya", "APPROVE 1 2") == "OK"
-    for caller in ["amina", "hassan"] { expect receive(caller) == "STATUS offered 1" }
-
+    approve_both()
     expect is_refused("amina", "SAY Hello", "unconnected")
     expect send("amina", "YES 1") == "OK\nSTATUS agreed 1"
     expect is_refused("amina", "SAY", "arguments")
@@ -1118,7 +1093,7 @@ test "the first to say yes can leave a greeting and hang up, and the talk goes o
 
 test "greetings don't come back to their speaker, and outlast a crash" {
   with_server(() => {
-    (sister, brother) = introduce_siblings()
+    (sister, brother) = introduce_both()
     expect send("hassan", "YES 1\nSAY One\nSAY Two") == "OK\nSTATUS agreed 1\nOK\nOK"
     expect send("he", "RESUME {brother}") == "OK\nSTATUS agreed 1"
     greeted = "OK\nSTATUS connected 1\nLINE 1 One\nLINE 2 Two"
@@ -1131,7 +1106,7 @@ test "greetings don't come back to their speaker, and outlast a crash" {
 
 test "a greeting isn't shown to a caseworker or logged" {
   with_server(() => {
-    _ = introduce_siblings()
+    _ = introduce_both()
     _ = send("amina", "YES 1")
     compared = send("maya", "COMPARE 1 2")
     expect compared.ends_with("\nOFFER 1 2 agreed\nOFFER 2 1 offered\nOK")
@@ -1143,7 +1118,7 @@ test "a greeting isn't shown to a caseworker or logged" {
 
 test "until a caller says yes, they can neither hear a greeting nor clear it" {
   with_server(() => {
-    (_, ticket) = introduce_siblings()
+    (_, ticket) = introduce_both()
     expect send("amina", "YES 1\nSAY Caddey") == "OK\nSTATUS agreed 1\nOK"
     expect receive("hassan") == ""
     expect send("he", "RESUME {ticket}\nCLEAR 1") == "OK\nSTATUS offered 1\nOK"
@@ -1156,13 +1131,13 @@ test "until a caller says yes, they can neither hear a greeting nor clear it" {
 fn heard_after(from_amina: Str, who: Str, ending: Str) -> List<Text> {
   var heard = List<Text>()
   with_server(() => {
-    (_, ticket) = introduce_siblings()
+    (_, ticket) = introduce_both()
     expect not send("amina", from_amina).contains("ERR")
     heard.push(send("he", "RESUME {ticket}\nSAY Hello\nCLEAR 1"))
     expect send(who, ending).starts_with("OK")
     heard.push(receive("he"))
 
-    _ = file("namesake", born_1990, born_1988)
+    _ = file("namesake", amina, hassan)
     expect send("maya", "APPROVE 2 3") == "OK"
     _ = send("namesake", "YES 1\nSAY Walaal")
     heard.push(send("he", "YES 2"))
@@ -1203,7 +1178,7 @@ test "when one leaves a greeting as the other says no, it never arrives, and lea
 test "greetings count toward the thousand lines that may wait" {
   set_time_limit(120s)
   with_server(() => {
-    (_, ticket) = introduce_siblings()
+    (_, ticket) = introduce_both()
     close("hassan")
     _ = send("amina", "YES 1")
     for number in 1..=1_000 { expect send("amina", "SAY line {number}") == "OK" }
@@ -1252,15 +1227,15 @@ test "a question reaches only its caller, at once and at each call, before their
 
 test "a caller can be asked only while they have a match, but the question outlasts it" {
   with_server(() => {
-    ticket = file("amina", born_1990, born_1988)
-    _ = file("hassan", born_1988, "name=Fatima")
+    ticket = file("amina", amina, hassan)
+    _ = file("hassan", hassan, "name=Fatima")
     sign_in("maya")
     for id in [1, 2] { expect is_refused("maya", "ASK {id} Hello", "unmatched") }
 
     expect is_refused("maya", "ASK 9 Hello", "missing") and is_refused("maya", "ASK 9", "arguments")
     expect receive("amina") == "" and receive("hassan") == ""
 
-    _ = file("brother", born_1988, born_1990)
+    _ = file("brother", hassan, amina)
     expect send("maya", "REJECT 1 3") == "OK"
     expect is_refused("maya", "ASK 1 Hello", "unmatched")
     expect send("maya", "REOPEN 1 3\nASK 1 Hello") == "OK\nOK 1"
@@ -1272,7 +1247,7 @@ test "a caller can be asked only while they have a match, but the question outla
 
 test "a search holds ten questions, of up to 1,000 bytes each, and no number is used twice" {
   with_server(() => {
-    _ = file_siblings()
+    _ = file_both()
     longest = "x".repeat(1_000)
     for text in ["", "{longest}x"] { expect is_refused("maya", "ASK 1 {text}", "arguments") }
 
@@ -1301,17 +1276,17 @@ fn after_scores(caseworker: Str, pair: Str) -> List<Text> {
 
 test "only its own caller can answer a question, just once, and only a caseworker reads it" {
   with_server(() => {
-    (sister, brother) = file_siblings()
+    (sister, brother) = file_both()
     expect send("maya", "ASK 1 What was your goat called?") == "OK 1"
     expect receive("amina") == "QUESTION 1 What was your goat called?" and receive("hassan") == ""
-    expect send("maya", "REVIEW") == "PAIR 1 2 score=23 rivals=0 open=1 answered=0\nOK"
+    expect send("maya", "REVIEW") == "PAIR 1 2 score=19 rivals=0 open=1 answered=0\nOK"
     for pair in ["1 2", "2 1"] { expect is_refused("maya", "APPROVE {pair}", "waiting") }
 
     expect is_refused("hassan", "ANSWER 1 Caddey", "question")
     expect is_refused("maya", "ANSWER 1 Caddey", "unknown")
     expect send("amina", "ANSWER 1 Caddey") == "OK"
     expect is_refused("amina", "ANSWER 1 Madow", "question")
-    expect send("maya", "REVIEW") == "PAIR 1 2 score=23 rivals=0 open=0 answered=1\nOK"
+    expect send("maya", "REVIEW") == "PAIR 1 2 score=19 rivals=0 open=0 answered=1\nOK"
     goat: List<Text> = ["ASKED 1 1 What was your goat called?", "ANSWERED 1 1 Caddey"]
     expect after_scores("maya", "1 2") == goat + ["OK"]
     expect send("maya", "APPROVE 1 2") == "OK"
@@ -1341,14 +1316,14 @@ test "only its own caller can answer a question, just once, and only a caseworke
 
     expect receive("he") == "QUESTION 1 Where are you?\nSTATUS searching"
     expect send("he", "ANSWER 1 Nairobi\nWITHDRAW") == "OK\nOK\nSTATUS closed"
-    _ = file("again", born_1988, born_1990)
+    _ = file("again", hassan, amina)
     expect after_scores("omar", "3 1") == hers + ["REFUSED 1 1", "OK"]
   })
 }
 
 test "a dropped question is gone with its answer, and its caller isn't told" {
   with_server(() => {
-    (ticket, _) = file_siblings()
+    (ticket, _) = file_both()
     for number in 1..=3 { expect send("maya", "ASK 1 Hello") == "OK {number}" }
 
     expect send("amina", "ANSWER 1 Hodan").ends_with("\nOK")
@@ -1360,14 +1335,14 @@ test "a dropped question is gone with its answer, and its caller isn't told" {
     expect is_refused("amina", "ANSWER 2 Hodan", "question")
     expect send("later", "RESUME {ticket}") == "OK\nSTATUS searching\nQUESTION 3 Hello"
     expect after_scores("maya", "1 2") == ["ASKED 1 3 Hello", "OK"]
-    expect send("maya", "DROP 1 3\nREVIEW") == "OK\nPAIR 1 2 score=23 rivals=0\nOK"
+    expect send("maya", "DROP 1 3\nREVIEW") == "OK\nPAIR 1 2 score=19 rivals=0\nOK"
   })
 }
 
 test "a question and its answer aren't logged, and leave the disk within a day of being erased" {
   (who, request) = each(("maya", "DROP 1 1"), ("maya", "REMOVE 1"), ("amina", "WITHDRAW"))
   with_server(() => {
-    _ = file_siblings()
+    _ = file_both()
     expect send("maya", "ASK 1 What was your goat called?") == "OK 1"
     expect send("amina", "ANSWER 1 Caddey").ends_with("\nOK")
     expect count_files_containing("goat") > 0 and count_files_containing("Caddey") > 0
@@ -1384,13 +1359,13 @@ test "a question and its answer aren't logged, and leave the disk within a day o
 
 test "a rival who has yet to answer can't be passed over, until the question is dropped" {
   with_server(() => {
-    _ = file_siblings()
-    _ = file("namesake", born_1988, born_1990)
+    _ = file_both()
+    _ = file("namesake", hassan, amina)
     for id in [2, 3] { expect send("maya", "ASK {id} Which school?") == "OK 1" }
 
     expect send("hassan", "ANSWER 1 Hodan") == "QUESTION 1 Which school?\nOK"
-    first = "PAIR 1 2 score=21 rivals=1 open=0 answered=1"
-    expect send("maya", "REVIEW") == "{first}\nPAIR 1 3 score=21 rivals=1 open=1 answered=0\nOK"
+    first = "PAIR 1 2 score=17 rivals=1 open=0 answered=1"
+    expect send("maya", "REVIEW") == "{first}\nPAIR 1 3 score=17 rivals=1 open=1 answered=0\nOK"
     expect is_refused("maya", "APPROVE 1 2", "rivals")
     for pair in ["1 2", "2 1"] {
       expect is_refused("maya", "APPROVE {pair} OVER 3", "waiting")
@@ -1398,7 +1373,7 @@ test "a rival who has yet to answer can't be passed over, until the question is 
 
     expect receive("namesake") == "QUESTION 1 Which school?" and receive("amina") == ""
     expect send("maya", "DROP 3 1") == "OK"
-    expect send("maya", "REVIEW") == "{first}\nPAIR 1 3 score=21 rivals=1\nOK"
+    expect send("maya", "REVIEW") == "{first}\nPAIR 1 3 score=17 rivals=1\nOK"
     expect is_refused("namesake", "ANSWER 1 Hodan", "question")
     expect send("maya", "APPROVE 1 2 OVER 3") == "OK"
   })
@@ -1423,7 +1398,7 @@ test "an approval's other refusals come before waiting, and an open question sto
 
 test "when a question races an approval, the offer comes first or not at all" {
   with_server(() => {
-    _ = file_siblings()
+    _ = file_both()
     sign_in("omar")
     (asked, approved) = simulate(only: [], () => {
       tasks.all(() => send("omar", "ASK 1 Hello"), () => send("maya", "APPROVE 1 2"))
@@ -1438,7 +1413,7 @@ test "when a question races an approval, the offer comes first or not at all" {
 
 test "when two caseworkers ask at once, only one gets the last place" {
   with_server(() => {
-    _ = file_siblings()
+    _ = file_both()
     sign_in("omar")
     for number in 1..=9 { expect send("maya", "ASK 1 Hello") == "OK {number}" }
 
@@ -1451,7 +1426,7 @@ test "when two caseworkers ask at once, only one gets the last place" {
 
 test "when a caller answers twice at once, the answer that got OK is the one that's kept" {
   with_server(() => {
-    (ticket, _) = file_siblings()
+    (ticket, _) = file_both()
     expect send("maya", "ASK 1 Which school?") == "OK 1"
     _ = send("office", "RESUME {ticket}")
     callers = ["amina", "office", "hassan"]

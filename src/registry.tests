@@ -9,7 +9,7 @@ fn Registry.score_of(self, one: Int, other: Int) -> Int? {
 }
 
 test "relatives match however they spell each other's names" {
-  registry = registry_of([(amina, "name=Xasan; family=Varsami"), (hassan, "name=Aamino Hodan")])
+  registry = registry_of([(amina, "name=Xasan; family=Youssouf"), (hassan, "name=Aamino Hodan")])
   expect registry.namesakes_of(SearchId(1)) == [SearchId(2)]
   expect registry.namesakes_of(SearchId(2)) == [SearchId(1)]
 
@@ -20,7 +20,7 @@ test "relatives match however they spell each other's names" {
 test "a fit in only one direction is no match" {
   registry = registry_of([
     (amina, hassan),
-    (hassan, "name=Fatima; family=Warsame"),
+    (hassan, "name=Fatima; family=Yusuf"),
     (hassan, "name=Amina; family=Nur"),
   ])
   expect registry.namesakes_of(SearchId(1)) == [SearchId(3)]
@@ -41,7 +41,7 @@ test "a detail is worth less while many callers have it" {
   var registry = registry_of([(amina, hassan), (hassan, amina)])
   expect registry.score_of(1, 2) == 19
 
-  others = List.filled_by(62, i => registry.file(search("name=Nur; family=Warsame", amina, 2 + i)))
+  others = List.filled_by(62, i => registry.file(search("name=Nur; family=Yusuf", amina, 2 + i)))
   expect registry.score_of(1, 2) == 14
 
   for id in others { registry.remove(id) }

@@ -19,7 +19,7 @@ fn listing(
 }
 
 test "a promising pair is listed once, and a fit in one direction isn't listed" {
-  state = state_of([(amina, hassan), (hassan, "name=Fatima; family=Warsame"), (hassan, amina)])
+  state = state_of([(amina, hassan), (hassan, "name=Fatima; family=Yusuf"), (hassan, amina)])
   expect listing(state) == [(1, 3, 0)]
 }
 

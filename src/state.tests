@@ -6,7 +6,7 @@ const second = SearchId(2)
 const one_way = SearchId(3)
 
 fn searching() -> State {
-  state_of([(amina, hassan), (hassan, amina), (hassan, "name=Fatima; family=Warsame")])
+  state_of([(amina, hassan), (hassan, amina), (hassan, "name=Fatima; family=Yusuf")])
 }
 
 fn is_allowed(before: State, make_edit: fn(edit State) fails Refusal) -> Bool {
