@@ -79,6 +79,28 @@ fn connect_both() -> (Text, Text) {
   both
 }
 
+// Restarts the server with other spellings, and signs in the named caseworker.
+fn restart_with(spellings: Str, caseworker: Str) {
+  write_file("spellings.txt", spellings)
+  start([])
+  sign_in(caseworker)
+}
+
+// The lines of a reply to COMPARE, without the dates. `findings` has all that follows the scores,
+// down to the OK.
+data Comparison { descriptions: List<Text>, fits: List<Text>, findings: List<Text> }
+
+fn compare(caseworker: Str, pair: Str) -> Comparison {
+  lines = send(caseworker, "COMPARE {pair}").lines().map(line => "{line}")
+  kinds = lines.first_items(8).map(line => line.cut(' ').0)
+  expect kinds.join(" ") == "FILED SEEKS IS FIT FILED SEEKS IS FIT"
+  Comparison {
+    descriptions: lines[1..3] + lines[5..7],
+    fits: [lines[3], lines[7]],
+    findings: copy lines[8..],
+  }
+}
+
 // ## Starting
 
 test "the server doesn't start with spellings that it can't read" {
@@ -263,15 +285,18 @@ test "a caseworker sees a promising pair, and why it's promising" {
     sign_in("maya")
     expect send("maya", "REVIEW") == "PAIR 1 2 score=13 rivals=0\nOK"
     expect send("maya", "REVIEW 1 3") == "OK"
-    expect send("maya", "COMPARE 1 2").lines().filter(line => not line.starts_with("FILED")) == [
+    compared = compare("maya", "1 2")
+    expect compared.descriptions == [
       "SEEKS 1 name=Xasan; family=Yousef; mother=Hodan",
       "IS 2 name=Hassan; family=Yusuf; mother=Sahra; home=Baidoa; note=a scar",
-      "FIT 15 name=10 family=9 mother=-4 father=0 home=0 born=0",
       "SEEKS 2 name=Aamino; born=1988-1992",
       "IS 1 name=Amina; family=Yusuf; home=Baidoa; born=1990",
-      "FIT 13 name=10 family=0 mother=0 father=0 home=0 born=3",
-      "OK",
     ]
+    expect compared.fits == [
+      "FIT 15 name=10 family=9 mother=-4 father=0 home=0 born=0",
+      "FIT 13 name=10 family=0 mother=0 father=0 home=0 born=3",
+    ]
+    expect compared.findings == ["OK"]
   })
 }
 
@@ -304,7 +329,7 @@ test "a caseworker can remove a search that was filed twice" {
 
     sign_in("maya")
     expect send("maya", "REVIEW") == "PAIR 1 2 score=17 rivals=1\nPAIR 1 3 score=17 rivals=1\nOK"
-    expect send("maya", "COMPARE 1 3").ends_with("\nRIVAL 1 2 score=17\nOK")
+    expect compare("maya", "1 3").findings == ["RIVAL 1 2 score=17", "OK"]
     expect send("maya", "REMOVE 2") == "OK"
     expect receive("hassan") == "STATUS closed"
     expect send("maya", "REVIEW") == "PAIR 1 3 score=19 rivals=0\nOK"
@@ -318,9 +343,7 @@ test "after a restart, an edit to the spellings applies to the searches already 
     sign_in("before")
     expect send("before", "REVIEW") == "OK"
 
-    write_file("spellings.txt", "names: Bill = William")
-    start([])
-    sign_in("after")
+    restart_with("names: Bill = William", "after")
     expect send("after", "REVIEW") == "PAIR 1 2 score=10 rivals=0\nOK"
   })
 }
@@ -330,8 +353,7 @@ test "respelling at a restart keeps tickets, offers, answers and lines" {
     (_, ticket) = connect_both()
     expect send("amina", "SAY hello") == "OK"
 
-    write_file("spellings.txt", "names: Bill = Hassan")
-    start([])
+    restart_with("names: Bill = Hassan", "omar")
     expect send("later", "RESUME {ticket}") == "OK\nSTATUS connected 1\nLINE 1 hello"
   })
 }
@@ -520,13 +542,6 @@ test "a father's long name is no rarer for being spelled as the seeker did" {
   expect_descriptions_to_tie(sought, sought, "name=Idris; father={usual}", 12)
 }
 
-// Restarts the server with other spellings, and signs in the named caseworker.
-fn restart_with(spellings: Str, caseworker: Str) {
-  write_file("spellings.txt", spellings)
-  start([])
-  sign_in(caseworker)
-}
-
 // Olena Karimov seeks one name, and two who seek her give the others. Neither can be chosen unseen.
 fn expect_two_karimovs_to_tie(caseworker: Str, sought: Str, one: Str, other: Str) {
   olena = "name=Olena; family=Karimov"
@@ -637,11 +652,11 @@ test "a mother who isn't known neither loses nor earns, and the caseworker sees 
   with_server(() => {
     file_with_mother(hers, his)
     expect send("maya", "REVIEW") == "PAIR 1 2 score=10 rivals=0\nOK"
-    expect send("maya", "COMPARE 1 2").lines()[1..4] == [
-      "SEEKS 1 name=Hassan; mother={hers}",
-      "IS 2 name=Hassan; mother={his}",
-      "FIT {10 + points} name=10 family=0 mother={points} father=0 home=0 born=0",
-    ]
+    compared = compare("maya", "1 2")
+    expect compared.descriptions[..2]
+      == ["SEEKS 1 name=Hassan; mother={hers}", "IS 2 name=Hassan; mother={his}"]
+    expect compared.fits[0]
+      == "FIT {10 + points} name=10 family=0 mother={points} father=0 home=0 born=0"
   })
 }
 
@@ -686,7 +701,7 @@ test "even a perfect match waits for a caseworker, and then for both callers" {
     expect is_refused("maya", "YES 1", "unknown")
     expect send("amina", "YES 1") == "OK\nSTATUS agreed 1"
     expect receive("hassan") == ""
-    expect send("maya", "COMPARE 1 2").ends_with("\nOFFER 1 2 agreed\nOFFER 2 1 offered\nOK")
+    expect compare("maya", "1 2").findings == ["OFFER 1 2 agreed", "OFFER 2 1 offered", "OK"]
     expect send("hassan", "YES 1") == "OK\nSTATUS connected 1"
     expect receive("amina") == "STATUS connected 1"
   })
@@ -805,19 +820,13 @@ test "when one says yes as the other says no, they aren't connected" {
 
 // ## Noes
 
-// Returns the end of a comparison, from its first REFUSED line.
-fn refusals(caseworker: Str, pair: Str) -> List<Text> {
-  lines = send(caseworker, "COMPARE {pair}").lines().map(line => "{line}")
-  copy lines[(lines.find_where(line => line.starts_with("REFUSED")) else lines.size - 1)..]
-}
-
 test "a caseworker sees that a caller has said no, even after the one she refused files again" {
   with_server(() => {
     (sister, brother) = ("{amina}; born=1990", "{hassan}; born=1988")
     ticket = file("amina", sister, brother)
     _ = file("hassan", brother, sister)
     sign_in("maya")
-    expect refusals("maya", "1 2") == ["OK"]
+    expect compare("maya", "1 2").findings == ["OK"]
     approve_both()
     expect send("amina", "NO 1") == "OK\nSTATUS searching"
     expect is_refused("amina", "NO 1", "offer")
@@ -826,11 +835,14 @@ test "a caseworker sees that a caller has said no, even after the one she refuse
 
     start([])
     sign_in("omar")
-    for pair in ["1 3", "3 1"] { expect refusals("omar", pair) == ["REFUSED 1 1", "OK"] }
+    for pair in ["1 3", "3 1"] {
+      expect compare("omar", pair).findings == ["REFUSED 1 1", "OK"]
+    }
 
     expect send("omar", "REVIEW") == "PAIR 1 3 score=23 rivals=0\nOK"
     expect send("omar", "APPROVE 1 3") == "OK"
-    expect refusals("omar", "1 3") == ["REFUSED 1 1", "OK"]
+    expect compare("omar", "1 3").findings
+      == ["OFFER 1 3 offered", "OFFER 3 1 offered", "REFUSED 1 1", "OK"]
     expect send("she", "RESUME {ticket}\nYES 2") == "OK\nSTATUS offered 2\nOK\nSTATUS agreed 2"
     expect send("he", "RESUME {again}\nYES 1") == "OK\nSTATUS offered 1\nOK\nSTATUS connected 1"
     expect send("he", "NO 1") == "OK\nSTATUS searching"
@@ -838,12 +850,12 @@ test "a caseworker sees that a caller has said no, even after the one she refuse
     _ = file("once more", brother, sister)
     for request in ["APPROVE 1 4", "REJECT 1 4"] { expect send("omar", request) == "OK" }
 
-    expect refusals("omar", "1 4") == ["REFUSED 1 1", "OK"]
-    expect refusals("omar", "3 1") == ["REFUSED 3 1", "REFUSED 1 1", "OK"]
+    expect compare("omar", "1 4").findings == ["REFUSED 1 1", "OK"]
+    expect compare("omar", "3 1").findings == ["REFUSED 3 1", "REFUSED 1 1", "OK"]
 
     expect send("omar", "REMOVE 1") == "OK"
     _ = file("anew", sister, brother)
-    expect refusals("omar", "5 3") == ["REFUSED 3 1", "OK"]
+    expect compare("omar", "5 3").findings == ["RIVAL 5 4 score=21", "REFUSED 3 1", "OK"]
   })
 }
 
@@ -855,7 +867,7 @@ test "when a caller says no twice as the other says no, each is counted once" {
     replies = simulate(only: [], () => tasks.map(callers, caller => send(caller, "NO 1")))
     confirmed = replies.map(reply => reply.lines().has("OK"))
     expect confirmed[0] != confirmed[1] and confirmed[2]
-    expect refusals("maya", "1 2") == ["REFUSED 1 1", "REFUSED 2 1", "OK"]
+    expect compare("maya", "1 2").findings == ["REFUSED 1 1", "REFUSED 2 1", "OK"]
   })
 }
 
@@ -877,7 +889,7 @@ test "a no gets the same reply however the offer ended, even in a race or after 
 
     _ = file("again", hassan, amina)
     sign_in("omar")
-    expect refusals("omar", "1 3") == ["REFUSED 1 1", "OK"]
+    expect compare("omar", "1 3").findings == ["REFUSED 1 1", "OK"]
   })
 }
 
@@ -908,7 +920,7 @@ test "a late no rules out a pair that was reopened, and the other can still say 
 
     expect is_refused("maya", "APPROVE 1 2", "ended")
     expect send("hassan", "NO 1") == "OK"
-    expect refusals("maya", "1 2") == ["REFUSED 1 1", "REFUSED 2 1", "OK"]
+    expect compare("maya", "1 2").findings == ["REFUSED 1 1", "REFUSED 2 1", "OK"]
   })
 }
 
@@ -926,7 +938,7 @@ test "someone who leaves first can still be refused" {
     start([])
     _ = file("again", hassan, amina)
     sign_in("omar")
-    expect refusals("omar", "1 3") == ["REFUSED 1 1", "OK"]
+    expect compare("omar", "1 3").findings == ["REFUSED 1 1", "OK"]
   })
 }
 
@@ -1269,11 +1281,6 @@ test "a search holds ten questions, of up to 1,000 bytes each, and no number is 
   })
 }
 
-// Returns what follows the scores in a comparison.
-fn after_scores(caseworker: Str, pair: Str) -> List<Text> {
-  send(caseworker, "COMPARE {pair}").lines()[8..].map(line => "{line}")
-}
-
 test "only its own caller can answer a question, just once, and only a caseworker reads it" {
   with_server(() => {
     (sister, brother) = file_both()
@@ -1288,7 +1295,7 @@ test "only its own caller can answer a question, just once, and only a caseworke
     expect is_refused("amina", "ANSWER 1 Madow", "question")
     expect send("maya", "REVIEW") == "PAIR 1 2 score=19 rivals=0 open=0 answered=1\nOK"
     goat: List<Text> = ["ASKED 1 1 What was your goat called?", "ANSWERED 1 1 Caddey"]
-    expect after_scores("maya", "1 2") == goat + ["OK"]
+    expect compare("maya", "1 2").findings == goat + ["OK"]
     expect send("maya", "APPROVE 1 2") == "OK"
 
     // They're connected, and the server is killed.
@@ -1307,7 +1314,7 @@ test "only its own caller can answer a question, just once, and only a caseworke
     sign_in("omar")
     expect send("omar", "ASK 2 Where are you?") == "OK 1"
     hers = goat + ["ASKED 1 2 Are you safe?", "ANSWERED 1 2 No"]
-    expect after_scores("omar", "2 1")
+    expect compare("omar", "2 1").findings
       == ["OFFER 2 1 connected", "OFFER 1 2 connected", "ASKED 2 1 Where are you?"] + hers + ["OK"]
 
     // Her no leaves their questions alone, and his withdrawal erases only his.
@@ -1317,7 +1324,7 @@ test "only its own caller can answer a question, just once, and only a caseworke
     expect receive("he") == "QUESTION 1 Where are you?\nSTATUS searching"
     expect send("he", "ANSWER 1 Nairobi\nWITHDRAW") == "OK\nOK\nSTATUS closed"
     _ = file("again", hassan, amina)
-    expect after_scores("omar", "3 1") == hers + ["REFUSED 1 1", "OK"]
+    expect compare("omar", "3 1").findings == hers + ["REFUSED 1 1", "OK"]
   })
 }
 
@@ -1334,7 +1341,7 @@ test "a dropped question is gone with its answer, and its caller isn't told" {
     expect receive("amina") == ""
     expect is_refused("amina", "ANSWER 2 Hodan", "question")
     expect send("later", "RESUME {ticket}") == "OK\nSTATUS searching\nQUESTION 3 Hello"
-    expect after_scores("maya", "1 2") == ["ASKED 1 3 Hello", "OK"]
+    expect compare("maya", "1 2").findings == ["ASKED 1 3 Hello", "OK"]
     expect send("maya", "DROP 1 3\nREVIEW") == "OK\nPAIR 1 2 score=19 rivals=0\nOK"
   })
 }
@@ -1433,7 +1440,7 @@ test "when a caller answers twice at once, the answer that got OK is the one tha
     replies = simulate(only: [], () => tasks.map(callers, who => send(who, "ANSWER 1 {who}")))
     confirmed = replies.map(reply => reply.lines().has("OK"))
     expect confirmed[0] != confirmed[1] and not confirmed[2]
-    expect after_scores("maya", "1 2") == [
+    expect compare("maya", "1 2").findings == [
       "ASKED 1 1 Which school?",
       "ANSWERED 1 1 {callers[if confirmed[0] { 0 } else { 1 }]}",
       "OK",
@@ -1472,22 +1479,17 @@ test "a pair can be asked while it has its offer, accepted or not, whatever it s
   })
 }
 
-// Returns a comparison without the descriptions.
-fn findings(caseworker: Str, pair: Str) -> List<Text> {
-  send(caseworker, "COMPARE {pair}")
-    .lines()
-    .filter(line => line.cut(' ').0 is not "FILED" | "SEEKS" | "IS")
-    .map(line => "{line}")
-}
-
 test "a caseworker can read a connected pair's answer at today's points, until their offer ends" {
   with_server(() => {
     introduce_fading_pair(["amina", "hassan"])
     expect send("maya", "ASK 1 Are you safe?") == "OK 1"
     expect send("amina", "ANSWER 1 No") == "QUESTION 1 Are you safe?\nOK"
-    expect findings("maya", "1 2") == [
+    compared = compare("maya", "1 2")
+    expect compared.fits == [
       "FIT 6 name=6 family=0 mother=0 father=0 home=0 born=0",
       "FIT 10 name=10 family=0 mother=0 father=0 home=0 born=0",
+    ]
+    expect compared.findings == [
       "OFFER 1 2 connected",
       "OFFER 2 1 connected",
       "ASKED 1 1 Are you safe?",
@@ -1510,28 +1512,27 @@ test "a caseworker can read a connected pair's answer at today's points, until t
 // Approves Ann and Bill, whom she seeks as William, and then takes that pair of names off the list.
 // Meanwhile two Williams call, of whom 3 scores 9 and 4 scores 13. Omar signs in.
 fn introduce_respelled_pair(bill: Str) {
-  write_file("spellings.txt", "names: Bill = William")
-  start([])
+  restart_with("names: Bill = William", "maya")
   ann = "name=Ann; born=1990"
   _ = file("ann", ann, "name=William; family=Hart; home=Leeds; born=1988")
   _ = file("bill", "name=Bill; {bill}", ann)
-  sign_in("maya")
   expect send("maya", "APPROVE 1 2") == "OK"
   _ = file("vague", "name=William", ann)
   _ = file("peer", "name=William; born=1988", ann)
 
-  write_file("spellings.txt", "")
-  start([])
-  sign_in("omar")
+  restart_with("", "omar")
 }
 
 test "given names that no longer agree lose 4, and the pair's rivals go by what's left" {
   with_server(() => {
     introduce_respelled_pair("family=Hart; home=Leeds")
     expect send("omar", "ASK 2 Are you safe?") == "OK 1"
-    expect findings("omar", "1 2") == [
+    compared = compare("omar", "1 2")
+    expect compared.fits == [
       "FIT 16 name=-4 family=10 mother=0 father=0 home=10 born=0",
       "FIT 14 name=10 family=0 mother=0 father=0 home=0 born=4",
+    ]
+    expect compared.findings == [
       "RIVAL 1 4 score=13",
       "OFFER 1 2 offered",
       "OFFER 2 1 offered",
@@ -1547,15 +1548,16 @@ test "given names that no longer agree lose 4, and the pair's rivals go by what'
 test "a pair that only has its offer has rivals, but is no other pair's rival" {
   with_server(() => {
     introduce_respelled_pair("family=Hart")
-    expect findings("omar", "2 1")[1..] == [
-      "FIT 6 name=-4 family=10 mother=0 father=0 home=0 born=0",
+    compared = compare("omar", "2 1")
+    expect compared.fits[1] == "FIT 6 name=-4 family=10 mother=0 father=0 home=0 born=0"
+    expect compared.findings == [
       "RIVAL 1 3 score=9",
       "RIVAL 1 4 score=13",
       "OFFER 2 1 offered",
       "OFFER 1 2 offered",
       "OK",
     ]
-    expect findings("omar", "1 3")[2..] == ["RIVAL 1 4 score=13", "OFFER 1 2 offered", "OK"]
+    expect compare("omar", "1 3").findings == ["RIVAL 1 4 score=13", "OFFER 1 2 offered", "OK"]
     expect send("omar", "WEAK") == "PAIR 1 3 score=9 rivals=1\nOK"
   })
 }
@@ -1630,7 +1632,7 @@ test "whatever fails, a confirmed no is kept" {
     was_lost = told == "STATUS connected 1"
     expect told == "STATUS searching" or (was_lost and not reply.starts_with("OK"))
     sign_in("omar")
-    expect refusals("omar", "1 2").has("REFUSED 1 1") == not was_lost
+    expect compare("omar", "1 2").findings.has("REFUSED 1 1") == not was_lost
   })
 }
 
@@ -1654,7 +1656,7 @@ test "whatever fails, a confirmed answer is kept, and a question is open until i
     was_lost = told == "STATUS searching\nQUESTION 1 Which school?"
     expect told == "STATUS searching" or (was_lost and not reply.starts_with("OK"))
     sign_in("omar")
-    expect after_scores("omar", "1 2").has("ANSWERED 1 1 Hodan") == not was_lost
+    expect compare("omar", "1 2").findings.has("ANSWERED 1 1 Hodan") == not was_lost
   })
 }
 
