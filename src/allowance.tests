@@ -32,7 +32,8 @@ test "more words count as more, on either side, but never as more than the limit
   expect count_for(largest, largest, 3) == 3
 }
 
-// These make the most keys: words with an ending, listed names and ignored words.
+// Of words that aren't run together, these make the most keys: words with an ending, listed names
+// and ignored words.
 type Word = beh | deh | feh | saleh | rabieh | cali | al
 type Words = List<Word> where 1 <= it.size <= 6
 
@@ -47,7 +48,8 @@ test "a search has at most 400 keys for each that it counts as" (name: Words, ot
   expect 2 * profile(description).keys.size <= 400 * count_for(description, description)
 }
 
-// Listed names overlap in these, so each is read in as many ways as a word may be.
+// Listed names overlap in these, so each is read in as many ways as a word may be. No words make
+// more keys.
 type Compound = aminalielena | aminaliyusufeh | saminalibaminaliyusufeh | maxamed | al
 type Compounds = List<Compound> where 1 <= it.size <= 6
 

@@ -4,16 +4,9 @@ import concurrent.futures
 import sys
 import time
 
-from support.line import LARGEST, Call, caseworker, server
+from support.line import LARGEST, Call, caseworker, file, file_at_once, server
 
 SEARCHES = int(sys.argv[1]) if len(sys.argv) > 1 else 300
-
-
-def file(_):
-    call = Call()
-    ticket = call.file(LARGEST, LARGEST)
-    call.close()
-    return ticket
 
 
 def question_fully(maya, search, ticket):
@@ -32,9 +25,9 @@ def timed(what, action):
     return result
 
 
-with server("--searches-per-hour", "1000000"), concurrent.futures.ThreadPoolExecutor(16) as pool:
-    tickets = [file(search) for search in (1, 2)]
-    timed(f"filing {SEARCHES}", lambda: list(pool.map(file, range(SEARCHES - 2))))
+with server("--searches-per-hour", "1000000"), concurrent.futures.ThreadPoolExecutor(1) as pool:
+    tickets = [file((LARGEST, LARGEST)) for _ in range(2)]
+    timed(f"filing {SEARCHES}", lambda: file_at_once([(LARGEST, LARGEST)] * (SEARCHES - 2)))
     maya = caseworker()
     page = pool.submit(timed, "a page", lambda: maya.do("REVIEW"))
     time.sleep(0.05)

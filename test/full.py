@@ -3,20 +3,9 @@
 
 Even the shortest greeting, question or answer has to wait, but a question can be dropped.
 """
-from support.line import Call, caseworker, connect, introduce, server
+from support.line import Call, caseworker, connect, first_refusal, introduce, server
 
-
-def fill():
-    """Files searches until there's no room for one."""
-    for _ in range(50_000):
-        call = Call()
-        call.do(f"ME name=Nur; note={'x' * 4_000}")
-        [reply] = call.ask(f"SEEK name=Ali; note={'x' * 4_000}")
-        call.close()
-        if not reply.startswith("OK"):
-            break
-    assert reply.startswith("ERR later"), reply
-
+WORDY = f"name=Nur; note={'x' * 4_000}", f"name=Ali; note={'x' * 4_000}"
 
 with server("--searches-per-hour", "50000", STET_MEMORY="64M"):
     amina, hassan = Call(), Call()
@@ -40,7 +29,8 @@ with server("--searches-per-hour", "50000", STET_MEMORY="64M"):
     # has been refused three times running.
     refusals = 0
     for one in range(5, 45):
-        fill()
+        refusal = first_refusal([WORDY] * 50_000)
+        assert refusal.startswith("ERR later"), refusal
         for other in range(45, 1_045):
             maya.do(f"REJECT {one} {other}")
         if amina.ask("SAY x")[-1].startswith("ERR later"):

@@ -3,13 +3,12 @@
 
 Give a number of searches to try a larger crowd.
 """
-import concurrent.futures
 import itertools
 import random
 import sys
 import time
 
-from support.line import Call, caseworker, connect, introduce, server
+from support.line import Call, caseworker, connect, file, file_at_once, introduce, server
 
 SEARCHES = int(sys.argv[1]) if len(sys.argv) > 1 else 10_000
 FAMILIES = SEARCHES // 50
@@ -48,13 +47,6 @@ def search(caller, sought):
     return describe(caller, forgetful=False), describe(sought, forgetful=True)
 
 
-def file(descriptions):
-    call = Call()
-    ticket = call.file(*descriptions)
-    call.close()
-    return ticket
-
-
 def review(maya, command="REVIEW"):
     """Returns the score of each pair that's waiting, and the longest that a page took."""
     scores, request, slowest = {}, command, 0
@@ -76,8 +68,7 @@ crowd = [search(person(), person()) for _ in range(SEARCHES - 2 * FAMILIES)]
 with server(*FLAGS):
     # These are filed in turn, so that family n has the searches 2n + 1 and 2n + 2.
     tickets = [file(search(*pair)) for one, other in families for pair in [(one, other), (other, one)]]
-    with concurrent.futures.ThreadPoolExecutor(32) as pool:
-        assert len(set(pool.map(file, crowd))) == len(crowd)
+    assert len(set(file_at_once(crowd, callers=32))) == len(crowd)
 
     # The last two give only their names, and one in 400 callers is a Hodan, so they match weakly.
     for _ in range(SEARCHES // 400):

@@ -3,26 +3,18 @@
 
 It can still be asked and compared.
 """
-import concurrent.futures
 import time
 
-from support.line import LARGEST, Call, caseworker, introduce, server
+from support.line import LARGEST, Call, caseworker, file_at_once, introduce, server
 
 NAMESAKES = 1_100
 
-
-def file(_):
-    call = Call()
-    call.file(LARGEST, LARGEST)
-    call.close()
-
-
-with server("--searches-per-hour", "1000000"), concurrent.futures.ThreadPoolExecutor(16) as pool:
+with server("--searches-per-hour", "1000000"):
     one, other = Call(), Call()
     for call in one, other:
         call.file(LARGEST, LARGEST)
     introduce(one, other)
-    list(pool.map(file, range(NAMESAKES)))
+    file_at_once([(LARGEST, LARGEST)] * NAMESAKES)
 
     maya, longest = caseworker(), "x" * 1_000
     assert maya.ask("APPROVE 1 2")[-1].startswith("ERR unmatched")

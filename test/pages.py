@@ -3,28 +3,19 @@
 
 Give a number to draw that many floods.
 """
-import concurrent.futures
 import random
 import sys
 import time
 
 from support.floods import draw_compounds, draw_flood
-from support.line import DETAILS, LARGEST_WORDING, Call, caseworker, hoax, server
+from support.line import DETAILS, HOAX, LARGEST_WORDING, caseworker, file_at_once, in_details, server
 
 FLOODS = int(sys.argv[1]) if len(sys.argv) > 1 else 6
 
 
-def file(descriptions):
-    call = Call()
-    call.file(*descriptions)
-    call.close()
-
-
 def expect_quick_pages(flood, searches):
     with server("--searches-per-hour", "1000000", "--data", flood):
-        with concurrent.futures.ThreadPoolExecutor(16) as pool:
-            list(pool.map(file, searches))
-
+        file_at_once(searches)
         maya = caseworker()
         for command in "REVIEW", "WEAK":
             request = command
@@ -50,8 +41,8 @@ for words in 3, 6:
 
 # These have few keys but many name beginnings, and are too common to match, so no page fills up.
 expect_quick_pages("namesakes", [("name=beh deh feh geh jeh leh",) * 2] * 300)
-expect_quick_pages("partly-alike", [(hoax("j", "r"), hoax("f", "l"))] * 300)
+expect_quick_pages("partly-alike", [HOAX] * 300)
 
 # These all match, but weakly, so each pair that WEAK lists has all the others as rivals.
-WEAK = "; ".join(f"{detail}={LARGEST_WORDING}" for detail in DETAILS[:4])
+WEAK = in_details(LARGEST_WORDING, DETAILS[:4])
 expect_quick_pages("weak", [(WEAK, WEAK)] * 300)

@@ -6,25 +6,17 @@ Give a number of the largest searches to try more of them.
 import pathlib
 import sys
 
-from support.line import LARGEST, SPELLINGS, Call, caseworker, description, server
+from support.line import LARGEST, SPELLINGS, Call, caseworker, first_refusal, in_details, server, with_note
 
 LARGE_SEARCHES = int(sys.argv[1]) if len(sys.argv) > 1 else 260
 FLAGS = ["--searches-per-hour", "1000000"]
-ORDINARY = description("Amina Mohamed")
+ORDINARY = with_note(in_details("Amina Mohamed"))
 
 
 def edited(*lines):
     file = pathlib.Path("edited.txt")
     file.write_text("\n".join([SPELLINGS.read_text(), *lines]))
     return file
-
-
-def try_to_file(me, sought):
-    call = Call()
-    call.do(f"ME {me}")
-    [reply] = call.ask(f"SEEK {sought}")
-    call.close()
-    return reply.startswith("OK")
 
 
 # The edit has to reach every search, so pairs that only match after it stand among the others.
@@ -35,7 +27,7 @@ for crowd in [LARGEST] * LARGE_SEARCHES, [ORDINARY] * 1_500, [LARGEST, ORDINARY]
     pairs.append(f"{len(searches) - 1} {len(searches)}")
 
 with server(*FLAGS):
-    assert all(try_to_file(*search) for search in searches)
+    assert not first_refusal(searches)
 
 # In turn, the keys are changed, made longer and made far shorter.
 for edit in "letters: r = m", "letters: rz = m", "letters: a = m = n":
@@ -48,8 +40,8 @@ for edit in "letters: r = m", "letters: rz = m", "letters: a = m = n":
 SMALL = [*FLAGS, "--data", "small"]
 with server(*SMALL, STET_MEMORY="48M"):
     ticket = Call().file("name=Bill", "name=Ann")
-    assert all(try_to_file(LARGEST, LARGEST) for _ in range(40))
-    assert not all(try_to_file(ORDINARY, ORDINARY) for _ in range(10_000))
+    assert not first_refusal([(LARGEST, LARGEST)] * 40)
+    assert first_refusal([(ORDINARY, ORDINARY)] * 10_000)
 
 with server(*SMALL, spellings=edited("letters: r = m"), STET_MEMORY="48M"):
     Call().do(f"RESUME {ticket}")

@@ -1,4 +1,5 @@
 """Starts the built server and calls it. The test runner sets PROGRAM and PORT."""
+import concurrent.futures
 import contextlib
 import os
 import pathlib
@@ -10,14 +11,18 @@ TOKEN = "a-token-of-sixteen-bytes"
 SPELLINGS = pathlib.Path(__file__).resolve().parents[2] / "spellings.txt"
 DETAILS = ["name", "family", "mother", "father", "home"]
 
-# Two words that end in "eh", among listed names and an ignored word, make the most keys.
-LARGEST_WORDING = f"Cali al {'mana' * 21}feh {'mana' * 21}leh Cali Cali"
+
+def long_wording(first, second):
+    """Has 150 keys, from two words that end in "eh" among listed names and an ignored word.
+
+    Only run-together words, as in floods.draw_compounds, make many more: about 170.
+    """
+    return f"Cali al {'mana' * 21}{first}eh {'mana' * 21}{second}eh Cali Cali"
 
 
-def hoax(first, second):
-    """Like the largest wording, but two hoaxes with other letters agree only in part."""
-    wording = f"Cali al {'mana' * 21}{first}eh {'mana' * 21}{second}eh Cali Cali"
-    return "; ".join([*(f"{detail}={wording}" for detail in DETAILS), "born=1990"])
+def in_details(wording, details=DETAILS):
+    """Gives each of the details the same wording."""
+    return "; ".join(f"{detail}={wording}" for detail in details)
 
 
 def with_note(details):
@@ -26,12 +31,12 @@ def with_note(details):
     return fields + "x" * (4_096 - len(f"SEEK {fields}".encode()))
 
 
-def description(wording):
-    """Gives every detail the same wording."""
-    return with_note("; ".join(f"{detail}={wording}" for detail in DETAILS))
+# This fills its line, and counts as much against the hourly limit as any description can.
+LARGEST_WORDING = long_wording("f", "l")
+LARGEST = with_note(in_details(LARGEST_WORDING))
 
-
-LARGEST = description(LARGEST_WORDING)
+# A search whose two sides are like the largest, but agree with each other only in part.
+HOAX = tuple(f"{in_details(long_wording(*letters))}; born=1990" for letters in ("jr", "fl"))
 
 
 @contextlib.contextmanager
@@ -85,6 +90,29 @@ class Call:
         ticket = self.do(f"SEEK {sought}")[-1].removeprefix("OK ")
         assert self.hear() == "STATUS searching"
         return ticket
+
+
+def file(search):
+    """Files a search, which is who calls and whom they seek, and hangs up. Returns the ticket."""
+    with contextlib.closing(Call()) as call:
+        return call.file(*search)
+
+
+def file_at_once(searches, callers=16):
+    """The same for many, in no fixed order. Returns the tickets."""
+    with concurrent.futures.ThreadPoolExecutor(callers) as pool:
+        return list(pool.map(file, searches))
+
+
+def first_refusal(searches):
+    """Files searches in turn until one is refused, and returns that reply, or "" if none is."""
+    for me, sought in searches:
+        with contextlib.closing(Call()) as call:
+            call.do(f"ME {me}")
+            [reply] = call.ask(f"SEEK {sought}")
+        if not reply.startswith("OK"):
+            return reply
+    return ""
 
 
 def caseworker():
