@@ -10,8 +10,9 @@ pub const max_readings_with_guesses = 12
 // three, so two such names make 9 ways, but three would make 27 and six 729, each of them a key.
 const max_mixed_names = 2
 
-// Some neighbouring words, read as one word.
-pub data Run { letters: Text, readings: Readings, guesses: List<Text>, is_ignored: Bool }
+// Some neighbouring words, read as one word. A run is copied into each longer one's list of names,
+// so its readings are shared.
+pub data Run { letters: Text, readings: Frozen<Readings>, guesses: List<Text>, is_ignored: Bool }
 
 pub type Compounds {
   finder: NameFinder,

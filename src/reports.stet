@@ -54,18 +54,17 @@ pub fn comparison(state: State, one: SearchId, other: SearchId) -> Text {
 fn direction(registry: Registry, seeker_id: SearchId, other_id: SearchId) -> Text {
   seeker = registry.get(seeker_id)
   other = registry.get(other_id)
-  total = registry.fit(seeker, other)
   points = Detail.all.map(detail => {
-    scored = scoring.detail_points(detail, seeker.sought, other.caller, registry)
-    "{detail.name}={scored}"
+    Int(scoring.detail_points(detail, seeker.sought, other.caller, registry))
   })
 
   birth = scoring.birth_points(seeker.sought.person.born, other.caller.person.born)
+  scored = Detail.all.map(detail => "{detail.name}={points[Int(detail)]}")
   """
     FILED {Int(seeker_id)} {time.date(seeker.filed)}
     SEEKS {Int(seeker_id)} {seeker.sought.person.description()}
     IS {Int(other_id)} {other.caller.person.description()}
-    FIT {total} {points.join(" ")} born={birth}
+    FIT {points.sum() + birth} {scored.join(" ")} born={birth}
 
     """
 }

@@ -149,7 +149,7 @@ fn Spellings.run_of(self, run: [Text]) -> Run {
   sounds = @phonetics.sound_out(letters)
   Run {
     letters,
-    readings: @phonetics.readings_of(sounds),
+    readings: Frozen.of(@phonetics.readings_of(sounds)),
     guesses: if run.size <= longest_guessed_run {
       @compounds.split(sounds, @phonetics)
     } else {
