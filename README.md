@@ -1,34 +1,31 @@
 # Looking for Each Other
 
-A meeting line that connects separated relatives only when each is searching for the other. A
-caller describes themselves and the person they seek, with names spelled by ear and ages guessed. A
-caseworker reviews the promising pairs, and the two can talk once both have said yes. The first to say
-yes can leave a greeting, which waits for the other's yes.
+This is a meeting line for a refugee assistance group. It connects two separated relatives, but only
+when each is searching for the other.
 
-## Running it
+A *caller* files a *search*, which describes themselves and the person they seek. Names may be spelled by
+ear, and ages may be rough. The server scores how well two searches fit each other, and a *caseworker*
+reviews the promising pairs. If the caseworker approves a pair, each caller gets an *offer*, and the two can
+talk once both have said yes. When a match goes only one way, neither caller learns anything.
 
-    stet build
-    export CASEWORKERS="maya:$(openssl rand -hex 16)"
-    tmp/main --listen 127.0.0.1:7000 --spellings spellings.txt
-
-If you move the program, keep the TLS helper that's built beside it in the same folder.
-
-| Setting | What it is |
-|-|-|
-| `CASEWORKERS` | Each caseworker's `name:token`, with commas between them |
-| `--spellings FILE` | The group's spelling equivalences, and the ways to say that a detail isn't known. spellings.txt is a sample that explains the form. After a restart, an edit applies to the searches already filed too |
-| `--data FOLDER` | Where everything is saved, unencrypted. It's `data` by default |
-| `--certificate FILE --key FILE` | Serve TLS. Without these, anyone on the network can read the tickets and the details |
-| `--searches-per-hour N` | How many searches one address may file, 120 by default. Raise it if callers come through one gateway |
-
-A search with many words takes the room of several, and counts as several against that limit. Raise each
-detail's number of words to the fourth power, and add those up for both descriptions. Each 810, or part
-of it, counts as one search. So three words in every detail count as one, and six in every detail as 16.
-A search never counts as more than the whole limit. One that doesn't fit gets `ERR often`.
+The next two sections are for practice. After them come the settings for a real line, the commands, how
+searches are scored and spelled, and [what's proved](#whats-proved). NOTES.md has the rules that must
+always hold, and some smaller ones that aren't given here.
 
 ## A reunion
-The protocol is lines of UTF-8 over TCP, so `nc 127.0.0.1 7000` will do as a client. Here three
-people each have a connection, and `>` marks what they type. Your tickets will differ.
+Build the server and start it, from the top of this project. This makes Maya a caseworker, and gives her
+a token to sign in with.
+
+    stet build
+    export CASEWORKERS=maya:only-for-practice
+    tmp/main --listen 127.0.0.1:7000 --spellings spellings.txt --data tmp/reunion
+
+The server says that it's listening, and warns that it has no data and no backup yet. Open a terminal
+each for Amina, Hassan and Maya, and run `nc 127.0.0.1 7000` in all three. Below, each line begins with
+whose terminal it's in. Type what follows a `>`, and the server sends the rest. Your tickets will differ.
+
+Amina and Hassan each say who they are and whom they seek, though neither spells the other's name right.
+Each gets a *ticket*, which is their only way back to their search.
 
     amina>  ME name=Amina; family=Yusuf; home=Kismayo; born=1990
     amina   OK
@@ -42,7 +39,9 @@ people each have a connection, and `>` marks what they type. Your tickets will d
     hassan  OK 41aa-d0c7-93e2-6b18-f5c4-2d79-80e3-b6d1
     hassan  STATUS searching
 
-    maya>   CASEWORKER her-token
+Maya signs in. She sees that the searches 1 and 2 fit each other and have no rivals, so she approves them.
+
+    maya>   CASEWORKER only-for-practice
     maya    OK
     maya>   REVIEW
     maya    PAIR 1 2 score=21 rivals=0
@@ -52,12 +51,14 @@ people each have a connection, and `>` marks what they type. Your tickets will d
     amina   STATUS offered 1
     hassan  STATUS offered 1
 
+Amina says yes to her offer, leaves a greeting, and hangs up with Ctrl-C. Hassan hears nothing of this
+until he says yes too.
+
     amina>  YES 1
     amina   OK
     amina   STATUS agreed 1
     amina>  SAY Walaal, is it you?
     amina   OK
-            (She hangs up. Hassan hears nothing of this until he says yes.)
 
     hassan> YES 1
     hassan  OK
@@ -66,24 +67,58 @@ people each have a connection, and `>` marks what they type. Your tickets will d
     hassan> SAY Haa
     hassan  OK
 
-            (Weeks later, she calls again.)
+His answer waits for her, even for weeks. Run `nc` again for Amina, and give the ticket that she got.
+
     amina>  RESUME 9d32-74c1-08be-5f7a-c3d9-1e60-a4b2-77f5
     amina   OK
     amina   STATUS connected 1
     amina   LINE 1 Haa
 
 ## A near tie
-Here, on a fresh server, Amina Yusuf is search 1, and two Hassan Yusufs who seek her are 2 and 3. They fit
-equally well, so Maya asks all three something that only the family would know.
+Stop the server with Ctrl-C, and start it again in the same terminal with a new folder for its data.
 
+    tmp/main --listen 127.0.0.1:7000 --spellings spellings.txt --data tmp/near-tie
+
+This time two men called Hassan Yusuf are seeking Amina, so you need four terminals with `nc`.
+
+    amina>  ME name=Amina; family=Yusuf
+    amina   OK
+    amina>  SEEK name=Hassan; family=Yusuf
+    amina   OK 5c07-e1b9-34da-86f2-0b4e-a97c-12d5-f860
+    amina   STATUS searching
+
+    hassan> ME name=Hassan; family=Yusuf
+    hassan  OK
+    hassan> SEEK name=Amina; family=Yusuf
+    hassan  OK b3f8-2a61-c95d-07e4-6d1a-48bc-e372-90af
+    hassan  STATUS searching
+
+    other>  ME name=Hassan; family=Yusuf
+    other   OK
+    other>  SEEK name=Amina; family=Yusuf
+    other   OK 7e90-d4c3-51af-b826-f03d-9c75-6ae1-2b48
+    other   STATUS searching
+
+The two fit her equally well, so each is the other's *rival*. Maya asks all three callers something that
+only the family would know.
+
+    maya>   CASEWORKER only-for-practice
+    maya    OK
     maya>   REVIEW
-    maya    PAIR 1 2 score=21 rivals=1
-    maya    PAIR 1 3 score=21 rivals=1
+    maya    PAIR 1 2 score=17 rivals=1
+    maya    PAIR 1 3 score=17 rivals=1
     maya    OK
     maya>   ASK 1 What was your goat called?
     maya    OK 1
     amina   QUESTION 1 What was your goat called?
-            (She asks 2 and 3 the same.)
+    maya>   ASK 2 What was your goat called?
+    maya    OK 1
+    hassan  QUESTION 1 What was your goat called?
+    maya>   ASK 3 What was your goat called?
+    maya    OK 1
+    other   QUESTION 1 What was your goat called?
+
+To approve one of the men, she has to name the other after `OVER`. She can't do that until he has answered.
 
     amina>  ANSWER 1 Caddey
     amina   OK
@@ -94,27 +129,63 @@ equally well, so Maya asks all three something that only the family would know.
     other>  ANSWER 1 We never kept goats
     other   OK
 
+Maya compares each pair, reads the answers, and chooses. Your dates will differ, and `...` stands for lines
+that are left out here.
+
     maya>   COMPARE 1 2
-            (The descriptions and scores come first.)
-    maya    RIVAL 1 3 score=21
+    maya    FILED 1 2027-01-09
+    maya    SEEKS 1 name=Hassan; family=Yusuf
+    maya    IS 2 name=Hassan; family=Yusuf
+    maya    FIT 17 name=9 family=8 mother=0 father=0 home=0 born=0
+    maya    FILED 2 2027-01-09
+    maya    SEEKS 2 name=Amina; family=Yusuf
+    maya    IS 1 name=Amina; family=Yusuf
+    maya    FIT 18 name=10 family=8 mother=0 father=0 home=0 born=0
+    maya    RIVAL 1 3 score=17
     maya    ASKED 1 1 What was your goat called?
     maya    ANSWERED 1 1 Caddey
     maya    ASKED 2 1 What was your goat called?
     maya    ANSWERED 2 1 Cadey, the white one
     maya    OK
     maya>   COMPARE 1 3
-            (It starts in the same way.)
+    maya    ...
     maya    ASKED 3 1 What was your goat called?
     maya    ANSWERED 3 1 We never kept goats
     maya    OK
     maya>   APPROVE 1 2 OVER 3
     maya    OK
+    amina   STATUS offered 1
+    hassan  STATUS offered 1
 
-**A question shouldn't give away what another caller wrote.** It's sent just as you type it, to someone who
-may be an impostor. Ask "Where did you grow up?", and not "Are you from Kismayo?". If a caller never
-answers, `DROP` the question, and the approval can go ahead.
+## Running a real line
+Give each caseworker a token that nobody could guess. This makes one for Maya, and prints it so that you
+can pass it on to her. Her token is the part after the colon. Keep it, since every start needs it.
+
+    export CASEWORKERS="maya:$(openssl rand -hex 16)"
+    echo "$CASEWORKERS"
+
+Then start the server as before, with the settings that you need. If you move the program, keep the TLS
+helper that's built beside it in the same folder.
+
+| Setting | What it does |
+|-|-|
+| `CASEWORKERS` | It gives each caseworker's `name:token`, with commas between them. |
+| `--listen ADDRESS:PORT` | Callers and caseworkers connect here. |
+| `--spellings FILE` | This file lists the group's spelling equivalences, and the ways to say that a detail isn't known. spellings.txt is a sample that explains the form. After a restart, an edit applies to the searches already filed too. |
+| `--data FOLDER` | Everything is saved here, unencrypted. It's `data` by default. |
+| `--certificate FILE --key FILE` | With these, the server speaks TLS. Without them, anyone on the network can read the tickets and the details. |
+| `--searches-per-hour N` | One address may file this many searches in an hour, or 120 by default. Raise it if callers come through one gateway. |
+
+A search with many words takes the room of several, and counts as several against the hourly limit. With
+three words in every detail it counts as one, and with six in every detail as 16. To work out the count,
+raise each detail's number of words to the fourth power, and add those up for both descriptions. Each 810, or
+part of it, counts as one search. A search never counts as more than the whole limit, and one that doesn't
+fit gets `ERR often`.
 
 ## What a caseworker should watch for
+- **A question shouldn't give away what another caller wrote.** It's sent just as you type it, to someone who
+  may be an impostor. Ask "Where did you grow up?", and not "Are you from Kismayo?". If a caller never
+  answers, `DROP` the question, and the approval can go ahead.
 - **Compare a pair before you approve it.** `APPROVE` works without `COMPARE`, but only `COMPARE` shows that
   a caller has `REFUSED` someone, who may have filed again.
 - **A caller's own two searches can match.** If Mohamed Ali files one search for his brother Mohamed Hassan
@@ -126,9 +197,9 @@ answers, `DROP` the question, and the approval can go ahead.
   asked anything more, until she has another match.
 
 ## The protocol
-A request is one line of up to 4,096 bytes. Its reply ends with a line that begins with `OK`, or
-with `ERR`, a word and an explanation. After `ERR unsure`, or no reply, the request may or may not
-have been saved. The server says `BYE` and why if it has to hang up.
+The protocol is lines of UTF-8 over TCP. A request is one line of up to 4,096 bytes. Its reply ends with a
+line that begins with `OK`, or with `ERR`, a word and an explanation. After `ERR unsure`, or no reply, the
+request may or may not have been saved. The server says `BYE` and why if it has to hang up.
 
 A description is fields with `;` between them. Only `name` is required.
 
@@ -235,10 +306,32 @@ words of a detail.
 - A run-together word is as common as the words that make it, once some caller has written those apart.
 
 ## What's proved
-These take the store on trust, and a full store can still refuse a command that would otherwise go through.
-They say nothing of a request that panics, or of how long one takes. Reading a request from its line, and
-writing out the reply, are only tested. That includes turning an age into years of birth, the counts on a
-`PAIR` line, and what `COMPARE` prints.
+A rule is *proved* if the compiler has checked it for every possible input. It's *only tested* if it has
+been tried on examples, which can miss a fault. For someone who runs the line, these are the main things
+that are proved.
+- A caseworker can approve only two searches that match in both directions, and only by naming every rival.
+- Every pair that matches is listed by `REVIEW` or `WEAK`, unless it's ruled out or has its offer.
+- While a caller waits on the line, nothing that they're told depends on who else has called, until a
+  caseworker makes them an offer or asks them a question.
+- No caller can say yes for another, and nobody is given a line until both have said yes.
+- Nothing that another caller sends can stop a no, and a no stands while both searches are open.
+
+These are the main things that are only tested.
+- Different spellings of one name agree, so that relatives do match. Just three narrow rules of spelling
+  are proved.
+- The replies to filing a search, and to coming back to one, reveal nothing about anyone else.
+- What the server confirmed survives a crash.
+- An earlier partner's lines are erased before the next offer.
+- Requests are read, replies are written and tickets are made correctly.
+
+The scores have only been tried on made-up people. Nothing here can tell a relative from an impostor who
+knows the family, which is the caseworker's job.
+
+### In full
+The proofs take the store on trust, and a full store can still refuse a command that would otherwise go
+through. They say nothing of a request that panics, or of how long one takes. Reading a request from its
+line, and writing out the reply, are only tested. That includes turning an age into years of birth, the
+counts on a `PAIR` line, and what `COMPARE` prints.
 
 **Scores.** The spellings turn each detail into *keys*, which are the ways to read its words. Each is kept
 as a 64-bit hash. Two details agree if they share a key, unless both only have it as a guess at the parts of
@@ -345,8 +438,9 @@ are compared with a plain model. Endings, doubled letters and swaps are tried on
 small alphabets, and on random longer ones. Running together is tried on every two of the sample's names,
 in all their spellings, and on random threes. The list is tried in random orders. Rarity is tried on names of up to five parts, from eleven
 in three spellings each, with and without nicknames.
-The scores have only been tried on made-up people. Nothing here can tell a relative from an impostor who knows the family, which is the caseworker's job.
+The two examples at the top of this page are run as a test.
 
+## Speed and memory
 With 100,000 made-up searches, the server started in 2 s, a page of `REVIEW` or `WEAK` took about 0.3 s
 at most, and all 2,000 planted families were listed. With 300 searches of any form that was tried, a page
 took about a second at most, and callers were served meanwhile. Such a page may have just one pair, or none.

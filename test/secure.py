@@ -18,7 +18,7 @@ with server("--certificate", "line.pem", "--key", "key.pem"):
     ticket = waiting.file("name=Amina", "name=Hassan")
 
     plain = Call()
-    plain.socket.sendall(f"RESUME {ticket}\n".encode())
+    plain.send(f"RESUME {ticket}")
     try:
         assert b"OK" not in plain.lines.read()
     except ConnectionResetError:

@@ -8,7 +8,8 @@ import subprocess
 
 PORT = int(os.environ["PORT"])
 TOKEN = "a-token-of-sixteen-bytes"
-SPELLINGS = pathlib.Path(__file__).resolve().parents[2] / "spellings.txt"
+TOP = pathlib.Path(__file__).resolve().parents[2]
+SPELLINGS = TOP / "spellings.txt"
 DETAILS = ["name", "family", "mother", "father", "home"]
 
 
@@ -66,6 +67,9 @@ class Call:
         self.lines.close()
         self.socket.close()
 
+    def send(self, request):
+        self.socket.sendall(f"{request}\n".encode())
+
     def hear(self):
         line = self.lines.readline().decode()
         assert line.endswith("\n"), "the server hung up"
@@ -73,7 +77,7 @@ class Call:
 
     def ask(self, request):
         """Returns the lines that arrive, up to the OK or ERR that ends the reply."""
-        self.socket.sendall(f"{request}\n".encode())
+        self.send(request)
         heard = [self.hear()]
         while not heard[-1].startswith(("OK", "ERR")):
             heard.append(self.hear())
