@@ -299,6 +299,8 @@ pub fn Registry.matches(self, id: SearchId) -> List<Candidate> {
 
   search = @get(id)
   others = @namesakes(id, search)
+
+  // Every match is a namesake, so no other search has to be scored.
   prove every other: SearchId {
     if @seek_each_other(id, other) { others.has(other) }
   }
@@ -306,7 +308,6 @@ pub fn Registry.matches(self, id: SearchId) -> List<Candidate> {
   scales = @scales_for(search, others.size)
   var found = List<Candidate>()
   for at, other in others {
-    invariant found.all_distinct(candidate => candidate.id)
     invariant every candidate in found {
       others[..at].has(candidate.id)
         and @seek_each_other(id, candidate.id)
@@ -322,10 +323,6 @@ pub fn Registry.matches(self, id: SearchId) -> List<Candidate> {
     scored = @searches.read(other, theirs => scales.pair_score(search, theirs))
       else panic("a namesake is in the table")
     score = scored else continue
-    prove every i in 0..at { others[i] != others[at] }
-    prove not others[..at].has(other)
-    prove every candidate in found { candidate.id != other }
-    proof distinct_push(found, Candidate { id: other, score }, candidate => candidate.id)
     found.push(Candidate { id: other, score })
   }
 

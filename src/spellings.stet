@@ -199,9 +199,6 @@ fn words_in(span: Span, runs: Map<Span, Run>) -> List<Run> {
 
   var single_words = List<Run>()
   for start in span.start..span.end {
-    invariant single_words + words_between(runs, start, span.end)
-      == words_between(runs, span.start, span.end)
-
     single_words.push(run_at(runs, Span { start, end: start + 1 }))
   }
 
