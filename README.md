@@ -436,9 +436,9 @@ The rest is only tested. That includes making and hashing tickets, what else `RE
 `REMOVE` do, and that what was confirmed survives a crash. The matching, the introductions and the questions
 are compared with a plain model. Endings, doubled letters and swaps are tried on every short word of a few
 small alphabets, and on random longer ones. Running together is tried on every two of the sample's names,
-in all their spellings, and on random threes. The list is tried in random orders. Rarity is tried on names of up to five parts, from eleven
-in three spellings each, with and without nicknames.
-The two examples at the top of this page are run as a test.
+in all their spellings, and on random threes. The list is tried in random orders. Rarity is tried on names of
+up to five parts, from eleven in three spellings each, with and without nicknames. The two examples at the
+top of this page are run as a test.
 
 ## Speed and memory
 With 100,000 made-up searches, the server started in 2 s, a page of `REVIEW` or `WEAK` took about 0.3 s
